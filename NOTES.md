@@ -1,0 +1,50 @@
+# Notes
+
+## Open questions
+The brief is silent on these. Each says what the app does today.
+
+- **How many branches are enough?** The general secretary sets a number for each annual meeting, and can change it until that meeting has been held.
+- **Is "most recently" when a branch met, or when its secretary typed it in?** When it met, so minutes that are entered late don't undo a later decision. Of two votes on one day, the one entered last is the later.
+- **Does a defeat take a branch's support away?** No, even if it defeats the wording that it once carried. Only carrying another wording moves it. There's no motion to rescind.
+- **What if a wording loses branches after it's placed on the agenda?** It's held back: it has no item number and isn't printed. It returns to its place if it qualifies again.
+- **Can two wordings of one resolution both reach the agenda?** Yes, if each has enough branches of its own. The general secretary decides.
+- **What happens when a branch closes down?** Nothing yet. One that has a record can't be removed, so it's still listed among those that could adopt a wording.
+
+## Rules that must always hold
+
+### Who may see and do what
+- A visitor sees nothing but the sign-in form. Nobody joins without an invitation.
+- A member reads every resolution, wording, vote and agenda, and changes none.
+- A branch secretary is a member who acts for one branch. They propose its resolutions and variations, and record its votes.
+- Only a general secretary keeps the list of branches, invites people, appoints secretaries, calls the annual meeting and sets its agenda. Only they see email addresses.
+- A general secretary records no votes, unless they've also been appointed a branch's secretary.
+
+### Counting
+- A branch counts only toward the one wording of a resolution that it most recently carried.
+- Support never passes to a variation, or back from one. A branch counts only toward words that it carried itself.
+- A wording is qualified while enough branches count toward it.
+
+### The record
+- Secretaries record and strike out only their own branch's votes.
+- A vote is never changed or erased. A mistaken entry is struck out, with a reason, and stays in view.
+- A wording can't be edited or withdrawn after any branch has voted on it, even if that vote was lost or has been struck out.
+- Only the branch that proposed a wording can edit or withdraw it.
+- A wording never changes its place in the family tree.
+- The same words are never before one annual meeting twice, since that would split their support.
+- No vote is dated in the future.
+- No vote or wording changes after the closing day.
+
+### The agenda
+- Only a qualified wording is placed on the agenda, and only once.
+- A meeting that has been held never changes, and nor does its agenda.
+
+## Other rules that you'd notice
+- A motion is carried if more voted for it than against it. A tie is lost.
+- Days begin and end by Saskatchewan's clock, which is Central Standard Time all year.
+- One annual meeting is being prepared at a time. The next can be called from the day after it, and starts with no resolutions.
+- The closing day can be moved, which can reopen voting, but is never after the meeting.
+- Spacing, line breaks, invisible characters and the style of quotation marks don't make words different. Capitals and punctuation do.
+- A wording that has a variation can't be edited or withdrawn either, since the variation was written against it.
+- Wordings are lettered in the order they were proposed. A withdrawn one's letter isn't used again, and withdrawing the original withdraws the resolution.
+- A vote can't be dated more than a year back. One that repeats the branch's last entry for that day and resolution is refused as a double entry.
+- A branch can have several secretaries. It can be removed only while it has no secretary, wording or vote.
