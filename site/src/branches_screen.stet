@@ -1,0 +1,93 @@
+// The list of branches, which the general secretary can change.
+import calls
+import editing { Draft }
+import extra/data_table
+import widgets/dialog
+import ../../src/account
+import ../../src/branches { Branch }
+import ./layout { Field, Shell }
+
+view BranchesScreen() at "/" in Shell {
+  live is_staff = await Server.account.is_staff()
+  live listed = await Server.branches.list()
+  live columns = [
+    data_table.column("name", "Branch"),
+    data_table.actions_column("Changes", width: 190),
+  ]
+  live table = data_table.table(@listed, branch => branch.id, @columns)
+  var renaming_id: Text? = none
+
+  <title>"Branches"</title>
+  <header>
+    <h1>"Branches"</h1>
+    if @is_staff { <NewBranchForm/> }
+  </header>
+  <data_table.Table table={@table} label="Branches" empty="No branches have been added yet.">
+    view cell(branch, field) {
+      match field {
+        "actions" => if @is_staff {
+          <BranchButtons branch={branch} on.rename={@renaming_id = branch.id}/>
+        }
+        else => "{@table.cell_text(branch, field)}"
+      }
+    }
+  </data_table.Table>
+  if @table.page_count > 1 { <data_table.Footer table={@table}/> }
+  if @listed.first_where(it => it.id == @renaming_id) is some(branch) {
+    <RenameDialog branch={branch} on.close={@renaming_id = none}/>
+  }
+}
+
+view NewBranchForm() {
+  <form
+    class="row"
+    on.submit={
+      _ = await Server.branches.add(form)
+      form.reset()
+    }
+  >
+    <div><input name="name" aria-label="New branch" placeholder="New branch's name" required/></div>
+    <button class="primary">"Add branch"</button>
+  </form>
+}
+
+view BranchButtons(branch: Branch, on.rename) {
+  live decision = calls.deciding_on(branch)
+
+  <button class="ghost small" aria-label="Rename {branch.name}" on.click={on.rename()}>
+    "Rename"
+  </button>
+  <button
+    class="ghost small"
+    aria-label="Remove {branch.name}"
+    on.click={
+      if await dialog.confirm("Remove {branch.name}?", accept: "Remove it", is_destructive: true) {
+        await Server.branches.remove(@decision.seen)
+      }
+    }
+  >
+    "Remove"
+  </button>
+}
+
+view RenameDialog(branch: Branch, on.close) {
+  var draft = Draft.of(branch.name)
+
+  <dialog.Dialog aria-label="Rename a branch" on.close={on.close()}>
+    <h2>"Rename {branch.name}"</h2>
+    <form
+      edits={edit @draft}
+      key={branch.id}
+      on.submit={
+        await Server.branches.rename(branch.id, form)
+        on.close()
+      }
+    >
+      <Field label="Name" value={edit @draft} required autofocus/>
+      <footer>
+        <button type="button" on.click={on.close()}>"Cancel"</button>
+        <button class="primary">"Save"</button>
+      </footer>
+    </form>
+  </dialog.Dialog>
+}

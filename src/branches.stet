@@ -1,0 +1,52 @@
+// The cooperative's local branches, which the general secretary keeps the list of.
+import calls { Edit, Seen }
+import fields
+import unicode
+import server/backend { Staff, Tx, User }
+import ./access
+import ./state { State }
+
+pub type BranchName = state.BranchName
+
+pub data Branch { key id: Text, name: BranchName }
+
+pub Branch is fields.Fields
+
+export query list(user: User, db: State) -> List<Branch> {
+  access.branches(db, user).map(((id, branch)) => Branch { id, name: branch.name })
+}
+
+export mutation add(_staff: Staff, edit db: State, edit tx: Tx, name: BranchName) -> Text {
+  id = tx.new_id()
+  db.branches.insert(id, state.Branch { name: free_name(db, id, name) })
+  id
+}
+
+export mutation rename(
+  staff: Staff,
+  edit db: State,
+  id: Text,
+  name: Edit<BranchName>,
+) -> BranchName {
+  saved = access.branch_to_manage(db, staff, id)
+  new_name = free_name(db, id, name.over(saved.name))
+  db.branches.put(id, state.Branch { name: new_name })
+  new_name
+}
+
+export mutation remove(staff: Staff, edit db: State, seen: Seen<Branch>) {
+  id = seen.value.id
+  seen.check_unchanged(Branch { id, name: access.branch_to_manage(db, staff, id).name })
+  db.branches.remove(id)
+}
+
+// Trims a name, and refuses it if any branch but this one has it.
+fn free_name(db: State, id: Str, typed: Str) -> BranchName {
+  name = BranchName.of(unicode.trim(typed)) else fail calls.invalid("Enter the branch's name.")
+  if db.branches.find(it => it.name, unicode.name_key(name)) is some((other_id, other))
+      and other_id != id {
+    fail calls.invalid("There's already a branch called {other.name}.")
+  }
+
+  name
+}
