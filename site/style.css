@@ -8,6 +8,7 @@
 }
 
 .me { display: flex; align-items: center; gap: 0.5rem; color: inherit; text-decoration: none; line-height: 1.2 }
+.me small { display: block; color: var(--muted-foreground) }
 .hint { display: block; margin-top: 0.25rem; color: var(--muted-foreground) }
 .short-form { max-width: 32rem }
 

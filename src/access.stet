@@ -2,7 +2,13 @@
 // test the user themselves. Every member reads everything, so reading takes only a User.
 import calls
 import server/backend { Staff, User }
+import ./roles
 import ./state { Branch, State }
+
+pub fn is_general_secretary(user: User) -> Bool { roles.with_rank(user.role) is :general_secretary }
+
+// The branch that the user is a secretary of. No export takes this from the browser.
+pub fn own_branch_id(db: State, user: User) -> Text? { db.secretaries.get(user.id) }
 
 // Every branch with its id, in the order of their names.
 pub fn branches(db: State, _user: User) -> List<(Text, Branch)> {

@@ -37,6 +37,10 @@ export mutation rename(
 export mutation remove(staff: Staff, edit db: State, seen: Seen<Branch>) {
   id = seen.value.id
   seen.check_unchanged(Branch { id, name: access.branch_to_manage(db, staff, id).name })
+  if db.secretaries.count_by(it => it.branch, id) > 0 {
+    fail calls.invalid("That branch still has a secretary. Change their duties first.")
+  }
+
   db.branches.remove(id)
 }
 

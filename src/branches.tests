@@ -7,7 +7,7 @@ with scenarios
 
 test "the general secretary adds, renames and removes branches" with test_tabs {
   play(() => {
-    tab = signed_in("admin").open_tab("/")
+    tab = signed_in("office").open_tab("/")
     expect tab.is_visible("No branches have been added yet.")
     for name in ["Wadena", " biggar ", "Melfort"] {
       tab.type("New branch", name)
@@ -26,19 +26,19 @@ test "the general secretary adds, renames and removes branches" with test_tabs {
 
 test "two branches can't share a name, however it's typed" {
   play(() => {
-    admin = signed_in("admin")
-    _ = admin.send(Server.branches.add("Biggar"))
-    wadena = admin.send(Server.branches.add("Wadena"))
+    office = signed_in("office")
+    _ = office.send(Server.branches.add("Biggar"))
+    wadena = office.send(Server.branches.add("Wadena"))
     taken = "There's already a branch called Biggar."
-    expect admin.send(Server.branches.add(" BIGGAR")) fails e and e.message == taken
-    expect admin.send(Server.branches.rename(wadena, Edit.of("Wadena", "biggar"))) fails e
+    expect office.send(Server.branches.add(" BIGGAR")) fails e and e.message == taken
+    expect office.send(Server.branches.rename(wadena, Edit.of("Wadena", "biggar"))) fails e
       and e.message == taken
   })
 }
 
 test "a member reads the list of branches, and can't change it" with test_tabs {
   play(() => {
-    id = signed_in("admin").send(Server.branches.add("Biggar"))
+    id = signed_in("office").send(Server.branches.add("Biggar"))
     ann = joined("ann")
     tab = ann.open_tab("/")
     expect tab.is_visible("Biggar")

@@ -1,5 +1,7 @@
-// What the server saves, and the rules that it follows. Rows are held in memory, and each change is
-// synced to a log on disk before the reply is sent.
+// What the server saves. Rows are held in memory, and each change is synced to a log on disk before
+// the reply is sent. rules.stet has the rules that every change has to follow.
+part rules
+
 import unicode
 import server/members
 import server/saved_state
@@ -23,11 +25,19 @@ pub BranchIndexes is store.Indexes<Text, Branch> {
   }
 }
 
+pub data SecretaryIndexes { branch: store.Index<Text> }
+
+pub SecretaryIndexes is store.Indexes<Text, Text> {
+  fn add_keys(edit self, _user_id: Text, branch_id: Text) { @branch.add(branch_id) }
+}
+
 // Every member may read all of these rows. A table's key is an id, unless it says otherwise.
 pub type State {
   // By user id. Show these to others, and not email addresses.
   pub names: store.Table<Text, UserName> = store.Table(),
   pub branches: store.Table<Text, Branch, store.InMemory, BranchIndexes> = store.Table(),
+  // Each branch secretary's user id, and the id of their branch.
+  pub secretaries: store.Table<Text, Text, store.InMemory, SecretaryIndexes> = store.Table(),
 }
 
 pub State is store.Tables
@@ -39,33 +49,11 @@ pub const store_options: saved_state.Options = saved_state.Options {
   members: members.Options {
     token_transport: :cookie,
     names: :confirmed_emails,
-    // So that an admin who leaves can be removed by another. Any admin can then demote or disable
-    // the rest, so say that in your README.
-    top_role: Role.admin.rank(),
+    // So that a general secretary who leaves can be removed by the next.
+    top_role: Role.general_secretary.rank,
   },
 }
 
-pub State is saved_state.Stored {
-  keeps_members = true
-  keeps_jobs = true
-  staff_role = Role.staff.rank()  // The lowest rank for an export that takes `Staff`.
-
-  // This runs after every change, whichever mutation, job or sign-up made it. If a rule is broken,
-  // nothing is saved. To add a rule, copy one of these, and test it in state.tests.
-  fn rules(before: State, after: State, edit tx: saved_state.Tx) {
-    // A new table won't compile until it's listed here. Give it a rule, or write `name: _`.
-    State { names, branches } = after
-
-    only_own_name = names.all_changes(before.names, (member_id, _, _) => member_id == tx.user_id)
-    tx.guard_rule(
-      "only staff can set someone else's name",
-      only_own_name or tx.role >= Role.staff.rank(),
-    )
-
-    kept_branches = tx.keeps_rule(
-      "only a general secretary keeps the list of branches",
-      tx.role >= Role.staff.rank() or branches.all_changes(before.branches, (_, _, _) => false),
-    )
-    proved require kept_branches
-  }
+pub fn State.branch_name(self, id: Str) -> Text {
+  @branches.get(id)?.name else panic("a branch that's in use is never removed")
 }

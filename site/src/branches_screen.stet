@@ -8,7 +8,7 @@ import ../../src/branches { Branch }
 import ./layout { Field, Shell }
 
 view BranchesScreen() at "/" in Shell {
-  live is_staff = await Server.account.is_staff()
+  live me = await Server.account.me()
   live listed = await Server.branches.list()
   live columns = [
     data_table.column("name", "Branch"),
@@ -20,12 +20,12 @@ view BranchesScreen() at "/" in Shell {
   <title>"Branches"</title>
   <header>
     <h1>"Branches"</h1>
-    if @is_staff { <NewBranchForm/> }
+    if @me.is_general_secretary { <NewBranchForm/> }
   </header>
   <data_table.Table table={@table} label="Branches" empty="No branches have been added yet.">
     view cell(branch, field) {
       match field {
-        "actions" => if @is_staff {
+        "actions" => if @me.is_general_secretary {
           <BranchButtons branch={branch} on.rename={@renaming_id = branch.id}/>
         }
         else => "{@table.cell_text(branch, field)}"

@@ -24,8 +24,7 @@ pub view VisitorLayout(children: view()) in Layout { <main class="flow narrow">c
 
 // Goes around a member's screens, and keeps them up to date with what the branches record.
 pub view Shell(children: view()) in Layout {
-  live name = await Server.account.my_name()
-  live is_staff = await Server.account.is_staff()
+  live me = await Server.account.me()
 
   task live { await Server.follow_changes() }
 
@@ -36,7 +35,7 @@ pub view Shell(children: view()) in Layout {
         <a href="/" aria-current={if is_in([""]) { "page" }}>
           <Icon name={icons.warehouse}/>"Branches"
         </a>
-        if @is_staff {
+        if @me.is_general_secretary {
           <a href="/people" aria-current={if is_in(["people"]) { "page" }}>
             <Icon name={icons.users}/>"People"
           </a>
@@ -44,8 +43,8 @@ pub view Shell(children: view()) in Layout {
       </nav>
       <div class="row">
         <a class="me" href="/account" aria-label="Your account">
-          <Avatar name={@name}/>
-          <span class="wide-only">{@name}</span>
+          <Avatar name={@me.name}/>
+          <span class="wide-only">{@me.name}<small>{@me.position}</small></span>
         </a>
         <button class="ghost small" on.click={Server.sign_out("/")}>"Sign out"</button>
       </div>
