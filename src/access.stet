@@ -3,7 +3,7 @@
 import calls
 import server/backend { Staff, User }
 import ./roles
-import ./state { Branch, State }
+import ./state { Branch, Meeting, State }
 
 pub fn is_general_secretary(user: User) -> Bool { roles.with_rank(user.role) is :general_secretary }
 
@@ -17,4 +17,18 @@ pub fn branches(db: State, _user: User) -> List<(Text, Branch)> {
 
 pub fn branch_to_manage(db: State, _staff: Staff, id: Str) -> Branch {
   db.branches.get(id) else fail calls.not_found("That branch has been removed.")
+}
+
+// Every annual meeting with its id, the latest first.
+pub fn meetings(db: State, _user: User) -> List<(Text, Meeting)> {
+  db.meetings.all().reversed().to_list()
+}
+
+pub fn meeting_to_manage(db: State, _staff: Staff, id: Str, now: Moment) -> Meeting {
+  meeting = db.meetings.get(id) else fail calls.not_found("There's no such annual meeting.")
+  if meeting.phase(now) is :held {
+    fail calls.invalid("That annual meeting has been held, so its record can't be changed.")
+  }
+
+  meeting
 }

@@ -1,8 +1,10 @@
+import calls { Edit }
 import server/access_test { Customer }
 import server/scenarios { anonymous }
 import server/two_worlds
 import ./account { joined, signed_in }
 import ./main { play }
+import ./meetings { march_schedule }
 import ./people { Duties, invited }
 
 // This fails if a user can see or change what's another's, or use what's only for staff. It finds
@@ -14,6 +16,7 @@ test "each route keeps users apart" with scenarios {
     :shared("/_calls/account/join"),
     :shared("/_calls/reset/*"),
     :shared("/_calls/branches/list"),
+    :shared("/_calls/meetings/list"),
   ])
 }
 
@@ -31,6 +34,10 @@ test "only a general secretary can tell what a member's email address is" with s
       () => office.post_call(Server.people.invite("Ann", "ann@example.com", member)),
       () => office.post_call(Server.people.invite("Ann", "amy@example.com", member)),
     )
+
+    // The test can't make up a valid schedule by itself.
+    changing = Server.meetings.change("any", Edit.of(march_schedule(), march_schedule(1)))
+    for outsider in [bo, anonymous()] { _ = outsider.post_call(changing) }
   })
 }
 
@@ -43,7 +50,11 @@ fn set_up_users(name: Str) -> Customer {
   Customer {
     people: [user],
     staff: [copy office],  // They may see every user's data.
-    staff_only: ["/_calls/people/*", "/_calls/branches/* except /_calls/branches/list"],
+    staff_only: [
+      "/_calls/people/*",
+      "/_calls/branches/* except /_calls/branches/list",
+      "/_calls/meetings/* except /_calls/meetings/list",
+    ],
     refused: [(signed_out, "/_calls/account/me")],
     leavers: [(leaver, office.new_call(Server.people.set_disabled(leaver_id, true)))],
   }

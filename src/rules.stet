@@ -9,7 +9,7 @@ pub State is saved_state.Stored {
 
   fn rules(before: State, after: State, edit tx: saved_state.Tx) {
     // A new table won't compile until it's listed here.
-    State { names, branches, secretaries } = after
+    State { names, branches, secretaries, meetings } = after
     is_general_secretary = tx.role >= Role.general_secretary.rank
 
     tx.guard_rule(
@@ -28,6 +28,14 @@ pub State is saved_state.Stored {
       is_general_secretary or secretaries.all_changes(before.secretaries, (_, _, _) => false),
     )
     proved require kept_appointments
+
+    kept_meetings = tx.keeps_rule(
+      "only a general secretary changes a meeting, and not once it has been held",
+      meetings.all_changes(before.meetings, (_, old_meeting, _) => {
+        is_general_secretary and old_meeting?.phase(tx.now) != :held
+      }),
+    )
+    proved require kept_meetings
   }
 
   fn invariants(before: State, after: State, edit checks: saved_state.Checks) {

@@ -6,6 +6,7 @@ import unicode
 import server/members
 import server/saved_state
 import server/store
+import ../share/schedules { Phase, Schedule, today }
 import ./roles { Role }
 
 // A form shows the message that follows each `where`.
@@ -31,6 +32,10 @@ pub SecretaryIndexes is store.Indexes<Text, Text> {
   fn add_keys(edit self, _user_id: Text, branch_id: Text) { @branch.add(branch_id) }
 }
 
+pub data Meeting { schedule: Schedule }
+
+pub fn Meeting.phase(self, now: Moment) -> Phase { @schedule.phase(today(now)) }
+
 // Every member may read all of these rows. A table's key is an id, unless it says otherwise.
 pub type State {
   // By user id. Show these to others, and not email addresses.
@@ -38,6 +43,7 @@ pub type State {
   pub branches: store.Table<Text, Branch, store.InMemory, BranchIndexes> = store.Table(),
   // Each branch secretary's user id, and the id of their branch.
   pub secretaries: store.Table<Text, Text, store.InMemory, SecretaryIndexes> = store.Table(),
+  pub meetings: store.Table<Text, Meeting> = store.Table(),
 }
 
 pub State is store.Tables

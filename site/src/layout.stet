@@ -35,6 +35,9 @@ pub view Shell(children: view()) in Layout {
         <a href="/" aria-current={if is_in([""]) { "page" }}>
           <Icon name={icons.warehouse}/>"Branches"
         </a>
+        <a href="/meetings" aria-current={if is_in(["meetings"]) { "page" }}>
+          <Icon name={icons.calendar}/>"Meetings"
+        </a>
         if @me.is_general_secretary {
           <a href="/people" aria-current={if is_in(["people"]) { "page" }}>
             <Icon name={icons.users}/>"People"

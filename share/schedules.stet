@@ -1,0 +1,28 @@
+// When an annual meeting is held, and what can still be done for it on a given day.
+import time
+
+pub type Place = Text
+  where not it.is_blank() and it.char_count() <= 100, "Enter a place of up to 100 characters."
+
+pub type BranchesNeeded = Int where 1 <= it <= 999, "Choose a number from 1 to 999."
+
+// `closes_on` is the last day on which branches can record their votes.
+pub data Schedule {
+  held_on: time.Date,
+  closes_on: time.Date,
+  place: Place,
+  branches_needed: BranchesNeeded,
+} where closes_on <= held_on, "Voting has to close by the day of the meeting."
+
+// Branches vote while a meeting is open. Its agenda can change until it has been held.
+pub type Phase = open | closed | held
+
+pub fn Schedule.phase(self, day: time.Date) -> Phase {
+  claim (result is :open) == (day <= @closes_on)
+  claim (result is :held) == (day > @held_on)
+
+  if day > @held_on { :held } else if day > @closes_on { :closed } else { :open }
+}
+
+// The cooperative's days are Saskatchewan's, which is six hours behind UTC all year.
+pub fn today(now: Moment) -> time.Date { time.date(now - 6h) }

@@ -1,0 +1,91 @@
+// The annual meetings, and the general secretary's form for calling or changing one.
+import editing { Draft }
+import locale
+import widgets/toasts
+import ../../share/schedules { Schedule }
+import ../../src/account
+import ../../src/meetings { AnnualMeeting }
+import ./layout { Field, Shell }
+import ./phrases
+
+view MeetingsScreen() at "/meetings" in Shell {
+  live me = await Server.account.me()
+  live all = await Server.meetings.list()
+  live coming = @all.first_where(meeting => meeting.phase is not :held)
+
+  <title>"Annual meetings"</title>
+  <h1>"Annual meetings"</h1>
+  <div class="columns">
+    <section class="wide">
+      if @all.is_empty() {
+        <p class="empty">"No annual meeting has been called yet."</p>
+      }
+      <ul class="list meetings">
+        for meeting in @all { <MeetingRow meeting={meeting}/> }
+      </ul>
+    </section>
+    if @me.is_general_secretary {
+      <div class="card stack">
+        if @coming is some(meeting) { <ChangeForm meeting={meeting}/> } else { <CallForm/> }
+      </div>
+    }
+  </div>
+}
+
+view MeetingRow(meeting: AnnualMeeting) {
+  live schedule = meeting.schedule
+
+  <li>
+    <div>
+      <h2>{phrases.meeting_name(@schedule)}</h2>
+      <p>"{locale.date(@schedule.held_on, :long)}, at {@schedule.place}"</p>
+      <small>"{phrases.deadline(meeting)} {phrases.threshold(@schedule)}"</small>
+    </div>
+  </li>
+}
+
+view CallForm() {
+  var draft = Draft<Schedule>.blank()
+
+  <h2>"Call the next meeting"</h2>
+  <form edits={edit @draft} key="new" on.submit={_ = await Server.meetings.call(form)}>
+    <ScheduleFields schedule={edit @draft}/>
+    <button class="primary">"Call the meeting"</button>
+  </form>
+}
+
+view ChangeForm(meeting: AnnualMeeting) {
+  var draft = Draft.of(meeting.schedule)
+
+  <h2>"Change the coming meeting"</h2>
+  <form
+    edits={edit @draft}
+    key={meeting.id}
+    on.submit={
+      await Server.meetings.change(meeting.id, form)
+      toasts.show("The meeting has been changed.", kind: :success)
+    }
+  >
+    <ScheduleFields schedule={edit @draft}/>
+    <button class="primary">"Save"</button>
+  </form>
+}
+
+view ScheduleFields(edit schedule: Draft<Schedule>) {
+  <Field label="Day of the meeting" type="date" value={edit @schedule.held_on} required/>
+  <Field label="Place" value={edit @schedule.place} required/>
+  <Field
+    label="Last day to record votes"
+    hint="Voting closes at midnight, Saskatchewan time."
+    type="date"
+    value={edit @schedule.closes_on}
+    required
+  />
+  <Field
+    label="Branches needed"
+    hint="How many have to carry the same words. A change applies to every wording at once."
+    type="number"
+    value={edit @schedule.branches_needed}
+    required
+  />
+}

@@ -1,0 +1,50 @@
+// The annual meetings. One is being prepared at a time, and the earlier ones are kept as a record.
+import calls { Edit }
+import time
+import server/backend { Now, Staff, Tx, User }
+import ../share/schedules { Schedule, Phase, today }
+import ./access
+import ./state { Meeting, State }
+
+// `today` is the server's, so that a page doesn't go by its own clock or time zone.
+pub data AnnualMeeting { key id: Text, schedule: Schedule, phase: Phase, today: time.Date }
+
+pub fn describe(id: Str, schedule: Schedule, now: Moment) -> AnnualMeeting {
+  AnnualMeeting { id, schedule, phase: schedule.phase(today(now)), today: today(now) }
+}
+
+// Gives the latest first.
+export query list(user: User, db: State, now: Now) -> List<AnnualMeeting> {
+  access.meetings(db, user).map(((id, meeting)) => describe(id, meeting.schedule, now))
+}
+
+export mutation call(_staff: Staff, edit db: State, edit tx: Tx, schedule: Schedule) -> Text {
+  if db.meetings.all().values().any(other => other.phase(tx.now) is not :held) {
+    fail calls.invalid("An annual meeting has already been called. Change that one instead.")
+  }
+
+  if schedule.closes_on < today(tx.now) {
+    fail calls.invalid("That day has passed.", field: "closes_on")
+  }
+
+  id = tx.new_id()
+  db.meetings.insert(id, Meeting { schedule })
+  id
+}
+
+// The closing day may be moved into the past here, which closes voting at once.
+export mutation change(
+  staff: Staff,
+  edit db: State,
+  edit tx: Tx,
+  id: Text,
+  edited: Edit<Schedule>,
+) -> Schedule {
+  schedule = edited.over(access.meeting_to_manage(db, staff, id, tx.now).schedule)
+  if schedule.held_on < today(tx.now) {
+    fail calls.invalid("The meeting can't be moved to a day that has passed.")
+  }
+
+  db.meetings.put(id, Meeting { schedule })
+  schedule
+}

@@ -1,0 +1,89 @@
+// A scene starts on March 1, 2027, just after three in the morning in Saskatchewan.
+import test_tabs { css }
+import server/scenarios { wait }
+import ./account { joined, signed_in }
+import ./main { play }
+
+with scenarios
+
+pub fn day(text: Str) -> time.Date { time.Date.parse(text) else panic("that isn't a date") }
+
+// Voting closes on the scene's third day, and the meeting is on its fifth.
+pub fn march_schedule(branches_needed: Int = 3) -> Schedule {
+  Schedule {
+    held_on: day("2027-03-05"),
+    closes_on: day("2027-03-03"),
+    place: "Prairieland Park",
+    branches_needed,
+  }
+}
+
+test "the general secretary calls a meeting, corrects a mistake, and changes it" with test_tabs {
+  play(() => {
+    tab = signed_in("office").open_tab("/meetings")
+    tab.type("Day of the meeting", "2027-04-10")
+    tab.type("Place", "Humboldt Uniplex")
+    tab.type("Last day to record votes", "2027-04-11")
+    tab.type("Branches needed", "4")
+    tab.click("Call the meeting")
+    expect tab.is_visible("Voting has to close by the day of the meeting.")
+
+    tab.type("Last day to record votes", "2027-03-31")
+    tab.click("Call the meeting")
+    expect tab.texts(css(".meetings p")) == ["April 10, 2027, at Humboldt Uniplex"]
+    expect tab.is_visible(
+      "Voting closes on March 31, 2027, in 30 days. A wording needs 4 branches."
+    )
+
+    tab.type("Last day to record votes", "2027-03-02")
+    tab.type("Branches needed", "1")
+    tab.click("Save")
+    expect tab.is_visible("Voting closes tomorrow. A wording needs 1 branch.")
+  })
+}
+
+test "a day ends at midnight in Saskatchewan, and a meeting that has been held is fixed" {
+  play(() => {
+    office = signed_in("office")
+    id = office.send(Server.meetings.call(march_schedule()))
+    next = Schedule { ..march_schedule(), held_on: day("2028-03-05"), closes_on: day("2028-02-01") }
+    for (pause, phase) in [
+      (68h, Phase.open),
+      (1h, Phase.closed),
+      (47h, Phase.closed),
+      (1h, Phase.held),
+    ] {
+      expect office.send(Server.meetings.call(next)) fails e
+        and e.message.contains("already been called")
+      wait(pause)
+      expect office.send(Server.meetings.list())[0].phase == phase
+    }
+
+    expect office.send(Server.meetings.change(id, Edit.of(march_schedule(), next))) fails e
+      and e.message.contains("has been held")
+    _ = office.send(Server.meetings.call(next))
+    expect office.send(Server.meetings.list()).map(it => it.phase) == [:open, :held]
+  })
+}
+
+test "a meeting can't be called for, or moved to, a day that has passed" {
+  play(() => {
+    office = signed_in("office")
+    past = Schedule { ..march_schedule(), held_on: day("2027-02-28"), closes_on: day("2027-02-28") }
+    expect office.send(Server.meetings.call(past)) fails e and e.message.contains("has passed")
+    id = office.send(Server.meetings.call(march_schedule()))
+    expect office.send(Server.meetings.change(id, Edit.of(march_schedule(), past))) fails e
+      and e.message.contains("has passed")
+  })
+}
+
+test "a member can't call or change a meeting" with test_tabs {
+  play(() => {
+    ann = joined("ann")
+    expect not ann.open_tab("/meetings").is_visible("Call the meeting")
+    expect ann.send(Server.meetings.call(march_schedule())) fails e and e.kind is :forbidden
+    id = signed_in("office").send(Server.meetings.call(march_schedule()))
+    lowering = Edit.of(march_schedule(), march_schedule(1))
+    expect ann.send(Server.meetings.change(id, lowering)) fails e and e.kind is :forbidden
+  })
+}
