@@ -1,0 +1,72 @@
+// Counts the votes on one resolution. Support is never saved: it's worked out from the votes each
+// time, so it can't drift from them. Nothing here knows which wording is a variation of which, so
+// support has no way to pass between them.
+import time
+
+// One branch's vote on one wording. `entry` goes up with each vote that's recorded.
+pub data Vote {
+  entry: Int,
+  branch_id: Text,
+  wording_id: Text,
+  held_on: time.Date,
+  in_favour: Int,
+  against: Int,
+  is_struck: Bool = false,
+}
+
+pub fn Vote.is_carried(self) -> Bool { @in_favour > @against }
+
+// Minutes can be entered late, so the day that the branch met matters more than the order of entry.
+pub fn Vote.is_after(self, other: Vote) -> Bool {
+  @held_on > other.held_on or (@held_on == other.held_on and @entry > other.entry)
+}
+
+// The claims use this, and not the functions above, so that they'd notice a slip in those.
+spec fn was_carried_by(vote: Vote, branch_id: Str) -> Bool {
+  vote.branch_id == branch_id and vote.in_favour > vote.against and not vote.is_struck
+}
+
+// The vote by which a branch most recently carried a wording, or none if it has carried none.
+pub fn counted_vote(votes: [Vote], branch_id: Str) -> Vote? {
+  claim (result is none) == (every vote in votes { not was_carried_by(vote, branch_id) })
+  claim if result is some(counted) { votes.has(counted) and was_carried_by(counted, branch_id) }
+  claim if result is some(counted) {
+    every vote in votes {
+      if was_carried_by(vote, branch_id) {
+        (vote.held_on, vote.entry) <= (counted.held_on, counted.entry)
+      }
+    }
+  }
+
+  var latest: Vote? = none
+  for vote in votes {
+    if vote.branch_id != branch_id or vote.is_struck or not vote.is_carried() { continue }
+    if latest is some(so_far) and so_far.is_after(vote) { continue }
+    latest = vote
+  }
+
+  latest
+}
+
+// The id of the one wording that a branch counts toward.
+pub fn backed_wording(votes: [Vote], branch_id: Str) -> Text? {
+  counted_vote(votes, branch_id)?.wording_id
+}
+
+// The branches that count toward a wording, in the order that they're given.
+pub fn supporters(votes: [Vote], branch_ids: [Text], wording_id: Str) -> List<Text> {
+  claim result == branch_ids.filter(id => counted_vote(votes, id)?.wording_id == wording_id)
+
+  // No branch's name is ever put to words that it didn't carry itself.
+  claim every id in result {
+    any vote in votes { vote.wording_id == wording_id and was_carried_by(vote, id) }
+  }
+
+  branch_ids.filter(id => backed_wording(votes, id) == wording_id)
+}
+
+pub proof fn no_branch_counts_twice(votes: [Vote], branch_ids: [Text], one: Str, other: Str) {
+  claim every id in supporters(votes, branch_ids, one) {
+    one == other or not supporters(votes, branch_ids, other).has(id)
+  }
+}

@@ -1,0 +1,34 @@
+const three_branches: List<Text> = ["biggar", "unity", "wadena"]
+
+fn cast(entry: Int, branch_id: Str, wording_id: Str, day: Int, in_favour: Int = 9) -> Vote {
+  held_on = time.Date.of(2027, 1, day) else panic("January has no such day")
+  Vote { entry, branch_id, wording_id, held_on, in_favour, against: 5 }
+}
+
+test "a branch's support moves to the wording that it carries next, and nobody else's does" {
+  votes = [cast(1, "biggar", "A", 4), cast(2, "unity", "A", 5), cast(3, "biggar", "B", 6)]
+  expect supporters(votes, three_branches, "A") == ["unity"]
+  expect supporters(votes, three_branches, "B") == ["biggar"]
+  expect supporters(votes, three_branches, "C").is_empty()
+}
+
+test "minutes that are entered late don't undo a later decision" {
+  expect backed_wording([cast(1, "biggar", "B", 20), cast(2, "biggar", "A", 4)], "biggar") == "B"
+}
+
+test "of two votes on one day, the one that was entered last counts" {
+  (first, second) = (cast(1, "biggar", "A", 4), cast(2, "biggar", "B", 4))
+  expect backed_wording([first, second], "biggar") == "B"
+  expect backed_wording([second, first], "biggar") == "B"
+}
+
+test "a defeat or a tie moves no support, on any wording" {
+  lost = cast(2, "biggar", each("A", "B"), 9, in_favour: each(0, 4, 5))
+  expect backed_wording([lost], "biggar") is none
+  expect backed_wording([cast(1, "biggar", "A", 4), lost], "biggar") == "A"
+}
+
+test "striking out a vote puts the branch back where it was" {
+  struck = Vote { ..cast(2, "biggar", "B", 9), is_struck: true }
+  expect backed_wording([cast(1, "biggar", "A", 4), struck], "biggar") == "A"
+}
