@@ -3,7 +3,7 @@
 import calls
 import server/backend { Staff, User }
 import ./roles
-import ./state { Branch, Meeting, State }
+import ./state { Branch, Meeting, Resolution, State, Wording }
 
 pub fn is_general_secretary(user: User) -> Bool { roles.with_rank(user.role) is :general_secretary }
 
@@ -24,11 +24,54 @@ pub fn meetings(db: State, _user: User) -> List<(Text, Meeting)> {
   db.meetings.all().reversed().to_list()
 }
 
+pub fn meeting(db: State, _user: User, id: Str) -> Meeting {
+  db.meetings.get(id) else fail calls.not_found("There's no such annual meeting.")
+}
+
 pub fn meeting_to_manage(db: State, _staff: Staff, id: Str, now: Moment) -> Meeting {
-  meeting = db.meetings.get(id) else fail calls.not_found("There's no such annual meeting.")
-  if meeting.phase(now) is :held {
+  saved = db.meetings.get(id) else fail calls.not_found("There's no such annual meeting.")
+  if saved.phase(now) is :held {
     fail calls.invalid("That annual meeting has been held, so its record can't be changed.")
   }
 
-  meeting
+  saved
+}
+
+pub fn resolution(db: State, _user: User, id: Str) -> Resolution {
+  db.resolutions.get(id)
+    else fail calls.not_found("That resolution isn't here. It may have been withdrawn.")
+}
+
+pub fn wording(db: State, _user: User, id: Str) -> Wording {
+  db.wordings.get(id) else fail calls.not_found("That wording has been withdrawn.")
+}
+
+// The branch that the user may now propose and vote for, in the business of this meeting.
+pub fn acting_branch(db: State, user: User, meeting_id: Str, now: Moment) -> Text {
+  branch_id =
+    own_branch_id(db, user) else fail calls.forbidden("Only a branch secretary can do that.")
+  if meeting(db, user, meeting_id).phase(now) is not :open {
+    fail calls.invalid("Voting has closed for this annual meeting, so nothing was saved.")
+  }
+
+  branch_id
+}
+
+pub fn wording_to_edit(db: State, user: User, id: Str, now: Moment) -> Wording {
+  saved = wording(db, user, id)
+  if saved.branch_id != acting_branch(db, user, saved.meeting_id, now) {
+    fail calls.forbidden("Only the branch that proposed a wording can change it.")
+  }
+
+  if db.wordings.count_by(it => it.parent, id) > 0 {
+    fail calls.invalid("A variation has been made of this wording, so it can't be changed.")
+  }
+
+  saved
+}
+
+// The page offers only what the server would allow.
+pub fn may_edit(db: State, user: User, id: Str, now: Moment) -> Bool {
+  _ = wording_to_edit(db, user, id, now) catch _ { return false }
+  true
 }

@@ -3,26 +3,64 @@ import server/access_test { Customer }
 import server/scenarios { anonymous }
 import server/two_worlds
 import ./account { joined, signed_in }
+import ./coop { Office, open_office, saying }
 import ./main { play }
 import ./meetings { march_schedule }
 import ./people { Duties, invited }
+import ./wordings
 
-// This fails if a user can see or change what's another's, or use what's only for staff. It finds
-// each export by itself, so keep it when you replace the example. If the app is meant to share
-// something, list that here.
-test "each route keeps users apart" with scenarios {
+// Each list says what someone may use, so an export that's added later has to refuse them.
+const for_visitors =
+  "/_calls/account/join /_calls/account/sign_in /_calls/reset/* /_calls/session /_calls/sign_out"
+
+const for_members = """
+  {for_visitors} /_calls/account/* /_calls/changes /_calls/branches/list /_calls/meetings/list
+  /_calls/resolutions/*
+  """
+
+const for_secretaries = "{for_members} /_calls/wordings/*"
+
+// Every member reads the same record, so this is about roles. That one branch can't act for another
+// is a rule in rules.stet.
+test "each export refuses those who it isn't for" with scenarios {
   set_time_limit(5m)
-  access_test.run(play, set_up_users, [
-    :shared("/_calls/account/join"),
-    :shared("/_calls/reset/*"),
-    :shared("/_calls/branches/list"),
-    :shared("/_calls/meetings/list"),
-  ])
+  access_test.run(play_with_meeting, set_up_branch, [:shared("/*")])
 }
 
-// The test above lets a `:shared` route send anything. This one plays a scene twice, changing only
-// a secret, and fails if any route then sends an outsider something different. Copy it for each
-// thing that your app hides, such as a private title or a bid.
+fn play_with_meeting(scene: fn()) {
+  play(() => {
+    _ = open_office()
+    scene()
+  })
+}
+
+// This is called for each of two branches, on one server.
+fn set_up_branch(name: Str) -> Customer {
+  client = signed_in("office")
+  office = Office { meeting_id: client.send(Server.meetings.list())[0].id, client }
+  secretary = office.add_branch(name)
+  _ = secretary.vary(secretary.propose(saying("Buy {name} cars")), saying("Lease {name} cars"))
+  secretary.client.send(
+    Server.wordings.withdraw(secretary.propose(saying("Sell {name} cars")).seen())
+  )
+
+  (member, signed_out, (leaver, leaver_id)) =
+    (joined("member-{name}"), joined("old-{name}"), invited("left-{name}", :general_secretary))
+  expect signed_out.post("/_calls/sign_out", "").status() == 204
+  office.client.send(Server.people.set_disabled(leaver_id, true))
+  Customer {
+    people: [office.client, secretary.client, member],
+    refused: [
+      (signed_out, "/_calls/* except {for_visitors}"),
+      (leaver, "/_calls/* except {for_visitors}"),
+      (member, "/_calls/* except {for_members}"),
+      (secretary.client, "/_calls/* except {for_secretaries}"),
+    ],
+  }
+}
+
+// This plays a scene twice, changing only a secret, and fails if any export then sends an outsider
+// something different.
 test "only a general secretary can tell what a member's email address is" with scenarios {
   set_time_limit(5m)
   two_worlds.run(play, worlds => {
@@ -39,23 +77,4 @@ test "only a general secretary can tell what a member's email address is" with s
     changing = Server.meetings.change("any", Edit.of(march_schedule(), march_schedule(1)))
     for outsider in [bo, anonymous()] { _ = outsider.post_call(changing) }
   })
-}
-
-// This is called for each of two users, on one server. If the test can't make an export work, it
-// prints a line to add here, and a release waits for that.
-fn set_up_users(name: Str) -> Customer {
-  (user, signed_out, office) = (joined(name), joined("old-{name}"), signed_in("office"))
-  expect signed_out.post("/_calls/sign_out", "").status() == 204
-  (leaver, leaver_id) = invited("left-{name}", :general_secretary)
-  Customer {
-    people: [user],
-    staff: [copy office],  // They may see every user's data.
-    staff_only: [
-      "/_calls/people/*",
-      "/_calls/branches/* except /_calls/branches/list",
-      "/_calls/meetings/* except /_calls/meetings/list",
-    ],
-    refused: [(signed_out, "/_calls/account/me")],
-    leavers: [(leaver, office.new_call(Server.people.set_disabled(leaver_id, true)))],
-  }
 }

@@ -37,7 +37,11 @@ export mutation rename(
 export mutation remove(staff: Staff, edit db: State, seen: Seen<Branch>) {
   id = seen.value.id
   seen.check_unchanged(Branch { id, name: access.branch_to_manage(db, staff, id).name })
-  if db.secretaries.count_by(it => it.branch, id) > 0 {
+  if db.has_record(id) {
+    fail calls.invalid("That branch has wordings or votes on record, so it can't be removed.")
+  }
+
+  if db.has_secretary(id) {
     fail calls.invalid("That branch still has a secretary. Change their duties first.")
   }
 

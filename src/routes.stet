@@ -7,7 +7,9 @@ import ./branches
 import ./meetings
 import ./people
 import ./reset
+import ./resolutions
 import ./state { database }
+import ./wordings
 
 // To keep one user from filling the server, add `calls_per_tenant` (`stet doc OVERLOAD`).
 pub fn config() -> http.Config {
@@ -23,6 +25,8 @@ pub fn add(edit router: backend.Router) {
   meetings.add_routes(edit router)
   people.add_routes(edit router)
   reset.add_routes(edit router)
+  resolutions.add_routes(edit router)
+  wordings.add_routes(edit router)
   backend.add_sign_out(edit router, database)
   router.background(() => account_mail.send_codes(database))
   router.background(() => account_mail.send_links(database))

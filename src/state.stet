@@ -1,12 +1,16 @@
 // What the server saves. Rows are held in memory, and each change is synced to a log on disk before
 // the reply is sent. rules.stet has the rules that every change has to follow.
+part invariants
 part rules
 
+import codec
+import sha256
 import unicode
 import server/members
 import server/saved_state
 import server/store
 import ../share/schedules { Phase, Schedule, today }
+import ../share/words { Words, comparable }
 import ./roles { Role }
 
 // A form shows the message that follows each `where`.
@@ -36,6 +40,46 @@ pub data Meeting { schedule: Schedule }
 
 pub fn Meeting.phase(self, now: Moment) -> Phase { @schedule.phase(today(now)) }
 
+// A family of wordings. `last_number` is the newest one's, even if that has been withdrawn.
+pub data Resolution { meeting_id: Text, last_number: Int }
+
+pub data ResolutionIndexes { meeting: store.Index<Text> }
+
+pub ResolutionIndexes is store.Indexes<Text, Resolution> {
+  fn add_keys(edit self, _id: Text, resolution: Resolution) { @meeting.add(resolution.meeting_id) }
+}
+
+// `number` gives its letter, `parent_id` is none for the original, and `branch_id` is its proposer.
+pub data Wording {
+  meeting_id: Text,
+  resolution_id: Text,
+  number: Int,
+  parent_id: Text?,
+  branch_id: Text,
+  words: Words,
+}
+
+// This is equal for two wordings that put the same words before the same meeting.
+pub fn Wording.words_key(self) -> (Text, Text) {
+  (@meeting_id, codec.hex(sha256.sha256(comparable(@words.text))))
+}
+
+pub data WordingIndexes {
+  resolution: store.Index<Text>,
+  parent: store.Index<Text>,
+  branch: store.Index<Text>,
+  words: store.Index<(Text, Text)>,
+}
+
+pub WordingIndexes is store.Indexes<Text, Wording> {
+  fn add_keys(edit self, _id: Text, wording: Wording) {
+    @resolution.add(wording.resolution_id)
+    if wording.parent_id is some(parent_id) { @parent.add(parent_id) }
+    @branch.add(wording.branch_id)
+    @words.add_unique(wording.words_key())
+  }
+}
+
 // Every member may read all of these rows. A table's key is an id, unless it says otherwise.
 pub type State {
   // By user id. Show these to others, and not email addresses.
@@ -44,6 +88,8 @@ pub type State {
   // Each branch secretary's user id, and the id of their branch.
   pub secretaries: store.Table<Text, Text, store.InMemory, SecretaryIndexes> = store.Table(),
   pub meetings: store.Table<Text, Meeting> = store.Table(),
+  pub resolutions: store.Table<Text, Resolution, store.InMemory, ResolutionIndexes> = store.Table(),
+  pub wordings: store.Table<Text, Wording, store.InMemory, WordingIndexes> = store.Table(),
 }
 
 pub State is store.Tables
@@ -62,4 +108,20 @@ pub const store_options: saved_state.Options = saved_state.Options {
 
 pub fn State.branch_name(self, id: Str) -> Text {
   @branches.get(id)?.name else panic("a branch that's in use is never removed")
+}
+
+pub fn State.is_open(self, meeting_id: Str, now: Moment) -> Bool {
+  @meetings.get(meeting_id)?.phase(now) == :open
+}
+
+// A resolution's wordings with their ids, from the original to the newest.
+pub fn State.wordings_of(self, resolution_id: Str) -> List<(Text, Wording)> {
+  @wordings
+    .all_with_key(it => it.resolution, resolution_id)
+    .to_list()
+    .sorted_by(row => row.1.number)
+}
+
+pub fn State.title_of(self, resolution_id: Str) -> Text {
+  @wordings_of(resolution_id)[0].1.words.title
 }

@@ -1,9 +1,11 @@
 // These tests break each rule in `State.rules` on purpose. The mutations never do, so nothing else
 // would notice if a rule were weakened or removed.
 
+import ./coop { saying }
 import ./meetings { day, march_schedule }
 
 // Ann is Biggar's secretary and Bo is Unity's. Voting closes on March 3, for a meeting on March 5.
+// Biggar has proposed wording 1, and wording 2 as a variation of it.
 fn sample_state() -> State {
   var db = State {}
   for (user_id, branch) in [("ann", "biggar"), ("bo", "unity")] {
@@ -12,7 +14,25 @@ fn sample_state() -> State {
   }
 
   db.meetings.insert("2027", needing(1))
+  db.resolutions.insert("cars", Resolution { meeting_id: "2027", last_number: 2 })
+  db.wordings.insert("1", Wording { ..variation(1), parent_id: none })
+  db.wordings.insert("2", variation(2))
   db
+}
+
+fn variation(number: Int) -> Wording {
+  Wording {
+    meeting_id: "2027",
+    resolution_id: "cars",
+    number,
+    parent_id: "1",
+    branch_id: "biggar",
+    words: saying("Buy {number} cars"),
+  }
+}
+
+fn reword(edit db: State, id: Str) {
+  _ = db.wordings.update(id, wording => { wording.words = saying("Sell the cars") })
 }
 
 fn needing(branches: Int) -> Meeting { Meeting { schedule: march_schedule(branches) } }
@@ -51,4 +71,28 @@ test "only a general secretary changes a meeting, and not once it has been held"
   expect is_allowed("gail", on: "2027-03-05", db => db.meetings.put("2027", needing(2)))
   expect not is_allowed("gail", on: "2027-03-06", db => db.meetings.put("2027", needing(2)))
   expect not is_allowed("ann", db => db.meetings.put(each("2027", "2028"), needing(2)))
+}
+
+test "a secretary adds, edits and withdraws only their own branch's wordings" {
+  user_id = each("ann", "bo", "gail", "")
+  expect is_allowed(user_id, db => db.wordings.put("9", variation(9))) == (user_id == "ann")
+  expect is_allowed(user_id, db => reword(edit db, "2")) == (user_id == "ann")
+  expect is_allowed(user_id, db => db.wordings.remove("2")) == (user_id == "ann")
+}
+
+test "no wording changes after the closing day" {
+  (on, is_in_time) = each(("2027-03-03", true), ("2027-03-04", false))
+  expect is_allowed("ann", on: on, db => db.wordings.put("9", variation(9))) == is_in_time
+  expect is_allowed("ann", on: on, db => reword(edit db, "2")) == is_in_time
+}
+
+test "a wording keeps its place in the tree, and its words too once it has a variation" {
+  expect not is_allowed("ann", db => db.wordings.put("2", variation(9)))
+  expect not is_allowed("ann", db => reword(edit db, "1"))
+}
+
+test "a resolution's wordings make one tree" {
+  stray = Wording { ..variation(9), parent_id: each(none, some("9"), some("gone")) }
+  expect not is_allowed("ann", db => db.wordings.put("9", stray))
+  expect not is_allowed("ann", db => db.resolutions.remove("cars"))
 }

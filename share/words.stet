@@ -1,0 +1,47 @@
+// The words of a motion, and what makes two of them the very same.
+import unicode
+
+pub type Title = Text
+  where not comparable(it).is_empty() and it.char_count() <= 80, "Enter up to 80 characters."
+
+pub type MotionText = Text
+  where not comparable(it).is_empty() and it.char_count() <= 6_000,
+    "Enter the wording, in up to 6,000 characters."
+
+// An original's title names its resolution, and a variation's says what it changes. Only the text
+// is voted on.
+pub data Words { title: Title, text: MotionText }
+
+// Leaves out the differences that nobody would hear if the text were read aloud, and that a word
+// processor makes without being asked.
+pub fn comparable(text: Str) -> Text {
+  var plain = ""
+  for c in text.chars {
+    match c {
+      '‘' | '’' => plain.push('\'')
+      '“' | '”' => plain.push('"')
+      _ if unicode.is_default_ignorable(c) => {}
+      else => plain.push_char(c)
+    }
+  }
+
+  unicode.words(unicode.nfc(plain)).join(" ")
+}
+
+// One for each line that isn't blank.
+pub fn paragraphs(text: Str) -> List<Text> {
+  text.lines().map(line => unicode.words(line).join(" ")).filter(line => not line.is_empty())
+}
+
+// Wordings are lettered as a spreadsheet's columns are, from 1.
+pub fn letter(number: Int) -> Text {
+  if number <= 0 { return "" }
+  "{letter((number - 1) / 26)}{Char('A' + u8((number - 1) % 26))}"
+}
+
+expect [1, 2, 26, 27, 52, 53].map(letter) == ["A", "B", "Z", "AA", "AZ", "BA"]
+expect paragraphs(" One  two\r\n\n \nthree") == ["One two", "three"]
+expect comparable(" the\u{a0}Pool’s\n\n“fair”\u{200b}  share ") == `the Pool's "fair" share`
+expect comparable("cafe\u{301}") == comparable("café")
+expect comparable("the Board") != comparable("the board")
+expect comparable("oats, rye") != comparable("oats rye")

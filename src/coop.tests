@@ -1,0 +1,50 @@
+// A small cooperative for scenes to start from, and the calls that they make most.
+import calls { Seen }
+import server/scenarios { TestClient }
+import ../share/words { Words }
+import ./account { signed_in }
+import ./branches
+import ./meetings { march_schedule }
+import ./people { invited }
+import ./resolutions { Resolution }
+import ./wordings { Added, Motion }
+
+pub data Office { client: TestClient, meeting_id: Text }
+pub data Secretary { client: TestClient, branch_id: Text, meeting_id: Text }
+
+// A wording as it was proposed. `address` is its screen's.
+pub data Proposal { resolution_id: Text, id: Text, words: Words, address: Text }
+
+// Signs in the general secretary, who calls the meeting.
+pub fn open_office(branches_needed: Int = 2) -> Office {
+  client = signed_in("office")
+  Office { meeting_id: client.send(Server.meetings.call(march_schedule(branches_needed))), client }
+}
+
+// Adds a branch and its secretary, whose name is the branch's in lower case.
+pub fn Office.add_branch(self, name: Str) -> Secretary {
+  branch_id = @client.send(Server.branches.add(name))
+  (client, _) = invited(name.lower_ascii(), branch_id: branch_id)
+  Secretary { client, branch_id, meeting_id: @meeting_id }
+}
+
+pub fn Office.resolution(self, proposal: Proposal) -> Resolution {
+  @client.send(Server.resolutions.one(proposal.resolution_id))
+}
+
+pub fn saying(title: Str) -> Words { Words { title, text: "BE IT RESOLVED: {title}." } }
+
+pub fn Secretary.propose(self, proposed: Words) -> Proposal {
+  Proposal(@client.send(Server.wordings.propose(@meeting_id, proposed)), proposed)
+}
+
+pub fn Secretary.vary(self, parent: Proposal, proposed: Words) -> Proposal {
+  Proposal(@client.send(Server.wordings.vary(parent.seen(), proposed)), proposed)
+}
+
+fn Proposal.new(added: Added, proposed: Words) -> Proposal {
+  address = "/resolutions/{added.resolution_id}?wording={added.letter}"
+  Proposal { resolution_id: added.resolution_id, id: added.wording_id, words: proposed, address }
+}
+
+pub fn Proposal.seen(self) -> Seen<Motion> { Seen.of(Motion { id: @id, words: @words }) }

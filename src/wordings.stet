@@ -1,0 +1,89 @@
+// How a branch proposes a resolution or a variation, and corrects one that nobody has voted on.
+import calls { Edit, Seen }
+import server/backend { Tx, User }
+import ../share/words { Words, letter }
+import ./access
+import ./state { Resolution, State, Wording }
+
+// A wording as someone saw it. It's passed back in place of an id, so that nobody acts on words
+// that were edited after they read them.
+pub data Motion { id: Text, words: Words }
+
+pub fn Motion.new(id: Str, wording: Wording) -> Motion { Motion { id, words: wording.words } }
+
+// Where the page can find a new wording.
+pub data Added { resolution_id: Text, wording_id: Text, letter: Text }
+
+export mutation propose(
+  user: User,
+  edit db: State,
+  edit tx: Tx,
+  meeting_id: Text,
+  proposed: Words,
+) -> Added {
+  branch_id = access.acting_branch(db, user, meeting_id, tx.now)
+  resolution_id = tx.new_id()
+  add(edit db, edit tx, Wording {
+    meeting_id,
+    resolution_id,
+    number: 1,
+    parent_id: none,
+    branch_id,
+    words: proposed,
+  })
+}
+
+export mutation vary(
+  user: User,
+  edit db: State,
+  edit tx: Tx,
+  seen: Seen<Motion>,
+  proposed: Words,
+) -> Added {
+  parent_id = seen.value.id
+  parent = access.wording(db, user, parent_id)
+  branch_id = access.acting_branch(db, user, parent.meeting_id, tx.now)
+  seen.check_unchanged(Motion(parent_id, parent))
+  number = access.resolution(db, user, parent.resolution_id).last_number + 1
+  add(edit db, edit tx, Wording { ..parent, number, parent_id, branch_id, words: proposed })
+}
+
+fn add(edit db: State, edit tx: Tx, wording: Wording) -> Added {
+  Wording { meeting_id, resolution_id, number, .. } = wording
+  wording_id = tx.new_id()
+  check_words_are_new(db, wording_id, wording)
+  db.resolutions.put(resolution_id, Resolution { meeting_id, last_number: number })
+  db.wordings.insert(wording_id, wording)
+  Added { resolution_id, wording_id, letter: letter(number) }
+}
+
+export mutation correct(
+  user: User,
+  edit db: State,
+  edit tx: Tx,
+  id: Text,
+  change: Edit<Words>,
+) -> Words {
+  var wording = access.wording_to_edit(db, user, id, tx.now)
+  wording.words = change.over(wording.words)
+  check_words_are_new(db, id, wording)
+  db.wordings.put(id, wording)
+  wording.words
+}
+
+export mutation withdraw(user: User, edit db: State, edit tx: Tx, seen: Seen<Motion>) {
+  id = seen.value.id
+  wording = access.wording_to_edit(db, user, id, tx.now)
+  seen.check_unchanged(Motion(id, wording))
+  db.wordings.remove(id)
+  if wording.parent_id is none { db.resolutions.remove(wording.resolution_id) }
+}
+
+// Two copies of the same words would split the branches that carry them, and might sink both.
+fn check_words_are_new(db: State, id: Str, wording: Wording) {
+  (twin_id, twin) = db.wordings.find(it => it.words, wording.words_key()) else return
+  if twin_id == id { return }
+  fail calls.invalid(
+    "Those are the very words of wording {letter(twin.number)} of “{db.title_of(twin.resolution_id)}”. Change something, or record your branch's vote on that one."
+  )
+}
