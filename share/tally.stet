@@ -70,3 +70,6 @@ pub proof fn no_branch_counts_twice(votes: [Vote], branch_ids: [Text], one: Str,
     one == other or not supporters(votes, branch_ids, other).has(id)
   }
 }
+
+// The branches that count toward a wording, and how many it takes to qualify.
+pub data Support { branch_ids: List<Text>, needed: Size }

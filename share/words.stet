@@ -35,8 +35,13 @@ pub fn paragraphs(text: Str) -> List<Text> {
 
 // Wordings are lettered as a spreadsheet's columns are, from 1.
 pub fn letter(number: Int) -> Text {
-  if number <= 0 { return "" }
-  "{letter((number - 1) / 26)}{Char('A' + u8((number - 1) % 26))}"
+  var letters = "", rest = number
+  while rest > 0 {
+    letters = "{Char('A' + u8((rest - 1) % 26))}{letters}"
+    rest = (rest - 1) / 26
+  }
+
+  letters
 }
 
 expect [1, 2, 26, 27, 52, 53].map(letter) == ["A", "B", "Z", "AA", "AZ", "BA"]

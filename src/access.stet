@@ -3,7 +3,7 @@
 import calls
 import server/backend { Staff, User }
 import ./roles
-import ./state { Branch, Meeting, Resolution, State, Wording }
+import ./state { Branch, Entry, Meeting, Resolution, State, Wording }
 
 pub fn is_general_secretary(user: User) -> Bool { roles.with_rank(user.role) is :general_secretary }
 
@@ -63,7 +63,13 @@ pub fn wording_to_edit(db: State, user: User, id: Str, now: Moment) -> Wording {
     fail calls.forbidden("Only the branch that proposed a wording can change it.")
   }
 
-  if db.wordings.count_by(it => it.parent, id) > 0 {
+  if db.is_voted_on(id) {
+    fail calls.invalid(
+      "A branch has voted on this wording, so it can't be changed. Make a variation instead."
+    )
+  }
+
+  if db.has_variation(id) {
     fail calls.invalid("A variation has been made of this wording, so it can't be changed.")
   }
 
@@ -74,4 +80,15 @@ pub fn wording_to_edit(db: State, user: User, id: Str, now: Moment) -> Wording {
 pub fn may_edit(db: State, user: User, id: Str, now: Moment) -> Bool {
   _ = wording_to_edit(db, user, id, now) catch _ { return false }
   true
+}
+
+pub fn entry_to_strike(db: State, user: User, number: Int, now: Moment) -> Entry {
+  entry = db.entries.get(number) else fail calls.not_found("There's no such vote.")
+  meeting_id = wording(db, user, entry.wording_id).meeting_id
+  if entry.branch_id != acting_branch(db, user, meeting_id, now) {
+    fail calls.forbidden("You can only strike out your own branch's votes.")
+  }
+
+  if entry.strike is not none { fail calls.invalid("That vote has already been struck out.") }
+  entry
 }

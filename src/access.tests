@@ -8,6 +8,7 @@ import ./main { play }
 import ./meetings { march_schedule }
 import ./people { Duties, invited }
 import ./wordings
+import ./votes
 
 // Each list says what someone may use, so an export that's added later has to refuse them.
 const for_visitors =
@@ -18,7 +19,7 @@ const for_members = """
   /_calls/resolutions/*
   """
 
-const for_secretaries = "{for_members} /_calls/wordings/*"
+const for_secretaries = "{for_members} /_calls/votes/* /_calls/wordings/*"
 
 // Every member reads the same record, so this is about roles. That one branch can't act for another
 // is a rule in rules.stet.
@@ -40,6 +41,10 @@ fn set_up_branch(name: Str) -> Customer {
   office = Office { meeting_id: client.send(Server.meetings.list())[0].id, client }
   secretary = office.add_branch(name)
   _ = secretary.vary(secretary.propose(saying("Buy {name} cars")), saying("Lease {name} cars"))
+  carried = secretary.propose(saying("Paint {name} cars"))
+  for held_on in ["2027-02-10", "2027-02-11"] { secretary.carry(carried, held_on) }
+  first_entry = if name == access_test.names[0] { 1 } else { 3 }
+  secretary.client.send(Server.votes.strike_out(first_entry, "Wrong day, says {name}"))
   secretary.client.send(
     Server.wordings.withdraw(secretary.propose(saying("Sell {name} cars")).seen())
   )

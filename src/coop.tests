@@ -4,9 +4,10 @@ import server/scenarios { TestClient }
 import ../share/words { Words }
 import ./account { signed_in }
 import ./branches
-import ./meetings { march_schedule }
+import ./meetings { day, march_schedule }
 import ./people { invited }
 import ./resolutions { Resolution }
+import ./votes { Minutes }
 import ./wordings { Added, Motion }
 
 pub data Office { client: TestClient, meeting_id: Text }
@@ -35,11 +36,11 @@ pub fn Office.resolution(self, proposal: Proposal) -> Resolution {
 pub fn saying(title: Str) -> Words { Words { title, text: "BE IT RESOLVED: {title}." } }
 
 pub fn Secretary.propose(self, proposed: Words) -> Proposal {
-  Proposal(@client.send(Server.wordings.propose(@meeting_id, proposed)), proposed)
+  Proposal(@client.send(Server.wordings.propose(@meeting_id, proposed, none)), proposed)
 }
 
 pub fn Secretary.vary(self, parent: Proposal, proposed: Words) -> Proposal {
-  Proposal(@client.send(Server.wordings.vary(parent.seen(), proposed)), proposed)
+  Proposal(@client.send(Server.wordings.vary(parent.seen(), proposed, none)), proposed)
 }
 
 fn Proposal.new(added: Added, proposed: Words) -> Proposal {
@@ -48,3 +49,20 @@ fn Proposal.new(added: Added, proposed: Words) -> Proposal {
 }
 
 pub fn Proposal.seen(self) -> Seen<Motion> { Seen.of(Motion { id: @id, words: @words }) }
+
+pub fn minutes_of(held_on: Str, in_favour: Int = 12, against: Int = 3) -> Minutes {
+  Minutes { held_on: day(held_on), in_favour, against, note: "" }
+}
+
+pub fn Secretary.carry(self, proposal: Proposal, held_on: Str) {
+  @client.send(Server.votes.record(proposal.seen(), minutes_of(held_on)))
+}
+
+pub fn Secretary.defeat(self, proposal: Proposal, held_on: Str) {
+  @client.send(Server.votes.record(proposal.seen(), minutes_of(held_on, in_favour: 4, against: 9)))
+}
+
+// How many branches count toward each of the resolution's wordings.
+pub fn Office.counts(self, proposal: Proposal) -> List<Int> {
+  @resolution(proposal).wordings.map(it => Int(it.support.branch_ids.size))
+}

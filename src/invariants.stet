@@ -17,13 +17,14 @@ pub fn State.has_secretary(self, branch_id: Str) -> Bool {
 
 pub fn State.has_record(self, branch_id: Str) -> Bool {
   @wordings.count_by(it => it.branch, branch_id) > 0
+    or @entries.count_by(it => it.branch, branch_id) > 0
 }
 
 // A parent is older than its variations, so there can't be a loop.
 fn wordings_make_trees(before: State, after: State) -> Bool {
   State { resolutions, wordings, .. } = after
   have_parents = wordings.all_changes(before.wordings, (id, _, new_wording) => {
-    wording = new_wording else return wordings.count_by(it => it.parent, id) == 0
+    wording = new_wording else return not after.has_variation(id)
     if resolutions.get(wording.resolution_id)?.meeting_id != wording.meeting_id { return false }
     parent_id = wording.parent_id else return wording.number == 1
     parent = wordings.get(parent_id) else return false

@@ -9,6 +9,7 @@ import ./people
 import ./reset
 import ./resolutions
 import ./state { database }
+import ./votes
 import ./wordings
 
 // To keep one user from filling the server, add `calls_per_tenant` (`stet doc OVERLOAD`).
@@ -26,6 +27,7 @@ pub fn add(edit router: backend.Router) {
   people.add_routes(edit router)
   reset.add_routes(edit router)
   resolutions.add_routes(edit router)
+  votes.add_routes(edit router)
   wordings.add_routes(edit router)
   backend.add_sign_out(edit router, database)
   router.background(() => account_mail.send_codes(database))

@@ -9,10 +9,104 @@ pub State is saved_state.Stored {
 
   fn rules(before: State, after: State, edit tx: saved_state.Tx) {
     // A new table won't compile until it's listed here, as a reminder to give it rules.
-    State { names: _, branches: _, secretaries: _, meetings: _, resolutions: _, wordings: _ } =
-      after
-    office_rules(before, after, edit tx)
-    wording_rules(before, after, edit tx)
+    State { names, branches, secretaries, meetings, resolutions: _, wordings, entries } = after
+    is_general_secretary = tx.role >= Role.general_secretary.rank
+    own_branch = before.secretaries.get(tx.user_id)
+
+    // ## The general secretary's lists
+
+    tx.guard_rule(
+      "only a general secretary sets someone else's name",
+      is_general_secretary or names.all_changes(before.names, (id, _, _) => id == tx.user_id),
+    )
+
+    kept_branches = tx.keeps_rule(
+      "only a general secretary keeps the list of branches",
+      is_general_secretary or branches.all_changes(before.branches, (_, _, _) => false),
+    )
+    proved require kept_branches
+
+    kept_appointments = tx.keeps_rule(
+      "only a general secretary appoints secretaries",
+      is_general_secretary or secretaries.all_changes(before.secretaries, (_, _, _) => false),
+    )
+    proved require kept_appointments
+
+    kept_meetings = tx.keeps_rule(
+      "only a general secretary changes a meeting, and not once it has been held",
+      meetings.all_changes(before.meetings, (_, old_meeting, _) => {
+        is_general_secretary and old_meeting?.phase(tx.now) != :held
+      }),
+    )
+    proved require kept_meetings
+
+    // ## Wordings
+
+    kept_proposers = tx.keeps_rule(
+      "a secretary adds, edits and withdraws only their own branch's wordings",
+      all_changed_wordings(before, after, wording => wording.branch_id == own_branch),
+    )
+    proved require kept_proposers
+
+    kept_wording_deadline = tx.keeps_rule(
+      "no wording changes after the closing day",
+      all_changed_wordings(before, after, wording => before.is_open(wording.meeting_id, tx.now)),
+    )
+    proved require kept_wording_deadline
+
+    kept_words = tx.keeps_rule(
+      "a wording can't be edited or withdrawn after any branch has voted on it",
+      wordings.all_changes(before.wordings, (id, old_wording, _) => {
+        old_wording is none or not before.is_voted_on(id)
+      }),
+    )
+    proved require kept_words
+
+    kept_tree = tx.keeps_rule(
+      "a wording keeps its place in the tree, and its words too once it has a variation",
+      wordings.all_changes(before.wordings, (id, old_wording, new_wording) => {
+        previous = old_wording else return true
+        is_in_place = new_wording is not some(edited)
+          or edited == Wording { ..previous, words: edited.words }
+        is_in_place and not before.has_variation(id)
+      }),
+    )
+    proved require kept_tree
+
+    // ## Votes
+
+    kept_own_votes = tx.keeps_rule(
+      "a secretary records and strikes out only their own branch's votes",
+      entries.all_changes(before.entries, (_, _, entry) => {
+        entry is some(saved) and saved.branch_id == own_branch
+      }),
+    )
+    proved require kept_own_votes
+
+    kept_record = tx.keeps_rule(
+      "a vote is never changed or erased, except to strike it out",
+      entries.all_changes(before.entries, (_, old_entry, entry) => {
+        old_entry is none
+          or (entry is some(struck) and old_entry == Entry { ..struck, strike: none })
+      }),
+    )
+    proved require kept_record
+
+    kept_dates = tx.keeps_rule(
+      "no vote is dated in the future",
+      entries.all_new_values(before.entries, it => it.minutes.held_on, day => day <= today(tx.now)),
+    )
+    proved require kept_dates
+
+    kept_vote_deadline = tx.keeps_rule(
+      "no vote changes after the closing day",
+      entries.all_changes(before.entries, (_, _, entry) => {
+        entry is some(saved)
+          and wordings.get(saved.wording_id) is some(wording)
+          and before.is_open(wording.meeting_id, tx.now)
+      }),
+    )
+    proved require kept_vote_deadline
   }
 
   fn invariants(before: State, after: State, edit checks: saved_state.Checks) {
@@ -21,70 +115,9 @@ pub State is saved_state.Stored {
   }
 }
 
-fn office_rules(before: State, after: State, edit tx: saved_state.Tx) {
-  State { names, branches, secretaries, meetings, .. } = after
-  is_general_secretary = tx.role >= Role.general_secretary.rank
-
-  tx.guard_rule(
-    "only a general secretary sets someone else's name",
-    is_general_secretary or names.all_changes(before.names, (id, _, _) => id == tx.user_id),
-  )
-
-  kept_branches = tx.keeps_rule(
-    "only a general secretary keeps the list of branches",
-    is_general_secretary or branches.all_changes(before.branches, (_, _, _) => false),
-  )
-  proved require kept_branches
-
-  kept_appointments = tx.keeps_rule(
-    "only a general secretary appoints secretaries",
-    is_general_secretary or secretaries.all_changes(before.secretaries, (_, _, _) => false),
-  )
-  proved require kept_appointments
-
-  kept_meetings = tx.keeps_rule(
-    "only a general secretary changes a meeting, and not once it has been held",
-    meetings.all_changes(before.meetings, (_, old_meeting, _) => {
-      is_general_secretary and old_meeting?.phase(tx.now) != :held
-    }),
-  )
-  proved require kept_meetings
-}
-
-fn wording_rules(before: State, after: State, edit tx: saved_state.Tx) {
-  State { wordings, .. } = after
-  own_branch = before.secretaries.get(tx.user_id)
-
-  kept_proposers = tx.keeps_rule(
-    "a secretary adds, edits and withdraws only their own branch's wordings",
-    wordings.all_old_rows(before.wordings, wording => wording.branch_id == own_branch)
-      and wordings.all_new_values(
-        before.wordings,
-        wording => wording.branch_id,
-        id => id == own_branch,
-      ),
-  )
-  proved require kept_proposers
-
-  kept_deadline = tx.keeps_rule(
-    "no wording changes after the closing day",
-    wordings.all_old_rows(before.wordings, wording => before.is_open(wording.meeting_id, tx.now))
-      and wordings.all_new_values(
-        before.wordings,
-        wording => wording.meeting_id,
-        id => before.is_open(id, tx.now),
-      ),
-  )
-  proved require kept_deadline
-
-  kept_places = tx.keeps_rule(
-    "a wording keeps its place in the tree, and its words too once it has a variation",
-    wordings.all_changes(before.wordings, (id, old_wording, new_wording) => {
-      previous = old_wording else return true
-      before.wordings.count_by(it => it.parent, id) == 0
-        and (new_wording is not some(edited)
-          or edited == Wording { ..previous, words: edited.words })
-    }),
-  )
-  proved require kept_places
+// Tests each wording that was added, edited or removed, both as it was and as it is.
+fn all_changed_wordings(before: State, after: State, passes: fn(Wording) -> Bool) -> Bool {
+  after.wordings.all_changes(before.wordings, (_, old_wording, new_wording) => {
+    (old_wording is not some(was) or passes(was)) and (new_wording is not some(now) or passes(now))
+  })
 }

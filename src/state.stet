@@ -5,11 +5,13 @@ part rules
 
 import codec
 import sha256
+import time
 import unicode
 import server/members
 import server/saved_state
 import server/store
 import ../share/schedules { Phase, Schedule, today }
+import ../share/tally { Support, Vote }
 import ../share/words { Words, comparable }
 import ./roles { Role }
 
@@ -80,6 +82,49 @@ pub WordingIndexes is store.Indexes<Text, Wording> {
   }
 }
 
+pub type Hands = Int where 0 <= it <= 99_999, "Enter a number from 0 to 99,999."
+pub type Remark = Text where it.char_count() <= 200, "Keep the note to 200 characters."
+
+pub type Reason = Text
+  where not it.is_blank() and it.char_count() <= 200, "Say why, in up to 200 characters."
+
+// What a branch's minutes say about one vote.
+pub data Minutes { held_on: time.Date, in_favour: Hands, against: Hands, note: Remark }
+  where in_favour + against > 0, "At least one member has to have voted."
+
+pub data Signature { user_id: Text, at: Moment }
+pub data Strike { reason: Reason, signed: Signature }
+
+// One line of the record of votes.
+pub data Entry {
+  branch_id: Text,
+  wording_id: Text,
+  minutes: Minutes,
+  recorded: Signature,
+  strike: Strike? = none,
+}
+
+pub fn Entry.vote(self, number: Int) -> Vote {
+  Vote {
+    entry: number,
+    branch_id: @branch_id,
+    wording_id: @wording_id,
+    held_on: @minutes.held_on,
+    in_favour: @minutes.in_favour,
+    against: @minutes.against,
+    is_struck: @strike is not none,
+  }
+}
+
+pub data EntryIndexes { wording: store.Index<Text>, branch: store.Index<Text> }
+
+pub EntryIndexes is store.Indexes<Int, Entry> {
+  fn add_keys(edit self, _number: Int, entry: Entry) {
+    @wording.add(entry.wording_id)
+    @branch.add(entry.branch_id)
+  }
+}
+
 // Every member may read all of these rows. A table's key is an id, unless it says otherwise.
 pub type State {
   // By user id. Show these to others, and not email addresses.
@@ -90,6 +135,8 @@ pub type State {
   pub meetings: store.Table<Text, Meeting> = store.Table(),
   pub resolutions: store.Table<Text, Resolution, store.InMemory, ResolutionIndexes> = store.Table(),
   pub wordings: store.Table<Text, Wording, store.InMemory, WordingIndexes> = store.Table(),
+  // Numbered from 1, in the order that they were recorded.
+  pub entries: store.Table<Int, Entry, store.InMemory, EntryIndexes> = store.Table(),
 }
 
 pub State is store.Tables
@@ -124,4 +171,32 @@ pub fn State.wordings_of(self, resolution_id: Str) -> List<(Text, Wording)> {
 
 pub fn State.title_of(self, resolution_id: Str) -> Text {
   @wordings_of(resolution_id)[0].1.words.title
+}
+
+pub fn State.has_variation(self, wording_id: Str) -> Bool {
+  @wordings.count_by(it => it.parent, wording_id) > 0
+}
+
+// A vote that was lost or struck out counts here too.
+pub fn State.is_voted_on(self, wording_id: Str) -> Bool {
+  @entries.count_by(it => it.wording, wording_id) > 0
+}
+
+// The entries for all of a resolution's wordings, in the order that they were recorded.
+pub fn State.entries_on(self, resolution_id: Str) -> List<(Int, Entry)> {
+  wording_ids = @wordings.all_with_key(it => it.resolution, resolution_id).keys()
+  found = wording_ids.flat_map(id => @entries.all_with_key(it => it.wording, id).to_list())
+  found.sorted_by(row => row.0)
+}
+
+pub fn State.votes_on(self, resolution_id: Str) -> List<Vote> {
+  @entries_on(resolution_id).map(((number, entry)) => entry.vote(number))
+}
+
+// `votes` are all those on the wording's resolution.
+pub fn State.support(self, meeting: Meeting, votes: [Vote], wording_id: Str) -> Support {
+  Support {
+    branch_ids: tally.supporters(votes, @branches.all().keys(), wording_id),
+    needed: meeting.schedule.branches_needed,
+  }
 }

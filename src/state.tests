@@ -1,11 +1,11 @@
 // These tests break each rule in `State.rules` on purpose. The mutations never do, so nothing else
 // would notice if a rule were weakened or removed.
 
-import ./coop { saying }
+import ./coop { minutes_of, saying }
 import ./meetings { day, march_schedule }
 
 // Ann is Biggar's secretary and Bo is Unity's. Voting closes on March 3, for a meeting on March 5.
-// Biggar has proposed wording 1, and wording 2 as a variation of it.
+// Biggar has proposed wording 1, and 2 and 3 as variations of it. Unity has carried 3.
 fn sample_state() -> State {
   var db = State {}
   for (user_id, branch) in [("ann", "biggar"), ("bo", "unity")] {
@@ -14,10 +14,22 @@ fn sample_state() -> State {
   }
 
   db.meetings.insert("2027", needing(1))
-  db.resolutions.insert("cars", Resolution { meeting_id: "2027", last_number: 2 })
+  db.resolutions.insert("cars", Resolution { meeting_id: "2027", last_number: 3 })
   db.wordings.insert("1", Wording { ..variation(1), parent_id: none })
   db.wordings.insert("2", variation(2))
+  db.wordings.insert("3", variation(3))
+  db.entries.insert(1, unity_vote("2027-02-10"))
   db
+}
+
+const by_bo = Signature { user_id: "bo", at: Moment.epoch() }
+
+fn unity_vote(held_on: Str) -> Entry {
+  Entry { branch_id: "unity", wording_id: "3", minutes: minutes_of(held_on), recorded: by_bo }
+}
+
+fn strike_first(edit db: State) {
+  _ = db.entries.update(1, entry => { entry.strike = Strike { reason: "Oops", signed: by_bo } })
 }
 
 fn variation(number: Int) -> Wording {
@@ -95,4 +107,22 @@ test "a resolution's wordings make one tree" {
   stray = Wording { ..variation(9), parent_id: each(none, some("9"), some("gone")) }
   expect not is_allowed("ann", db => db.wordings.put("9", stray))
   expect not is_allowed("ann", db => db.resolutions.remove("cars"))
+}
+
+test "a wording can't be edited or withdrawn after any branch has voted on it" {
+  expect not is_allowed("ann", db => reword(edit db, "3"))
+  expect not is_allowed("ann", db => db.wordings.remove("3"))
+}
+
+test "a secretary records and strikes out only their own branch's votes, until the closing day" {
+  (user_id, on) = (each("ann", "bo", "gail", ""), each("2027-03-03", "2027-03-04"))
+  may = user_id == "bo" and on == "2027-03-03"
+  expect is_allowed(user_id, on: on, db => db.entries.put(2, unity_vote("2027-02-11"))) == may
+  expect is_allowed(user_id, on: on, db => strike_first(edit db)) == may
+}
+
+test "a vote is never changed, erased or dated in the future" {
+  expect not is_allowed("bo", db => db.entries.put(1, unity_vote("2027-02-11")))
+  expect not is_allowed("bo", db => db.entries.remove(1))
+  expect not is_allowed("bo", db => db.entries.put(2, unity_vote("2027-03-02")))
 }

@@ -4,6 +4,7 @@ import server/backend { Tx, User }
 import ../share/words { Words, letter }
 import ./access
 import ./state { Resolution, State, Wording }
+import ./votes { Minutes }
 
 // A wording as someone saw it. It's passed back in place of an id, so that nobody acts on words
 // that were edited after they read them.
@@ -14,23 +15,28 @@ pub fn Motion.new(id: Str, wording: Wording) -> Motion { Motion { id, words: wor
 // Where the page can find a new wording.
 pub data Added { resolution_id: Text, wording_id: Text, letter: Text }
 
+// A branch often carries its own words before anyone types them in, so `minutes` may come with
+// them.
 export mutation propose(
   user: User,
   edit db: State,
   edit tx: Tx,
   meeting_id: Text,
   proposed: Words,
+  minutes: Minutes?,
 ) -> Added {
   branch_id = access.acting_branch(db, user, meeting_id, tx.now)
   resolution_id = tx.new_id()
-  add(edit db, edit tx, Wording {
+  original = Wording {
     meeting_id,
     resolution_id,
     number: 1,
     parent_id: none,
     branch_id,
     words: proposed,
-  })
+  }
+
+  add(edit db, edit tx, original, minutes)
 }
 
 export mutation vary(
@@ -39,21 +45,27 @@ export mutation vary(
   edit tx: Tx,
   seen: Seen<Motion>,
   proposed: Words,
+  minutes: Minutes?,
 ) -> Added {
   parent_id = seen.value.id
   parent = access.wording(db, user, parent_id)
   branch_id = access.acting_branch(db, user, parent.meeting_id, tx.now)
   seen.check_unchanged(Motion(parent_id, parent))
   number = access.resolution(db, user, parent.resolution_id).last_number + 1
-  add(edit db, edit tx, Wording { ..parent, number, parent_id, branch_id, words: proposed })
+  variation = Wording { ..parent, number, parent_id, branch_id, words: proposed }
+  add(edit db, edit tx, variation, minutes)
 }
 
-fn add(edit db: State, edit tx: Tx, wording: Wording) -> Added {
+fn add(edit db: State, edit tx: Tx, wording: Wording, minutes: Minutes?) -> Added {
   Wording { meeting_id, resolution_id, number, .. } = wording
   wording_id = tx.new_id()
   check_words_are_new(db, wording_id, wording)
   db.resolutions.put(resolution_id, Resolution { meeting_id, last_number: number })
   db.wordings.insert(wording_id, wording)
+  if minutes is some(vote) {
+    votes.enter(edit db, tx, wording.branch_id, wording_id, vote)
+  }
+
   Added { resolution_id, wording_id, letter: letter(number) }
 }
 

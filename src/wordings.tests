@@ -46,9 +46,10 @@ test "only a secretary proposes, and only their branch edits or withdraws what t
       (office.add_branch("Biggar"), office.add_branch("Unity"), joined("mo"))
     (a, other) = (biggar.propose(saying("Buy cars")), saying("Sell cars"))
     for outsider in [member, office.client] {
-      expect outsider.send(Server.wordings.propose(office.meeting_id, other)) fails e
+      expect outsider.send(Server.wordings.propose(office.meeting_id, other, none)) fails e
         and e.kind is :forbidden
-      expect outsider.send(Server.wordings.vary(a.seen(), other)) fails e and e.kind is :forbidden
+      expect outsider.send(Server.wordings.vary(a.seen(), other, none)) fails e
+        and e.kind is :forbidden
     }
 
     for outsider in [member, office.client, unity.client] {

@@ -1,0 +1,73 @@
+// How a secretary records their branch's votes, and strikes out a mistake.
+import calls { Seen }
+import server/backend { Tx, User }
+import ../share/schedules { today }
+import ./access
+import ./state { Entry, Signature, State, Strike }
+import ./wordings { Motion }
+
+pub type Minutes = state.Minutes
+pub type Reason = state.Reason
+
+export mutation record(
+  user: User,
+  edit db: State,
+  edit tx: Tx,
+  seen: Seen<Motion>,
+  minutes: Minutes,
+) {
+  wording_id = seen.value.id
+  wording = access.wording(db, user, wording_id)
+  branch_id = access.acting_branch(db, user, wording.meeting_id, tx.now)
+  seen.check_unchanged(
+    Motion(wording_id, wording),
+    message: "This wording has been edited since you read it. Check it against your minutes.",
+  )
+
+  enter(edit db, tx, branch_id, wording_id, minutes)
+}
+
+// Adds a vote to the record, once the caller has found which branch the user acts for.
+pub fn enter(edit db: State, tx: Tx, branch_id: Str, wording_id: Str, minutes: Minutes) {
+  check_date(minutes, tx.now)
+  entry = Entry {
+    branch_id,
+    wording_id,
+    minutes,
+    recorded: Signature { user_id: tx.user_id, at: tx.now },
+  }
+
+  if is_double_entry(db, entry) { fail calls.invalid("That vote has already been recorded.") }
+  db.entries.insert(db.entries.size() + 1, entry)
+}
+
+fn check_date(minutes: Minutes, now: Moment) {
+  if minutes.held_on > today(now) {
+    fail calls.invalid("A vote can't be recorded before it's held.", field: "minutes.held_on")
+  }
+
+  if today(now).plus_months(-12) is some(year_ago) and minutes.held_on < year_ago {
+    fail calls.invalid("That's over a year ago. Check the year.", field: "minutes.held_on")
+  }
+}
+
+// Two secretaries of one branch may both type in the same minutes. Only the day's last vote is
+// compared, since a meeting can carry one wording, then another, and then go back to the first.
+fn is_double_entry(db: State, entry: Entry) -> Bool {
+  Entry { branch_id, wording_id, minutes, .. } = entry
+  wording = db.wordings.get(wording_id) else panic("the caller has found or added it")
+  votes = db.votes_on(wording.resolution_id)
+  last = votes.last_where(
+    it => it.branch_id == branch_id and it.held_on == minutes.held_on and not it.is_struck
+  ) else return false
+  last.wording_id == wording_id
+    and last.in_favour == minutes.in_favour
+    and last.against == minutes.against
+}
+
+// An entry can't change in any other way, so its number says all that the secretary saw.
+export mutation strike_out(user: User, edit db: State, edit tx: Tx, number: Int, reason: Reason) {
+  var entry = access.entry_to_strike(db, user, number, tx.now)
+  entry.strike = Strike { reason, signed: Signature { user_id: tx.user_id, at: tx.now } }
+  db.entries.put(number, entry)
+}
