@@ -73,3 +73,70 @@ pub proof fn no_branch_counts_twice(votes: [Vote], branch_ids: [Text], one: Str,
 
 // The branches that count toward a wording, and how many it takes to qualify.
 pub data Support { branch_ids: List<Text>, needed: Size }
+
+pub fn Support.is_qualified(self) -> Bool { @branch_ids.size >= @needed }
+
+// How many more branches have to adopt the wording.
+pub fn Support.shortfall(self) -> Int { max(0, @needed - @branch_ids.size) }
+
+// Whether this one branch could qualify the wording by adopting it.
+pub fn Support.hinges_on(self, branch_id: Str) -> Bool {
+  @shortfall() == 1 and not @branch_ids.has(branch_id)
+}
+
+// Whether the wording would stop being qualified if one of its branches carried another.
+pub fn Support.has_none_to_spare(self) -> Bool { @branch_ids.size == @needed }
+
+// Says that `next` is `votes` and one more, in which a branch has just carried a wording. No two
+// votes share an entry number, since that's their key in the record.
+spec fn is_adoption(votes: [Vote], adoption: Vote, next: [Vote]) -> Bool {
+  next == votes + [adoption]
+    and (every one in votes {
+      every other in votes { one.entry != other.entry or one == other }
+    })
+    and was_carried_by(adoption, adoption.branch_id)
+    and every vote in votes {
+      (vote.held_on, vote.entry) < (adoption.held_on, adoption.entry)
+    }
+}
+
+// A branch is told that it could qualify a wording exactly when carrying it now would do that.
+pub proof fn adopting_qualifies(
+  votes: [Vote],
+  adoption: Vote,
+  next: [Vote],
+  branch_ids: [Text],
+  needed: Size,
+) {
+  require is_adoption(votes, adoption, next)
+  require branch_ids.count(id => id == adoption.branch_id) == 1
+
+  spec before = Support { branch_ids: supporters(votes, branch_ids, adoption.wording_id), needed }
+  spec after = Support { branch_ids: supporters(next, branch_ids, adoption.wording_id), needed }
+  claim before.hinges_on(adoption.branch_id) == (after.is_qualified() and not before.is_qualified())
+
+  adopting_adds_one(votes, adoption, next, branch_ids)
+}
+
+proof fn adopting_adds_one(votes: [Vote], adoption: Vote, next: [Vote], branch_ids: [Text]) {
+  require is_adoption(votes, adoption, next)
+
+  spec is_new = backed_wording(votes, adoption.branch_id) != adoption.wording_id
+  spec gained = if is_new { branch_ids.count(id => id == adoption.branch_id) } else { 0 }
+  claim supporters(next, branch_ids, adoption.wording_id).size
+    == supporters(votes, branch_ids, adoption.wording_id).size + gained
+
+  if branch_ids.size > 0 {
+    only_the_adopter_moves(votes, adoption, next, branch_ids[0])
+    adopting_adds_one(votes, adoption, next, branch_ids[1..])
+  }
+}
+
+pub proof fn only_the_adopter_moves(votes: [Vote], adoption: Vote, next: [Vote], branch_id: Str) {
+  require is_adoption(votes, adoption, next)
+  claim if branch_id == adoption.branch_id {
+    backed_wording(next, branch_id) == adoption.wording_id
+  } else {
+    backed_wording(next, branch_id) == backed_wording(votes, branch_id)
+  }
+}

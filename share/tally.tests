@@ -32,3 +32,12 @@ test "striking out a vote puts the branch back where it was" {
   struck = Vote { ..cast(2, "biggar", "B", 9), is_struck: true }
   expect backed_wording([cast(1, "biggar", "A", 4), struck], "biggar") == "A"
 }
+
+test "a wording hinges on a branch only when it's one short, and that branch isn't counted yet" {
+  for (needed, shortfall, hinges) in [(1, 0, false), (2, 0, false), (3, 1, true), (4, 2, false)] {
+    support = Support { branch_ids: ["biggar", "unity"], needed }
+    expect support.shortfall() == shortfall and support.is_qualified() == (shortfall == 0)
+    expect support.hinges_on("wadena") == hinges and not support.hinges_on("unity")
+    expect support.has_none_to_spare() == (needed == 2)
+  }
+}
