@@ -5,12 +5,23 @@
 :root {
   --font-heading: Charter, "Bitstream Charter", "Sitka Text", Cambria, Georgia, serif;
   --font-size: 15px;
+  --wheat: light-dark(#c8901a, #e0ac45);
+  --field-green: light-dark(#3a7548, #7dbb8a);
 }
 
+hgroup p { max-width: none }
 .me { display: flex; align-items: center; gap: 0.5rem; color: inherit; text-decoration: none; line-height: 1.2 }
 .me small { display: block; color: var(--muted-foreground) }
 .hint { display: block; margin-top: 0.25rem; color: var(--muted-foreground) }
 .short-form { max-width: 32rem }
+
+/* A motion is set as it would be in the minutes. */
+.motion { font: 1.15rem/1.6 var(--font-heading); overflow-wrap: anywhere }
+.motion p { margin: 0 }
+.motion p + p { margin-top: 0.75em }
+.selected-wording { align-items: start }
+.wording-heading { display: flex; align-items: start; gap: 0.75rem }
+.wording-heading hgroup { flex: 1; min-width: 0 }
 
 .sign-in { width: 100%; max-width: 24rem; margin-inline: auto }
 .signed-out { visibility: hidden }

@@ -11,7 +11,7 @@ import ./votes { Minutes }
 import ./wordings { Added, Motion }
 
 pub data Office { client: TestClient, meeting_id: Text }
-pub data Secretary { client: TestClient, branch_id: Text, meeting_id: Text }
+pub data Secretary { client: TestClient, branch_id: Text, branch_name: Text, meeting_id: Text }
 
 // A wording as it was proposed. `address` is its screen's.
 pub data Proposal { resolution_id: Text, id: Text, words: Words, address: Text }
@@ -26,7 +26,7 @@ pub fn open_office(branches_needed: Int = 2) -> Office {
 pub fn Office.add_branch(self, name: Str) -> Secretary {
   branch_id = @client.send(Server.branches.add(name))
   (client, _) = invited(name.lower_ascii(), branch_id: branch_id)
-  Secretary { client, branch_id, meeting_id: @meeting_id }
+  Secretary { client, branch_id, branch_name: name, meeting_id: @meeting_id }
 }
 
 pub fn Office.resolution(self, proposal: Proposal) -> Resolution {

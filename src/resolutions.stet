@@ -14,6 +14,7 @@ pub data Wording {
   parent_id: Text?,
   proposer: Text,
   support: Support,
+  is_voted_on: Bool,
   may_edit: Bool,
 }
 
@@ -35,6 +36,7 @@ export query one(user: User, db: State, now: Now, id: Text) -> Resolution {
       parent_id: wording.parent_id,
       proposer: db.branch_name(wording.branch_id),
       support: db.support(meeting, votes, wording_id),
+      is_voted_on: db.is_voted_on(wording_id),
       may_edit: access.may_edit(db, user, wording_id, now),
     }),
   }

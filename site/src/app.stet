@@ -8,6 +8,7 @@ import ./branches_screen
 import ./meetings_screen
 import ./people_screen
 import ./reset_screens
+import ./resolution_screen
 import ./sign_in { SignInForm }
 
 // The page's settings, which an ordinary app leaves as they are.

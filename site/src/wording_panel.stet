@@ -1,0 +1,63 @@
+// The wording that's selected in the family tree.
+import icons { Icon }
+import widgets/tabs
+import ../../src/resolutions { Resolution, Wording }
+import ./marks { Letter }
+import ./motion_text { Changes, MotionText }
+
+table Reading | label: Str {
+  words       | "The words"
+  changes     | "What's different"
+}
+
+pub view WordingPanel(resolution: Resolution, wording: Wording) {
+  live others = resolution.wordings.filter(other => other.id != wording.id)
+  var reading = if wording.parent_id is none { Reading.words } else { Reading.changes }
+
+  <article class="card stack wide wording">
+    <div class="wording-heading">
+      <Letter letter={wording.letter}/>
+      <hgroup>
+        <h2>{wording.motion.words.title}</h2>
+        <p>"Proposed by {wording.proposer}"</p>
+      </hgroup>
+      if wording.is_voted_on {
+        <span class="badge end"><Icon name={icons.lock}/>"Words fixed"</span>
+      } else {
+        <span class="badge end">"No votes yet"</span>
+      }
+    </div>
+    if @others.is_empty() {
+      <MotionText text={wording.motion.words.text}/>
+    } else {
+      <tabs.Tabs
+        id="reading"
+        aria-label="Ways to read it"
+        items={Reading.all}
+        selected={@reading}
+        on.select={@reading = value}
+      >
+        view label(tab) { {tab.label} }
+      </tabs.Tabs>
+      <tabs.Panel id="reading" class="stack">
+        match @reading {
+          :words => <MotionText text={wording.motion.words.text}/>
+          :changes => <Comparison wording={wording} others={@others}/>
+        }
+      </tabs.Panel>
+    }
+  </article>
+}
+
+view Comparison(wording: Wording, others: [Wording]) {
+  var chosen_id: Text = wording.parent_id else ""
+
+  base = others.first_where(other => other.id == @chosen_id) else others.first() else return
+
+  <select aria-label="Compare with" value={base.id} on.change={@chosen_id = value}>
+    for other in others {
+      <option value={other.id}>"Compared with {other.letter}: {other.motion.words.title}"</option>
+    }
+  </select>
+  <Changes before={base.motion.words.text} after={wording.motion.words.text}/>
+}
