@@ -76,12 +76,6 @@ pub fn wording_to_edit(db: State, user: User, id: Str, now: Moment) -> Wording {
   saved
 }
 
-// The page offers only what the server would allow.
-pub fn may_edit(db: State, user: User, id: Str, now: Moment) -> Bool {
-  _ = wording_to_edit(db, user, id, now) catch _ { return false }
-  true
-}
-
 pub fn entry_to_strike(db: State, user: User, number: Int, now: Moment) -> Entry {
   entry = db.entries.get(number) else fail calls.not_found("There's no such vote.")
   meeting_id = wording(db, user, entry.wording_id).meeting_id
@@ -91,4 +85,21 @@ pub fn entry_to_strike(db: State, user: User, number: Int, now: Moment) -> Entry
 
   if entry.strike is not none { fail calls.invalid("That vote has already been struck out.") }
   entry
+}
+
+// ## What the page offers
+// These ask the functions above, so a button is shown just when its call would be allowed.
+
+pub fn voting_for(db: State, user: User, meeting_id: Str, now: Moment) -> Text? {
+  acting_branch(db, user, meeting_id, now) catch _ { return none }
+}
+
+pub fn may_edit(db: State, user: User, id: Str, now: Moment) -> Bool {
+  _ = wording_to_edit(db, user, id, now) catch _ { return false }
+  true
+}
+
+pub fn may_strike(db: State, user: User, number: Int, now: Moment) -> Bool {
+  _ = entry_to_strike(db, user, number, now) catch _ { return false }
+  true
 }

@@ -12,7 +12,9 @@ pub data Branch { key id: Text, name: BranchName }
 
 pub Branch is fields.Fields
 
-export query list(user: User, db: State) -> List<Branch> {
+export query list(user: User, db: State) -> List<Branch> { all(db, user) }
+
+pub fn all(db: State, user: User) -> List<Branch> {
   access.branches(db, user).map(((id, branch)) => Branch { id, name: branch.name })
 }
 

@@ -1,8 +1,13 @@
 // What members read about resolutions.
+import fields
+import time
 import server/backend { Now, User }
-import ../share/tally { Support }
+import ../share/schedules { today }
+import ../share/tally { Support, Vote }
 import ../share/words { letter }
 import ./access
+import ./account
+import ./branches { Branch }
 import ./meetings { AnnualMeeting }
 import ./state { State }
 import ./wordings { Motion }
@@ -18,26 +23,93 @@ pub data Wording {
   may_edit: Bool,
 }
 
-// The wordings are in the order of their letters, so the original is first.
-pub data Resolution { id: Text, title: Text, meeting: AnnualMeeting, wordings: List<Wording> }
+// What a vote counts for now. One that was carried is superseded once its branch carries another.
+pub type Effect = counted | superseded | defeated | struck
+
+pub data Signature { name: Text, day: time.Date }
+
+// `strike` says who struck the vote out, and why.
+pub data Entry {
+  vote: Vote,
+  branch: Text,
+  letter: Text,
+  effect: Effect,
+  note: Text,
+  recorded: Signature,
+  strike: (Signature, Text)?,
+  may_strike: Bool,
+}
+
+pub Entry is fields.Fields
+
+// The original wording is first, and so is the latest vote. `voting_for` is the branch that the
+// reader may now act for.
+pub data Resolution {
+  id: Text,
+  title: Text,
+  meeting: AnnualMeeting,
+  branches: List<Branch>,
+  wordings: List<Wording>,
+  entries: List<Entry>,
+  voting_for: Text?,
+}
 
 export query one(user: User, db: State, now: Now, id: Text) -> Resolution {
   meeting_id = access.resolution(db, user, id).meeting_id
   meeting = access.meeting(db, user, meeting_id)
-  votes = db.votes_on(id)
   Resolution {
     id,
     title: db.title_of(id),
     meeting: meetings.describe(meeting_id, meeting.schedule, now),
-    wordings: db.wordings_of(id).map(((wording_id, wording)) => Wording {
-      id: wording_id,
-      letter: letter(wording.number),
-      motion: Motion(wording_id, wording),
-      parent_id: wording.parent_id,
-      proposer: db.branch_name(wording.branch_id),
-      support: db.support(meeting, votes, wording_id),
-      is_voted_on: db.is_voted_on(wording_id),
-      may_edit: access.may_edit(db, user, wording_id, now),
-    }),
+    branches: branches.all(db, user),
+    wordings: family_of(db, user, now, meeting, id),
+    entries: record_of(db, user, now, id),
+    voting_for: access.voting_for(db, user, meeting_id, now),
   }
+}
+
+fn family_of(
+  db: State,
+  user: User,
+  now: Moment,
+  meeting: state.Meeting,
+  resolution_id: Str,
+) -> List<Wording> {
+  votes = db.votes_on(resolution_id)
+  db.wordings_of(resolution_id).map(((id, wording)) => Wording {
+    id,
+    letter: letter(wording.number),
+    motion: Motion(id, wording),
+    parent_id: wording.parent_id,
+    proposer: db.branch_name(wording.branch_id),
+    support: db.support(meeting, votes, id),
+    is_voted_on: db.is_voted_on(id),
+    may_edit: access.may_edit(db, user, id, now),
+  })
+}
+
+fn record_of(db: State, user: User, now: Moment, resolution_id: Str) -> List<Entry> {
+  votes = db.votes_on(resolution_id)
+  entries = db.entries_on(resolution_id).map(((number, entry)) => Entry {
+    vote: entry.vote(number),
+    branch: db.branch_name(entry.branch_id),
+    letter: letter(access.wording(db, user, entry.wording_id).number),
+    effect: effect_of(entry.vote(number), votes),
+    note: entry.minutes.note,
+    recorded: Signature(db, entry.recorded),
+    strike: entry.strike.map(strike => (Signature(db, strike.signed), Text(strike.reason))),
+    may_strike: access.may_strike(db, user, number, now),
+  })
+
+  entries.sorted_by(entry => (entry.vote.held_on, entry.vote.entry)).reversed()
+}
+
+fn effect_of(vote: Vote, votes: [Vote]) -> Effect {
+  if vote.is_struck { return :struck }
+  if not vote.is_carried() { return :defeated }
+  if tally.counted_vote(votes, vote.branch_id) == vote { :counted } else { :superseded }
+}
+
+fn Signature.new(db: State, signed: state.Signature) -> Signature {
+  Signature { name: account.name_of(db, signed.user_id), day: today(signed.at) }
 }

@@ -1,6 +1,6 @@
 // These read back what the screens show of the season that's described in season.tests.
-import test_tabs { css }
-import server/scenarios
+import test_tabs { BrowserTab, css }
+import server/scenarios { wait }
 import ./main { play }
 import ./season { winter }
 
@@ -36,5 +36,70 @@ test "a variation shows how it differs from its parent, or from any other wordin
 
     tab.click("The words")
     expect tab.texts(css(".motion p")).join("\n") == season.rail[3].words.text
+  })
+}
+
+test "a wording shows who counts toward it, who could qualify it, and at what cost" {
+  play(() => {
+    season = winter()
+    tab = season.office.client.open_tab(season.rail[0].address)
+    expect tab.texts(css(".supporters li")) == ["Biggar", "Kindersley"]
+    expect tab.texts(css(".outlook")) == ["Any one of these branches, by adopting it."]
+    expect tab.texts(css(".camp h3, .camp li")) == [
+      "Not counting toward any wording", "Rosetown (defeated it)", "Weyburn",
+      "Would leave B short of qualifying", "Melfort", "Tisdale", "Unity",
+      "Would leave D", "Wadena",
+    ]
+
+    tab.click(css("#wording-D"))
+    expect tab.texts(css(".outlook")) == ["Any 2 of these branches, by adopting it."]
+    expect tab.texts(css(".camp li"))
+      == ["Rosetown", "Weyburn", "Biggar", "Kindersley", "Melfort", "Tisdale", "Unity"]
+
+    tab.click(css("#wording-B"))
+    expect tab.has_text(css(".outlook"), "none to spare") and tab.count(css(".camp")) == 0
+    tab.visit(season.drying.address)
+    expect tab.texts(css(".outlook")) == ["It has 1 branch to spare."]
+  })
+}
+
+test "once voting has closed, nobody is said to be able to qualify a wording" {
+  play(() => {
+    season = winter()
+    wait(69h)
+    tab = season.branch("Unity").client.open_tab(season.rail[0].address)
+    expect tab.texts(css(".outlook")) == ["Voting has closed, and it's 1 branch short."]
+    expect tab.count(css(".camp")) == 0 and tab.count(css("tbody button")) == 0
+  })
+}
+
+// The first five cells of each row of the record.
+fn record_rows(tab: BrowserTab) -> List<Text> {
+  tab.texts(css("tbody tr > :nth-child(-n+5)")).chunks(5).map(cells => cells.join(" | "))
+}
+
+test "the record says what each vote counts for, and a secretary strikes out their own" {
+  play(() => {
+    season = winter()
+    tab = season.branch("Unity").client.open_tab(season.rail[0].address)
+    expect record_rows(tab) == [
+      "Wadena | Feb 9, 2027 | D | 12–3 | Carried",
+      "Unity | Jan 20, 2027 | B | 12–3 | Carried",
+      "Tisdale | Jan 20, 2027 | B | 12–3 | Carried",
+      "Melfort | Jan 20, 2027 | B | 12–3 | Carried",
+      "Weyburn | Jan 8, 2027 | C | 12–3 | Struck out",
+      "Rosetown | Dec 2, 2026 | A | 4–9 | Defeated",
+      "Unity | Nov 18, 2026 | A | 12–3 | Carried, since replaced",
+      "Kindersley | Nov 18, 2026 | A | 12–3 | Carried",
+      "Biggar | Nov 18, 2026 | A | 12–3 | Carried",
+    ]
+    expect tab.count(css("tbody button")) == 2
+
+    tab.click("Strike out the vote of Jan 20, 2027 on B")
+    tab.type("Reason", "It was only tabled")
+    tab.click("Strike it out")
+    expect tab.is_visible("Struck out by unity, Mar 1, 2027: It was only tabled")
+    expect record_rows(tab)[6] == "Unity | Nov 18, 2026 | A | 12–3 | Carried"
+    expect tab.texts(css(".node .verdict")) == ["Qualified", "One short", "2 short", "3 short"]
   })
 }

@@ -4,6 +4,8 @@ import ../../src/resolutions { Wording }
 import ./family_tree { FamilyTree }
 import ./layout { Shell }
 import ./phrases
+import ./support_panel { SupportPanel }
+import ./vote_record { VoteRecord }
 import ./wording_panel { WordingPanel }
 
 // `wording` is a letter. It's in the address, so that one branch can send another a link to it.
@@ -30,10 +32,12 @@ view ResolutionScreen(id: Text, edit wording: Text = "A") at "/resolutions/{id}"
   if @selected is some(selected) {
     <div class="columns selected-wording">
       <WordingPanel key={selected.id} resolution={@resolution} wording={selected}/>
+      <SupportPanel resolution={@resolution} wording={selected}/>
     </div>
   } else {
     <p class="empty">
       "There's no wording {@wording}. It may have been withdrawn, so choose another from the tree."
     </p>
   }
+  <VoteRecord entries={@resolution.entries}/>
 }
