@@ -23,6 +23,12 @@ hgroup p { max-width: none }
 .wording-heading { display: flex; align-items: start; gap: 0.75rem }
 .wording-heading hgroup { flex: 1; min-width: 0 }
 
+dialog.roomy { width: min(40rem, 100vw - 2rem); max-width: none }
+.quoted { max-height: 13rem; overflow-y: auto; padding: 0.75rem 1rem; border-radius: var(--radius); background: var(--muted) }
+.quoted .motion { font-size: 1.05rem; line-height: 1.45 }
+.minutes { display: grid; grid-template-columns: minmax(9rem, 2fr) 1fr 1fr; gap: 0.75rem }
+.minutes input { width: 100%; min-width: 0 }
+
 .sign-in { width: 100%; max-width: 24rem; margin-inline: auto }
 .signed-out { visibility: hidden }
 .sign-in-again { width: 26rem; border: 0; background: none; box-shadow: none }

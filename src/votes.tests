@@ -1,9 +1,11 @@
 import calls { Edit }
+import test_tabs { BrowserTab, css }
 import server/scenarios { wait }
 import ./account { joined }
 import ./coop { minutes_of, open_office, saying }
 import ./main { play }
 import ./people { Duties, id_of }
+import ./season { winter }
 
 with scenarios
 
@@ -104,5 +106,70 @@ test "after the closing day, no vote is recorded or struck out, even if it was h
     expect biggar.carry(a, "2027-03-02") fails e and e.message.contains("Voting has closed")
     expect biggar.client.send(Server.votes.strike_out(1, "Oops")) fails e
       and e.message.contains("Voting has closed")
+  })
+}
+
+// ## Through the page
+
+pub fn type_minutes(tab: BrowserTab, held_on: Str, in_favour: Int, against: Int) {
+  tab.type("Day of your meeting", held_on)
+  tab.type("In favour", "{in_favour}")
+  tab.type("Against", "{against}")
+}
+
+test "a secretary is told what a vote will do, and then it does that" with test_tabs {
+  play(() => {
+    season = winter()
+    tab = season.branch("Melfort").client.open_tab(season.rail[0].address)
+    tab.click("Record our vote")
+    for (held_on, in_favour, expected) in [
+      ("2027-02-20", 6, "Defeated. Your branch still counts toward B."),
+      ("2027-02-20", 7, "A tie is a defeat. Your branch still counts toward B."),
+      (
+        "2027-01-19",
+        8,
+        "Carried, but a later vote replaces it. Your branch still counts toward B.",
+      ),
+      (
+        "2027-01-20",
+        8,
+        "Carried. Your branch will count toward these words, which qualifies them. It leaves B, which will no longer be qualified.",
+      ),
+    ] {
+      type_minutes(tab, held_on, in_favour, 7)
+      expect tab.texts(css(".consequence")) == [expected]
+    }
+
+    tab.type("Note (optional)", "Moved by Olson")
+    tab.click("Record the vote")
+    expect tab.texts(css(".node .count")) == ["3 of 3", "2 of 3", "1 of 3", "0 of 3"]
+    expect tab.has_text(css(".record"), "Moved by Olson") and tab.has_text(css(".record"), "8–7")
+  })
+}
+
+test "a mistake in a vote is explained, and what was typed stays" with test_tabs {
+  play(() => {
+    biggar = open_office().add_branch("Biggar")
+    tab = biggar.client.open_tab(biggar.propose(saying("Buy cars")).address)
+    tab.click("Record our vote")
+    type_minutes(tab, "2027-02-20", 0, 0)
+    tab.click("Record the vote")
+    expect tab.is_visible("At least one member has to have voted.")
+
+    type_minutes(tab, "2027-12-20", 9, 0)
+    tab.click("Record the vote")
+    expect tab.is_visible("A vote can't be recorded before it's held.")
+    expect tab.value("In favour") == "9"
+  })
+}
+
+test "nobody but a secretary is offered the vote form" with test_tabs {
+  play(() => {
+    office = open_office()
+    address = office.add_branch("Biggar").propose(saying("Buy cars")).address
+    for reader in [office.client, joined("mo")] {
+      tab = reader.open_tab(address)
+      expect tab.is_visible("BE IT RESOLVED: Buy cars.") and not tab.is_visible("Record our vote")
+    }
   })
 }

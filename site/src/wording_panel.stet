@@ -4,6 +4,7 @@ import widgets/tabs
 import ../../src/resolutions { Resolution, Wording }
 import ./marks { Letter }
 import ./motion_text { Changes, MotionText }
+import ./vote_form { VoteDialog }
 
 table Reading | label: Str {
   words       | "The words"
@@ -13,6 +14,7 @@ table Reading | label: Str {
 pub view WordingPanel(resolution: Resolution, wording: Wording) {
   live others = resolution.wordings.filter(other => other.id != wording.id)
   var reading = if wording.parent_id is none { Reading.words } else { Reading.changes }
+  var is_voting = false
 
   <article class="card stack wide wording">
     <div class="wording-heading">
@@ -45,6 +47,16 @@ pub view WordingPanel(resolution: Resolution, wording: Wording) {
           :changes => <Comparison wording={wording} others={@others}/>
         }
       </tabs.Panel>
+    }
+    if resolution.voting_for is not none {
+      <div class="row">
+        <button class="primary" on.click={@is_voting = true}>
+          <Icon name={icons.vote}/>"Record our vote"
+        </button>
+      </div>
+    }
+    if @is_voting {
+      <VoteDialog resolution={resolution} wording={wording} on.close={@is_voting = false}/>
     }
   </article>
 }

@@ -1,0 +1,93 @@
+// Where a secretary copies a vote from their minutes, and sees what it will do before it's saved.
+import calls
+import editing { Draft }
+import widgets/dialog
+import widgets/toasts
+import ../../share/tally { Vote }
+import ../../src/resolutions { Resolution, Wording }
+import ../../src/votes { Minutes }
+import ./layout { Field }
+import ./motion_text { MotionText }
+
+pub view VoteDialog(resolution: Resolution, wording: Wording, on.close) {
+  live decision = calls.deciding_on(wording.motion)
+  var draft = Draft<Minutes>.blank()
+
+  <dialog.Dialog class="roomy" aria-label="Your branch's vote" on.close={on.close()}>
+    <h2>"Your branch's vote on wording {wording.letter}"</h2>
+    <form
+      edits={edit @draft}
+      key={wording.id}
+      on.submit={
+        await Server.votes.record(@decision.seen, form)
+        toasts.show("Your branch's vote has been recorded.", kind: :success)
+        on.close()
+      }
+    >
+      <div class="quoted" tabindex="0"><MotionText text={wording.motion.words.text}/></div>
+      <small class="hint">
+        "If your meeting changed even one word, record a variation instead."
+      </small>
+      <MinutesFields minutes={edit @draft}/>
+      <Consequence resolution={resolution} wording_id={wording.id} minutes={@draft.value()}/>
+      <footer>
+        <button type="button" on.click={on.close()}>"Cancel"</button>
+        <button class="primary">"Record the vote"</button>
+      </footer>
+    </form>
+  </dialog.Dialog>
+}
+
+// The day has no default, since it decides which of a branch's votes counts.
+pub view MinutesFields(edit minutes: Draft<Minutes>) {
+  <div class="minutes">
+    <Field label="Day of your meeting" type="date" value={edit @minutes.held_on} required/>
+    <Field label="In favour" inputmode="numeric" value={edit @minutes.in_favour} required/>
+    <Field label="Against" inputmode="numeric" value={edit @minutes.against} required/>
+  </div>
+  <Field
+    label="Note (optional)"
+    placeholder="Who moved and seconded it, or the page of your minutes"
+    value={edit @minutes.note}
+  />
+}
+
+// `wording_id` is "" for a variation that's being saved along with this vote.
+pub view Consequence(resolution: Resolution, wording_id: Str, minutes: Minutes?) {
+  branch_id = resolution.voting_for else return
+  Minutes { held_on, in_favour, against, .. } = minutes else return
+  vote = Vote { entry: Int.max_value(), branch_id, wording_id, held_on, in_favour, against }
+
+  <p class="alert consequence" role="status">{consequence(resolution, vote)}</p>
+}
+
+fn consequence(resolution: Resolution, vote: Vote) -> Text {
+  counted = tally.counted_vote(resolution.entries.map(entry => entry.vote), vote.branch_id)
+  backed = resolution.wordings.first_where(it => it.id == counted?.wording_id)
+  stays = backed.map(it => "Your branch still counts toward {it.letter}.")
+    else "Your branch won't count toward any wording."
+
+  if vote.in_favour == vote.against { return "A tie is a defeat. {stays}" }
+  if not vote.is_carried() { return "Defeated. {stays}" }
+  if backed?.id == vote.wording_id { return "Carried again. {stays}" }
+  if counted?.is_after(vote) == true { return "Carried, but a later vote replaces it. {stays}" }
+
+  var text = "Carried. Your branch will count toward these words"
+  adopted = resolution.wordings.first_where(it => it.id == vote.wording_id)
+  text += if adopted?.support.hinges_on(vote.branch_id) == true {
+    ", which qualifies them."
+  } else {
+    "."
+  }
+
+  if backed is some(left) {
+    text += " It leaves {left.letter}"
+    text += if left.support.has_none_to_spare() {
+      ", which will no longer be qualified."
+    } else {
+      "."
+    }
+  }
+
+  text
+}
