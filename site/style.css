@@ -15,6 +15,12 @@ hgroup p { max-width: none }
 .hint { display: block; margin-top: 0.25rem; color: var(--muted-foreground) }
 .short-form { max-width: 32rem }
 
+/* This marks the wording that a branch counts toward. */
+.ours {
+  display: inline-block; padding: 0 0.5rem; border-radius: 1rem;
+  background: var(--foreground); color: var(--background); font-size: 0.72rem; line-height: 1.1rem;
+}
+
 /* A motion is set as it would be in the minutes. */
 .motion { font: 1.15rem/1.6 var(--font-heading); overflow-wrap: anywhere }
 .motion p { margin: 0 }

@@ -28,6 +28,11 @@ pub fn meeting(db: State, _user: User, id: Str) -> Meeting {
   db.meetings.get(id) else fail calls.not_found("There's no such annual meeting.")
 }
 
+// The meeting that an address names, or else the latest one.
+pub fn chosen_meeting_id(db: State, _user: User, id: Text?) -> Text? {
+  id else db.meetings.all().keys().last()
+}
+
 pub fn meeting_to_manage(db: State, _staff: Staff, id: Str, now: Moment) -> Meeting {
   saved = db.meetings.get(id) else fail calls.not_found("There's no such annual meeting.")
   if saved.phase(now) is :held {
@@ -35,6 +40,11 @@ pub fn meeting_to_manage(db: State, _staff: Staff, id: Str, now: Moment) -> Meet
   }
 
   saved
+}
+
+// In the order that they were proposed.
+pub fn resolution_ids(db: State, _user: User, meeting_id: Str) -> List<Text> {
+  db.resolutions.all_with_key(it => it.meeting, meeting_id).keys()
 }
 
 pub fn resolution(db: State, _user: User, id: Str) -> Resolution {

@@ -15,8 +15,8 @@ const for_visitors =
   "/_calls/account/join /_calls/account/sign_in /_calls/reset/* /_calls/session /_calls/sign_out"
 
 const for_members = """
-  {for_visitors} /_calls/account/* /_calls/changes /_calls/branches/list /_calls/meetings/list
-  /_calls/resolutions/*
+  {for_visitors} /_calls/account/* /_calls/branches/list /_calls/meetings/list
+  /_calls/overview/* /_calls/resolutions/*
   """
 
 const for_secretaries = "{for_members} /_calls/votes/* /_calls/wordings/*"

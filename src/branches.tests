@@ -7,7 +7,7 @@ with scenarios
 
 test "the general secretary adds, renames and removes branches" with test_tabs {
   play(() => {
-    tab = signed_in("office").open_tab("/")
+    tab = signed_in("office").open_tab("/branches")
     expect tab.is_visible("No branches have been added yet.")
     for name in ["Wadena", " biggar ", "Melfort"] {
       tab.type("New branch", name)
@@ -40,7 +40,7 @@ test "a member reads the list of branches, and can't change it" with test_tabs {
   play(() => {
     id = signed_in("office").send(Server.branches.add("Biggar"))
     ann = joined("ann")
-    tab = ann.open_tab("/")
+    tab = ann.open_tab("/branches")
     expect tab.is_visible("Biggar")
     expect not tab.is_visible("Add branch") and not tab.is_visible("Rename Biggar")
     expect ann.send(Server.branches.add("Unity")) fails e and e.kind is :forbidden

@@ -5,6 +5,7 @@ import ./account
 import ./account_mail
 import ./branches
 import ./meetings
+import ./overview
 import ./people
 import ./reset
 import ./resolutions
@@ -24,6 +25,7 @@ pub fn add(edit router: backend.Router) {
   account.add_routes(edit router)
   branches.add_routes(edit router)
   meetings.add_routes(edit router)
+  overview.add_routes(edit router)
   people.add_routes(edit router)
   reset.add_routes(edit router)
   resolutions.add_routes(edit router)

@@ -6,6 +6,7 @@ import ./layout { Layout }
 import ./account_screen
 import ./branches_screen
 import ./meetings_screen
+import ./overview_screen
 import ./people_screen
 import ./reset_screens
 import ./resolution_screen
@@ -23,7 +24,7 @@ view ErrorPage(error: CallError) at else in Layout {
   } else {
     <main class="flow narrow">
       <h1>{error.message}</h1>
-      <a href="/">"Go to the first page"</a>
+      <a href="/">"Go to the resolutions"</a>
     </main>
   }
 }

@@ -7,7 +7,7 @@ import ../../src/account
 import ../../src/branches { Branch }
 import ./layout { Field, Shell }
 
-view BranchesScreen() at "/" in Shell {
+view BranchesScreen() at "/branches" in Shell {
   live me = await Server.account.me()
   live listed = await Server.branches.list()
   live columns = [

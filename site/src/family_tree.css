@@ -18,11 +18,7 @@ li { position: relative; margin: 0 }
 .heading, .standing { display: flex; gap: 0.6rem }
 .heading strong { display: block; font-weight: 600; line-height: 1.25 }
 .heading small { color: var(--muted-foreground) }
-
-.ours {
-  position: absolute; top: -0.6rem; right: 0.75rem; padding: 0 0.5rem; border-radius: 1rem;
-  background: var(--foreground); color: var(--background); font-size: 0.72rem; line-height: 1.1rem;
-}
+.ours { position: absolute; top: -0.6rem; right: 0.75rem }
 
 /* On a wide screen, the generations run from left to right. */
 @media (width >= 48rem) {

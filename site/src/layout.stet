@@ -32,7 +32,10 @@ pub view Shell(children: view()) in Layout {
     <header>
       <a class="brand" href="/"><Icon name={icons.wheat}/>"Same Words"</a>
       <nav>
-        <a href="/" aria-current={if is_in([""]) { "page" }}>
+        <a href="/" aria-current={if is_in(["", "resolutions", "propose"]) { "page" }}>
+          <Icon name={icons.scroll_text}/>"Resolutions"
+        </a>
+        <a href="/branches" aria-current={if is_in(["branches"]) { "page" }}>
           <Icon name={icons.warehouse}/>"Branches"
         </a>
         <a href="/meetings" aria-current={if is_in(["meetings"]) { "page" }}>

@@ -41,6 +41,13 @@ view MeetingRow(meeting: AnnualMeeting) {
       <p>"{locale.date(@schedule.held_on, :long)}, at {@schedule.place}"</p>
       <small>"{phrases.deadline(meeting)} {phrases.threshold(@schedule)}"</small>
     </div>
+    <a
+      class="button small"
+      href="/?meeting={meeting.id}"
+      aria-label="Resolutions for {@schedule.held_on.year}"
+    >
+      "Resolutions"
+    </a>
   </li>
 }
 

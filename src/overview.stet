@@ -1,0 +1,37 @@
+// How all of one annual meeting's resolutions stand, without their texts or their votes.
+import server/backend { Now, User }
+import ../share/tally { Support }
+import ../share/words { letter }
+import ./access
+import ./meetings { AnnualMeeting }
+import ./state { Meeting, State }
+
+pub data Standing { key letter: Text, title: Text, support: Support }
+pub data Summary { key id: Text, title: Text, proposer: Text, standings: List<Standing> }
+pub data Overview { meeting: AnnualMeeting, resolutions: List<Summary>, may_propose: Bool }
+
+// With no id, this is about the latest meeting, and is none until one has been called.
+export query of_meeting(user: User, db: State, now: Now, meeting_id: Text?) -> Overview? {
+  id = try access.chosen_meeting_id(db, user, meeting_id)
+  meeting = access.meeting(db, user, id)
+  Overview {
+    meeting: meetings.describe(id, meeting.schedule, now),
+    resolutions: access.resolution_ids(db, user, id).map(it => summarize(db, meeting, it)),
+    may_propose: access.voting_for(db, user, id, now) is not none,
+  }
+}
+
+fn summarize(db: State, meeting: Meeting, id: Str) -> Summary {
+  (family, votes) = (db.wordings_of(id), db.votes_on(id))
+  (_, original) = family[0]
+  Summary {
+    id,
+    title: original.words.title,
+    proposer: db.branch_name(original.branch_id),
+    standings: family.map(((wording_id, wording)) => Standing {
+      letter: letter(wording.number),
+      title: wording.words.title,
+      support: db.support(meeting, votes, wording_id),
+    }),
+  }
+}
