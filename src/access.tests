@@ -3,12 +3,13 @@ import server/access_test { Customer }
 import server/scenarios { anonymous }
 import server/two_worlds
 import ./account { joined, signed_in }
-import ./coop { Office, open_office, saying }
+import ./coop { Office, Secretary, minutes_of, open_office, saying }
 import ./main { play }
 import ./meetings { march_schedule }
 import ./people { Duties, invited }
-import ./wordings
+import ./wordings { Submission }
 import ./votes
+import ./resolutions
 
 // Each list says what someone may use, so an export that's added later has to refuse them.
 const for_visitors =
@@ -40,14 +41,7 @@ fn set_up_branch(name: Str) -> Customer {
   client = signed_in("office")
   office = Office { meeting_id: client.send(Server.meetings.list())[0].id, client }
   secretary = office.add_branch(name)
-  _ = secretary.vary(secretary.propose(saying("Buy {name} cars")), saying("Lease {name} cars"))
-  carried = secretary.propose(saying("Paint {name} cars"))
-  for held_on in ["2027-02-10", "2027-02-11"] { secretary.carry(carried, held_on) }
-  first_entry = if name == access_test.names[0] { 1 } else { 3 }
-  secretary.client.send(Server.votes.strike_out(first_entry, "Wrong day, says {name}"))
-  secretary.client.send(
-    Server.wordings.withdraw(secretary.propose(saying("Sell {name} cars")).seen())
-  )
+  do_some_business(secretary, name)
 
   (member, signed_out, (leaver, leaver_id)) =
     (joined("member-{name}"), joined("old-{name}"), invited("left-{name}", :general_secretary))
@@ -82,4 +76,19 @@ test "only a general secretary can tell what a member's email address is" with s
     changing = Server.meetings.change("any", Edit.of(march_schedule(), march_schedule(1)))
     for outsider in [bo, anonymous()] { _ = outsider.post_call(changing) }
   })
+}
+
+// The test can't make up these calls by itself, but copies them once they've worked.
+fn do_some_business(secretary: Secretary, name: Str) {
+  original = secretary.propose(saying("Buy {name} cars"))
+  variation = Submission { words: saying("Lease {name} cars"), minutes: minutes_of("2027-02-10") }
+  _ = secretary.client.send(Server.wordings.vary(original.seen(), variation))
+  for held_on in ["2027-02-11", "2027-02-12"] { secretary.carry(original, held_on) }
+
+  latest = secretary.client.send(Server.resolutions.one(original.resolution_id)).entries[0].vote
+  secretary.client.send(Server.votes.strike_out(latest.entry, "Wrong day, says {name}"))
+  secretary.client.send(
+    Server.wordings.withdraw(secretary.propose(saying("Sell {name} cars")).seen())
+  )
+  _ = secretary.propose(saying("Paint {name} cars"))
 }

@@ -8,7 +8,7 @@ import ./meetings { day, march_schedule }
 import ./people { invited }
 import ./resolutions { Resolution }
 import ./votes { Minutes }
-import ./wordings { Added, Motion }
+import ./wordings { Added, Motion, Submission }
 
 pub data Office { client: TestClient, meeting_id: Text }
 pub data Secretary { client: TestClient, branch_id: Text, branch_name: Text, meeting_id: Text }
@@ -36,11 +36,17 @@ pub fn Office.resolution(self, proposal: Proposal) -> Resolution {
 pub fn saying(title: Str) -> Words { Words { title, text: "BE IT RESOLVED: {title}." } }
 
 pub fn Secretary.propose(self, proposed: Words) -> Proposal {
-  Proposal(@client.send(Server.wordings.propose(@meeting_id, proposed, none)), proposed)
+  Proposal(
+    @client.send(Server.wordings.propose(@meeting_id, Submission { words: proposed })),
+    proposed,
+  )
 }
 
 pub fn Secretary.vary(self, parent: Proposal, proposed: Words) -> Proposal {
-  Proposal(@client.send(Server.wordings.vary(parent.seen(), proposed, none)), proposed)
+  Proposal(
+    @client.send(Server.wordings.vary(parent.seen(), Submission { words: proposed })),
+    proposed,
+  )
 }
 
 fn Proposal.new(added: Added, proposed: Words) -> Proposal {

@@ -6,6 +6,8 @@ import ./access
 import ./state { Entry, Signature, State, Strike }
 import ./wordings { Motion }
 
+pub type Hands = state.Hands
+pub type Remark = state.Remark
 pub type Minutes = state.Minutes
 pub type Reason = state.Reason
 

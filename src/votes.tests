@@ -6,6 +6,7 @@ import ./coop { minutes_of, open_office, saying }
 import ./main { play }
 import ./people { Duties, id_of }
 import ./season { winter }
+import ./wordings { Submission }
 
 with scenarios
 
@@ -87,11 +88,17 @@ test "a variation and the vote on it are saved together or not at all" {
     office = open_office()
     biggar = office.add_branch("Biggar")
     (a, varied) = (biggar.propose(saying("Buy cars")), saying("Lease cars"))
-    expect biggar.client.send(
-      Server.wordings.vary(a.seen(), varied, minutes_of("2027-03-02"))
-    ) fails _
+    expect biggar.client.send(Server.wordings.vary(a.seen(), Submission {
+      words: varied,
+      minutes: minutes_of("2027-03-02"),
+    })) fails _
+
     expect office.counts(a) == [0]
-    _ = biggar.client.send(Server.wordings.vary(a.seen(), varied, minutes_of("2027-03-01")))
+    _ = biggar.client.send(Server.wordings.vary(a.seen(), Submission {
+      words: varied,
+      minutes: minutes_of("2027-03-01"),
+    }))
+
     expect office.counts(a) == [0, 1]
   })
 }

@@ -15,15 +15,15 @@ pub fn Motion.new(id: Str, wording: Wording) -> Motion { Motion { id, words: wor
 // Where the page can find a new wording.
 pub data Added { resolution_id: Text, wording_id: Text, letter: Text }
 
-// A branch often carries its own words before anyone types them in, so `minutes` may come with
-// them.
+// A branch often carries its own words before anyone types them in, so a vote may come with them.
+pub data Submission { words: Words, minutes: Minutes? = none }
+
 export mutation propose(
   user: User,
   edit db: State,
   edit tx: Tx,
   meeting_id: Text,
-  proposed: Words,
-  minutes: Minutes?,
+  submission: Submission,
 ) -> Added {
   branch_id = access.acting_branch(db, user, meeting_id, tx.now)
   resolution_id = tx.new_id()
@@ -33,10 +33,10 @@ export mutation propose(
     number: 1,
     parent_id: none,
     branch_id,
-    words: proposed,
+    words: submission.words,
   }
 
-  add(edit db, edit tx, original, minutes)
+  add(edit db, edit tx, original, submission.minutes)
 }
 
 export mutation vary(
@@ -44,16 +44,15 @@ export mutation vary(
   edit db: State,
   edit tx: Tx,
   seen: Seen<Motion>,
-  proposed: Words,
-  minutes: Minutes?,
+  submission: Submission,
 ) -> Added {
   parent_id = seen.value.id
   parent = access.wording(db, user, parent_id)
   branch_id = access.acting_branch(db, user, parent.meeting_id, tx.now)
   seen.check_unchanged(Motion(parent_id, parent))
   number = access.resolution(db, user, parent.resolution_id).last_number + 1
-  variation = Wording { ..parent, number, parent_id, branch_id, words: proposed }
-  add(edit db, edit tx, variation, minutes)
+  variation = Wording { ..parent, number, parent_id, branch_id, words: submission.words }
+  add(edit db, edit tx, variation, submission.minutes)
 }
 
 fn add(edit db: State, edit tx: Tx, wording: Wording, minutes: Minutes?) -> Added {

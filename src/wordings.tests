@@ -1,8 +1,10 @@
+import test_tabs { css }
 import server/scenarios { wait }
 import ./account { joined }
 import ./coop { open_office, saying }
 import ./main { play }
 import ./resolutions
+import ./votes { type_minutes }
 
 with scenarios
 
@@ -46,9 +48,11 @@ test "only a secretary proposes, and only their branch edits or withdraws what t
       (office.add_branch("Biggar"), office.add_branch("Unity"), joined("mo"))
     (a, other) = (biggar.propose(saying("Buy cars")), saying("Sell cars"))
     for outsider in [member, office.client] {
-      expect outsider.send(Server.wordings.propose(office.meeting_id, other, none)) fails e
-        and e.kind is :forbidden
-      expect outsider.send(Server.wordings.vary(a.seen(), other, none)) fails e
+      expect outsider.send(Server.wordings.propose(office.meeting_id, Submission {
+        words: other,
+      })) fails e and e.kind is :forbidden
+
+      expect outsider.send(Server.wordings.vary(a.seen(), Submission { words: other })) fails e
         and e.kind is :forbidden
     }
 
@@ -92,5 +96,57 @@ test "no wording is added, edited or withdrawn after the closing day" {
       and e.message.contains(closed)
     expect biggar.client.send(Server.wordings.withdraw(a.seen())) fails e
       and e.message.contains(closed)
+  })
+}
+
+// ## Through the page
+
+test "a secretary proposes a resolution, corrects it, and withdraws it" with test_tabs {
+  play(() => {
+    tab = open_office().add_branch("Biggar").client.open_tab("/")
+    tab.click("Propose a resolution")
+    tab.type("Title", "Hopper cars")
+    tab.type("The exact words", "That we buy ten cats.")
+    tab.click("Propose it")
+    expect tab.texts(css("h1")) == ["Hopper cars"] and tab.texts(css(".node .count")) == ["0 of 2"]
+
+    tab.click("Edit")
+    tab.type("The exact words", "That we buy ten cars.")
+    tab.click("Save")
+    expect tab.texts(css(".motion p")) == ["That we buy ten cars."]
+
+    tab.click("Withdraw")
+    tab.click("Withdraw it")
+    expect tab.is_visible("No branch has brought a resolution to this meeting.")
+  })
+}
+
+test "a secretary records a vote on a variation of their own" with test_tabs {
+  play(() => {
+    office = open_office()
+    (biggar, unity) = (office.add_branch("Biggar"), office.add_branch("Unity"))
+    a = biggar.propose(saying("Buy cars"))
+    for branch in [biggar, unity] { branch.carry(a, "2027-01-10") }
+
+    tab = unity.client.open_tab(a.address)
+    tab.click("Make a variation")
+    expect tab.value("The exact words") == a.words.text
+    tab.type("What it changes, in a few words", "Leases them")
+    tab.click("Add the variation")
+    expect tab.has_text(css("form"), "Those are the very words of wording A")
+
+    tab.type("The exact words", "BE IT RESOLVED: Lease cars.")
+    expect tab.texts(css(".changes del, .changes ins")) == ["Buy", "Lease"]
+    tab.click("Our branch has voted on these words")
+    type_minutes(tab, "2027-03-02", 11, 2)
+    tab.click("Add the variation")
+    expect tab.is_visible("A vote can't be recorded before it's held.")
+
+    type_minutes(tab, "2027-02-02", 11, 2)
+    expect tab.has_text(css(".consequence"), "It leaves A, which will no longer be qualified.")
+    tab.click("Add the variation")
+    expect tab.texts(css(".node .count")) == ["1 of 2", "1 of 2"]
+    expect tab.texts(css(".supporters li")) == ["Unity"]
+    expect tab.is_visible("Words fixed") and not tab.is_visible("Edit")
   })
 }

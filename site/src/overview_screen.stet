@@ -35,6 +35,9 @@ view Resolutions(business: Overview, me: Me, edit search: Text) {
       <h1>"Resolutions for the {phrases.meeting_name(@schedule)}"</h1>
       <p>"{phrases.threshold(@schedule)} {phrases.deadline(business.meeting)}"</p>
     </hgroup>
+    if business.may_propose {
+      <a class="button primary" href="/propose"><Icon name={icons.plus}/>"Propose a resolution"</a>
+    }
   </header>
   if business.resolutions.is_empty() {
     <p class="empty">"No branch has brought a resolution to this meeting."</p>

@@ -1,11 +1,12 @@
 // Where a secretary copies a vote from their minutes, and sees what it will do before it's saved.
 import calls
 import editing { Draft }
+import time
 import widgets/dialog
 import widgets/toasts
 import ../../share/tally { Vote }
 import ../../src/resolutions { Resolution, Wording }
-import ../../src/votes { Minutes }
+import ../../src/votes { Hands, Minutes, Remark }
 import ./layout { Field }
 import ./motion_text { MotionText }
 
@@ -28,7 +29,12 @@ pub view VoteDialog(resolution: Resolution, wording: Wording, on.close) {
       <small class="hint">
         "If your meeting changed even one word, record a variation instead."
       </small>
-      <MinutesFields minutes={edit @draft}/>
+      <MinutesFields
+        held_on={edit @draft.held_on}
+        in_favour={edit @draft.in_favour}
+        against={edit @draft.against}
+        note={edit @draft.note}
+      />
       <Consequence resolution={resolution} wording_id={wording.id} minutes={@draft.value()}/>
       <footer>
         <button type="button" on.click={on.close()}>"Cancel"</button>
@@ -39,16 +45,21 @@ pub view VoteDialog(resolution: Resolution, wording: Wording, on.close) {
 }
 
 // The day has no default, since it decides which of a branch's votes counts.
-pub view MinutesFields(edit minutes: Draft<Minutes>) {
+pub view MinutesFields(
+  edit held_on: Draft<time.Date>,
+  edit in_favour: Draft<Hands>,
+  edit against: Draft<Hands>,
+  edit note: Draft<Remark>,
+) {
   <div class="minutes">
-    <Field label="Day of your meeting" type="date" value={edit @minutes.held_on} required/>
-    <Field label="In favour" inputmode="numeric" value={edit @minutes.in_favour} required/>
-    <Field label="Against" inputmode="numeric" value={edit @minutes.against} required/>
+    <Field label="Day of your meeting" type="date" value={edit @held_on} required/>
+    <Field label="In favour" inputmode="numeric" value={edit @in_favour} required/>
+    <Field label="Against" inputmode="numeric" value={edit @against} required/>
   </div>
   <Field
     label="Note (optional)"
     placeholder="Who moved and seconded it, or the page of your minutes"
-    value={edit @minutes.note}
+    value={edit @note}
   />
 }
 

@@ -1,7 +1,11 @@
 // The wording that's selected in the family tree.
+import calls
 import icons { Icon }
+import router
+import widgets/dialog
 import widgets/tabs
 import ../../src/resolutions { Resolution, Wording }
+import ../../src/wordings
 import ./marks { Letter }
 import ./motion_text { Changes, MotionText }
 import ./vote_form { VoteDialog }
@@ -53,6 +57,15 @@ pub view WordingPanel(resolution: Resolution, wording: Wording) {
         <button class="primary" on.click={@is_voting = true}>
           <Icon name={icons.vote}/>"Record our vote"
         </button>
+        <a class="button" href="/resolutions/{resolution.id}/{wording.letter}/vary">
+          <Icon name={icons.git_branch}/>"Make a variation"
+        </a>
+        if wording.may_edit {
+          <a class="button ghost end" href="/resolutions/{resolution.id}/{wording.letter}/edit">
+            "Edit"
+          </a>
+          <WithdrawButton resolution={resolution} wording={wording}/>
+        }
       </div>
     }
     if @is_voting {
@@ -72,4 +85,30 @@ view Comparison(wording: Wording, others: [Wording]) {
     }
   </select>
   <Changes before={base.motion.words.text} after={wording.motion.words.text}/>
+}
+
+view WithdrawButton(resolution: Resolution, wording: Wording) {
+  live decision = calls.deciding_on(wording.motion)
+
+  <button
+    class="ghost"
+    on.click={
+      is_original = wording.parent_id is none
+      question = if is_original {
+        "Withdraw this resolution?"
+      } else {
+        "Withdraw wording {wording.letter}?"
+      }
+      if await dialog.confirm(question, accept: "Withdraw it", is_destructive: true) {
+        await Server.wordings.withdraw(@decision.seen)
+        if is_original {
+          router.replace("/")
+        } else {
+          router.replace("/resolutions/{resolution.id}")
+        }
+      }
+    }
+  >
+    "Withdraw"
+  </button>
 }

@@ -1,0 +1,186 @@
+// Where a secretary writes a resolution or a variation, or corrects one that nobody has voted on.
+import calls
+import drafts
+import editing { Draft }
+import router
+import ../../share/words { Words, comparable }
+import ../../src/overview
+import ../../src/resolutions { Resolution, Wording }
+import ../../src/votes { Minutes }
+import ../../src/wordings { Submission }
+import ./layout { Field, Shell }
+import ./motion_text { Changes }
+import ./phrases
+import ./vote_form { Consequence, MinutesFields }
+
+const only_secretaries =
+  "Only a branch secretary can propose a wording, and only until voting closes."
+
+view ProposeScreen() at "/propose" in Shell {
+  live business = await Server.overview.of_meeting(none)
+  var draft = Draft<Submission>.blank()
+
+  <title>"Propose a resolution"</title>
+  <h1>"Propose a resolution"</h1>
+  if @business is some(business) and business.may_propose {
+    <div class="columns drafting">
+      <form
+        class="card wide"
+        edits={edit @draft}
+        key={business.meeting.id}
+        on.submit={
+          added = await Server.wordings.propose(business.meeting.id, form)
+          show(added.resolution_id, added.letter)
+        }
+      >
+        <WordsFields written={edit @draft.words} is_variation={false}/>
+        <OwnVote minutes={edit @draft.minutes}/>
+        <drafts.Autosave name="resolution"/>
+        <footer>
+          <button type="button" on.click={router.push("/")}>"Cancel"</button>
+          <button class="primary">"Propose it"</button>
+        </footer>
+      </form>
+      <aside class="stack">
+        <h2>"Is it already here?"</h2>
+        <p>
+          "To reach the {phrases.meeting_name(business.meeting.schedule)}, the very same words have to be carried by {phrases.branch_count(business.meeting.schedule.branches_needed)}. If another branch has raised the matter, adopt its wording or make a variation of it."
+        </p>
+        for resolution in business.resolutions {
+          <a href="/resolutions/{resolution.id}">{resolution.title}</a>
+        }
+      </aside>
+    </div>
+  } else {
+    <p class="empty">{only_secretaries}</p>
+  }
+}
+
+view VaryScreen(id: Text, letter: Text) at "/resolutions/{id}/{letter}/vary" in Shell {
+  live resolution = await Server.resolutions.one(id)
+
+  <title>"Make a variation"</title>
+  <hgroup><h1>"A variation of wording {letter}"</h1><p>{@resolution.title}</p></hgroup>
+  match @resolution.wordings.first_where(it => it.letter == letter) {
+    none => <p class="empty">"That wording has been withdrawn."</p>
+    some(_) if @resolution.voting_for is none => <p class="empty">{only_secretaries}</p>
+    some(parent) => <VariationForm resolution={@resolution} parent={parent}/>
+  }
+}
+
+view VariationForm(resolution: Resolution, parent: Wording) {
+  live decision = calls.deciding_on(parent.motion)
+  var draft =
+    Draft<Submission>.blank().preset((edit new) => new.words.text.set(parent.motion.words.text))
+  live typed = @draft.words.text.text()
+
+  <div class="columns drafting">
+    <form
+      class="card wide"
+      edits={edit @draft}
+      key={parent.id}
+      on.submit={
+        added = await Server.wordings.vary(@decision.seen, form)
+        show(resolution.id, added.letter)
+      }
+    >
+      <WordsFields written={edit @draft.words} is_variation={true}/>
+      <OwnVote minutes={edit @draft.minutes}/>
+      <Consequence resolution={resolution} wording_id="" minutes={@draft.minutes.value()}/>
+      <drafts.Autosave name="variation"/>
+      <footer>
+        <button type="button" on.click={show(resolution.id, parent.letter)}>"Cancel"</button>
+        <button class="primary">"Add the variation"</button>
+      </footer>
+    </form>
+    <aside class="stack">
+      <h2>"How it differs from {parent.letter}"</h2>
+      if comparable(@typed) == comparable(parent.motion.words.text) {
+        <p class="empty">"So far these are the very same words."</p>
+      } else {
+        <Changes before={parent.motion.words.text} after={@typed}/>
+      }
+      <p class="muted">
+        "A variation starts with none of {parent.letter}'s support. Each branch has to carry the new words itself."
+      </p>
+    </aside>
+  </div>
+}
+
+view CorrectScreen(id: Text, letter: Text) at "/resolutions/{id}/{letter}/edit" in Shell {
+  live resolution = await Server.resolutions.one(id)
+
+  <title>"Edit a wording"</title>
+  <hgroup><h1>"Edit wording {letter}"</h1><p>{@resolution.title}</p></hgroup>
+  match @resolution.wordings.first_where(it => it.letter == letter) {
+    none => <p class="empty">"That wording has been withdrawn."</p>
+    some(wording) => <CorrectionForm resolution_id={id} wording={wording}/>
+  }
+}
+
+// The form stays if a vote fixes the wording meanwhile, so that what was typed can be copied.
+view CorrectionForm(resolution_id: Str, wording: Wording) {
+  var draft = Draft.of(wording.motion.words)
+
+  <form
+    class="card"
+    edits={edit @draft}
+    key={wording.id}
+    on.submit={
+      await Server.wordings.correct(wording.id, form)
+      show(resolution_id, wording.letter)
+    }
+  >
+    if not wording.may_edit {
+      <p class="alert warning" role="status">
+        "You can't edit this wording now. Only the branch that proposed it can, until it has a vote or a variation, or voting closes."
+      </p>
+    }
+    <WordsFields written={edit @draft} is_variation={wording.parent_id is not none}/>
+    <footer>
+      <button type="button" on.click={show(resolution_id, wording.letter)}>"Cancel"</button>
+      <button class="primary" disabled={not wording.may_edit}>"Save"</button>
+    </footer>
+  </form>
+}
+
+view WordsFields(edit written: Draft<Words>, is_variation: Bool) {
+  <Field
+    label={if is_variation { "What it changes, in a few words" } else { "Title" }}
+    value={edit @written.title}
+    required
+    autocomplete="off"
+  />
+  <div>
+    <label>
+      "The exact words"
+      <textarea
+        class="motion"
+        placeholder="WHEREAS… BE IT RESOLVED that…"
+        value={edit @written.text}
+        required
+      ></textarea>
+    </label>
+  </div>
+}
+
+view OwnVote(edit minutes: Draft<Minutes?>) {
+  <label>
+    <input type="checkbox" checked={edit @minutes}/>"Our branch has voted on these words"
+  </label>
+  if @minutes.is_on() {
+    <MinutesFields
+      held_on={edit @minutes.held_on}
+      in_favour={edit @minutes.in_favour}
+      against={edit @minutes.against}
+      note={edit @minutes.note}
+    />
+    <small class="hint">
+      "Read the words over first. Once they have a vote, they can't be edited."
+    </small>
+  }
+}
+
+fn show(resolution_id: Str, letter: Str) {
+  router.push("/resolutions/{resolution_id}?wording={letter}")
+}
