@@ -97,8 +97,14 @@ pub fn entry_to_strike(db: State, user: User, number: Int, now: Moment) -> Entry
   entry
 }
 
+pub fn wording_to_arrange(db: State, staff: Staff, id: Str, now: Moment) -> Wording {
+  saved = db.wordings.get(id) else fail calls.not_found("That wording has been withdrawn.")
+  _ = meeting_to_manage(db, staff, saved.meeting_id, now)
+  saved
+}
+
 // ## What the page offers
-// These ask the functions above, so a button is shown just when its call would be allowed.
+// A button is shown just when its call would be allowed.
 
 pub fn voting_for(db: State, user: User, meeting_id: Str, now: Moment) -> Text? {
   acting_branch(db, user, meeting_id, now) catch _ { return none }
@@ -112,4 +118,8 @@ pub fn may_edit(db: State, user: User, id: Str, now: Moment) -> Bool {
 pub fn may_strike(db: State, user: User, number: Int, now: Moment) -> Bool {
   _ = entry_to_strike(db, user, number, now) catch _ { return false }
   true
+}
+
+pub fn may_arrange(user: User, annual: Meeting, now: Moment) -> Bool {
+  is_general_secretary(user) and annual.phase(now) is not :held
 }

@@ -10,6 +10,7 @@ import ./people { Duties, invited }
 import ./wordings { Submission }
 import ./votes
 import ./resolutions
+import ./agenda
 
 // Each list says what someone may use, so an export that's added later has to refuse them.
 const for_visitors =
@@ -17,7 +18,7 @@ const for_visitors =
 
 const for_members = """
   {for_visitors} /_calls/account/* /_calls/branches/list /_calls/meetings/list
-  /_calls/overview/* /_calls/resolutions/*
+  /_calls/agenda/of_meeting /_calls/overview/* /_calls/resolutions/*
   """
 
 const for_secretaries = "{for_members} /_calls/votes/* /_calls/wordings/*"
@@ -31,7 +32,7 @@ test "each export refuses those who it isn't for" with scenarios {
 
 fn play_with_meeting(scene: fn()) {
   play(() => {
-    _ = open_office()
+    _ = open_office(branches_needed: 1)
     scene()
   })
 }
@@ -41,7 +42,7 @@ fn set_up_branch(name: Str) -> Customer {
   client = signed_in("office")
   office = Office { meeting_id: client.send(Server.meetings.list())[0].id, client }
   secretary = office.add_branch(name)
-  do_some_business(secretary, name)
+  do_some_business(office, secretary, name)
 
   (member, signed_out, (leaver, leaver_id)) =
     (joined("member-{name}"), joined("old-{name}"), invited("left-{name}", :general_secretary))
@@ -79,11 +80,14 @@ test "only a general secretary can tell what a member's email address is" with s
 }
 
 // The test can't make up these calls by itself, but copies them once they've worked.
-fn do_some_business(secretary: Secretary, name: Str) {
+fn do_some_business(office: Office, secretary: Secretary, name: Str) {
   original = secretary.propose(saying("Buy {name} cars"))
   variation = Submission { words: saying("Lease {name} cars"), minutes: minutes_of("2027-02-10") }
-  _ = secretary.client.send(Server.wordings.vary(original.seen(), variation))
+  varied = secretary.client.send(Server.wordings.vary(original.seen(), variation))
+  office.client.send(Server.agenda.place(varied.wording_id))
   for held_on in ["2027-02-11", "2027-02-12"] { secretary.carry(original, held_on) }
+  office.client.send(Server.agenda.place(original.id))
+  office.client.send(Server.agenda.move(original.id, varied.wording_id))
 
   latest = secretary.client.send(Server.resolutions.one(original.resolution_id)).entries[0].vote
   secretary.client.send(Server.votes.strike_out(latest.entry, "Wrong day, says {name}"))

@@ -9,7 +9,8 @@ pub State is saved_state.Stored {
 
   fn rules(before: State, after: State, edit tx: saved_state.Tx) {
     // A new table won't compile until it's listed here, as a reminder to give it rules.
-    State { names, branches, secretaries, meetings, resolutions: _, wordings, entries } = after
+    State { names, branches, secretaries, meetings, resolutions: _, wordings, entries, agenda } =
+      after
     is_general_secretary = tx.role >= Role.general_secretary.rank
     own_branch = before.secretaries.get(tx.user_id)
 
@@ -107,6 +108,34 @@ pub State is saved_state.Stored {
       }),
     )
     proved require kept_vote_deadline
+
+    // ## The agenda
+
+    kept_agenda = tx.keeps_rule(
+      "only a general secretary changes an agenda",
+      is_general_secretary or agenda.all_changes(before.agenda, (_, _, _) => false),
+    )
+    proved require kept_agenda
+
+    kept_past_agendas = tx.keeps_rule(
+      "an agenda doesn't change once its meeting has been held",
+      agenda.all_old_rows(before.agenda, it => before.is_coming(it.meeting_id, tx.now))
+        and agenda.all_new_values(
+          before.agenda,
+          it => it.meeting_id,
+          id => before.is_coming(id, tx.now),
+        ),
+    )
+    proved require kept_past_agendas
+
+    kept_qualified = tx.keeps_rule(
+      "only a qualified wording is placed on the agenda",
+      agenda.all_changes(
+        before.agenda,
+        (id, old_place, _) => old_place is not none or before.is_qualified(id),
+      ),
+    )
+    proved require kept_qualified
   }
 
   fn invariants(before: State, after: State, edit checks: saved_state.Checks) {

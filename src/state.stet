@@ -125,6 +125,15 @@ pub EntryIndexes is store.Indexes<Int, Entry> {
   }
 }
 
+// Where a wording is on its meeting's agenda. Positions only give the order, and can have gaps.
+pub data Placement { meeting_id: Text, position: Int }
+
+pub data PlacementIndexes { meeting: store.Index<Text> }
+
+pub PlacementIndexes is store.Indexes<Text, Placement> {
+  fn add_keys(edit self, _id: Text, placement: Placement) { @meeting.add(placement.meeting_id) }
+}
+
 // Every member may read all of these rows. A table's key is an id, unless it says otherwise.
 pub type State {
   // By user id. Show these to others, and not email addresses.
@@ -137,6 +146,8 @@ pub type State {
   pub wordings: store.Table<Text, Wording, store.InMemory, WordingIndexes> = store.Table(),
   // Numbered from 1, in the order that they were recorded.
   pub entries: store.Table<Int, Entry, store.InMemory, EntryIndexes> = store.Table(),
+  // By the wording's id, so that none is placed twice.
+  pub agenda: store.Table<Text, Placement, store.InMemory, PlacementIndexes> = store.Table(),
 }
 
 pub State is store.Tables
@@ -159,6 +170,10 @@ pub fn State.branch_name(self, id: Str) -> Text {
 
 pub fn State.is_open(self, meeting_id: Str, now: Moment) -> Bool {
   @meetings.get(meeting_id)?.phase(now) == :open
+}
+
+pub fn State.is_coming(self, meeting_id: Str, now: Moment) -> Bool {
+  @meetings.get(meeting_id) is some(meeting) and meeting.phase(now) is not :held
 }
 
 // A resolution's wordings with their ids, from the original to the newest.
@@ -199,4 +214,16 @@ pub fn State.support(self, meeting: Meeting, votes: [Vote], wording_id: Str) -> 
     branch_ids: tally.supporters(votes, @branches.all().keys(), wording_id),
     needed: meeting.schedule.branches_needed,
   }
+}
+
+pub fn State.is_qualified(self, wording_id: Str) -> Bool {
+  wording = @wordings.get(wording_id) else return false
+  meeting = @meetings.get(wording.meeting_id) else return false
+  @support(meeting, @votes_on(wording.resolution_id), wording_id).is_qualified()
+}
+
+// The ids of the wordings that have been placed on a meeting's agenda, in its order.
+pub fn State.placed_ids(self, meeting_id: Str) -> List<Text> {
+  placed = @agenda.all_with_key(it => it.meeting, meeting_id).to_list()
+  placed.sorted_by(row => row.1.position).map(row => row.0)
 }

@@ -126,3 +126,10 @@ test "a vote is never changed, erased or dated in the future" {
   expect not is_allowed("bo", db => db.entries.remove(1))
   expect not is_allowed("bo", db => db.entries.put(2, unity_vote("2027-03-02")))
 }
+
+test "only a general secretary places a wording, if it's qualified and its meeting is to come" {
+  (user_id, id, on) = (each("gail", "bo"), each("1", "2", "3"), each("2027-03-05", "2027-03-06"))
+  placement = Placement { meeting_id: "2027", position: 1 }
+  expect is_allowed(user_id, on: on, db => db.agenda.put(id, placement))
+    == ((user_id, id, on) == ("gail", "3", "2027-03-05"))
+}

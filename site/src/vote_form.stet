@@ -74,7 +74,7 @@ pub view Consequence(resolution: Resolution, wording_id: Str, minutes: Minutes?)
 
 fn consequence(resolution: Resolution, vote: Vote) -> Text {
   counted = tally.counted_vote(resolution.entries.map(entry => entry.vote), vote.branch_id)
-  backed = resolution.wordings.first_where(it => it.id == counted?.wording_id)
+  backed: read Wording? = resolution.wordings.first_where(it => it.id == counted?.wording_id)
   stays = backed.map(it => "Your branch still counts toward {it.letter}.")
     else "Your branch won't count toward any wording."
 
@@ -84,7 +84,7 @@ fn consequence(resolution: Resolution, vote: Vote) -> Text {
   if counted?.is_after(vote) == true { return "Carried, but a later vote replaces it. {stays}" }
 
   var text = "Carried. Your branch will count toward these words"
-  adopted = resolution.wordings.first_where(it => it.id == vote.wording_id)
+  adopted: read Wording? = resolution.wordings.first_where(it => it.id == vote.wording_id)
   text += if adopted?.support.hinges_on(vote.branch_id) == true {
     ", which qualifies them."
   } else {

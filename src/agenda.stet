@@ -1,0 +1,110 @@
+// An annual meeting's agenda, which the general secretary makes from the qualified wordings.
+import calls
+import server/backend { Now, Staff, Tx, User }
+import ../share/tally { Support }
+import ../share/words { letter }
+import ./access
+import ./meetings { AnnualMeeting }
+import ./state { Meeting, Placement, State }
+
+// `title` is the resolution's, and `carried_by` names the branches that count toward this wording.
+pub data Item {
+  key wording_id: Text,
+  resolution_id: Text,
+  title: Text,
+  letter: Text,
+  text: Text,
+  carried_by: List<Text>,
+  support: Support,
+}
+
+// Only `items` go before the meeting. Those that are `held_back` were placed and have since fallen
+// short, and those that are `waiting` are qualified but haven't been placed.
+pub data Agenda {
+  meeting: AnnualMeeting,
+  items: List<Item>,
+  held_back: List<Item>,
+  waiting: List<Item>,
+  may_arrange: Bool,
+}
+
+// With no id, this is about the latest meeting, and is none until one has been called.
+export query of_meeting(user: User, db: State, now: Now, meeting_id: Text?) -> Agenda? {
+  id = try access.chosen_meeting_id(db, user, meeting_id)
+  meeting = access.meeting(db, user, id)
+  wordings = access.resolution_ids(db, user, id).flat_map(it => items_of(db, meeting, it))
+  placed_ids = db.placed_ids(id)
+  (items, held_back) = sort_placed(wordings, placed_ids)
+  Agenda {
+    meeting: meetings.describe(id, meeting.schedule, now),
+    items,
+    held_back,
+    waiting: wordings.filter(it => it.support.is_qualified() and not placed_ids.has(it.wording_id)),
+    may_arrange: access.may_arrange(user, meeting, now),
+  }
+}
+
+// Returns the placed wordings that go before the meeting, and those that are held back.
+fn sort_placed(wordings: [Item], placed_ids: [Text]) -> (List<Item>, List<Item>) {
+  // The meeting is never asked to debate words that too few branches stand behind.
+  claim every item in result.0 { item.support.branch_ids.size >= item.support.needed }
+
+  placed = placed_ids.filter_map(id => wordings.first_where(it => it.wording_id == id))
+  (
+    placed.filter(it => it.support.is_qualified()),
+    placed.filter(it => not it.support.is_qualified()),
+  )
+}
+
+fn items_of(db: State, meeting: Meeting, resolution_id: Str) -> List<Item> {
+  (title, votes) = (db.title_of(resolution_id), db.votes_on(resolution_id))
+  db.wordings_of(resolution_id).map(((wording_id, wording)) => {
+    support = db.support(meeting, votes, wording_id)
+    Item {
+      wording_id,
+      resolution_id,
+      title,
+      letter: letter(wording.number),
+      text: wording.words.text,
+      carried_by: support.branch_ids.map(id => db.branch_name(id)).sorted(),
+      support,
+    }
+  })
+}
+
+// A qualified wording has votes, so its words can't have changed since the screen showed them. Its
+// support can, and is counted again here.
+export mutation place(staff: Staff, edit db: State, edit tx: Tx, wording_id: Text) {
+  meeting_id = access.wording_to_arrange(db, staff, wording_id, tx.now).meeting_id
+  if db.agenda.has(wording_id) { return }
+  if not db.is_qualified(wording_id) {
+    fail calls.invalid("That wording doesn't have enough branches now, so it wasn't placed.")
+  }
+
+  positions = db.agenda.all_with_key(it => it.meeting, meeting_id).values().map(it => it.position)
+  db.agenda.insert(wording_id, Placement { meeting_id, position: (positions.max() else 0) + 1 })
+}
+
+export mutation take_off(staff: Staff, edit db: State, edit tx: Tx, wording_id: Text) {
+  placement = db.agenda.get(wording_id) else return
+  _ = access.meeting_to_manage(db, staff, placement.meeting_id, tx.now)
+  db.agenda.remove(wording_id)
+}
+
+// Puts a wording just before another, or else last.
+export mutation move(staff: Staff, edit db: State, edit tx: Tx, wording_id: Text, before: Text?) {
+  meeting_id = access.wording_to_arrange(db, staff, wording_id, tx.now).meeting_id
+  order = moved(db.placed_ids(meeting_id), wording_id, before)
+    else fail calls.invalid("The agenda has changed since you saw it, so nothing was moved.")
+  for position, id in order {
+    placement = db.agenda.get(id) else panic("it was found on the agenda")
+    if placement.meeting_id != meeting_id { panic("it was found under this meeting") }
+    db.agenda.put(id, Placement { ..placement, position })
+  }
+}
+
+fn moved(take ids: List<Text>, id: Text, before: Text?) -> List<Text>? {
+  _ = ids.remove(try ids.find(id))
+  ids.insert(if before is some(next) { try ids.find(next) } else { ids.size }, id)
+  ids
+}
