@@ -1,6 +1,7 @@
 // An annual meeting's agenda, which the general secretary makes from the qualified wordings.
 import calls
 import server/backend { Now, Staff, Tx, User }
+import ../share/ordering { moved }
 import ../share/tally { Support }
 import ../share/words { letter }
 import ./access
@@ -101,10 +102,4 @@ export mutation move(staff: Staff, edit db: State, edit tx: Tx, wording_id: Text
     if placement.meeting_id != meeting_id { panic("it was found under this meeting") }
     db.agenda.put(id, Placement { ..placement, position })
   }
-}
-
-fn moved(take ids: List<Text>, id: Text, before: Text?) -> List<Text>? {
-  _ = ids.remove(try ids.find(id))
-  ids.insert(if before is some(next) { try ids.find(next) } else { ids.size }, id)
-  ids
 }

@@ -1,5 +1,6 @@
 // These start from the season that's described in season.tests.
 import calls { Edit }
+import test_tabs { css }
 import server/scenarios { wait }
 import ./coop { Office, Proposal }
 import ./main { play }
@@ -71,5 +72,50 @@ test "only the general secretary arranges the agenda, and not once the meeting h
     }
 
     expect titles(office) == [rail, drying]
+  })
+}
+
+// ## Through the page
+
+test "the general secretary places two wordings, reorders them, and takes one off" with test_tabs {
+  play(() => {
+    season = winter()
+    tab = season.office.client.open_tab("/agenda")
+    expect tab.texts(css(".waiting a")) == [rail, drying]
+    tab.click("Place {rail}, wording B")
+    tab.click("Place {drying}, wording A")
+    expect tab.texts(css(".item h3")) == ["1. {rail}", "2. {drying}"]
+    expect tab.texts(css(".item .motion p")).join("\n")
+      == "{season.rail[1].words.text}\n{season.drying.words.text}"
+    expect tab.texts(css(".carried-by"))[0]
+      == "Wording B, carried in these words by Melfort, Tisdale and Unity."
+    expect tab.is_visible("No qualified wording is waiting.")
+
+    tab.press_in(css(".running-order li:first-child > button:first-child"), "enter")
+    for key in ["arrowdown", "enter"] { tab.press(key) }
+    expect tab.texts(css(".item h3")) == ["1. {drying}", "2. {rail}"]
+
+    tab.click("Take off {drying}, wording A")
+    expect tab.texts(css(".item h3")) == ["1. {rail}"] and tab.texts(css(".waiting a")) == [drying]
+    tab.click("Resolutions")
+    expect tab.texts(css(".verdict"))
+      == ["One short", "On agenda", "3 short", "2 short", "Qualified", "2 short"]
+  })
+}
+
+test "a member's open agenda drops a wording when one of its branches leaves it" with test_tabs {
+  play(() => {
+    season = winter()
+    place_all(season.office, [season.rail[1], season.drying])
+    tab = season.branch("Biggar").client.open_tab("/agenda")
+    season.branch("Unity").carry(season.rail[0], "2027-02-20")
+    wait(15s)
+    expect tab.texts(css(".item h3")) == ["1. {drying}"]
+    expect tab.texts(css(".held-back .letter, .held-back small"))
+      == ["B", "2 branches, of 3 needed"]
+    expect tab.texts(css(".waiting .letter")) == ["A"] and tab.count(css("aside button")) == 0
+
+    tab.visit(season.rail[0].address)
+    expect tab.texts(css(".node .verdict")) == ["Qualified", "One short", "2 short", "3 short"]
   })
 }

@@ -6,7 +6,7 @@ import ./access
 import ./meetings { AnnualMeeting }
 import ./state { Meeting, State }
 
-pub data Standing { key letter: Text, title: Text, support: Support }
+pub data Standing { key letter: Text, title: Text, support: Support, is_placed: Bool }
 pub data Summary { key id: Text, title: Text, proposer: Text, standings: List<Standing> }
 pub data Overview { meeting: AnnualMeeting, resolutions: List<Summary>, may_propose: Bool }
 
@@ -32,6 +32,7 @@ fn summarize(db: State, meeting: Meeting, id: Str) -> Summary {
       letter: letter(wording.number),
       title: wording.words.title,
       support: db.support(meeting, votes, wording_id),
+      is_placed: db.agenda.has(wording_id),
     }),
   }
 }

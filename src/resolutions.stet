@@ -19,6 +19,7 @@ pub data Wording {
   parent_id: Text?,
   proposer: Text,
   support: Support,
+  is_placed: Bool,
   is_voted_on: Bool,
   may_edit: Bool,
 }
@@ -83,6 +84,7 @@ fn family_of(
     parent_id: wording.parent_id,
     proposer: db.branch_name(wording.branch_id),
     support: db.support(meeting, votes, id),
+    is_placed: db.agenda.has(id),
     is_voted_on: db.is_voted_on(id),
     may_edit: access.may_edit(db, user, id, now),
   })

@@ -4,6 +4,7 @@ import calls { CallError }
 import site
 import ./layout { Layout }
 import ./account_screen
+import ./agenda_screen
 import ./branches_screen
 import ./drafting_screens
 import ./meetings_screen

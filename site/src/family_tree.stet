@@ -64,7 +64,7 @@ view Node(wording: Wording, is_selected: Bool, is_ours: Bool, on.select) {
     </span>
     <span class="standing">
       <Meter support={wording.support}/>
-      <Verdict support={wording.support}/>
+      <Verdict support={wording.support} is_placed={wording.is_placed}/>
     </span>
     if is_ours { <span class="ours">"Your branch"</span> }
   </button>

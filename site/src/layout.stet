@@ -36,6 +36,9 @@ pub view Shell(children: view()) in Layout {
         <a href="/" aria-current={if is_in(["", "resolutions", "propose"]) { "page" }}>
           <Icon name={icons.scroll_text}/>"Resolutions"
         </a>
+        <a href="/agenda" aria-current={if is_in(["agenda"]) { "page" }}>
+          <Icon name={icons.gavel}/>"Agenda"
+        </a>
         <a href="/branches" aria-current={if is_in(["branches"]) { "page" }}>
           <Icon name={icons.warehouse}/>"Branches"
         </a>

@@ -27,8 +27,10 @@ pub view Meter(support: Support) {
   </span>
 }
 
-pub view Verdict(support: Support) {
-  if support.is_qualified() {
+pub view Verdict(support: Support, is_placed: Bool) {
+  if support.is_qualified() and is_placed {
+    <span class="verdict badge placed">"On agenda"</span>
+  } else if support.is_qualified() {
     <span class="verdict badge success">"Qualified"</span>
   } else if support.shortfall() == 1 {
     <span class="verdict badge warning">"One short"</span>

@@ -48,6 +48,13 @@ view MeetingRow(meeting: AnnualMeeting) {
     >
       "Resolutions"
     </a>
+    <a
+      class="button small"
+      href="/agenda?meeting={meeting.id}"
+      aria-label="Agenda for {@schedule.held_on.year}"
+    >
+      "Agenda"
+    </a>
   </li>
 }
 

@@ -67,7 +67,9 @@ pub view ResolutionList(resolutions: [Summary], branch_id: Text?, name: Str) {
                 }
               </span>
               <span class="progress"><Meter support={standing.support}/></span>
-              <span class="result"><Verdict support={standing.support}/></span>
+              <span class="result">
+                <Verdict support={standing.support} is_placed={standing.is_placed}/>
+              </span>
             </a>
           }
         </div>

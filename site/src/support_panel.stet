@@ -22,6 +22,13 @@ pub view SupportPanel(resolution: Resolution, wording: Wording) {
       if wording.support.is_qualified() {
         <h2>"It has qualified"</h2>
         <p class="outlook">{margin(resolution, wording)}</p>
+        <a href="/agenda?meeting={resolution.meeting.id}">
+          if wording.is_placed {
+            "It's on the agenda"
+          } else {
+            "It hasn't been placed on the agenda"
+          }
+        </a>
       } else if resolution.meeting.phase is :open {
         <Prospects resolution={resolution} wording={wording}/>
       } else {
