@@ -17,7 +17,8 @@ const for_visitors =
   "/_calls/account/join /_calls/account/sign_in /_calls/reset/* /_calls/session /_calls/sign_out"
 
 const for_members = """
-  {for_visitors} /_calls/account/* /_calls/branches/list /_calls/meetings/list
+  {for_visitors} /_calls/account/* /_calls/branches/list /_calls/branches/directory
+  /_calls/branches/one /_calls/meetings/list
   /_calls/agenda/of_meeting /_calls/overview/* /_calls/resolutions/*
   """
 

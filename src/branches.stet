@@ -1,21 +1,47 @@
 // The cooperative's local branches, which the general secretary keeps the list of.
 import calls { Edit, Seen }
 import fields
+import time
 import unicode
 import server/backend { Staff, Tx, User }
 import ./access
+import ./account
 import ./state { State }
 
 pub type BranchName = state.BranchName
 
 pub data Branch { key id: Text, name: BranchName }
 
-pub Branch is fields.Fields
+// `last_voted` is the day of its latest vote that hasn't been struck out.
+pub data Listing { branch: Branch, secretaries: Text, last_voted: time.Date?, is_in_use: Bool }
+
+pub Listing is fields.Fields
 
 export query list(user: User, db: State) -> List<Branch> { all(db, user) }
 
 pub fn all(db: State, user: User) -> List<Branch> {
   access.branches(db, user).map(((id, branch)) => Branch { id, name: branch.name })
+}
+
+export query directory(user: User, db: State) -> List<Listing> {
+  all(db, user).map(branch => Listing(db, branch))
+}
+
+export query one(user: User, db: State, id: Text) -> Listing {
+  branch = all(db, user).first_where(it => it.id == id)
+    else fail calls.not_found("That branch has been removed.")
+  Listing(db, branch)
+}
+
+fn Listing.new(db: State, branch: Branch) -> Listing {
+  secretary_ids = db.secretaries.all_with_key(it => it.branch, branch.id).keys()
+  entries = db.entries.all_with_key(it => it.branch, branch.id).values()
+  Listing {
+    branch,
+    secretaries: secretary_ids.map(id => account.name_of(db, id)).join(", "),
+    last_voted: entries.filter(it => it.strike is none).map(it => it.minutes.held_on).max(),
+    is_in_use: db.has_record(branch.id) or db.has_secretary(branch.id),
+  }
 }
 
 export mutation add(_staff: Staff, edit db: State, edit tx: Tx, name: BranchName) -> Text {

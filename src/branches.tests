@@ -2,6 +2,7 @@ import test_tabs { css }
 import server/scenarios
 import ./account { joined, signed_in }
 import ./main { play }
+import ./season { winter }
 
 with scenarios
 
@@ -48,5 +49,31 @@ test "a member reads the list of branches, and can't change it" with test_tabs {
       and e.kind is :forbidden
     expect ann.send(Server.branches.remove(Seen.of(Branch { id, name: "Biggar" }))) fails e
       and e.kind is :forbidden
+  })
+}
+
+test "the directory says when each branch last voted, and leads to where it stands" with test_tabs {
+  play(() => {
+    tab = winter().branch("Biggar").client.open_tab("/branches")
+    rows = tab.texts(css("tbody tr > :nth-child(-n+3)")).chunks(3).map(cells => cells.join(" | "))
+    expect rows[5..] == [
+      "Unity | unity | Jan 20, 2027",
+      "Wadena | wadena | Feb 9, 2027",
+      "Weyburn | weyburn | Not yet",
+    ]
+
+    tab.click("Rosetown")
+    expect tab.texts(css(".within-reach a")) == ["Penalties for late rail cars"]
+    expect tab.texts(css(".carried li h2")) == ["A second opinion on grades"]
+    expect tab.count(css(".others li")) == 2
+  })
+}
+
+test "a branch that has a record can't be removed" {
+  play(() => {
+    season = winter()
+    unity = Seen.of(Branch { id: season.branch("Unity").branch_id, name: "Unity" })
+    expect season.office.client.send(Server.branches.remove(unity)) fails e
+      and e.message.contains("on record")
   })
 }

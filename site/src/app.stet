@@ -5,6 +5,7 @@ import site
 import ./layout { Layout }
 import ./account_screen
 import ./agenda_screen
+import ./branch_screen
 import ./branches_screen
 import ./drafting_screens
 import ./meetings_screen

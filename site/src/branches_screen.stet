@@ -1,6 +1,7 @@
 // The list of branches, which the general secretary can change.
 import calls
 import editing { Draft }
+import locale
 import extra/data_table
 import widgets/dialog
 import ../../src/account
@@ -9,12 +10,14 @@ import ./layout { Field, Shell }
 
 view BranchesScreen() at "/branches" in Shell {
   live me = await Server.account.me()
-  live listed = await Server.branches.list()
+  live listed = await Server.branches.directory()
   live columns = [
-    data_table.column("name", "Branch"),
+    data_table.column("branch.name", "Branch"),
+    data_table.column("secretaries", "Secretary", cell_class: "wrap"),
+    data_table.column("last_voted", "Last voted"),
     data_table.actions_column("Changes", width: 190),
   ]
-  live table = data_table.table(@listed, branch => branch.id, @columns)
+  live table = data_table.table(@listed, listing => listing.branch.id, @columns)
   var renaming_id: Text? = none
 
   <title>"Branches"</title>
@@ -22,19 +25,25 @@ view BranchesScreen() at "/branches" in Shell {
     <h1>"Branches"</h1>
     if @me.is_general_secretary { <NewBranchForm/> }
   </header>
-  <data_table.Table table={@table} label="Branches" empty="No branches have been added yet.">
-    view cell(branch, field) {
+  <data_table.DataTable table={@table} label="Branches" empty="No branches have been added yet.">
+    view cell(listing, field) {
       match field {
+        "branch.name" => <a href="/branches/{listing.branch.id}">{listing.branch.name}</a>
+        "secretaries" if listing.secretaries.is_empty() => <span class="badge warning">"None"</span>
+        "last_voted" => "{listing.last_voted.map(day => locale.date(day)) else "Not yet"}"
         "actions" => if @me.is_general_secretary {
-          <BranchButtons branch={branch} on.rename={@renaming_id = branch.id}/>
+          <BranchButtons
+            branch={listing.branch}
+            may_remove={not listing.is_in_use}
+            on.rename={@renaming_id = listing.branch.id}
+          />
         }
-        else => "{@table.cell_text(branch, field)}"
+        else => "{@table.cell_text(listing, field)}"
       }
     }
-  </data_table.Table>
-  if @table.page_count > 1 { <data_table.Footer table={@table}/> }
-  if @listed.first_where(it => it.id == @renaming_id) is some(branch) {
-    <RenameDialog branch={branch} on.close={@renaming_id = none}/>
+  </data_table.DataTable>
+  if @listed.first_where(it => it.branch.id == @renaming_id) is some(listing) {
+    <RenameDialog branch={listing.branch} on.close={@renaming_id = none}/>
   }
 }
 
@@ -51,12 +60,13 @@ view NewBranchForm() {
   </form>
 }
 
-view BranchButtons(branch: Branch, on.rename) {
+view BranchButtons(branch: Branch, may_remove: Bool, on.rename) {
   live decision = calls.deciding_on(branch)
 
   <button class="ghost small" aria-label="Rename {branch.name}" on.click={on.rename()}>
     "Rename"
   </button>
+  if not may_remove { return }
   <button
     class="ghost small"
     aria-label="Remove {branch.name}"

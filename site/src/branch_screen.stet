@@ -1,0 +1,47 @@
+// Where one branch stands on the resolutions for the latest annual meeting.
+import ../../src/branches
+import ../../src/overview { Summary }
+import ./layout { Shell }
+import ./standings { ResolutionList, WithinReach }
+
+view BranchScreen(id: Text) at "/branches/{id}" in Shell {
+  live listing = await Server.branches.one(id)
+  live business = await Server.overview.of_meeting(none)
+  live resolutions = @business?.resolutions else []
+  live carried = @resolutions.filter(it => has_carried(it, id))
+  live others = @resolutions.filter(it => not has_carried(it, id))
+
+  name = @listing.branch.name
+
+  <title>{name}</title>
+  <hgroup>
+    <h1>{name}</h1>
+    <p>
+      if @listing.secretaries.is_empty() {
+        "It has no secretary."
+      } else {
+        "Its votes are recorded by {@listing.secretaries}."
+      }
+    </p>
+  </hgroup>
+  if @business is some(business) {
+    <WithinReach overview={business} branch_id={id} name={name}/>
+  }
+  <section class="carried">
+    <h2>"Resolutions that it has carried"</h2>
+    if @carried.is_empty() {
+      <p class="empty">"It hasn't carried any for this annual meeting."</p>
+    }
+    <ResolutionList resolutions={@carried} branch_id={id} name={name}/>
+  </section>
+  if not @others.is_empty() {
+    <section class="others">
+      <h2>"The other resolutions"</h2>
+      <ResolutionList resolutions={@others} branch_id={id} name={name}/>
+    </section>
+  }
+}
+
+fn has_carried(resolution: Summary, branch_id: Str) -> Bool {
+  resolution.standings.any(it => it.support.branch_ids.has(branch_id))
+}
