@@ -15,6 +15,12 @@ hgroup p { max-width: none }
 .hint { display: block; margin-top: 0.25rem; color: var(--muted-foreground) }
 .short-form { max-width: 32rem }
 
+.with-aside { display: grid; grid-template-columns: minmax(0, 1fr); align-items: start; gap: 1.5rem 2rem }
+
+@media screen and (width >= 56rem) {
+  .with-aside { grid-template-columns: minmax(0, 5fr) minmax(0, 3fr) }
+}
+
 /* This marks the wording that a branch counts toward. */
 .ours {
   display: inline-block; padding: 0 0.5rem; border-radius: 1rem;
@@ -25,7 +31,7 @@ hgroup p { max-width: none }
 .motion { font: 1.15rem/1.6 var(--font-heading); overflow-wrap: anywhere }
 .motion p { margin: 0 }
 .motion p + p { margin-top: 0.75em }
-.selected-wording { align-items: start }
+textarea.motion { min-height: 11rem }
 .wording-heading { display: flex; align-items: start; gap: 0.75rem }
 .wording-heading hgroup { flex: 1; min-width: 0 }
 

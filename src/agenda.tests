@@ -112,8 +112,12 @@ test "a member's open agenda drops a wording when one of its branches leaves it"
     wait(15s)
     expect tab.texts(css(".item h3")) == ["1. {drying}"]
     expect tab.texts(css(".held-back .letter, .held-back small"))
-      == ["B", "2 branches, of 3 needed"]
+      == ["B", "Has 2 branches, and needs 3"]
     expect tab.texts(css(".waiting .letter")) == ["A"] and tab.count(css("aside button")) == 0
+
+    expect season.office.client.open_tab("/").texts(css(".reminder")) == [
+      "1 qualified wording is waiting to be placed. 1 placed wording has fallen short. Open the agenda",
+    ]
 
     tab.visit(season.rail[0].address)
     expect tab.texts(css(".node .verdict")) == ["Qualified", "One short", "2 short", "3 short"]

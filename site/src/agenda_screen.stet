@@ -18,7 +18,7 @@ view AgendaScreen(meeting: Text? = none) at "/agenda" in Shell {
     <button on.click={Window.print()}><Icon name={icons.printer}/>"Print"</button>
   </header>
   if @found is some(found) {
-    <div class="columns agenda">
+    <div class="with-aside">
       <Paper business={found}/>
       <aside class="stack screen-only">
         <Waiting business={found}/>
@@ -34,7 +34,7 @@ view AgendaScreen(meeting: Text? = none) at "/agenda" in Shell {
 view Paper(business: Agenda) {
   live schedule = business.meeting.schedule
 
-  <article class="card wide paper">
+  <article class="card paper">
     <hgroup>
       <h2>"Resolutions before the {phrases.meeting_name(@schedule)}"</h2>
       <p>"{locale.date(@schedule.held_on, :long)}, at {@schedule.place}"</p>
@@ -132,7 +132,7 @@ view Label(item: Item, children: view()) {
     <div>
       <a href="/resolutions/{item.resolution_id}?wording={item.letter}">{item.title}</a>
       <small class="muted">
-        "{phrases.branch_count(item.carried_by.size)}, of {item.support.needed} needed"
+        "Has {phrases.branch_count(item.carried_by.size)}, and needs {item.support.needed}"
       </small>
       children()
     </div>

@@ -23,9 +23,9 @@ view ProposeScreen() at "/propose" in Shell {
   <title>"Propose a resolution"</title>
   <h1>"Propose a resolution"</h1>
   if @business is some(business) and business.may_propose {
-    <div class="columns drafting">
+    <div class="with-aside">
       <form
-        class="card wide"
+        class="card"
         edits={edit @draft}
         key={business.meeting.id}
         on.submit={
@@ -74,9 +74,9 @@ view VariationForm(resolution: Resolution, parent: Wording) {
     Draft<Submission>.blank().preset((edit new) => new.words.text.set(parent.motion.words.text))
   live typed = @draft.words.text.text()
 
-  <div class="columns drafting">
+  <div class="with-aside">
     <form
-      class="card wide"
+      class="card"
       edits={edit @draft}
       key={parent.id}
       on.submit={

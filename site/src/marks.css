@@ -1,5 +1,5 @@
 .letter {
-  flex: none; justify-content: center; min-width: 1.6rem; height: 1.6rem; padding: 0 0.3rem;
+  flex: none; justify-content: center; min-width: 1.6rem; height: 1.6rem; margin: 0; padding: 0 0.3rem;
   border-radius: 0.35rem; font: 700 0.95rem/1 var(--font-heading);
 }
 

@@ -15,8 +15,8 @@ view MeetingsScreen() at "/meetings" in Shell {
 
   <title>"Annual meetings"</title>
   <h1>"Annual meetings"</h1>
-  <div class="columns">
-    <section class="wide">
+  <div class="with-aside">
+    <section>
       if @all.is_empty() {
         <p class="empty">"No annual meeting has been called yet."</p>
       }

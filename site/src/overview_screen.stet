@@ -44,8 +44,11 @@ view Resolutions(business: Overview, me: Me, edit search: Text) {
     return
   }
   <Totals resolutions={business.resolutions}/>
+  if me.is_general_secretary and business.meeting.phase is not :held {
+    <AgendaReminder resolutions={business.resolutions}/>
+  }
   if me.branch_id is some(id) {
-    <WithinReach overview={business} branch_id={id} name="Your branch"/>
+    <WithinReach overview={business} branch_id={id} name="your branch"/>
   }
   <input
     class="short-form"
@@ -69,6 +72,25 @@ view Totals(resolutions: [Summary]) {
     <div><dt>"One branch short"</dt><dd>"{@shortfalls.count(it => it == 1)}"</dd></div>
     <div><dt>"Further off"</dt><dd>"{@shortfalls.count(it => it > 1)}"</dd></div>
   </dl>
+}
+
+view AgendaReminder(resolutions: [Summary]) {
+  live all = resolutions.flat_map(it => it.standings)
+  live waiting = @all.count(it => it.support.is_qualified() and not it.is_placed)
+  live held_back = @all.count(it => it.is_placed and not it.support.is_qualified())
+
+  if @waiting + @held_back == 0 { return }
+  <p class="alert warning reminder">
+    <span>
+      if @waiting > 0 {
+        "{@waiting.with_noun("qualified wording is", "qualified wordings are")} waiting to be placed. "
+      }
+      if @held_back > 0 {
+        "{@held_back.with_noun("placed wording has", "placed wordings have")} fallen short. "
+      }
+      <a href="/agenda">"Open the agenda"</a>
+    </span>
+  </p>
 }
 
 view FirstSteps() {

@@ -30,7 +30,7 @@ view ResolutionScreen(id: Text, edit wording: Text = "A") at "/resolutions/{id}"
     on.select={@wording = value}
   />
   if @selected is some(selected) {
-    <div class="columns selected-wording">
+    <div class="with-aside">
       <WordingPanel key={selected.id} resolution={@resolution} wording={selected}/>
       <SupportPanel resolution={@resolution} wording={selected}/>
     </div>

@@ -11,7 +11,7 @@ pub view WithinReach(overview: Overview, branch_id: Str, name: Str) {
 
   if overview.meeting.phase is not :open or not @has_any { return }
   <div class="within-reach">
-    <h2><Icon name={icons.wheat}/>"{name} could qualify"</h2>
+    <h2><Icon name={icons.wheat}/>"Wordings that {name} could qualify"</h2>
     <ul>
       for resolution in overview.resolutions {
         for standing in resolution.standings if standing.support.hinges_on(branch_id) {

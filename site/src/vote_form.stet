@@ -69,7 +69,7 @@ pub view Consequence(resolution: Resolution, wording_id: Str, minutes: Minutes?)
   Minutes { held_on, in_favour, against, .. } = minutes else return
   vote = Vote { entry: Int.max_value(), branch_id, wording_id, held_on, in_favour, against }
 
-  <p class="alert consequence" role="status">{consequence(resolution, vote)}</p>
+  <p class="alert primary consequence" role="status">{consequence(resolution, vote)}</p>
 }
 
 fn consequence(resolution: Resolution, vote: Vote) -> Text {

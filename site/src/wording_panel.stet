@@ -20,7 +20,7 @@ pub view WordingPanel(resolution: Resolution, wording: Wording) {
   var reading = if wording.parent_id is none { Reading.words } else { Reading.changes }
   var is_voting = false
 
-  <article class="card stack wide wording">
+  <article class="card stack">
     <div class="wording-heading">
       <Letter letter={wording.letter}/>
       <hgroup>
