@@ -36,7 +36,7 @@ textarea.motion { min-height: 11rem }
 .wording-heading hgroup { flex: 1; min-width: 0 }
 
 dialog.roomy { width: min(40rem, 100vw - 2rem); max-width: none }
-.quoted { max-height: 13rem; overflow-y: auto; padding: 0.75rem 1rem; border-radius: var(--radius); background: var(--muted) }
+.quoted { max-height: 35dvh; overflow-y: auto; padding: 0.75rem 1rem; border-radius: var(--radius); background: var(--muted) }
 .quoted .motion { font-size: 1.05rem; line-height: 1.45 }
 .minutes { display: grid; grid-template-columns: minmax(9rem, 2fr) 1fr 1fr; gap: 0.75rem }
 .minutes input { width: 100%; min-width: 0 }

@@ -7,7 +7,7 @@ import ./state { Branch, Entry, Meeting, Resolution, State, Wording }
 
 pub fn is_general_secretary(user: User) -> Bool { roles.with_rank(user.role) is :general_secretary }
 
-// The branch that the user is a secretary of. No export takes this from the browser.
+// The branch that the user is a secretary of. The browser's word is never taken for it.
 pub fn own_branch_id(db: State, user: User) -> Text? { db.secretaries.get(user.id) }
 
 // Every branch with its id, in the order of their names.
@@ -64,6 +64,23 @@ pub fn acting_branch(db: State, user: User, meeting_id: Str, now: Moment) -> Tex
     fail calls.invalid("Voting has closed for this annual meeting, so nothing was saved.")
   }
 
+  branch_id
+}
+
+// As `acting_branch`, for a form that was filled in for the branch `shown`. If its secretary has
+// been moved since, one branch's minutes mustn't go into another's record.
+pub fn confirmed_branch(
+  db: State,
+  user: User,
+  meeting_id: Str,
+  now: Moment,
+  shown: calls.Seen<Text?>,
+) -> Text {
+  branch_id = acting_branch(db, user, meeting_id, now)
+  shown.check_unchanged(
+    some(branch_id),
+    message: "You're now the secretary of another branch, so nothing was saved.",
+  )
   branch_id
 }
 

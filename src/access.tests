@@ -84,7 +84,8 @@ test "only a general secretary can tell what a member's email address is" with s
 fn do_some_business(office: Office, secretary: Secretary, name: Str) {
   original = secretary.propose(saying("Buy {name} cars"))
   variation = Submission { words: saying("Lease {name} cars"), minutes: minutes_of("2027-02-10") }
-  varied = secretary.client.send(Server.wordings.vary(original.seen(), variation))
+  varied =
+    secretary.client.send(Server.wordings.vary(original.seen(), secretary.branch(), variation))
   office.client.send(Server.agenda.place(varied.wording_id))
   for held_on in ["2027-02-11", "2027-02-12"] { secretary.carry(original, held_on) }
   office.client.send(Server.agenda.place(original.id))

@@ -1,5 +1,5 @@
 // A small cooperative for scenes to start from, and the calls that they make most.
-import calls { Seen }
+import calls { ExportCall, Seen }
 import server/scenarios { TestClient }
 import ../share/words { Words }
 import ./account { signed_in }
@@ -35,16 +35,18 @@ pub fn Office.resolution(self, proposal: Proposal) -> Resolution {
 
 pub fn saying(title: Str) -> Words { Words { title, text: "BE IT RESOLVED: {title}." } }
 
+pub fn Secretary.branch(self) -> Seen<Text?> { Seen.of(some(@branch_id)) }
+
 pub fn Secretary.propose(self, proposed: Words) -> Proposal {
   Proposal(
-    @client.send(Server.wordings.propose(@meeting_id, Submission { words: proposed })),
+    @client.send(Server.wordings.propose(@meeting_id, @branch(), Submission { words: proposed })),
     proposed,
   )
 }
 
 pub fn Secretary.vary(self, parent: Proposal, proposed: Words) -> Proposal {
   Proposal(
-    @client.send(Server.wordings.vary(parent.seen(), Submission { words: proposed })),
+    @client.send(Server.wordings.vary(parent.seen(), @branch(), Submission { words: proposed })),
     proposed,
   )
 }
@@ -60,12 +62,16 @@ pub fn minutes_of(held_on: Str, in_favour: Int = 12, against: Int = 3) -> Minute
   Minutes { held_on: day(held_on), in_favour, against, note: "" }
 }
 
+pub fn Secretary.recording(self, proposal: Proposal, minutes: Minutes) -> ExportCall<()> {
+  Server.votes.record(proposal.seen(), @branch(), minutes)
+}
+
 pub fn Secretary.carry(self, proposal: Proposal, held_on: Str) {
-  @client.send(Server.votes.record(proposal.seen(), minutes_of(held_on)))
+  @client.send(@recording(proposal, minutes_of(held_on)))
 }
 
 pub fn Secretary.defeat(self, proposal: Proposal, held_on: Str) {
-  @client.send(Server.votes.record(proposal.seen(), minutes_of(held_on, in_favour: 4, against: 9)))
+  @client.send(@recording(proposal, minutes_of(held_on, in_favour: 4, against: 9)))
 }
 
 // How many branches count toward each of the resolution's wordings.

@@ -8,7 +8,9 @@ import ./state { Meeting, State }
 
 pub data Standing { key letter: Text, title: Text, support: Support, is_placed: Bool }
 pub data Summary { key id: Text, title: Text, proposer: Text, standings: List<Standing> }
-pub data Overview { meeting: AnnualMeeting, resolutions: List<Summary>, may_propose: Bool }
+
+// `voting_for` is the branch that the reader may now act for.
+pub data Overview { meeting: AnnualMeeting, resolutions: List<Summary>, voting_for: Text? }
 
 // With no id, this is about the latest meeting, and is none until one has been called.
 export query of_meeting(user: User, db: State, now: Now, meeting_id: Text?) -> Overview? {
@@ -17,7 +19,7 @@ export query of_meeting(user: User, db: State, now: Now, meeting_id: Text?) -> O
   Overview {
     meeting: meetings.describe(id, meeting.schedule, now),
     resolutions: access.resolution_ids(db, user, id).map(it => summarize(db, meeting, it)),
-    may_propose: access.voting_for(db, user, id, now) is not none,
+    voting_for: access.voting_for(db, user, id, now),
   }
 }
 

@@ -16,11 +16,12 @@ export mutation record(
   edit db: State,
   edit tx: Tx,
   seen: Seen<Motion>,
+  branch: Seen<Text?>,
   minutes: Minutes,
 ) {
   wording_id = seen.value.id
   wording = access.wording(db, user, wording_id)
-  branch_id = access.acting_branch(db, user, wording.meeting_id, tx.now)
+  branch_id = access.confirmed_branch(db, user, wording.meeting_id, tx.now, branch)
   seen.check_unchanged(
     Motion(wording_id, wording),
     message: "This wording has been edited since you read it. Check it against your minutes.",

@@ -2,7 +2,7 @@ import calls { Edit }
 import test_tabs { BrowserTab, css }
 import server/scenarios { wait }
 import ./account { joined }
-import ./coop { minutes_of, open_office, saying }
+import ./coop { Secretary, minutes_of, open_office, saying }
 import ./main { play }
 import ./people { Duties, id_of }
 import ./season { winter }
@@ -62,10 +62,23 @@ test "only a branch's present secretary records or strikes out its votes" {
     )
     _ = office.client.send(Server.people.set_duties(id_of(office.client, "biggar"), retiring))
     for outsider in [joined("mo"), office.client, biggar.client] {
-      expect outsider.send(Server.votes.record(a.seen(), minutes_of("2027-02-11"))) fails e
+      expect outsider.send(biggar.recording(a, minutes_of("2027-02-11"))) fails e
         and e.kind is :forbidden
       expect outsider.send(striking) fails e and e.kind is :forbidden
     }
+  })
+}
+
+test "a vote that's meant for another branch is recorded for neither" {
+  play(() => {
+    office = open_office()
+    (biggar, unity) = (office.add_branch("Biggar"), office.add_branch("Unity"))
+    a = biggar.propose(saying("Buy cars"))
+    moved = Secretary { ..biggar, client: unity.client }
+    expect moved.carry(a, "2027-02-10") fails e and e.message.contains("of another branch")
+    expect moved.vary(a, saying("Lease cars")) fails e and e.message.contains("of another branch")
+    expect moved.propose(saying("Dry grain")) fails e and e.message.contains("of another branch")
+    expect office.counts(a) == [0]
   })
 }
 
@@ -88,13 +101,13 @@ test "a variation and the vote on it are saved together or not at all" {
     office = open_office()
     biggar = office.add_branch("Biggar")
     (a, varied) = (biggar.propose(saying("Buy cars")), saying("Lease cars"))
-    expect biggar.client.send(Server.wordings.vary(a.seen(), Submission {
+    expect biggar.client.send(Server.wordings.vary(a.seen(), biggar.branch(), Submission {
       words: varied,
       minutes: minutes_of("2027-03-02"),
     })) fails _
 
     expect office.counts(a) == [0]
-    _ = biggar.client.send(Server.wordings.vary(a.seen(), Submission {
+    _ = biggar.client.send(Server.wordings.vary(a.seen(), biggar.branch(), Submission {
       words: varied,
       minutes: minutes_of("2027-03-01"),
     }))

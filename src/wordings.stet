@@ -23,9 +23,10 @@ export mutation propose(
   edit db: State,
   edit tx: Tx,
   meeting_id: Text,
+  branch: Seen<Text?>,
   submission: Submission,
 ) -> Added {
-  branch_id = access.acting_branch(db, user, meeting_id, tx.now)
+  branch_id = access.confirmed_branch(db, user, meeting_id, tx.now, branch)
   resolution_id = tx.new_id()
   original = Wording {
     meeting_id,
@@ -44,11 +45,12 @@ export mutation vary(
   edit db: State,
   edit tx: Tx,
   seen: Seen<Motion>,
+  branch: Seen<Text?>,
   submission: Submission,
 ) -> Added {
   parent_id = seen.value.id
   parent = access.wording(db, user, parent_id)
-  branch_id = access.acting_branch(db, user, parent.meeting_id, tx.now)
+  branch_id = access.confirmed_branch(db, user, parent.meeting_id, tx.now, branch)
   seen.check_unchanged(Motion(parent_id, parent))
   number = access.resolution(db, user, parent.resolution_id).last_number + 1
   variation = Wording { ..parent, number, parent_id, branch_id, words: submission.words }

@@ -48,12 +48,13 @@ test "only a secretary proposes, and only their branch edits or withdraws what t
       (office.add_branch("Biggar"), office.add_branch("Unity"), joined("mo"))
     (a, other) = (biggar.propose(saying("Buy cars")), saying("Sell cars"))
     for outsider in [member, office.client] {
-      expect outsider.send(Server.wordings.propose(office.meeting_id, Submission {
+      expect outsider.send(Server.wordings.propose(office.meeting_id, biggar.branch(), Submission {
         words: other,
       })) fails e and e.kind is :forbidden
 
-      expect outsider.send(Server.wordings.vary(a.seen(), Submission { words: other })) fails e
-        and e.kind is :forbidden
+      expect outsider.send(Server.wordings.vary(a.seen(), biggar.branch(), Submission {
+        words: other,
+      })) fails e and e.kind is :forbidden
     }
 
     for outsider in [member, office.client, unity.client] {

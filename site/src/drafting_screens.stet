@@ -4,7 +4,7 @@ import drafts
 import editing { Draft }
 import router
 import ../../share/words { Words, comparable }
-import ../../src/overview
+import ../../src/overview { Overview }
 import ../../src/resolutions { Resolution, Wording }
 import ../../src/votes { Minutes }
 import ../../src/wordings { Submission }
@@ -17,43 +17,52 @@ const only_secretaries =
   "Only a branch secretary can propose a wording, and only until voting closes."
 
 view ProposeScreen() at "/propose" in Shell {
-  live business = await Server.overview.of_meeting(none)
-  var draft = Draft<Submission>.blank()
+  live found = await Server.overview.of_meeting(none)
 
   <title>"Propose a resolution"</title>
   <h1>"Propose a resolution"</h1>
-  if @business is some(business) and business.may_propose {
-    <div class="with-aside">
-      <form
-        class="card"
-        edits={edit @draft}
-        key={business.meeting.id}
-        on.submit={
-          added = await Server.wordings.propose(business.meeting.id, form)
-          show(added.resolution_id, added.letter)
-        }
-      >
-        <WordsFields written={edit @draft.words} is_variation={false}/>
-        <OwnVote minutes={edit @draft.minutes}/>
-        <drafts.Autosave name="resolution"/>
-        <footer>
-          <button type="button" on.click={router.push("/")}>"Cancel"</button>
-          <button class="primary">"Propose it"</button>
-        </footer>
-      </form>
-      <aside class="stack">
-        <h2>"Is it already here?"</h2>
-        <p>
-          "To reach the {phrases.meeting_name(business.meeting.schedule)}, the very same words have to be carried by {phrases.branch_count(business.meeting.schedule.branches_needed)}. If another branch has raised the matter, adopt its wording or make a variation of it."
-        </p>
-        for resolution in business.resolutions {
-          <a href="/resolutions/{resolution.id}">{resolution.title}</a>
-        }
-      </aside>
-    </div>
+  if @found is some(found) and found.voting_for is not none {
+    <ProposalForm business={found}/>
   } else {
     <p class="empty">{only_secretaries}</p>
   }
+}
+
+view ProposalForm(business: Overview) {
+  live schedule = business.meeting.schedule
+  live branch = calls.deciding_on(business.voting_for)
+  var draft = Draft<Submission>.blank()
+
+  <div class="with-aside">
+    <form
+      class="card"
+      edits={edit @draft}
+      key={business.meeting.id}
+      on.submit={
+        added = await Server.wordings.propose(business.meeting.id, @branch.seen, form)
+        show(added.resolution_id, added.letter)
+      }
+    >
+      <WordsFields written={edit @draft.words} is_variation={false}/>
+      <OwnVote minutes={edit @draft.minutes}/>
+      <drafts.Autosave name="resolution"/>
+      <footer>
+        <button type="button" on.click={router.push("/")}>"Cancel"</button>
+        <button class="primary">"Propose it"</button>
+      </footer>
+    </form>
+    <aside class="stack">
+      <h2>"Is it already here?"</h2>
+      <p>
+        "To reach the {phrases.meeting_name(@schedule)}, the very same words have to be carried by "
+        "{phrases.branch_count(@schedule.branches_needed)}. "
+        "If another branch has raised the matter, adopt its wording or make a variation of it."
+      </p>
+      for resolution in business.resolutions {
+        <a href="/resolutions/{resolution.id}">{resolution.title}</a>
+      }
+    </aside>
+  </div>
 }
 
 view VaryScreen(id: Text, letter: Text) at "/resolutions/{id}/{letter}/vary" in Shell {
@@ -70,6 +79,7 @@ view VaryScreen(id: Text, letter: Text) at "/resolutions/{id}/{letter}/vary" in 
 
 view VariationForm(resolution: Resolution, parent: Wording) {
   live decision = calls.deciding_on(parent.motion)
+  live branch = calls.deciding_on(resolution.voting_for)
   var draft =
     Draft<Submission>.blank().preset((edit new) => new.words.text.set(parent.motion.words.text))
   live typed = @draft.words.text.text()
@@ -80,7 +90,7 @@ view VariationForm(resolution: Resolution, parent: Wording) {
       edits={edit @draft}
       key={parent.id}
       on.submit={
-        added = await Server.wordings.vary(@decision.seen, form)
+        added = await Server.wordings.vary(@decision.seen, @branch.seen, form)
         show(resolution.id, added.letter)
       }
     >

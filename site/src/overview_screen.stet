@@ -35,7 +35,7 @@ view Resolutions(business: Overview, me: Me, edit search: Text) {
       <h1>"Resolutions for the {phrases.meeting_name(@schedule)}"</h1>
       <p>"{phrases.threshold(@schedule)} {phrases.deadline(business.meeting)}"</p>
     </hgroup>
-    if business.may_propose {
+    if business.voting_for is not none {
       <a class="button primary" href="/propose"><Icon name={icons.plus}/>"Propose a resolution"</a>
     }
   </header>

@@ -12,6 +12,7 @@ import ./motion_text { MotionText }
 
 pub view VoteDialog(resolution: Resolution, wording: Wording, on.close) {
   live decision = calls.deciding_on(wording.motion)
+  live branch = calls.deciding_on(resolution.voting_for)
   var draft = Draft<Minutes>.blank()
 
   <dialog.Dialog class="roomy" aria-label="Your branch's vote" on.close={on.close()}>
@@ -20,7 +21,7 @@ pub view VoteDialog(resolution: Resolution, wording: Wording, on.close) {
       edits={edit @draft}
       key={wording.id}
       on.submit={
-        await Server.votes.record(@decision.seen, form)
+        await Server.votes.record(@decision.seen, @branch.seen, form)
         toasts.show("Your branch's vote has been recorded.", kind: :success)
         on.close()
       }

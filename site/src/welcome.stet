@@ -20,7 +20,7 @@ pub view Welcome() {
 // Three elevators and a train of hopper cars, behind a field.
 view Prairie() {
   <svg viewBox="0 0 1200 220" preserveAspectRatio="xMinYMax slice" aria-hidden="true">
-    <circle class="sun" cx="930" cy="160" r="70"/>
+    <circle class="sun" cx="930" cy="160" r="56"/>
     <g class="skyline">
       <path d="M110 162V70l16-18V26l16-14 16 14v26l16 18v52l28 14v26z"/>
       <path d="M222 162V92l12-14V58l12-10 12 10v20l12 14v40l20 10v20z"/>
