@@ -37,9 +37,14 @@ pub view VoteDialog(resolution: Resolution, wording: Wording, on.close) {
         note={edit @draft.note}
       />
       <Consequence resolution={resolution} wording_id={wording.id} minutes={@draft.value()}/>
+      if resolution.meeting.phase is not :open {
+        <p class="alert warning" role="status">"Voting has closed, so this can't be recorded."</p>
+      } else if resolution.voting_for is none {
+        <p class="alert warning" role="status">"You're no longer a branch secretary."</p>
+      }
       <footer>
         <button type="button" on.click={on.close()}>"Cancel"</button>
-        <button class="primary">"Record the vote"</button>
+        <button class="primary" disabled={resolution.voting_for is none}>"Record the vote"</button>
       </footer>
     </form>
   </dialog.Dialog>

@@ -1,0 +1,168 @@
+// What happens between people: screens that are behind, races, lost replies and crashes.
+import calls { Edit }
+import tasks
+import test_tabs { css }
+import server/scenarios { kill, start, wait }
+import ./agenda
+import ./coop { minutes_of, open_office, saying }
+import ./main { play }
+import ./people { invited }
+import ./season { winter }
+import ./votes { type_minutes }
+import ./wordings { Submission }
+
+with scenarios
+
+test "when an edit races a vote, one wins, and no vote lands on words that its branch didn't see" {
+  play(() => {
+    office = open_office()
+    (biggar, unity) = (office.add_branch("Biggar"), office.add_branch("Unity"))
+    a = biggar.propose(saying("Buy cars"))
+    editing = Server.wordings.correct(a.id, Edit.of(a.words, saying("Sell cars")))
+    voting = unity.recording(a, minutes_of("2027-02-10"))
+    editor = each(0, 1)
+    replies = simulate(only: [], () => tasks.map_index(2, i => {
+      if i == editor { biggar.client.post_call(editing) } else { unity.client.post_call(voting) }
+    }))
+
+    expect replies.count(reply => reply.status() == 200) == 1
+    wording = copy office.resolution(a).wordings[0]
+    expect wording.is_voted_on == (wording.motion.words == a.words)
+  })
+}
+
+test "of three variations that arrive at once, the two with the same words become one" {
+  play(() => {
+    office = open_office()
+    secretaries = ["Biggar", "Unity", "Wadena"].map(name => office.add_branch(name))
+    a = secretaries[0].propose(saying("Buy cars"))
+    replies = simulate(only: [], () => tasks.map_index(3, i => {
+      submission = Submission { words: saying(if i == 1 { "Borrow cars" } else { "Lease cars" }) }
+      secretaries[i].client.post_call(
+        Server.wordings.vary(a.seen(), secretaries[i].branch(), submission)
+      )
+    }))
+
+    expect replies.count(reply => reply.contains("the very words")) == 1
+    expect office.resolution(a).wordings.map(it => it.letter) == ["A", "B", "C"]
+  })
+}
+
+test "a branch's two secretaries enter the same vote at once, and it's recorded once" {
+  play(() => {
+    office = open_office()
+    biggar = office.add_branch("Biggar")
+    clients = [copy biggar.client, invited("deputy", branch_id: biggar.branch_id).0]
+    a = biggar.propose(saying("Buy cars"))
+    voting = biggar.recording(a, minutes_of("2027-02-10"))
+    replies = simulate(only: [], () => tasks.map_index(2, i => clients[i].post_call(voting)))
+    expect replies.count(reply => reply.contains("already been recorded")) == 1
+    expect office.resolution(a).entries.size == 1
+  })
+}
+
+test "a variation and its vote are saved once, even if the server crashes or its disk fails" {
+  play(() => {
+    office = open_office()
+    biggar = office.add_branch("Biggar")
+    a = biggar.propose(saying("Buy cars"))
+    submission = Submission { words: saying("Lease cars"), minutes: minutes_of("2027-02-10") }
+    varying = Server.wordings.vary(a.seen(), biggar.branch(), submission)
+    same_call = biggar.client.with_header("idempotency-key", "lease")
+    _ = simulate(() => same_call.post_call(varying))
+    _ = same_call.send(varying)
+    expect office.counts(a) == [0, 1] and office.resolution(a).entries.size == 1
+  })
+}
+
+test "the record and the agenda are the same after a restart" {
+  play(() => {
+    season = winter()
+    (office, b) = (season.office, season.rail[1])
+    office.client.send(Server.agenda.place(b.id))
+    before = (office.resolution(b), office.client.send(Server.agenda.of_meeting(none)))
+    kill()
+    start([])
+    expect (office.resolution(b), office.client.send(Server.agenda.of_meeting(none))) == before
+    expect season.branch("Biggar").propose(b.words) fails e and e.message.contains("the very words")
+  })
+}
+
+// ## Through the page
+
+test "a vote is recorded once, whatever the network does" with test_tabs {
+  play(() => {
+    biggar = open_office().add_branch("Biggar")
+    tab = biggar.client.open_tab(biggar.propose(saying("Buy cars")).address)
+    tab.click("Record our vote")
+    type_minutes(tab, "2027-02-10", 9, 1)
+    tab.set_network(each(:lost_request(1), :lost_reply(1), :repeat(5s)))
+    tab.click("Record the vote")
+    wait(45s)
+    expect tab.count(css(".record tbody tr")) == 1 and tab.texts(css(".node .count")) == ["1 of 2"]
+    expect not tab.is_visible("Record the vote")
+  })
+}
+
+test "a secretary is stopped if the wording is edited while they type in their vote"
+    with test_tabs {
+  play(() => {
+    office = open_office()
+    (biggar, unity) = (office.add_branch("Biggar"), office.add_branch("Unity"))
+    a = biggar.propose(saying("Buy cars"))
+    tab = unity.client.open_tab(a.address)
+    tab.click("Record our vote")
+    type_minutes(tab, "2027-02-10", 9, 1)
+    _ = biggar.client.send(Server.wordings.correct(a.id, Edit.of(a.words, saying("Sell cars"))))
+
+    // The page may or may not have heard of the edit by the time they press the button.
+    wait(each(0s, 15s))
+    tab.click("Record the vote")
+    expect tab.has_text(css("dialog"), "since") and office.counts(a) == [0]
+    expect tab.texts(css(".quoted p")) == ["BE IT RESOLVED: Sell cars."]
+  })
+}
+
+test "an editor whose wording has just been voted on is told, and keeps their text" with test_tabs {
+  play(() => {
+    office = open_office()
+    (biggar, unity) = (office.add_branch("Biggar"), office.add_branch("Unity"))
+    a = biggar.propose(saying("Buy cars"))
+    tab = biggar.client.open_tab(a.address)
+    tab.click("Edit")
+    tab.type("The exact words", "That we sell the cars.")
+    unity.defeat(a, "2027-02-10")
+    wait(15s)
+    expect tab.has_text(css(".alert"), "You can't edit this wording now")
+      and tab.is_disabled("Save")
+    expect tab.value("The exact words") == "That we sell the cars."
+  })
+}
+
+test "a wording isn't placed if a branch's vote to leave it gets there first" with test_tabs {
+  play(() => {
+    season = winter()
+    tab = season.office.client.open_tab("/agenda")
+    tab.set_network(:late_request(2s))
+    tab.click("Place Penalties for late rail cars, wording B")
+    season.branch("Unity").carry(season.rail[3], "2027-02-20")
+    wait(10s)
+    expect tab.has_text(css("body"), "doesn't have enough branches now")
+    expect tab.count(css(".item, .held-back")) == 0
+  })
+}
+
+test "a vote form that's left open past the closing day says why it can't be sent" with test_tabs {
+  play(() => {
+    biggar = open_office().add_branch("Biggar")
+    address = biggar.propose(saying("Buy cars")).address
+    wait(68h + 55m)
+    tab = biggar.client.open_tab(address)
+    expect tab.has_text(css("main"), "Voting closes tonight.")
+    tab.click("Record our vote")
+    type_minutes(tab, "2027-03-03", 9, 1)
+    wait(6m)
+    expect tab.is_disabled("Record the vote")
+    expect tab.has_text(css("dialog"), "Voting has closed")
+  })
+}
