@@ -10,12 +10,24 @@
 }
 
 hgroup p { max-width: none }
-.me { display: flex; align-items: center; gap: 0.5rem; color: inherit; text-decoration: none; line-height: 1.2 }
+.me {
+  display: flex;
+  align-items: center;
+  gap: 0.5rem;
+  color: inherit;
+  text-decoration: none;
+  line-height: 1.2;
+}
 .me small { display: block; color: var(--muted-foreground) }
 .hint { display: block; margin-top: 0.25rem; color: var(--muted-foreground) }
 .short-form { max-width: 32rem }
 
-.with-aside { display: grid; grid-template-columns: minmax(0, 1fr); align-items: start; gap: 1.5rem 2rem }
+.with-aside {
+  display: grid;
+  grid-template-columns: minmax(0, 1fr);
+  align-items: start;
+  gap: 1.5rem 2rem;
+}
 
 @media screen and (width >= 56rem) {
   .with-aside { grid-template-columns: minmax(0, 5fr) minmax(0, 3fr) }
@@ -36,7 +48,13 @@ textarea.motion { min-height: 11rem }
 .wording-heading hgroup { flex: 1; min-width: 0 }
 
 dialog.roomy { width: min(40rem, 100vw - 2rem); max-width: none }
-.quoted { max-height: 35dvh; overflow-y: auto; padding: 0.75rem 1rem; border-radius: var(--radius); background: var(--muted) }
+.quoted {
+  max-height: 35dvh;
+  overflow-y: auto;
+  padding: 0.75rem 1rem;
+  border-radius: var(--radius);
+  background: var(--muted);
+}
 .quoted .motion { font-size: 1.05rem; line-height: 1.45 }
 .minutes { display: grid; grid-template-columns: minmax(9rem, 2fr) 1fr 1fr; gap: 0.75rem }
 .minutes input { width: 100%; min-width: 0 }

@@ -3,14 +3,14 @@ import server/access_test { Customer }
 import server/scenarios { anonymous }
 import server/two_worlds
 import ./account { joined, signed_in }
+import ./agenda
 import ./coop { Office, Secretary, minutes_of, open_office, saying }
 import ./main { play }
 import ./meetings { march_schedule }
 import ./people { Duties, invited }
-import ./wordings { Submission }
-import ./votes
 import ./resolutions
-import ./agenda
+import ./votes
+import ./wordings { Submission }
 
 // Each list says what someone may use, so an export that's added later has to refuse them.
 const for_visitors =
@@ -60,6 +60,25 @@ fn set_up_branch(name: Str) -> Customer {
   }
 }
 
+// The test can't make up these calls by itself, but copies them once they've worked.
+fn do_some_business(office: Office, secretary: Secretary, name: Str) {
+  original = secretary.propose(saying("Buy {name} cars"))
+  variation = Submission { words: saying("Lease {name} cars"), minutes: minutes_of("2027-02-10") }
+  varied =
+    secretary.client.send(Server.wordings.vary(original.seen(), secretary.branch(), variation))
+  office.client.send(Server.agenda.place(varied.wording_id))
+  for held_on in ["2027-02-11", "2027-02-12"] { secretary.carry(original, held_on) }
+  office.client.send(Server.agenda.place(original.id))
+  office.client.send(Server.agenda.move(original.id, varied.wording_id))
+
+  latest = secretary.client.send(Server.resolutions.one(original.resolution_id)).entries[0].vote
+  secretary.client.send(Server.votes.strike_out(latest.entry, "Wrong day, says {name}"))
+  secretary.client.send(
+    Server.wordings.withdraw(secretary.propose(saying("Sell {name} cars")).seen())
+  )
+  _ = secretary.propose(saying("Paint {name} cars"))
+}
+
 // This plays a scene twice, changing only a secret, and fails if any export then sends an outsider
 // something different.
 test "only a general secretary can tell what a member's email address is" with scenarios {
@@ -78,23 +97,4 @@ test "only a general secretary can tell what a member's email address is" with s
     changing = Server.meetings.change("any", Edit.of(march_schedule(), march_schedule(1)))
     for outsider in [bo, anonymous()] { _ = outsider.post_call(changing) }
   })
-}
-
-// The test can't make up these calls by itself, but copies them once they've worked.
-fn do_some_business(office: Office, secretary: Secretary, name: Str) {
-  original = secretary.propose(saying("Buy {name} cars"))
-  variation = Submission { words: saying("Lease {name} cars"), minutes: minutes_of("2027-02-10") }
-  varied =
-    secretary.client.send(Server.wordings.vary(original.seen(), secretary.branch(), variation))
-  office.client.send(Server.agenda.place(varied.wording_id))
-  for held_on in ["2027-02-11", "2027-02-12"] { secretary.carry(original, held_on) }
-  office.client.send(Server.agenda.place(original.id))
-  office.client.send(Server.agenda.move(original.id, varied.wording_id))
-
-  latest = secretary.client.send(Server.resolutions.one(original.resolution_id)).entries[0].vote
-  secretary.client.send(Server.votes.strike_out(latest.entry, "Wrong day, says {name}"))
-  secretary.client.send(
-    Server.wordings.withdraw(secretary.propose(saying("Sell {name} cars")).seen())
-  )
-  _ = secretary.propose(saying("Paint {name} cars"))
 }

@@ -11,15 +11,6 @@ fn branches_exist(before: State, after: State) -> Bool {
     })
 }
 
-pub fn State.has_secretary(self, branch_id: Str) -> Bool {
-  @secretaries.count_by(it => it.branch, branch_id) > 0
-}
-
-pub fn State.has_record(self, branch_id: Str) -> Bool {
-  @wordings.count_by(it => it.branch, branch_id) > 0
-    or @entries.count_by(it => it.branch, branch_id) > 0
-}
-
 // A parent is older than its variations, so there can't be a loop.
 fn wordings_make_trees(before: State, after: State) -> Bool {
   State { resolutions, wordings, .. } = after

@@ -103,7 +103,7 @@ view RunningOrder(items: List<Item>) {
 fn with_moves(items: [Item], moves: [(Text, Text?)]) -> List<Item> {
   var ids = items.map(item => item.wording_id)
   for (id, before) in moves {
-    if moved(ids, id, before) is some(order) { ids = order }
+    if moved(copy ids, id, before) is some(order) { ids = order }
   }
 
   items.sorted_by(item => ids.find(item.wording_id) else panic("a move keeps every item"))

@@ -111,7 +111,8 @@ view VariationForm(resolution: Resolution, parent: Wording) {
         <Changes before={parent.motion.words.text} after={@typed}/>
       }
       <p class="muted">
-        "A variation starts with none of {parent.letter}'s support. Each branch has to carry the new words itself."
+        "A variation starts with none of {parent.letter}'s support. Each branch has to carry the "
+        "new words itself."
       </p>
     </aside>
   </div>
@@ -143,7 +144,8 @@ view CorrectionForm(resolution_id: Str, wording: Wording) {
   >
     if not wording.may_edit {
       <p class="alert warning" role="status">
-        "You can't edit this wording now. Only the branch that proposed it can, until it has a vote or a variation, or voting closes."
+        "You can't edit this wording now. Only the branch that proposed it can, until it has a "
+        "vote or a variation, or voting closes."
       </p>
     }
     <WordsFields written={edit @draft} is_variation={wording.parent_id is not none}/>

@@ -9,12 +9,17 @@ li { position: relative; margin: 0 }
 
 .node {
   position: relative; display: grid; flex: none; gap: 0.6rem; height: auto; padding: 0.75rem;
-  grid-template-columns: minmax(0, 1fr); border: 1px solid var(--border); border-radius: var(--radius);
+  grid-template-columns: minmax(0, 1fr);
+  border: 1px solid var(--border);
+  border-radius: var(--radius);
   background: var(--card); text-align: start; white-space: normal; overflow-wrap: anywhere;
 }
 
 .node:hover { border-color: var(--field-green) }
-.node[aria-pressed=true] { border-color: var(--field-green); box-shadow: 0 0 0 1.5px var(--field-green) }
+.node[aria-pressed=true] {
+  border-color: var(--field-green);
+  box-shadow: 0 0 0 1.5px var(--field-green);
+}
 .heading, .standing { display: flex; gap: 0.6rem }
 .heading strong { display: block; font-weight: 600; line-height: 1.25 }
 .heading small { color: var(--muted-foreground) }
@@ -28,7 +33,12 @@ li { position: relative; margin: 0 }
   li ul, li li { position: relative; padding-left: var(--reach) }
 
   li ul::before, li li::before {
-    content: ""; position: absolute; top: calc(50% - 1px); left: 0; width: var(--reach); border-top: var(--line);
+    content: "";
+    position: absolute;
+    top: calc(50% - 1px);
+    left: 0;
+    width: var(--reach);
+    border-top: var(--line);
   }
 
   li li::after { content: ""; position: absolute; inset: 0 auto 0 0; border-left: var(--line) }
@@ -42,7 +52,14 @@ li { position: relative; margin: 0 }
   .node { width: 100%; min-width: 13rem }
   li ul { margin-left: 0.75rem }
   li li { padding: 0.85rem 0 0 0.75rem }
-  li li::before { content: ""; position: absolute; top: 2.4rem; left: 0; width: 0.75rem; border-top: var(--line) }
+  li li::before {
+    content: "";
+    position: absolute;
+    top: 2.4rem;
+    left: 0;
+    width: 0.75rem;
+    border-top: var(--line);
+  }
   li li::after { content: ""; position: absolute; inset: 0 auto 0 0; border-left: var(--line) }
   li li:last-child::after { bottom: calc(100% - 2.4rem) }
 }

@@ -20,7 +20,8 @@ view ResolutionScreen(id: Text, edit wording: Text = "A") at "/resolutions/{id}"
   <hgroup>
     <h1>{@resolution.title}</h1>
     <p>
-      "For the {phrases.meeting_name(@schedule)}. {phrases.threshold(@schedule)} {phrases.deadline(@resolution.meeting)}"
+      "For the {phrases.meeting_name(@schedule)}. "
+      "{phrases.threshold(@schedule)} {phrases.deadline(@resolution.meeting)}"
     </p>
   </hgroup>
   <FamilyTree

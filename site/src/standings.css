@@ -8,7 +8,11 @@ li { margin: 0; overflow-wrap: anywhere }
 }
 
 .within-reach h2 { display: flex; align-items: center; gap: 0.5rem }
-.within-reach ul { display: grid; gap: 0.75rem 2rem; grid-template-columns: repeat(auto-fit, minmax(min(24rem, 100%), 1fr)) }
+.within-reach ul {
+  display: grid;
+  gap: 0.75rem 2rem;
+  grid-template-columns: repeat(auto-fit, minmax(min(24rem, 100%), 1fr));
+}
 .within-reach li { display: flex; gap: 0.75rem }
 .within-reach a { font-weight: 600 }
 .within-reach small { display: block }
@@ -20,7 +24,10 @@ li { margin: 0; overflow-wrap: anywhere }
 .resolutions h2 a:hover { text-decoration: underline }
 
 .standing {
-  display: grid; grid-template-columns: auto 1fr 10rem 7rem; align-items: center; gap: 0.25rem 0.75rem;
+  display: grid;
+  grid-template-columns: auto 1fr 10rem 7rem;
+  align-items: center;
+  gap: 0.25rem 0.75rem;
   margin-inline: -0.5rem; padding: 0.4rem 0.5rem; border-radius: var(--radius);
 }
 

@@ -89,7 +89,8 @@ view StrikeDialog(entry: Entry, on.close) {
       }
     >
       <p>
-        "This is for an entry that was made by mistake. It stays in the record with your reason, and counts for nothing."
+        "This is for an entry that was made by mistake. It stays in the record with your reason, "
+        "and counts for nothing."
       </p>
       <Field label="Reason" name="reason" required autofocus autocomplete="off"/>
       <footer>

@@ -1,8 +1,15 @@
 .welcome { display: grid; grid-template: 1fr auto / minmax(0, 1fr); min-height: 100dvh }
 
 .front {
-  display: grid; grid-template-columns: repeat(auto-fit, minmax(min(20rem, 100%), 1fr)); gap: 2rem 4rem;
-  align-content: center; align-items: center; width: 100%; max-width: 60rem; margin-inline: auto; padding: 2rem 1.25rem;
+  display: grid;
+  grid-template-columns: repeat(auto-fit, minmax(min(20rem, 100%), 1fr));
+  gap: 2rem 4rem;
+  align-content: center;
+  align-items: center;
+  width: 100%;
+  max-width: 60rem;
+  margin-inline: auto;
+  padding: 2rem 1.25rem;
 }
 
 h1 { font-size: clamp(2.2rem, 5vw, 3.4rem); line-height: 1.05 }

@@ -7,7 +7,9 @@ pub view Welcome() {
       <div>
         <h1>"Carried in the Same Words"</h1>
         <p>
-          "A resolution reaches the annual meeting once enough branches have carried the very same wording. Sign in to record your branch's votes, and to see where every wording stands."
+          "A resolution reaches the annual meeting once enough branches have carried the very "
+          "same wording. Sign in to record your branch's votes, and to see where every wording "
+          "stands."
         </p>
         <p class="muted">"If you have no account, ask the general secretary for an invitation."</p>
       </div>

@@ -1,0 +1,78 @@
+// What the saved rows add up to. The rules and the exports both ask these.
+part of state
+
+pub fn State.branch_name(self, id: Str) -> Text {
+  @branches.get(id)?.name else panic("a branch that's in use is never removed")
+}
+
+pub fn State.has_secretary(self, branch_id: Str) -> Bool {
+  @secretaries.count_by(it => it.branch, branch_id) > 0
+}
+
+pub fn State.has_record(self, branch_id: Str) -> Bool {
+  @wordings.count_by(it => it.branch, branch_id) > 0
+    or @entries.count_by(it => it.branch, branch_id) > 0
+}
+
+pub fn State.is_open(self, meeting_id: Str, now: Moment) -> Bool {
+  @meetings.get(meeting_id)?.phase(now) == :open
+}
+
+pub fn State.is_coming(self, meeting_id: Str, now: Moment) -> Bool {
+  @meetings.get(meeting_id) is some(meeting) and meeting.phase(now) is not :held
+}
+
+// A resolution's wordings with their ids, from the original to the newest.
+pub fn State.wordings_of(self, resolution_id: Str) -> List<(Text, Wording)> {
+  @wordings
+    .all_with_key(it => it.resolution, resolution_id)
+    .to_list()
+    .sorted_by(row => row.1.number)
+}
+
+pub fn State.title_of(self, resolution_id: Str) -> Text {
+  @wordings_of(resolution_id)[0].1.words.title
+}
+
+pub fn State.has_variation(self, wording_id: Str) -> Bool {
+  @wordings.count_by(it => it.parent, wording_id) > 0
+}
+
+// A vote that was lost or struck out counts here too.
+pub fn State.is_voted_on(self, wording_id: Str) -> Bool {
+  // The rule and the mutations share this, so only a claim of its own would notice a slip in it.
+  claim result == (any number: Int { @entries.row(number)?.wording_id == wording_id })
+
+  @entries.count_by(it => it.wording, wording_id) > 0
+}
+
+// The entries for all of a resolution's wordings, in the order that they were recorded.
+pub fn State.entries_on(self, resolution_id: Str) -> List<(Int, Entry)> {
+  wording_ids = @wordings.all_with_key(it => it.resolution, resolution_id).keys()
+  found = wording_ids.flat_map(id => @entries.all_with_key(it => it.wording, id).to_list())
+  found.sorted_by(row => row.0)
+}
+
+pub fn State.votes_on(self, resolution_id: Str) -> List<Vote> {
+  @entries_on(resolution_id).map(((number, entry)) => entry.vote(number))
+}
+
+// `votes` are all those on the wording's resolution.
+pub fn State.support(self, meeting: Meeting, votes: [Vote], wording_id: Str) -> Support {
+  Support {
+    branch_ids: tally.supporters(votes, @branches.all().keys(), wording_id),
+    needed: meeting.schedule.branches_needed,
+  }
+}
+
+pub fn State.is_qualified(self, wording_id: Str) -> Bool {
+  wording = @wordings.get(wording_id) else return false
+  meeting = @meetings.get(wording.meeting_id) else return false
+  @support(meeting, @votes_on(wording.resolution_id), wording_id).is_qualified()
+}
+
+// The ids of the wordings that have been placed on a meeting's agenda, in its order.
+pub fn State.placed_ids(self, meeting_id: Str) -> List<Text> {
+  placed = @agenda.all_with_key(it => it.meeting, meeting_id).to_list()
+  placed.sorted_by(row => row.1.position).map(row => row.0)
+}
