@@ -123,3 +123,21 @@ test "a member's open agenda drops a wording when one of its branches leaves it"
     expect tab.texts(css(".node .verdict")) == ["Qualified", "One short", "2 short", "3 short"]
   })
 }
+
+test "a rival wording that qualifies too is pointed out, and goes last if it's placed"
+    with test_tabs {
+  play(() => {
+    season = winter()
+    for name in ["Biggar", "Unity"] { season.branch(name).carry(season.grading, "2027-02-20") }
+    season.branch("Weyburn").carry(season.rail[0], "2027-02-20")
+    place_all(season.office, [season.grading, season.drying, season.rail[1]])
+
+    tab = season.office.client.open_tab(season.rail[0].address)
+    tab.click("It hasn't been placed on the agenda")
+    expect tab.texts(css(".waiting .warning")) == ["Wording B is already on the agenda."]
+    tab.click("Take off {drying}, wording A")
+    tab.click("Take off A second opinion on grades, wording A")
+    tab.click("Place {rail}, wording A")
+    expect tab.texts(css(".running-order .letter")) == ["B", "A"]
+  })
+}

@@ -78,6 +78,22 @@ test "a branch that has a secretary stays, and one that's gone gets none" with s
   })
 }
 
+test "withdrawing a secretary's invitation ends their appointment" with scenarios, test_tabs {
+  play(() => {
+    office = signed_in("office")
+    biggar = office.send(Server.branches.add("Biggar"))
+    office.send(Server.people.invite("Bo", "bo@example.com", Duties {
+      role: :member,
+      branch_id: biggar,
+    }))
+
+    tab = office.open_tab("/people")
+    tab.click("Change bo@example.com")
+    tab.click("Withdraw invitation")
+    expect not office.send(Server.branches.one(biggar)).is_in_use
+  })
+}
+
 test "a general secretary can disable another, even the first, but not themselves" with scenarios {
   play(() => {
     ((ann, ann_id), first) = (invited("ann", :general_secretary), signed_in("office"))

@@ -1,8 +1,10 @@
 // These read back what the screens show of the season that's described in season.tests.
 import test_tabs { BrowserTab, css }
 import server/scenarios { wait }
+import ./coop { open_office, saying }
 import ./main { play }
 import ./season { winter }
+import ./votes
 
 with scenarios, test_tabs
 
@@ -101,5 +103,26 @@ test "the record says what each vote counts for, and a secretary strikes out the
     expect tab.is_visible("Struck out by unity, Mar 1, 2027: It was only tabled")
     expect record_rows(tab)[6] == "Unity | Nov 18, 2026 | A | 12–3 | Carried"
     expect tab.texts(css(".node .verdict")) == ["Qualified", "One short", "2 short", "3 short"]
+  })
+}
+
+test "a wording that needs every branch can be qualified, and a struck-out defeat isn't mentioned" {
+  play(() => {
+    biggar = open_office(branches_needed: 1).add_branch("Biggar")
+    a = biggar.propose(saying("Buy cars"))
+    biggar.defeat(a, "2027-02-10")
+    biggar.client.send(Server.votes.strike_out(1, "Wrong motion"))
+    expect biggar.client.open_tab(a.address).texts(css(".camp li")) == ["Biggar"]
+  })
+}
+
+test "a wording that needs more branches than there are says so, and its meter is a bar" {
+  play(() => {
+    biggar = open_office(branches_needed: 30).add_branch("Biggar")
+    a = biggar.propose(saying("Buy cars"))
+    biggar.carry(a, "2027-02-10")
+    tab = biggar.client.open_tab(a.address)
+    expect tab.texts(css(".outlook")) == ["Nobody yet, since the cooperative lists only 1 branch."]
+    expect tab.attribute(css("progress"), "max") == "30" and tab.is_visible("1 of 30")
   })
 }

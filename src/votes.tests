@@ -93,6 +93,10 @@ test "a vote is refused if it's dated tomorrow or over a year ago, or is entered
 
     biggar.carry(biggar.vary(a, saying("Lease cars")), "2027-03-01")
     biggar.carry(a, "2027-03-01")
+
+    // A vote that was struck out by mistake can be entered again.
+    biggar.client.send(Server.votes.strike_out(1, "Wrong year"))
+    biggar.carry(a, "2026-03-01")
   })
 }
 
@@ -164,6 +168,10 @@ test "a secretary is told what a vote will do, and then it does that" with test_
     tab.click("Record the vote")
     expect tab.texts(css(".node .count")) == ["3 of 3", "2 of 3", "1 of 3", "0 of 3"]
     expect tab.has_text(css(".record"), "Moved by Olson") and tab.has_text(css(".record"), "8–7")
+
+    tab.click("Record our vote")
+    type_minutes(tab, "2027-02-21", 9, 0)
+    expect tab.texts(css(".consequence")) == ["Carried again. Your branch still counts toward A."]
   })
 }
 
