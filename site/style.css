@@ -9,7 +9,7 @@
   --field-green: light-dark(#3a7548, #7dbb8a);
 }
 
-hgroup p { max-width: none }
+hgroup p, p.alert, p.empty { max-width: none }
 .me {
   display: flex;
   align-items: center;
@@ -21,6 +21,18 @@ hgroup p { max-width: none }
 .me small { display: block; color: var(--muted-foreground) }
 .hint { display: block; margin-top: 0.25rem; color: var(--muted-foreground) }
 .short-form { max-width: 32rem }
+
+/* The bar has to fit on a tablet too. */
+.brand { white-space: nowrap }
+.who, .who small { max-width: 14rem; overflow: hidden; text-overflow: ellipsis }
+
+@media (width < 72rem) {
+  .who { display: none }
+}
+
+@media (48rem <= width < 60rem) {
+  .shell > header > nav svg { display: none }
+}
 
 .with-aside {
   display: grid;

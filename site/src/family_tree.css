@@ -28,7 +28,7 @@ li { position: relative; margin: 0 }
 /* On a wide screen, the generations run from left to right. */
 @media (width >= 48rem) {
   .family-tree > ul { width: max-content; margin-inline: auto }
-  .node { width: 15.5rem; margin-block: 0.5rem }
+  .node { width: 15.5rem; margin-block: 0.5rem; scroll-margin-inline: 1.25rem }
   li { display: flex; align-items: center }
   li ul, li li { position: relative; padding-left: var(--reach) }
 

@@ -47,6 +47,13 @@ view Generation(
 }
 
 view Node(wording: Wording, is_selected: Bool, is_ours: Bool, on.select) {
+  // A deep tree scrolls sideways, and a link may lead to a wording at its far end.
+  task keep_in_view {
+    run while is_selected
+
+    Window.scroll_into_view("wording-{wording.letter}")
+  }
+
   <button
     class="plain node"
     id="wording-{wording.letter}"

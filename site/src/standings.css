@@ -34,7 +34,7 @@ li { margin: 0; overflow-wrap: anywhere }
 .standing:hover { background: var(--muted) }
 .result { text-align: end }
 
-@media (width < 64rem) {
+@media (width < 72rem) {
   .resolutions > li { grid-template-columns: 1fr }
 }
 
