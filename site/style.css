@@ -34,6 +34,12 @@ hgroup p, p.alert, p.empty { max-width: none }
   .shell > header > nav svg { display: none }
 }
 
+@media print {
+  .shell > header { display: none }
+}
+
+.stats { grid-template-columns: repeat(auto-fit, minmax(8rem, 1fr)) }
+
 .with-aside {
   display: grid;
   grid-template-columns: minmax(0, 1fr);

@@ -76,8 +76,10 @@ test "only the general secretary arranges the agenda, and not once the meeting h
 }
 
 // ## Through the page
+// The sortable list needs a real browser, which can be slow to start.
 
 test "the general secretary places two wordings, reorders them, and takes one off" with test_tabs {
+  set_time_limit(120s)
   play(() => {
     season = winter()
     tab = season.office.client.open_tab("/agenda")
@@ -104,6 +106,7 @@ test "the general secretary places two wordings, reorders them, and takes one of
 }
 
 test "a member's open agenda drops a wording when one of its branches leaves it" with test_tabs {
+  set_time_limit(120s)
   play(() => {
     season = winter()
     place_all(season.office, [season.rail[1], season.drying])
@@ -126,6 +129,7 @@ test "a member's open agenda drops a wording when one of its branches leaves it"
 
 test "a rival wording that qualifies too is pointed out, and goes last if it's placed"
     with test_tabs {
+  set_time_limit(120s)
   play(() => {
     season = winter()
     for name in ["Biggar", "Unity"] { season.branch(name).carry(season.grading, "2027-02-20") }

@@ -25,5 +25,5 @@ aside > div { display: grid; gap: 0.5rem }
 
 @media print {
   .screen-only { display: none }
-  .paper { padding: 0; border: 0; box-shadow: none }
+  .paper { padding: 0; border: 0; background: none; box-shadow: none }
 }
