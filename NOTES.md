@@ -48,3 +48,5 @@ The brief is silent on these. Each says what the app does today.
 - Wordings are lettered in the order they were proposed. A withdrawn one's letter isn't used again, and withdrawing the original withdraws the resolution.
 - A vote can't be dated more than a year back. One that repeats the branch's last entry for that day and resolution is refused as a double entry.
 - A branch can have several secretaries. It can be removed only while it has no secretary, wording or vote.
+- Disabling an account ends its appointment as secretary, and enabling it doesn't bring that back.
+- Branches and people are shown by their present names, even in an earlier year's record.
