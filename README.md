@@ -22,7 +22,7 @@ Open http://127.0.0.1:8081 and sign in with those. You're the general secretary,
 - No vote is dated after today, no vote or wording changes after the closing day, and a meeting and its placements don't change once it has been held. Working out today's date is only tested.
 - A wording is placed on the agenda only if the count finds it qualified at that moment.
 
-**The count is right for any list of votes and branches** (share/tally.stet). Gathering those lists from the saved rows is only tested.
+**The count is right for any votes and branches, each listed once** (share/tally.stet). Gathering those lists from the saved rows is only tested.
 - A branch counts toward the wording that it most recently carried, and no other. Defeats, ties and struck-out votes count for nothing.
 - A branch never counts toward words that it didn't carry itself, so no support passes to a variation.
 - The count says that one branch could qualify a wording exactly when its carrying that wording now would do so.
