@@ -76,14 +76,6 @@ pub State is saved_state.Stored {
 
     // ## Votes
 
-    kept_own_votes = tx.keeps_rule(
-      "a secretary records and strikes out only their own branch's votes",
-      entries.all_changes(before.entries, (_, _, entry) => {
-        entry is some(saved) and saved.branch_id == own_branch
-      }),
-    )
-    proved require kept_own_votes
-
     kept_record = tx.keeps_rule(
       "a vote is never changed or erased, except to strike it out",
       entries.all_changes(before.entries, (_, old_entry, entry) => {
@@ -92,6 +84,14 @@ pub State is saved_state.Stored {
       }),
     )
     proved require kept_record
+
+    kept_own_votes = tx.keeps_rule(
+      "a secretary records and strikes out only their own branch's votes",
+      entries.all_changes(before.entries, (_, _, entry) => {
+        entry is some(saved) and saved.branch_id == own_branch
+      }),
+    )
+    proved require kept_own_votes
 
     kept_dates = tx.keeps_rule(
       "no vote is dated in the future",

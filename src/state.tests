@@ -1,11 +1,13 @@
 // These tests break each rule in `State.rules` on purpose. The mutations never do, so nothing else
-// would notice if a rule were weakened or removed.
+// would notice if a rule were weakened or removed. Each says which rule has to refuse the change,
+// since a bad change often breaks two, and one would hide the loss of the other.
 
 import ./coop { minutes_of, saying }
 import ./meetings { day, march_schedule }
 
 // Ann is Biggar's secretary and Bo is Unity's. Voting closes on March 3, for a meeting on March 5.
-// Biggar has proposed wording 1, and 2 and 3 as variations of it. Unity has carried 3.
+// Biggar has proposed wording 1, and 2 and 3 as variations of it. Unity has carried 3, and
+// Biggar has carried 4, a third variation, which is on the agenda.
 fn sample_state() -> State {
   var db = State {}
   for (user_id, branch) in [("ann", "biggar"), ("bo", "unity")] {
@@ -14,11 +16,12 @@ fn sample_state() -> State {
   }
 
   db.meetings.insert("2027", needing(1))
-  db.resolutions.insert("cars", Resolution { meeting_id: "2027", last_number: 3 })
+  db.resolutions.insert("cars", Resolution { meeting_id: "2027", last_number: 4 })
   db.wordings.insert("1", Wording { ..variation(1), parent_id: none })
-  db.wordings.insert("2", variation(2))
-  db.wordings.insert("3", variation(3))
+  for number in 2..=4 { db.wordings.insert("{number}", variation(number)) }
   db.entries.insert(1, unity_vote("2027-02-10"))
+  db.entries.insert(2, Entry { ..unity_vote("2027-02-10"), branch_id: "biggar", wording_id: "4" })
+  db.agenda.insert("4", placed_at(1))
   db
 }
 
@@ -49,87 +52,123 @@ fn reword(edit db: State, id: Str) {
 
 fn needing(branches: Int) -> Meeting { Meeting { schedule: march_schedule(branches) } }
 
-// Whether the rules let `user_id` make this edit on that day. Gail is the general secretary.
-fn is_allowed(user_id: Str, on: Str = "2027-03-01", make_edit: fn(edit State)) -> Bool {
+fn placed_at(position: Int) -> Placement { Placement { meeting_id: "2027", position } }
+
+const saved = "saved"
+
+// Gives `saved` if `user_id` may make this edit on that day, and otherwise the first rule that it
+// breaks. Gail is the general secretary.
+fn verdict(user_id: Str, on: Str = "2027-03-01", make_edit: fn(edit State)) -> Text {
   role = if user_id == "gail" { Role.general_secretary } else { Role.member }
   before = sample_state()
   var after = copy before
   var tx = saved_state.fake_tx(user_id, day(on).start_of_day() + 12h, role.rank)
   make_edit(edit after)
   saved_state.run_rules(before, after, edit tx)
-  tx.broken_rule is none  // It's an Error, whose text() is the rule's message, or else its name.
+  tx.broken_rule.map(rule => "{rule.text()}") else saved
 }
 
+// ## The general secretary's lists
+
 test "only a general secretary sets someone else's name" {
-  expect is_allowed("ann", db => db.names.put("ann", "Ann"))
-  expect not is_allowed("bo", db => db.names.put("ann", "Ann"))
-  expect is_allowed("gail", db => db.names.put("ann", "Ann"))
+  expect verdict(each("ann", "gail"), db => db.names.put("ann", "Ann")) == saved
+  expect verdict("bo", db => db.names.put("ann", "Ann")).contains("someone else's name")
 }
 
 test "only a general secretary keeps the list of branches" {
   wadena = Branch { name: "Wadena" }
-  expect is_allowed("gail", db => db.branches.put("wadena", wadena))
-  expect not is_allowed("ann", db => db.branches.put(each("biggar", "wadena"), wadena))
-  expect not is_allowed(each("ann", "gail"), db => db.branches.remove("biggar"))
+  expect verdict("gail", db => db.branches.put("wadena", wadena)) == saved
+  expect verdict("gail", db => db.branches.remove("biggar")).contains("in use exists")
+
+  rule = "only a general secretary keeps the list of branches"
+  expect verdict("ann", db => db.branches.put(each("biggar", "wadena"), wadena)) == rule
+  expect verdict("ann", db => db.branches.remove("biggar")) == rule
 }
 
 test "only a general secretary appoints secretaries, and only to a branch that exists" {
-  expect is_allowed("gail", db => db.secretaries.put("ann", "unity"))
-  expect not is_allowed("gail", db => db.secretaries.put("ann", "nowhere"))
-  expect not is_allowed("ann", db => db.secretaries.put("ann", "unity"))
+  expect verdict("gail", db => db.secretaries.put("ann", "unity")) == saved
+  expect verdict("gail", db => db.secretaries.put("ann", "nowhere")).contains("in use exists")
+  expect verdict("ann", db => db.secretaries.put("ann", "unity")).contains("appoints secretaries")
 }
 
 test "only a general secretary changes a meeting, and not once it has been held" {
-  expect is_allowed("gail", on: "2027-03-05", db => db.meetings.put("2027", needing(2)))
-  expect not is_allowed("gail", on: "2027-03-06", db => db.meetings.put("2027", needing(2)))
-  expect not is_allowed("ann", db => db.meetings.put(each("2027", "2028"), needing(2)))
+  rule = "only a general secretary changes a meeting, and not once it has been held"
+  expect verdict("gail", on: "2027-03-05", db => db.meetings.put("2027", needing(2))) == saved
+  expect verdict("gail", on: "2027-03-06", db => db.meetings.put("2027", needing(2))) == rule
+  expect verdict("ann", db => db.meetings.put(each("2027", "2028"), needing(2))) == rule
 }
+
+// ## Wordings
 
 test "a secretary adds, edits and withdraws only their own branch's wordings" {
   user_id = each("ann", "bo", "gail", "")
-  expect is_allowed(user_id, db => db.wordings.put("9", variation(9))) == (user_id == "ann")
-  expect is_allowed(user_id, db => reword(edit db, "2")) == (user_id == "ann")
-  expect is_allowed(user_id, db => db.wordings.remove("2")) == (user_id == "ann")
+  expected = if user_id == "ann" { saved } else { "only their own branch's wordings" }
+  expect verdict(user_id, db => db.wordings.put("9", variation(9))).contains(expected)
+  expect verdict(user_id, db => reword(edit db, "2")).contains(expected)
+  expect verdict(user_id, db => db.wordings.remove("2")).contains(expected)
 }
 
 test "no wording changes after the closing day" {
-  (on, is_in_time) = each(("2027-03-03", true), ("2027-03-04", false))
-  expect is_allowed("ann", on: on, db => db.wordings.put("9", variation(9))) == is_in_time
-  expect is_allowed("ann", on: on, db => reword(edit db, "2")) == is_in_time
+  (on, expected) = each(("2027-03-03", saved), ("2027-03-04", "no wording changes after"))
+  expect verdict("ann", on: on, db => db.wordings.put("9", variation(9))).contains(expected)
+  expect verdict("ann", on: on, db => reword(edit db, "2")).contains(expected)
+  expect verdict("ann", on: on, db => db.wordings.remove("2")).contains(expected)
 }
 
 test "a wording keeps its place in the tree, and its words too once it has a variation" {
-  expect not is_allowed("ann", db => db.wordings.put("2", variation(9)))
-  expect not is_allowed("ann", db => reword(edit db, "1"))
+  expect verdict("ann", db => db.wordings.put("2", variation(9))).contains("keeps its place")
+  expect verdict("ann", db => reword(edit db, "1")).contains("once it has a variation")
+  expect verdict("ann", db => db.wordings.remove("1")).contains("once it has a variation")
 }
 
 test "a resolution's wordings make one tree" {
   stray = Wording { ..variation(9), parent_id: each(none, some("9"), some("gone")) }
-  expect not is_allowed("ann", db => db.wordings.put("9", stray))
-  expect not is_allowed("ann", db => db.resolutions.remove("cars"))
+  expect verdict("ann", db => db.wordings.put("9", stray)).contains("make one tree")
+  expect verdict("ann", db => db.resolutions.remove("cars")).contains("make one tree")
 }
 
 test "a wording can't be edited or withdrawn after any branch has voted on it" {
-  expect not is_allowed("ann", db => reword(edit db, "3"))
-  expect not is_allowed("ann", db => db.wordings.remove("3"))
+  expect verdict("ann", db => reword(edit db, "3")).contains("has voted on it")
+  expect verdict("ann", db => db.wordings.remove("3")).contains("has voted on it")
 }
+
+// ## Votes
 
 test "a secretary records and strikes out only their own branch's votes, until the closing day" {
   (user_id, on) = (each("ann", "bo", "gail", ""), each("2027-03-03", "2027-03-04"))
-  may = user_id == "bo" and on == "2027-03-03"
-  expect is_allowed(user_id, on: on, db => db.entries.put(2, unity_vote("2027-02-11"))) == may
-  expect is_allowed(user_id, on: on, db => strike_first(edit db)) == may
+  expected = match (user_id, on) {
+    ("bo", "2027-03-03") => saved
+    ("bo", _) => "no vote changes after the closing day"
+    else => "only their own branch's votes"
+  }
+
+  vote = unity_vote("2027-02-11")
+  expect verdict(user_id, on: on, db => db.entries.put(3, vote)).contains(expected)
+  expect verdict(user_id, on: on, db => strike_first(edit db)).contains(expected)
 }
 
 test "a vote is never changed, erased or dated in the future" {
-  expect not is_allowed("bo", db => db.entries.put(1, unity_vote("2027-02-11")))
-  expect not is_allowed("bo", db => db.entries.remove(1))
-  expect not is_allowed("bo", db => db.entries.put(2, unity_vote("2027-03-02")))
+  expect verdict("bo", db => db.entries.put(1, unity_vote("2027-02-11"))).contains("never changed")
+  expect verdict("bo", db => db.entries.remove(1)).contains("or erased")
+  expect verdict("bo", db => db.entries.put(3, unity_vote("2027-03-01"))) == saved
+  expect verdict("bo", db => db.entries.put(3, unity_vote("2027-03-02"))).contains("in the future")
 }
 
-test "only a general secretary places a wording, if it's qualified and its meeting is to come" {
-  (user_id, id, on) = (each("gail", "bo"), each("1", "2", "3"), each("2027-03-05", "2027-03-06"))
-  placement = Placement { meeting_id: "2027", position: 1 }
-  expect is_allowed(user_id, on: on, db => db.agenda.put(id, placement))
-    == ((user_id, id, on) == ("gail", "3", "2027-03-05"))
+// ## The agenda
+
+test "only a general secretary changes an agenda, and not once its meeting has been held" {
+  (user_id, on) = (each("gail", "bo"), each("2027-03-05", "2027-03-06"))
+  expected = match (user_id, on) {
+    ("gail", "2027-03-05") => saved
+    ("gail", _) => "an agenda doesn't change once its meeting has been held"
+    else => "only a general secretary changes an agenda"
+  }
+
+  expect verdict(user_id, on: on, db => db.agenda.put(each("3", "4"), placed_at(2))) == expected
+  expect verdict(user_id, on: on, db => db.agenda.remove("4")) == expected
+  expect verdict(user_id, on: on, db => db.agenda.put(each("1", "2"), placed_at(2))) != saved
+}
+
+test "only a qualified wording is placed on the agenda" {
+  expect verdict("gail", db => db.agenda.put(each("1", "2"), placed_at(2))).contains("qualified")
 }
