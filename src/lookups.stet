@@ -46,6 +46,21 @@ pub fn State.is_voted_on(self, wording_id: Str) -> Bool {
   @entries.count_by(it => it.wording, wording_id) > 0
 }
 
+// Of two votes on one day the higher number counts, so a new vote's has to pass this.
+fn State.is_after_every_entry(self, number: Int) -> Bool {
+  claim result == (every other: Int { @entries.row(other) is none or other < number })
+
+  later = @entries.all().from(number).keys()
+  prove if later.size > 0 { @entries.row(later[0]) is not none and later[0] >= number }
+  later.is_empty()
+}
+
+pub fn State.next_entry_number(self) -> Int {
+  claim every number: Int { @entries.row(number) is none or number < result }
+
+  (@entries.all().reversed().limit(1).keys().first() else 0) + 1
+}
+
 // The entries for all of a resolution's wordings, in the order that they were recorded.
 pub fn State.entries_on(self, resolution_id: Str) -> List<(Int, Entry)> {
   wording_ids = @wordings.all_with_key(it => it.resolution, resolution_id).keys()

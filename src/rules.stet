@@ -93,6 +93,28 @@ pub State is saved_state.Stored {
     )
     proved require kept_own_votes
 
+    kept_signatures = tx.keeps_rule(
+      "a vote or a strike is signed by whoever enters it, with the time that they do",
+      entries.all_changes(before.entries, (_, old_entry, entry) => {
+        saved = entry else return true
+        signature = Signature { user_id: tx.user_id, at: tx.now }
+        if old_entry is none {
+          saved.recorded == signature and saved.strike is none
+        } else {
+          saved.strike?.signed == signature
+        }
+      }),
+    )
+    proved require kept_signatures
+
+    kept_order = tx.keeps_rule(
+      "a new vote is numbered after every other",
+      entries.all_changes(before.entries, (number, old_entry, _) => {
+        old_entry is not none or before.is_after_every_entry(number)
+      }),
+    )
+    proved require kept_order
+
     kept_dates = tx.keeps_rule(
       "no vote is dated in the future",
       entries.all_new_values(before.entries, it => it.minutes.held_on, day => day <= today(tx.now)),

@@ -25,14 +25,18 @@ fn sample_state() -> State {
   db
 }
 
-const by_bo = Signature { user_id: "bo", at: Moment.epoch() }
+fn morning_of(on: Str) -> Moment { day(on).start_of_day() + 12h }
 
-fn unity_vote(held_on: Str) -> Entry {
-  Entry { branch_id: "unity", wording_id: "3", minutes: minutes_of(held_on), recorded: by_bo }
+fn signed_by(user_id: Str, on: Str = "2027-03-01") -> Signature {
+  Signature { user_id, at: morning_of(on) }
 }
 
-fn strike_first(edit db: State) {
-  _ = db.entries.update(1, entry => { entry.strike = Strike { reason: "Oops", signed: by_bo } })
+fn unity_vote(held_on: Str, recorded: Signature = signed_by("bo")) -> Entry {
+  Entry { branch_id: "unity", wording_id: "3", minutes: minutes_of(held_on), recorded }
+}
+
+fn strike_first(edit db: State, signed: Signature) {
+  _ = db.entries.update(1, entry => { entry.strike = Strike { reason: "Oops", signed } })
 }
 
 fn variation(number: Int) -> Wording {
@@ -62,7 +66,7 @@ fn verdict(user_id: Str, on: Str = "2027-03-01", make_edit: fn(edit State)) -> T
   role = if user_id == "gail" { Role.general_secretary } else { Role.member }
   before = sample_state()
   var after = copy before
-  var tx = saved_state.fake_tx(user_id, day(on).start_of_day() + 12h, role.rank)
+  var tx = saved_state.fake_tx(user_id, morning_of(on), role.rank)
   make_edit(edit after)
   saved_state.run_rules(before, after, edit tx)
   tx.broken_rule.map(rule => "{rule.text()}") else saved
@@ -142,9 +146,10 @@ test "a secretary records and strikes out only their own branch's votes, until t
     else => "only their own branch's votes"
   }
 
-  vote = unity_vote("2027-02-11")
+  signed = signed_by(user_id, on: on)
+  vote = unity_vote("2027-02-11", recorded: signed)
   expect verdict(user_id, on: on, db => db.entries.put(3, vote)).contains(expected)
-  expect verdict(user_id, on: on, db => strike_first(edit db)).contains(expected)
+  expect verdict(user_id, on: on, db => strike_first(edit db, signed)).contains(expected)
 }
 
 test "a vote is never changed, erased or dated in the future" {
@@ -152,6 +157,21 @@ test "a vote is never changed, erased or dated in the future" {
   expect verdict("bo", db => db.entries.remove(1)).contains("or erased")
   expect verdict("bo", db => db.entries.put(3, unity_vote("2027-03-01"))) == saved
   expect verdict("bo", db => db.entries.put(3, unity_vote("2027-03-02"))).contains("in the future")
+}
+
+test "nobody signs a vote or a strike with another's name, or another time" {
+  forged = each(signed_by("ann"), signed_by(""), signed_by("bo", on: "2027-02-11"))
+  vote = unity_vote("2027-02-11", recorded: forged)
+  expect verdict("bo", db => db.entries.put(3, vote)).contains("is signed by")
+  expect verdict("bo", db => strike_first(edit db, forged)).contains("is signed by")
+
+  struck = Entry { ..unity_vote("2027-02-11"), strike: Strike { reason: "Oops", signed: forged } }
+  expect verdict("bo", db => db.entries.put(3, struck)).contains("is signed by")
+}
+
+test "a vote can't be slipped in ahead of those that were entered before it" {
+  expect verdict("bo", db => db.entries.put(each(0, -1), unity_vote("2027-02-10")))
+    == "a new vote is numbered after every other"
 }
 
 // ## The agenda

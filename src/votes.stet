@@ -41,7 +41,7 @@ pub fn enter(edit db: State, tx: Tx, branch_id: Str, wording_id: Str, minutes: M
   }
 
   if is_double_entry(db, entry) { fail calls.invalid("That vote has already been recorded.") }
-  db.entries.insert(db.entries.size() + 1, entry)
+  db.entries.insert(db.next_entry_number(), entry)
 }
 
 fn check_date(minutes: Minutes, now: Moment) {
