@@ -41,6 +41,15 @@ pub State is saved_state.Stored {
     )
     proved require kept_meetings
 
+    kept_one_meeting = tx.keeps_rule(
+      "a meeting is called only once every other has been held",
+      meetings.all_changes(before.meetings, (id, old_meeting, _) => {
+        old_meeting is not none
+          or meetings.all().keys().all(other => other == id or not after.is_coming(other, tx.now))
+      }),
+    )
+    proved require kept_one_meeting
+
     // ## Wordings
 
     kept_proposers = tx.keeps_rule(
@@ -158,6 +167,15 @@ pub State is saved_state.Stored {
       ),
     )
     proved require kept_qualified
+
+    kept_own_meeting = tx.keeps_rule(
+      "a wording is placed only on its own meeting's agenda",
+      agenda.all_changes(before.agenda, (id, old_place, new_place) => {
+        place = new_place else return true
+        place.meeting_id == (old_place?.meeting_id else wordings.get(id)?.meeting_id)
+      }),
+    )
+    proved require kept_own_meeting
   }
 
   fn invariants(before: State, after: State, edit checks: saved_state.Checks) {

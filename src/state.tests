@@ -56,15 +56,23 @@ fn reword(edit db: State, id: Str) {
 
 fn needing(branches: Int) -> Meeting { Meeting { schedule: march_schedule(branches) } }
 
+fn next_year() -> Meeting {
+  Meeting { schedule: Schedule { ..march_schedule(1), held_on: day("2028-03-05") } }
+}
+
 fn placed_at(position: Int) -> Placement { Placement { meeting_id: "2027", position } }
 
 const saved = "saved"
 
 // Gives `saved` if `user_id` may make this edit on that day, and otherwise the first rule that it
 // breaks. Gail is the general secretary.
-fn verdict(user_id: Str, on: Str = "2027-03-01", make_edit: fn(edit State)) -> Text {
+fn verdict(
+  user_id: Str,
+  on: Str = "2027-03-01",
+  before: State = sample_state(),
+  make_edit: fn(edit State),
+) -> Text {
   role = if user_id == "gail" { Role.general_secretary } else { Role.member }
-  before = sample_state()
   var after = copy before
   var tx = saved_state.fake_tx(user_id, morning_of(on), role.rank)
   make_edit(edit after)
@@ -100,6 +108,14 @@ test "only a general secretary changes a meeting, and not once it has been held"
   expect verdict("gail", on: "2027-03-05", db => db.meetings.put("2027", needing(2))) == saved
   expect verdict("gail", on: "2027-03-06", db => db.meetings.put("2027", needing(2))) == rule
   expect verdict("ann", db => db.meetings.put(each("2027", "2028"), needing(2))) == rule
+}
+
+test "a meeting is called only once every other has been held" {
+  (on, expected) = each(("2027-03-05", "once every other has been held"), ("2027-03-06", saved))
+  expect verdict("gail", on: on, db => db.meetings.put("2028", next_year())).contains(expected)
+  expect verdict("gail", on: on, db => {
+    for id in ["2028", "2029"] { db.meetings.put(id, next_year()) }
+  }).contains("once every other has been held")
 }
 
 // ## Wordings
@@ -191,4 +207,13 @@ test "only a general secretary changes an agenda, and not once its meeting has b
 
 test "only a qualified wording is placed on the agenda" {
   expect verdict("gail", db => db.agenda.put(each("1", "2"), placed_at(2))).contains("qualified")
+}
+
+// Two meetings can be to come at once if the server's clock has been set back.
+test "a wording isn't placed on another meeting's agenda, or moved to one" {
+  var two_meetings = sample_state()
+  two_meetings.meetings.insert("2028", next_year())
+  elsewhere = Placement { meeting_id: "2028", position: 1 }
+  expect verdict("gail", before: two_meetings, db => db.agenda.put(each("3", "4"), elsewhere))
+    == "a wording is placed only on its own meeting's agenda"
 }
