@@ -2,10 +2,43 @@
 // when a new release starts.
 part of state
 
+// What other proofs may assume of the saved rows. `State.invariants` proves it.
+pub spec fn State.is_valid(self) -> Bool {
+  every id: Text {
+    if @wordings.row(id) is some(wording) {
+      @resolutions.row(wording.resolution_id)?.meeting_id == wording.meeting_id
+    }
+  }
+}
+
+pub proof fn new_state_is_valid() { claim State {}.is_valid() }
+
+// It's inline so that the proof of `is_valid` sees which rows a change has touched.
+inline fn meetings_agree(before: State, after: State) -> Bool {
+  State { meetings, resolutions, wordings, .. } = after
+  wordings_agree = wordings.all_new_values(
+    before.wordings,
+    it => (it.resolution_id, it.meeting_id),
+    ((id, meeting_id)) => resolutions.get(id)?.meeting_id == meeting_id,
+  )
+
+  resolutions_agree = resolutions.all_changes(before.resolutions, (id, old_row, new_row) => {
+    old_row is none or old_row?.meeting_id == new_row?.meeting_id or not after.has_wording(id)
+  })
+
+  wordings_agree
+    and resolutions_agree
+    and resolutions.all_new_values(before.resolutions, it => it.meeting_id, id => meetings.has(id))
+    and meetings.all_changes(before.meetings, (id, _, _) => {
+      meetings.has(id) or resolutions.count_by(it => it.meeting, id) == 0
+    })
+}
+
 fn branches_exist(before: State, after: State) -> Bool {
-  State { branches, secretaries, wordings, .. } = after
+  State { branches, secretaries, wordings, entries, .. } = after
   secretaries.all_new_values(before.secretaries, id => id, id => branches.has(id))
     and wordings.all_new_values(before.wordings, it => it.branch_id, id => branches.has(id))
+    and entries.all_new_values(before.entries, it => it.branch_id, id => branches.has(id))
     and branches.all_changes(before.branches, (id, _, _) => {
       branches.has(id) or not (after.has_secretary(id) or after.has_record(id))
     })
@@ -16,13 +49,12 @@ fn wordings_make_trees(before: State, after: State) -> Bool {
   State { resolutions, wordings, .. } = after
   have_parents = wordings.all_changes(before.wordings, (id, _, new_wording) => {
     wording = new_wording else return not after.has_variation(id)
-    if resolutions.get(wording.resolution_id)?.meeting_id != wording.meeting_id { return false }
     parent_id = wording.parent_id else return wording.number == 1
     parent = wordings.get(parent_id) else return false
     parent.resolution_id == wording.resolution_id and parent.number < wording.number
   })
 
   have_parents and resolutions.all_changes(before.resolutions, (id, _, _) => {
-    resolutions.has(id) == (wordings.count_by(it => it.resolution, id) > 0)
+    resolutions.has(id) == after.has_wording(id)
   })
 }

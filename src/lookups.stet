@@ -30,6 +30,12 @@ pub fn State.wordings_of(self, resolution_id: Str) -> List<(Text, Wording)> {
     .sorted_by(row => row.1.number)
 }
 
+pub fn State.has_wording(self, resolution_id: Str) -> Bool {
+  claim result == (any id: Text { @wordings.row(id)?.resolution_id == resolution_id })
+
+  @wordings.count_by(it => it.resolution, resolution_id) > 0
+}
+
 pub fn State.title_of(self, resolution_id: Str) -> Text {
   @wordings_of(resolution_id)[0].1.words.title
 }

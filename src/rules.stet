@@ -9,8 +9,7 @@ pub State is saved_state.Stored {
 
   fn rules(before: State, after: State, edit tx: saved_state.Tx) {
     // A new table won't compile until it's listed here, as a reminder to give it rules.
-    State { names, branches, secretaries, meetings, resolutions: _, wordings, entries, agenda } =
-      after
+    State { names, branches, secretaries, meetings, resolutions, wordings, entries, agenda } = after
     is_general_secretary = tx.role >= Role.general_secretary.rank
     own_branch = before.secretaries.get(tx.user_id)
 
@@ -82,6 +81,40 @@ pub State is saved_state.Stored {
       }),
     )
     proved require kept_tree
+
+    kept_letters = tx.keeps_rule(
+      "a new wording takes a letter that its resolution has never used",
+      wordings.all_changes(before.wordings, (_, old_wording, new_wording) => {
+        (none, some(added)) = (old_wording, new_wording) else return true
+        added.number > (before.resolutions.get(added.resolution_id)?.last_number else 0)
+          and added.number == resolutions.get(added.resolution_id)?.last_number
+      }),
+    )
+    proved require kept_letters
+
+    // ## Resolutions
+    // The mutations ask about a wording's meeting, and this asks about its resolution's. So the
+    // proof rests on the invariant that they're the same.
+
+    is_in_time = resolutions.all_changes(before.resolutions, (_, old_row, new_row) => {
+      own_branch is not none
+        and (old_row is not some(was) or before.is_open(was.meeting_id, tx.now))
+        and (new_row is not some(now) or before.is_open(now.meeting_id, tx.now))
+    })
+
+    tx.guard_rule("only a secretary changes a resolution, until the closing day", is_in_time)
+    if not tx.skips_proof {
+      proved require if before.is_valid() { is_in_time }
+    }
+
+    kept_last_number = tx.keeps_rule(
+      "a resolution changes only to give its next letter to a new wording",
+      resolutions.all_changes(before.resolutions, (id, old_row, new_row) => {
+        now = new_row else return true
+        now.last_number == (old_row?.last_number else 0) + 1 and gains_wording(before, after, id)
+      }),
+    )
+    proved require kept_last_number
 
     // ## Votes
 
@@ -181,6 +214,11 @@ pub State is saved_state.Stored {
   fn invariants(before: State, after: State, edit checks: saved_state.Checks) {
     checks.guard_rule("a branch that's in use exists", branches_exist(before, after))
     checks.guard_rule("a resolution's wordings make one tree", wordings_make_trees(before, after))
+    checks.guard_rule(
+      "a resolution and its wordings are before one meeting, which exists",
+      meetings_agree(before, after),
+    )
+    proved require if before.is_valid() and checks.have_passed() { after.is_valid() }
   }
 }
 
@@ -188,5 +226,11 @@ pub State is saved_state.Stored {
 fn all_changed_wordings(before: State, after: State, passes: fn(Wording) -> Bool) -> Bool {
   after.wordings.all_changes(before.wordings, (_, old_wording, new_wording) => {
     (old_wording is not some(was) or passes(was)) and (new_wording is not some(now) or passes(now))
+  })
+}
+
+fn gains_wording(before: State, after: State, resolution_id: Str) -> Bool {
+  not after.wordings.all_changes(before.wordings, (_, old_wording, new_wording) => {
+    old_wording is not none or new_wording?.resolution_id != resolution_id
   })
 }

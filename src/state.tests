@@ -50,6 +50,12 @@ fn variation(number: Int) -> Wording {
   }
 }
 
+fn add(edit db: State, wording: Wording) {
+  Wording { meeting_id, resolution_id, number, .. } = wording
+  db.resolutions.put(resolution_id, Resolution { meeting_id, last_number: number })
+  db.wordings.insert("new", wording)
+}
+
 fn reword(edit db: State, id: Str) {
   _ = db.wordings.update(id, wording => { wording.words = saying("Sell the cars") })
 }
@@ -58,6 +64,13 @@ fn needing(branches: Int) -> Meeting { Meeting { schedule: march_schedule(branch
 
 fn next_year() -> Meeting {
   Meeting { schedule: Schedule { ..march_schedule(1), held_on: day("2028-03-05") } }
+}
+
+// Two meetings can be to come at once if the server's clock has been set back.
+fn two_meetings() -> State {
+  var db = sample_state()
+  db.meetings.insert("2028", next_year())
+  db
 }
 
 fn placed_at(position: Int) -> Placement { Placement { meeting_id: "2027", position } }
@@ -118,19 +131,30 @@ test "a meeting is called only once every other has been held" {
   }).contains("once every other has been held")
 }
 
+test "a meeting that has resolutions isn't removed" {
+  expect verdict("gail", db => db.meetings.remove("2027")).contains("one meeting, which exists")
+}
+
 // ## Wordings
+
+test "a withdrawn wording's letter isn't used again" {
+  var withdrawn = sample_state()
+  withdrawn.wordings.remove("2")
+  expect verdict("ann", before: withdrawn, db => db.wordings.put("new", variation(each(2, 5))))
+    == "a new wording takes a letter that its resolution has never used"
+}
 
 test "a secretary adds, edits and withdraws only their own branch's wordings" {
   user_id = each("ann", "bo", "gail", "")
   expected = if user_id == "ann" { saved } else { "only their own branch's wordings" }
-  expect verdict(user_id, db => db.wordings.put("9", variation(9))).contains(expected)
+  expect verdict(user_id, db => add(edit db, variation(5))).contains(expected)
   expect verdict(user_id, db => reword(edit db, "2")).contains(expected)
   expect verdict(user_id, db => db.wordings.remove("2")).contains(expected)
 }
 
 test "no wording changes after the closing day" {
   (on, expected) = each(("2027-03-03", saved), ("2027-03-04", "no wording changes after"))
-  expect verdict("ann", on: on, db => db.wordings.put("9", variation(9))).contains(expected)
+  expect verdict("ann", on: on, db => add(edit db, variation(5))).contains(expected)
   expect verdict("ann", on: on, db => reword(edit db, "2")).contains(expected)
   expect verdict("ann", on: on, db => db.wordings.remove("2")).contains(expected)
 }
@@ -142,14 +166,45 @@ test "a wording keeps its place in the tree, and its words too once it has a var
 }
 
 test "a resolution's wordings make one tree" {
-  stray = Wording { ..variation(9), parent_id: each(none, some("9"), some("gone")) }
-  expect verdict("ann", db => db.wordings.put("9", stray)).contains("make one tree")
+  stray = Wording { ..variation(5), parent_id: each(none, some("new"), some("gone")) }
+  expect verdict("ann", db => add(edit db, stray)).contains("make one tree")
   expect verdict("ann", db => db.resolutions.remove("cars")).contains("make one tree")
 }
 
 test "a wording can't be edited or withdrawn after any branch has voted on it" {
   expect verdict("ann", db => reword(edit db, "3")).contains("has voted on it")
   expect verdict("ann", db => db.wordings.remove("3")).contains("has voted on it")
+}
+
+// ## Resolutions
+
+fn original() -> Wording {
+  Wording { ..variation(9), resolution_id: "rail", number: 1, parent_id: none }
+}
+
+test "only a secretary changes a resolution, until the closing day" {
+  expect verdict("ann", on: "2027-03-03", db => add(edit db, original())) == saved
+
+  (user_id, on) = each(("gail", "2027-03-03"), ("", "2027-03-03"), ("ann", "2027-03-04"))
+  row = Resolution { meeting_id: "2027", last_number: 5 }
+  rule = "only a secretary changes a resolution, until the closing day"
+  expect verdict(user_id, on: on, db => db.resolutions.put(each("cars", "rail"), row)) == rule
+  expect verdict(user_id, on: on, db => db.resolutions.remove("cars")) == rule
+}
+
+test "a resolution changes only to give its next letter to a new wording" {
+  row = Resolution { meeting_id: "2027", last_number: each(3, 5) }
+  expect verdict("ann", db => db.resolutions.put("cars", row)).contains("its next letter")
+  expect verdict("ann", db => add(edit db, variation(6))).contains("its next letter")
+}
+
+test "a resolution isn't carried over to another meeting, and nor is one of its wordings" {
+  moved = Wording { ..variation(5), meeting_id: "2028" }
+  expect verdict("ann", before: two_meetings(), db => add(edit db, moved)).contains("one meeting")
+  expect verdict("ann", before: two_meetings(), db => {
+    add(edit db, variation(5))
+    db.wordings.put("new", moved)
+  }).contains("one meeting")
 }
 
 // ## Votes
@@ -209,11 +264,8 @@ test "only a qualified wording is placed on the agenda" {
   expect verdict("gail", db => db.agenda.put(each("1", "2"), placed_at(2))).contains("qualified")
 }
 
-// Two meetings can be to come at once if the server's clock has been set back.
 test "a wording isn't placed on another meeting's agenda, or moved to one" {
-  var two_meetings = sample_state()
-  two_meetings.meetings.insert("2028", next_year())
   elsewhere = Placement { meeting_id: "2028", position: 1 }
-  expect verdict("gail", before: two_meetings, db => db.agenda.put(each("3", "4"), elsewhere))
+  expect verdict("gail", before: two_meetings(), db => db.agenda.put(each("3", "4"), elsewhere))
     == "a wording is placed only on its own meeting's agenda"
 }

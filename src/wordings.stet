@@ -28,6 +28,7 @@ export mutation propose(
 ) -> Added {
   branch_id = access.confirmed_branch(db, user, meeting_id, tx.now, branch)
   resolution_id = tx.new_id()
+  db.resolutions.insert(resolution_id, Resolution { meeting_id, last_number: 1 })
   original = Wording {
     meeting_id,
     resolution_id,
@@ -52,16 +53,17 @@ export mutation vary(
   parent = access.wording(db, user, parent_id)
   branch_id = access.confirmed_branch(db, user, parent.meeting_id, tx.now, branch)
   seen.check_unchanged(Motion(parent_id, parent))
-  number = access.resolution(db, user, parent.resolution_id).last_number + 1
+  resolution = access.resolution(db, user, parent.resolution_id)
+  number = resolution.last_number + 1
+  db.resolutions.put(parent.resolution_id, Resolution { ..resolution, last_number: number })
   variation = Wording { ..parent, number, parent_id, branch_id, words: submission.words }
   add(edit db, edit tx, variation, submission.minutes)
 }
 
 fn add(edit db: State, edit tx: Tx, wording: Wording, minutes: Minutes?) -> Added {
-  Wording { meeting_id, resolution_id, number, .. } = wording
+  Wording { resolution_id, number, .. } = wording
   wording_id = tx.new_id()
   check_words_are_new(db, wording_id, wording)
-  db.resolutions.put(resolution_id, Resolution { meeting_id, last_number: number })
   db.wordings.insert(wording_id, wording)
   if minutes is some(vote) {
     votes.enter(edit db, tx, wording.branch_id, wording_id, vote)
@@ -89,7 +91,7 @@ export mutation withdraw(user: User, edit db: State, edit tx: Tx, seen: Seen<Mot
   wording = access.wording_to_edit(db, user, id, tx.now)
   seen.check_unchanged(Motion(id, wording))
   db.wordings.remove(id)
-  if wording.parent_id is none { db.resolutions.remove(wording.resolution_id) }
+  if not db.has_wording(wording.resolution_id) { db.resolutions.remove(wording.resolution_id) }
 }
 
 // Two copies of the same words would split the branches that carry them, and might sink both.
