@@ -25,4 +25,10 @@ pub fn Schedule.phase(self, day: time.Date) -> Phase {
 }
 
 // The cooperative's days are Saskatchewan's, which is six hours behind UTC all year.
-pub fn today(now: Moment) -> time.Date { time.date(now - 6h) }
+pub fn today(now: Moment) -> time.Date {
+  // A day runs from 06:00 UTC. The limit is only there because dates end with the year 9999.
+  spec hours = now.ms() / 3_600_000
+  claim if 0 <= now.ms() and hours < 8_000 * 365 * 24 { 6 <= hours - result.day_number() * 24 < 30 }
+
+  time.date(now - 6h)
+}

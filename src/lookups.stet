@@ -1,4 +1,5 @@
-// What the saved rows add up to. The rules and the exports both ask these.
+// What the saved rows add up to. The rules and the exports both ask these, so a slip in one would
+// pass a rule's proof. That's why each has a claim of its own, which reads the rows and no index.
 part of state
 
 pub fn State.branch_name(self, id: Str) -> Text {
@@ -6,19 +7,29 @@ pub fn State.branch_name(self, id: Str) -> Text {
 }
 
 pub fn State.has_secretary(self, branch_id: Str) -> Bool {
+  claim result == (any id: Text { @secretaries.row(id) == branch_id })
+
   @secretaries.count_by(it => it.branch, branch_id) > 0
 }
 
 pub fn State.has_record(self, branch_id: Str) -> Bool {
+  spec has_proposed = any id: Text { @wordings.row(id)?.branch_id == branch_id }
+  spec has_voted = any number: Int { @entries.row(number)?.branch_id == branch_id }
+  claim result == (has_proposed or has_voted)
+
   @wordings.count_by(it => it.branch, branch_id) > 0
     or @entries.count_by(it => it.branch, branch_id) > 0
 }
 
 pub fn State.is_open(self, meeting_id: Str, now: Moment) -> Bool {
+  claim result == (@meetings.row(meeting_id) is some(it) and today(now) <= it.schedule.closes_on)
+
   @meetings.get(meeting_id)?.phase(now) == :open
 }
 
 pub fn State.is_coming(self, meeting_id: Str, now: Moment) -> Bool {
+  claim result == (@meetings.row(meeting_id) is some(it) and today(now) <= it.schedule.held_on)
+
   @meetings.get(meeting_id) is some(meeting) and meeting.phase(now) is not :held
 }
 
@@ -41,12 +52,13 @@ pub fn State.title_of(self, resolution_id: Str) -> Text {
 }
 
 pub fn State.has_variation(self, wording_id: Str) -> Bool {
+  claim result == (any id: Text { @wordings.row(id)?.parent_id == wording_id })
+
   @wordings.count_by(it => it.parent, wording_id) > 0
 }
 
 // A vote that was lost or struck out counts here too.
 pub fn State.is_voted_on(self, wording_id: Str) -> Bool {
-  // The rule and the mutations share this, so only a claim of its own would notice a slip in it.
   claim result == (any number: Int { @entries.row(number)?.wording_id == wording_id })
 
   @entries.count_by(it => it.wording, wording_id) > 0

@@ -34,8 +34,8 @@ pub State is saved_state.Stored {
 
     kept_meetings = tx.keeps_rule(
       "only a general secretary changes a meeting, and not once it has been held",
-      meetings.all_changes(before.meetings, (_, old_meeting, _) => {
-        is_general_secretary and old_meeting?.phase(tx.now) != :held
+      meetings.all_changes(before.meetings, (id, old_meeting, _) => {
+        is_general_secretary and (old_meeting is none or before.is_coming(id, tx.now))
       }),
     )
     proved require kept_meetings
