@@ -6,7 +6,7 @@ import ../share/tally { Support }
 import ../share/words { letter }
 import ./access
 import ./meetings { AnnualMeeting }
-import ./state { Meeting, Placement, State }
+import ./state { Placement, State }
 
 // `title` is the resolution's, and `carried_by` names the branches that count toward this wording.
 pub data Item {
@@ -33,7 +33,7 @@ pub data Agenda {
 export query of_meeting(user: User, db: State, now: Now, meeting_id: Text?) -> Agenda? {
   id = try access.chosen_meeting_id(db, user, meeting_id)
   meeting = access.meeting(db, user, id)
-  wordings = access.resolution_ids(db, user, id).flat_map(it => items_of(db, meeting, it))
+  wordings = access.resolution_ids(db, user, id).flat_map(it => items_of(db, it))
   placed_ids = db.placed_ids(id)
   (items, held_back) = sort_placed(wordings, placed_ids)
   Agenda {
@@ -57,19 +57,16 @@ fn sort_placed(wordings: [Item], placed_ids: [Text]) -> (List<Item>, List<Item>)
   )
 }
 
-fn items_of(db: State, meeting: Meeting, resolution_id: Str) -> List<Item> {
-  (title, votes) = (db.title_of(resolution_id), db.votes_on(resolution_id))
-  db.wordings_of(resolution_id).map(((wording_id, wording)) => {
-    support = db.support(meeting, votes, wording_id)
-    Item {
-      wording_id,
-      resolution_id,
-      title,
-      letter: letter(wording.number),
-      text: wording.words.text,
-      carried_by: support.branch_ids.map(id => db.branch_name(id)).sorted(),
-      support,
-    }
+fn items_of(db: State, resolution_id: Str) -> List<Item> {
+  title = db.title_of(resolution_id)
+  db.count(resolution_id).map(counted => Item {
+    wording_id: counted.id,
+    resolution_id,
+    title,
+    letter: letter(counted.wording.number),
+    text: counted.wording.words.text,
+    carried_by: counted.support.branch_ids.map(id => db.branch_name(id)).sorted(),
+    support: counted.support,
   })
 }
 

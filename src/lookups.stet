@@ -35,6 +35,18 @@ pub fn State.is_coming(self, meeting_id: Str, now: Moment) -> Bool {
 
 // A resolution's wordings with their ids, from the original to the newest.
 pub fn State.wordings_of(self, resolution_id: Str) -> List<(Text, Wording)> {
+  claim every row in result {
+    @wordings.row(row.0) == row.1 and row.1.resolution_id == resolution_id
+  }
+
+  claim every id: Text {
+    if @wordings.row(id)?.resolution_id == resolution_id {
+      any row in result { row.0 == id }
+    }
+  }
+
+  claim result.all_distinct(row => row.0)
+
   @wordings
     .all_with_key(it => it.resolution, resolution_id)
     .to_list()
@@ -77,31 +89,6 @@ pub fn State.next_entry_number(self) -> Int {
   claim every number: Int { @entries.row(number) is none or number < result }
 
   (@entries.all().reversed().limit(1).keys().first() else 0) + 1
-}
-
-// The entries for all of a resolution's wordings, in the order that they were recorded.
-pub fn State.entries_on(self, resolution_id: Str) -> List<(Int, Entry)> {
-  wording_ids = @wordings.all_with_key(it => it.resolution, resolution_id).keys()
-  found = wording_ids.flat_map(id => @entries.all_with_key(it => it.wording, id).to_list())
-  found.sorted_by(row => row.0)
-}
-
-pub fn State.votes_on(self, resolution_id: Str) -> List<Vote> {
-  @entries_on(resolution_id).map(((number, entry)) => entry.vote(number))
-}
-
-// `votes` are all those on the wording's resolution.
-pub fn State.support(self, meeting: Meeting, votes: [Vote], wording_id: Str) -> Support {
-  Support {
-    branch_ids: tally.supporters(votes, @branches.all().keys(), wording_id),
-    needed: meeting.schedule.branches_needed,
-  }
-}
-
-pub fn State.is_qualified(self, wording_id: Str) -> Bool {
-  wording = @wordings.get(wording_id) else return false
-  meeting = @meetings.get(wording.meeting_id) else return false
-  @support(meeting, @votes_on(wording.resolution_id), wording_id).is_qualified()
 }
 
 // The ids of the wordings that have been placed on a meeting's agenda, in its order.

@@ -4,7 +4,7 @@ import ../share/tally { Support }
 import ../share/words { letter }
 import ./access
 import ./meetings { AnnualMeeting }
-import ./state { Meeting, State }
+import ./state { State }
 
 pub data Standing { key letter: Text, title: Text, support: Support, is_placed: Bool }
 pub data Summary { key id: Text, title: Text, proposer: Text, standings: List<Standing> }
@@ -18,23 +18,23 @@ export query of_meeting(user: User, db: State, now: Now, meeting_id: Text?) -> O
   meeting = access.meeting(db, user, id)
   Overview {
     meeting: meetings.describe(id, meeting.schedule, now),
-    resolutions: access.resolution_ids(db, user, id).map(it => summarize(db, meeting, it)),
+    resolutions: access.resolution_ids(db, user, id).map(it => summarize(db, it)),
     voting_for: access.voting_for(db, user, id, now),
   }
 }
 
-fn summarize(db: State, meeting: Meeting, id: Str) -> Summary {
-  (family, votes) = (db.wordings_of(id), db.votes_on(id))
-  (_, original) = family[0]
+fn summarize(db: State, id: Str) -> Summary {
+  family = db.count(id)
+  original = family[0].wording
   Summary {
     id,
     title: original.words.title,
     proposer: db.branch_name(original.branch_id),
-    standings: family.map(((wording_id, wording)) => Standing {
-      letter: letter(wording.number),
-      title: wording.words.title,
-      support: db.support(meeting, votes, wording_id),
-      is_placed: db.agenda.has(wording_id),
+    standings: family.map(counted => Standing {
+      letter: letter(counted.wording.number),
+      title: counted.wording.words.title,
+      support: counted.support,
+      is_placed: db.agenda.has(counted.id),
     }),
   }
 }

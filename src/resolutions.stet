@@ -9,7 +9,7 @@ import ./access
 import ./account
 import ./branches { Branch }
 import ./meetings { AnnualMeeting }
-import ./state { State }
+import ./state { Counted, State }
 import ./wordings { Motion }
 
 pub data Wording {
@@ -63,27 +63,20 @@ export query one(user: User, db: State, now: Now, id: Text) -> Resolution {
     title: db.title_of(id),
     meeting: meetings.describe(meeting_id, meeting.schedule, now),
     branches: branches.all(db, user),
-    wordings: family_of(db, user, now, meeting, id),
+    wordings: family_of(db, user, now, id),
     entries: record_of(db, user, now, id),
     voting_for: access.voting_for(db, user, meeting_id, now),
   }
 }
 
-fn family_of(
-  db: State,
-  user: User,
-  now: Moment,
-  meeting: state.Meeting,
-  resolution_id: Str,
-) -> List<Wording> {
-  votes = db.votes_on(resolution_id)
-  db.wordings_of(resolution_id).map(((id, wording)) => Wording {
+fn family_of(db: State, user: User, now: Moment, resolution_id: Str) -> List<Wording> {
+  db.count(resolution_id).map((Counted { id, wording, support }) => Wording {
     id,
     letter: letter(wording.number),
     motion: Motion(id, wording),
     parent_id: wording.parent_id,
     proposer: db.branch_name(wording.branch_id),
-    support: db.support(meeting, votes, id),
+    support,
     is_placed: db.agenda.has(id),
     is_voted_on: db.is_voted_on(id),
     may_edit: access.may_edit(db, user, id, now),

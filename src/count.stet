@@ -1,0 +1,194 @@
+// Gathers the saved rows for share/tally.stet to count. The spec functions say what the answer has
+// to be, straight from the tables, and share no code or index with the count.
+part of state
+
+// Whether this entry is a vote, still standing, by which the branch carried any of these wordings.
+spec fn State.is_carrying(self, entry: Entry, branch_id: Str, resolution_id: Str) -> Bool {
+  entry.branch_id == branch_id
+    and entry.minutes.in_favour > entry.minutes.against
+    and entry.strike is none
+    and @wordings.row(entry.wording_id)?.resolution_id == resolution_id
+}
+
+spec fn State.is_latest_carrying(self, number: Int, branch_id: Str, resolution_id: Str) -> Bool {
+  entry = @entries.row(number) else return false
+  @is_carrying(entry, branch_id, resolution_id) and every other_number: Int {
+    if @entries.row(other_number) is some(other) and @is_carrying(other, branch_id, resolution_id) {
+      (other.minutes.held_on, other_number) <= (entry.minutes.held_on, number)
+    }
+  }
+}
+
+// A branch counts only toward the one wording of a resolution that it most recently carried.
+spec fn State.counts_toward(self, branch_id: Str, wording_id: Str) -> Bool {
+  wording = @wordings.row(wording_id) else return false
+  any number: Int {
+    @entries.row(number)?.wording_id == wording_id
+      and @is_latest_carrying(number, branch_id, wording.resolution_id)
+  }
+}
+
+// Each branch that counts toward the wording, once.
+pub spec fn State.backers(self, wording_id: Str) -> [Text] {
+  @branches.entries().map(row => row.0).filter(id => @counts_toward(id, wording_id))
+}
+
+spec fn State.branches_needed(self, wording_id: Str) -> Int? {
+  wording = try @wordings.row(wording_id)
+  meeting = try @meetings.row(wording.meeting_id)
+  meeting.schedule.branches_needed
+}
+
+pub spec fn State.has_support(self, wording_id: Str, support: Support) -> Bool {
+  support.branch_ids == @backers(wording_id) and support.needed == @branches_needed(wording_id)
+}
+
+pub spec fn State.has_enough_branches(self, wording_id: Str) -> Bool {
+  @branches_needed(wording_id) is some(needed) and @backers(wording_id).size >= needed
+}
+
+pub data Counted { id: Text, wording: Wording, support: Support }
+
+// A resolution's wordings, from the original to the newest. Every screen's counts come from here.
+pub fn State.count(self, resolution_id: Str) -> List<Counted> {
+  claim every it in result {
+    @wordings.row(it.id) == it.wording
+      and it.wording.resolution_id == resolution_id
+      and @has_support(it.id, it.support)
+  }
+
+  claim every id: Text {
+    if @wordings.row(id)?.resolution_id == resolution_id {
+      any it in result { it.id == id }
+    }
+  }
+
+  claim result.all_distinct(it => it.id)
+
+  votes = @votes_on(resolution_id)
+  @wordings_of(resolution_id).map(((id, wording)) => {
+    Counted { id, wording, support: @support(votes, id, wording) }
+  })
+}
+
+pub fn State.is_qualified(self, wording_id: Str) -> Bool {
+  claim result == @has_enough_branches(wording_id)
+
+  wording = @wordings.get(wording_id) else return false
+  @support(@votes_on(wording.resolution_id), wording_id, wording).is_qualified()
+}
+
+fn State.support(self, votes: [Vote], id: Str, wording: Wording) -> Support {
+  proved require @wordings.row(id) == wording and @are_votes_on(votes, wording.resolution_id)
+  claim @has_support(id, result)
+
+  meeting =
+    @meetings.get(wording.meeting_id) else panic("a meeting that has wordings is never removed")
+  branch_ids = @branches.all().keys()
+  prove branch_ids == @branches.entries().map(row => row.0)
+  prove every branch_id in branch_ids {
+    (tally.counted_vote(votes, branch_id)?.wording_id == id) == @counts_toward(branch_id, id)
+  } by {
+    @tally_agrees(votes, branch_id, id, wording)
+  }
+
+  proof filter_same(
+    branch_ids,
+    it => tally.counted_vote(votes, it)?.wording_id == id,
+    it => @counts_toward(it, id),
+  )
+  Support {
+    branch_ids: tally.supporters(votes, branch_ids, id),
+    needed: meeting.schedule.branches_needed,
+  }
+}
+
+proof fn State.tally_agrees(self, votes: [Vote], branch_id: Str, id: Str, wording: Wording) {
+  require @wordings.row(id) == wording and @are_votes_on(votes, wording.resolution_id)
+  claim (tally.counted_vote(votes, branch_id)?.wording_id == id) == @counts_toward(branch_id, id)
+
+  if tally.counted_vote(votes, branch_id) is some(counted) {
+    prove @is_latest_carrying(counted.entry, branch_id, wording.resolution_id)
+  }
+}
+
+spec fn is_copy_of(vote: Vote, entry: Entry) -> Bool {
+  Minutes { held_on, in_favour, against, .. } = entry.minutes
+  vote.branch_id == entry.branch_id
+    and vote.wording_id == entry.wording_id
+    and vote.held_on == held_on
+    and vote.in_favour == in_favour
+    and vote.against == against
+    and vote.is_struck == (entry.strike is not none)
+}
+
+spec fn State.is_entry_on(self, number: Int, resolution_id: Str) -> Bool {
+  @entries.row(number) is some(entry)
+    and @wordings.row(entry.wording_id)?.resolution_id == resolution_id
+}
+
+// Whether these are all of the saved votes on the resolution, and no others.
+spec fn State.are_votes_on(self, votes: [Vote], resolution_id: Str) -> Bool {
+  (every vote in votes {
+    @is_entry_on(vote.entry, resolution_id)
+      and @entries.row(vote.entry) is some(entry)
+      and is_copy_of(vote, entry)
+  })
+    and every number: Int {
+      if @is_entry_on(number, resolution_id) {
+        any vote in votes { vote.entry == number }
+      }
+    }
+}
+
+pub fn State.votes_on(self, resolution_id: Str) -> List<Vote> {
+  claim @are_votes_on(result, resolution_id)
+
+  @entries_on(resolution_id).map(((number, entry)) => entry.vote(number))
+}
+
+// The entries for all of a resolution's wordings, in the order that they were recorded.
+pub fn State.entries_on(self, resolution_id: Str) -> List<(Int, Entry)> {
+  claim every row in result {
+    @entries.row(row.0) == row.1 and @is_entry_on(row.0, resolution_id)
+  }
+
+  claim every number: Int {
+    if @is_entry_on(number, resolution_id) {
+      any row in result { row.0 == number }
+    }
+  }
+
+  wording_ids = @wordings.all_with_key(it => it.resolution, resolution_id).keys()
+  prove every id in wording_ids { @wordings.row(id)?.resolution_id == resolution_id }
+  prove every id: Text {
+    if @wordings.row(id)?.resolution_id == resolution_id { wording_ids.has(id) }
+  }
+
+  found = wording_ids.flat_map(id => @entries_for(id))
+  prove every row in found {
+    @entries.row(row.0) == row.1 and @is_entry_on(row.0, resolution_id)
+  }
+
+  prove every number: Int {
+    if @is_entry_on(number, resolution_id) {
+      any row in found { row.0 == number }
+    }
+  }
+
+  found.sorted_by(row => row.0)
+}
+
+fn State.entries_for(self, wording_id: Str) -> List<(Int, Entry)> {
+  claim every row in result {
+    @entries.row(row.0) == row.1 and row.1.wording_id == wording_id
+  }
+
+  claim every number: Int {
+    if @entries.row(number)?.wording_id == wording_id {
+      any row in result { row.0 == number }
+    }
+  }
+
+  @entries.all_with_key(it => it.wording, wording_id).to_list()
+}
