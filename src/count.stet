@@ -47,6 +47,26 @@ pub spec fn State.has_enough_branches(self, wording_id: Str) -> Bool {
   @branches_needed(wording_id) is some(needed) and @backers(wording_id).size >= needed
 }
 
+// The harm that the rule is there to stop: one branch's weight being used twice, or being put
+// behind words that it never carried.
+pub proof fn no_support_is_borrowed(db: State, one: Str, other: Str) {
+  claim db.backers(one).all_distinct(id => id)
+  claim every id in db.backers(one) {
+    any number: Int {
+      db.entries.row(number) is some(entry)
+        and entry.branch_id == id
+        and entry.wording_id == one
+        and entry.minutes.in_favour > entry.minutes.against
+        and entry.strike is none
+    }
+  }
+
+  claim if one != other
+      and db.wordings.row(one)?.resolution_id == db.wordings.row(other)?.resolution_id {
+    every id in db.backers(one) { not db.backers(other).has(id) }
+  }
+}
+
 pub data Counted { id: Text, wording: Wording, support: Support }
 
 // A resolution's wordings, from the original to the newest. Every screen's counts come from here.

@@ -24,6 +24,16 @@ export query of_meeting(user: User, db: State, now: Now, meeting_id: Text?) -> O
 }
 
 fn summarize(db: State, id: Str) -> Summary {
+  claim result.id == id
+  claim every shown in result.standings {
+    any wording_id: Text {
+      db.wordings.row(wording_id) is some(saved)
+        and saved.resolution_id == id
+        and shown.letter == letter(saved.number)
+        and db.has_support(wording_id, shown.support)
+    }
+  }
+
   family = db.count(id)
   original = family[0].wording
   Summary {

@@ -56,6 +56,24 @@ pub data Resolution {
 }
 
 export query one(user: User, db: State, now: Now, id: Text) -> Resolution {
+  claim if succeeds {
+    every shown in result.wordings {
+      db.wordings.row(shown.id) is some(saved)
+        and saved.resolution_id == id
+        and shown.motion == Motion { id: shown.id, words: saved.words }
+        and shown.parent_id == saved.parent_id
+        and db.has_support(shown.id, shown.support)
+    }
+  }
+
+  claim if succeeds {
+    every wording_id: Text {
+      if db.wordings.row(wording_id)?.resolution_id == id {
+        any shown in result.wordings { shown.id == wording_id }
+      }
+    }
+  }
+
   meeting_id = access.resolution(db, user, id).meeting_id
   meeting = access.meeting(db, user, meeting_id)
   Resolution {
@@ -100,6 +118,10 @@ fn record_of(db: State, user: User, now: Moment, resolution_id: Str) -> List<Ent
 }
 
 fn effect_of(vote: Vote, votes: [Vote]) -> Effect {
+  claim (result is :counted) == (tally.counted_vote(votes, vote.branch_id) == vote)
+  claim (result is :struck) == vote.is_struck
+  claim (result is :defeated) == (not vote.is_struck and vote.in_favour <= vote.against)
+
   if vote.is_struck { return :struck }
   if not vote.is_carried() { return :defeated }
   if tally.counted_vote(votes, vote.branch_id) == vote { :counted } else { :superseded }

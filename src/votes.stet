@@ -1,5 +1,6 @@
 // How a secretary records their branch's votes, and strikes out a mistake.
 import calls { Seen }
+import time
 import server/backend { Tx, User }
 import ../share/schedules { today }
 import ./access
@@ -19,6 +20,24 @@ export mutation record(
   branch: Seen<Text?>,
   minutes: Minutes,
 ) {
+  // A vote lands on the very words that its secretary read, for the branch that their form named.
+  claim if succeeds {
+    db.wordings.row(seen.value.id)?.words == seen.value.words
+      and branch.value is some(branch_id)
+      and is_entered(old db, db, branch_id, seen.value.id, minutes)
+  }
+
+  // A server that refused every vote would keep all the rules, so this says when it mustn't.
+  claim if db.wordings.row(seen.value.id) is some(saved)
+      and saved.words == seen.value.words
+      and db.is_open(saved.meeting_id, tx.now)
+      and db.secretaries.row(user.id) is some(own)
+      and branch.value == own
+      and is_from_past_year(minutes, tx.now)
+      and not has_standing_vote(old db, own, seen.value.id, minutes.held_on) {
+    succeeds
+  }
+
   wording_id = seen.value.id
   wording = access.wording(db, user, wording_id)
   branch_id = access.confirmed_branch(db, user, wording.meeting_id, tx.now, branch)
@@ -32,6 +51,8 @@ export mutation record(
 
 // Adds a vote to the record, once the caller has found which branch the user acts for.
 pub fn enter(edit db: State, tx: Tx, branch_id: Str, wording_id: Str, minutes: Minutes) {
+  claim if succeeds { is_entered(old db, db, branch_id, wording_id, minutes) }
+
   check_date(minutes, tx.now)
   entry = Entry {
     branch_id,
@@ -42,6 +63,36 @@ pub fn enter(edit db: State, tx: Tx, branch_id: Str, wording_id: Str, minutes: M
 
   if is_double_entry(db, entry) { fail calls.invalid("That vote has already been recorded.") }
   db.entries.insert(db.next_entry_number(), entry)
+}
+
+spec fn is_entered(
+  before: State,
+  after: State,
+  branch_id: Str,
+  wording_id: Str,
+  minutes: Minutes,
+) -> Bool {
+  any number: Int {
+    before.entries.row(number) is none
+      and after.entries.row(number) is some(entry)
+      and entry.branch_id == branch_id
+      and entry.wording_id == wording_id
+      and entry.minutes == minutes
+  }
+}
+
+spec fn is_from_past_year(minutes: Minutes, now: Moment) -> Bool {
+  today(now).plus_months(-12) is some(year_ago) and year_ago <= minutes.held_on <= today(now)
+}
+
+spec fn has_standing_vote(db: State, branch_id: Str, wording_id: Str, day: time.Date) -> Bool {
+  any number: Int {
+    db.entries.row(number) is some(entry)
+      and entry.branch_id == branch_id
+      and entry.wording_id == wording_id
+      and entry.minutes.held_on == day
+      and entry.strike is none
+  }
 }
 
 fn check_date(minutes: Minutes, now: Moment) {
@@ -57,6 +108,10 @@ fn check_date(minutes: Minutes, now: Moment) {
 // Two secretaries of one branch may both type in the same minutes. Only the day's last vote is
 // compared, since a meeting can carry one wording, then another, and then go back to the first.
 fn is_double_entry(db: State, entry: Entry) -> Bool {
+  claim if result {
+    has_standing_vote(db, entry.branch_id, entry.wording_id, entry.minutes.held_on)
+  }
+
   Entry { branch_id, wording_id, minutes, .. } = entry
   wording = db.wordings.get(wording_id) else panic("the caller has found or added it")
   votes = db.votes_on(wording.resolution_id)
