@@ -73,6 +73,20 @@ fn items_of(db: State, resolution_id: Str) -> List<Item> {
 // A qualified wording has votes, so its words can't have changed since the screen showed them. Its
 // support can, and is counted again here.
 export mutation place(staff: Staff, edit db: State, edit tx: Tx, wording_id: Text) {
+  spec was = old db
+  claim if was.has_enough_branches(wording_id)
+      and was.wordings.row(wording_id) is some(wording)
+      and was.is_coming(wording.meeting_id, tx.now) {
+    succeeds
+  }
+
+  claim db.agenda.differs_only_at(was.agenda, wording_id)
+  claim if was.agenda.row(wording_id) is some(placed) {
+    db.agenda.row(wording_id) == placed
+  } else {
+    fails or is_last(db, wording_id)
+  }
+
   meeting_id = access.wording_to_arrange(db, staff, wording_id, tx.now).meeting_id
   if db.agenda.has(wording_id) { return }
   if not db.is_qualified(wording_id) {
@@ -84,6 +98,9 @@ export mutation place(staff: Staff, edit db: State, edit tx: Tx, wording_id: Tex
 }
 
 export mutation take_off(staff: Staff, edit db: State, edit tx: Tx, wording_id: Text) {
+  claim db.agenda.differs_only_at(old db.agenda, wording_id)
+  claim if succeeds { db.agenda.row(wording_id) is none }
+
   placement = db.agenda.get(wording_id) else return
   _ = access.meeting_to_manage(db, staff, placement.meeting_id, tx.now)
   db.agenda.remove(wording_id)
@@ -91,12 +108,64 @@ export mutation take_off(staff: Staff, edit db: State, edit tx: Tx, wording_id: 
 
 // Puts a wording just before another, or else last.
 export mutation move(staff: Staff, edit db: State, edit tx: Tx, wording_id: Text, before: Text?) {
+  spec was = old db
+  claim every id: Text {
+    db.agenda.row(id)?.meeting_id == was.agenda.row(id)?.meeting_id
+  }
+
+  claim every one: Text {
+    every other: Text {
+      if one != wording_id and other != wording_id and was.is_placed_before(one, other) {
+        db.is_placed_before(one, other)
+      }
+    }
+  }
+
+  claim if succeeds {
+    if before is some(next) {
+      is_just_before(db, wording_id, next)
+    } else {
+      is_last(db, wording_id)
+    }
+  }
+
   meeting_id = access.wording_to_arrange(db, staff, wording_id, tx.now).meeting_id
   order = moved(db.placed_ids(meeting_id), wording_id, before)
     else fail calls.invalid("The agenda has changed since you saw it, so nothing was moved.")
+  prove every one: Text {
+    every other: Text {
+      if one != wording_id
+          and other != wording_id
+          and was.is_placed_before(one, other)
+          and was.agenda.row(one)?.meeting_id == meeting_id {
+        ordering.comes_before(order, one, other)
+      }
+    }
+  }
+
   for position, id in order {
+    invariant every i in 0..position { db.agenda.row(order[i])?.position == i }
+    invariant every other: Text {
+      was.agenda.row(other)?.meeting_id == meeting_id
+        or db.agenda.row(other) == was.agenda.row(other)
+    }
+
     placement = db.agenda.get(id) else panic("it was found on the agenda")
     if placement.meeting_id != meeting_id { panic("it was found under this meeting") }
     db.agenda.put(id, Placement { ..placement, position })
+  }
+}
+
+spec fn is_just_before(db: State, one: Str, next: Str) -> Bool {
+  db.is_placed_before(one, next) and every other: Text {
+    not (db.is_placed_before(one, other) and db.is_placed_before(other, next))
+  }
+}
+
+spec fn is_last(db: State, id: Str) -> Bool {
+  db.agenda.row(id) is some(placed) and every other: Text {
+    if other != id and db.agenda.row(other)?.meeting_id == placed.meeting_id {
+      db.is_placed_before(other, id)
+    }
   }
 }

@@ -91,8 +91,25 @@ pub fn State.next_entry_number(self) -> Int {
   (@entries.all().reversed().limit(1).keys().first() else 0) + 1
 }
 
+pub spec fn State.is_placed_before(self, one: Str, other: Str) -> Bool {
+  @agenda.row(one) is some(first)
+    and @agenda.row(other) is some(second)
+    and first.meeting_id == second.meeting_id
+    and first.position < second.position
+}
+
 // The ids of the wordings that have been placed on a meeting's agenda, in its order.
 pub fn State.placed_ids(self, meeting_id: Str) -> List<Text> {
+  claim every id in result { @agenda.row(id)?.meeting_id == meeting_id }
+  claim every id: Text {
+    if @agenda.row(id)?.meeting_id == meeting_id { result.has(id) }
+  }
+
+  claim result.all_distinct(id => id)
+  claim every later in 0..result.size {
+    every earlier in 0..later { not @is_placed_before(result[later], result[earlier]) }
+  }
+
   placed = @agenda.all_with_key(it => it.meeting, meeting_id).to_list()
   placed.sorted_by(row => row.1.position).map(row => row.0)
 }
