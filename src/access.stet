@@ -44,6 +44,11 @@ pub fn meeting_to_manage(db: State, _staff: Staff, id: Str, now: Moment) -> Meet
 
 // In the order that they were proposed.
 pub fn resolution_ids(db: State, _user: User, meeting_id: Str) -> List<Text> {
+  claim every id in result { db.resolutions.row(id)?.meeting_id == meeting_id }
+  claim every id: Text {
+    if db.resolutions.row(id)?.meeting_id == meeting_id { result.has(id) }
+  }
+
   db.resolutions.all_with_key(it => it.meeting, meeting_id).keys()
 }
 

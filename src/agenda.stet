@@ -31,10 +31,38 @@ pub data Agenda {
 
 // With no id, this is about the latest meeting, and is none until one has been called.
 export query of_meeting(user: User, db: State, now: Now, meeting_id: Text?) -> Agenda? {
+  claim if db.is_valid() and succeeds and result is some(shown) {
+    shown.items.map(it => it.wording_id)
+        == db.placed_ids(shown.meeting.id).filter(it => db.has_enough_branches(it))
+      and shown.held_back.map(it => it.wording_id)
+        == db.placed_ids(shown.meeting.id).filter(it => not db.has_enough_branches(it))
+  }
+
+  // The meeting is never asked to debate words that too few branches stand behind.
+  claim if succeeds and result is some(shown) {
+    every item in shown.items {
+      is_faithful(db, item) and db.has_enough_branches(item.wording_id)
+    }
+  }
+
+  // Nor is a wording that has earned its place kept from the general secretary.
+  claim if db.is_valid() and succeeds and result is some(shown) {
+    every wording_id: Text {
+      (any item in shown.waiting { item.wording_id == wording_id })
+        == (db.wordings.row(wording_id)?.meeting_id == shown.meeting.id
+          and db.has_enough_branches(wording_id)
+          and db.agenda.row(wording_id) is none)
+    }
+  }
+
   id = try access.chosen_meeting_id(db, user, meeting_id)
   meeting = access.meeting(db, user, id)
-  wordings = access.resolution_ids(db, user, id).flat_map(it => items_of(db, it))
+  wordings = all_items(db, user, id)
   placed_ids = db.placed_ids(id)
+  prove if db.is_valid() {
+    every it in placed_ids { verdict(wordings, it) == db.has_enough_branches(it) }
+  }
+
   (items, held_back) = sort_placed(wordings, placed_ids)
   Agenda {
     meeting: meetings.describe(id, meeting.schedule, now),
@@ -47,17 +75,66 @@ export query of_meeting(user: User, db: State, now: Now, meeting_id: Text?) -> A
 
 // Returns the placed wordings that go before the meeting, and those that are held back.
 fn sort_placed(wordings: [Item], placed_ids: [Text]) -> (List<Item>, List<Item>) {
-  // The meeting is never asked to debate words that too few branches stand behind.
-  claim every item in result.0 { item.support.branch_ids.size >= item.support.needed }
+  claim every item in result.0 {
+    wordings.has(item) and item.support.branch_ids.size >= item.support.needed
+  }
 
-  placed = placed_ids.filter_map(id => wordings.first_where(it => it.wording_id == id))
-  (
-    placed.filter(it => it.support.is_qualified()),
-    placed.filter(it => not it.support.is_qualified()),
-  )
+  claim every item in result.1 {
+    wordings.has(item) and item.support.branch_ids.size < item.support.needed
+  }
+
+  claim result.0.map(it => it.wording_id) == placed_ids.filter(id => verdict(wordings, id) == true)
+  claim result.1.map(it => it.wording_id) == placed_ids.filter(id => verdict(wordings, id) == false)
+
+  var items = List<Item>(), held_back = List<Item>()
+  for id in placed_ids {
+    item = wordings.first_where(it => it.wording_id == id) else continue
+    if item.support.is_qualified() { items.push(item) } else { held_back.push(item) }
+  }
+
+  (items, held_back)
+}
+
+// Whether this wording has enough branches, or none if it isn't listed.
+spec fn verdict(wordings: [Item], id: Str) -> Bool? {
+  item = try wordings.first_where(it => it.wording_id == id)
+  item.support.branch_ids.size >= item.support.needed
+}
+
+// Whether the item has its wording's saved words, and its true count.
+spec fn is_faithful(db: State, item: Item) -> Bool {
+  db.wordings.row(item.wording_id) is some(saved)
+    and saved.words.text == item.text
+    and saved.resolution_id == item.resolution_id
+    and db.has_support(item.wording_id, item.support)
+}
+
+fn all_items(db: State, user: User, meeting_id: Str) -> List<Item> {
+  claim every item in result {
+    is_faithful(db, item) and db.resolutions.row(item.resolution_id)?.meeting_id == meeting_id
+  }
+
+  claim every id: Text {
+    if db.wordings.row(id) is some(saved)
+        and db.resolutions.row(saved.resolution_id)?.meeting_id == meeting_id {
+      any item in result { item.wording_id == id }
+    }
+  }
+
+  access.resolution_ids(db, user, meeting_id).flat_map(it => items_of(db, it))
 }
 
 fn items_of(db: State, resolution_id: Str) -> List<Item> {
+  claim every item in result {
+    is_faithful(db, item) and item.resolution_id == resolution_id
+  }
+
+  claim every id: Text {
+    if db.wordings.row(id)?.resolution_id == resolution_id {
+      any item in result { item.wording_id == id }
+    }
+  }
+
   title = db.title_of(resolution_id)
   db.count(resolution_id).map(counted => Item {
     wording_id: counted.id,

@@ -4,16 +4,20 @@ part of state
 
 // What other proofs may assume of the saved rows. `State.invariants` proves it.
 pub spec fn State.is_valid(self) -> Bool {
-  every id: Text {
+  wordings_agree = every id: Text {
     if @wordings.row(id) is some(wording) {
       @resolutions.row(wording.resolution_id)?.meeting_id == wording.meeting_id
     }
+  }
+
+  wordings_agree and every id: Text {
+    if @agenda.row(id) is some(placed) { @wordings.row(id)?.meeting_id == placed.meeting_id }
   }
 }
 
 pub proof fn new_state_is_valid() { claim State {}.is_valid() }
 
-// It's inline so that the proof of `is_valid` sees which rows a change has touched.
+// This and the next are inline, so that the proof of `is_valid` sees which rows changed.
 inline fn meetings_agree(before: State, after: State) -> Bool {
   State { meetings, resolutions, wordings, .. } = after
   wordings_agree = wordings.all_new_values(
@@ -31,6 +35,16 @@ inline fn meetings_agree(before: State, after: State) -> Bool {
     and resolutions.all_new_values(before.resolutions, it => it.meeting_id, id => meetings.has(id))
     and meetings.all_changes(before.meetings, (id, _, _) => {
       meetings.has(id) or resolutions.count_by(it => it.meeting, id) == 0
+    })
+}
+
+inline fn placements_agree(before: State, after: State) -> Bool {
+  State { wordings, agenda, .. } = after
+  agenda.all_changes(before.agenda, (id, _, placement) => {
+    placement is not some(placed) or wordings.get(id)?.meeting_id == placed.meeting_id
+  })
+    and wordings.all_changes(before.wordings, (id, _, wording) => {
+      agenda.get(id) is not some(placed) or wording?.meeting_id == placed.meeting_id
     })
 }
 

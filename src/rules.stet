@@ -218,6 +218,10 @@ pub State is saved_state.Stored {
       "a resolution and its wordings are before one meeting, which exists",
       meetings_agree(before, after),
     )
+    checks.guard_rule(
+      "an agenda lists only its meeting's wordings",
+      placements_agree(before, after),
+    )
     proved require if before.is_valid() and checks.have_passed() { after.is_valid() }
   }
 }

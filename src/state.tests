@@ -269,3 +269,10 @@ test "a wording isn't placed on another meeting's agenda, or moved to one" {
   expect verdict("gail", before: two_meetings(), db => db.agenda.put(each("3", "4"), elsewhere))
     == "a wording is placed only on its own meeting's agenda"
 }
+
+test "a placed wording isn't withdrawn, even if it has somehow got there with no votes" {
+  var placed = sample_state()
+  placed.agenda.insert("2", placed_at(2))
+  expect verdict("ann", before: placed, db => db.wordings.remove("2"))
+    == "an agenda lists only its meeting's wordings"
+}

@@ -90,6 +90,7 @@ export mutation withdraw(user: User, edit db: State, edit tx: Tx, seen: Seen<Mot
   id = seen.value.id
   wording = access.wording_to_edit(db, user, id, tx.now)
   seen.check_unchanged(Motion(id, wording))
+  if db.agenda.has(id) { panic("a wording with no votes is never placed") }
   db.wordings.remove(id)
   if not db.has_wording(wording.resolution_id) { db.resolutions.remove(wording.resolution_id) }
 }
