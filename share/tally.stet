@@ -1,6 +1,8 @@
 // Counts the votes on one resolution. Support is never saved: it's worked out from the votes each
 // time, so it can't drift from them. Nothing here knows which wording is a variation of which, so
 // support has no way to pass between them.
+part forecasts
+
 import time
 
 // One branch's vote on one wording. `entry` goes up with each vote that's recorded.
@@ -87,56 +89,24 @@ pub fn Support.hinges_on(self, branch_id: Str) -> Bool {
 // Whether the wording would stop being qualified if one of its branches carried another.
 pub fn Support.has_none_to_spare(self) -> Bool { @branch_ids.size == @needed }
 
-// Says that `next` is `votes` and one more, in which a branch has just carried a wording. No two
-// votes share an entry number, since that's their key in the record.
-spec fn is_adoption(votes: [Vote], adoption: Vote, next: [Vote]) -> Bool {
-  next == votes + [adoption]
-    and (every one in votes {
-      every other in votes { one.entry != other.entry or one == other }
-    })
-    and was_carried_by(adoption, adoption.branch_id)
-    and every vote in votes {
-      (vote.held_on, vote.entry) < (adoption.held_on, adoption.entry)
-    }
+// How many of its branches would have to carry another wording for this one to stop being
+// qualified, or none if it isn't qualified now.
+pub fn Support.fatal_loss(self) -> Int? {
+  if @is_qualified() { @branch_ids.size - @needed + 1 } else { none }
 }
 
-// A branch is told that it could qualify a wording exactly when carrying it now would do that.
-pub proof fn adopting_qualifies(
-  votes: [Vote],
-  adoption: Vote,
-  next: [Vote],
-  branch_ids: [Text],
-  needed: Size,
-) {
-  require is_adoption(votes, adoption, next)
-  require branch_ids.count(id => id == adoption.branch_id) == 1
+// What a new vote does for its branch. One that's `too_early` was held before the vote that counts.
+pub type Outcome = tied | defeated | carried_again | too_early | moves
 
-  spec before = Support { branch_ids: supporters(votes, branch_ids, adoption.wording_id), needed }
-  spec after = Support { branch_ids: supporters(next, branch_ids, adoption.wording_id), needed }
-  claim before.hinges_on(adoption.branch_id) == (after.is_qualified() and not before.is_qualified())
+pub fn outcome(votes: [Vote], vote: Vote) -> Outcome {
+  claim (result is :tied) == (vote.in_favour == vote.against)
+  claim (result is :defeated) == (vote.in_favour < vote.against)
+  claim (result is :carried_again)
+    == (vote.in_favour > vote.against and backed_wording(votes, vote.branch_id) == vote.wording_id)
 
-  adopting_adds_one(votes, adoption, next, branch_ids)
-}
-
-proof fn adopting_adds_one(votes: [Vote], adoption: Vote, next: [Vote], branch_ids: [Text]) {
-  require is_adoption(votes, adoption, next)
-
-  spec is_new = backed_wording(votes, adoption.branch_id) != adoption.wording_id
-  spec gained = if is_new { branch_ids.count(id => id == adoption.branch_id) } else { 0 }
-  claim supporters(next, branch_ids, adoption.wording_id).size
-    == supporters(votes, branch_ids, adoption.wording_id).size + gained
-
-  if branch_ids.size > 0 {
-    only_the_adopter_moves(votes, adoption, next, branch_ids[0])
-    adopting_adds_one(votes, adoption, next, branch_ids[1..])
-  }
-}
-
-pub proof fn only_the_adopter_moves(votes: [Vote], adoption: Vote, next: [Vote], branch_id: Str) {
-  require is_adoption(votes, adoption, next)
-  claim if branch_id == adoption.branch_id {
-    backed_wording(next, branch_id) == adoption.wording_id
-  } else {
-    backed_wording(next, branch_id) == backed_wording(votes, branch_id)
-  }
+  if vote.in_favour == vote.against { return :tied }
+  if not vote.is_carried() { return :defeated }
+  counted = counted_vote(votes, vote.branch_id) else return :moves
+  if counted.wording_id == vote.wording_id { return :carried_again }
+  if counted.is_after(vote) { :too_early } else { :moves }
 }

@@ -79,15 +79,19 @@ pub view Consequence(resolution: Resolution, wording_id: Str, minutes: Minutes?)
 }
 
 fn consequence(resolution: Resolution, vote: Vote) -> Text {
-  counted = tally.counted_vote(resolution.entries.map(entry => entry.vote), vote.branch_id)
-  backed: read Wording? = resolution.wordings.first_where(it => it.id == counted?.wording_id)
+  votes = resolution.entries.map(entry => entry.vote)
+  backed_id = tally.backed_wording(votes, vote.branch_id)
+  backed: read Wording? = resolution.wordings.first_where(it => it.id == backed_id)
   stays = backed.map(it => "Your branch still counts toward {it.letter}.")
     else "Your branch won't count toward any wording."
 
-  if vote.in_favour == vote.against { return "A tie is a defeat. {stays}" }
-  if not vote.is_carried() { return "Defeated. {stays}" }
-  if backed?.id == vote.wording_id { return "Carried again. {stays}" }
-  if counted?.is_after(vote) == true { return "Carried, but a later vote replaces it. {stays}" }
+  match tally.outcome(votes, vote) {
+    :tied => return "A tie is a defeat. {stays}"
+    :defeated => return "Defeated. {stays}"
+    :carried_again => return "Carried again. {stays}"
+    :too_early => return "Carried, but a later vote replaces it. {stays}"
+    :moves => {}
+  }
 
   var text = "Carried. Your branch will count toward these words"
   adopted: read Wording? = resolution.wordings.first_where(it => it.id == vote.wording_id)

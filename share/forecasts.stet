@@ -1,0 +1,152 @@
+// The page says what would happen if branches carried a wording. These lemmas prove that it's what
+// would happen, by adding their votes and counting again. None of this runs.
+part of tally
+
+// No two votes share an entry number, since that's their key in the record.
+spec fn is_record(votes: [Vote]) -> Bool {
+  every one in votes {
+    every other in votes { one.entry != other.entry or one == other }
+  }
+}
+
+// Whether this vote carries the wording, later than any that its branch has carried so far.
+spec fn is_adoption(votes: [Vote], adoption: Vote, wording_id: Str) -> Bool {
+  adoption.wording_id == wording_id
+    and was_carried_by(adoption, adoption.branch_id)
+    and every vote in votes {
+      if was_carried_by(vote, adoption.branch_id) {
+        (vote.held_on, vote.entry) < (adoption.held_on, adoption.entry)
+      }
+    }
+}
+
+// Says that `next` is `votes` and some more, in which the `adopters` have carried the wording.
+spec fn have_adopted(votes: [Vote], next: [Vote], adopters: [Text], wording_id: Str) -> Bool {
+  is_record(votes)
+    and (every vote in votes { next.has(vote) })
+    and (every vote in next {
+      votes.has(vote) or (adopters.has(vote.branch_id) and is_adoption(votes, vote, wording_id))
+    })
+    and every id in adopters {
+      any vote in next {
+        vote.branch_id == id and is_adoption(votes, vote, wording_id)
+      }
+    }
+}
+
+// "Any 2 of these branches": whichever branches adopt a wording, it's qualified exactly when as
+// many of them are new to it as it was short. So it hinges on a branch just when that one would do.
+pub proof fn adopting_qualifies(
+  votes: [Vote],
+  next: [Vote],
+  adopters: [Text],
+  wording_id: Str,
+  branch_ids: [Text],
+  needed: Size,
+) {
+  require have_adopted(votes, next, adopters, wording_id)
+
+  spec before = Support { branch_ids: supporters(votes, branch_ids, wording_id), needed }
+  spec after = Support { branch_ids: supporters(next, branch_ids, wording_id), needed }
+  spec newcomers = branch_ids.count(id => adopters.has(id) and not before.branch_ids.has(id))
+  claim after.is_qualified() == (newcomers >= before.shortfall())
+  claim if adopters is [only] and branch_ids.count(id => id == only) == 1 {
+    before.hinges_on(only) == (after.is_qualified() and not before.is_qualified())
+  }
+
+  wording_gains(votes, next, adopters, wording_id, branch_ids)
+  count_same(
+    branch_ids,
+    id => adopters.has(id) and not before.branch_ids.has(id),
+    id => adopters.has(id) and backed_wording(votes, id) != wording_id,
+  )
+}
+
+// "Would leave B short of qualifying": a rival stops being qualified exactly when that's forecast.
+pub proof fn leaving_disqualifies(
+  votes: [Vote],
+  next: [Vote],
+  adopters: [Text],
+  wording_id: Str,
+  branch_ids: [Text],
+  needed: Size,
+  rival_id: Str,
+) {
+  require have_adopted(votes, next, adopters, wording_id) and rival_id != wording_id
+
+  spec before = Support { branch_ids: supporters(votes, branch_ids, rival_id), needed }
+  spec after = Support { branch_ids: supporters(next, branch_ids, rival_id), needed }
+  spec leavers = before.branch_ids.count(id => adopters.has(id))
+  spec has_fallen = before.is_qualified() and not after.is_qualified()
+  claim has_fallen == (before.fatal_loss() is some(loss) and leavers >= loss)
+  claim if leavers == 1 { has_fallen == before.has_none_to_spare() }
+
+  rival_loses(votes, next, adopters, wording_id, branch_ids, rival_id)
+}
+
+// The vote form says that a vote moves its branch exactly when it will, however it's dated.
+pub proof fn outcome_comes_true(votes: [Vote], vote: Vote, next: [Vote]) {
+  require is_record(votes) and next == votes + [vote] and not vote.is_struck
+  require every earlier in votes { earlier.entry < vote.entry }
+
+  spec backed = backed_wording(votes, vote.branch_id)
+  claim if outcome(votes, vote) is :moves {
+    backed != vote.wording_id and have_adopted(votes, next, [vote.branch_id], vote.wording_id)
+  } else {
+    backed_wording(next, vote.branch_id) == backed
+  }
+}
+
+pub proof fn only_adopters_move(
+  votes: [Vote],
+  next: [Vote],
+  adopters: [Text],
+  wording_id: Str,
+  branch_id: Text,
+) {
+  require have_adopted(votes, next, adopters, wording_id)
+  claim if adopters.has(branch_id) {
+    backed_wording(next, branch_id) == wording_id
+  } else {
+    backed_wording(next, branch_id) == backed_wording(votes, branch_id)
+  }
+}
+
+proof fn wording_gains(
+  votes: [Vote],
+  next: [Vote],
+  adopters: [Text],
+  wording_id: Str,
+  branch_ids: [Text],
+) {
+  require have_adopted(votes, next, adopters, wording_id)
+
+  spec gained = branch_ids.count(id => adopters.has(id) and backed_wording(votes, id) != wording_id)
+  claim supporters(next, branch_ids, wording_id).size
+    == supporters(votes, branch_ids, wording_id).size + gained
+
+  if branch_ids.size > 0 {
+    only_adopters_move(votes, next, adopters, wording_id, branch_ids[0])
+    wording_gains(votes, next, adopters, wording_id, branch_ids[1..])
+  }
+}
+
+proof fn rival_loses(
+  votes: [Vote],
+  next: [Vote],
+  adopters: [Text],
+  wording_id: Str,
+  branch_ids: [Text],
+  rival_id: Str,
+) {
+  require have_adopted(votes, next, adopters, wording_id) and rival_id != wording_id
+
+  spec backers = supporters(votes, branch_ids, rival_id)
+  claim supporters(next, branch_ids, rival_id).size
+    == backers.size - backers.count(id => adopters.has(id))
+
+  if branch_ids.size > 0 {
+    only_adopters_move(votes, next, adopters, wording_id, branch_ids[0])
+    rival_loses(votes, next, adopters, wording_id, branch_ids[1..], rival_id)
+  }
+}
