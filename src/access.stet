@@ -12,6 +12,11 @@ pub fn own_branch_id(db: State, user: User) -> Text? { db.secretaries.get(user.i
 
 // Every branch with its id, in the order of their names.
 pub fn branches(db: State, _user: User) -> List<(Text, Branch)> {
+  claim every row in result { db.branches.row(row.0) == row.1 }
+  claim every id: Text {
+    db.branches.row(id) is none or any row in result { row.0 == id }
+  }
+
   db.branches.all_by(it => it.name).to_list()
 }
 

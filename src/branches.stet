@@ -19,7 +19,15 @@ pub Listing is fields.Fields
 
 export query list(user: User, db: State) -> List<Branch> { all(db, user) }
 
+pub spec fn are_all(db: State, listed: [Branch]) -> Bool {
+  (every branch in listed { db.branches.row(branch.id)?.name == branch.name }) and every id: Text {
+    db.branches.row(id) is none or any branch in listed { branch.id == id }
+  }
+}
+
 pub fn all(db: State, user: User) -> List<Branch> {
+  claim are_all(db, result)
+
   access.branches(db, user).map(((id, branch)) => Branch { id, name: branch.name })
 }
 

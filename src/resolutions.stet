@@ -74,6 +74,8 @@ export query one(user: User, db: State, now: Now, id: Text) -> Resolution {
     }
   }
 
+  claim if succeeds { branches.are_all(db, result.branches) }
+
   meeting_id = access.resolution(db, user, id).meeting_id
   meeting = access.meeting(db, user, meeting_id)
   Resolution {

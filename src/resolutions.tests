@@ -65,6 +65,22 @@ test "a wording shows who counts toward it, who could qualify it, and at what co
   })
 }
 
+test "a rival with a branch to spare is warned of, if the branches that are asked for could sink it" {
+  play(() => {
+    season = winter()
+    season.branch("Weyburn").carry(season.rail[1], "2027-02-20")
+    tab = season.office.client.open_tab(season.rail[0].address)
+    expect tab.texts(css(".camp h3"))[1..] == ["Would leave B", "Would leave D"]
+
+    tab.click(css("#wording-D"))
+    expect tab.texts(css(".camp h3"))[1..]
+      == ["Would leave A", "Would leave B short of qualifying, if 2 of them did"]
+    for name in ["Weyburn", "Unity"] { season.branch(name).carry(season.rail[3], "2027-02-21") }
+    wait(15s)
+    expect tab.texts(css("#wording-B .verdict, #wording-D .verdict")) == ["One short", "Qualified"]
+  })
+}
+
 test "once voting has closed, nobody is said to be able to qualify a wording" {
   play(() => {
     season = winter()

@@ -3,6 +3,7 @@ import ../../src/branches { Branch }
 import ../../src/resolutions { Resolution, Wording }
 import ./marks { Letter }
 import ./phrases
+import ./prospects { Camp, backers_of, camps, outlook }
 
 pub view SupportPanel(resolution: Resolution, wording: Wording) {
   live supporters = backers_of(resolution, wording)
@@ -19,87 +20,84 @@ pub view SupportPanel(resolution: Resolution, wording: Wording) {
       }
     </div>
     <div class="stack prospects">
-      if wording.support.is_qualified() {
-        <h2>"It has qualified"</h2>
-        <p class="outlook">{margin(resolution, wording)}</p>
-        <a href="/agenda?meeting={resolution.meeting.id}">
-          if wording.is_placed {
-            "It's on the agenda"
-          } else {
-            "It hasn't been placed on the agenda"
-          }
-        </a>
-      } else if resolution.meeting.phase is :open {
-        <Prospects resolution={resolution} wording={wording}/>
-      } else {
-        <h2>"It didn't qualify"</h2>
-        <p class="outlook">
-          "Voting has closed, and it's {phrases.branch_count(wording.support.shortfall())} short."
-        </p>
+      match outlook(resolution, wording) {
+        :qualified(spare) => {
+          <h2>"It has qualified"</h2>
+          <p class="outlook">{margin(resolution, spare)}</p>
+          <a href="/agenda?meeting={resolution.meeting.id}">
+            if wording.is_placed {
+              "It's on the agenda"
+            } else {
+              "It hasn't been placed on the agenda"
+            }
+          </a>
+        }
+        :closed(shortfall) => {
+          <h2>"It didn't qualify"</h2>
+          <p class="outlook">
+            "Voting has closed, and it's {phrases.branch_count(shortfall)} short."
+          </p>
+        }
+        :too_few_branches => {
+          <h2>"Who could qualify it"</h2>
+          <p class="outlook">
+            "Nobody yet, since the cooperative lists only {phrases.branch_count(resolution.branches.size)}."
+          </p>
+        }
+        :within_reach(shortfall) => <Prospects
+          resolution={resolution}
+          wording={wording}
+          shortfall={shortfall}
+        />
       }
     </div>
   </aside>
 }
 
-fn margin(resolution: Resolution, wording: Wording) -> Text {
-  spare = wording.support.branch_ids.size - wording.support.needed
+fn margin(resolution: Resolution, spare: Int) -> Text {
   if spare > 0 { return "It has {phrases.branch_count(spare)} to spare." }
   if resolution.meeting.phase is not :open { return "It has just the branches that it needs." }
   "It has none to spare. If one of these branches carries another wording, it falls short."
 }
 
-view Prospects(resolution: Resolution, wording: Wording) {
-  live shortfall = wording.support.shortfall()
-  live uncommitted = resolution.branches.filter(branch => {
-    not resolution.wordings.any(it => it.support.branch_ids.has(branch.id))
-  })
-
+view Prospects(resolution: Resolution, wording: Wording, shortfall: Int) {
   <h2>"Who could qualify it"</h2>
-  if resolution.branches.size < wording.support.needed {
-    <p class="outlook">
-      "Nobody yet, since the cooperative lists only {phrases.branch_count(resolution.branches.size)}."
-    </p>
-    return
-  }
   <p class="outlook">
-    if @shortfall == 1 {
+    if shortfall == 1 {
       "Any one of these branches, by adopting it."
     } else {
-      "Any {@shortfall} of these branches, by adopting it."
+      "Any {shortfall} of these branches, by adopting it."
     }
   </p>
-  if not @uncommitted.is_empty() {
-    <Camp resolution={resolution} wording={wording} members={@uncommitted}>
+  for camp in camps(resolution, wording) key (camp.rival else "") {
+    <div class="camp">
+      <CampHeading camp={camp}/>
+      <ul class="names">
+        for branch in camp.members {
+          <li>
+            {branch.name}
+            if has_defeated(resolution, wording, branch) { <small>" (defeated it)"</small> }
+          </li>
+        }
+      </ul>
+    </div>
+  }
+}
+
+view CampHeading(camp: Camp) {
+  <h3>
+    if camp.rival is some(letter) {
+      "Would leave " <Letter letter={letter}/>
+    } else {
       "Not counting toward any wording"
-    </Camp>
-  }
-  for rival in resolution.wordings
-      if rival.id != wording.id and not rival.support.branch_ids.is_empty() {
-    <Camp resolution={resolution} wording={wording} members={backers_of(resolution, rival)}>
-      "Would leave "
-      <Letter letter={rival.letter}/>
-      if rival.support.has_none_to_spare() { <span class="warning">" short of qualifying"</span> }
-    </Camp>
-  }
-}
-
-// The branches that stand in the same place. Its children say where that is.
-view Camp(resolution: Resolution, wording: Wording, members: [Branch], children: view()) {
-  <div class="camp">
-    <h3>children()</h3>
-    <ul class="names">
-      for branch in members {
-        <li>
-          {branch.name}
-          if has_defeated(resolution, wording, branch) { <small>" (defeated it)"</small> }
-        </li>
-      }
-    </ul>
-  </div>
-}
-
-fn backers_of(resolution: Resolution, wording: Wording) -> List<Branch> {
-  resolution.branches.filter(branch => wording.support.branch_ids.has(branch.id))
+    }
+    if camp.fatal_loss is some(loss) {
+      <span class="warning">
+        " short of qualifying"
+        if loss > 1 { ", if {loss} of them did" }
+      </span>
+    }
+  </h3>
 }
 
 // Whether the wording was lost the last time that this branch voted on it.
