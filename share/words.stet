@@ -2,10 +2,10 @@
 import unicode
 
 pub type Title = Text
-  where not comparable(it).is_empty() and it.char_count() <= 80, "Enter up to 80 characters."
+  where not tidied(it).is_empty() and it.char_count() <= 80, "Enter up to 80 characters."
 
 pub type MotionText = Text
-  where not comparable(it).is_empty() and it.char_count() <= 6_000,
+  where not tidied(it).is_empty() and it.char_count() <= 6_000,
     "Enter the wording, in up to 6,000 characters."
 
 // An original's title names its resolution, and a variation's says what it changes. Only the text
@@ -15,6 +15,27 @@ pub data Words { title: Title, text: MotionText }
 // Leaves out the differences that nobody would hear if the text were read aloud, and that a word
 // processor makes without being asked.
 pub fn comparable(text: Str) -> Text {
+  var plain = ""
+  for c in text.chars {
+    match c {
+      '‚' | '\u{201b}' => plain.push('\'')
+      '„' | '\u{201f}' => plain.push('"')
+      '\t'..='\r' | '\u{85}' => plain.push(' ')
+      '\u{0}'..='\u{1f}' | '\u{7f}'..='\u{9f}' => {}  // the other control characters
+      else => plain.push_char(c)
+    }
+  }
+
+  plain = tidied(plain)
+
+  // French puts a space inside its quotation marks.
+  for mark in ["« ", " »", "«", "»"] { plain = plain.replace(mark, `"`) }
+  for mark in ["‹ ", " ›", "‹", "›"] { plain = plain.replace(mark, "'") }
+  plain
+}
+
+// Saved titles and texts have to stay valid by this, so put anything stricter in `comparable`.
+fn tidied(text: Str) -> Text {
   var plain = ""
   for c in text.chars {
     match c {
