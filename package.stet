@@ -9,6 +9,9 @@ limits src/main.stet
   may edit ($DATA or data) including $MORE_DATA
   // No change may excuse itself from the proofs of the rules.
   nobody may use saved_state.Tx.skip_proof
+  // An account has its email address, and every export in this file is for general secretaries.
+  only src/people, deps/server may use members.Members.get, members.Members.list
+  only src/people, deps/server may use members.Members.by_name, members.Members.any_by_name
 
 // The sites that the page may load from or send to. It checks each address against this as it runs (stet doc NEEDS, Pages).
 limits site

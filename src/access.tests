@@ -1,13 +1,14 @@
 import calls { Edit }
 import server/access_test { Customer }
-import server/scenarios { anonymous }
+import server/scenarios { Reply, anonymous, checkpoint }
 import server/two_worlds
-import ./account { joined, signed_in }
+import ./account { joined, mailed_code, signed_in }
 import ./agenda
-import ./coop { Office, Secretary, minutes_of, open_office, saying }
+import ./coop { Office, Proposal, Secretary, minutes_of, open_office, saying }
 import ./main { play }
 import ./meetings { march_schedule }
 import ./people { Duties, invited }
+import ./reset
 import ./resolutions
 import ./votes
 import ./wordings { Submission }
@@ -97,4 +98,47 @@ test "only a general secretary can tell what a member's email address is" with s
     changing = Server.meetings.change("any", Edit.of(march_schedule(), march_schedule(1)))
     for outsider in [bo, anonymous()] { _ = outsider.post_call(changing) }
   })
+}
+
+// An invitation leaves little behind. This secretary's name is on a branch, a vote and a strike.
+// The test would hand outsiders the right password, so they only try to sign in with a wrong one.
+test "nor can a member tell the address of a secretary whose work they read" with scenarios {
+  set_time_limit(5m)
+  two_worlds.run(
+    play,
+    worlds => {
+      office = open_office(branches_needed: 1)
+      unity = office.add_branch("Unity")
+      a = unity.propose(saying("Buy cars"))
+      _ = worlds.secretly_either(
+        owner: office.client,
+        outsiders: [unity.client, anonymous()],
+        () => serve_as_deputy(office, unity, a, "ann"),
+        () => serve_as_deputy(office, unity, a, "amy"),
+      )
+
+      office.client.send(Server.agenda.place(a.id))
+      changing = Server.meetings.change("any", Edit.of(march_schedule(), march_schedule(1)))
+      guessing = Server.account.sign_in("ann@example.com", "a wrong guess")
+      for outsider in [unity.client, anonymous()] {
+        _ = outsider.post_call(changing)
+        _ = outsider.post_call(guessing)
+      }
+    },
+    except: ["POST /_calls/account/sign_in"],
+  )
+}
+
+fn serve_as_deputy(
+  office: Office,
+  secretary: Secretary,
+  proposal: Proposal,
+  mailbox: Str,
+) -> Reply {
+  (duties, since) = (Duties { role: :member, branch_id: secretary.branch_id }, checkpoint())
+  office.client.send(Server.people.invite("Deputy", "{mailbox}@example.com", duties))
+  anonymous().send(Server.reset.set_password(mailed_code(mailbox, since), "a-password"))
+  deputy = Secretary { ..secretary, client: signed_in(mailbox) }
+  for held_on in ["2027-02-10", "2027-02-11"] { deputy.carry(proposal, held_on) }
+  deputy.client.post_call(Server.votes.strike_out(1, "Wrong day"))
 }

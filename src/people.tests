@@ -2,9 +2,11 @@ import test_tabs { css }
 import server/scenarios { TestClient, anonymous, checkpoint }
 import ./account { mailed_code, signed_in }
 import ./branches
+import ./coop { Secretary, open_office, saying }
 import ./main { play }
 import ./people
 import ./reset
+import ./votes
 
 // Returns someone whom the general secretary has invited, and their account's id.
 pub fn invited(name: Str, role: Role = :member, branch_id: Text? = none) -> (TestClient, Text) {
@@ -100,5 +102,47 @@ test "a general secretary can disable another, even the first, but not themselve
     ann.send(Server.people.set_disabled(id_of(ann, "office"), true))
     expect first.send(Server.people.list()) fails e and e.kind is :signed_out
     expect ann.send(Server.people.set_disabled(ann_id, true)) fails e and e.kind is :forbidden
+  })
+}
+
+test "a general secretary can't take a secretary's name off their votes, or put another there"
+    with scenarios {
+  play(() => {
+    office = open_office()
+    biggar = office.add_branch("Biggar")
+    (a, id) = (biggar.propose(saying("Buy cars")), id_of(office.client, "biggar"))
+    biggar.carry(a, "2027-02-10")
+    if each(false, true) { office.client.send(Server.people.set_disabled(id, true)) }
+
+    renaming = Server.people.invite("Nobody", "biggar@example.com", Duties {
+      role: :member,
+      branch_id: none,
+    })
+
+    expect office.client.send(renaming) fails _
+    expect office.client.send(Server.people.withdraw(id)) fails _
+    expect office.resolution(a).entries.map(it => it.recorded.name) == ["biggar"]
+  })
+}
+
+test "a general secretary who appoints themselves to a branch signs what they do there"
+    with scenarios {
+  play(() => {
+    office = open_office()
+    biggar = office.add_branch("Biggar")
+    a = biggar.propose(saying("Buy cars"))
+    biggar.carry(a, "2027-02-10")
+
+    role = Role.general_secretary
+    joining =
+      Edit.of(Duties { role, branch_id: none }, Duties { role, branch_id: biggar.branch_id })
+    _ = office.client.send(Server.people.set_duties(id_of(office.client, "office"), joining))
+    office.client.send(Server.votes.strike_out(1, "I disagree"))
+    Secretary { ..biggar, client: office.client }.defeat(a, "2027-02-11")
+
+    signers = office.resolution(a).entries.map(
+      it => "{it.recorded.name}, {it.strike.map(strike => copy strike.0.name) else "standing"}"
+    )
+    expect signers == ["Head Office, standing", "biggar, Head Office"]
   })
 }
