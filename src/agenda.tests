@@ -2,9 +2,10 @@
 import calls { Edit }
 import test_tabs { css }
 import server/scenarios { wait }
+import ../share/schedules { Schedule }
 import ./coop { Office, Proposal }
 import ./main { play }
-import ./meetings { march_schedule }
+import ./meetings { day, march_schedule }
 import ./season { winter }
 
 with scenarios
@@ -48,6 +49,47 @@ test "a placed wording is held back while it's short, and then returns to its pl
       Server.meetings.change(office.meeting_id, Edit.of(march_schedule(3), march_schedule(4)))
     )
     expect titles(office) == [drying]
+  })
+}
+
+test "a held-back wording keeps its place while the others are moved around it" {
+  play(() => {
+    season = winter()
+    (office, unity) = (season.office, season.branch("Unity"))
+    for name in ["Biggar", "Unity"] { season.branch(name).carry(season.grading, "2027-02-20") }
+    place_all(office, [season.drying, season.rail[1], season.grading])
+    unity.carry(season.rail[3], "2027-02-20")
+    office.client.send(Server.agenda.move(season.grading.id, season.drying.id))
+    unity.carry(season.rail[1], "2027-02-27")
+    expect titles(office) == ["A second opinion on grades", drying, rail]
+  })
+}
+
+test "a past agenda isn't changed by next year's number, branches or votes" {
+  play(() => {
+    season = winter()
+    office = season.office
+    place_all(office, [season.drying, season.rail[1]])
+    wait(120h)
+    reading = Server.agenda.of_meeting(office.meeting_id)
+    as_held = office.client.send(reading)
+
+    next = Schedule {
+      ..march_schedule(each(1, 5)),
+      held_on: day("2028-03-05"),
+      closes_on: day("2028-02-01"),
+    }
+
+    next_office = Office {
+      meeting_id: office.client.send(Server.meetings.call(next)),
+      client: office.client,
+    }
+
+    outlook = next_office.add_branch("Outlook")
+    outlook.carry(outlook.propose(season.rail[0].words), "2027-03-06")
+    expect outlook.carry(season.rail[0], "2027-03-02") fails e
+      and e.message.contains("Voting has closed")
+    expect office.client.send(reading) == as_held and titles(office).is_empty()
   })
 }
 

@@ -3,9 +3,11 @@ import calls { Edit }
 import tasks
 import test_tabs { css }
 import server/scenarios { kill, start, wait }
+import ./account { signed_in }
 import ./agenda
 import ./coop { minutes_of, open_office, saying }
 import ./main { play }
+import ./meetings { march_schedule }
 import ./people { invited }
 import ./season { winter }
 import ./votes { type_minutes }
@@ -58,6 +60,39 @@ test "a branch's two secretaries enter the same vote at once, and it's recorded 
     replies = simulate(only: [], () => tasks.map_index(2, i => clients[i].post_call(voting)))
     expect replies.count(reply => reply.contains("already been recorded")) == 1
     expect office.resolution(a).entries.size == 1
+  })
+}
+
+test "two general secretaries call a meeting at once, and only one is called" {
+  play(() => {
+    offices = [signed_in("office"), invited("gail", :general_secretary).0]
+    replies = simulate(only: [], () => tasks.map_index(2, i => {
+      offices[i].post_call(Server.meetings.call(march_schedule(i + 1)))
+    }))
+
+    winner = replies.find_where(reply => reply.status() == 200) else panic("both were refused")
+    expect replies[1 - winner].contains("already been called")
+    expect offices[0].send(Server.meetings.list()).map(it => it.schedule)
+      == [march_schedule(winner + 1)]
+  })
+}
+
+test "when a placing races a vote to leave the wording, it's refused or held back, and never printed" {
+  play(() => {
+    office = open_office(branches_needed: 1)
+    biggar = office.add_branch("Biggar")
+    a = biggar.propose(saying("Buy cars"))
+    biggar.carry(a, "2027-02-10")
+    leaving = biggar.recording(biggar.vary(a, saying("Lease cars")), minutes_of("2027-02-11"))
+    (placing, placer) = (Server.agenda.place(a.id), each(0, 1))
+    replies = simulate(only: [], () => tasks.map_index(2, i => {
+      if i == placer { office.client.post_call(placing) } else { biggar.client.post_call(leaving) }
+    }))
+
+    business = office.client.send(Server.agenda.of_meeting(none)) else panic("a meeting was called")
+    expect replies[1 - placer].status() == 200
+    expect business.items.is_empty() and business.waiting.map(it => it.letter) == ["B"]
+    expect business.held_back.is_empty() == replies[placer].contains("doesn't have enough branches")
   })
 }
 
