@@ -118,6 +118,13 @@ test "nor can a member tell the address of a secretary whose work they read" wit
       )
 
       office.client.send(Server.agenda.place(a.id))
+
+      // The test can't make up these calls by itself.
+      var draft = unity.propose(saying("Dry grian"))
+      draft.words = unity.client.send(
+        Server.wordings.correct(draft.id, Edit.of(draft.words, saying("Dry grain")))
+      )
+      unity.client.send(Server.wordings.withdraw(draft.seen()))
       changing = Server.meetings.change("any", Edit.of(march_schedule(), march_schedule(1)))
       guessing = Server.account.sign_in("ann@example.com", "a wrong guess")
       for outsider in [unity.client, anonymous()] {
