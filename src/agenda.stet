@@ -31,6 +31,10 @@ pub data Agenda {
 
 // With no id, this is about the latest meeting, and is none until one has been called.
 export query of_meeting(user: User, db: State, now: Now, meeting_id: Text?) -> Agenda? {
+  claim if meeting_id is some(asked) and db.meetings.row(asked) is not none {
+    succeeds and result?.meeting.id == asked
+  }
+
   claim if db.is_valid() and succeeds and result is some(shown) {
     shown.items.map(it => it.wording_id)
         == db.placed_ids(shown.meeting.id).filter(it => db.has_enough_branches(it))

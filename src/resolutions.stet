@@ -56,6 +56,10 @@ pub data Resolution {
 }
 
 export query one(user: User, db: State, now: Now, id: Text) -> Resolution {
+  claim if db.resolutions.row(id) is some(saved) and db.meetings.row(saved.meeting_id) is not none {
+    succeeds and (result.meeting.phase is :open) == db.is_open(saved.meeting_id, now)
+  }
+
   claim if succeeds {
     every shown in result.wordings {
       db.wordings.row(shown.id) is some(saved)
@@ -75,6 +79,7 @@ export query one(user: User, db: State, now: Now, id: Text) -> Resolution {
   }
 
   claim if succeeds { branches.are_all(db, result.branches) }
+  claim if succeeds { result.wordings.all_distinct(it => it.id) }
 
   meeting_id = access.resolution(db, user, id).meeting_id
   meeting = access.meeting(db, user, meeting_id)

@@ -65,7 +65,7 @@ test "a wording shows who counts toward it, who could qualify it, and at what co
   })
 }
 
-test "a rival with a branch to spare is warned of, if the branches that are asked for could sink it" {
+test "a rival with a branch to spare is flagged, if the branches that are needed could sink it" {
   play(() => {
     season = winter()
     season.branch("Weyburn").carry(season.rail[1], "2027-02-20")

@@ -77,7 +77,7 @@ test "two general secretaries call a meeting at once, and only one is called" {
   })
 }
 
-test "when a placing races a vote to leave the wording, it's refused or held back, and never printed" {
+test "when a placing races a vote to leave the wording, it's either refused or held back" {
   play(() => {
     office = open_office(branches_needed: 1)
     biggar = office.add_branch("Biggar")
