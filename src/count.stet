@@ -112,11 +112,6 @@ fn State.support(self, votes: [Vote], id: Str, wording: Wording) -> Support {
     @tally_agrees(votes, branch_id, id, wording)
   }
 
-  proof filter_same(
-    branch_ids,
-    it => tally.counted_vote(votes, it)?.wording_id == id,
-    it => @counts_toward(it, id),
-  )
   Support {
     branch_ids: tally.supporters(votes, branch_ids, id),
     needed: meeting.schedule.branches_needed,
@@ -126,10 +121,6 @@ fn State.support(self, votes: [Vote], id: Str, wording: Wording) -> Support {
 proof fn State.tally_agrees(self, votes: [Vote], branch_id: Str, id: Str, wording: Wording) {
   require @wordings.row(id) == wording and @are_votes_on(votes, wording.resolution_id)
   claim (tally.counted_vote(votes, branch_id)?.wording_id == id) == @counts_toward(branch_id, id)
-
-  if tally.counted_vote(votes, branch_id) is some(counted) {
-    prove @is_latest_carrying(counted.entry, branch_id, wording.resolution_id)
-  }
 }
 
 spec fn is_copy_of(vote: Vote, entry: Entry) -> Bool {
