@@ -9,6 +9,7 @@ The brief is silent on these. Each says what the app does today.
 - **What if a wording loses branches after it's placed on the agenda?** It's held back: it has no item number and isn't printed. It returns to its place if it qualifies again.
 - **Can two wordings of one resolution both reach the agenda?** Yes, if each has enough branches of its own. The general secretary decides.
 - **What happens when a branch closes down?** Nothing yet. One that has a record can't be removed, so it's still listed among those that could adopt a wording.
+- **Should a vote show a name that its signer can't change?** It shows the account's present name. People choose their own, and two can be alike, so a general secretary could enter a vote and then take the name of that branch's secretary. The saved vote still has the true account, but no screen shows that.
 
 ## Rules that must always hold
 
@@ -27,15 +28,16 @@ The brief is silent on these. Each says what the app does today.
 ### The record
 - Secretaries record and strike out only their own branch's votes.
 - A vote is never changed or erased. A mistaken entry is struck out, with a reason, and stays in view.
+- A vote or a strike is signed by whoever entered it, and a new vote is numbered after every other.
 - A wording can't be edited or withdrawn after any branch has voted on it, even if that vote was lost or has been struck out.
 - Only the branch that proposed a wording can edit or withdraw it.
 - A wording never changes its place in the family tree.
 - The same words are never before one annual meeting twice, since that would split their support.
 - No vote is dated in the future.
-- No vote or wording changes after the closing day.
+- No vote, wording or resolution changes after the closing day.
 
 ### The agenda
-- Only a qualified wording is placed on the agenda, and only once.
+- Only a qualified wording is placed, only on its own meeting's agenda, and only once.
 - A meeting that has been held never changes, and nor does its agenda.
 
 ## Other rules that you'd notice

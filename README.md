@@ -12,32 +12,58 @@ It's written in Stet, and `stet run --watch` and `stet test` need Node 22.15 or 
 Open http://127.0.0.1:8081 and sign in with those. You're the general secretary, and the first screen has you list the branches, invite their secretaries and call the annual meeting. Invitations are printed in the terminal. The server starts without the two settings too, but then nobody can sign in, since people join only by invitation.
 
 ## What's proved
-`stet prove` shows these, taking Stet's store on trust.
+`stet prove` shows these, taking Stet's store and its sign-in on trust. A proof says nothing of a call that panics, which saves nothing. "Today" is whatever the server's clock says, read as Saskatchewan's.
 
-**No call to the server can break these** (src/rules.stet):
+**No call to the server can break these** (src/rules.stet). They're about changes, so they don't vouch for rows that an earlier release saved.
 - A secretary records and strikes out only their own branch's votes, and adds, edits and withdraws only its wordings.
-- A wording isn't edited or withdrawn once it has any vote, and never moves in its tree.
+- A vote or a strike is signed with the account that entered it, and the time. A new vote is numbered after every other.
 - A vote is never changed or erased, except to strike it out.
+- A wording isn't edited or withdrawn once it has any vote or a variation, and never moves in its tree.
+- Only a secretary changes a resolution. Its count of letters only ever goes up by one, for a new wording.
 - Only a general secretary changes the branches, their secretaries, a meeting or its agenda.
-- No vote is dated after today, no vote or wording changes after the closing day, and a meeting and its placements don't change once it has been held. Working out today's date is only tested.
-- A wording is placed on the agenda only if the count finds it qualified at that moment.
+- No vote is dated after today, no vote, wording or resolution changes after the closing day, and a meeting and its placements don't change once it has been held.
+- A meeting is called only once every other has been held.
+- A wording is placed only on its own meeting's agenda, and only if enough branches count toward it at that moment.
 
-**The count is right for any votes and branches, each listed once** (share/tally.stet). Gathering those lists from the saved rows is only tested.
-- A branch counts toward the wording that it most recently carried, and no other. Defeats, ties and struck-out votes count for nothing.
+**The count is right for any saved rows** (src/count.stet). That covers each count that the server sends for the overview, a resolution or the agenda.
+- A branch counts once, toward the wording of each resolution that it most recently carried. Defeats, ties and struck-out votes count for nothing.
 - A branch never counts toward words that it didn't carry itself, so no support passes to a variation.
-- The count says that one branch could qualify a wording exactly when its carrying that wording now would do so.
+- A wording is measured against the number of branches that its own meeting needs.
+- A resolution is sent with every one of its wordings, each with its saved words and parent, and with every branch.
+
+**"Who could qualify it" comes true** (site/src/prospects.stet and share/forecasts.stet). The proofs stop at the lists and numbers that the views put into words.
+- A wording's screen names every branch that doesn't count toward it yet, and no other, under the wording that it would leave.
+- "Any 2 of these branches" is exact: any two that carry it now will qualify it, and one won't.
+- A rival is flagged just when losing that many could leave it short, with the exact number that would.
+- The vote form's verdict that a vote will move its branch, or won't, is right however the vote is dated.
+
+**The agenda drops, repeats and reorders nothing** (src/agenda.stet).
+- Its items are the placed wordings that are qualified now, in their order and in their saved words. The other placed ones are held back, and every other qualified one is listed as waiting.
+- Placing puts a wording last. Moving puts it just before the one that was named, or last. Neither, nor taking one off, changes the order of the rest.
+
+**These aren't refused** (src/votes.stet and src/agenda.stet).
+- A secretary's vote on an existing wording is saved as they gave it, if voting is open, the words are still those that they read, it's dated in the past year, and their branch has no standing vote on that wording for that day.
+- A qualified wording can be placed until its meeting has been held.
+
+## What's checked as it runs
+These are tested, and a change that breaks one saves nothing, but they aren't proved.
+- The same words aren't before one meeting twice, and no two branches share a name. What counts as the same is only tested.
+- A resolution's wordings make one tree.
+- A branch that's in use isn't removed, and nor is a meeting that has resolutions.
+- A placed wording isn't withdrawn.
+- Only a general secretary sets someone else's name.
 
 ## What's only tested
-- Everything that the page shows, including the tree, the totals and the lists of branches that could qualify a wording. Page tests read them back against a season that was worked out by hand.
-- That the server accepts what it should, and explains what it refuses. Random seasons are played through it, and its counts and agenda are compared with a plain model's.
-- That visitors read nothing, and that only a general secretary sees email addresses. No table is private, since every member may read every row.
+- All that the page draws, including the tree, the totals, the words around each forecast and the mark "defeated it". Page tests read them back against a season that was worked out by hand.
+- The rest of each reply: letters, titles, the names of branches and signers, the record of votes, that the overview leaves nothing out, and which meeting is the latest.
+- That the server accepts the other calls that it should, and explains what it refuses, such as a double entry or a vote that's over a year old. Random seasons are played through it, and compared with a plain model.
+- That visitors read nothing, that nobody joins uninvited, and that only a general secretary sees email addresses. Scenes are played twice with different addresses, and outsiders have to get the same replies. No table is private, since every member may read every row.
 - Races, screens that are out of date, lost replies, crashes and restarts.
-- That the same words aren't entered twice, that wordings make a tree, and that a branch in use isn't removed. These are also checked on every change.
 
-A general secretary is trusted. They can appoint themselves a branch's secretary, and can demote or disable another general secretary. Each vote shows who entered it.
+A general secretary is trusted. They can appoint themselves a branch's secretary, and can demote or disable another general secretary. Each vote is signed with their account, but is shown under that account's present name, which they can change.
 
 ## Finding your way
-- src/ is the server. Start with state.stet, rules.stet and access.stet. Most other files export what one part of the page calls.
+- src/ is the server. Start with state.stet, rules.stet, count.stet and access.stet. Most other files export what one part of the page calls.
 - share/ has what both sides use, such as the count.
 - site/src/ is the page. It uses Stet's data tables, prose diff, sortable list, dialogs, tabs, menus and toasts.
 
