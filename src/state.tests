@@ -2,6 +2,7 @@
 // would notice if a rule were weakened or removed. Each says which rule has to refuse the change,
 // since a bad change often breaks two, and one would hide the loss of the other.
 
+import ../share/words { MotionText }
 import ./coop { minutes_of, saying }
 import ./meetings { day, march_schedule }
 
@@ -174,6 +175,17 @@ test "a resolution's wordings make one tree" {
 test "a wording can't be edited or withdrawn after any branch has voted on it" {
   expect verdict("ann", db => reword(edit db, "3")).contains("has voted on it")
   expect verdict("ann", db => db.wordings.remove("3")).contains("has voted on it")
+}
+
+fn worded(number: Int, text: MotionText) -> Wording {
+  Wording { ..variation(number), words: Words { title: "Shares", text } }
+}
+
+// The store doesn't open on rows that conflict.
+test "two wordings that an earlier release told apart can both stay in the store" {
+  var db = sample_state()
+  db.wordings.put("3", worded(3, "une part “juste”"))
+  expect not db.wordings.has_conflict("4", worded(4, "une part « juste »"))
 }
 
 // ## Resolutions
