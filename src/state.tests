@@ -188,6 +188,29 @@ test "two wordings that an earlier release told apart can both stay in the store
   expect not db.wordings.has_conflict("4", worded(4, "une part « juste »"))
 }
 
+type Crop = oats | rye | flax
+
+// Each release may find more words alike than the last did, so any saved wordings may be twins.
+test "whatever words are saved, a change is refused just when it makes another twin" (
+  on_file: [Crop; 3],
+  typed: Crop,
+) {
+  var before = sample_state()
+  for i, crop in on_file {
+    wording = worded(i + 2, crop.name)
+    expect not before.wordings.has_conflict("{i + 2}", wording)
+    before.wordings.put("{i + 2}", wording)
+  }
+
+  if_new = if on_file.has(typed) { "the same words" } else { saved }
+  if_edited = if on_file[0] == typed { saved } else { if_new }
+  retitled = Wording { ..variation(2), words: Words { title: "Crops", text: typed.name } }
+  expect verdict("ann", before: before, db => add(edit db, worded(5, typed.name))).contains(if_new)
+  expect verdict("ann", before: before, db => db.wordings.put("2", retitled)).contains(if_edited)
+  expect verdict("ann", before: before, db => db.wordings.remove("2")) == saved
+  expect verdict("bo", before: before, db => db.entries.put(3, unity_vote("2027-02-11"))) == saved
+}
+
 // ## Resolutions
 
 fn original() -> Wording {
