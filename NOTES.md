@@ -32,7 +32,7 @@ The brief is silent on these. Each says what the app does today.
 - A wording can't be edited or withdrawn after any branch has voted on it, even if that vote was lost or has been struck out.
 - Only the branch that proposed a wording can edit or withdraw it.
 - A wording never changes its place in the family tree.
-- The same words are never before one annual meeting twice, since that would split their support.
+- The same words are never put before one annual meeting twice, since that would split their support.
 - No vote is dated in the future.
 - No vote, wording or resolution changes after the closing day.
 
@@ -46,6 +46,7 @@ The brief is silent on these. Each says what the app does today.
 - One annual meeting is being prepared at a time. The next can be called from the day after it, and starts with no resolutions.
 - The closing day can be moved, which can reopen voting, but is never after the meeting.
 - Spacing, line breaks, invisible characters and the style of quotation marks don't make words different. Capitals and punctuation do, and so does a single quotation mark in place of a double one.
+- Two wordings that an earlier release told apart stay apart, each with its own support.
 - A wording that has a variation can't be edited or withdrawn either, since the variation was written against it.
 - Wordings are lettered in the order they were proposed. A withdrawn one's letter isn't used again, and withdrawing the original withdraws the resolution.
 - A vote can't be dated more than a year back. One that repeats the branch's last entry for that day and resolution is refused as a double entry.

@@ -92,6 +92,16 @@ pub State is saved_state.Stored {
     )
     proved require kept_letters
 
+    kept_apart = tx.keeps_rule(
+      "no change puts the same words before a meeting twice",
+      wordings.all_new_values(
+        before.wordings,
+        it => it.words_key(),
+        key => wordings.count_by(it => it.words, key) <= 1,
+      ),
+    )
+    proved require kept_apart
+
     // ## Resolutions
     // The mutations ask about a wording's meeting, and this asks about its resolution's. So the
     // proof rests on the invariant that they're the same.

@@ -80,7 +80,9 @@ pub WordingIndexes is store.Indexes<Text, Wording> {
     @resolution.add(wording.resolution_id)
     if wording.parent_id is some(parent_id) { @parent.add(parent_id) }
     @branch.add(wording.branch_id)
-    @words.add_unique(wording.words_key())
+
+    // Not unique, or the store wouldn't open on twins that an earlier release told apart.
+    @words.add(wording.words_key())
   }
 }
 

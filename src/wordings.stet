@@ -97,8 +97,9 @@ export mutation withdraw(user: User, edit db: State, edit tx: Tx, seen: Seen<Mot
 
 // Two copies of the same words would split the branches that carry them, and might sink both.
 fn check_words_are_new(db: State, id: Str, wording: Wording) {
-  (twin_id, twin) = db.wordings.find(it => it.words, wording.words_key()) else return
-  if twin_id == id { return }
+  if db.wordings.get(id)?.words_key() == wording.words_key() { return }
+  twins = db.wordings.all_with_key(it => it.words, wording.words_key()).values()
+  twin = twins.first() else return
   fail calls.invalid(
     "Those are the very words of wording {letter(twin.number)} of “{db.title_of(twin.resolution_id)}”. Change something, or record your branch's vote on that one."
   )
