@@ -60,3 +60,21 @@ test "a control character, or French quotation marks, don't make a second wordin
   expect comparable("une part « juste »") == comparable("une part “juste”")
   expect comparable("‹ juste › ‚fair‘") == "'juste' 'fair'"
 }
+
+test "nor does a space beside a punctuation mark, or a character that looks like the plain ones" {
+  (pasted, typed) = each(
+    ("the co-\noperative", "the co-operative"),
+    ("RESOLVED\u{a0}: oats,rye", "RESOLVED: oats, rye"),
+    ("No.1 wheat at $ 300", "No. 1 wheat at $300"),
+    ("a »fair« share", `a "fair" share`),
+    ("co\u{2011}op, 1\u{1e}2 days", "co-op, 1-2 days"),
+    ("the Pool\u{2bc}s pro\u{fb01}t…", "the Pool's profit..."),
+  )
+
+  expect comparable(pasted) == comparable(typed)
+}
+
+test "a hyphen or a space that changes a number makes a second wording" {
+  (one, other) = each(("1\u{1e}2 days", "12 days"), ("bins 1, 500", "bins 1,500"), ("2. 5", "2.5"))
+  expect comparable(one) != comparable(other)
+}
