@@ -29,27 +29,57 @@ table Quotes | opening: Str | closing: Str {
   french     | "«\u{a0}"    | "\u{a0}»"
 }
 
-data Word { letters: Letters, is_quoted: Bool, gap: Gap, unseen: Unseen, quotes: Quotes }
-type Letters = oats | rye | flax
+table Token       | typed: Str   | typeset: Str   | is_mark: Bool {
+  oats            | "oats"       | "oats"         | false
+  board           | "Board"      | "Board"        | false
+  flax            | "flax"       | "\u{fb02}ax"   | false
+  profit          | "profit"     | "pro\u{fb01}t" | false
+  tariff          | "tariff"     | "tari\u{fb00}" | false
+  office          | "office"     | "o\u{fb03}ce"  | false
+  wheat           | "blé"        | "ble\u{301}"   | false
+  tonnes          | "No1,500.5t" | "No1,500.5t"   | false
+  comma           | ","          | ","            | true
+  dollar          | "$"          | "$"            | true
+  apostrophe      | "'"          | "\u{2bc}"      | true
+  hyphen          | "-"          | "\u{2010}"     | true
+  no_break_hyphen | "-"          | "\u{2011}"     | true
+  word_hyphen     | "-"          | "\u{1e}"       | true
+  ellipsis        | ". . ."      | "…"            | true
+}
+
+// `is_tight` leaves out the gap that follows, if there's a mark on either side of it.
+data Word {
+  token: Token,
+  is_quoted: Bool,
+  is_tight: Bool,
+  gap: Gap,
+  unseen: Unseen,
+  quotes: Quotes,
+}
+
+fn Word.has_marks(self) -> Bool { @token.is_mark or @is_quoted }
 
 fn plainly(motion: [Word]) -> Text {
   motion
-    .map(it => if it.is_quoted { "\"{it.letters.name}\"" } else { "{it.letters.name}" })
+    .map(it => if it.is_quoted { "\" {it.token.typed} \"" } else { "{it.token.typed}" })
     .join(" ")
 }
 
 fn as_pasted(motion: [Word]) -> Text {
   var text = ""
-  for Word { letters, is_quoted, gap, unseen, quotes } in motion {
-    spelled = "{letters.name[..2]}{unseen.text}{letters.name[2..]}"
+  for i, word in motion {
+    Word { token, is_quoted, is_tight, gap, unseen, quotes } = word
+    var spelled = ""
+    for c in token.typeset.chars { spelled += "{c}{unseen.text}" }
     text += if is_quoted { "{quotes.opening}{spelled}{quotes.closing}" } else { spelled }
-    text += "{gap.text}{unseen.text}"
+    is_beside_mark = word.has_marks() or motion.get(i + 1)?.has_marks() == true
+    if not (is_tight and is_beside_mark) { text += "{gap.text}{unseen.text}" }
   }
 
   text
 }
 
-test "spacing, invisible characters and the style of quotation marks are all that's left out" (
+test "however a motion is spaced and typeset, just its words and marks are compared" (
   motion: List<Word>,
 ) {
   expect comparable(as_pasted(motion)) == plainly(motion)
