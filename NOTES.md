@@ -45,7 +45,7 @@ The brief is silent on these. Each says what the app does today.
 - Days begin and end by Saskatchewan's clock, which is Central Standard Time all year.
 - One annual meeting is being prepared at a time. The next can be called from the day after it, and starts with no resolutions.
 - The closing day can be moved, which can reopen voting, but is never after the meeting.
-- Spacing, line breaks, invisible characters and the style of quotation marks don't make words different. Capitals and punctuation do, and so does a single quotation mark in place of a double one.
+- Spacing and line breaks don't make words different, unless they split a word or a number. Nor do invisible characters, ligatures, no-break hyphens, or the style of quotation marks or of an ellipsis. Capitals and other punctuation do, even a dash in place of a hyphen, or a single quotation mark in place of a double one.
 - Two wordings that an earlier release told apart stay apart, each with its own support.
 - A wording that has a variation can't be edited or withdrawn either, since the variation was written against it.
 - Wordings are lettered in the order they were proposed. A withdrawn one's letter isn't used again, and withdrawing the original withdraws the resolution.

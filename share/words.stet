@@ -12,25 +12,36 @@ pub type MotionText = Text
 // is voted on.
 pub data Words { title: Title, text: MotionText }
 
-// Leaves out the differences that nobody would hear if the text were read aloud, and that a word
-// processor makes without being asked.
+// A motion's words and marks, with one space between each. That leaves out how it was spaced and
+// typeset, which a word processor or a PDF changes without being asked.
 pub fn comparable(text: Str) -> Text {
+  chars = tidied(plainly_set(text)).chars.list()
+  var spaced = ""
+  for i, c in chars {
+    // "1,500" is one number, and "1, 500" is two.
+    is_in_number = c is '.' | ','
+      and chars.get(i - 1)?.is_digit() == true
+      and chars.get(i + 1)?.is_digit() == true
+    spaced += if unicode.is_punctuation_or_symbol(c) and not is_in_number { " {c} " } else { "{c}" }
+  }
+
+  unicode.words(spaced).join(" ")
+}
+
+fn plainly_set(text: Str) -> Text {
   var plain = ""
   for c in text.chars {
     match c {
-      '‚' | '\u{201b}' => plain.push('\'')
-      '„' | '\u{201f}' => plain.push('"')
+      '‚' | '\u{201b}' | '‹' | '›' | '\u{2bc}' => plain.push('\'')
+      '„' | '\u{201f}' | '«' | '»' => plain.push('"')
+      '\u{1e}' | '\u{2010}' | '\u{2011}' => plain.push('-')
+      '…' | '\u{fb00}'..='\u{fb06}' => plain.add(unicode.nfkc("{c}"))  // ligatures, such as fi
       '\t'..='\r' | '\u{85}' => plain.push(' ')
       '\u{0}'..='\u{1f}' | '\u{7f}'..='\u{9f}' => {}  // the other control characters
       else => plain.push_char(c)
     }
   }
 
-  plain = tidied(plain)
-
-  // French puts a space inside its quotation marks.
-  for mark in ["« ", " »", "«", "»"] { plain = plain.replace(mark, `"`) }
-  for mark in ["‹ ", " ›", "‹", "›"] { plain = plain.replace(mark, "'") }
   plain
 }
 
@@ -67,7 +78,7 @@ pub fn letter(number: Int) -> Text {
 
 expect [1, 2, 26, 27, 52, 53].map(letter) == ["A", "B", "Z", "AA", "AZ", "BA"]
 expect paragraphs(" One  two\r\n\n \nthree") == ["One two", "three"]
-expect comparable(" the\u{a0}Pool’s\n\n“fair”\u{200b}  share ") == `the Pool's "fair" share`
+expect comparable(" the\u{a0}Pool’s\n\n“fair”\u{200b}  share ") == `the Pool ' s " fair " share`
 expect comparable("cafe\u{301}") == comparable("café")
 expect comparable("the Board") != comparable("the board")
 expect comparable("oats, rye") != comparable("oats rye")

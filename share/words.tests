@@ -88,7 +88,7 @@ test "however a motion is spaced and typeset, just its words and marks are compa
 test "a control character, or French quotation marks, don't make a second wording" {
   expect comparable("ele\u{1f}vator") == "elevator"
   expect comparable("une part « juste »") == comparable("une part “juste”")
-  expect comparable("‹ juste › ‚fair‘") == "'juste' 'fair'"
+  expect comparable("‹ juste › ‚fair‘") == "' juste ' ' fair '"
 }
 
 test "nor does a space beside a punctuation mark, or a character that looks like the plain ones" {
