@@ -108,3 +108,7 @@ test "a hyphen or a space that changes a number makes a second wording" {
   (one, other) = each(("1\u{1e}2 days", "12 days"), ("bins 1, 500", "bins 1,500"), ("2. 5", "2.5"))
   expect comparable(one) != comparable(other)
 }
+
+test "a word processor's hyphens are shown as it would show them" {
+  expect paragraphs("1\u{1e}2 days at the ele\u{1f}vator") == ["1-2 days at the elevator"]
+}
