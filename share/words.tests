@@ -85,6 +85,16 @@ test "however a motion is spaced and typeset, just its words and marks are compa
   expect comparable(as_pasted(motion)) == plainly(motion)
 }
 
+test "a motion is shown in the very words that were saved, with no control character" (
+  motion: List<Word>,
+  anything: Text,
+) {
+  text = as_pasted(motion) + anything
+  shown = paragraphs(text).join(" ")
+  expect comparable(shown) == comparable(text)
+  expect shown.chars.all(c => unicode.category(c) is not :control)
+}
+
 test "a control character, or French quotation marks, don't make a second wording" {
   expect comparable("ele\u{1f}vator") == "elevator"
   expect comparable("une part « juste »") == comparable("une part “juste”")
