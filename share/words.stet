@@ -30,14 +30,28 @@ pub fn comparable(text: Str) -> Text {
 
 fn plainly_set(text: Str) -> Text {
   var plain = ""
-  for c in text.chars {
+  for c in printable(text).chars {
     match c {
       '‚' | '\u{201b}' | '‹' | '›' | '\u{2bc}' => plain.push('\'')
       '„' | '\u{201f}' | '«' | '»' => plain.push('"')
-      '\u{1e}' | '\u{2010}' | '\u{2011}' => plain.push('-')
+      '\u{2010}' | '\u{2011}' => plain.push('-')
       '…' | '\u{fb00}'..='\u{fb06}' => plain.add(unicode.nfkc("{c}"))  // ligatures, such as fi
+      else => plain.push_char(c)
+    }
+  }
+
+  plain
+}
+
+// A browser draws a box for a control character.
+fn printable(text: Str) -> Text {
+  var plain = ""
+  for c in text.chars {
+    match c {
+      '\u{1e}' => plain.push('-')  // Word's no-break hyphen
       '\t'..='\r' | '\u{85}' => plain.push(' ')
       '\u{0}'..='\u{1f}' | '\u{7f}'..='\u{9f}' => {}  // the other control characters
+      '\u{feff}' => {}  // invisible, but `unicode.words` would split a word at it
       else => plain.push_char(c)
     }
   }
@@ -62,7 +76,9 @@ fn tidied(text: Str) -> Text {
 
 // One for each line that isn't blank.
 pub fn paragraphs(text: Str) -> List<Text> {
-  text.lines().map(line => unicode.words(line).join(" ")).filter(line => not line.is_empty())
+  text.lines()
+    .map(line => unicode.words(printable(line)).join(" "))
+    .filter(line => not line.is_empty())
 }
 
 // Wordings are lettered as a spreadsheet's columns are, from 1.
