@@ -37,6 +37,15 @@ test "two branches can't share a name, however it's typed" {
   })
 }
 
+test "a branch isn't listed a second time because of a stray space" {
+  play(() => {
+    office = signed_in("office")
+    _ = office.send(Server.branches.add("Swift Current"))
+    expect office.send(Server.branches.add("Swift  Current")) fails e
+      and e.message == "There's already a branch called Swift Current."
+  })
+}
+
 test "a member reads the list of branches, and can't change it" with test_tabs {
   play(() => {
     id = signed_in("office").send(Server.branches.add("Biggar"))
