@@ -26,6 +26,16 @@ pub State is saved_state.Stored {
     )
     proved require kept_branches
 
+    kept_one_listing = tx.keeps_rule(
+      "no change gives two branches names that read alike",
+      branches.all_new_values(
+        before.branches,
+        it => it.plain_name(),
+        name => branches.count_by(it => it.plain_name, name) <= 1,
+      ),
+    )
+    proved require kept_one_listing
+
     kept_appointments = tx.keeps_rule(
       "only a general secretary appoints secretaries",
       is_general_secretary or secretaries.all_changes(before.secretaries, (_, _, _) => false),

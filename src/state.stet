@@ -26,11 +26,15 @@ pub type BranchName = Text
 
 pub data Branch { name: BranchName }
 
-pub data BranchIndexes { name: store.Index<Text> }
+// This is equal for two names that read alike.
+pub fn Branch.plain_name(self) -> Text { unicode.name_key(comparable(@name)) }
+
+pub data BranchIndexes { name: store.Index<Text>, plain_name: store.Index<Text> }
 
 pub BranchIndexes is store.Indexes<Text, Branch> {
   fn add_keys(edit self, _id: Text, branch: Branch) {
     @name.add_unique(unicode.name_key(branch.name))
+    @plain_name.add(branch.plain_name())
   }
 }
 

@@ -111,6 +111,11 @@ test "only a general secretary keeps the list of branches" {
   expect verdict("ann", db => db.branches.remove("biggar")) == rule
 }
 
+test "no change gives two branches names that read alike" {
+  alike = Branch { name: each("Uni\u{ad}ty", "\u{200b}unity") }
+  expect verdict("gail", db => db.branches.put(each("biggar", "new"), alike)).contains("read alike")
+}
+
 test "only a general secretary appoints secretaries, and only to a branch that exists" {
   expect verdict("gail", db => db.secretaries.put("ann", "unity")) == saved
   expect verdict("gail", db => db.secretaries.put("ann", "nowhere")).contains("in use exists")
