@@ -51,6 +51,7 @@ The brief is silent on these. Each says what the app does today.
 - Wordings are lettered in the order they were proposed. A withdrawn one's letter isn't used again, and withdrawing the original withdraws the resolution.
 - A vote can't be dated more than a year back. One that repeats the branch's last entry for that day and resolution is refused as a double entry.
 - Beside the branches that could qualify a wording, a qualified rival is flagged if it would fall short were the missing branches all to come from it.
+- A branch can't take a name that reads like another's. Names are compared as wordings are, but capitals don't count.
 - A branch can have several secretaries. It can be removed only while it has no secretary, wording or vote.
 - Disabling an account ends its appointment as secretary, and enabling it doesn't bring that back.
 - Branches and people are shown by their present names, even in an earlier year's record.

@@ -19,7 +19,7 @@ Open http://127.0.0.1:8081 and sign in with those. You're the general secretary,
 - A vote or a strike is signed with the account that entered it, and the time. A new vote is numbered after every other.
 - A vote is never changed or erased, except to strike it out.
 - A wording isn't edited or withdrawn once it has any vote or a variation, and never moves in its tree.
-- No wording is given the same words as another that's before its meeting. What counts as the same is only tested.
+- No wording is given the same words as another that's before its meeting, and no branch the same name as another. What counts as the same is only tested.
 - Only a secretary changes a resolution. Its count of letters only ever goes up by one, for a new wording.
 - Only a general secretary changes the branches, their secretaries, a meeting or its agenda.
 - No vote is dated after today, no vote, wording or resolution changes after the closing day, and a meeting and its placements don't change once it has been held.
@@ -48,7 +48,6 @@ Open http://127.0.0.1:8081 and sign in with those. You're the general secretary,
 
 ## What's checked as it runs
 These are tested, and a change that breaks one saves nothing, but they aren't proved.
-- No two branches share a name. What counts as the same is only tested.
 - A resolution's wordings make one tree.
 - A branch that's in use isn't removed, and nor is a meeting that has resolutions.
 - A placed wording isn't withdrawn.

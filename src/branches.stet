@@ -84,11 +84,12 @@ export mutation remove(staff: Staff, edit db: State, seen: Seen<Branch>) {
   db.branches.remove(id)
 }
 
-// Trims a name, and refuses it if any branch but this one has it.
+// Trims a name, and refuses it if it reads like that of any branch but this one.
 fn free_name(db: State, id: Str, typed: Str) -> BranchName {
   name = BranchName.of(unicode.trim(typed)) else fail calls.invalid("Enter the branch's name.")
-  if db.branches.find(it => it.name, unicode.name_key(name)) is some((other_id, other))
-      and other_id != id {
+  alike =
+    db.branches.all_with_key(it => it.plain_name, state.Branch { name }.plain_name()).to_list()
+  if alike.first_where(row => row.0 != id) is some((_, other)) {
     fail calls.invalid("There's already a branch called {other.name}.")
   }
 
