@@ -96,6 +96,19 @@ test "withdrawing a secretary's invitation ends their appointment" with scenario
   })
 }
 
+test "someone who has been disabled isn't appointed from a screen that's behind" with scenarios {
+  play(() => {
+    (office, (_, id)) = (signed_in("office"), invited("ann"))
+    biggar = office.send(Server.branches.add("Biggar"))
+    office.send(Server.people.set_disabled(id, true))
+    member = Duties { role: :member, branch_id: none }
+    appointing =
+      Server.people.set_duties(id, Edit.of(member, Duties { ..member, branch_id: biggar }))
+    expect office.send(appointing) fails e and e.message.contains("disabled")
+    expect office.send(Server.branches.one(biggar)).secretaries == ""
+  })
+}
+
 test "a general secretary can disable another, even the first, but not themselves" with scenarios {
   play(() => {
     ((ann, ann_id), first) = (invited("ann", :general_secretary), signed_in("office"))
