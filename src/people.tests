@@ -109,6 +109,40 @@ test "someone who has been disabled isn't appointed from a screen that's behind"
   })
 }
 
+type Step = appoint | relieve | disable | enable | invite_again
+
+test "whatever is done to an account, a branch lists it just while it's appointed and enabled" (
+  steps: [Step; 8],
+) with scenarios {
+  play(() => {
+    office = signed_in("office")
+    branch_id = office.send(Server.branches.add("Biggar"))
+    secretary = Duties { role: :member, branch_id }
+    inviting = Server.people.invite("Ann", "ann@example.com", secretary)
+    office.send(inviting)
+    id = id_of(office, "ann")
+
+    var is_appointed = true, is_enabled = true
+    for step in steps {
+      duties = Duties { ..secretary, branch_id: if is_appointed { branch_id } else { none } }
+      _ = match step {
+        :appoint => office.post_call(Server.people.set_duties(id, Edit.of(duties, secretary)))
+        :relieve => office.post_call(Server.people.set_duties(id, Edit.of(duties, Duties {
+          ..duties,
+          branch_id: none,
+        })))
+        :disable | :enable => office.post_call(Server.people.set_disabled(id, step is :disable))
+        :invite_again => office.post_call(inviting)
+      }
+
+      if step is :disable | :enable { is_enabled = step is :enable }
+      if step is not :enable { is_appointed = is_enabled and step is not :relieve }
+      listed = office.send(Server.branches.one(branch_id)).secretaries
+      expect listed == if is_appointed { "Ann" } else { "" }
+    }
+  })
+}
+
 test "a general secretary can disable another, even the first, but not themselves" with scenarios {
   play(() => {
     ((ann, ann_id), first) = (invited("ann", :general_secretary), signed_in("office"))
