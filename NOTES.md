@@ -53,5 +53,5 @@ The brief is silent on these. Each says what the app does today.
 - Beside the branches that could qualify a wording, a qualified rival is flagged if it would fall short were the missing branches all to come from it.
 - A branch can't take a name that reads like another's. Names are compared as wordings are, but capitals don't count.
 - A branch can have several secretaries. It can be removed only while it has no secretary, wording or vote.
-- Disabling an account ends its appointment as secretary, and enabling it doesn't bring that back.
+- Disabling an account ends its appointment as secretary, and enabling it doesn't bring that back. It can't be appointed while it's disabled.
 - Branches and people are shown by their present names, even in an earlier year's record.

@@ -93,6 +93,10 @@ export mutation set_duties(
   member = tx.members.get(id) else fail calls.not_found("Their invitation has been withdrawn.")
   saved = duties_of(db, id, member.role)
   duties = change.over(saved)
+  if member.disabled and duties.branch_id is not none {
+    fail calls.invalid("Their account is disabled. Enable it before you make them a secretary.")
+  }
+
   if duties.role != saved.role {
     members.set_role(edit tx, id, duties.role.rank, members.as_staff(staff), database)
   }
