@@ -25,6 +25,16 @@ test "the tree has each wording under its parent, with its own support" {
   })
 }
 
+test "a tree is still drawn when it's 300 generations deep" {
+  set_time_limit(5m)
+  play(() => {
+    biggar = open_office().add_branch("Biggar")
+    var last = biggar.propose(saying("Buy cars"))
+    for number in 2..=300 { last = biggar.vary(last, saying("Buy {number} cars")) }
+    expect biggar.client.open_tab(last.address).count(css(".node")) == 300
+  })
+}
+
 test "a variation shows how it differs from its parent, or from any other wording" {
   play(() => {
     season = winter()
