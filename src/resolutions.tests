@@ -1,7 +1,9 @@
 // These read back what the screens show of the season that's described in season.tests.
+import random
 import test_tabs { BrowserTab, css }
 import server/scenarios { wait }
-import ./coop { open_office, saying }
+import ../share/words { letter }
+import ./coop { Proposal, open_office, saying }
 import ./main { play }
 import ./season { winter }
 import ./votes
@@ -32,6 +34,32 @@ test "a tree is still drawn when it's 300 generations deep" {
     var last = biggar.propose(saying("Buy cars"))
     for number in 2..=300 { last = biggar.vary(last, saying("Buy {number} cars")) }
     expect biggar.client.open_tab(last.address).count(css(".node")) == 300
+  })
+}
+
+test "whatever a tree's shape, each wording is drawn once, and its parent can be told" {
+  set_time_limit(5m)
+  play(() => {
+    biggar = open_office().add_branch("Biggar")
+
+    // Each varies one of the last few, so a short reach makes a deep tree.
+    reach = each(2, 4, 100)
+    var rng = random.new(reach), parents = Map<Text, Text>()
+    var family: List<Proposal> = [biggar.propose(saying("Buy cars"))]
+    for number in 2..=300 {
+      parent = max(1, number - 1 - rng.below(reach))
+      family.push(biggar.vary(family[parent - 1], saying("Buy {number} cars")))
+      parents[letter(number)] = letter(parent)
+    }
+
+    tab = biggar.client.open_tab(family[0].address)
+    expect tab.count(css(".node")) == family.size
+    for child, parent in parents {
+      match tab.texts(css("#wording-{child} .parent")) {
+        [] => expect tab.count(css("#wording-{parent} + ul > li > #wording-{child}")) == 1
+        labels => expect labels == ["A variation of {parent}"]
+      }
+    }
   })
 }
 
