@@ -49,6 +49,7 @@ The brief is silent on these. Each says what the app does today.
 - Two wordings that an earlier release told apart stay apart, each with its own support.
 - A wording that has a variation can't be edited or withdrawn either, since the variation was written against it.
 - Wordings are lettered in the order they were proposed. A withdrawn one's letter isn't used again, and withdrawing the original withdraws the resolution.
+- A family tree is drawn 30 generations deep. Later variations are listed beside the 30th, and each names its parent.
 - A vote can't be dated more than a year back. One that repeats the branch's last entry for that day and resolution is refused as a double entry.
 - Beside the branches that could qualify a wording, a qualified rival is flagged if it would fall short were the missing branches all to come from it.
 - A branch can't take a name that reads like another's. Names are compared as wordings are, but capitals don't count.

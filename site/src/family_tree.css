@@ -23,6 +23,7 @@ li { position: relative; margin: 0 }
 .heading, .standing { display: flex; gap: 0.6rem }
 .heading strong { display: block; font-weight: 600; line-height: 1.25 }
 .heading small { color: var(--muted-foreground) }
+.parent { display: block }
 .ours { position: absolute; top: -0.6rem; right: 0.75rem }
 
 /* On a wide screen, the generations run from left to right. */

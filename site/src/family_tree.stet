@@ -9,6 +9,7 @@ pub view FamilyTree(family: [Wording], selected_id: Str, own_branch: Text?, on.s
     <Generation
       family={family}
       parent_id={none}
+      depth={1}
       selected_id={selected_id}
       own_branch={own_branch}
       on.select={on.select(value)}
@@ -16,26 +17,36 @@ pub view FamilyTree(family: [Wording], selected_id: Str, own_branch: Text?, on.s
   </div>
 }
 
+// A browser runs out of stack if views nest much over 100 deep. So this generation's list has all
+// the later ones too, and those name their parents.
+const last_generation = 30
+
 view Generation(
   family: [Wording],
   parent_id: Text?,
+  depth: Int,
   selected_id: Str,
   own_branch: Text?,
   on.select: Text,
 ) {
+  live is_last = depth == last_generation
+  live later_ids = if @is_last { descendant_ids(family, parent_id) } else { Set<Text>() }
+
   <ul>
-    for wording in family if wording.parent_id == parent_id {
+    for wording in family if wording.parent_id == parent_id or @later_ids.has(wording.id) {
       <li>
         <Node
           wording={wording}
+          parent_letter={if wording.parent_id == parent_id { none } else { family.first_where(it => it.id == wording.parent_id)?.letter }}
           is_selected={wording.id == selected_id}
           is_ours={own_branch is some(id) and wording.support.branch_ids.has(id)}
           on.select={on.select(wording.letter)}
         />
-        if family.any(other => other.parent_id == wording.id) {
+        if not @is_last and family.any(other => other.parent_id == wording.id) {
           <Generation
             family={family}
             parent_id={wording.id}
+            depth={depth + 1}
             selected_id={selected_id}
             own_branch={own_branch}
             on.select={on.select(value)}
@@ -46,7 +57,20 @@ view Generation(
   </ul>
 }
 
-view Node(wording: Wording, is_selected: Bool, is_ours: Bool, on.select) {
+// One pass finds them all, since a family has each parent before its variations.
+fn descendant_ids(family: [Wording], ancestor_id: Text?) -> Set<Text> {
+  var ids = Set<Text>()
+  for wording in family {
+    if wording.parent_id == ancestor_id or (wording.parent_id is some(id) and ids.has(id)) {
+      _ = ids.add(wording.id)
+    }
+  }
+
+  ids
+}
+
+// `parent_letter` is for a wording that isn't drawn under its parent.
+view Node(wording: Wording, parent_letter: Text?, is_selected: Bool, is_ours: Bool, on.select) {
   // A deep tree scrolls sideways, and a link may lead to a wording at its far end.
   task keep_in_view {
     run while is_selected
@@ -67,6 +91,7 @@ view Node(wording: Wording, is_selected: Bool, is_ours: Bool, on.select) {
           if wording.parent_id is none { "The original" } else { {wording.motion.words.title} }
         </strong>
         <small>"From {wording.proposer}"</small>
+        if parent_letter is some(letter) { <small class="parent">"A variation of {letter}"</small> }
       </span>
     </span>
     <span class="standing">
