@@ -1,0 +1,54 @@
+// Nothing limits how much one secretary enters, and nobody else can remove it. So the screens have
+// to stay quick however much there is. A test's CPU limit counts steps, and doesn't read a clock.
+import tasks
+import server/backend
+import ./coop { minutes_of, saying }
+import ./meetings { day, march_schedule }
+import ./overview
+import ./state { Branch, Entry, Meeting, Resolution, Signature, State, Wording }
+
+const now = day("2027-03-01").start_of_day() + 12h
+
+// Mo is the secretary of branch 0, which has proposed resolution "0" as wording "0".
+fn large_cooperative() -> State {
+  var db = State {}
+  for number in 0..300 {
+    db.branches.insert("{number}", Branch { name: "Branch {number}" })
+  }
+
+  db.secretaries.insert("mo", "0")
+  db.meetings.insert("2027", Meeting { schedule: march_schedule() })
+  _ = add_wording(edit db, "0")
+  db
+}
+
+fn add_wording(edit db: State, resolution_id: Str) -> Text {
+  id = "{db.wordings.size()}"
+  number = (db.resolutions.get(resolution_id)?.last_number else 0) + 1
+  db.resolutions.put(resolution_id, Resolution { meeting_id: "2027", last_number: number })
+  db.wordings.insert(id, Wording {
+    meeting_id: "2027",
+    resolution_id,
+    number,
+    parent_id: if number == 1 { none } else { resolution_id },
+    branch_id: "0",
+    words: saying("Buy {id} cars"),
+  })
+
+  id
+}
+
+fn carry(edit db: State, wording_id: Str, branch_id: Str = "0") {
+  (minutes, recorded) = (minutes_of("2027-02-10"), Signature { user_id: "mo", at: now })
+  db.entries.insert(db.next_entry_number(), Entry { branch_id, wording_id, minutes, recorded })
+}
+
+const a_second = tasks.Limits { cpu: :total(1s) }
+
+test "one branch's 3,000 variations don't hold up everyone's first screen" {
+  set_time_limit(2m)
+  var db = large_cooperative()
+  for _ in 0..3_000 { carry(edit db, add_wording(edit db, "0")) }
+  mo = backend.fake_user("mo")
+  expect tasks.isolated(limits: a_second, () => overview.of_meeting(mo, db, now, none)) is not none
+}
