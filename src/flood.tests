@@ -2,9 +2,12 @@
 // to stay quick however much there is. A test's CPU limit counts steps, and doesn't read a clock.
 import tasks
 import server/backend
+import ./agenda
+import ./branches
 import ./coop { minutes_of, saying }
 import ./meetings { day, march_schedule }
 import ./overview
+import ./resolutions
 import ./state { Branch, Entry, Meeting, Resolution, Signature, State, Wording }
 
 const now = day("2027-03-01").start_of_day() + 12h
@@ -51,4 +54,28 @@ test "one branch's 3,000 variations don't hold up everyone's first screen" {
   for _ in 0..3_000 { carry(edit db, add_wording(edit db, "0")) }
   mo = backend.fake_user("mo")
   expect tasks.isolated(limits: a_second, () => overview.of_meeting(mo, db, now, none)) is not none
+}
+
+type Flood = variations | votes | resolutions
+
+test "whatever one branch enters in bulk, every screen is still quick, and has the right count" {
+  set_time_limit(2m)
+  var db = large_cooperative()
+  for number in 1..300 { carry(edit db, "0", branch_id: "{number}") }
+  match each(Flood.variations, :votes, :resolutions) {
+    :variations => for _ in 0..3_000 { carry(edit db, add_wording(edit db, "0")) }
+    :votes => for _ in 0..20_000 { carry(edit db, "0") }
+    :resolutions => for id in 1..=3_000 { carry(edit db, add_wording(edit db, "{id}")) }
+  }
+
+  mo = backend.fake_user("mo")
+  listed = tasks.isolated(limits: a_second, () => overview.of_meeting(mo, db, now, none))
+  shown = tasks.isolated(limits: a_second, () => resolutions.one(mo, db, now, "0"))
+  business = tasks.isolated(limits: a_second, () => agenda.of_meeting(mo, db, now, none))
+  expect tasks.isolated(limits: a_second, () => branches.directory(mo, db)).size == 300
+
+  support = shown.wordings[0].support
+  expect support.branch_ids.count(id => id != "0") == 299
+  expect listed is some(all) and all.resolutions[0].standings[0].support == support
+  expect business is some(found) and found.waiting[0].support == support
 }
