@@ -55,7 +55,8 @@ pub fn backed_wording(votes: [Vote], branch_id: Str) -> Text? {
   counted_vote(votes, branch_id)?.wording_id
 }
 
-// The branches that count toward a wording, in the order that they're given.
+// The branches that count toward a wording, in the order that they're given. The proofs go by this,
+// and the server gets the same answer from `stances`.
 pub fn supporters(votes: [Vote], branch_ids: [Text], wording_id: Str) -> List<Text> {
   claim result == branch_ids.filter(id => counted_vote(votes, id)?.wording_id == wording_id)
 
@@ -71,6 +72,36 @@ pub proof fn no_branch_counts_twice(votes: [Vote], branch_ids: [Text], one: Str,
   claim every id in supporters(votes, branch_ids, one) {
     one == other or not supporters(votes, branch_ids, other).has(id)
   }
+}
+
+pub data Stance { branch_id: Text, wording_id: Text? }
+
+// What each branch counts toward, so that the votes aren't read again for each wording.
+pub fn stances(votes: [Vote], branch_ids: [Text]) -> List<Stance> {
+  claim every id: Text { behind(result, id) == supporters(votes, branch_ids, id) }
+
+  all = branch_ids.map(id => Stance { branch_id: id, wording_id: backed_wording(votes, id) })
+  prove every id: Text { behind(all, id) == supporters(votes, branch_ids, id) } by {
+    stances_agree(all, votes, branch_ids, id)
+  }
+
+  all
+}
+
+pub fn behind(all: [Stance], wording_id: Str) -> List<Text> {
+  all.filter(it => it.wording_id == wording_id).map(it => it.branch_id)
+}
+
+proof fn stances_agree(all: [Stance], votes: [Vote], branch_ids: [Text], wording_id: Str) {
+  require all.size == branch_ids.size
+  require every i, it in all {
+    it.branch_id == branch_ids[i] and it.wording_id == backed_wording(votes, branch_ids[i])
+  }
+
+  claim all.filter(it => it.wording_id == wording_id).map(it => it.branch_id)
+    == branch_ids.filter(id => backed_wording(votes, id) == wording_id)
+
+  if all.size > 0 { stances_agree(all[1..], votes, branch_ids[1..], wording_id) }
 }
 
 // The branches that count toward a wording, and how many it takes to qualify.

@@ -85,9 +85,9 @@ pub fn State.count(self, resolution_id: Str) -> List<Counted> {
 
   claim result.all_distinct(it => it.id)
 
-  votes = @votes_on(resolution_id)
+  stances = @stances_on(resolution_id)
   @wordings_of(resolution_id).map(((id, wording)) => {
-    Counted { id, wording, support: @support(votes, id, wording) }
+    Counted { id, wording, support: @support(stances, id, wording) }
   })
 }
 
@@ -95,26 +95,56 @@ pub fn State.is_qualified(self, wording_id: Str) -> Bool {
   claim result == @has_enough_branches(wording_id)
 
   wording = @wordings.get(wording_id) else return false
-  @support(@votes_on(wording.resolution_id), wording_id, wording).is_qualified()
+  @support(@stances_on(wording.resolution_id), wording_id, wording).is_qualified()
 }
 
-fn State.support(self, votes: [Vote], id: Str, wording: Wording) -> Support {
-  proved require @wordings.row(id) == wording and @are_votes_on(votes, wording.resolution_id)
+fn State.support(self, stances: [Stance], id: Str, wording: Wording) -> Support {
+  proved require @wordings.row(id) == wording and tally.behind(stances, id) == @backers(id)
   claim @has_support(id, result)
 
   meeting =
     @meetings.get(wording.meeting_id) else panic("a meeting that has wordings is never removed")
+  Support { branch_ids: tally.behind(stances, id), needed: meeting.schedule.branches_needed }
+}
+
+fn State.stances_on(self, resolution_id: Str) -> List<Stance> {
+  claim every id: Text {
+    if @wordings.row(id)?.resolution_id == resolution_id {
+      tally.behind(result, id) == @backers(id)
+    }
+  }
+
+  votes = @votes_on(resolution_id)
   branch_ids = @branches.all().keys()
   prove branch_ids == @branches.entries().map(row => row.0)
+  prove every id: Text {
+    if @wordings.row(id)?.resolution_id == resolution_id {
+      tally.supporters(votes, branch_ids, id) == @backers(id)
+    }
+  } by {
+    if @wordings.row(id) is some(wording) and wording.resolution_id == resolution_id {
+      @supporters_agree(votes, branch_ids, id, wording)
+    }
+  }
+
+  tally.stances(votes, branch_ids)
+}
+
+proof fn State.supporters_agree(
+  self,
+  votes: [Vote],
+  branch_ids: [Text],
+  id: Str,
+  wording: Wording,
+) {
+  require @wordings.row(id) == wording and @are_votes_on(votes, wording.resolution_id)
+  require branch_ids == @branches.entries().map(row => row.0)
+  claim tally.supporters(votes, branch_ids, id) == @backers(id)
+
   prove every branch_id in branch_ids {
     (tally.counted_vote(votes, branch_id)?.wording_id == id) == @counts_toward(branch_id, id)
   } by {
     @tally_agrees(votes, branch_id, id, wording)
-  }
-
-  Support {
-    branch_ids: tally.supporters(votes, branch_ids, id),
-    needed: meeting.schedule.branches_needed,
   }
 }
 

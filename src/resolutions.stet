@@ -109,29 +109,52 @@ fn family_of(db: State, user: User, now: Moment, resolution_id: Str) -> List<Wor
 }
 
 fn record_of(db: State, user: User, now: Moment, resolution_id: Str) -> List<Entry> {
-  votes = db.votes_on(resolution_id)
-  entries = db.entries_on(resolution_id).map(((number, entry)) => Entry {
-    vote: entry.vote(number),
-    branch: db.branch_name(entry.branch_id),
-    letter: letter(access.wording(db, user, entry.wording_id).number),
-    effect: effect_of(entry.vote(number), votes),
-    note: entry.minutes.note,
-    recorded: Signature(db, entry.recorded),
-    strike: entry.strike.map(strike => (Signature(db, strike.signed), Text(strike.reason))),
-    may_strike: access.may_strike(db, user, number, now),
+  rows = db.entries_on(resolution_id)
+  effects = effects_of(rows.map(((number, entry)) => entry.vote(number)))
+  entries = List.filled_by(rows.size, i => {
+    (number, entry) = rows[i]
+    Entry {
+      vote: entry.vote(number),
+      branch: db.branch_name(entry.branch_id),
+      letter: letter(access.wording(db, user, entry.wording_id).number),
+      effect: effects[i],
+      note: entry.minutes.note,
+      recorded: Signature(db, entry.recorded),
+      strike: entry.strike.map(strike => (Signature(db, strike.signed), Text(strike.reason))),
+      may_strike: access.may_strike(db, user, number, now),
+    }
   })
 
   entries.sorted_by(entry => (entry.vote.held_on, entry.vote.entry)).reversed()
 }
 
-fn effect_of(vote: Vote, votes: [Vote]) -> Effect {
-  claim (result is :counted) == (tally.counted_vote(votes, vote.branch_id) == vote)
-  claim (result is :struck) == vote.is_struck
-  claim (result is :defeated) == (not vote.is_struck and vote.in_favour <= vote.against)
+fn effects_of(votes: [Vote]) -> List<Effect> {
+  claim result.size == votes.size
+  claim every i, vote in votes {
+    (result[i] is :counted) == (tally.counted_vote(votes, vote.branch_id) == vote)
+      and (result[i] is :struck) == vote.is_struck
+      and (result[i] is :defeated) == (not vote.is_struck and vote.in_favour <= vote.against)
+  }
 
-  if vote.is_struck { return :struck }
-  if not vote.is_carried() { return :defeated }
-  if tally.counted_vote(votes, vote.branch_id) == vote { :counted } else { :superseded }
+  var counted = Map<Text, Vote?>()
+  for done, vote in votes {
+    invariant every id, latest in counted { latest == tally.counted_vote(votes, id) }
+    invariant every earlier in votes[..done] { counted.has(earlier.branch_id) }
+
+    if not counted.has(vote.branch_id) {
+      counted[vote.branch_id] = tally.counted_vote(votes, vote.branch_id)
+    }
+  }
+
+  votes.map(vote => {
+    if vote.is_struck { return Effect.struck }
+    if not vote.is_carried() { return :defeated }
+    if counted.get(vote.branch_id) is some(latest) and latest == vote {
+      :counted
+    } else {
+      :superseded
+    }
+  })
 }
 
 fn Signature.new(db: State, signed: state.Signature) -> Signature {

@@ -13,7 +13,7 @@ import server/members
 import server/saved_state
 import server/store
 import ../share/schedules { Phase, Schedule, today }
-import ../share/tally { Support, Vote }
+import ../share/tally { Stance, Support, Vote }
 import ../share/words { Words, comparable }
 import ./roles { Role }
 

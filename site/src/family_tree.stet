@@ -37,7 +37,13 @@ view Generation(
       <li>
         <Node
           wording={wording}
-          parent_letter={if wording.parent_id == parent_id { none } else { family.first_where(it => it.id == wording.parent_id)?.letter }}
+          parent_letter={
+            if wording.parent_id == parent_id {
+              none
+            } else {
+              family.first_where(it => it.id == wording.parent_id)?.letter
+            }
+          }
           is_selected={wording.id == selected_id}
           is_ours={own_branch is some(id) and wording.support.branch_ids.has(id)}
           on.select={on.select(wording.letter)}
