@@ -26,6 +26,11 @@ Open http://127.0.0.1:8081 and sign in with those. You're the general secretary,
 - A meeting is called only once every other has been held.
 - A wording is placed only on its own meeting's agenda, and only if enough branches count toward it at that moment.
 
+**What's accepted is saved as it was given** (src/votes.stet and src/wordings.stet).
+- A vote lands on the words that its secretary read, for the branch that their form named, and no other vote is added or changed.
+- A new resolution or variation has the words that were typed, and the meeting or parent that was named. A vote that comes with it lands on it, and on nothing else.
+- Striking out strikes the vote that was named, with its reason, and no other.
+
 **The count is right for any saved rows** (src/count.stet). That covers each count that the server sends for the overview, a resolution or the agenda.
 - A branch counts once, toward the wording of each resolution that it most recently carried. Defeats, ties and struck-out votes count for nothing.
 - A branch never counts toward words that it didn't carry itself, so no support passes to a variation.

@@ -65,7 +65,8 @@ pub fn enter(edit db: State, tx: Tx, branch_id: Str, wording_id: Str, minutes: M
   db.entries.insert(db.next_entry_number(), entry)
 }
 
-spec fn is_entered(
+// Whether the record has gained this vote, and nothing else.
+pub spec fn is_entered(
   before: State,
   after: State,
   branch_id: Str,
@@ -74,6 +75,7 @@ spec fn is_entered(
 ) -> Bool {
   any number: Int {
     before.entries.row(number) is none
+      and after.entries.differs_only_at(before.entries, number)
       and after.entries.row(number) is some(entry)
       and entry.branch_id == branch_id
       and entry.wording_id == wording_id
@@ -125,6 +127,11 @@ fn is_double_entry(db: State, entry: Entry) -> Bool {
 
 // An entry can't change in any other way, so its number says all that the secretary saw.
 export mutation strike_out(user: User, edit db: State, edit tx: Tx, number: Int, reason: Reason) {
+  claim db.entries.differs_only_at(old db.entries, number)
+  claim if succeeds {
+    db.entries.row(number) is some(struck) and struck.strike?.reason == reason
+  }
+
   var entry = access.entry_to_strike(db, user, number, tx.now)
   entry.strike = Strike { reason, signed: Signature { user_id: tx.user_id, at: tx.now } }
   db.entries.put(number, entry)

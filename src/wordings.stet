@@ -26,6 +26,13 @@ export mutation propose(
   branch: Seen<Text?>,
   submission: Submission,
 ) -> Added {
+  claim if succeeds {
+    is_saved(old db, db, result.wording_id, branch.value, submission)
+      and db.wordings.row(result.wording_id) is some(saved)
+      and saved.meeting_id == meeting_id
+      and saved.parent_id is none
+  }
+
   branch_id = access.confirmed_branch(db, user, meeting_id, tx.now, branch)
   resolution_id = tx.new_id()
   db.resolutions.insert(resolution_id, Resolution { meeting_id, last_number: 1 })
@@ -49,6 +56,11 @@ export mutation vary(
   branch: Seen<Text?>,
   submission: Submission,
 ) -> Added {
+  claim if succeeds {
+    is_saved(old db, db, result.wording_id, branch.value, submission)
+      and db.wordings.row(result.wording_id)?.parent_id == seen.value.id
+  }
+
   parent_id = seen.value.id
   parent = access.wording(db, user, parent_id)
   branch_id = access.confirmed_branch(db, user, parent.meeting_id, tx.now, branch)
@@ -58,6 +70,28 @@ export mutation vary(
   db.resolutions.put(parent.resolution_id, Resolution { ..resolution, last_number: number })
   variation = Wording { ..parent, number, parent_id, branch_id, words: submission.words }
   add(edit db, edit tx, variation, submission.minutes)
+}
+
+// Whether the new wording has the words that were typed, and the vote that came with them, if any.
+// No other vote is added, so its parent can't be given one.
+spec fn is_saved(
+  before: State,
+  after: State,
+  id: Str,
+  branch_id: Text?,
+  typed: Submission,
+) -> Bool {
+  saved = after.wordings.row(id) else return false
+  has_its_vote = if typed.minutes is some(minutes) {
+    votes.is_entered(before, after, saved.branch_id, id, minutes)
+  } else {
+    every number: Int { after.entries.row(number) == before.entries.row(number) }
+  }
+
+  before.wordings.row(id) is none
+    and saved.words == typed.words
+    and saved.branch_id == branch_id
+    and has_its_vote
 }
 
 fn add(edit db: State, edit tx: Tx, wording: Wording, minutes: Minutes?) -> Added {
