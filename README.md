@@ -45,6 +45,7 @@ Open http://127.0.0.1:8081 and sign in with those. You're the general secretary,
 
 **The agenda drops, repeats and reorders nothing** (src/agenda.stet).
 - Its items are the placed wordings that are qualified now, in their order and in their saved words. The other placed ones are held back, and every other qualified one is listed as waiting.
+- Each has its own letter, and names just the branches that count toward it.
 - Placing puts a wording last. Moving puts it just before the one that was named, or last. Neither, nor taking one off, changes the order of the rest.
 
 **These aren't refused** (src/votes.stet and src/agenda.stet).
@@ -60,7 +61,7 @@ These are tested, and a change that breaks one saves nothing, but they aren't pr
 
 ## What's only tested
 - All that the page draws, including the tree, the totals, the words around each forecast and the mark "defeated it". Page tests read them back against a season that was worked out by hand.
-- The rest of each reply: letters, titles, the names of branches and signers, the record of votes, that the overview leaves nothing out, and which meeting is the latest.
+- The rest of each reply: titles, the letters in a tree, the names of proposers and signers, the record of votes, that the overview leaves nothing out, and which meeting is the latest.
 - That the server accepts the other calls that it should, and explains what it refuses, such as a double entry or a vote that's over a year old. Random seasons are played through it, and compared with a plain model.
 - That visitors read nothing, that nobody joins uninvited, and that only a general secretary sees email addresses. Scenes are played twice with different addresses, and outsiders have to get the same replies. No table is private, since every member may read every row.
 - Races, screens that are out of date, lost replies, crashes and restarts.

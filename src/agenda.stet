@@ -59,6 +59,10 @@ export query of_meeting(user: User, db: State, now: Now, meeting_id: Text?) -> A
     }
   }
 
+  claim if succeeds and result is some(shown) {
+    shown.held_back.all(it => is_faithful(db, it)) and shown.waiting.all(it => is_faithful(db, it))
+  }
+
   id = try access.chosen_meeting_id(db, user, meeting_id)
   meeting = access.meeting(db, user, id)
   wordings = all_items(db, user, id)
@@ -105,12 +109,25 @@ spec fn verdict(wordings: [Item], id: Str) -> Bool? {
   item.support.branch_ids.size >= item.support.needed
 }
 
-// Whether the item has its wording's saved words, and its true count.
+// Whether the item has its wording's saved words and letter, and its true count, and names just the
+// branches that are in that.
 spec fn is_faithful(db: State, item: Item) -> Bool {
   db.wordings.row(item.wording_id) is some(saved)
     and saved.words.text == item.text
     and saved.resolution_id == item.resolution_id
+    and letter(saved.number) == item.letter
     and db.has_support(item.wording_id, item.support)
+    and are_names_of(db, item.carried_by, item.support.branch_ids)
+}
+
+spec fn are_names_of(db: State, names: [Text], branch_ids: [Text]) -> Bool {
+  names.size == branch_ids.size
+    and (every name in names {
+      any id in branch_ids { db.branches.row(id)?.name == name }
+    })
+    and every id in branch_ids {
+      any name in names { db.branches.row(id)?.name == name }
+    }
 }
 
 fn all_items(db: State, user: User, meeting_id: Str) -> List<Item> {
@@ -146,9 +163,15 @@ fn items_of(db: State, resolution_id: Str) -> List<Item> {
     title,
     letter: letter(counted.wording.number),
     text: counted.wording.words.text,
-    carried_by: counted.support.branch_ids.map(id => db.branch_name(id)).sorted(),
+    carried_by: names_of(db, counted.support.branch_ids),
     support: counted.support,
   })
+}
+
+fn names_of(db: State, branch_ids: [Text]) -> List<Text> {
+  claim are_names_of(db, result, branch_ids)
+
+  branch_ids.map(id => db.branch_name(id)).sorted()
 }
 
 // A qualified wording has votes, so its words can't have changed since the screen showed them. Its

@@ -14,6 +14,10 @@ pub data Overview { meeting: AnnualMeeting, resolutions: List<Summary>, voting_f
 
 // With no id, this is about the latest meeting, and is none until one has been called.
 export query of_meeting(user: User, db: State, now: Now, meeting_id: Text?) -> Overview? {
+  claim if succeeds and result is some(shown) {
+    every summary in shown.resolutions { has_true_counts(db, summary) }
+  }
+
   id = try access.chosen_meeting_id(db, user, meeting_id)
   meeting = access.meeting(db, user, id)
   Overview {
@@ -23,16 +27,19 @@ export query of_meeting(user: User, db: State, now: Now, meeting_id: Text?) -> O
   }
 }
 
-fn summarize(db: State, id: Str) -> Summary {
-  claim result.id == id
-  claim every shown in result.standings {
+spec fn has_true_counts(db: State, summary: Summary) -> Bool {
+  every shown in summary.standings {
     any wording_id: Text {
       db.wordings.row(wording_id) is some(saved)
-        and saved.resolution_id == id
+        and saved.resolution_id == summary.id
         and shown.letter == letter(saved.number)
         and db.has_support(wording_id, shown.support)
     }
   }
+}
+
+fn summarize(db: State, id: Str) -> Summary {
+  claim result.id == id and has_true_counts(db, result)
 
   family = db.count(id)
   original = family[0].wording
