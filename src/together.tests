@@ -8,7 +8,7 @@ import ./agenda
 import ./coop { minutes_of, open_office, saying }
 import ./main { play }
 import ./meetings { march_schedule }
-import ./people { invited }
+import ./people { id_of, invited }
 import ./season { winter }
 import ./votes { type_minutes }
 import ./wordings { Submission }
@@ -74,6 +74,20 @@ test "two general secretaries call a meeting at once, and only one is called" {
     expect replies[1 - winner].contains("already been called")
     expect offices[0].send(Server.meetings.list()).map(it => it.schedule)
       == [march_schedule(winner + 1)]
+  })
+}
+
+test "two general secretaries disable each other at once, and one is left" {
+  play(() => {
+    (first, (gail, gail_id)) = (signed_in("office"), invited("gail", :general_secretary))
+    rival_ids = [gail_id, id_of(gail, "office")]
+    offices = [first, gail]
+    replies = simulate(only: [], () => tasks.map_index(2, i => {
+      offices[i].post_call(Server.people.set_disabled(rival_ids[i], true))
+    }))
+
+    winner = replies.find_where(reply => reply.status() == 200) else panic("both were refused")
+    expect offices[winner].send(Server.people.list()).count(it => it.is_disabled) == 1
   })
 }
 
