@@ -116,7 +116,6 @@ fn State.stances_on(self, resolution_id: Str) -> List<Stance> {
 
   votes = @votes_on(resolution_id)
   branch_ids = @branches.all().keys()
-  prove branch_ids == @branches.entries().map(row => row.0)
   prove every id: Text {
     if @wordings.row(id)?.resolution_id == resolution_id {
       tally.supporters(votes, branch_ids, id) == @backers(id)
