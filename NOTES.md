@@ -9,7 +9,13 @@ The brief is silent on these. Each says what the app does today.
 - **What if a wording loses branches after it's placed on the agenda?** It's held back: it has no item number and isn't printed. It returns to its place if it qualifies again.
 - **Can two wordings of one resolution both reach the agenda?** Yes, if each has enough branches of its own. The general secretary decides.
 - **What happens when a branch closes down?** Nothing yet. One that has a record can't be removed, so it's still listed among those that could adopt a wording.
-- **Should a vote show a name that its signer can't change?** It shows the account's present name. People choose their own, and two can be alike, so a general secretary could enter a vote and then take the name of that branch's secretary. The saved vote still has the true account, but no screen shows that.
+- **Should a vote show a name that its signer can't change?** It shows the account's present name. People choose their own, and two can be alike, so a general secretary could enter a vote and then take the name of that branch's secretary. The saved vote still has the true account, but no screen shows that. Saving the name with the vote wouldn't be enough, since they could take it first. The record could mark a general secretary's entries, though they can invite a second account of their own too.
+- **What if a variation is entered as a new resolution by mistake?** A branch can then count toward both. Once it has a vote, even one that's struck out, it can't be withdrawn, and its words can't be entered under the right resolution. The general secretary could be allowed to move it there.
+- **Should the agenda print a title that nobody voted on?** Each item is headed by the original wording's title, so a variation that says "Sell every car" is printed under "Buy cars". The general secretary could write the heading instead.
+- **Does a vote from before the last annual meeting count toward the next?** Yes, if it's entered again and is under a year old, so one vote can qualify the same words in two years. Such a vote could be refused.
+- **If the closing day is moved back, do the votes that were held after it still count?** Yes, and no screen shows that the day, or the number of branches needed, was ever different. Both could be fixed once voting has begun.
+- **Should there be a limit on what one branch enters?** There's none, and no other branch can remove it. So a secretary could bury a resolution in variations, or fill the server, until they're disabled.
+- **Should words that are nearly the same be refused too?** They're accepted. So a word processor's dash in place of a hyphen, or a Cyrillic letter that looks like a Latin one, makes a second wording and can split its support. The form could warn of a near match.
 
 ## Rules that must always hold
 
@@ -48,6 +54,7 @@ The brief is silent on these. Each says what the app does today.
 - Spacing and line breaks don't make words different, unless they split a word or a number. Nor do invisible characters, ligatures, no-break hyphens, or the style of quotation marks or of an ellipsis. Capitals and other punctuation do, even a dash in place of a hyphen, or a single quotation mark in place of a double one.
 - Two wordings that an earlier release told apart stay apart, each with its own support.
 - A wording that has a variation can't be edited or withdrawn either, since the variation was written against it.
+- Cancel keeps an unsent resolution or variation on the device. It's back when its form next opens, with a button to discard it.
 - Wordings are lettered in the order they were proposed. A withdrawn one's letter isn't used again, and withdrawing the original withdraws the resolution.
 - A family tree is drawn 30 generations deep. Later variations are listed beside the 30th, and each names its parent.
 - A vote can't be dated more than a year back. One that repeats the branch's last entry for that day and resolution is refused as a double entry.

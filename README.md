@@ -64,6 +64,7 @@ These are tested, and a change that breaks one saves nothing, but they aren't pr
 - The rest of each reply: titles, the letters in a tree, the names of proposers and signers, the record of votes, that the overview leaves nothing out, and which meeting is the latest.
 - That the server accepts the other calls that it should, and explains what it refuses, such as a double entry or a vote that's over a year old. Random seasons are played through it, and compared with a plain model.
 - That visitors read nothing, that nobody joins uninvited, and that only a general secretary sees email addresses. Scenes are played twice with different addresses, and outsiders have to get the same replies. No table is private, since every member may read every row.
+- That the server's replies stay quick after one branch has entered thousands of wordings or votes, and that a tree is drawn however deep it is.
 - Races, screens that are out of date, lost replies, crashes and restarts.
 
 A general secretary is trusted. They can appoint themselves a branch's secretary, and can demote or disable another general secretary. Each vote is signed with their account, but is shown under that account's present name, which they can change.
@@ -80,5 +81,5 @@ For a hosting service, run `stet release --verify --target x86_64-linux-gnu` and
 - HOST=0.0.0.0 serves other machines, and PORT is 8080 by default. HOSTS lists the names that people call it by, separated by commas, such as notes.example.com or a router's nas.lan or nas.fritz.box. The server refuses any other, apart from an address or a local name such as localhost.
 - STET_BEHIND_PROXY=https says that a proxy in front of it handles TLS. With no proxy, as on a local network, set it to `none`. Passwords and cookies then travel unencrypted.
 - DATA is the folder that it saves in, which has to be on a disk that lasts. After the first start, set DATA_THERE=1, so that it won't start empty if that disk is missing. Back it up with `out/backup --from FOLDER --to NEW_FOLDER`, and never with cp.
-- ADMIN_EMAIL and ADMIN_PASSWORD add the first general secretary. Use an address that's yours, since its mail can reset the password. If no general secretary can sign in, a new address adds another.
+- ADMIN_EMAIL and ADMIN_PASSWORD add the first general secretary. Use an address that's yours, since its mail can reset the password. Starting with an address that has no account always adds another, which is the way back in if none can sign in.
 - SMTP is the mail relay's HOST:PORT, and SMTP_LOGIN is user:password@HOST if it needs a login. MAIL_FROM is the sender's address, and SITE_URL is where a mail's links lead. Nobody can be invited without these. To try a built server on your own machine, SMTP=log prints each mail instead.

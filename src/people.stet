@@ -14,8 +14,8 @@ import ./account_mail
 import ./roles { Role }
 import ./state { database, State }
 
-// If the role went to whoever joined first, a stranger could take over a new server. If no general
-// secretary can sign in, a new ADMIN_EMAIL adds another, who can then disable the old ones.
+// If the role went to whoever joined first, a stranger could take over a new server. Each new
+// ADMIN_EMAIL adds another general secretary, who can then disable any that have been lost.
 pub fn add_first_general_secretary() {
   members.add_admin_from_env_with(
     "ADMIN_EMAIL",
