@@ -1,6 +1,7 @@
 // A small cooperative for scenes to start from, and the calls that they make most.
-import calls { ExportCall, Seen }
+import calls { Edit, ExportCall, Seen }
 import server/scenarios { TestClient }
+import ../share/schedules { Schedule }
 import ../share/words { Words }
 import ./account { signed_in }
 import ./branches
@@ -27,6 +28,19 @@ pub fn Office.add_branch(self, name: Str) -> Secretary {
   branch_id = @client.send(Server.branches.add(name))
   (client, _) = invited(name.lower_ascii(), branch_id: branch_id)
   Secretary { client, branch_id, branch_name: name, meeting_id: @meeting_id }
+}
+
+pub fn Office.schedule(self) -> Schedule {
+  all = @client.send(Server.meetings.list())
+  copy (all.first_where(it => it.id == @meeting_id) else panic("it was called")).schedule
+}
+
+pub fn Office.reschedule(self, schedule: Schedule) {
+  _ = @client.send(Server.meetings.change(@meeting_id, Edit.of(@schedule(), schedule)))
+}
+
+pub fn Office.close_on(self, closes_on: Str) {
+  @reschedule(Schedule { ..@schedule(), closes_on: day(closes_on) })
 }
 
 pub fn Office.resolution(self, proposal: Proposal) -> Resolution {

@@ -2,7 +2,9 @@
 import test_tabs { css }
 import server/scenarios { wait }
 import ./account { joined, signed_in }
+import ./coop { open_office, saying }
 import ./main { play }
+import ./votes
 
 with scenarios
 
@@ -85,5 +87,28 @@ test "a member can't call or change a meeting" with test_tabs {
     id = signed_in("office").send(Server.meetings.call(march_schedule()))
     lowering = Edit.of(march_schedule(), march_schedule(1))
     expect ann.send(Server.meetings.change(id, lowering)) fails e and e.kind is :forbidden
+  })
+}
+
+// ## Moving the closing day
+
+test "the closing day isn't moved to before a vote, even a defeat, unless that's struck out" {
+  play(() => {
+    office = open_office()
+    [biggar, unity, melfort] = ["Biggar", "Unity", "Melfort"].map(name => office.add_branch(name))
+      else panic("there are three")
+    a = biggar.propose(saying("Buy cars"))
+    unity.defeat(a, "2027-02-20")
+    biggar.carry(a, "2027-02-10")
+    melfort.carry(a, "2027-02-25")
+    melfort.client.send(Server.votes.strike_out(3, "Wrong motion"))
+
+    for too_early in ["2027-02-19", "2027-02-09"] {
+      expect office.close_on(too_early) fails e and e.message.contains("February 20, 2027")
+    }
+
+    expect office.schedule() == march_schedule(2)
+    office.close_on("2027-02-20")
+    expect office.resolution(a).meeting.phase is :closed
   })
 }
