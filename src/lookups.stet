@@ -76,6 +76,31 @@ pub fn State.is_voted_on(self, wording_id: Str) -> Bool {
   @entries.count_by(it => it.wording, wording_id) > 0
 }
 
+// The day that this vote was held, if it's one of the meeting's and hasn't been struck out.
+pub spec fn State.standing_day(self, number: Int, meeting_id: Str) -> time.Date? {
+  entry = try @entries.row(number)
+  if entry.strike is none and @wordings.row(entry.wording_id)?.meeting_id == meeting_id {
+    entry.minutes.held_on
+  } else {
+    none
+  }
+}
+
+// The day of the meeting's latest vote, carried or defeated, that hasn't been struck out.
+pub fn State.last_vote_day(self, meeting_id: Str) -> time.Date? {
+  claim every number: Int {
+    if @standing_day(number, meeting_id) is some(day) { result is some(last) and day <= last }
+  }
+
+  claim result is none or any number: Int { @standing_day(number, meeting_id) == result }
+
+  @entries.all()
+    .values()
+    .filter(it => it.strike is none and @wordings.get(it.wording_id)?.meeting_id == meeting_id)
+    .map(it => it.minutes.held_on)
+    .max()
+}
+
 // Of two votes on one day the higher number counts, so a new vote's has to pass this.
 fn State.is_after_every_entry(self, number: Int) -> Bool {
   claim result == (every other: Int { @entries.row(other) is none or other < number })

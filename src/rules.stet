@@ -193,6 +193,18 @@ pub State is saved_state.Stored {
     )
     proved require kept_vote_deadline
 
+    // Votes that an earlier release left after the closing day stay, until that day is moved.
+    kept_votes_in_time = tx.keeps_rule(
+      "no change leaves a standing vote after its meeting's closing day",
+      all_new_votes(before, after, (meeting_id, day) => {
+        meetings.get(meeting_id) is some(meeting) and day <= meeting.schedule.closes_on
+      })
+        and all_moved_closing_days(before, after, (id, closes_on) => {
+          after.last_vote_day(id) is not some(day) or day <= closes_on
+        }),
+    )
+    proved require kept_votes_in_time
+
     // ## The agenda
 
     kept_agenda = tx.keeps_rule(
@@ -250,6 +262,23 @@ pub State is saved_state.Stored {
 fn all_changed_wordings(before: State, after: State, passes: fn(Wording) -> Bool) -> Bool {
   after.wordings.all_changes(before.wordings, (_, old_wording, new_wording) => {
     (old_wording is not some(was) or passes(was)) and (new_wording is not some(now) or passes(now))
+  })
+}
+
+// Tests each vote that was added, by its meeting's id and the day that it was held.
+fn all_new_votes(before: State, after: State, passes: fn(Str, time.Date) -> Bool) -> Bool {
+  after.entries.all_changes(before.entries, (_, old_entry, new_entry) => {
+    (none, some(entry)) = (old_entry, new_entry) else return true
+    after.wordings.get(entry.wording_id) is some(wording)
+      and passes(wording.meeting_id, entry.minutes.held_on)
+  })
+}
+
+// Tests each meeting whose closing day was moved, by its id and the new day.
+fn all_moved_closing_days(before: State, after: State, passes: fn(Str, time.Date) -> Bool) -> Bool {
+  after.meetings.all_changes(before.meetings, (id, old_meeting, new_meeting) => {
+    (some(was), some(now)) = (old_meeting, new_meeting) else return true
+    now.schedule.closes_on == was.schedule.closes_on or passes(id, now.schedule.closes_on)
   })
 }
 

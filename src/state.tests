@@ -285,6 +285,40 @@ test "a vote can't be slipped in ahead of those that were entered before it" {
     == "a new vote is numbered after every other"
 }
 
+fn closing(closes_on: time.Date) -> Meeting {
+  Meeting { schedule: Schedule { ..march_schedule(1), closes_on } }
+}
+
+// A day in the week after the sample's votes. There are few, so that they often tie.
+type Week = Int where 11 <= it <= 17
+
+fn february(number: Week) -> time.Date { day("2027-02-{number}") }
+
+data Saved { held: Week, is_carried: Bool, is_struck: Bool }
+
+// An earlier release may have left votes after the closing day.
+test "whatever votes are saved, a closing day is refused just when it's moved to before one" (
+  on_file: [Saved; 3],
+  was: Week,
+  now: Week,
+) {
+  var before = sample_state()
+  before.meetings.put("2027", closing(february(was)))
+  for i, vote in on_file {
+    var entry = unity_vote("{february(vote.held)}")
+    if not vote.is_carried { entry.minutes.against = 99 }
+    if vote.is_struck {
+      entry.strike = Strike { reason: "Oops", signed: signed_by("bo") }
+    }
+
+    before.entries.insert(i + 3, entry)
+  }
+
+  is_refused = now != was and on_file.any(it => not it.is_struck and it.held > now)
+  expect verdict("gail", before: before, db => db.meetings.put("2027", closing(february(now))))
+    .contains(if is_refused { "after its meeting's closing day" } else { saved })
+}
+
 // ## The agenda
 
 test "only a general secretary changes an agenda, and not once its meeting has been held" {
