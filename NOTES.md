@@ -13,7 +13,7 @@ The brief is silent on these. Each says what the app does today.
 - **What if a variation is entered as a new resolution by mistake?** A branch can then count toward both. Once it has a vote, even one that's struck out, it can't be withdrawn, and its words can't be entered under the right resolution. The general secretary could be allowed to move it there.
 - **Should the agenda print a title that nobody voted on?** Each item is headed by the original wording's title, so a variation that says "Sell every car" is printed under "Buy cars". The general secretary could write the heading instead.
 - **Does a vote from before the last annual meeting count toward the next?** Yes, if it's entered again and is under a year old, so one vote can qualify the same words in two years. Such a vote could be refused.
-- **If the closing day is moved back, do the votes that were held after it still count?** Yes, and no screen shows that the day, or the number of branches needed, was ever different. Both could be fixed once voting has begun.
+- **Should a screen show that the closing day, or the number of branches needed, was ever different?** None does.
 - **Should there be a limit on what one branch enters?** There's none, and no other branch can remove it. So a secretary could bury a resolution in variations, or fill the server, until they're disabled.
 - **Should words that are nearly the same be refused too?** They're accepted. So a word processor's dash in place of a hyphen, or a Cyrillic letter that looks like a Latin one, makes a second wording and can split its support. The form could warn of a near match.
 
@@ -40,6 +40,7 @@ The brief is silent on these. Each says what the app does today.
 - A wording never changes its place in the family tree.
 - The same words are never put before one annual meeting twice, since that would split their support.
 - No vote is dated in the future.
+- Unless it's struck out, a vote was held no later than its meeting's closing day. So that day can't be moved to before one, whether it was carried or defeated.
 - No vote, wording or resolution changes after the closing day.
 
 ### The agenda
@@ -50,7 +51,8 @@ The brief is silent on these. Each says what the app does today.
 - A motion is carried if more voted for it than against it. A tie is lost.
 - Days begin and end by Saskatchewan's clock, which is Central Standard Time all year.
 - One annual meeting is being prepared at a time. The next can be called from the day after it, and starts with no resolutions.
-- The closing day can be moved, which can reopen voting, but is never after the meeting.
+- The closing day can be moved, which can reopen voting, but is never after the meeting. A refusal to move it back gives the day of the latest vote.
+- A vote that an earlier release left after the closing day still counts, and doesn't block a change to its meeting that leaves that day alone.
 - Spacing and line breaks don't make words different, unless they split a word or a number. Nor do invisible characters, ligatures, no-break hyphens, or the style of quotation marks or of an ellipsis. Capitals and other punctuation do, even a dash in place of a hyphen, or a single quotation mark in place of a double one.
 - Two wordings that an earlier release told apart stay apart, each with its own support.
 - A wording that has a variation can't be edited or withdrawn either, since the variation was written against it.

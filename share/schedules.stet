@@ -1,5 +1,6 @@
 // When an annual meeting is held, and what can still be done for it on a given day.
 import time
+import zone
 
 pub type Place = Text
   where not it.is_blank() and it.char_count() <= 100, "Enter a place of up to 100 characters."
@@ -32,3 +33,8 @@ pub fn today(now: Moment) -> time.Date {
 
   time.date(now - 6h)
 }
+
+// For the server's messages. A page has `locale.date`.
+pub fn spelled_out(day: time.Date) -> Text { zone.format("%B %-d, %Y", day.start_of_day()) }
+
+expect time.Date.of(2027, 3, 3).map(spelled_out) == "March 3, 2027"

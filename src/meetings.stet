@@ -2,7 +2,7 @@
 import calls { Edit }
 import time
 import server/backend { Now, Staff, Tx, User }
-import ../share/schedules { Schedule, Phase, today }
+import ../share/schedules { Schedule, Phase, spelled_out, today }
 import ./access
 import ./state { Meeting, State }
 
@@ -40,11 +40,22 @@ export mutation change(
   id: Text,
   edited: Edit<Schedule>,
 ) -> Schedule {
-  schedule = edited.over(access.meeting_to_manage(db, staff, id, tx.now).schedule)
+  saved = access.meeting_to_manage(db, staff, id, tx.now).schedule
+  schedule = edited.over(saved)
   if schedule.held_on < today(tx.now) {
     fail calls.invalid("The meeting can't be moved to a day that has passed.")
   }
 
+  if schedule.closes_on != saved.closes_on { check_closing_day(db, id, schedule.closes_on) }
   db.meetings.put(id, Meeting { schedule })
   schedule
+}
+
+fn check_closing_day(db: State, id: Str, closes_on: time.Date) {
+  if db.last_vote_day(id) is some(day) and closes_on < day {
+    fail calls.invalid(
+      "A branch voted on {spelled_out(day)}, so voting can't close before that day.",
+      field: "closes_on",
+    )
+  }
 }

@@ -112,3 +112,18 @@ test "the closing day isn't moved to before a vote, even a defeat, unless that's
     expect office.resolution(a).meeting.phase is :closed
   })
 }
+
+test "the form says why a closing day was refused, and keeps it" with test_tabs {
+  play(() => {
+    office = open_office()
+    unity = office.add_branch("Unity")
+    unity.carry(unity.propose(saying("Buy cars")), "2027-01-06")
+    tab = office.client.open_tab("/meetings")
+    tab.type("Last day to record votes", "2027-01-03")
+    tab.click("Save")
+    expect tab.is_visible(
+      "A branch voted on January 6, 2027, so voting can't close before that day."
+    )
+    expect tab.value("Last day to record votes") == "2027-01-03"
+  })
+}

@@ -3,11 +3,12 @@ import calls { Edit }
 import tasks
 import test_tabs { css }
 import server/scenarios { kill, start, wait }
+import ../share/schedules { Schedule }
 import ./account { signed_in }
 import ./agenda
 import ./coop { minutes_of, open_office, saying }
 import ./main { play }
-import ./meetings { march_schedule }
+import ./meetings { day, march_schedule }
 import ./people { id_of, invited }
 import ./season { winter }
 import ./votes { type_minutes }
@@ -107,6 +108,23 @@ test "when a placing races a vote to leave the wording, it's either refused or h
     expect replies[1 - placer].status() == 200
     expect business.items.is_empty() and business.waiting.map(it => it.letter) == ["B"]
     expect business.held_back.is_empty() == replies[placer].contains("doesn't have enough branches")
+  })
+}
+
+test "when a vote races a move of the closing day to before it, just one is saved" {
+  play(() => {
+    office = open_office()
+    biggar = office.add_branch("Biggar")
+    a = biggar.propose(saying("Buy cars"))
+    earlier = Schedule { ..march_schedule(2), closes_on: day("2027-02-09") }
+    closing = Server.meetings.change(office.meeting_id, Edit.of(march_schedule(2), earlier))
+    (voting, voter) = (biggar.recording(a, minutes_of("2027-02-10")), each(0, 1))
+    replies = simulate(only: [], () => tasks.map_index(2, i => {
+      if i == voter { biggar.client.post_call(voting) } else { office.client.post_call(closing) }
+    }))
+
+    expect replies.count(reply => reply.status() == 200) == 1
+    expect office.counts(a) == [if office.schedule() == earlier { 0 } else { 1 }]
   })
 }
 
