@@ -23,6 +23,13 @@ pub fn open_office(branches_needed: Int = 2) -> Office {
   Office { meeting_id: client.send(Server.meetings.call(march_schedule(branches_needed))), client }
 }
 
+// Calls a later year's meeting, once this one has been held.
+pub fn Office.call_next(self, year: Int = 2028) -> Office {
+  schedule =
+    Schedule { ..march_schedule(2), held_on: day("{year}-03-05"), closes_on: day("{year}-03-03") }
+  Office { meeting_id: @client.send(Server.meetings.call(schedule)), client: @client }
+}
+
 // Adds a branch and its secretary, whose name is the branch's in lower case.
 pub fn Office.add_branch(self, name: Str) -> Secretary {
   branch_id = @client.send(Server.branches.add(name))
@@ -65,7 +72,7 @@ pub fn Secretary.vary(self, parent: Proposal, proposed: Words) -> Proposal {
   )
 }
 
-fn Proposal.new(added: Added, proposed: Words) -> Proposal {
+pub fn Proposal.new(added: Added, proposed: Words) -> Proposal {
   address = "/resolutions/{added.resolution_id}?wording={added.letter}"
   Proposal { resolution_id: added.resolution_id, id: added.wording_id, words: proposed, address }
 }

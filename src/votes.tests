@@ -2,8 +2,9 @@ import calls { Edit }
 import test_tabs { BrowserTab, css }
 import server/scenarios { wait }
 import ./account { joined }
-import ./coop { Secretary, minutes_of, open_office, saying }
+import ./coop { Proposal, Secretary, minutes_of, open_office, saying }
 import ./main { play }
+import ./overview
 import ./people { Duties, id_of }
 import ./season { winter }
 import ./wordings { Submission }
@@ -130,6 +131,32 @@ test "after the closing day, no vote is recorded or struck out, even if it was h
     expect biggar.carry(a, "2027-03-02") fails e and e.message.contains("Voting has closed")
     expect biggar.client.send(Server.votes.strike_out(1, "Oops")) fails e
       and e.message.contains("Voting has closed")
+  })
+}
+
+test "a vote from up to the last meeting's closing day is refused, with any words that it brings" {
+  play(() => {
+    office = open_office()
+    (biggar, unity) = (office.add_branch("Biggar"), office.add_branch("Unity"))
+    wait(120h)
+    next = office.call_next()
+    late = Submission { words: saying("Buy cars"), minutes: minutes_of("2027-03-03") }
+    expect biggar.client.send(
+      Server.wordings.propose(next.meeting_id, biggar.branch(), late)
+    ) fails e and e.message.contains("March 3, 2027")
+    expect next.client.send(Server.overview.of_meeting(next.meeting_id))?.resolutions.size == 0
+
+    in_time = Submission { ..late, minutes: minutes_of("2027-03-04") }
+    added = biggar.client.send(Server.wordings.propose(next.meeting_id, biggar.branch(), in_time))
+    a = Proposal(added, in_time.words)
+    for held_on in ["2027-02-21", "2026-01-01"] {
+      expect unity.carry(a, held_on) fails e and e.message.contains("March 3, 2027")
+    }
+
+    varied = Submission { ..late, words: saying("Lease cars") }
+    expect unity.client.send(Server.wordings.vary(a.seen(), unity.branch(), varied)) fails e
+      and e.message.contains("March 3, 2027")
+    expect next.resolution(a).wordings.map(it => it.support.branch_ids) == [[biggar.branch_id]]
   })
 }
 
