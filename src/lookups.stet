@@ -33,6 +33,27 @@ pub fn State.is_coming(self, meeting_id: Str, now: Moment) -> Bool {
   @meetings.get(meeting_id) is some(meeting) and meeting.phase(now) is not :held
 }
 
+pub fn State.has_later_meeting(self, meeting_id: Text) -> Bool {
+  claim result == (any id: Text { @meetings.row(id) is not none and id > meeting_id })
+
+  @meetings.all().keys().any(id => id > meeting_id)
+}
+
+// The latest closing day of the meetings that were called before this one.
+pub fn State.earlier_closing_day(self, meeting_id: Text) -> time.Date? {
+  claim every id: Text {
+    if id < meeting_id and @meetings.row(id) is some(earlier) {
+      result is some(last) and earlier.schedule.closes_on <= last
+    }
+  }
+
+  claim result is none or any id: Text {
+    id < meeting_id and @meetings.row(id)?.schedule.closes_on == result
+  }
+
+  @meetings.all().before(meeting_id).values().map(it => it.schedule.closes_on).max()
+}
+
 // A resolution's wordings with their ids, from the original to the newest.
 pub fn State.wordings_of(self, resolution_id: Str) -> List<(Text, Wording)> {
   claim every row in result {
@@ -83,6 +104,20 @@ pub spec fn State.standing_day(self, number: Int, meeting_id: Str) -> time.Date?
     entry.minutes.held_on
   } else {
     none
+  }
+}
+
+// Whether this vote was held after every earlier meeting's closing day, and no later than its own
+// meeting's. That's true of one that has been struck out, or hasn't been entered yet.
+spec fn State.is_in_season(self, number: Int) -> Bool {
+  entry = @entries.row(number) else return true
+  if entry.strike is not none { return true }
+  wording = @wordings.row(entry.wording_id) else return false
+  meeting = @meetings.row(wording.meeting_id) else return false
+  entry.minutes.held_on <= meeting.schedule.closes_on and every id: Text {
+    if id < wording.meeting_id and @meetings.row(id) is some(earlier) {
+      earlier.schedule.closes_on < entry.minutes.held_on
+    }
   }
 }
 

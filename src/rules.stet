@@ -59,6 +59,13 @@ pub State is saved_state.Stored {
     )
     proved require kept_one_meeting
 
+    // Which meeting is the earlier goes by their ids, and the store gives those out in order.
+    is_listed_last = meetings.all_changes(before.meetings, (id, old_meeting, _) => {
+      old_meeting is not none or not after.has_later_meeting(id)
+    })
+
+    tx.guard_rule("a new meeting is listed after every other", is_listed_last)
+
     // ## Wordings
 
     kept_proposers = tx.keeps_rule(
@@ -204,6 +211,29 @@ pub State is saved_state.Stored {
         }),
     )
     proved require kept_votes_in_time
+
+    kept_years_apart = tx.keeps_rule(
+      "a new vote was held after every earlier meeting's closing day",
+      all_new_votes(before, after, (meeting_id, day) => {
+        after.earlier_closing_day(meeting_id) is not some(closed_on) or day > closed_on
+      }),
+    )
+    proved require kept_years_apart
+
+    kept_earlier_closing_days = tx.keeps_rule(
+      "a closing day isn't moved once a later meeting has been called",
+      all_moved_closing_days(before, after, (id, _) => not after.has_later_meeting(id)),
+    )
+    proved require kept_earlier_closing_days
+
+    // The harm that those three are there to stop, for a vote that's new or was in its season.
+    if not tx.skips_proof {
+      proved require if is_listed_last {
+        every number: Int {
+          if before.is_in_season(number) { after.is_in_season(number) }
+        }
+      }
+    }
 
     // ## The agenda
 

@@ -137,6 +137,11 @@ test "a meeting is called only once every other has been held" {
   }).contains("once every other has been held")
 }
 
+test "a new meeting can't be slipped in ahead of another" {
+  expect verdict("gail", on: "2027-03-06", db => db.meetings.put("2026", next_year()))
+    == "a new meeting is listed after every other"
+}
+
 test "a meeting that has resolutions isn't removed" {
   expect verdict("gail", db => db.meetings.remove("2027")).contains("one meeting, which exists")
 }
@@ -317,6 +322,28 @@ test "whatever votes are saved, a closing day is refused just when it's moved to
   is_refused = now != was and on_file.any(it => not it.is_struck and it.held > now)
   expect verdict("gail", before: before, db => db.meetings.put("2027", closing(february(now))))
     .contains(if is_refused { "after its meeting's closing day" } else { saved })
+}
+
+// The earlier closing days needn't be in order, since a meeting's can be moved back.
+test "a new vote is refused just when it's from on or before any earlier closing day" (
+  earlier: [Week; 2],
+  held: Week,
+) {
+  var before = two_meetings()
+  for i, closed in earlier {
+    before.meetings.insert("{2025 + i}", closing(february(closed)))
+  }
+
+  is_refused = earlier.any(closed => held <= closed)
+  expect verdict("bo", before: before, db => db.entries.put(3, unity_vote("{february(held)}")))
+    .contains(if is_refused { "every earlier meeting's closing day" } else { saved })
+  expect verdict("bo", before: before, db => strike_first(edit db, signed_by("bo"))) == saved
+}
+
+test "a closing day isn't moved once a later meeting has been called" {
+  moved = closing(day("2027-03-04"))
+  expect verdict("gail", before: two_meetings(), db => db.meetings.put("2027", moved))
+    == "a closing day isn't moved once a later meeting has been called"
 }
 
 // ## The agenda
