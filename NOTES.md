@@ -12,7 +12,6 @@ The brief is silent on these. Each says what the app does today.
 - **Should a vote show a name that its signer can't change?** It shows the account's present name. People choose their own, and two can be alike, so a general secretary could enter a vote and then take the name of that branch's secretary. The saved vote still has the true account, but no screen shows that. Saving the name with the vote wouldn't be enough, since they could take it first. The record could mark a general secretary's entries, though they can invite a second account of their own too.
 - **What if a variation is entered as a new resolution by mistake?** A branch can then count toward both. Once it has a vote, even one that's struck out, it can't be withdrawn, and its words can't be entered under the right resolution. The general secretary could be allowed to move it there.
 - **Should the agenda print a title that nobody voted on?** Each item is headed by the original wording's title, so a variation that says "Sell every car" is printed under "Buy cars". The general secretary could write the heading instead.
-- **Does a vote from before the last annual meeting count toward the next?** Yes, if it's entered again and is under a year old, so one vote can qualify the same words in two years. Such a vote could be refused.
 - **Should a screen show that the closing day, or the number of branches needed, was ever different?** None does.
 - **Should there be a limit on what one branch enters?** There's none, and no other branch can remove it. So a secretary could bury a resolution in variations, or fill the server, until they're disabled.
 - **Should words that are nearly the same be refused too?** They're accepted. So a word processor's dash in place of a hyphen, or a Cyrillic letter that looks like a Latin one, makes a second wording and can split its support. The form could warn of a near match.
@@ -40,7 +39,7 @@ The brief is silent on these. Each says what the app does today.
 - A wording never changes its place in the family tree.
 - The same words are never put before one annual meeting twice, since that would split their support.
 - No vote is dated in the future.
-- Unless it's struck out, a vote was held no later than its meeting's closing day. So that day can't be moved to before one, whether it was carried or defeated.
+- Unless it's struck out, a vote was held after every earlier meeting's closing day, and no later than its own meeting's. So a closing day can't be moved to before one of its meeting's votes, carried or defeated.
 - No vote, wording or resolution changes after the closing day.
 
 ### The agenda
@@ -52,7 +51,9 @@ The brief is silent on these. Each says what the app does today.
 - Days begin and end by Saskatchewan's clock, which is Central Standard Time all year.
 - One annual meeting is being prepared at a time. The next can be called from the day after it, and starts with no resolutions.
 - The closing day can be moved, which can reopen voting, but is never after the meeting. A refusal to move it back gives the day of the latest vote.
-- A vote that an earlier release left after the closing day still counts, and doesn't block a change to its meeting that leaves that day alone.
+- A vote that's dated on or before an earlier meeting's closing day is refused with the latest such day, and a resolution or variation that came with it isn't saved.
+- A closing day can't be moved once the next meeting has been called, even if the server's clock is set back.
+- A vote that an earlier release saved outside those days still counts, and doesn't block a change to its meeting that leaves the closing day alone.
 - Spacing and line breaks don't make words different, unless they split a word or a number. Nor do invisible characters, ligatures, no-break hyphens, or the style of quotation marks or of an ellipsis. Capitals and other punctuation do, even a dash in place of a hyphen, or a single quotation mark in place of a double one.
 - Two wordings that an earlier release told apart stay apart, each with its own support.
 - A wording that has a variation can't be edited or withdrawn either, since the variation was written against it.

@@ -28,6 +28,7 @@ export mutation call(_staff: Staff, edit db: State, edit tx: Tx, schedule: Sched
   }
 
   id = tx.new_id()
+  if db.has_later_meeting(id) { panic("the store gives out ids in order") }
   db.meetings.insert(id, Meeting { schedule })
   id
 }
@@ -51,7 +52,12 @@ export mutation change(
   schedule
 }
 
-fn check_closing_day(db: State, id: Str, closes_on: time.Date) {
+fn check_closing_day(db: State, id: Text, closes_on: time.Date) {
+  // A meeting that has been held is open to change again if the server's clock is set back.
+  if db.has_later_meeting(id) {
+    fail calls.invalid("The next meeting has been called, so this closing day can't be moved.")
+  }
+
   if db.last_vote_day(id) is some(day) and closes_on < day {
     fail calls.invalid(
       "A branch voted on {spelled_out(day)}, so voting can't close before that day.",

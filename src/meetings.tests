@@ -1,8 +1,8 @@
 // A scene starts on March 1, 2027, just after three in the morning in Saskatchewan.
 import test_tabs { css }
-import server/scenarios { wait }
+import server/scenarios { move_clock, wait }
 import ./account { joined, signed_in }
-import ./coop { open_office, saying }
+import ./coop { Secretary, open_office, saying }
 import ./main { play }
 import ./votes
 
@@ -110,6 +110,18 @@ test "the closing day isn't moved to before a vote, even a defeat, unless that's
     expect office.schedule() == march_schedule(2)
     office.close_on("2027-02-20")
     expect office.resolution(a).meeting.phase is :closed
+  })
+}
+
+test "setting the clock back doesn't let a closing day pass the next meeting's votes" {
+  play(() => {
+    office = open_office()
+    biggar = office.add_branch("Biggar")
+    wait(120h)
+    next = Secretary { ..biggar, meeting_id: office.call_next().meeting_id }
+    next.carry(next.propose(saying("Buy cars")), "2027-03-04")
+    move_clock(-24h)
+    expect office.close_on("2027-03-04") fails e and e.message.contains("has been called")
   })
 }
 

@@ -59,12 +59,14 @@ pub State is saved_state.Stored {
     )
     proved require kept_one_meeting
 
-    // Which meeting is the earlier goes by their ids, and the store gives those out in order.
-    is_listed_last = meetings.all_changes(before.meetings, (id, old_meeting, _) => {
-      old_meeting is not none or not after.has_later_meeting(id)
-    })
-
-    tx.guard_rule("a new meeting is listed after every other", is_listed_last)
+    // Which meeting is the earlier goes by their ids.
+    kept_meeting_order = tx.keeps_rule(
+      "a new meeting is listed after every other",
+      meetings.all_changes(before.meetings, (id, old_meeting, _) => {
+        old_meeting is not none or not after.has_later_meeting(id)
+      }),
+    )
+    proved require kept_meeting_order
 
     // ## Wordings
 
@@ -228,10 +230,8 @@ pub State is saved_state.Stored {
 
     // The harm that those three are there to stop, for a vote that's new or was in its season.
     if not tx.skips_proof {
-      proved require if is_listed_last {
-        every number: Int {
-          if before.is_in_season(number) { after.is_in_season(number) }
-        }
+      proved require every number: Int {
+        if before.is_in_season(number) { after.is_in_season(number) }
       }
     }
 

@@ -2,7 +2,7 @@
 import calls { Seen }
 import time
 import server/backend { Tx, User }
-import ../share/schedules { today }
+import ../share/schedules { spelled_out, today }
 import ./access
 import ./state { Entry, Signature, State, Strike }
 import ./wordings { Motion }
@@ -34,6 +34,7 @@ export mutation record(
       and db.secretaries.row(user.id) is some(own)
       and branch.value == own
       and is_from_past_year(minutes, tx.now)
+      and is_after_earlier_meetings(old db, saved.meeting_id, minutes.held_on)
       and not has_standing_vote(old db, own, seen.value.id, minutes.held_on) {
     succeeds
   }
@@ -53,7 +54,8 @@ export mutation record(
 pub fn enter(edit db: State, tx: Tx, branch_id: Str, wording_id: Str, minutes: Minutes) {
   claim if succeeds { is_entered(old db, db, branch_id, wording_id, minutes) }
 
-  check_date(minutes, tx.now)
+  wording = db.wordings.get(wording_id) else panic("the caller has found or added it")
+  check_date(minutes, db.earlier_closing_day(wording.meeting_id), tx.now)
   entry = Entry {
     branch_id,
     wording_id,
@@ -61,7 +63,10 @@ pub fn enter(edit db: State, tx: Tx, branch_id: Str, wording_id: Str, minutes: M
     recorded: Signature { user_id: tx.user_id, at: tx.now },
   }
 
-  if is_double_entry(db, entry) { fail calls.invalid("That vote has already been recorded.") }
+  if is_double_entry(db, wording.resolution_id, entry) {
+    fail calls.invalid("That vote has already been recorded.")
+  }
+
   db.entries.insert(db.next_entry_number(), entry)
 }
 
@@ -87,6 +92,12 @@ spec fn is_from_past_year(minutes: Minutes, now: Moment) -> Bool {
   today(now).plus_months(-12) is some(year_ago) and year_ago <= minutes.held_on <= today(now)
 }
 
+spec fn is_after_earlier_meetings(db: State, meeting_id: Text, day: time.Date) -> Bool {
+  every id: Text {
+    if id < meeting_id and db.meetings.row(id) is some(earlier) { earlier.schedule.closes_on < day }
+  }
+}
+
 spec fn has_standing_vote(db: State, branch_id: Str, wording_id: Str, day: time.Date) -> Bool {
   any number: Int {
     db.entries.row(number) is some(entry)
@@ -97,9 +108,16 @@ spec fn has_standing_vote(db: State, branch_id: Str, wording_id: Str, day: time.
   }
 }
 
-fn check_date(minutes: Minutes, now: Moment) {
+fn check_date(minutes: Minutes, earlier_closing_day: time.Date?, now: Moment) {
   if minutes.held_on > today(now) {
     fail calls.invalid("A vote can't be recorded before it's held.", field: "minutes.held_on")
+  }
+
+  if earlier_closing_day is some(closed_on) and minutes.held_on <= closed_on {
+    fail calls.invalid(
+      "Voting for an earlier annual meeting closed on {spelled_out(closed_on)}. Only a vote held after that day counts for this one.",
+      field: "minutes.held_on",
+    )
   }
 
   if today(now).plus_months(-12) is some(year_ago) and minutes.held_on < year_ago {
@@ -109,14 +127,13 @@ fn check_date(minutes: Minutes, now: Moment) {
 
 // Two secretaries of one branch may both type in the same minutes. Only the day's last vote is
 // compared, since a meeting can carry one wording, then another, and then go back to the first.
-fn is_double_entry(db: State, entry: Entry) -> Bool {
+fn is_double_entry(db: State, resolution_id: Str, entry: Entry) -> Bool {
   claim if result {
     has_standing_vote(db, entry.branch_id, entry.wording_id, entry.minutes.held_on)
   }
 
   Entry { branch_id, wording_id, minutes, .. } = entry
-  wording = db.wordings.get(wording_id) else panic("the caller has found or added it")
-  votes = db.votes_on(wording.resolution_id)
+  votes = db.votes_on(resolution_id)
   last = votes.last_where(
     it => it.branch_id == branch_id and it.held_on == minutes.held_on and not it.is_struck
   ) else return false
