@@ -1,5 +1,5 @@
 import test_tabs { css }
-import server/scenarios { TestClient, anonymous, checkpoint }
+import server/scenarios { TestClient, anonymous, checkpoint, kill, start }
 import ./account { mailed_code, signed_in }
 import ./branches
 import ./coop { Secretary, open_office, saying }
@@ -19,6 +19,17 @@ pub fn invited(name: Str, role: Role = :member, branch_id: Text? = none) -> (Tes
 pub fn id_of(office: TestClient, name: Str) -> Text {
   everyone = office.send(Server.people.list())
   copy (everyone.first_where(it => it.email == "{name}@example.com") else panic("not listed")).id
+}
+
+pub fn set_duties_of(office: TestClient, name: Str, duties: Duties) {
+  id = id_of(office, name)
+  everyone = office.send(Server.people.list())
+  person = everyone.first_where(it => it.id == id) else panic("not listed")
+  _ = office.send(Server.people.set_duties(id, Edit.of(person.duties, duties)))
+}
+
+pub fn take_name(client: TestClient, name: Str) {
+  _ = client.send(Server.account.rename(Edit.of(client.send(Server.account.me()).name, name)))
 }
 
 test "the general secretary invites a secretary, moves them, and disables them"
@@ -191,5 +202,37 @@ test "a general secretary who appoints themselves to a branch signs what they do
       it => "{it.recorded.name}, {it.strike.map(strike => copy strike.0.name) else "standing"}"
     )
     expect signers == ["Head Office, standing", "biggar, Head Office"]
+  })
+}
+
+test "a vote and a strike keep the name and the role that their signer had at the time"
+    with scenarios, test_tabs {
+  play(() => {
+    office = open_office()
+    unity = office.add_branch("Unity")
+    a = unity.propose(saying("Buy cars"))
+    posing = Duties { role: :general_secretary, branch_id: unity.branch_id }
+    set_duties_of(office.client, "office", posing)
+    Secretary { ..unity, client: office.client }.carry(a, "2027-02-10")
+    take_name(office.client, "Unity Secretary")
+
+    entered = "Entered by Head Office (general secretary), Mar 1, 2027"
+    expect unity.client.open_tab(a.address).texts(css(".record .hint")) == [entered]
+    office.client.send(Server.votes.strike_out(1, "Wrong day"))
+    both: List<Text> = [
+      entered,
+      "Struck out by Unity Secretary (general secretary), Mar 1, 2027: Wrong day",
+    ]
+    expect unity.client.open_tab(a.address).texts(css(".record .hint")) == both
+
+    set_duties_of(invited("gail", :general_secretary).0, "office", Duties {
+      ..posing,
+      role: :member,
+    })
+
+    expect unity.client.open_tab(a.address).texts(css(".record .hint")) == both
+    kill()
+    start([])
+    expect unity.client.open_tab(a.address).texts(css(".record .hint")) == both
   })
 }
