@@ -1,14 +1,12 @@
 // What members read about resolutions.
 import fields
-import time
 import server/backend { Now, User }
-import ../share/schedules { today }
 import ../share/tally { Support, Vote }
 import ../share/words { letter }
 import ./access
-import ./account
 import ./branches { Branch }
 import ./meetings { AnnualMeeting }
+import ./signatures { Signature }
 import ./state { Counted, State }
 import ./wordings { Motion }
 
@@ -26,8 +24,6 @@ pub data Wording {
 
 // What a vote counts for now. One that was carried is superseded once its branch carries another.
 pub type Effect = counted | superseded | defeated | struck
-
-pub data Signature { name: Text, day: time.Date }
 
 // `strike` says who struck the vote out, and why.
 pub data Entry {
@@ -80,6 +76,7 @@ export query one(user: User, db: State, now: Now, id: Text) -> Resolution {
 
   claim if succeeds { branches.are_all(db, result.branches) }
   claim if succeeds { result.wordings.all_distinct(it => it.id) }
+  claim if succeeds { result.entries.all(it => names_its_signers(db, it)) }
 
   meeting_id = access.resolution(db, user, id).meeting_id
   meeting = access.meeting(db, user, meeting_id)
@@ -91,6 +88,14 @@ export query one(user: User, db: State, now: Now, id: Text) -> Resolution {
     wordings: family_of(db, user, now, id),
     entries: record_of(db, user, now, id),
     voting_for: access.voting_for(db, user, meeting_id, now),
+  }
+}
+
+spec fn names_its_signers(db: State, shown: Entry) -> Bool {
+  saved = db.entries.row(shown.vote.entry) else return false
+  shown.recorded.shows(saved.recorded) and match saved.strike {
+    some(strike) => shown.strike is some((signed, _)) and signed.shows(strike.signed)
+    none => shown.strike is none
   }
 }
 
@@ -155,8 +160,4 @@ fn effects_of(votes: [Vote]) -> List<Effect> {
       :superseded
     }
   })
-}
-
-fn Signature.new(db: State, signed: state.Signature) -> Signature {
-  Signature { name: account.name_of(db, signed.user_id), day: today(signed.at) }
 }

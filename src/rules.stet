@@ -12,6 +12,9 @@ pub State is saved_state.Stored {
     State { names, branches, secretaries, meetings, resolutions, wordings, entries, agenda } = after
     is_general_secretary = tx.role >= Role.general_secretary.rank
     own_branch = before.secretaries.get(tx.user_id)
+    own_signature = before.names.get(tx.user_id).map(name => {
+      Signature { user_id: tx.user_id, at: tx.now, signer: Signer { name, is_general_secretary } }
+    })
 
     // ## The general secretary's lists
 
@@ -165,10 +168,10 @@ pub State is saved_state.Stored {
     proved require kept_own_votes
 
     kept_signatures = tx.keeps_rule(
-      "a vote or a strike is signed by whoever enters it, with the time that they do",
+      "a vote or a strike is signed by whoever enters it, as they are at that time",
       entries.all_changes(before.entries, (_, old_entry, entry) => {
         saved = entry else return true
-        signature = Signature { user_id: tx.user_id, at: tx.now }
+        signature = own_signature else return false
         if old_entry is none {
           saved.recorded == signature and saved.strike is none
         } else {

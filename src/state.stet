@@ -100,7 +100,12 @@ pub type Reason = Text
 pub data Minutes { held_on: time.Date, in_favour: Hands, against: Hands, note: Remark }
   where in_favour + against > 0, "At least one member has to have voted."
 
-pub data Signature { user_id: Text, at: Moment }
+// Who someone was when they signed.
+pub data Signer { name: UserName, is_general_secretary: Bool }
+
+// `signer` is none in what an earlier release saved.
+pub data Signature { user_id: Text, at: Moment, signer: Signer? = none }
+
 pub data Strike { reason: Reason, signed: Signature }
 
 // One line of the record of votes.

@@ -16,6 +16,7 @@ fn sample_state() -> State {
     db.secretaries.insert(user_id, branch)
   }
 
+  for user_id in ["ann", "bo", "gail"] { db.names.insert(user_id, "{user_id} Olson") }
   db.meetings.insert("2027", needing(1))
   db.resolutions.insert("cars", Resolution { meeting_id: "2027", last_number: 4 })
   db.wordings.insert("1", Wording { ..variation(1), parent_id: none })
@@ -29,7 +30,8 @@ fn sample_state() -> State {
 fn morning_of(on: Str) -> Moment { day(on).start_of_day() + 12h }
 
 fn signed_by(user_id: Str, on: Str = "2027-03-01") -> Signature {
-  Signature { user_id, at: morning_of(on) }
+  signer = Signer { name: "{user_id} Olson", is_general_secretary: user_id == "gail" }
+  Signature { user_id, at: morning_of(on), signer }
 }
 
 fn unity_vote(held_on: Str, recorded: Signature = signed_by("bo")) -> Entry {
@@ -275,14 +277,41 @@ test "a vote is never changed, erased or dated in the future" {
   expect verdict("bo", db => db.entries.put(3, unity_vote("2027-03-02"))).contains("in the future")
 }
 
-test "nobody signs a vote or a strike with another's name, or another time" {
-  forged = each(signed_by("ann"), signed_by(""), signed_by("bo", on: "2027-02-11"))
+test "nobody signs a vote or a strike with another's name or role, or another time" {
+  forged = each(
+    signed_by("ann"),
+    signed_by(""),
+    signed_by("bo", on: "2027-02-11"),
+    Signature { ..signed_by("bo"), signer: none },
+    Signature { ..signed_by("bo"), signer: signed_by("ann").signer },
+    Signature {
+      ..signed_by("bo"),
+      signer: Signer { name: "bo Olson", is_general_secretary: true },
+    },
+  )
+
   vote = unity_vote("2027-02-11", recorded: forged)
   expect verdict("bo", db => db.entries.put(3, vote)).contains("is signed by")
   expect verdict("bo", db => strike_first(edit db, forged)).contains("is signed by")
 
   struck = Entry { ..unity_vote("2027-02-11"), strike: Strike { reason: "Oops", signed: forged } }
   expect verdict("bo", db => db.entries.put(3, struck)).contains("is signed by")
+}
+
+test "a general secretary can't leave their role out of a signature, or alter one afterwards" {
+  var before = sample_state()
+  before.secretaries.put("gail", "unity")
+  signed = signed_by("gail")
+  plain = Signature { ..signed, signer: Signer { name: "gail Olson", is_general_secretary: false } }
+  expect verdict("gail", before: before, db => strike_first(edit db, signed)) == saved
+  expect verdict("gail", before: before, db => strike_first(edit db, plain)).contains("signed by")
+
+  strike_first(edit before, signed_by("bo"))
+  resigned = unity_vote("2027-02-10", recorded: signed)
+  expect verdict("gail", before: before, db => strike_first(edit db, signed))
+    .contains("never changed")
+  expect verdict("gail", before: before, db => db.entries.put(1, resigned))
+    .contains("never changed")
 }
 
 test "a vote can't be slipped in ahead of those that were entered before it" {
