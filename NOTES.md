@@ -9,7 +9,6 @@ The brief is silent on these. Each says what the app does today.
 - **What if a wording loses branches after it's placed on the agenda?** It's held back: it has no item number and isn't printed. It returns to its place if it qualifies again.
 - **Can two wordings of one resolution both reach the agenda?** Yes, if each has enough branches of its own. The general secretary decides.
 - **What happens when a branch closes down?** Nothing yet. One that has a record can't be removed, so it's still listed among those that could adopt a wording.
-- **Should a vote show a name that its signer can't change?** It shows the account's present name. People choose their own, and two can be alike, so a general secretary could enter a vote and then take the name of that branch's secretary. The saved vote still has the true account, but no screen shows that. Saving the name with the vote wouldn't be enough, since they could take it first. The record could mark a general secretary's entries, though they can invite a second account of their own too.
 - **What if a variation is entered as a new resolution by mistake?** A branch can then count toward both. Once it has a vote, even one that's struck out, it can't be withdrawn, and its words can't be entered under the right resolution. The general secretary could be allowed to move it there.
 - **Should the agenda print a title that nobody voted on?** Each item is headed by the original wording's title, so a variation that says "Sell every car" is printed under "Buy cars". The general secretary could write the heading instead.
 - **Should a screen show that the closing day, or the number of branches needed, was ever different?** None does.
@@ -34,6 +33,7 @@ The brief is silent on these. Each says what the app does today.
 - Secretaries record and strike out only their own branch's votes.
 - A vote is never changed or erased. A mistaken entry is struck out, with a reason, and stays in view.
 - A vote or a strike is signed by whoever entered it, and a new vote is numbered after every other.
+- A signature shows the name that its signer had at the time, and "(general secretary)" if they were one then. No later change of name or role alters that.
 - A wording can't be edited or withdrawn after any branch has voted on it, even if that vote was lost or has been struck out.
 - Only the branch that proposed a wording can edit or withdraw it.
 - A wording never changes its place in the family tree.
@@ -65,4 +65,4 @@ The brief is silent on these. Each says what the app does today.
 - A branch can't take a name that reads like another's. Names are compared as wordings are, but capitals don't count.
 - A branch can have several secretaries. It can be removed only while it has no secretary, wording or vote.
 - Disabling an account ends its appointment as secretary, and enabling it doesn't bring that back. It can't be appointed while it's disabled.
-- Branches and people are shown by their present names, even in an earlier year's record.
+- Branches are shown by their present names, even in an earlier year's record. So is the signer of a vote or a strike that an earlier release saved, with no role.

@@ -1,14 +1,25 @@
 // Who may see and do what. Queries and mutations get their rows from these functions, and don't
 // test the user themselves. Every member reads everything, so reading takes only a User.
 import calls
-import server/backend { Staff, User }
+import server/backend { Staff, Tx, User }
+import ./people
 import ./roles
-import ./state { Branch, Entry, Meeting, Resolution, State, Wording }
+import ./state { Branch, Entry, Meeting, Resolution, Signature, Signer, State, Wording }
 
 pub fn is_general_secretary(user: User) -> Bool { roles.with_rank(user.role) is :general_secretary }
 
 // The branch that the user is a secretary of. The browser's word is never taken for it.
 pub fn own_branch_id(db: State, user: User) -> Text? { db.secretaries.get(user.id) }
+
+// Whoever is making this change, with the name and the role that they have now.
+pub fn signature(db: State, tx: Tx) -> Signature {
+  signer = Signer {
+    name: db.names.get(tx.user_id) else panic("every account is made with a name"),
+    is_general_secretary: people.present_role(tx) is :general_secretary,
+  }
+
+  Signature { user_id: tx.user_id, at: tx.now, signer }
+}
 
 // Every branch with its id, in the order of their names.
 pub fn branches(db: State, _user: User) -> List<(Text, Branch)> {

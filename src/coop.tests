@@ -25,8 +25,12 @@ pub fn open_office(branches_needed: Int = 2) -> Office {
 
 // Calls a later year's meeting, once this one has been held.
 pub fn Office.call_next(self, year: Int = 2028) -> Office {
-  schedule =
-    Schedule { ..march_schedule(2), held_on: day("{year}-03-05"), closes_on: day("{year}-03-03") }
+  schedule = Schedule {
+    ..march_schedule(2),
+    held_on: day("{year}-03-05"),
+    closes_on: day("{year}-03-03"),
+  }
+
   Office { meeting_id: @client.send(Server.meetings.call(schedule)), client: @client }
 }
 

@@ -26,6 +26,12 @@ pub fn add_first_general_secretary() {
   )
 }
 
+// The role that whoever makes this change has as it's saved. `tx.role` is from when their request
+// arrived, which may be before a promotion, so it only stands in for a caller with no account.
+pub fn present_role(tx: Tx) -> Role {
+  roles.with_rank(tx.members.get(tx.user_id)?.role else tx.role)
+}
+
 // What someone does for the cooperative. `branch_id` is the branch that they're a secretary of.
 pub data Duties { role: Role, branch_id: Text? }
 

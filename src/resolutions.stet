@@ -114,6 +114,8 @@ fn family_of(db: State, user: User, now: Moment, resolution_id: Str) -> List<Wor
 }
 
 fn record_of(db: State, user: User, now: Moment, resolution_id: Str) -> List<Entry> {
+  claim if succeeds { result.all(it => names_its_signers(db, it)) }
+
   rows = db.entries_on(resolution_id)
   effects = effects_of(rows.map(((number, entry)) => entry.vote(number)))
   entries = List.filled_by(rows.size, i => {
@@ -130,6 +132,7 @@ fn record_of(db: State, user: User, now: Moment, resolution_id: Str) -> List<Ent
     }
   })
 
+  prove every shown in entries { names_its_signers(db, shown) }
   entries.sorted_by(entry => (entry.vote.held_on, entry.vote.entry)).reversed()
 }
 

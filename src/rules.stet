@@ -13,7 +13,8 @@ pub State is saved_state.Stored {
     is_general_secretary = tx.role >= Role.general_secretary.rank
     own_branch = before.secretaries.get(tx.user_id)
     own_signature = before.names.get(tx.user_id).map(name => {
-      Signature { user_id: tx.user_id, at: tx.now, signer: Signer { name, is_general_secretary } }
+      signer = Signer { name, is_general_secretary: people.present_role(tx) is :general_secretary }
+      Signature { user_id: tx.user_id, at: tx.now, signer }
     })
 
     // ## The general secretary's lists

@@ -8,12 +8,20 @@ pub data Signature { name: Text, is_general_secretary: Bool, day: time.Date }
 
 // This goes by the saved signature alone, so no later change of name or role can alter it.
 pub spec fn Signature.shows(self, saved: state.Signature) -> Bool {
-  @day == today(saved.at) and if saved.signer is some(signer) {
-    @name == signer.name and @is_general_secretary == signer.is_general_secretary
-  }
+  @day == today(saved.at)
+    and if saved.signer is some(signer) {
+      @name == signer.name and @is_general_secretary == signer.is_general_secretary
+    }
 }
 
 pub fn Signature.new(db: State, saved: state.Signature) -> Signature {
-  name = account.name_of(db, saved.user_id)
-  Signature { name, is_general_secretary: false, day: today(saved.at) }
+  day = today(saved.at)
+  match saved.signer {
+    some(signer) => Signature {
+      name: signer.name,
+      is_general_secretary: signer.is_general_secretary,
+      day,
+    }
+    none => Signature { name: account.name_of(db, saved.user_id), is_general_secretary: false, day }
+  }
 }

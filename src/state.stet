@@ -15,6 +15,7 @@ import server/store
 import ../share/schedules { Phase, Schedule, today }
 import ../share/tally { Stance, Support, Vote }
 import ../share/words { Words, comparable }
+import ./people
 import ./roles { Role }
 
 // A form shows the message that follows each `where`.

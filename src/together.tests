@@ -9,7 +9,7 @@ import ./agenda
 import ./coop { minutes_of, open_office, saying }
 import ./main { play }
 import ./meetings { day, march_schedule }
-import ./people { id_of, invited }
+import ./people { Duties, id_of, invited }
 import ./season { winter }
 import ./votes { type_minutes }
 import ./wordings { Submission }
@@ -125,6 +125,33 @@ test "when a vote races a move of the closing day to before it, just one is save
 
     expect replies.count(reply => reply.status() == 200) == 1
     expect office.counts(a) == [if office.schedule() == earlier { 0 } else { 1 }]
+  })
+}
+
+test "a vote that races its signer's promotion isn't signed with their old role" {
+  play(() => {
+    office = open_office()
+    (biggar, (mo, mo_id)) = (office.add_branch("Biggar"), invited("mo"))
+    a = biggar.propose(saying("Buy cars"))
+
+    // One change makes Mo both, so there's no moment when they could vote as a plain secretary.
+    promoting = Server.people.set_duties(
+      mo_id,
+      Edit.of(
+        Duties { role: :member, branch_id: none },
+        Duties { role: :general_secretary, branch_id: biggar.branch_id },
+      ),
+    )
+
+    (voting, voter) = (biggar.recording(a, minutes_of("2027-02-10")), each(0, 1))
+    replies = simulate(only: [], () => tasks.map_index(2, i => {
+      if i == voter { mo.post_call(voting) } else { office.client.post_call(promoting) }
+    }))
+
+    entries = office.resolution(a).entries
+    expect replies[1 - voter].status() == 200
+    expect entries.size == if replies[voter].status() == 200 { 1 } else { 0 }
+    expect entries.all(it => it.recorded.is_general_secretary)
   })
 }
 

@@ -4,7 +4,7 @@ import time
 import server/backend { Tx, User }
 import ../share/schedules { spelled_out, today }
 import ./access
-import ./state { Entry, Signature, State, Strike }
+import ./state { Entry, State, Strike }
 import ./wordings { Motion }
 
 pub type Hands = state.Hands
@@ -56,13 +56,7 @@ pub fn enter(edit db: State, tx: Tx, branch_id: Str, wording_id: Str, minutes: M
 
   wording = db.wordings.get(wording_id) else panic("the caller has found or added it")
   check_date(minutes, db.earlier_closing_day(wording.meeting_id), tx.now)
-  entry = Entry {
-    branch_id,
-    wording_id,
-    minutes,
-    recorded: Signature { user_id: tx.user_id, at: tx.now },
-  }
-
+  entry = Entry { branch_id, wording_id, minutes, recorded: access.signature(db, tx) }
   if is_double_entry(db, wording.resolution_id, entry) {
     fail calls.invalid("That vote has already been recorded.")
   }
@@ -150,6 +144,6 @@ export mutation strike_out(user: User, edit db: State, edit tx: Tx, number: Int,
   }
 
   var entry = access.entry_to_strike(db, user, number, tx.now)
-  entry.strike = Strike { reason, signed: Signature { user_id: tx.user_id, at: tx.now } }
+  entry.strike = Strike { reason, signed: access.signature(db, tx) }
   db.entries.put(number, entry)
 }

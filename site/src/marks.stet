@@ -1,4 +1,6 @@
 // The small marks that stand for a wording and its support, on every screen.
+import locale
+import ../../src/signatures { Signature }
 import ../../share/tally { Support }
 
 // A letter keeps its colour from screen to screen.
@@ -37,4 +39,12 @@ pub view Verdict(support: Support, is_placed: Bool) {
   } else {
     <span class="verdict badge">"{support.shortfall()} short"</span>
   }
+}
+
+// People choose their own names. So the role is in bold, which no name can imitate, and `bdi` keeps
+// a name from reversing the text that follows it.
+pub view Signed(signature: Signature) {
+  <bdi>{signature.name}</bdi>
+  if signature.is_general_secretary { " " <b>"(general secretary)"</b> }
+  ", {locale.date(signature.day)}"
 }

@@ -5,7 +5,7 @@ import widgets/dialog
 import ../../src/resolutions { Effect, Entry }
 import ../../src/votes
 import ./layout { Field }
-import ./marks { Letter }
+import ./marks { Letter, Signed }
 
 pub view VoteRecord(entries: List<Entry>) {
   live columns = [
@@ -70,11 +70,9 @@ view Outcome(effect: Effect) {
 view Notes(entry: Entry) {
   <div>
     {entry.note}
-    <small class="hint">
-      "Entered by {entry.recorded.name}, {locale.date(entry.recorded.day)}"
-    </small>
+    <small class="hint">"Entered by " <Signed signature={entry.recorded}/></small>
     if entry.strike is some((signed, reason)) {
-      <small class="hint">"Struck out by {signed.name}, {locale.date(signed.day)}: {reason}"</small>
+      <small class="hint">"Struck out by " <Signed signature={signed}/> ": {reason}"</small>
     }
   </div>
 }
