@@ -1,19 +1,10 @@
 # Notes
 
 ## Open questions
-The brief is silent on these. Each says what the app does today.
+Each says what the app does today.
 
-- **How many branches are enough?** The general secretary sets a number for each annual meeting, and can change it until that meeting has been held.
-- **Is "most recently" when a branch met, or when its secretary typed it in?** When it met, so minutes that are entered late don't undo a later decision. Of two votes on one day, the one entered last is the later.
-- **Does a defeat take a branch's support away?** No, even if it defeats the wording that it once carried. Only carrying another wording moves it. There's no motion to rescind.
-- **What if a wording loses branches after it's placed on the agenda?** It's held back: it has no item number and isn't printed. It returns to its place if it qualifies again.
-- **Can two wordings of one resolution both reach the agenda?** Yes, if each has enough branches of its own. The general secretary decides.
-- **What happens when a branch closes down?** Nothing yet. One that has a record can't be removed, so it's still listed among those that could adopt a wording.
-- **What if a variation is entered as a new resolution by mistake?** A branch can then count toward both. Once it has a vote, even one that's struck out, it can't be withdrawn, and its words can't be entered under the right resolution. The general secretary could be allowed to move it there.
-- **Should the agenda print a title that nobody voted on?** Each item is headed by the original wording's title, so a variation that says "Sell every car" is printed under "Buy cars". The general secretary could write the heading instead.
-- **Should a screen show that the closing day, or the number of branches needed, was ever different?** None does.
-- **Should there be a limit on what one branch enters?** There's none, and no other branch can remove it. So a secretary could bury a resolution in variations, or fill the server, until they're disabled.
-- **Should words that are nearly the same be refused too?** They're accepted. So a word processor's dash in place of a hyphen, or a Cyrillic letter that looks like a Latin one, makes a second wording and can split its support. The form could warn of a near match.
+- **Are three hyphens, or two with a space between them, one mark too?** Yes, as is any run of dashes. Two together are one, and spacing beside a mark has never made words different. So "5 - -3" is taken for the same words as "5 - 3".
+- **Should a name that ends in "(general secretary)" be refused?** It's accepted. The record sets the real mark in bold, and never a name.
 
 ## Rules that must always hold
 
@@ -21,7 +12,7 @@ The brief is silent on these. Each says what the app does today.
 - A visitor sees nothing but the sign-in form. Nobody joins without an invitation.
 - A member reads every resolution, wording, vote and agenda, and changes none.
 - A branch secretary is a member who acts for one branch. They propose its resolutions and variations, and record its votes.
-- Only a general secretary keeps the list of branches, invites people, appoints secretaries, calls the annual meeting and sets its agenda. Only they see email addresses.
+- Only a general secretary keeps the list of branches, invites people, appoints secretaries, calls the annual meeting, and sets its agenda and the headings on it. Only they see email addresses.
 - A general secretary records no votes, unless they've also been appointed a branch's secretary.
 
 ### Counting
@@ -41,21 +32,33 @@ The brief is silent on these. Each says what the app does today.
 - No vote is dated in the future.
 - Unless it's struck out, a vote was held after every earlier meeting's closing day, and no later than its own meeting's. So a closing day can't be moved to before one of its meeting's votes, carried or defeated.
 - No vote, wording or resolution changes after the closing day.
+- A meeting's closing day and number of branches needed never change without a signed line in its list of changes. A line is never edited or erased.
 
 ### The agenda
 - Only a qualified wording is placed, only on its own meeting's agenda, and only once.
+- A heading changes no title or wording.
 - A meeting that has been held never changes, and nor does its agenda.
 
 ## Other rules that you'd notice
 - A motion is carried if more voted for it than against it. A tie is lost.
+- "Most recently" is when a branch met, so minutes that are entered late don't undo a later decision. Of two votes on one day, the one entered last is the later.
+- A defeat takes no support away, even from a wording that the branch once carried. Only carrying another wording moves it, and there's no motion to rescind.
+- The general secretary sets how many branches are needed for each annual meeting, and can change that until it has been held.
+- The screen of annual meetings lists each change to a meeting's closing day or number needed, oldest first, with the old and new values, its day and its signer. A save that changes both gives two lines, and other changes give none. Nor do those that were made under an earlier release.
+- A placed wording that loses branches is held back: it has no item number and isn't printed. It returns to its place if it qualifies again.
+- Two wordings of one resolution can both reach the agenda, if each has enough branches of its own. The general secretary decides.
+- A placed wording can be given a heading of up to 80 characters, even while it's held back. With none, or a blank one, it's headed by its resolution's title. The heading is kept while the item is moved or held back, and forgotten when it's taken off.
 - Days begin and end by Saskatchewan's clock, which is Central Standard Time all year.
 - One annual meeting is being prepared at a time. The next can be called from the day after it, and starts with no resolutions.
 - The closing day can be moved, which can reopen voting, but is never after the meeting. A refusal to move it back gives the day of the latest vote.
 - A vote that's dated on or before an earlier meeting's closing day is refused with the latest such day, and a resolution or variation that came with it isn't saved.
 - A closing day can't be moved once the next meeting has been called, even if the server's clock is set back.
 - A vote that an earlier release saved outside those days still counts, and doesn't block a change to its meeting that leaves the closing day alone.
-- Spacing and line breaks don't make words different, unless they split a word or a number. Nor do invisible characters, ligatures, no-break hyphens, or the style of quotation marks or of an ellipsis. Capitals and other punctuation do, even a dash in place of a hyphen, or a single quotation mark in place of a double one.
-- Two wordings that an earlier release told apart stay apart, each with its own support.
+- Spacing and line breaks don't make words different, unless they split a word or a number. Nor do invisible characters, ligatures, or the style of quotation marks or of an ellipsis. Capitals and other punctuation do, even a single quotation mark in place of a double one.
+- A hyphen, two hyphens together, any dash and a minus sign are all the same mark, though each is shown as it was typed.
+- Two wordings or branches that an earlier release told apart stay apart, and each counts as it did.
+- A variation that's entered as a new resolution by mistake is a resolution of its own, so a branch can count toward both. Once it has a vote, even one that's struck out, it can't be withdrawn, and its words can't be entered under the right resolution.
+- There's no limit on what one branch enters, and no other branch can remove it.
 - A wording that has a variation can't be edited or withdrawn either, since the variation was written against it.
 - Cancel keeps an unsent resolution or variation on the device. It's back when its form next opens, with a button to discard it.
 - Wordings are lettered in the order they were proposed. A withdrawn one's letter isn't used again, and withdrawing the original withdraws the resolution.
@@ -63,6 +66,6 @@ The brief is silent on these. Each says what the app does today.
 - A vote can't be dated more than a year back. One that repeats the branch's last entry for that day and resolution is refused as a double entry.
 - Beside the branches that could qualify a wording, a qualified rival is flagged if it would fall short were the missing branches all to come from it.
 - A branch can't take a name that reads like another's. Names are compared as wordings are, but capitals don't count.
-- A branch can have several secretaries. It can be removed only while it has no secretary, wording or vote.
+- A branch can have several secretaries. It can be removed only while it has no secretary, wording or vote, so one that closes down is still listed among those that could adopt a wording.
 - Disabling an account ends its appointment as secretary, and enabling it doesn't bring that back. It can't be appointed while it's disabled.
 - Branches are shown by their present names, even in an earlier year's record. So is the signer of a vote or a strike that an earlier release saved, with no role.
