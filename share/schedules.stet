@@ -15,6 +15,15 @@ pub data Schedule {
   branches_needed: BranchesNeeded,
 } where closes_on <= held_on, "Voting has to close by the day of the meeting."
 
+// The parts of a schedule that decide what qualifies.
+pub data Terms { closes_on: time.Date, branches_needed: BranchesNeeded }
+
+pub fn Schedule.terms(self) -> Terms {
+  claim result.closes_on == @closes_on and result.branches_needed == @branches_needed
+
+  Terms { closes_on: @closes_on, branches_needed: @branches_needed }
+}
+
 // Branches vote while a meeting is open. Its agenda can change until it has been held.
 pub type Phase = open | closed | held
 

@@ -4,7 +4,9 @@ import calls
 import server/backend { Staff, Tx, User }
 import ./people
 import ./roles
-import ./state { Branch, Entry, Meeting, Resolution, Signature, Signer, State, Wording }
+import ./state {
+  Branch, Entry, Meeting, Resolution, Signature, Signer, State, TermsChange, Wording,
+}
 
 pub fn is_general_secretary(user: User) -> Bool { roles.with_rank(user.role) is :general_secretary }
 
@@ -42,6 +44,11 @@ pub fn meetings(db: State, _user: User) -> List<(Text, Meeting)> {
 
 pub fn meeting(db: State, _user: User, id: Str) -> Meeting {
   db.meetings.get(id) else fail calls.not_found("There's no such annual meeting.")
+}
+
+// Every meeting's, with their numbers, the oldest first.
+pub fn terms_changes(db: State, _user: User) -> List<(Int, TermsChange)> {
+  db.terms_changes.all().to_list()
 }
 
 // The meeting that an address names, or else the latest one.

@@ -151,6 +151,12 @@ pub fn State.next_entry_number(self) -> Int {
   (@entries.all().reversed().limit(1).keys().first() else 0) + 1
 }
 
+pub fn State.next_change_number(self) -> Int {
+  claim every number: Int { @terms_changes.row(number) is none or number < result }
+
+  (@terms_changes.all().reversed().limit(1).keys().first() else 0) + 1
+}
+
 pub spec fn State.is_placed_before(self, one: Str, other: Str) -> Bool {
   @agenda.row(one) is some(first)
     and @agenda.row(other) is some(second)

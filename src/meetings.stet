@@ -2,8 +2,9 @@
 import calls { Edit }
 import time
 import server/backend { Now, Staff, Tx, User }
-import ../share/schedules { Schedule, Phase, spelled_out, today }
+import ../share/schedules { Schedule, Phase, Terms, spelled_out, today }
 import ./access
+import ./signatures { Signature }
 import ./state { Meeting, State }
 
 // `today` is the server's, so that a page doesn't go by its own clock or time zone.
@@ -16,6 +17,32 @@ pub fn describe(id: Str, schedule: Schedule, now: Moment) -> AnnualMeeting {
 // Gives the latest first.
 export query list(user: User, db: State, now: Now) -> List<AnnualMeeting> {
   access.meetings(db, user).map(((id, meeting)) => describe(id, meeting.schedule, now))
+}
+
+pub data TermsChange {
+  key number: Int,
+  meeting_id: Text,
+  was: Terms,
+  now: Terms,
+  signed: Signature,
+}
+
+// Those of every meeting, the oldest first.
+export query terms_changes(user: User, db: State) -> List<TermsChange> {
+  spec rows = db.terms_changes.entries()
+  claim succeeds and result.size == rows.size and every i, shown in result {
+    (_, saved) = rows[i]
+    (shown.meeting_id, shown.was, shown.now) == (saved.meeting_id, saved.was, saved.now)
+      and shown.signed.shows(saved.signed)
+  }
+
+  access.terms_changes(db, user).map(((number, saved)) => TermsChange {
+    number,
+    meeting_id: saved.meeting_id,
+    was: saved.was,
+    now: saved.now,
+    signed: Signature(db, saved.signed),
+  })
 }
 
 export mutation call(_staff: Staff, edit db: State, edit tx: Tx, schedule: Schedule) -> Text {
@@ -48,6 +75,12 @@ export mutation change(
   }
 
   if schedule.closes_on != saved.closes_on { check_closing_day(db, id, schedule.closes_on) }
+  (was, now) = (saved.terms(), schedule.terms())
+  if now != was {
+    line = state.TermsChange { meeting_id: id, was, now, signed: access.signature(db, tx) }
+    db.terms_changes.insert(db.next_change_number(), line)
+  }
+
   db.meetings.put(id, Meeting { schedule })
   schedule
 }

@@ -1,9 +1,10 @@
 // A scene starts on March 1, 2027, just after three in the morning in Saskatchewan.
 import test_tabs { css }
-import server/scenarios { move_clock, wait }
+import server/scenarios { kill, move_clock, start, wait }
 import ./account { joined, signed_in }
 import ./coop { Secretary, open_office, saying }
 import ./main { play }
+import ./people { Duties, invited, set_duties_of, take_name }
 import ./votes
 
 with scenarios
@@ -108,6 +109,7 @@ test "the closing day isn't moved to before a vote, even a defeat, unless that's
     }
 
     expect office.schedule() == march_schedule(2)
+    expect office.client.send(Server.meetings.terms_changes()).is_empty()
     office.close_on("2027-02-20")
     expect office.resolution(a).meeting.phase is :closed
   })
@@ -137,5 +139,59 @@ test "the form says why a closing day was refused, and keeps it" with test_tabs 
       "A branch voted on January 6, 2027, so voting can't close before that day."
     )
     expect tab.value("Last day to record votes") == "2027-01-03"
+  })
+}
+
+// ## The list of changes
+
+test "a member sees who changed the closing day or the number needed, even after the meeting"
+    with test_tabs {
+  play(() => {
+    (office, mo) = (open_office(), joined("mo"))
+    office.reschedule(march_schedule(3))
+    wait(24h)
+    office.reschedule(Schedule { ..march_schedule(3), place: "Humboldt Uniplex" })
+    office.close_on("2027-03-04")
+    lines: List<Text> = [
+      "Branches needed changed from 2 to 3.",
+      "By Head Office (general secretary), Mar 1, 2027",
+      "Closing day changed from March 3, 2027 to March 4, 2027.",
+      "By Head Office (general secretary), Mar 2, 2027",
+    ]
+
+    expect mo.open_tab("/meetings").texts(css(".terms-changes li > *")) == lines
+
+    wait(96h)
+    _ = office.call_next()
+    take_name(office.client, "Somebody Else")
+    member = Duties { role: :member, branch_id: none }
+    set_duties_of(invited("gail", :general_secretary).0, "office", member)
+    kill()
+    start([])
+    tab = mo.open_tab("/meetings")
+    expect tab.texts(css(".meeting h2")) == ["2028 annual meeting", "2027 annual meeting"]
+    expect tab.count(css(".meeting:first-child .terms-changes")) == 0
+    expect tab.texts(css(".meeting:last-child .terms-changes li > *")) == lines
+  })
+}
+
+test "a save that changes both gives two lines, and changing back erases neither" with test_tabs {
+  play(() => {
+    office = open_office()
+    tab = office.client.open_tab("/meetings")
+    tab.type("Day of the meeting", "2027-03-09")
+    tab.click("Save")
+    expect office.schedule().held_on == day("2027-03-09") and tab.count(css(".terms-changes")) == 0
+
+    tab.type("Last day to record votes", "2027-03-08")
+    tab.type("Branches needed", "5")
+    tab.click("Save")
+    tab.type("Branches needed", "2")
+    tab.click("Save")
+    expect tab.texts(css(".terms-changes li > span")) == [
+      "Closing day changed from March 3, 2027 to March 8, 2027.",
+      "Branches needed changed from 2 to 5.",
+      "Branches needed changed from 5 to 2.",
+    ]
   })
 }

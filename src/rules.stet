@@ -9,7 +9,18 @@ pub State is saved_state.Stored {
 
   fn rules(before: State, after: State, edit tx: saved_state.Tx) {
     // A new table won't compile until it's listed here, as a reminder to give it rules.
-    State { names, branches, secretaries, meetings, resolutions, wordings, entries, agenda } = after
+    State {
+      names,
+      branches,
+      secretaries,
+      meetings,
+      terms_changes,
+      resolutions,
+      wordings,
+      entries,
+      agenda,
+    } = after
+
     is_general_secretary = tx.role >= Role.general_secretary.rank
     own_branch = before.secretaries.get(tx.user_id)
     own_signature = before.names.get(tx.user_id).map(name => {
@@ -71,6 +82,38 @@ pub State is saved_state.Stored {
       }),
     )
     proved require kept_meeting_order
+
+    // ## Changes to a meeting's terms
+
+    kept_terms_in_view = tx.keeps_rule(
+      "a closing day or a number needed never changes without a line in its meeting's list",
+      meetings.all_changes(before.meetings, (id, old_meeting, new_meeting) => {
+        (some(was), some(now)) = (old_meeting, new_meeting) else return true
+        was.schedule.terms() == now.schedule.terms()
+          or terms_changes.get(before.next_change_number())?.meeting_id == id
+      }),
+    )
+    proved require kept_terms_in_view
+
+    kept_lines = tx.keeps_rule(
+      "a line is added last, and is never edited or erased",
+      terms_changes.all_changes(before.terms_changes, (number, old_line, _) => {
+        old_line is none and number == before.next_change_number()
+      }),
+    )
+    proved require kept_lines
+
+    kept_true_lines = tx.keeps_rule(
+      "a line gives a real change's old and new terms, and is signed by whoever made it",
+      terms_changes.all_changes(before.terms_changes, (_, _, new_line) => {
+        line = new_line else return true
+        line.was == before.meetings.get(line.meeting_id)?.schedule.terms()
+          and line.now == meetings.get(line.meeting_id)?.schedule.terms()
+          and line.was != line.now
+          and line.signed == own_signature
+      }),
+    )
+    proved require kept_true_lines
 
     // ## Wordings
 

@@ -12,7 +12,7 @@ import unicode
 import server/members
 import server/saved_state
 import server/store
-import ../share/schedules { Phase, Schedule, today }
+import ../share/schedules { Phase, Schedule, Terms, today }
 import ../share/tally { Stance, Support, Vote }
 import ../share/words { Words, comparable }
 import ./people
@@ -109,6 +109,9 @@ pub data Signature { user_id: Text, at: Moment, signer: Signer? = none }
 
 pub data Strike { reason: Reason, signed: Signature }
 
+// One save that changed a meeting's closing day, its number of branches needed, or both.
+pub data TermsChange { meeting_id: Text, was: Terms, now: Terms, signed: Signature }
+
 // One line of the record of votes.
 pub data Entry {
   branch_id: Text,
@@ -156,6 +159,8 @@ pub type State {
   // Each branch secretary's user id, and the id of their branch.
   pub secretaries: store.Table<Text, Text, store.InMemory, SecretaryIndexes> = store.Table(),
   pub meetings: store.Table<Text, Meeting> = store.Table(),
+  // Numbered from 1, in the order that they were made.
+  pub terms_changes: store.Table<Int, TermsChange> = store.Table(),
   pub resolutions: store.Table<Text, Resolution, store.InMemory, ResolutionIndexes> = store.Table(),
   pub wordings: store.Table<Text, Wording, store.InMemory, WordingIndexes> = store.Table(),
   // Numbered from 1, in the order that they were recorded.

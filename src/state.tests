@@ -76,6 +76,16 @@ fn two_meetings() -> State {
   db
 }
 
+// Changes the 2027 meeting's terms, and lists that as Gail would on this day.
+fn amend(edit db: State, meeting: Meeting, on: Str = "2027-03-01") {
+  was = (db.meetings.get("2027") else panic("it's in the sample")).schedule.terms()
+  now = meeting.schedule.terms()
+  db.meetings.put("2027", meeting)
+  if now == was { return }
+  line = TermsChange { meeting_id: "2027", was, now, signed: signed_by("gail", on: on) }
+  db.terms_changes.insert(db.next_change_number(), line)
+}
+
 fn placed_at(position: Int) -> Placement { Placement { meeting_id: "2027", position } }
 
 const saved = "saved"
@@ -126,8 +136,10 @@ test "only a general secretary appoints secretaries, and only to a branch that e
 
 test "only a general secretary changes a meeting, and not once it has been held" {
   rule = "only a general secretary changes a meeting, and not once it has been held"
-  expect verdict("gail", on: "2027-03-05", db => db.meetings.put("2027", needing(2))) == saved
-  expect verdict("gail", on: "2027-03-06", db => db.meetings.put("2027", needing(2))) == rule
+  for (on, expected) in [("2027-03-05", saved), ("2027-03-06", rule)] {
+    expect verdict("gail", on: on, db => amend(edit db, needing(2), on: on)) == expected
+  }
+
   expect verdict("ann", db => db.meetings.put(each("2027", "2028"), needing(2))) == rule
 }
 
@@ -146,6 +158,52 @@ test "a new meeting can't be slipped in ahead of another" {
 
 test "a meeting that has resolutions isn't removed" {
   expect verdict("gail", db => db.meetings.remove("2027")).contains("one meeting, which exists")
+}
+
+// ## Changes to a meeting's terms
+
+fn amended_state() -> State {
+  var db = sample_state()
+  amend(edit db, needing(3))
+  db
+}
+
+test "a closing day or a number needed never changes without a line, though a place may" {
+  changed = each(needing(2), closing(day("2027-03-04")))
+  expect verdict("gail", db => amend(edit db, changed)) == saved
+  expect verdict("gail", before: amended_state(), db => db.meetings.put("2027", changed))
+    .contains("without a line")
+
+  elsewhere = Meeting { schedule: Schedule { ..march_schedule(1), place: "Humboldt" } }
+  expect verdict("gail", db => db.meetings.put("2027", elsewhere)) == saved
+}
+
+test "a line is added last, and is never edited or erased" {
+  (before, rule) = (amended_state(), "a line is added last, and is never edited or erased")
+  first = before.terms_changes.get(1) else panic("it was added")
+  resigned = TermsChange { ..first, signed: signed_by("ann") }
+  expect verdict("gail", before: before, db => db.terms_changes.put(each(0, 1), resigned)) == rule
+  expect verdict("gail", before: before, db => db.terms_changes.remove(1)) == rule
+}
+
+test "a line gives a real change's old and new terms, and is signed by whoever made it" {
+  (one, two, three) =
+    (needing(1).schedule.terms(), needing(2).schedule.terms(), needing(3).schedule.terms())
+  line = TermsChange { meeting_id: "2027", was: one, now: two, signed: signed_by("gail") }
+  untrue = each(
+    TermsChange { ..line, was: three },
+    TermsChange { ..line, now: three },
+    TermsChange { ..line, signed: signed_by("ann") },
+    TermsChange { ..line, signed: Signature { ..line.signed, signer: none } },
+  )
+
+  expect verdict("gail", db => {
+    db.meetings.put("2027", needing(2))
+    db.terms_changes.put(1, untrue)
+  }).contains("a real change")
+
+  idle = each(line, TermsChange { ..line, now: one })
+  expect verdict("gail", db => db.terms_changes.put(1, idle)).contains("a real change")
 }
 
 // ## Wordings
@@ -349,7 +407,7 @@ test "whatever votes are saved, a closing day is refused just when it's moved to
   }
 
   is_refused = now != was and on_file.any(it => not it.is_struck and it.held > now)
-  expect verdict("gail", before: before, db => db.meetings.put("2027", closing(february(now))))
+  expect verdict("gail", before: before, db => amend(edit db, closing(february(now))))
     .contains(if is_refused { "after its meeting's closing day" } else { saved })
 }
 
@@ -371,7 +429,7 @@ test "a new vote is refused just when it's from on or before any earlier closing
 
 test "a closing day isn't moved once a later meeting has been called" {
   moved = closing(day("2027-03-04"))
-  expect verdict("gail", before: two_meetings(), db => db.meetings.put("2027", moved))
+  expect verdict("gail", before: two_meetings(), db => amend(edit db, moved))
     == "a closing day isn't moved once a later meeting has been called"
 }
 

@@ -78,6 +78,23 @@ test "two general secretaries call a meeting at once, and only one is called" {
   })
 }
 
+test "two general secretaries change the number needed at once, and the list has just the winner" {
+  play(() => {
+    office = open_office()
+    offices = [copy office.client, invited("gail", :general_secretary).0]
+    replies = simulate(only: [], () => tasks.map_index(2, i => {
+      raising = Edit.of(march_schedule(2), march_schedule(i + 3))
+      offices[i].post_call(Server.meetings.change(office.meeting_id, raising))
+    }))
+
+    winner = replies.find_where(reply => reply.status() == 200) else panic("both were refused")
+    [line] = office.client.send(Server.meetings.terms_changes()) else panic("one was saved")
+    expect replies[1 - winner].contains("changed_elsewhere")
+    expect line.now == office.schedule().terms() and line.now.branches_needed == winner + 3
+    expect line.signed.name == ["Head Office", "gail"][winner]
+  })
+}
+
 test "two general secretaries disable each other at once, and one is left" {
   play(() => {
     (first, (gail, gail_id)) = (signed_in("office"), invited("gail", :general_secretary))

@@ -4,13 +4,15 @@ import locale
 import widgets/toasts
 import ../../share/schedules { Schedule }
 import ../../src/account
-import ../../src/meetings { AnnualMeeting }
+import ../../src/meetings { AnnualMeeting, TermsChange }
 import ./layout { Field, Shell }
+import ./marks { Signed }
 import ./phrases
 
 view MeetingsScreen() at "/meetings" in Shell {
   live me = await Server.account.me()
   live all = await Server.meetings.list()
+  live changes = await Server.meetings.terms_changes()
   live coming = @all.first_where(meeting => meeting.phase is not :held)
 
   <title>"Annual meetings"</title>
@@ -21,7 +23,12 @@ view MeetingsScreen() at "/meetings" in Shell {
         <p class="empty">"No annual meeting has been called yet."</p>
       }
       <ul class="list meetings">
-        for meeting in @all { <MeetingRow meeting={meeting}/> }
+        for meeting in @all {
+          <MeetingRow
+            meeting={meeting}
+            changes={@changes.filter(it => it.meeting_id == meeting.id)}
+          />
+        }
       </ul>
     </section>
     if @me.is_general_secretary {
@@ -32,10 +39,10 @@ view MeetingsScreen() at "/meetings" in Shell {
   </div>
 }
 
-view MeetingRow(meeting: AnnualMeeting) {
+view MeetingRow(meeting: AnnualMeeting, changes: List<TermsChange>) {
   live schedule = meeting.schedule
 
-  <li>
+  <li class="meeting">
     <div>
       <h2>{phrases.meeting_name(@schedule)}</h2>
       <p>"{locale.date(@schedule.held_on, :long)}, at {@schedule.place}"</p>
@@ -55,7 +62,40 @@ view MeetingRow(meeting: AnnualMeeting) {
     >
       "Agenda"
     </a>
+    if not changes.is_empty() { <TermsChanges changes={changes}/> }
   </li>
+}
+
+view TermsChanges(changes: List<TermsChange>) {
+  <div class="terms-changes">
+    <h3>"Changes to its terms"</h3>
+    <ol>
+      for change in changes {
+        for line in lines_of(change) {
+          <li>
+            <span>{line}</span> <small class="hint">
+              "By " <Signed signature={change.signed}/>
+            </small>
+          </li>
+        }
+      }
+    </ol>
+  </div>
+}
+
+fn lines_of(change: TermsChange) -> List<Text> {
+  TermsChange { was, now, .. } = change
+  var lines = List<Text>()
+  if now.closes_on != was.closes_on {
+    (old_day, new_day) = (locale.date(was.closes_on, :long), locale.date(now.closes_on, :long))
+    lines.push("Closing day changed from {old_day} to {new_day}.")
+  }
+
+  if now.branches_needed != was.branches_needed {
+    lines.push("Branches needed changed from {was.branches_needed} to {now.branches_needed}.")
+  }
+
+  lines
 }
 
 view CallForm() {
@@ -72,6 +112,7 @@ view ChangeForm(meeting: AnnualMeeting) {
   var draft = Draft.of(meeting.schedule)
 
   <h2>"Change the coming meeting"</h2>
+  <p class="muted">"Every member sees who changes the closing day or the branches needed."</p>
   <form
     edits={edit @draft}
     key={meeting.id}
