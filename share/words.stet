@@ -25,7 +25,13 @@ pub fn comparable(text: Str) -> Text {
     spaced += if unicode.is_punctuation_or_symbol(c) and not is_in_number { " {c} " } else { "{c}" }
   }
 
-  unicode.words(spaced).join(" ")
+  // Two hyphens are a dash. Since the spacing between them doesn't count, so is any run of dashes.
+  var kept = List<Str>()
+  for word in unicode.words(spaced) {
+    if word != "-" or kept.last() != "-" { kept.push(word) }
+  }
+
+  kept.join(" ")
 }
 
 fn plainly_set(text: Str) -> Text {
@@ -34,13 +40,21 @@ fn plainly_set(text: Str) -> Text {
     match c {
       '‚' | '\u{201b}' | '‹' | '›' | '\u{2bc}' => plain.push('\'')
       '„' | '\u{201f}' | '«' | '»' => plain.push('"')
-      '\u{2010}' | '\u{2011}' => plain.push('-')
+      _ if is_dash(c) => plain.push('-')
       '…' | '\u{fb00}'..='\u{fb06}' => plain.add(unicode.nfkc("{c}"))  // ligatures, such as fi
       else => plain.push_char(c)
     }
   }
 
   plain
+}
+
+fn is_dash(c: Char) -> Bool {
+  match c {
+    '\u{2212}' | '\u{2d7}' | '\u{207b}' | '\u{208b}' | '\u{2796}' => true  // minus signs
+    '\u{2043}' | '\u{2053}' => true  // the hyphen bullet and the swung dash
+    else => unicode.category(c) is :dash_punctuation
+  }
 }
 
 // A browser draws a box for a control character.

@@ -44,6 +44,10 @@ table Token       | typed: Str   | typeset: Str   | is_mark: Bool {
   hyphen          | "-"          | "\u{2010}"     | true
   no_break_hyphen | "-"          | "\u{2011}"     | true
   word_hyphen     | "-"          | "\u{1e}"       | true
+  two_hyphens     | "-"          | "--"           | true
+  en_dash         | "-"          | "–"            | true
+  em_dash         | "-"          | "—"            | true
+  minus           | "-"          | "\u{2212}"     | true
   ellipsis        | ". . ."      | "…"            | true
 }
 
@@ -60,9 +64,11 @@ data Word {
 fn Word.has_marks(self) -> Bool { @token.is_mark or @is_quoted }
 
 fn plainly(motion: [Word]) -> Text {
-  motion
+  var text = motion
     .map(it => if it.is_quoted { "\" {it.token.typed} \"" } else { "{it.token.typed}" })
     .join(" ")
+  while text.contains("- -") { text = text.replace("- -", "-") }
+  text
 }
 
 fn as_pasted(motion: [Word]) -> Text {
@@ -121,4 +127,23 @@ test "a hyphen or a space that changes a number makes a second wording" {
 
 test "a word processor's hyphens are shown as it would show them" {
   expect paragraphs("1\u{1e}2 days at the ele\u{1f}vator") == ["1-2 days at the elevator"]
+}
+
+test "whatever Unicode calls a dash is compared as a hyphen, and is shown as it was typed" {
+  ranges = unicode.property_ranges("Dash") else panic("that's a property")
+  var dashes = List<Char>()
+  for range in ranges.chunks(2) {
+    for code in range[0]..=range[1] { dashes.push(Char.of(code) else panic("that's a character")) }
+  }
+
+  expect dashes.has('-') and dashes.has('—') and dashes.has('\u{2212}')
+  for dash in dashes {
+    expect comparable("1{dash}2 days") == "1 - 2 days"
+    expect paragraphs("1{dash}2 days") == ["1{dash}2 days"]
+  }
+}
+
+test "another mark in place of a dash, or a letter that only looks alike, makes a second wording" {
+  other = each("co op", "coop", "co_op", "co~op", "co/op", "co-,-op", "c\u{43e}-op")
+  expect comparable(other) != comparable("co-op")
 }

@@ -46,6 +46,17 @@ test "a branch isn't listed a second time because of a stray space" {
   })
 }
 
+test "nor because of a dash in place of a hyphen" {
+  play(() => {
+    office = signed_in("office")
+    _ = office.send(Server.branches.add("Biggar–Unity"))
+    for name in ["Biggar-Unity", "biggar -- unity", "Biggar\u{2212}Unity"] {
+      expect office.send(Server.branches.add(name)) fails e
+        and e.message == "There's already a branch called Biggar–Unity."
+    }
+  })
+}
+
 test "a member reads the list of branches, and can't change it" with test_tabs {
   play(() => {
     id = signed_in("office").send(Server.branches.add("Biggar"))

@@ -41,6 +41,27 @@ test "the same words can't be entered twice, as a variation, a resolution or a c
   })
 }
 
+test "a dash in place of a hyphen doesn't make a second wording, and is shown as it was typed"
+    with test_tabs {
+  play(() => {
+    biggar = open_office().add_branch("Biggar")
+    a = biggar.propose(Words { title: "Buy cars", text: "Buy cars - 40 of them - by 2030." })
+    for text in [
+      "Buy cars – 40 of them – by 2030.",
+      "Buy cars—40 of them—by 2030.",
+      "Buy cars--40 of them--by 2030.",
+    ] {
+      expect biggar.vary(a, Words { title: "Dashes", text }) fails e
+        and e.message.contains("the very words of wording A")
+    }
+
+    for text in ["Buy cars, 40 of them, by 2030.", "Allow 1–2 days.", "Allow 12 days."] {
+      added = biggar.propose(Words { title: "Another", text })
+      expect biggar.client.open_tab(added.address).texts(css(".motion p")) == [text]
+    }
+  })
+}
+
 test "only a secretary proposes, and only their branch edits or withdraws what they proposed" {
   play(() => {
     office = open_office()
