@@ -71,6 +71,7 @@ fn do_some_business(office: Office, secretary: Secretary, name: Str) {
   for held_on in ["2027-02-11", "2027-02-12"] { secretary.carry(original, held_on) }
   office.client.send(Server.agenda.place(original.id))
   office.client.send(Server.agenda.move(original.id, varied.wording_id))
+  _ = office.client.send(Server.agenda.set_heading(original.id, Edit.of("", "Cars for {name}")))
 
   latest = secretary.client.send(Server.resolutions.one(original.resolution_id)).entries[0].vote
   secretary.client.send(Server.votes.strike_out(latest.entry, "Wrong day, says {name}"))
@@ -94,9 +95,13 @@ test "only a general secretary can tell what a member's email address is" with s
       () => office.post_call(Server.people.invite("Ann", "amy@example.com", member)),
     )
 
-    // The test can't make up a valid schedule by itself.
+    // The test can't make up these calls by itself.
     changing = Server.meetings.change("any", Edit.of(march_schedule(), march_schedule(1)))
-    for outsider in [bo, anonymous()] { _ = outsider.post_call(changing) }
+    heading = Server.agenda.set_heading("any", Edit.of("", "Cars"))
+    for outsider in [bo, anonymous()] {
+      _ = outsider.post_call(changing)
+      _ = outsider.post_call(heading)
+    }
   })
 }
 

@@ -1,18 +1,22 @@
 // An annual meeting's agenda, which the general secretary makes from the qualified wordings.
-import calls
+import calls { Edit }
 import server/backend { Now, Staff, Tx, User }
 import ../share/ordering { moved }
 import ../share/tally { Support }
-import ../share/words { letter }
+import ../share/words { comparable, letter }
 import ./access
 import ./meetings { AnnualMeeting }
 import ./state { Placement, State }
 
-// `title` is the resolution's, and `carried_by` names the branches that count toward this wording.
+pub type Heading = state.Heading
+
+// `title` is the resolution's, which is shown if `heading` is "". `carried_by` names the branches
+// that count toward this wording.
 pub data Item {
   key wording_id: Text,
   resolution_id: Text,
   title: Text,
+  heading: Heading,
   letter: Text,
   text: Text,
   carried_by: List<Text>,
@@ -109,13 +113,14 @@ spec fn verdict(wordings: [Item], id: Str) -> Bool? {
   item.support.branch_ids.size >= item.support.needed
 }
 
-// Whether the item has its wording's saved words and letter, and its true count, and names just the
-// branches that are in that.
+// Whether the item has its wording's saved words, letter and heading, and its true count, and names
+// just the branches that are in that.
 spec fn is_faithful(db: State, item: Item) -> Bool {
   db.wordings.row(item.wording_id) is some(saved)
     and saved.words.text == item.text
     and saved.resolution_id == item.resolution_id
     and letter(saved.number) == item.letter
+    and item.heading == (db.agenda.row(item.wording_id)?.heading else "")
     and db.has_support(item.wording_id, item.support)
     and are_names_of(db, item.carried_by, item.support.branch_ids)
 }
@@ -161,6 +166,7 @@ fn items_of(db: State, resolution_id: Str) -> List<Item> {
     wording_id: counted.id,
     resolution_id,
     title,
+    heading: db.agenda.get(counted.id)?.heading else "",
     letter: letter(counted.wording.number),
     text: counted.wording.words.text,
     carried_by: names_of(db, counted.support.branch_ids),
@@ -188,7 +194,7 @@ export mutation place(staff: Staff, edit db: State, edit tx: Tx, wording_id: Tex
   claim if was.agenda.row(wording_id) is some(placed) {
     db.agenda.row(wording_id) == placed
   } else {
-    fails or is_last(db, wording_id)
+    fails or (is_last(db, wording_id) and db.agenda.row(wording_id)?.heading == "")
   }
 
   meeting_id = access.wording_to_arrange(db, staff, wording_id, tx.now).meeting_id
@@ -210,11 +216,36 @@ export mutation take_off(staff: Staff, edit db: State, edit tx: Tx, wording_id: 
   db.agenda.remove(wording_id)
 }
 
+export mutation set_heading(
+  staff: Staff,
+  edit db: State,
+  edit tx: Tx,
+  wording_id: Text,
+  change: Edit<Heading>,
+) -> Heading {
+  spec was = old db
+  claim identical(db, State { ..was, agenda: db.agenda })
+  claim db.agenda.differs_only_at(was.agenda, wording_id)
+  claim if succeeds {
+    was.agenda.row(wording_id) is some(placed)
+      and db.agenda.row(wording_id) == Placement { ..placed, heading: result }
+  }
+
+  var placement = db.agenda.get(wording_id)
+    else fail calls.invalid("That wording isn't on the agenda, so it can't be given a heading.")
+  _ = access.meeting_to_manage(db, staff, placement.meeting_id, tx.now)
+  typed = change.over(placement.heading)
+  placement.heading = if comparable(typed).is_empty() { "" } else { typed }
+  db.agenda.put(wording_id, placement)
+  placement.heading
+}
+
 // Puts a wording just before another, or else last.
 export mutation move(staff: Staff, edit db: State, edit tx: Tx, wording_id: Text, before: Text?) {
   spec was = old db
   claim every id: Text {
     db.agenda.row(id)?.meeting_id == was.agenda.row(id)?.meeting_id
+      and db.agenda.row(id)?.heading == was.agenda.row(id)?.heading
   }
 
   claim every one: Text {

@@ -3,7 +3,9 @@ import calls { Edit }
 import test_tabs { css }
 import server/scenarios { wait }
 import ../share/schedules { Schedule }
-import ./coop { Office, Proposal }
+import ../share/words { Words }
+import ./account { joined }
+import ./coop { Office, Proposal, open_office, saying }
 import ./main { play }
 import ./meetings { day, march_schedule }
 import ./season { winter }
@@ -117,6 +119,46 @@ test "only the general secretary arranges the agenda, and not once the meeting h
   })
 }
 
+fn headings(office: Office) -> List<Text> {
+  found = office.client.send(Server.agenda.of_meeting(none)) else panic("a meeting was called")
+  found.items.map(item => Text(item.heading))
+}
+
+test "only the general secretary writes a heading, on a placed wording, until the meeting is held" {
+  play(() => {
+    season = winter()
+    (office, id) = (season.office, season.drying.id)
+    writing = Server.agenda.set_heading(id, Edit.of("", "Dryers"))
+    expect office.client.send(writing) fails e and e.message.contains("isn't on the agenda")
+    place_all(office, [season.drying])
+    expect season.branch("Tisdale").client.send(writing) fails e and e.kind is :forbidden
+
+    wait(116h)
+    _ = office.client.send(writing)
+    wait(1h)
+    expect office.client.send(Server.agenda.set_heading(id, Edit.of("Dryers", ""))) fails e
+      and e.message.contains("has been held")
+    expect headings(office) == ["Dryers"]
+  })
+}
+
+test "a heading moves with its item, and one that shows nothing is dropped" {
+  play(() => {
+    season = winter()
+    (office, id) = (season.office, season.drying.id)
+    place_all(office, [season.drying, season.rail[1]])
+    _ = office.client.send(Server.agenda.set_heading(id, Edit.of("", "Dryers")))
+    office.client.send(Server.agenda.move(id, none))
+    place_all(office, [season.drying])
+    expect headings(office) == ["", "Dryers"]
+
+    for blank in ["\t\n", "\u{a0}\u{3000}", "\u{200b}"] {
+      _ = office.client.send(Server.agenda.set_heading(id, Edit.of(headings(office)[1], blank)))
+      expect headings(office) == ["", ""]
+    }
+  })
+}
+
 // ## Through the page
 // The sortable list needs a real browser, which can be slow to start.
 
@@ -185,5 +227,65 @@ test "a rival wording that qualifies too is pointed out, and goes last if it's p
     tab.click("Take off A second opinion on grades, wording A")
     tab.click("Place {rail}, wording A")
     expect tab.texts(css(".running-order .letter")) == ["B", "A"]
+  })
+}
+
+test "an item is shown under its own heading, until it's taken off" with test_tabs {
+  set_time_limit(120s)
+  play(() => {
+    office = open_office()
+    (biggar, unity) = (office.add_branch("Biggar"), office.add_branch("Unity"))
+    a = biggar.propose(saying("Buy cars"))
+    b = unity.vary(a, Words { title: "Sells them", text: "That we sell every car." })
+    for branch in [biggar, unity] { branch.carry(b, "2027-02-10") }
+    place_all(office, [b])
+    (tab, reader) = (office.client.open_tab("/agenda"), joined("mo").open_tab("/agenda"))
+    expect reader.texts(css(".item h3")) == ["1. Buy cars"]
+      and reader.count(css("aside button")) == 0
+
+    as_proposed = office.resolution(b)
+    tab.click("Heading for Buy cars, wording B")
+    tab.type("Heading", "Sale of rail cars")
+    tab.click("Save")
+    wait(15s)
+    expect reader.texts(css(".item h3, .item .motion p"))
+      == ["1. Sale of rail cars", "That we sell every car."]
+    expect office.resolution(b) == as_proposed and as_proposed.title == "Buy cars"
+
+    office.reschedule(march_schedule(3))
+    wait(15s)
+    expect reader.count(css(".item")) == 0
+    expect reader.texts(css(".held-back a")) == ["Sale of rail cars"]
+    tab.click("Heading for Sale of rail cars, wording B")
+    expect tab.value("Heading") == "Sale of rail cars"
+    tab.click("Cancel")
+    office.reschedule(march_schedule(2))
+    wait(15s)
+    expect reader.texts(css(".item h3")) == ["1. Sale of rail cars"]
+
+    tab.click("Take off Sale of rail cars, wording B")
+    tab.click("Place Buy cars, wording B")
+    expect tab.texts(css(".item h3")) == ["1. Buy cars"]
+  })
+}
+
+test "a heading has up to 80 characters, and a blank one brings back the title" with test_tabs {
+  set_time_limit(120s)
+  play(() => {
+    season = winter()
+    place_all(season.office, [season.drying])
+    (tab, longest) = (season.office.client.open_tab("/agenda"), "é".repeat(80))
+    tab.click("Heading for {drying}, wording A")
+    tab.type("Heading", "{longest}s")
+    tab.click("Save")
+    expect tab.is_visible("Keep the heading to 80 characters.") and headings(season.office) == [""]
+
+    tab.type("Heading", longest)
+    tab.click("Save")
+    expect tab.texts(css(".item h3")) == ["1. {longest}"]
+    tab.click("Heading for {longest}, wording A")
+    tab.type("Heading", "   ")
+    tab.click("Save")
+    expect tab.texts(css(".item h3")) == ["1. {drying}"]
   })
 }

@@ -142,8 +142,11 @@ pub EntryIndexes is store.Indexes<Int, Entry> {
   }
 }
 
+pub type Heading = Text where it.char_count() <= 80, "Keep the heading to 80 characters."
+
 // Where a wording is on its meeting's agenda. Positions only give the order, and can have gaps.
-pub data Placement { meeting_id: Text, position: Int }
+// `heading` is "" unless a general secretary has written one.
+pub data Placement { meeting_id: Text, position: Int, heading: Heading = "" }
 
 pub data PlacementIndexes { meeting: store.Index<Text> }
 

@@ -128,6 +128,29 @@ test "when a placing races a vote to leave the wording, it's either refused or h
   })
 }
 
+test "a heading that races its item's being taken off doesn't put it back, or outlast it" {
+  play(() => {
+    office = open_office(branches_needed: 1)
+    biggar = office.add_branch("Biggar")
+    a = biggar.propose(saying("Buy cars"))
+    biggar.carry(a, "2027-02-10")
+    office.client.send(Server.agenda.place(a.id))
+    (writing, writer) = (Server.agenda.set_heading(a.id, Edit.of("", "Rail cars")), each(0, 1))
+    replies = simulate(only: [], () => tasks.map_index(2, i => {
+      if i == writer {
+        office.client.post_call(writing)
+      } else {
+        office.client.post_call(Server.agenda.take_off(a.id))
+      }
+    }))
+
+    business = office.client.send(Server.agenda.of_meeting(none)) else panic("a meeting was called")
+    expect replies[1 - writer].status() == 200
+    expect replies[writer].status() == 200 or replies[writer].contains("isn't on the agenda")
+    expect business.items.is_empty() and business.waiting.map(it => Text(it.heading)) == [""]
+  })
+}
+
 test "when a vote races a move of the closing day to before it, just one is saved" {
   play(() => {
     office = open_office()

@@ -22,6 +22,7 @@ aside > div { display: grid; gap: 0.5rem }
 .label a { color: inherit; font-weight: 500; text-decoration: none }
 .label a:hover { text-decoration: underline }
 .label small { display: block }
+.item-buttons { display: grid; flex: none }
 
 @media print {
   .screen-only { display: none }
