@@ -24,3 +24,4 @@ progress { flex: 1; min-width: 0; accent-color: var(--fill) }
 .count { font-size: 0.82rem; font-variant-numeric: tabular-nums; white-space: nowrap }
 .verdict { flex: none }
 .placed { background: var(--primary); color: var(--primary-foreground) }
+bdi { display: inline-block; max-width: 100%; overflow-wrap: anywhere }
