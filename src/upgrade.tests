@@ -1,0 +1,91 @@
+// These start the server on a store that the release of saved/0003 wrote in a scene. Its meeting is
+// on March 5, needs two branches, and had its closing day moved back to February 15.
+// - "Buy cars" is placed. Biggar carried it on February 10, and Unity on February 20.
+// - Biggar carried "Allow 1-2 days.", and Unity carried a variation that has a dash for the hyphen.
+//   Unity also struck out a vote on the first.
+// - "Melfort-Tisdale" is listed as a branch twice, once with a dash.
+import test_tabs { css }
+import server/scenarios { kill, start }
+import ../share/schedules { Schedule }
+import ./account { signed_in }
+import ./agenda
+import ./branches
+import ./coop { Office }
+import ./main { play }
+import ./meetings
+import ./overview
+import ./people { take_name }
+import ./resolutions { Resolution }
+import ./votes
+
+with scenarios
+
+const earlier_files = embed "earlier_store/"
+
+fn reopen_office() -> Office {
+  client = signed_in("office")
+  Office { meeting_id: client.send(Server.meetings.list())[0].id, client }
+}
+
+fn all_resolutions(office: Office) -> List<Resolution> {
+  listed = office.client.send(Server.overview.of_meeting(none)) else panic("a meeting was called")
+  listed.resolutions.map(it => office.client.send(Server.resolutions.one(it.id)))
+}
+
+// Each wording's text, and the branches that count toward it.
+fn standings(office: Office) -> List<Text> {
+  all_resolutions(office).flat_map(resolution => resolution.wordings.map(wording => {
+    backers = resolution.branches.filter(it => wording.support.branch_ids.has(it.id))
+    "{wording.motion.words.text} {backers.map(it => Text(it.name)).join(", ")}"
+  }))
+}
+
+test "what the last release saved still counts, even where it would now be refused" {
+  play(files: earlier_files, () => {
+    office = reopen_office()
+    office.reschedule(Schedule { ..office.schedule(), place: "Humboldt Uniplex" })
+    kill()
+    start([])
+    expect office.schedule().place == "Humboldt Uniplex"
+    expect office.client.send(Server.meetings.terms_changes()).is_empty()
+    expect standings(office) == [
+      "BE IT RESOLVED: Buy cars. Biggar, Unity",
+      "Allow 1-2 days. Biggar",
+      "Allow 1–2 days. Unity",
+    ]
+
+    business = office.client.send(Server.agenda.of_meeting(none)) else panic("a meeting was called")
+    expect business.items.map(it => "{it.title}|{it.heading}") == ["Buy cars|"]
+    expect office.client.send(Server.branches.list()).map(it => Text(it.name))
+      == ["Biggar", "Melfort-Tisdale", "Melfort–Tisdale", "Unity"]
+  })
+}
+
+test "an old vote after the closing day blocks only a move of that day to before it" {
+  play(files: earlier_files, () => {
+    office = reopen_office()
+    office.reschedule(Schedule { ..office.schedule(), branches_needed: 3 })
+    expect office.close_on("2027-02-19") fails e and e.message.contains("February 20, 2027")
+    office.close_on("2027-02-20")
+    expect office.client.send(Server.meetings.terms_changes()).size == 2
+  })
+}
+
+test "an old vote or strike is still shown under its signer's present name" with test_tabs {
+  play(files: earlier_files, () => {
+    office = reopen_office()
+    office.close_on("2027-03-03")
+    unity = signed_in("unity")
+    take_name(unity, "Bo Olson")
+    unity.send(Server.votes.strike_out(4, "Wrong wording"))
+    take_name(unity, "Bo Berg")
+    tab = office.client.open_tab("/resolutions/{all_resolutions(office)[1].id}")
+    expect tab.texts(css(".record .hint")) == [
+      "Entered by Bo Berg, Feb 25, 2027",
+      "Struck out by Bo Berg, Feb 25, 2027: Wrong motion",
+      "Entered by Bo Berg, Feb 25, 2027",
+      "Struck out by Bo Olson, Mar 1, 2027: Wrong wording",
+      "Entered by biggar, Feb 25, 2027",
+    ]
+  })
+}
