@@ -1,6 +1,6 @@
 # Carried in the Same Words
 
-A grain cooperative's branches pass resolutions separately, and one reaches the annual meeting once enough of them have carried the very same wording. Branch secretaries record their votes here, on an existing wording or on a variation of their own. The app draws each resolution's family tree, marks the words that differ, and shows which branches could qualify a wording by adopting it. The general secretary places qualified wordings on an agenda, puts it in order and prints it.
+A grain cooperative's branches pass resolutions separately, and one reaches the annual meeting once enough of them have carried the very same wording. Branch secretaries record their votes here, on an existing wording or on a variation of their own. The app draws each resolution's family tree, marks the words that differ, and shows which branches could qualify a wording by adopting it. The general secretary places qualified wordings on an agenda, gives them headings, puts it in order and prints it.
 
 [NOTES.md](NOTES.md) has the rules, and the questions that the brief left open.
 
@@ -16,20 +16,27 @@ Open http://127.0.0.1:8081 and sign in with those. You're the general secretary,
 
 **No call to the server can break these** (src/rules.stet). They're about changes, so they don't vouch for rows that an earlier release saved.
 - A secretary records and strikes out only their own branch's votes, and adds, edits and withdraws only its wordings.
-- A vote or a strike is signed with the account that entered it, and the time. A new vote is numbered after every other.
-- A vote is never changed or erased, except to strike it out.
+- A vote or a strike is signed with the account that entered it, the time, and that account's name and role at the time. A new vote is numbered after every other.
+- A vote is never changed or erased, except to strike it out, and a strike is never changed.
 - A wording isn't edited or withdrawn once it has any vote or a variation, and never moves in its tree.
 - No wording is given the same words as another that's before its meeting, and no branch the same name as another. What counts as the same is only tested.
 - Only a secretary changes a resolution. Its count of letters only ever goes up by one, for a new wording.
-- Only a general secretary changes the branches, their secretaries, a meeting or its agenda.
-- No vote is dated after today, no vote, wording or resolution changes after the closing day, and a meeting and its placements don't change once it has been held.
-- A meeting is called only once every other has been held.
+- Only a general secretary changes the branches, their secretaries, a meeting, or its agenda and headings.
+- No vote is dated after today, no vote, wording or resolution changes after the closing day, and a meeting, its placements and their headings don't change once it has been held.
+- A new vote was held after every earlier meeting's closing day, and no later than its own meeting's. That stays so until it's struck out, however the closing days are moved.
+- A closing day isn't moved to before any of its meeting's standing votes, even one that an earlier release saved.
+- A meeting's closing day and number needed never change without a line in its list, which has the true old and new values and is signed as a vote is. No other change adds a line, a new one goes last, and none is edited or erased.
+- A meeting is called only once every other has been held, and is listed after them. That it's listed last is checked on every call.
 - A wording is placed only on its own meeting's agenda, and only if enough branches count toward it at that moment.
 
 **What's accepted is saved as it was given** (src/votes.stet and src/wordings.stet).
 - A vote lands on the words that its secretary read, for the branch that their form named, and no other vote is added or changed.
 - A new resolution or variation has the words that were typed, and the meeting or parent that was named. A vote that comes with it lands on it, and on nothing else.
 - Striking out strikes the vote that was named, with its reason, and no other.
+
+**The record is sent as it was signed** (src/signatures.stet, src/resolutions.stet and src/meetings.stet).
+- A vote, strike or line that has a saved name and role is sent with those, whatever has become of its signer since.
+- Every line is sent, oldest first, with its own meeting and values.
 
 **The count is right for any saved rows** (src/count.stet). That covers each count that the server sends for the overview, a resolution or the agenda.
 - A branch counts once, toward the wording of each resolution that it most recently carried. Defeats, ties and struck-out votes count for nothing.
@@ -45,11 +52,12 @@ Open http://127.0.0.1:8081 and sign in with those. You're the general secretary,
 
 **The agenda drops, repeats and reorders nothing** (src/agenda.stet).
 - Its items are the placed wordings that are qualified now, in their order and in their saved words. The other placed ones are held back, and every other qualified one is listed as waiting.
-- Each has its own letter, and names just the branches that count toward it.
+- Each has its own letter and saved heading, and names just the branches that count toward it.
 - Placing puts a wording last. Moving puts it just before the one that was named, or last. Neither, nor taking one off, changes the order of the rest.
+- A newly placed wording has no heading, and a move keeps every heading. Only a placed wording is given one, and that changes nothing else. That it's the one that was typed, or none if that was blank, is only tested.
 
 **These aren't refused** (src/votes.stet and src/agenda.stet).
-- A secretary's vote on an existing wording is saved as they gave it, if voting is open, the words are still those that they read, it's dated in the past year, and their branch has no standing vote on that wording for that day.
+- A secretary's vote on an existing wording is saved as they gave it, if voting is open, the words are still those that they read, it's dated in the past year and after every earlier meeting's closing day, and their branch has no standing vote on that wording for that day.
 - A qualified wording can be placed until its meeting has been held.
 
 ## What's checked as it runs
@@ -61,13 +69,17 @@ These are tested, and a change that breaks one saves nothing, but they aren't pr
 
 ## What's only tested
 - All that the page draws, including the tree, the totals, the words around each forecast and the mark "defeated it". Page tests read them back against a season that was worked out by hand.
-- The rest of each reply: titles, the letters in a tree, the names of proposers and signers, the record of votes, that the overview leaves nothing out, and which meeting is the latest.
-- That the server accepts the other calls that it should, and explains what it refuses, such as a double entry or a vote that's over a year old. Random seasons are played through it, and compared with a plain model.
+- The rest of each reply: titles, the letters in a tree, the names of proposers, those of signers in what an earlier release saved, the rest of the record of votes, that the overview leaves nothing out, and which meeting is the latest.
+- That the server accepts the other calls that it should, and explains what it refuses, such as a double entry, a vote that's over a year old, or the day that a vote or a closing day fell foul of. Random seasons are played through it, and compared with a plain model.
 - That visitors read nothing, that nobody joins uninvited, and that only a general secretary sees email addresses. Scenes are played twice with different addresses, and outsiders have to get the same replies. No table is private, since every member may read every row.
 - That the server's replies stay quick after one branch has entered thousands of wordings or votes, and that a tree is drawn however deep it is.
+- That a store from the last release opens and counts as it did, with votes and wordings that would now be refused.
 - Races, screens that are out of date, lost replies, crashes and restarts.
 
-A general secretary is trusted. They can appoint themselves a branch's secretary, and can demote or disable another general secretary. Each vote is signed with their account, but is shown under that account's present name, which they can change.
+## Its limits
+A general secretary is trusted. They can appoint themselves a branch's secretary, and can demote or disable another general secretary. What they enter is marked "(general secretary)", but a signature doesn't prove who someone is: two people can share a name, and a general secretary can invite a second account.
+
+Letters that only look alike stay different. So a Cyrillic "о" in place of a Latin "o" makes a second wording, or a second branch.
 
 ## Finding your way
 - src/ is the server. Start with state.stet, rules.stet, count.stet and access.stet. Most other files export what one part of the page calls.
@@ -77,7 +89,7 @@ A general secretary is trusted. They can appoint themselves a branch's secretary
 Some of Stet's parts were left. `tree_view` draws an outline of rows that fold, where the family tree needs generations side by side with none hidden. `zoomable` would shrink a deep tree's text to fit, so the tree scrolls instead. The lists of branches and wordings are short enough for a plain select in place of `combobox`, and nothing needs `panes` or `tooltips`.
 
 ## Putting it online
-For a hosting service, run `stet release --verify --target x86_64-linux-gnu` and then `stet deploy docker`, which adds a Dockerfile and out/backup. Ship everything in out/, and give it these settings. `stet doc DEPLOY BACKUPS` has the rest.
+For a hosting service, run `stet release --verify --target x86_64-linux-gnu` and then `stet deploy docker`, which adds a Dockerfile and out/backup. Ship everything in out/, and give it these settings. Back up before an upgrade, since an earlier release won't start on data that has a signer's name, a heading or a list of changes. `stet doc DEPLOY BACKUPS` has the rest.
 - HOST=0.0.0.0 serves other machines, and PORT is 8080 by default. HOSTS lists the names that people call it by, separated by commas, such as notes.example.com or a router's nas.lan or nas.fritz.box. The server refuses any other, apart from an address or a local name such as localhost.
 - STET_BEHIND_PROXY=https says that a proxy in front of it handles TLS. With no proxy, as on a local network, set it to `none`. Passwords and cookies then travel unencrypted.
 - DATA is the folder that it saves in, which has to be on a disk that lasts. After the first start, set DATA_THERE=1, so that it won't start empty if that disk is missing. Back it up with `out/backup --from FOLDER --to NEW_FOLDER`, and never with cp.

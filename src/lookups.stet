@@ -98,7 +98,7 @@ pub fn State.is_voted_on(self, wording_id: Str) -> Bool {
 }
 
 // The day that this vote was held, if it's one of the meeting's and hasn't been struck out.
-pub spec fn State.standing_day(self, number: Int, meeting_id: Str) -> time.Date? {
+spec fn State.standing_day(self, number: Int, meeting_id: Str) -> time.Date? {
   entry = try @entries.row(number)
   if entry.strike is none and @wordings.row(entry.wording_id)?.meeting_id == meeting_id {
     entry.minutes.held_on
