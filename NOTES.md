@@ -53,7 +53,7 @@ Each says what the app does today.
 - The closing day can be moved, which can reopen voting, but is never after the meeting. A refusal to move it back gives the day of the latest vote.
 - A vote that's dated on or before an earlier meeting's closing day is refused with the latest such day, and a resolution or variation that came with it isn't saved.
 - A closing day can't be moved once the next meeting has been called, even if the server's clock is set back.
-- A vote that an earlier release saved after its closing day, or by an earlier meeting's, still counts, and doesn't block a change to its meeting that leaves the closing day alone.
+- A vote that an earlier release saved still counts, however it's dated, and doesn't block a change to its meeting that leaves the closing day alone.
 - Spacing and line breaks don't make words different, unless they split a word or a number. Nor do invisible characters, ligatures, or the style of quotation marks or of an ellipsis. Capitals and other punctuation do, even a single quotation mark in place of a double one.
 - A hyphen, two hyphens together, any dash and a minus sign are all the same mark, though each is shown as it was typed.
 - Two wordings or branches that an earlier release told apart stay apart, and each counts as it did.

@@ -29,6 +29,11 @@ pub fn add_first_general_secretary() {
 // The role that whoever makes this change has as it's saved. `tx.role` is from when their request
 // arrived, which may be before a promotion, so it only stands in for a caller with no account.
 pub fn present_role(tx: Tx) -> Role {
+  // The rule about signatures asks this too, so a slip here would pass that rule's proof.
+  claim if tx.members.get(tx.user_id) is some(member) {
+    (result is :general_secretary) == (member.role >= Role.general_secretary.rank)
+  }
+
   roles.with_rank(tx.members.get(tx.user_id)?.role else tx.role)
 }
 
