@@ -3,7 +3,10 @@ import server/scenarios
 import ./season { winter }  // so that `stet eval` can take screenshots of it
 
 // Starts the server and runs a scene. Put any settings that the server needs here, as in "LIMIT=5".
-pub fn play(files: [(Str, [u8])] = [], scene: fn()) {
+pub fn play(scene: fn()) { play_on([], scene) }
+
+// The same, on a disk that has these files.
+pub fn play_on(files: [(Str, [u8])], scene: fn()) {
   settings: [Str] = [
     "ADMIN_EMAIL=office@example.com",
     "ADMIN_PASSWORD=a-password",

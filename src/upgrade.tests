@@ -11,7 +11,7 @@ import ./account { signed_in }
 import ./agenda
 import ./branches
 import ./coop { Office }
-import ./main { play }
+import ./main { play_on }
 import ./meetings
 import ./overview
 import ./people { take_name }
@@ -41,7 +41,7 @@ fn standings(office: Office) -> List<Text> {
 }
 
 test "what the last release saved still counts, even where it would now be refused" {
-  play(files: earlier_files, () => {
+  play_on(earlier_files, () => {
     office = reopen_office()
     office.reschedule(Schedule { ..office.schedule(), place: "Humboldt Uniplex" })
     kill()
@@ -62,7 +62,7 @@ test "what the last release saved still counts, even where it would now be refus
 }
 
 test "an old vote after the closing day blocks only a move of that day to before it" {
-  play(files: earlier_files, () => {
+  play_on(earlier_files, () => {
     office = reopen_office()
     office.reschedule(Schedule { ..office.schedule(), branches_needed: 3 })
     expect office.close_on("2027-02-19") fails e and e.message.contains("February 20, 2027")
@@ -72,7 +72,7 @@ test "an old vote after the closing day blocks only a move of that day to before
 }
 
 test "an old vote or strike is still shown under its signer's present name" with test_tabs {
-  play(files: earlier_files, () => {
+  play_on(earlier_files, () => {
     office = reopen_office()
     office.close_on("2027-03-03")
     unity = signed_in("unity")
