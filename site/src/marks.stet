@@ -41,7 +41,7 @@ pub view Verdict(support: Support, is_placed: Bool) {
   }
 }
 
-// People choose their own names. So the role is in bold, which no name can imitate, and `bdi` keeps
+// People choose their own names. So the role is in bold, to set it apart from them, and `bdi` keeps
 // a name from reversing the text that follows it.
 pub view Signed(signature: Signature) {
   <bdi>{signature.name}</bdi>
