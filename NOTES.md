@@ -3,8 +3,9 @@
 ## Open questions
 Each says what the app does today.
 
-- **Are three hyphens, or two with a space between them, one mark too?** Yes, as is any run of dashes. Two together are one, and spacing beside a mark has never made words different. So "5 - -3" is taken for the same words as "5 - 3".
-- **Should a name that ends in "(general secretary)" be refused?** It's accepted. The record sets the real mark in bold, and never a name.
+- **Should a check code change when only a title, or spacing, is edited?** It doesn't, since those are still the same words. A form that was filled in before such an edit is stopped once all the same.
+- **Is a branch marked "(rescinded it)" if its motion had no effect?** No, since it rescinded nothing.
+- **Are minutes a double entry if they repeat the day's entries on a resolution, and then go on to a further line on it?** Not as a whole, since a meeting can go back to a wording. Each line is still judged by itself.
 
 ## Rules that must always hold
 
@@ -16,11 +17,16 @@ Each says what the app does today.
 - A general secretary records no votes, unless they've also been appointed a branch's secretary.
 
 ### Counting
-- A branch counts only toward the one wording of a resolution that it most recently carried.
+- A branch counts only toward the one wording of a resolution that it most recently carried, unless it has since carried a motion to rescind that wording. Then it counts toward none.
+- A branch never counts toward a wording that it has rescinded since last carrying it, and rescinding gives no wording support.
 - Support never passes to a variation, or back from one. A branch counts only toward words that it carried itself.
 - A wording is qualified while enough branches count toward it.
+- A branch's paper shows each wording's saved words and true count.
 
 ### The record
+A motion to rescind is a vote like any other.
+- A motion to rescind is entered only if its branch counted toward that wording on its day, after that day's earlier entries.
+- Minutes are saved whole or not at all, and leave the same record as their lines entered one by one.
 - Secretaries record and strike out only their own branch's votes.
 - A vote is never changed or erased. A mistaken entry is struck out, with a reason, and stays in view.
 - A vote or a strike is signed by whoever entered it, and a new vote is numbered after every other.
@@ -41,8 +47,17 @@ Each says what the app does today.
 
 ## Other rules that you'd notice
 - A motion is carried if more voted for it than against it. A tie is lost.
-- "Most recently" is when a branch met, so minutes that are entered late don't undo a later decision. Of two votes on one day, the one entered last is the later.
-- A defeat takes no support away, even from a wording that the branch once carried. Only carrying another wording moves it, and there's no motion to rescind.
+- "Most recently" and "since" go by when a branch met, so minutes that are entered late don't undo a later decision. Of two votes on one day, the one entered last is the later.
+- A defeat takes no support away, even from a wording that the branch once carried. It takes carrying another wording, or a motion to rescind. After that a branch may carry any wording again.
+- The record labels a motion "To rescind", and the vote that it undid reads "Carried, since rescinded". A carried motion reads "Carried, but had no effect" if late minutes or a strike mean that its branch wasn't then counting toward that wording.
+- Among those who could qualify a wording, a branch that rescinded it is marked "(rescinded it)" until it next votes on adopting it.
+- A wording's screen offers a motion to rescind to any branch that has a standing vote which carried it, since the motion may be from an earlier day.
+- Any member can print any branch's paper for the latest annual meeting. It has every wording that isn't unticked, and marks those that the branch counts toward and, until voting closes, those that it would qualify. Ticks aren't kept.
+- The paper and every form for a vote show the words' check code. It's the same just when the words are.
+- Minutes have one day and 1 to 200 lines. Each line is judged as if it were entered alone, after those above it, and a refusal names the first that fails.
+- A line whose wording has been edited since it was chosen is refused, until the secretary says that the meeting voted on the new words.
+- Once every line is filled in, the minutes' form says where the branch will end up on each resolution, and which wordings will become qualified or fall short. It leaves out changes that a later line undoes.
+- Minutes are refused as a double entry if their lines on any one resolution repeat, in order, the branch's last standing entries on it for that day. Notes aren't compared.
 - The general secretary sets how many branches are needed for each annual meeting, and can change that until it has been held.
 - The screen of annual meetings lists each change to a meeting's closing day or number needed, oldest first, with the old and new values, its day and its signer. A save that changes both gives two lines, and other changes give none. Nor do those that were made under an earlier release.
 - A placed wording that loses branches is held back: it has no item number and isn't printed. It returns to its place if it qualifies again.
@@ -55,17 +70,18 @@ Each says what the app does today.
 - A closing day can't be moved once the next meeting has been called, even if the server's clock is set back.
 - A vote that an earlier release saved still counts, however it's dated, and doesn't block a change to its meeting that leaves the closing day alone.
 - Spacing and line breaks don't make words different, unless they split a word or a number. Nor do invisible characters, ligatures, or the style of quotation marks or of an ellipsis. Capitals and other punctuation do, even a single quotation mark in place of a double one.
-- A hyphen, two hyphens together, any dash and a minus sign are all the same mark, though each is shown as it was typed.
+- A hyphen, two hyphens together, any dash and a minus sign are all the same mark, though each is shown as it was typed. So is any run of dashes, however it's spaced.
 - Two wordings or branches that an earlier release told apart stay apart, and each counts as it did.
 - A variation that's entered as a new resolution by mistake is a resolution of its own, so a branch can count toward both. Once it has a vote, even one that's struck out, it can't be withdrawn, and its words can't be entered under the right resolution.
 - There's no limit on what one branch enters, and no other branch can remove it.
 - A wording that has a variation can't be edited or withdrawn either, since the variation was written against it.
-- Cancel keeps an unsent resolution or variation on the device. It's back when its form next opens, with a button to discard it.
+- Cancel keeps an unsent resolution, variation or set of minutes on the device. It's back when its form next opens, with a button to discard it.
 - Wordings are lettered in the order they were proposed. A withdrawn one's letter isn't used again, and withdrawing the original withdraws the resolution.
 - A family tree is drawn 30 generations deep. Later variations are listed beside the 30th, and each names its parent.
-- A vote can't be dated more than a year back. One that repeats the branch's last entry for that day and resolution is refused as a double entry.
+- A vote can't be dated more than a year back. One that repeats the branch's last entry for that day and resolution is refused as a double entry. A motion to rescind never repeats a vote to adopt.
 - Beside the branches that could qualify a wording, a qualified rival is flagged if it would fall short were the missing branches all to come from it.
 - A branch can't take a name that reads like another's. Names are compared as wordings are, but capitals don't count.
 - A branch can have several secretaries. It can be removed only while it has no secretary, wording or vote, so one that closes down is still listed among those that could adopt a wording.
+- A person's name may end in "(general secretary)". The record sets the real mark in bold, and never a name.
 - Disabling an account ends its appointment as secretary, and enabling it doesn't bring that back. It can't be appointed while it's disabled.
 - Branches are shown by their present names, even in an earlier year's record. So is the signer of a vote or a strike that an earlier release saved, with no role.
