@@ -5,6 +5,9 @@ part forecasts
 
 import time
 
+// What a motion would do with its wording.
+pub type Purpose = adopt | rescind
+
 // One branch's vote on one wording. `entry` goes up with each vote that's recorded.
 pub data Vote {
   entry: Int,
@@ -14,6 +17,7 @@ pub data Vote {
   in_favour: Int,
   against: Int,
   is_struck: Bool = false,
+  purpose: Purpose = :adopt,
 }
 
 pub fn Vote.is_carried(self) -> Bool { @in_favour > @against }
@@ -23,13 +27,36 @@ pub fn Vote.is_after(self, other: Vote) -> Bool {
   @held_on > other.held_on or (@held_on == other.held_on and @entry > other.entry)
 }
 
-// The claims use this, and not the functions above, so that they'd notice a slip in those.
-spec fn was_carried_by(vote: Vote, branch_id: Str) -> Bool {
+// Whether this is a carried motion to rescind what that vote adopted.
+pub fn Vote.undoes(self, adoption: Vote) -> Bool {
+  @purpose is :rescind
+    and not @is_struck
+    and @is_carried()
+    and @branch_id == adoption.branch_id
+    and @wording_id == adoption.wording_id
+    and @is_after(adoption)
+}
+
+// The claims use these, and not the functions above, so that they'd notice a slip in those.
+spec fn was_passed_by(vote: Vote, branch_id: Str) -> Bool {
   vote.branch_id == branch_id and vote.in_favour > vote.against and not vote.is_struck
 }
 
+spec fn was_carried_by(vote: Vote, branch_id: Str) -> Bool {
+  vote.purpose is :adopt and was_passed_by(vote, branch_id)
+}
+
+spec fn is_rescinded(votes: [Vote], adoption: Vote) -> Bool {
+  any vote in votes {
+    vote.purpose is :rescind
+      and was_passed_by(vote, adoption.branch_id)
+      and vote.wording_id == adoption.wording_id
+      and (vote.held_on, vote.entry) > (adoption.held_on, adoption.entry)
+  }
+}
+
 // The vote by which a branch most recently carried a wording, or none if it has carried none.
-pub fn counted_vote(votes: [Vote], branch_id: Str) -> Vote? {
+pub fn last_carried(votes: [Vote], branch_id: Str) -> Vote? {
   claim (result is none) == (every vote in votes { not was_carried_by(vote, branch_id) })
   claim if result is some(counted) { votes.has(counted) and was_carried_by(counted, branch_id) }
   claim if result is some(counted) {
@@ -43,6 +70,7 @@ pub fn counted_vote(votes: [Vote], branch_id: Str) -> Vote? {
   var latest: Vote? = none
   for vote in votes {
     if vote.branch_id != branch_id or vote.is_struck or not vote.is_carried() { continue }
+    if vote.purpose is :rescind { continue }
     if latest is some(so_far) and so_far.is_after(vote) { continue }
     latest = vote
   }
@@ -50,9 +78,27 @@ pub fn counted_vote(votes: [Vote], branch_id: Str) -> Vote? {
   latest
 }
 
+// The vote by which a branch counts toward a wording. If that's rescinded, no earlier one counts.
+pub fn counted_vote(votes: [Vote], branch_id: Str) -> Vote? {
+  claim if last_carried(votes, branch_id) is some(last) and not is_rescinded(votes, last) {
+    result == last
+  } else {
+    result is none
+  }
+
+  last = try last_carried(votes, branch_id)
+  if votes.any(it => it.undoes(last)) { none } else { last }
+}
+
 // The id of the one wording that a branch counts toward.
 pub fn backed_wording(votes: [Vote], branch_id: Str) -> Text? {
   counted_vote(votes, branch_id)?.wording_id
+}
+
+// Whether the motion's branch counted toward its wording on its day, after that day's earlier
+// votes.
+pub fn could_rescind(votes: [Vote], motion: Vote) -> Bool {
+  backed_wording(votes.filter(it => motion.is_after(it)), motion.branch_id) == motion.wording_id
 }
 
 // The branches that count toward a wording, in the order that they're given. The proofs go by this,

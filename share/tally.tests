@@ -5,6 +5,10 @@ fn cast(entry: Int, branch_id: Str, wording_id: Str, day: Int, in_favour: Int = 
   Vote { entry, branch_id, wording_id, held_on, in_favour, against: 5 }
 }
 
+fn rescind(entry: Int, wording_id: Str, day: Int, in_favour: Int = 9) -> Vote {
+  Vote { ..cast(entry, "biggar", wording_id, day, in_favour), purpose: :rescind }
+}
+
 test "a branch's support moves to the wording that it carries next, and nobody else's does" {
   votes = [cast(1, "biggar", "A", 4), cast(2, "unity", "A", 5), cast(3, "biggar", "B", 6)]
   expect supporters(votes, three_branches, "A") == ["unity"]
@@ -31,6 +35,28 @@ test "a defeat or a tie moves no support, on any wording" {
 test "striking out a vote puts the branch back where it was" {
   struck = Vote { ..cast(2, "biggar", "B", 9), is_struck: true }
   expect backed_wording([cast(1, "biggar", "A", 4), struck], "biggar") == "A"
+}
+
+test "a branch that rescinds its wording counts toward none, until it carries any again" {
+  votes: List<Vote> = [cast(1, "biggar", "A", 4), cast(2, "biggar", "B", 6), rescind(3, "B", 6)]
+  expect backed_wording(votes, "biggar") is none
+
+  again = each("A", "B")
+  expect backed_wording(votes + [cast(4, "biggar", again, 6)], "biggar") == again
+  expect backed_wording(votes + [cast(4, "biggar", again, 5)], "biggar") is none
+}
+
+test "only the branch's own later motion, carried and standing, rescinds its wording" {
+  idle = each(
+    rescind(2, "A", 9, in_favour: 5),
+    rescind(2, "A", 3),
+    rescind(2, "B", 9),
+    Vote { ..rescind(2, "A", 9), is_struck: true },
+    Vote { ..rescind(2, "A", 9), branch_id: "unity" },
+  )
+
+  expect backed_wording([cast(1, "biggar", "A", 4), idle], "biggar") == "A"
+  expect backed_wording([idle], idle.branch_id) is none
 }
 
 test "a wording hinges on a branch only when it's one short, and that branch isn't counted yet" {

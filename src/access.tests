@@ -73,6 +73,7 @@ fn do_some_business(office: Office, secretary: Secretary, name: Str) {
   office.client.send(Server.agenda.move(original.id, varied.wording_id))
   _ = office.client.send(Server.agenda.set_heading(original.id, Edit.of("", "Cars for {name}")))
 
+  secretary.rescind(original, "2027-02-13")
   latest = secretary.client.send(Server.resolutions.one(original.resolution_id)).entries[0].vote
   secretary.client.send(Server.votes.strike_out(latest.entry, "Wrong day, says {name}"))
   secretary.client.send(

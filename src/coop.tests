@@ -99,6 +99,14 @@ pub fn Secretary.defeat(self, proposal: Proposal, held_on: Str) {
   @client.send(@recording(proposal, minutes_of(held_on, in_favour: 4, against: 9)))
 }
 
+pub fn Secretary.rescinding(self, proposal: Proposal, minutes: Minutes) -> ExportCall<()> {
+  Server.votes.record(proposal.seen(), @branch(), minutes, :rescind)
+}
+
+pub fn Secretary.rescind(self, proposal: Proposal, held_on: Str) {
+  @client.send(@rescinding(proposal, minutes_of(held_on, in_favour: 9, against: 4)))
+}
+
 // How many branches count toward each of the resolution's wordings.
 pub fn Office.counts(self, proposal: Proposal) -> List<Int> {
   @resolution(proposal).wordings.map(it => Int(it.support.branch_ids.size))

@@ -5,9 +5,28 @@ part of state
 // Whether this entry is a vote, still standing, by which the branch carried any of these wordings.
 spec fn State.is_carrying(self, entry: Entry, branch_id: Str, resolution_id: Str) -> Bool {
   entry.branch_id == branch_id
+    and entry.purpose is :adopt
     and entry.minutes.in_favour > entry.minutes.against
     and entry.strike is none
     and @wordings.row(entry.wording_id)?.resolution_id == resolution_id
+}
+
+// Whether this entry is a motion, carried and still standing, by which the branch rescinded these.
+spec fn is_rescinding(entry: Entry, branch_id: Str, wording_id: Str) -> Bool {
+  entry.branch_id == branch_id
+    and entry.purpose is :rescind
+    and entry.minutes.in_favour > entry.minutes.against
+    and entry.strike is none
+    and entry.wording_id == wording_id
+}
+
+spec fn State.is_since_rescinded(self, number: Int) -> Bool {
+  entry = @entries.row(number) else return false
+  any other_number: Int {
+    @entries.row(other_number) is some(other)
+      and is_rescinding(other, entry.branch_id, entry.wording_id)
+      and (other.minutes.held_on, other_number) > (entry.minutes.held_on, number)
+  }
 }
 
 spec fn State.is_latest_carrying(self, number: Int, branch_id: Str, resolution_id: Str) -> Bool {
@@ -19,12 +38,14 @@ spec fn State.is_latest_carrying(self, number: Int, branch_id: Str, resolution_i
   }
 }
 
-// A branch counts only toward the one wording of a resolution that it most recently carried.
+// A branch counts only toward the one wording of a resolution that it most recently carried,
+// unless it has since rescinded that.
 spec fn State.counts_toward(self, branch_id: Str, wording_id: Str) -> Bool {
   wording = @wordings.row(wording_id) else return false
   any number: Int {
     @entries.row(number)?.wording_id == wording_id
       and @is_latest_carrying(number, branch_id, wording.resolution_id)
+      and not @is_since_rescinded(number)
   }
 }
 
@@ -56,6 +77,7 @@ pub proof fn no_support_is_borrowed(db: State, one: Str, other: Str) {
       db.entries.row(number) is some(entry)
         and entry.branch_id == id
         and entry.wording_id == one
+        and entry.purpose is :adopt
         and entry.minutes.in_favour > entry.minutes.against
         and entry.strike is none
     }
@@ -96,6 +118,13 @@ pub fn State.is_qualified(self, wording_id: Str) -> Bool {
 
   wording = @wordings.get(wording_id) else return false
   @support(@stances_on(wording.resolution_id), wording_id, wording).is_qualified()
+}
+
+// Whether the motion's branch counted toward its wording on its day, after that day's earlier
+// votes.
+pub fn State.could_rescind(self, motion: Vote) -> Bool {
+  wording = @wordings.get(motion.wording_id) else return false
+  tally.could_rescind(@votes_on(wording.resolution_id), motion)
 }
 
 fn State.support(self, stances: [Stance], id: Str, wording: Wording) -> Support {
@@ -160,6 +189,7 @@ spec fn is_copy_of(vote: Vote, entry: Entry) -> Bool {
     and vote.in_favour == in_favour
     and vote.against == against
     and vote.is_struck == (entry.strike is not none)
+    and vote.purpose == entry.purpose
 }
 
 spec fn State.is_entry_on(self, number: Int, resolution_id: Str) -> Bool {

@@ -9,17 +9,40 @@ import ./overview
 import ./votes
 
 // `branch` and `wording` are positions in the scene's lists.
-data Line { branch: Int, wording: Int, day: Int, is_carried: Bool, is_struck: Bool = false }
+data Line {
+  branch: Int,
+  wording: Int,
+  day: Int,
+  is_carried: Bool,
+  is_rescinding: Bool,
+  is_struck: Bool = false,
+}
 
-fn clerks_counts(lines: [Line], proposals: [Proposal]) -> List<Int> {
+// The wording that each branch counts toward, by the branch and the resolution.
+fn clerks_slips(lines: [Line], proposals: [Proposal]) -> Map<(Int, Text), Int> {
   var slips = Map<(Int, Text), Int>()
   for line in lines.sorted_by(it => it.day) {
-    if line.is_carried and not line.is_struck {
-      slips[(line.branch, proposals[line.wording].resolution_id)] = line.wording
+    if not line.is_carried or line.is_struck { continue }
+    slip = (line.branch, copy proposals[line.wording].resolution_id)
+    if not line.is_rescinding {
+      slips[slip] = line.wording
+    } else if slips.get(slip) == line.wording {
+      _ = slips.swap_remove(slip)
     }
   }
 
+  slips
+}
+
+fn clerks_counts(lines: [Line], proposals: [Proposal]) -> List<Int> {
+  slips = clerks_slips(lines, proposals)
   List.filled_by(proposals.size, wording => Int(slips.values().count(it => it == wording)))
+}
+
+fn clerk_accepts(lines: [Line], proposals: [Proposal], line: Line) -> Bool {
+  slips = clerks_slips(lines.filter(it => it.day <= line.day), proposals)
+  not line.is_rescinding
+    or slips.get((line.branch, proposals[line.wording].resolution_id)) == line.wording
 }
 
 test "the server counts as a clerk would" with scenarios {
@@ -33,8 +56,8 @@ test "the server counts as a clerk would" with scenarios {
     proposals = [a, b, c, secretaries[3].propose(saying("Dry grain"))]
 
     var rng = random.new(each(0..8)), lines = List<Line>()
-    for step in 0..40 {
-      if step % 4 == 3 {
+    for step in 0..80 {
+      if step % 8 >= 6 {
         index = rng.below(lines.size)
         if lines[index].is_struck { continue }
         secretaries[lines[index].branch].client.send(Server.votes.strike_out(index + 1, "A slip"))
@@ -42,17 +65,33 @@ test "the server counts as a clerk would" with scenarios {
       } else {
         // No two votes have the same count, so none is taken for a double entry.
         margin = rng.below(6) - 1
-        line = Line {
+        var line = Line {
           branch: rng.below(4),
           wording: rng.below(4),
           day: rng.below(4) + 1,
           is_carried: margin > 0,
+          is_rescinding: step % 2 == 1,
+        }
+
+        // A motion names a wording that its branch has voted on, or too few would be accepted.
+        if line.is_rescinding {
+          earlier = copy lines[rng.below(lines.size)]
+          line = Line { ..line, branch: earlier.branch, wording: earlier.wording }
         }
 
         minutes = minutes_of("2027-02-0{line.day}", in_favour: step + 1 + margin, against: step + 1)
-        secretary = secretaries[line.branch]
-        secretary.client.send(secretary.recording(proposals[line.wording], minutes))
-        lines.push(line)
+        (secretary, proposal) = (secretaries[line.branch], proposals[line.wording])
+        reply = secretary.client.post_call(
+          if line.is_rescinding {
+            secretary.rescinding(proposal, minutes)
+          } else {
+            secretary.recording(proposal, minutes)
+          }
+        )
+
+        is_accepted = clerk_accepts(lines, proposals, line)
+        expect if is_accepted { reply.status() == 200 } else { reply.contains("couldn't rescind") }
+        if is_accepted { lines.push(line) }
       }
 
       check_counts(office, proposals, clerks_counts(lines, proposals))

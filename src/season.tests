@@ -6,7 +6,8 @@
 //
 // Unity carried A before B. Rosetown defeated A, and Weyburn's vote for C was struck out.
 import ../share/words { Words }
-import ./coop { Office, Proposal, Secretary, open_office }
+import ./agenda
+import ./coop { Office, Proposal, Secretary, open_office, saying }
 import ./votes
 
 pub data Season {
@@ -72,3 +73,37 @@ pub fn winter() -> Season {
   )
   Season { office, secretaries, rail: [a, b, c, d], drying, grading }
 }
+
+// A smaller season. A wording needs three branches, and Rosetown hasn't voted.
+// - Biggar, Kindersley and Unity carried Rail A on November 18.
+// - Melfort, Tisdale and Unity carried Rail B on January 20, and it's placed. Unity's is entry 6.
+// - Melfort and Tisdale carried Dryers A on January 20.
+pub data Prairie {
+  office: Office,
+  biggar: Secretary,
+  rosetown: Secretary,
+  unity: Secretary,
+  rail_a: Proposal,
+  rail_b: Proposal,
+  dryers: Proposal,
+}
+
+pub fn prairie() -> Prairie {
+  office = open_office(branches_needed: 3)
+  [biggar, kindersley, melfort, rosetown, tisdale, unity] = [
+    "Biggar", "Kindersley", "Melfort", "Rosetown", "Tisdale", "Unity",
+  ].map(name => office.add_branch(name)) else panic("there are six")
+
+  rail_a = biggar.propose(Words { title: "Rail", text: rail_text })
+  raised = Words { title: "Raises the penalty", text: rail_text.replace("$100", "$250") }
+  rail_b = melfort.vary(rail_a, raised)
+  dryers = tisdale.propose(saying("Dryers"))
+  for branch in [biggar, kindersley, unity] { branch.carry(rail_a, "2026-11-18") }
+  for branch in [melfort, tisdale, unity] { branch.carry(rail_b, "2027-01-20") }
+  for branch in [melfort, tisdale] { branch.carry(dryers, "2027-01-20") }
+  office.client.send(Server.agenda.place(rail_b.id))
+  Prairie { office, biggar, rosetown, unity, rail_a, rail_b, dryers }
+}
+
+// Those of Rail's wordings, and then that of Dryers.
+pub fn Prairie.counts(self) -> List<Int> { @office.counts(@rail_a) + @office.counts(@dryers) }

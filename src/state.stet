@@ -13,7 +13,7 @@ import server/members
 import server/saved_state
 import server/store
 import ../share/schedules { Phase, Schedule, Terms, today }
-import ../share/tally { Stance, Support, Vote }
+import ../share/tally { Purpose, Stance, Support, Vote }
 import ../share/words { Words, comparable }
 import ./people
 import ./roles { Role }
@@ -119,6 +119,7 @@ pub data Entry {
   minutes: Minutes,
   recorded: Signature,
   strike: Strike? = none,
+  purpose: Purpose = :adopt,
 }
 
 pub fn Entry.vote(self, number: Int) -> Vote {
@@ -130,6 +131,7 @@ pub fn Entry.vote(self, number: Int) -> Vote {
     in_favour: @minutes.in_favour,
     against: @minutes.against,
     is_struck: @strike is not none,
+    purpose: @purpose,
   }
 }
 

@@ -377,6 +377,20 @@ test "a vote can't be slipped in ahead of those that were entered before it" {
     == "a new vote is numbered after every other"
 }
 
+test "a motion to rescind names the wording that its branch then counted toward" {
+  rule = "a motion to rescind names the wording that its branch then counted toward"
+  motion = Entry { ..unity_vote("2027-02-10"), purpose: :rescind }
+  expect verdict("bo", db => db.entries.put(3, motion)) == saved
+  expect verdict("bo", db => db.entries.put(3, Entry { ..motion, wording_id: "4" })) == rule
+  expect verdict("bo", db => db.entries.put(3, Entry {
+    ..motion,
+    minutes: minutes_of("2027-02-09"),
+  })) == rule
+
+  expect verdict("bo", db => for number in [3, 4] { db.entries.put(number, motion) }) == rule
+  expect verdict("bo", db => db.entries.put(1, motion)).contains("never changed")
+}
+
 fn closing(closes_on: time.Date) -> Meeting {
   Meeting { schedule: Schedule { ..march_schedule(1), closes_on } }
 }

@@ -3,6 +3,7 @@ import calls { Seen }
 import time
 import server/backend { Tx, User }
 import ../share/schedules { spelled_out, today }
+import ../share/tally { Purpose }
 import ./access
 import ./state { Entry, State, Strike }
 import ./wordings { Motion }
@@ -19,12 +20,13 @@ export mutation record(
   seen: Seen<Motion>,
   branch: Seen<Text?>,
   minutes: Minutes,
+  purpose: Purpose = :adopt,
 ) {
   // A vote lands on the very words that its secretary read, for the branch that their form named.
   claim if succeeds {
     db.wordings.row(seen.value.id)?.words == seen.value.words
       and branch.value is some(branch_id)
-      and is_entered(old db, db, branch_id, seen.value.id, minutes)
+      and is_entered(old db, db, branch_id, seen.value.id, minutes, purpose)
   }
 
   // A server that refused every vote would keep all the rules, so this says when it mustn't.
@@ -35,7 +37,8 @@ export mutation record(
       and branch.value == own
       and is_from_past_year(minutes, tx.now)
       and is_after_earlier_meetings(old db, saved.meeting_id, minutes.held_on)
-      and not has_standing_vote(old db, own, seen.value.id, minutes.held_on) {
+      and not has_standing_vote(old db, own, seen.value.id, minutes.held_on, purpose)
+      and purpose is :adopt {
     succeeds
   }
 
@@ -47,21 +50,37 @@ export mutation record(
     message: "This wording has been edited since you read it. Check it against your minutes.",
   )
 
-  enter(edit db, tx, branch_id, wording_id, minutes)
+  enter(edit db, tx, branch_id, wording_id, minutes, purpose)
 }
 
 // Adds a vote to the record, once the caller has found which branch the user acts for.
-pub fn enter(edit db: State, tx: Tx, branch_id: Str, wording_id: Str, minutes: Minutes) {
-  claim if succeeds { is_entered(old db, db, branch_id, wording_id, minutes) }
+pub fn enter(
+  edit db: State,
+  tx: Tx,
+  branch_id: Str,
+  wording_id: Str,
+  minutes: Minutes,
+  purpose: Purpose,
+) {
+  claim if succeeds {
+    is_entered(old db, db, branch_id, wording_id, minutes, purpose)
+  }
 
   wording = db.wordings.get(wording_id) else panic("the caller has found or added it")
   check_date(minutes, db.earlier_closing_day(wording.meeting_id), tx.now)
-  entry = Entry { branch_id, wording_id, minutes, recorded: access.signature(db, tx) }
+  entry = Entry { branch_id, wording_id, minutes, recorded: access.signature(db, tx), purpose }
   if is_double_entry(db, wording.resolution_id, entry) {
     fail calls.invalid("That vote has already been recorded.")
   }
 
-  db.entries.insert(db.next_entry_number(), entry)
+  number = db.next_entry_number()
+  if purpose is :rescind and not db.could_rescind(entry.vote(number)) {
+    fail calls.invalid(
+      "Your branch wasn't counting toward this wording on {spelled_out(minutes.held_on)}, so it couldn't rescind it."
+    )
+  }
+
+  db.entries.insert(number, entry)
 }
 
 // Whether the record has gained this vote, and nothing else.
@@ -71,6 +90,7 @@ pub spec fn is_entered(
   branch_id: Str,
   wording_id: Str,
   minutes: Minutes,
+  purpose: Purpose,
 ) -> Bool {
   any number: Int {
     before.entries.row(number) is none
@@ -79,6 +99,7 @@ pub spec fn is_entered(
       and entry.branch_id == branch_id
       and entry.wording_id == wording_id
       and entry.minutes == minutes
+      and entry.purpose == purpose
   }
 }
 
@@ -92,12 +113,19 @@ spec fn is_after_earlier_meetings(db: State, meeting_id: Text, day: time.Date) -
   }
 }
 
-spec fn has_standing_vote(db: State, branch_id: Str, wording_id: Str, day: time.Date) -> Bool {
+spec fn has_standing_vote(
+  db: State,
+  branch_id: Str,
+  wording_id: Str,
+  day: time.Date,
+  purpose: Purpose,
+) -> Bool {
   any number: Int {
     db.entries.row(number) is some(entry)
       and entry.branch_id == branch_id
       and entry.wording_id == wording_id
       and entry.minutes.held_on == day
+      and entry.purpose == purpose
       and entry.strike is none
   }
 }
@@ -123,15 +151,16 @@ fn check_date(minutes: Minutes, earlier_closing_day: time.Date?, now: Moment) {
 // compared, since a meeting can carry one wording, then another, and then go back to the first.
 fn is_double_entry(db: State, resolution_id: Str, entry: Entry) -> Bool {
   claim if result {
-    has_standing_vote(db, entry.branch_id, entry.wording_id, entry.minutes.held_on)
+    has_standing_vote(db, entry.branch_id, entry.wording_id, entry.minutes.held_on, entry.purpose)
   }
 
-  Entry { branch_id, wording_id, minutes, .. } = entry
+  Entry { branch_id, wording_id, minutes, purpose, .. } = entry
   votes = db.votes_on(resolution_id)
   last = votes.last_where(
     it => it.branch_id == branch_id and it.held_on == minutes.held_on and not it.is_struck
   ) else return false
   last.wording_id == wording_id
+    and last.purpose == purpose
     and last.in_favour == minutes.in_favour
     and last.against == minutes.against
 }

@@ -83,7 +83,7 @@ spec fn is_saved(
 ) -> Bool {
   saved = after.wordings.row(id) else return false
   has_its_vote = if typed.minutes is some(minutes) {
-    votes.is_entered(before, after, saved.branch_id, id, minutes)
+    votes.is_entered(before, after, saved.branch_id, id, minutes, :adopt)
   } else {
     every number: Int { after.entries.row(number) == before.entries.row(number) }
   }
@@ -100,7 +100,7 @@ fn add(edit db: State, edit tx: Tx, wording: Wording, minutes: Minutes?) -> Adde
   check_words_are_new(db, wording_id, wording)
   db.wordings.insert(wording_id, wording)
   if minutes is some(vote) {
-    votes.enter(edit db, tx, wording.branch_id, wording_id, vote)
+    votes.enter(edit db, tx, wording.branch_id, wording_id, vote, :adopt)
   }
 
   Added { resolution_id, wording_id, letter: letter(number) }
