@@ -101,6 +101,24 @@ pub fn could_rescind(votes: [Vote], motion: Vote) -> Bool {
   backed_wording(votes.filter(it => motion.is_after(it)), motion.branch_id) == motion.wording_id
 }
 
+// The entry numbers of each motion to rescind that had an effect, and of the vote that it undid.
+// This goes through the votes once, where asking `could_rescind` of each would be too slow.
+pub fn rescinded_pairs(votes: [Vote]) -> Set<Int> {
+  var counted = Map<Text, Vote>(), paired = Set<Int>()
+  for vote in votes.sorted_by(it => (it.held_on, it.entry)) {
+    if vote.is_struck or not vote.is_carried() { continue }
+    if vote.purpose is :adopt {
+      counted[vote.branch_id] = vote
+    } else if counted.get(vote.branch_id) is some(adoption) and vote.undoes(adoption) {
+      _ = paired.add(adoption.entry)
+      _ = paired.add(vote.entry)
+      _ = counted.swap_remove(vote.branch_id)
+    }
+  }
+
+  paired
+}
+
 // The branches that count toward a wording, in the order that they're given. The proofs go by this,
 // and the server gets the same answer from `stances`.
 pub fn supporters(votes: [Vote], branch_ids: [Text], wording_id: Str) -> List<Text> {

@@ -59,6 +59,35 @@ test "only the branch's own later motion, carried and standing, rescinds its wor
   expect backed_wording([idle], idle.branch_id) is none
 }
 
+// There are few branches, wordings and days, so that votes often meet and tie.
+type Day = Int where 1 <= it <= 3
+
+data Drawn { is_biggar: Bool, is_a: Bool, day: Day, purpose: Purpose, fate: Fate }
+type Fate = carried | tied | struck
+
+fn as_votes(drawn: [Drawn]) -> List<Vote> {
+  List.filled_by(drawn.size, i => {
+    Drawn { is_biggar, is_a, day, purpose, fate } = drawn[i]
+    branch_id = if is_biggar { "biggar" } else { "unity" }
+    vote =
+      cast(i + 1, branch_id, if is_a { "A" } else { "B" }, day, if fate is :tied { 5 } else { 9 })
+    Vote { ..vote, purpose, is_struck: fate is :struck }
+  })
+}
+
+test "a motion is paired with just the vote that its branch was counting by" (drawn: [Drawn; 16]) {
+  votes = as_votes(drawn)
+  var expected = List<Int>()
+  for motion in votes {
+    if motion.purpose is :adopt or motion.is_struck or not motion.is_carried() { continue }
+    undone = counted_vote(votes.filter(it => motion.is_after(it)), motion.branch_id) else continue
+    if undone.wording_id == motion.wording_id { expected.extend([undone.entry, motion.entry]) }
+  }
+
+  paired = rescinded_pairs(votes)
+  expect paired.size == expected.size and expected.all(it => paired.has(it))
+}
+
 test "a wording hinges on a branch only when it's one short, and that branch isn't counted yet" {
   for (needed, shortfall, hinges) in [(1, 0, false), (2, 0, false), (3, 1, true), (4, 2, false)] {
     support = Support { branch_ids: ["biggar", "unity"], needed }

@@ -1,9 +1,11 @@
 // Motions to rescind, in the smaller season that's described in season.tests.
+import test_tabs { BrowserTab, css }
 import server/scenarios { wait }
 import ./account { joined }
 import ./agenda
 import ./coop { Office, minutes_of }
 import ./main { play }
+import ./resolutions { record_rows }
 import ./season { prairie }
 import ./votes
 
@@ -78,5 +80,77 @@ test "a motion to rescind takes a secretary, a day that has come, and an open me
     wait(72h)
     expect unity.client.send(rescinding) fails e and e.message.contains("Voting has closed")
     expect season.counts() == [2, 3, 2]
+  })
+}
+
+// ## Through the page
+
+fn unity_rows(tab: BrowserTab) -> List<Text> {
+  record_rows(tab).filter_map(row => row.strip_prefix("Unity | ").map(rest => Text(rest)))
+}
+
+test "the record shows a motion to rescind and the vote that it undid, until it's struck out"
+    with test_tabs {
+  play(() => {
+    season = prairie()
+    season.unity.rescind(season.rail_b, "2027-02-20")
+    tab = season.unity.client.open_tab(season.rail_b.address)
+    expect unity_rows(tab) == [
+      "Feb 20, 2027 | To rescind B | 9–4 | Carried",
+      "Jan 20, 2027 | B | 12–3 | Carried, since rescinded",
+      "Nov 18, 2026 | A | 12–3 | Carried, since replaced",
+    ]
+    expect tab.texts(css(".camp h3, .camp li")) == [
+      "Not counting toward any wording", "Rosetown", "Unity (rescinded it)",
+      "Would leave A", "Biggar", "Kindersley",
+    ]
+
+    tab.click("Strike out the motion of Feb 20, 2027 to rescind B")
+    tab.type("Reason", "It was only tabled")
+    tab.click("Strike it out")
+    expect unity_rows(tab)[..2]
+      == ["Feb 20, 2027 | To rescind B | 9–4 | Struck out", "Jan 20, 2027 | B | 12–3 | Carried"]
+  })
+}
+
+test "a branch is marked as having rescinded a wording until it next votes on adopting it"
+    with test_tabs {
+  play(() => {
+    season = prairie()
+    season.unity.rescind(season.rail_b, "2027-02-20")
+    season.unity.defeat(season.rail_b, "2027-02-19")
+    season.unity.carry(season.rail_a, "2027-02-21")
+    tab = season.office.client.open_tab(season.rail_b.address)
+    expect tab.texts(css(".camp li")).last() == "Unity (rescinded it)"
+    expect unity_rows(tab)[3] == "Jan 20, 2027 | B | 12–3 | Carried, since rescinded"
+
+    season.unity.defeat(season.rail_b, "2027-02-22")
+    tab.reload()
+    expect tab.texts(css(".camp li")).last() == "Unity (defeated it)"
+  })
+}
+
+test "a tied motion to rescind is defeated, which isn't a defeat of its wording" with test_tabs {
+  play(() => {
+    season = prairie()
+    season.unity.client.send(season.unity.rescinding(season.rail_b, minutes_of("2027-02-20", 6, 6)))
+    tab = season.office.client.open_tab(season.rail_b.address)
+    expect unity_rows(tab)[0] == "Feb 20, 2027 | To rescind B | 6–6 | Defeated"
+    expect tab.texts(css(".supporters li")) == ["Melfort", "Tisdale", "Unity"]
+
+    season.unity.carry(season.rail_a, "2027-02-21")
+    tab.reload()
+    expect tab.texts(css(".camp li")).last() == "Unity"
+  })
+}
+
+test "a strike can leave a motion to rescind with no effect" with test_tabs {
+  play(() => {
+    season = prairie()
+    season.unity.rescind(season.rail_b, "2027-02-20")
+    season.unity.client.send(Server.votes.strike_out(6, "We had no quorum"))
+    tab = season.office.client.open_tab(season.rail_b.address)
+    expect unity_rows(tab)[0] == "Feb 20, 2027 | To rescind B | 9–4 | Carried, but had no effect"
+    expect season.counts() == [3, 2, 2] and tab.texts(css(".camp li")).last() == "Unity"
   })
 }

@@ -22,8 +22,10 @@ pub data Wording {
   may_edit: Bool,
 }
 
-// What a vote counts for now. One that was carried is superseded once its branch carries another.
-pub type Effect = counted | superseded | defeated | struck
+// What a vote counts for now. One that was carried is superseded once its branch carries another,
+// unless it was `rescinded` first. A carried motion to rescind either `rescinds` or has
+// `no_effect`.
+pub type Effect = counted | superseded | rescinded | rescinds | no_effect | defeated | struck
 
 // `strike` says who struck the vote out, and why.
 pub data Entry {
@@ -154,13 +156,14 @@ fn effects_of(votes: [Vote]) -> List<Effect> {
     }
   }
 
+  paired = tally.rescinded_pairs(votes)
   votes.map(vote => {
     if vote.is_struck { return Effect.struck }
     if not vote.is_carried() { return :defeated }
-    if counted.get(vote.branch_id) is some(latest) and latest == vote {
-      :counted
-    } else {
-      :superseded
+    if counted.get(vote.branch_id) is some(latest) and latest == vote { return :counted }
+    match vote.purpose {
+      :adopt => if paired.has(vote.entry) { :rescinded } else { :superseded }
+      :rescind => if paired.has(vote.entry) { :rescinds } else { :no_effect }
     }
   })
 }

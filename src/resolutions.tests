@@ -130,7 +130,7 @@ test "once voting has closed, nobody is said to be able to qualify a wording" {
 }
 
 // The first five cells of each row of the record.
-fn record_rows(tab: BrowserTab) -> List<Text> {
+pub fn record_rows(tab: BrowserTab) -> List<Text> {
   tab.texts(css("tbody tr > :nth-child(-n+5)")).chunks(5).map(cells => cells.join(" | "))
 }
 

@@ -30,7 +30,7 @@ view BranchScreen(id: Text) at "/branches/{id}" in Shell {
   <section class="carried">
     <h2>"Resolutions that it has carried"</h2>
     if @carried.is_empty() {
-      <p class="empty">"It hasn't carried any for this annual meeting."</p>
+      <p class="empty">"It doesn't count toward any for this annual meeting."</p>
     }
     <ResolutionList resolutions={@carried} branch_id={id} name={name}/>
   </section>

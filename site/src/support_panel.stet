@@ -1,6 +1,6 @@
 // Which branches count toward a wording, and which could qualify it by adopting it.
 import ../../src/branches { Branch }
-import ../../src/resolutions { Resolution, Wording }
+import ../../src/resolutions { Effect, Resolution, Wording }
 import ./marks { Letter }
 import ./phrases
 import ./prospects { Camp, backers_of, camps, outlook }
@@ -57,7 +57,7 @@ pub view SupportPanel(resolution: Resolution, wording: Wording) {
 fn margin(resolution: Resolution, spare: Int) -> Text {
   if spare > 0 { return "It has {phrases.branch_count(spare)} to spare." }
   if resolution.meeting.phase is not :open { return "It has just the branches that it needs." }
-  "It has none to spare. If one of these branches carries another wording, it falls short."
+  "It has none to spare. If one of these branches rescinds it or carries another wording, it falls short."
 }
 
 view Prospects(resolution: Resolution, wording: Wording, shortfall: Int) {
@@ -76,7 +76,11 @@ view Prospects(resolution: Resolution, wording: Wording, shortfall: Int) {
         for branch in camp.members {
           <li>
             {branch.name}
-            if has_defeated(resolution, wording, branch) { <small>" (defeated it)"</small> }
+            match last_decision(resolution, wording, branch) {
+              some(:defeated) => <small>" (defeated it)"</small>
+              some(:rescinds) => <small>" (rescinded it)"</small>
+              else => {}
+            }
           </li>
         }
       </ul>
@@ -100,11 +104,14 @@ view CampHeading(camp: Camp) {
   </h3>
 }
 
-// Whether the wording was lost the last time that this branch voted on it.
-fn has_defeated(resolution: Resolution, wording: Wording, branch: Branch) -> Bool {
-  votes = resolution.entries.map(entry => entry.vote).filter(vote => {
-    vote.branch_id == branch.id and vote.wording_id == wording.id and not vote.is_struck
+// What came of it the last time that this branch rescinded the wording, or voted on adopting it.
+fn last_decision(resolution: Resolution, wording: Wording, branch: Branch) -> Effect? {
+  decisions = resolution.entries.filter(it => {
+    it.vote.branch_id == branch.id
+      and it.vote.wording_id == wording.id
+      and not it.vote.is_struck
+      and (it.vote.purpose is :adopt or it.effect is :rescinds)
   })
 
-  votes.max_by(vote => (vote.held_on, vote.entry)) is some(last) and not last.is_carried()
+  decisions.max_by(it => (it.vote.held_on, it.vote.entry))?.effect
 }

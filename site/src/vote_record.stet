@@ -30,7 +30,10 @@ pub view VoteRecord(entries: List<Entry>) {
       view cell(entry, field) {
         match field {
           "vote.held_on" => "{locale.date(entry.vote.held_on)}"
-          "letter" => <Letter letter={entry.letter}/>
+          "letter" => {
+            if entry.vote.purpose is :rescind { "To rescind " }
+            <Letter letter={entry.letter}/>
+          }
           "hands" => "{entry.vote.in_favour}–{entry.vote.against}"
           "effect" => <Outcome effect={entry.effect}/>
           "note" => <Notes entry={entry}/>
@@ -55,13 +58,19 @@ pub view VoteRecord(entries: List<Entry>) {
 }
 
 fn describe(entry: Entry) -> Text {
-  "the vote of {locale.date(entry.vote.held_on)} on {entry.letter}"
+  day = locale.date(entry.vote.held_on)
+  match entry.vote.purpose {
+    :adopt => "the vote of {day} on {entry.letter}"
+    :rescind => "the motion of {day} to rescind {entry.letter}"
+  }
 }
 
 view Outcome(effect: Effect) {
   match effect {
-    :counted => <span class="status success">"Carried"</span>
+    :counted | :rescinds => <span class="status success">"Carried"</span>
     :superseded => <span class="status">"Carried, since replaced"</span>
+    :rescinded => <span class="status">"Carried, since rescinded"</span>
+    :no_effect => <span class="status">"Carried, but had no effect"</span>
     :defeated => <span class="status danger">"Defeated"</span>
     :struck => <span class="status warning">"Struck out"</span>
   }
