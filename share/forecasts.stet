@@ -9,10 +9,12 @@ spec fn is_record(votes: [Vote]) -> Bool {
   }
 }
 
-// Whether this vote carries the wording, later than any that its branch has carried so far.
+// Whether this vote carries the wording, later than any that its branch has carried so far, and
+// later than it last rescinded this one.
 spec fn is_adoption(votes: [Vote], adoption: Vote, wording_id: Str) -> Bool {
   adoption.wording_id == wording_id
     and was_carried_by(adoption, adoption.branch_id)
+    and not is_rescinded(votes, adoption)
     and every vote in votes {
       if was_carried_by(vote, adoption.branch_id) {
         (vote.held_on, vote.entry) < (adoption.held_on, adoption.entry)
@@ -90,10 +92,11 @@ pub proof fn outcome_comes_true(votes: [Vote], vote: Vote, next: [Vote]) {
   require every earlier in votes { earlier.entry < vote.entry }
 
   spec backed = backed_wording(votes, vote.branch_id)
-  claim if outcome(votes, vote) is :moves {
-    backed != vote.wording_id and have_adopted(votes, next, [vote.branch_id], vote.wording_id)
-  } else {
-    backed_wording(next, vote.branch_id) == backed
+  claim match outcome(votes, vote) {
+    :moves =>
+      backed != vote.wording_id and have_adopted(votes, next, [vote.branch_id], vote.wording_id)
+    :rescinded => backed_wording(next, vote.branch_id) is none
+    else => backed_wording(next, vote.branch_id) == backed
   }
 }
 

@@ -190,18 +190,27 @@ pub fn Support.fatal_loss(self) -> Int? {
   if @is_qualified() { @branch_ids.size - @needed + 1 } else { none }
 }
 
-// What a new vote does for its branch. One that's `too_early` was held before the vote that counts.
-pub type Outcome = tied | defeated | carried_again | too_early | moves
+// What a new vote does for its branch. One that's `too_early` was held before the vote that
+// decides. `rescinded` leaves it with no wording, whether this is the motion or was held before
+// that.
+pub type Outcome = tied | defeated | carried_again | too_early | moves | rescinded
 
 pub fn outcome(votes: [Vote], vote: Vote) -> Outcome {
   claim (result is :tied) == (vote.in_favour == vote.against)
   claim (result is :defeated) == (vote.in_favour < vote.against)
   claim (result is :carried_again)
-    == (vote.in_favour > vote.against and backed_wording(votes, vote.branch_id) == vote.wording_id)
+    == (vote.purpose is :adopt
+      and vote.in_favour > vote.against
+      and backed_wording(votes, vote.branch_id) == vote.wording_id)
 
   if vote.in_favour == vote.against { return :tied }
   if not vote.is_carried() { return :defeated }
-  counted = counted_vote(votes, vote.branch_id) else return :moves
-  if counted.wording_id == vote.wording_id { return :carried_again }
-  if counted.is_after(vote) { :too_early } else { :moves }
+  counted = counted_vote(votes, vote.branch_id)
+  if vote.purpose is :rescind {
+    return if counted is some(adoption) and vote.undoes(adoption) { :rescinded } else { :too_early }
+  }
+
+  if counted?.wording_id == vote.wording_id { return :carried_again }
+  if last_carried(votes, vote.branch_id) is some(last) and last.is_after(vote) { return :too_early }
+  if votes.any(it => it.undoes(vote)) { :rescinded } else { :moves }
 }

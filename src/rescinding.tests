@@ -7,7 +7,7 @@ import ./coop { Office, minutes_of }
 import ./main { play }
 import ./resolutions { record_rows }
 import ./season { prairie }
-import ./votes
+import ./votes { type_minutes }
 
 with scenarios
 
@@ -152,5 +152,79 @@ test "a strike can leave a motion to rescind with no effect" with test_tabs {
     tab = season.office.client.open_tab(season.rail_b.address)
     expect unity_rows(tab)[0] == "Feb 20, 2027 | To rescind B | 9–4 | Carried, but had no effect"
     expect season.counts() == [3, 2, 2] and tab.texts(css(".camp li")).last() == "Unity"
+  })
+}
+
+test "a secretary is told what a motion to rescind will do, and then it does that" with test_tabs {
+  play(() => {
+    season = prairie()
+    tab = season.unity.client.open_tab(season.rail_b.address)
+    tab.click("Record a motion to rescind")
+    for (held_on, in_favour, expected) in [
+      (
+        "2027-01-19",
+        9,
+        "Your branch wasn't counting toward these words on that day, so it couldn't rescind them.",
+      ),
+      ("2027-02-20", 4, "A tie is a defeat. Your branch still counts toward B."),
+      (
+        "2027-02-20",
+        9,
+        "Carried. Your branch won't count toward any wording. It leaves B, which will no longer be qualified.",
+      ),
+    ] {
+      type_minutes(tab, held_on, in_favour, 4)
+      expect tab.texts(css(".consequence")) == [expected]
+    }
+
+    tab.click("Record the vote")
+    expect tab.texts(css(".node .count")) == ["2 of 3", "2 of 3"]
+    expect unity_rows(tab)[0] == "Feb 20, 2027 | To rescind B | 9–4 | Carried"
+  })
+}
+
+test "a motion to rescind is offered for any wording that the branch has carried" with test_tabs {
+  play(() => {
+    season = prairie()
+    for reader in [season.biggar.client, season.office.client] {
+      expect not reader.open_tab(season.rail_b.address).is_visible("Record a motion to rescind")
+    }
+
+    tab = season.unity.client.open_tab(season.rail_a.address)
+    tab.click("Record a motion to rescind")
+    type_minutes(tab, "2026-12-10", 8, 1)
+    expect tab.texts(css(".consequence"))
+      == ["Carried, but a later vote replaces it. Your branch still counts toward B."]
+  })
+}
+
+test "a late vote doesn't undo a later motion to rescind, but can leave it with no effect"
+    with test_tabs {
+  play(() => {
+    season = prairie()
+    season.unity.rescind(season.rail_b, "2027-02-20")
+    tab = season.unity.client.open_tab(season.rail_b.address)
+    tab.click("Record our vote")
+    type_minutes(tab, "2027-02-10", 9, 1)
+    expect tab.texts(css(".consequence")) == [
+      "Carried, but your branch has since rescinded these words, so it won't count toward them.",
+    ]
+    tab.click("Record the vote")
+    expect season.counts() == [2, 2, 2]
+
+    season.unity.carry(season.rail_a, "2027-02-15")
+    tab.reload()
+    expect tab.texts(css(".node .verdict")) == ["Qualified", "One short"]
+    expect unity_rows(tab)[0] == "Feb 20, 2027 | To rescind B | 9–4 | Carried, but had no effect"
+
+    // Another late vote would give the motion its effect back, and cost A its third branch.
+    tab.click("Record our vote")
+    type_minutes(tab, "2027-02-16", 9, 1)
+    expect tab.has_text(
+      css(".consequence"),
+      "them. It leaves A, which will no longer be qualified.",
+    )
+    tab.click("Record the vote")
+    expect season.counts() == [2, 2, 2]
   })
 }

@@ -4,31 +4,39 @@ import editing { Draft }
 import time
 import widgets/dialog
 import widgets/toasts
-import ../../share/tally { Vote }
+import ../../share/tally { Purpose, Vote }
 import ../../src/resolutions { Resolution, Wording }
 import ../../src/votes { Hands, Minutes, Remark }
 import ./layout { Field }
 import ./motion_text { MotionText }
 
-pub view VoteDialog(resolution: Resolution, wording: Wording, on.close) {
+pub view VoteDialog(resolution: Resolution, wording: Wording, purpose: Purpose, on.close) {
   live decision = calls.deciding_on(wording.motion)
   live branch = calls.deciding_on(resolution.voting_for)
   var draft = Draft<Minutes>.blank()
 
   <dialog.Dialog class="roomy" aria-label="Your branch's vote" on.close={on.close()}>
-    <h2>"Your branch's vote on wording {wording.letter}"</h2>
+    <h2>
+      match purpose {
+        :adopt => "Your branch's vote on wording {wording.letter}"
+        :rescind => "Your branch's motion to rescind wording {wording.letter}"
+      }
+    </h2>
     <form
       edits={edit @draft}
-      key={wording.id}
+      key={"{wording.id} {purpose.name}"}
       on.submit={
-        await Server.votes.record(@decision.seen, @branch.seen, form)
+        await Server.votes.record(@decision.seen, @branch.seen, form, purpose: purpose)
         toasts.show("Your branch's vote has been recorded.", kind: :success)
         on.close()
       }
     >
       <div class="quoted" tabindex="0"><MotionText text={wording.motion.words.text}/></div>
       <small class="hint">
-        "If your meeting changed even one word, record a variation instead."
+        match purpose {
+          :adopt => "If your meeting changed even one word, record a variation instead."
+          :rescind => "Those in favour are those who voted to rescind it."
+        }
       </small>
       <MinutesFields
         held_on={edit @draft.held_on}
@@ -36,7 +44,12 @@ pub view VoteDialog(resolution: Resolution, wording: Wording, on.close) {
         against={edit @draft.against}
         note={edit @draft.note}
       />
-      <Consequence resolution={resolution} wording_id={wording.id} minutes={@draft.value()}/>
+      <Consequence
+        resolution={resolution}
+        wording_id={wording.id}
+        minutes={@draft.value()}
+        purpose={purpose}
+      />
       if resolution.meeting.phase is not :open {
         <p class="alert warning" role="status">"Voting has closed, so this can't be recorded."</p>
       } else if resolution.voting_for is none {
@@ -70,10 +83,23 @@ pub view MinutesFields(
 }
 
 // `wording_id` is "" for a variation that's being saved along with this vote.
-pub view Consequence(resolution: Resolution, wording_id: Str, minutes: Minutes?) {
+pub view Consequence(
+  resolution: Resolution,
+  wording_id: Str,
+  minutes: Minutes?,
+  purpose: Purpose = :adopt,
+) {
   branch_id = resolution.voting_for else return
   Minutes { held_on, in_favour, against, .. } = minutes else return
-  vote = Vote { entry: Int.max_value(), branch_id, wording_id, held_on, in_favour, against }
+  vote = Vote {
+    entry: Int.max_value(),
+    branch_id,
+    wording_id,
+    held_on,
+    in_favour,
+    against,
+    purpose,
+  }
 
   <p class="alert primary consequence" role="status">{consequence(resolution, vote)}</p>
 }
@@ -85,11 +111,27 @@ fn consequence(resolution: Resolution, vote: Vote) -> Text {
   stays = backed.map(it => "Your branch still counts toward {it.letter}.")
     else "Your branch won't count toward any wording."
 
+  leaves = backed.map(left => {
+    if left.support.has_none_to_spare() {
+      " It leaves {left.letter}, which will no longer be qualified."
+    } else {
+      " It leaves {left.letter}."
+    }
+  }) else ""
+
+  if vote.purpose is :rescind and not tally.could_rescind(votes, vote) {
+    return "Your branch wasn't counting toward these words on that day, so it couldn't rescind them."
+  }
+
   match tally.outcome(votes, vote) {
     :tied => return "A tie is a defeat. {stays}"
     :defeated => return "Defeated. {stays}"
     :carried_again => return "Carried again. {stays}"
     :too_early => return "Carried, but a later vote replaces it. {stays}"
+    :rescinded if vote.purpose is :adopt => {
+      return "Carried, but your branch has since rescinded these words, so it won't count toward them.{leaves}"
+    }
+    :rescinded => return "Carried. Your branch won't count toward any wording.{leaves}"
     :moves => {}
   }
 
@@ -101,14 +143,5 @@ fn consequence(resolution: Resolution, vote: Vote) -> Text {
     "."
   }
 
-  if backed is some(left) {
-    text += " It leaves {left.letter}"
-    text += if left.support.has_none_to_spare() {
-      ", which will no longer be qualified."
-    } else {
-      "."
-    }
-  }
-
-  text
+  text + leaves
 }

@@ -4,6 +4,7 @@ import icons { Icon }
 import router
 import widgets/dialog
 import widgets/tabs
+import ../../share/tally { Purpose }
 import ../../src/resolutions { Resolution, Wording }
 import ../../src/wordings
 import ./marks { Letter }
@@ -18,7 +19,7 @@ table Reading | label: Str {
 pub view WordingPanel(resolution: Resolution, wording: Wording) {
   live others = resolution.wordings.filter(other => other.id != wording.id)
   var reading = if wording.parent_id is none { Reading.words } else { Reading.changes }
-  var is_voting = false
+  var voting_to: Purpose? = none
 
   <article class="card stack">
     <div class="wording-heading">
@@ -54,12 +55,17 @@ pub view WordingPanel(resolution: Resolution, wording: Wording) {
     }
     if resolution.voting_for is not none {
       <div class="row">
-        <button class="primary" on.click={@is_voting = true}>
+        <button class="primary" on.click={@voting_to = :adopt}>
           <Icon name={icons.vote}/>"Record our vote"
         </button>
         <a class="button" href="/resolutions/{resolution.id}/{wording.letter}/vary">
           <Icon name={icons.git_branch}/>"Make a variation"
         </a>
+        if has_carried(resolution, wording) {
+          <button on.click={@voting_to = :rescind}>
+            <Icon name={icons.undo_2}/>"Record a motion to rescind"
+          </button>
+        }
         if wording.may_edit {
           <a class="button ghost end" href="/resolutions/{resolution.id}/{wording.letter}/edit">
             "Edit"
@@ -68,10 +74,24 @@ pub view WordingPanel(resolution: Resolution, wording: Wording) {
         }
       </div>
     }
-    if @is_voting {
-      <VoteDialog resolution={resolution} wording={wording} on.close={@is_voting = false}/>
+    if @voting_to is some(purpose) {
+      <VoteDialog
+        resolution={resolution}
+        wording={wording}
+        purpose={purpose}
+        on.close={@voting_to = none}
+      />
     }
   </article>
+}
+
+// The reader's branch needn't count toward it now, since a motion can be from an earlier day.
+fn has_carried(resolution: Resolution, wording: Wording) -> Bool {
+  resolution.entries.any(it => {
+    it.vote.branch_id == resolution.voting_for
+      and it.vote.wording_id == wording.id
+      and it.effect is :counted | :superseded | :rescinded
+  })
 }
 
 view Comparison(wording: Wording, others: [Wording]) {
