@@ -1,4 +1,6 @@
 // The words of a motion, and what makes two of them the very same.
+import codec
+import sha256
 import unicode
 
 pub type Title = Text
@@ -86,6 +88,13 @@ fn tidied(text: Str) -> Text {
   }
 
   unicode.words(unicode.nfc(plain)).join(" ")
+}
+
+// A short code for comparing the words on a screen with those on a printed paper. It's the same for
+// two texts that are the same words.
+pub fn check_code(text: Str) -> Text {
+  code = codec.base32(sha256.sha256(comparable(text))[..5])
+  "{code[..4]}-{code[4..]}"
 }
 
 // One for each line that isn't blank.

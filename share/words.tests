@@ -147,3 +147,9 @@ test "another mark in place of a dash, or a letter that only looks alike, makes 
   other = each("co op", "coop", "co_op", "co~op", "co/op", "co-,-op", "c\u{43e}-op")
   expect comparable(other) != comparable("co-op")
 }
+
+// Papers that have been printed go out of date if this answer changes.
+test "a check code changes with the words, and not with how they're set" {
+  expect check_code(each("Buy 500 cars.", " Buy  500\ncars .")) == "UF22-2CTI"
+  expect check_code(each("Buy 600 cars.", "buy 500 cars.", "Buy 500 cars")) != "UF22-2CTI"
+}

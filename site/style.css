@@ -61,6 +61,7 @@ hgroup p, p.alert, p.empty { max-width: none }
 .motion { font: 1.15rem/1.6 var(--font-heading); overflow-wrap: anywhere }
 .motion p { margin: 0 }
 .motion p + p { margin-top: 0.75em }
+.check-code { white-space: nowrap }
 textarea.motion { min-height: 11rem }
 .wording-heading { display: flex; align-items: start; gap: 0.75rem }
 .wording-heading hgroup { flex: 1; min-width: 0 }

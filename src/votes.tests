@@ -1,6 +1,7 @@
 import calls { Edit }
 import test_tabs { BrowserTab, css }
 import server/scenarios { wait }
+import ../share/words { check_code }
 import ./account { joined }
 import ./coop { Proposal, Secretary, minutes_of, open_office, saying }
 import ./main { play }
@@ -215,6 +216,27 @@ test "a mistake in a vote is explained, and what was typed stays" with test_tabs
     tab.click("Record the vote")
     expect tab.is_visible("A vote can't be recorded before it's held.")
     expect tab.value("In favour") == "9"
+  })
+}
+
+test "every form for a vote shows the check code of the words that it's on" with test_tabs {
+  play(() => {
+    biggar = open_office().add_branch("Biggar")
+    a = biggar.propose(saying("Buy cars"))
+    biggar.carry(a, "2027-02-10")
+    tab = biggar.client.open_tab(a.address)
+    for button in ["Record our vote", "Record a motion to rescind"] {
+      tab.click(button)
+      expect tab.texts(css("dialog .check-code")) == ["Check code {check_code(a.words.text)}"]
+      tab.click("Cancel")
+    }
+
+    for address in ["/propose", "/resolutions/{a.resolution_id}/A/vary"] {
+      tab.visit(address)
+      tab.type("The exact words", "Sell cars.")
+      tab.click("Our branch has voted on these words")
+      expect tab.texts(css(".check-code code")) == [check_code("Sell cars.")]
+    }
   })
 }
 

@@ -9,7 +9,7 @@ import ../../src/resolutions { Resolution, Wording }
 import ../../src/votes { Minutes }
 import ../../src/wordings { Submission }
 import ./layout { Field, Shell }
-import ./motion_text { Changes }
+import ./motion_text { Changes, CheckCode }
 import ./phrases
 import ./vote_form { Consequence, MinutesFields }
 
@@ -44,7 +44,7 @@ view ProposalForm(business: Overview) {
       }
     >
       <WordsFields written={edit @draft.words} is_variation={false}/>
-      <OwnVote minutes={edit @draft.minutes}/>
+      <OwnVote text={@draft.words.text.text()} minutes={edit @draft.minutes}/>
       <drafts.Autosave name="resolution"/>
       <footer>
         <button type="button" on.click={router.push("/")}>"Cancel"</button>
@@ -95,7 +95,7 @@ view VariationForm(resolution: Resolution, parent: Wording) {
       }
     >
       <WordsFields written={edit @draft.words} is_variation={true}/>
-      <OwnVote minutes={edit @draft.minutes}/>
+      <OwnVote text={@typed} minutes={edit @draft.minutes}/>
       <Consequence resolution={resolution} wording_id="" minutes={@draft.minutes.value()}/>
       <drafts.Autosave name="variation"/>
       <footer>
@@ -176,7 +176,7 @@ view WordsFields(edit written: Draft<Words>, is_variation: Bool) {
   </div>
 }
 
-view OwnVote(edit minutes: Draft<Minutes?>) {
+view OwnVote(text: Str, edit minutes: Draft<Minutes?>) {
   <label>
     <input type="checkbox" checked={edit @minutes}/>"Our branch has voted on these words"
   </label>
@@ -188,6 +188,7 @@ view OwnVote(edit minutes: Draft<Minutes?>) {
       note={edit @minutes.note}
     />
     <small class="hint">
+      <CheckCode text={text}/> ". "
       "Read the words over first. Once they have a vote, they can't be edited."
     </small>
   }

@@ -1,12 +1,18 @@
 // A motion's words, set out to be read, or compared with another's.
 import extra/diff_view
 import extra/prose_diff
-import ../../share/words { paragraphs }
+import ../../share/words { check_code, paragraphs }
 
 pub view MotionText(text: Str) {
   <div class="motion">
     for i, paragraph in paragraphs(text) key i { <p>{paragraph}</p> }
   </div>
+}
+
+pub view CheckCode(text: Str) {
+  live code = check_code(text)
+
+  <span class="check-code">"Check code " <code>{@code}</code></span>
 }
 
 pub view Changes(before: Str, after: Str) {

@@ -8,7 +8,7 @@ import ../../share/tally { Purpose, Vote }
 import ../../src/resolutions { Resolution, Wording }
 import ../../src/votes { Hands, Minutes, Remark }
 import ./layout { Field }
-import ./motion_text { MotionText }
+import ./motion_text { CheckCode, MotionText }
 
 pub view VoteDialog(resolution: Resolution, wording: Wording, purpose: Purpose, on.close) {
   live decision = calls.deciding_on(wording.motion)
@@ -33,6 +33,7 @@ pub view VoteDialog(resolution: Resolution, wording: Wording, purpose: Purpose, 
     >
       <div class="quoted" tabindex="0"><MotionText text={wording.motion.words.text}/></div>
       <small class="hint">
+        <CheckCode text={wording.motion.words.text}/> ". "
         match purpose {
           :adopt => "If your meeting changed even one word, record a variation instead."
           :rescind => "Those in favour are those who voted to rescind it."
