@@ -66,6 +66,20 @@ textarea.motion { min-height: 11rem }
 .wording-heading { display: flex; align-items: start; gap: 0.75rem }
 .wording-heading hgroup { flex: 1; min-width: 0 }
 
+/* The agenda and a branch's paper are made to be printed. */
+.paper { padding: clamp(1.25rem, 4vw, 2.75rem) }
+.paper hgroup {
+  padding-bottom: 1.25rem;
+  border-bottom: 3px double var(--wheat);
+  text-align: center;
+}
+.paper h2 { font: 700 1.6rem/1.25 var(--font-heading) }
+
+@media print {
+  .screen-only { display: none }
+  .paper { padding: 0; border: 0; background: none; box-shadow: none }
+}
+
 dialog.roomy { width: min(40rem, 100vw - 2rem); max-width: none }
 .quoted {
   max-height: 35dvh;

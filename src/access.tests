@@ -20,7 +20,7 @@ const for_visitors =
 const for_members = """
   {for_visitors} /_calls/account/* /_calls/branches/list /_calls/branches/directory
   /_calls/branches/one /_calls/meetings/list /_calls/meetings/terms_changes
-  /_calls/agenda/of_meeting /_calls/overview/* /_calls/resolutions/*
+  /_calls/agenda/of_meeting /_calls/overview/* /_calls/papers/* /_calls/resolutions/*
   """
 
 const for_secretaries = "{for_members} /_calls/votes/* /_calls/wordings/*"

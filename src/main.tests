@@ -1,6 +1,6 @@
 // Scenes run the real main on a simulated network, disk and clock.
 import server/scenarios
-import ./season { winter }  // so that `stet eval` can take screenshots of it
+import ./season { prairie, winter }  // so that `stet eval` can take screenshots of them
 
 // Starts the server and runs a scene. Put any settings that the server needs here, as in "LIMIT=5".
 pub fn play(scene: fn()) { play_on([], scene) }

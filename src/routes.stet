@@ -7,6 +7,7 @@ import ./agenda
 import ./branches
 import ./meetings
 import ./overview
+import ./papers
 import ./people
 import ./reset
 import ./resolutions
@@ -28,6 +29,7 @@ pub fn add(edit router: backend.Router) {
   branches.add_routes(edit router)
   meetings.add_routes(edit router)
   overview.add_routes(edit router)
+  papers.add_routes(edit router)
   people.add_routes(edit router)
   reset.add_routes(edit router)
   resolutions.add_routes(edit router)

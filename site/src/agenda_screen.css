@@ -1,10 +1,3 @@
-.paper { padding: clamp(1.25rem, 4vw, 2.75rem) }
-.paper hgroup {
-  padding-bottom: 1.25rem;
-  border-bottom: 3px double var(--wheat);
-  text-align: center;
-}
-.paper h2 { font: 700 1.6rem/1.25 var(--font-heading) }
 .item { display: grid; gap: 0.6rem; margin-top: 1.75rem; break-inside: avoid }
 .item h3 { font: 700 1.25rem/1.3 var(--font-heading); overflow-wrap: anywhere }
 
@@ -23,8 +16,3 @@ aside > div { display: grid; gap: 0.5rem }
 .label a:hover { text-decoration: underline }
 .label small { display: block }
 .item-buttons { display: grid; flex: none }
-
-@media print {
-  .screen-only { display: none }
-  .paper { padding: 0; border: 0; background: none; box-shadow: none }
-}

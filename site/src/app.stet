@@ -10,6 +10,7 @@ import ./branches_screen
 import ./drafting_screens
 import ./meetings_screen
 import ./overview_screen
+import ./paper_screen
 import ./people_screen
 import ./reset_screens
 import ./resolution_screen

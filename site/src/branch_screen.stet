@@ -1,4 +1,5 @@
 // Where one branch stands on the resolutions for the latest annual meeting.
+import icons { Icon }
 import ../../src/branches
 import ../../src/overview { Summary }
 import ./layout { Shell }
@@ -14,16 +15,21 @@ view BranchScreen(id: Text) at "/branches/{id}" in Shell {
   name = @listing.branch.name
 
   <title>{name}</title>
-  <hgroup>
-    <h1>{name}</h1>
-    <p>
-      if @listing.secretaries.is_empty() {
-        "It has no secretary."
-      } else {
-        "Its votes are recorded by {@listing.secretaries}."
-      }
-    </p>
-  </hgroup>
+  <header>
+    <hgroup>
+      <h1>{name}</h1>
+      <p>
+        if @listing.secretaries.is_empty() {
+          "It has no secretary."
+        } else {
+          "Its votes are recorded by {@listing.secretaries}."
+        }
+      </p>
+    </hgroup>
+    if @business is not none {
+      <a class="button" href="/branches/{id}/paper"><Icon name={icons.printer}/>"Meeting paper"</a>
+    }
+  </header>
   if @business is some(business) {
     <WithinReach overview={business} branch_id={id} name={name}/>
   }
