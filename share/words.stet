@@ -14,6 +14,9 @@ pub type MotionText = Text
 // is voted on.
 pub data Words { title: Title, text: MotionText }
 
+// This changes with any edit at all, and nobody can find two edits that share one.
+pub fn Words.fingerprint(self) -> Text { codec.hex(sha256.sha256("{@title.size} {@title}{@text}")) }
+
 // A motion's words and marks, with one space between each. That leaves out how it was spaced and
 // typeset, which a word processor or a PDF changes without being asked.
 pub fn comparable(text: Str) -> Text {

@@ -4,6 +4,7 @@ import server/scenarios { Reply, anonymous, checkpoint }
 import server/two_worlds
 import ./account { joined, mailed_code, signed_in }
 import ./agenda
+import ./branch_minutes { adopt, minute, rescind }
 import ./coop { Office, Proposal, Secretary, minutes_of, open_office, saying }
 import ./main { play }
 import ./meetings { march_schedule }
@@ -23,7 +24,7 @@ const for_members = """
   /_calls/agenda/of_meeting /_calls/overview/* /_calls/papers/* /_calls/resolutions/*
   """
 
-const for_secretaries = "{for_members} /_calls/votes/* /_calls/wordings/*"
+const for_secretaries = "{for_members} /_calls/branch_minutes/* /_calls/votes/* /_calls/wordings/*"
 
 // Every member reads the same record, so this is about roles. That one branch can't act for another
 // is a rule in rules.stet.
@@ -74,6 +75,7 @@ fn do_some_business(office: Office, secretary: Secretary, name: Str) {
   _ = office.client.send(Server.agenda.set_heading(original.id, Edit.of("", "Cars for {name}")))
 
   secretary.rescind(original, "2027-02-13")
+  minute(secretary, [adopt(original, 9, 1), rescind(original, 8, 2)])
   latest = secretary.client.send(Server.resolutions.one(original.resolution_id)).entries[0].vote
   secretary.client.send(Server.votes.strike_out(latest.entry, "Wrong day, says {name}"))
   secretary.client.send(

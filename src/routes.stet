@@ -4,6 +4,7 @@ import server/http
 import ./account
 import ./account_mail
 import ./agenda
+import ./branch_minutes
 import ./branches
 import ./meetings
 import ./overview
@@ -26,6 +27,7 @@ pub fn config() -> http.Config {
 pub fn add(edit router: backend.Router) {
   account.add_routes(edit router)
   agenda.add_routes(edit router)
+  branch_minutes.add_routes(edit router)
   branches.add_routes(edit router)
   meetings.add_routes(edit router)
   overview.add_routes(edit router)

@@ -3,7 +3,7 @@ import calls { Seen }
 import time
 import server/backend { Tx, User }
 import ../share/schedules { spelled_out, today }
-import ../share/tally { Purpose }
+import ../share/tally { Purpose, Vote }
 import ./access
 import ./state { Entry, State, Strike }
 import ./wordings { Motion }
@@ -12,6 +12,9 @@ pub type Hands = state.Hands
 pub type Remark = state.Remark
 pub type Minutes = state.Minutes
 pub type Reason = state.Reason
+
+pub const edited_since_read =
+  "This wording has been edited since you read it. Check it against your minutes."
 
 export mutation record(
   user: User,
@@ -45,11 +48,7 @@ export mutation record(
   wording_id = seen.value.id
   wording = access.wording(db, user, wording_id)
   branch_id = access.confirmed_branch(db, user, wording.meeting_id, tx.now, branch)
-  seen.check_unchanged(
-    Motion(wording_id, wording),
-    message: "This wording has been edited since you read it. Check it against your minutes.",
-  )
-
+  seen.check_unchanged(Motion(wording_id, wording), message: edited_since_read)
   enter(edit db, tx, branch_id, wording_id, minutes, purpose)
 }
 
@@ -69,11 +68,11 @@ pub fn enter(
   wording = db.wordings.get(wording_id) else panic("the caller has found or added it")
   check_date(minutes, db.earlier_closing_day(wording.meeting_id), tx.now)
   entry = Entry { branch_id, wording_id, minutes, recorded: access.signature(db, tx), purpose }
-  if is_double_entry(db, wording.resolution_id, entry) {
+  number = db.next_entry_number()
+  if is_double_entry(db, wording.resolution_id, [entry.vote(number)]) {
     fail calls.invalid("That vote has already been recorded.")
   }
 
-  number = db.next_entry_number()
   if purpose is :rescind and not db.could_rescind(entry.vote(number)) {
     fail calls.invalid(
       "Your branch wasn't counting toward this wording on {spelled_out(minutes.held_on)}, so it couldn't rescind it."
@@ -147,22 +146,26 @@ fn check_date(minutes: Minutes, earlier_closing_day: time.Date?, now: Moment) {
   }
 }
 
-// Two secretaries of one branch may both type in the same minutes. Only the day's last vote is
-// compared, since a meeting can carry one wording, then another, and then go back to the first.
-fn is_double_entry(db: State, resolution_id: Str, entry: Entry) -> Bool {
-  claim if result {
-    has_standing_vote(db, entry.branch_id, entry.wording_id, entry.minutes.held_on, entry.purpose)
+// Two secretaries of one branch may both type in the same minutes. `typed` are one branch's votes
+// of one day. Only that day's last entries are compared with them, since a meeting can carry one
+// wording, then another, and then go back to the first.
+pub fn is_double_entry(db: State, resolution_id: Str, typed: [Vote]) -> Bool {
+  claim if result and typed is [vote] {
+    has_standing_vote(db, vote.branch_id, vote.wording_id, vote.held_on, vote.purpose)
   }
 
-  Entry { branch_id, wording_id, minutes, purpose, .. } = entry
-  votes = db.votes_on(resolution_id)
-  last = votes.last_where(
-    it => it.branch_id == branch_id and it.held_on == minutes.held_on and not it.is_struck
-  ) else return false
-  last.wording_id == wording_id
-    and last.purpose == purpose
-    and last.in_favour == minutes.in_favour
-    and last.against == minutes.against
+  first = typed.first() else return false
+  standing = db.votes_on(resolution_id).filter(it => {
+    it.branch_id == first.branch_id and it.held_on == first.held_on and not it.is_struck
+  })
+
+  start = standing.size - typed.size
+  if start < 0 { return false }
+  for i, vote in typed {
+    if standing[start + i] != (Vote { ..vote, entry: standing[start + i].entry }) { return false }
+  }
+
+  true
 }
 
 // An entry can't change in any other way, so its number says all that the secretary saw.
