@@ -1,11 +1,13 @@
 // A branch meeting's minutes, in the smaller season that's described in season.tests.
 import calls { Edit, ExportCall }
+import test_tabs { BrowserTab, css, in_row }
 import server/scenarios { kill, start, wait }
 import ./account { joined }
 import ./coop { Proposal, Secretary, saying }
 import ./main { play }
 import ./meetings { day }
 import ./people { invited }
+import ./resolutions { record_rows }
 import ./season { prairie }
 import ./wordings
 
@@ -147,5 +149,173 @@ test "a wording can be adopted and then rescinded in one evening, but not the ot
     expect season.counts() == [2, 3, 2] and entries.size == 4
     expect entries[..2].map(it => (it.effect, it.recorded.name))
       == [(:rescinds, "rosetown"), (:rescinded, "rosetown")]
+  })
+}
+
+// ## Through the page
+
+const rail_a = "Rail, A"
+const rail_b = "Rail, B: Raises the penalty"
+const dryers = "Dryers, A"
+
+fn open_minutes(secretary: Secretary) -> BrowserTab {
+  tab = secretary.client.open_tab("/branches/{secretary.branch_id}")
+  tab.click("Enter minutes")
+  tab.type("Day of your meeting", "2027-02-20")
+  tab
+}
+
+// This adds the line, unless it's the first.
+fn type_line(tab: BrowserTab, number: Int, wording: Str, in_favour: Int, against: Int) {
+  if number > 1 { tab.click("Add a line") }
+  tab.type(in_row("Line {number}", "Wording"), wording)
+  tab.type(in_row("Line {number}", "In favour"), "{in_favour}")
+  tab.type(in_row("Line {number}", "Against"), "{against}")
+}
+
+fn typed_hands(tab: BrowserTab) -> List<Text> {
+  List.filled_by(tab.count(css(".line")), i => {
+    ["In favour", "Against"].map(label => tab.value(in_row("Line {i + 1}", label))).join("–")
+  })
+}
+
+test "a secretary enters an evening's votes in one form, which shows their words" with test_tabs {
+  play(() => {
+    season = prairie()
+    tab = open_minutes(season.rosetown)
+    type_line(tab, 1, rail_a, 10, 2)
+    type_line(tab, 2, dryers, 5, 5)
+    type_line(tab, 3, rail_b, 7, 4)
+    tab.type(in_row("Line 3", "Note (optional)"), "Moved by Olson")
+    expect tab.texts(css("#line-3 .motion p")).join("\n") == season.rail_b.words.text
+
+    tab.click("Save the minutes")
+    expect season.counts() == [2, 4, 2] and tab.is_visible("Resolutions that it has carried")
+    tab.visit(season.rail_a.address)
+    expect record_rows(tab)[..2] == [
+      "Rosetown | Feb 20, 2027 | B | 7–4 | Carried",
+      "Rosetown | Feb 20, 2027 | A | 10–2 | Carried, since replaced",
+    ]
+    expect tab.has_text(css(".record"), "Moved by Olson")
+    expect typed_hands(open_minutes(season.rosetown)) == ["–"]
+  })
+}
+
+test "a line whose words have been edited is refused, until its secretary confirms the new ones"
+    with test_tabs {
+  play(() => {
+    season = prairie()
+    c = season.biggar.vary(season.rail_a, saying("Buy cars"))
+    paper = season.unity.client.open_tab("/branches/{season.unity.branch_id}/paper")
+    printed = paper.texts(css(".check-code"))
+    tab = open_minutes(season.unity)
+    type_line(tab, 1, dryers, 9, 2)
+    type_line(tab, 2, "Rail, C: Buy cars", 8, 3)
+    expect tab.texts(css(".check-code")) == [printed[3], printed[2]]
+
+    // The page may have heard of the edit by the time they press the button, or been reloaded.
+    _ = season.biggar.client.send(
+      Server.wordings.correct(c.id, Edit.of(c.words, saying("Sell cars")))
+    )
+    match each(0..3) {
+      0 => {}
+      1 => wait(15s)
+      else => tab.reload()
+    }
+
+    tab.click("Save the minutes")
+    wait(15s)
+    expect tab.has_text(css("#line-2"), "Line 2: This wording has been edited since you read it.")
+    expect season.counts() == [2, 3, 0, 2] and typed_hands(tab) == ["9–2", "8–3"]
+    codes = paper.texts(css(".check-code"))
+    expect List.filled_by(4, i => codes[i] == printed[i]) == [true, true, false, true]
+    expect tab.texts(css(".check-code")) == [codes[3], codes[2]]
+
+    tab.click("We voted on these words")
+    tab.click("Save the minutes")
+    expect season.counts() == [2, 2, 1, 3]
+  })
+}
+
+test "a refusal names its line, and lines can then be removed or put in order" with test_tabs {
+  play(() => {
+    season = prairie()
+    c = season.biggar.vary(season.rail_a, saying("Buy cars"))
+    tab = open_minutes(season.rosetown)
+    type_line(tab, 1, dryers, 11, 3)
+    tab.type(in_row("Line 1", "Motion"), "To rescind")
+    type_line(tab, 2, "Rail, C: Buy cars", 1, 2)
+    type_line(tab, 3, dryers, 12, 3)
+    season.biggar.client.send(Server.wordings.withdraw(c.seen()))
+    wait(15s)
+    tab.click("Save the minutes")
+    expect tab.has_text(css("#line-1"), "Line 1: Your branch wasn't counting toward this wording")
+
+    tab.press_in("Move Line 3", "space")
+    for key in ["up", "up", "space"] { tab.press(key) }
+    expect typed_hands(tab) == ["12–3", "11–3", "1–2"]
+    tab.click("Save the minutes")
+    expect tab.has_text(css("#line-3"), "Line 3: That wording has been withdrawn.")
+
+    tab.click("Remove line 3")
+    tab.click("Save the minutes")
+    expect season.office.resolution(season.dryers).entries[..2].map(it => it.effect)
+      == [:rescinds, :rescinded]
+  })
+}
+
+test "minutes with no lines, or dated tomorrow, are explained" with test_tabs {
+  play(() => {
+    tab = open_minutes(prairie().unity)
+    type_line(tab, 1, dryers, 9, 2)
+    tab.type("Day of your meeting", "2027-03-02")
+    tab.click("Save the minutes")
+    expect tab.has_text(css("form"), "A vote can't be recorded before it's held.")
+    tab.click("Remove line 1")
+    tab.click("Save the minutes")
+    expect tab.has_text(css("form"), "Minutes have to have 1 to 200 lines.")
+  })
+}
+
+test "unsent minutes are kept on the device, until they're discarded" with test_tabs {
+  play(() => {
+    season = prairie()
+    tab = open_minutes(season.unity)
+    type_line(tab, 1, dryers, 9, 2)
+    type_line(tab, 2, rail_b, 9, 4)
+    tab.type(in_row("Line 2", "Motion"), "To rescind")
+    tab.click("Cancel")
+    tab.reload()
+    tab.click("Enter minutes")
+    expect typed_hands(tab) == ["9–2", "9–4"] and tab.value("Day of your meeting") == "2027-02-20"
+
+    if each(false, true) {
+      tab.click("Discard")
+      expect typed_hands(tab) == ["–"]
+    } else {
+      tab.click("Save the minutes")
+      expect season.counts() == [2, 2, 3]
+    }
+  })
+}
+
+test "only a branch's own secretary is offered its minutes, until voting closes" with test_tabs {
+  play(() => {
+    season = prairie()
+    address = "/branches/{season.unity.branch_id}"
+    for reader in [season.biggar.client, season.office.client] {
+      tab = reader.open_tab(address)
+      expect not tab.is_visible("Enter minutes")
+      tab.visit("{address}/minutes")
+      expect tab.is_visible("Only its secretary can enter them.")
+      tab.close()
+    }
+
+    wait(68h + 55m)
+    tab = open_minutes(season.unity)
+    type_line(tab, 1, dryers, 9, 2)
+    wait(6m)
+    expect tab.is_disabled("Save the minutes") and tab.has_text(css("form"), "Voting has closed")
+    expect typed_hands(tab) == ["9–2"]
   })
 }

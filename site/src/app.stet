@@ -9,6 +9,7 @@ import ./branch_screen
 import ./branches_screen
 import ./drafting_screens
 import ./meetings_screen
+import ./minutes_screen
 import ./overview_screen
 import ./paper_screen
 import ./people_screen

@@ -29,6 +29,11 @@ view BranchScreen(id: Text) at "/branches/{id}" in Shell {
     if @business is not none {
       <a class="button" href="/branches/{id}/paper"><Icon name={icons.printer}/>"Meeting paper"</a>
     }
+    if @business?.voting_for == id {
+      <a class="button primary" href="/branches/{id}/minutes">
+        <Icon name={icons.vote}/>"Enter minutes"
+      </a>
+    }
   </header>
   if @business is some(business) {
     <WithinReach overview={business} branch_id={id} name={name}/>
