@@ -190,6 +190,17 @@ pub fn Support.fatal_loss(self) -> Int? {
   if @is_qualified() { @branch_ids.size - @needed + 1 } else { none }
 }
 
+pub type Turn = qualifies | falls_short | stays
+
+// What becomes of the wording when one branch ends up counting toward it, or doesn't.
+pub fn Support.turn(self, branch_id: Str, will_count: Bool) -> Turn {
+  if will_count {
+    return if @hinges_on(branch_id) { :qualifies } else { :stays }
+  }
+
+  if @branch_ids.has(branch_id) and @has_none_to_spare() { :falls_short } else { :stays }
+}
+
 // What a new vote does for its branch. One that's `too_early` was held before the vote that
 // decides. `rescinded` leaves it with no wording, whether this is the motion or was held before
 // that.

@@ -188,6 +188,10 @@ test "a secretary enters an evening's votes in one form, which shows their words
     type_line(tab, 3, rail_b, 7, 4)
     tab.type(in_row("Line 3", "Note (optional)"), "Moved by Olson")
     expect tab.texts(css("#line-3 .motion p")).join("\n") == season.rail_b.words.text
+    expect tab.texts(css(".forecast li")) == [
+      "Rosetown will count toward wording B of “Rail”.",
+      "Rosetown will count toward no wording of “Dryers”.",
+    ]
 
     tab.click("Save the minutes")
     expect season.counts() == [2, 4, 2] and tab.is_visible("Resolutions that it has carried")
@@ -198,6 +202,48 @@ test "a secretary enters an evening's votes in one form, which shows their words
     ]
     expect tab.has_text(css(".record"), "Moved by Olson")
     expect typed_hands(open_minutes(season.rosetown)) == ["–"]
+  })
+}
+
+test "the form says which wordings will become qualified or fall short, and then they do"
+    with test_tabs {
+  play(() => {
+    season = prairie()
+    tab = open_minutes(season.unity)
+    expect tab.has_text(css(".forecast"), "Fill in the day and every line")
+    type_line(tab, 1, dryers, 9, 2)
+    type_line(tab, 2, rail_b, 9, 4)
+    tab.type(in_row("Line 2", "Motion"), "To rescind")
+    on_dryers: List<Text> = [
+      "Unity will count toward wording A of “Dryers”.",
+      "Wording A of “Dryers” will become qualified.",
+    ]
+
+    expect tab.texts(css(".forecast li"))
+      == on_dryers
+        + ["Unity will count toward no wording of “Rail”.", "Wording B of “Rail” will fall short."]
+
+    type_line(tab, 3, rail_a, 8, 5)
+    tab.type("Day of your meeting", "2027-01-19")
+    expect tab.texts(css(".forecast li"))
+      == ["Line 2 can't be saved, since Unity wasn't then counting toward that wording."]
+
+    // Late minutes leave the branch where its later vote put it.
+    tab.type(in_row("Line 2", "Wording"), rail_a)
+    expect tab.texts(css(".forecast li"))
+      == on_dryers + ["Unity will count toward wording B of “Rail”."]
+
+    tab.type(in_row("Line 2", "Wording"), rail_b)
+    tab.type("Day of your meeting", "2027-01-20")
+    expect tab.texts(css(".forecast li"))
+      == on_dryers + [
+        "Unity will count toward wording A of “Rail”.",
+        "Wording A of “Rail” will become qualified.",
+        "Wording B of “Rail” will fall short.",
+      ]
+
+    tab.click("Save the minutes")
+    expect season.counts() == [3, 2, 3]
   })
 }
 
@@ -255,6 +301,10 @@ test "a refusal names its line, and lines can then be removed or put in order" w
     for key in ["up", "up", "space"] { tab.press(key) }
     expect typed_hands(tab) == ["12–3", "11–3", "1–2"]
     tab.click("Save the minutes")
+    expect tab.has_text(
+      css(".forecast"),
+      "Line 3 can't be saved, since its wording has been withdrawn.",
+    )
     expect tab.has_text(css("#line-3"), "Line 3: That wording has been withdrawn.")
 
     tab.click("Remove line 3")

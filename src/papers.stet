@@ -1,13 +1,15 @@
 // What a branch takes to its own meeting: all the business for the latest annual meeting, in full.
 import server/backend { Now, User }
-import ../share/tally { Support }
+import ../share/tally { Support, Vote }
 import ../share/words { Words, letter }
 import ./access
 import ./meetings { AnnualMeeting }
 import ./state { State }
 
 pub data Wording { key id: Text, letter: Text, words: Words, support: Support }
-pub data Resolution { key id: Text, title: Text, wordings: List<Wording> }
+
+// `own_votes` are those of the reader's branch, from which the form for its minutes forecasts.
+pub data Resolution { key id: Text, title: Text, wordings: List<Wording>, own_votes: List<Vote> }
 pub data Paper { meeting: AnnualMeeting, resolutions: List<Resolution> }
 
 // This is none until a meeting has been called.
@@ -29,7 +31,8 @@ export query latest(user: User, db: State, now: Now) -> Paper? {
   id = try access.chosen_meeting_id(db, user, none)
   Paper {
     meeting: meetings.describe(id, access.meeting(db, user, id).schedule, now),
-    resolutions: access.resolution_ids(db, user, id).map(it => set_out(db, it)),
+    resolutions: access.resolution_ids(db, user, id)
+      .map(it => set_out(db, it, access.own_branch_id(db, user))),
   }
 }
 
@@ -50,7 +53,7 @@ spec fn is_faithful(db: State, resolution: Resolution) -> Bool {
     }
 }
 
-fn set_out(db: State, id: Str) -> Resolution {
+fn set_out(db: State, id: Str, own_branch: Text?) -> Resolution {
   claim result.id == id and is_faithful(db, result)
 
   family = db.count(id)
@@ -63,5 +66,6 @@ fn set_out(db: State, id: Str) -> Resolution {
       words: counted.wording.words,
       support: counted.support,
     }),
+    own_votes: db.votes_on(id).filter(it => it.branch_id == own_branch),
   }
 }

@@ -11,6 +11,7 @@ import ../../src/branch_minutes { BranchMinutes, Line }
 import ../../src/branches { Branch }
 import ../../src/papers { Paper, Wording }
 import ./layout { Field, Shell }
+import ./minutes_forecast { Forecast }
 import ./motion_text { CheckCode, MotionText }
 
 view MinutesScreen(id: Text) at "/branches/{id}/minutes" in Shell {
@@ -84,6 +85,8 @@ view MinutesForm(paper: Paper, branch: Branch) {
     </div>
     if paper.meeting.phase is not :open {
       <p class="alert warning" role="status">"Voting has closed, so these can't be recorded."</p>
+    } else if not @ids.is_empty() {
+      <Forecast paper={paper} branch={branch} minutes={@draft.value()}/>
     }
     <drafts.Autosave name="minutes"/>
     <footer>
