@@ -3,7 +3,7 @@ import calls { Edit, ExportCall }
 import test_tabs { BrowserTab, css, in_row }
 import server/scenarios { kill, start, wait }
 import ./account { joined }
-import ./coop { Proposal, Secretary, saying }
+import ./coop { Proposal, Secretary, minutes_of, open_office, saying }
 import ./main { play }
 import ./meetings { day }
 import ./people { invited }
@@ -150,6 +150,83 @@ test "a wording can be adopted and then rescinded in one evening, but not the ot
     expect entries[..2].map(it => (it.effect, it.recorded.name))
       == [(:rescinds, "rosetown"), (:rescinded, "rosetown")]
   })
+}
+
+// ## Against single votes
+// There are few wordings, days and numbers, so that lines often repeat and rescind each other.
+
+type Few = Int where 0 <= it <= 2
+data Drawn { wording: Few, is_rescinding: Bool, is_tied: Bool }
+type Evening = List<Drawn> where 1 <= it.size <= 4
+
+fn as_line(proposals: [Proposal], drawn: Drawn) -> Line {
+  (proposal, against) = (proposals[drawn.wording], if drawn.is_tied { 5 } else { 1 })
+  if drawn.is_rescinding { rescind(proposal, 5, against) } else { adopt(proposal, 5, against) }
+}
+
+// A branch's entries for one resolution, the earliest first, without what tells branches apart.
+fn entries_of(secretary: Secretary, proposal: Proposal) -> List<Text> {
+  entries = secretary.client.send(Server.resolutions.one(proposal.resolution_id)).entries
+  entries.filter(it => it.vote.branch_id == secretary.branch_id).reversed().map(it => {
+    Vote { held_on, purpose, in_favour, against, .. } = it.vote
+    "{held_on} {purpose.name} {it.letter} {in_favour}–{against} {it.effect.name}"
+  })
+}
+
+// The first two wordings are one resolution's, and the third is another's.
+fn repeats(earlier: [Drawn], evening: [Drawn]) -> Bool {
+  [false, true].any(is_third => {
+    saved = earlier.filter(it => (it.wording == 2) == is_third)
+    typed = evening.filter(it => (it.wording == 2) == is_third)
+    0 < typed.size <= saved.size and saved[saved.size - typed.size..] == typed
+  })
+}
+
+// Biggar and Unity begin with the same votes. Then Biggar sends minutes, and Unity their lines.
+test "minutes leave the same record as their lines one by one, or name the first that fails" (
+  earlier: Evening,
+  evening: Evening,
+  is_sent_again: Bool,
+) {
+  set_time_limit(5m)
+  play(() => {
+    office = open_office()
+    (biggar, unity) = (office.add_branch("Biggar"), office.add_branch("Unity"))
+    a = biggar.propose(saying("Buy cars"))
+    proposals = [a, biggar.vary(a, saying("Lease cars")), biggar.propose(saying("Dry grain"))]
+    for secretary in [biggar, unity] { secretary.carry(a, "2027-02-10") }
+    var saved = List<Drawn>()
+    for drawn in earlier {
+      if enter_alone(biggar, proposals, drawn) and enter_alone(unity, proposals, drawn) {
+        saved.push(drawn)
+      }
+    }
+
+    before = [0, 2].map(i => entries_of(biggar, proposals[i]))
+    typed = if is_sent_again { earlier } else { evening }
+    reply = biggar.client.post_call(minuting(biggar, typed.map(it => as_line(proposals, it))))
+    after = [0, 2].map(i => entries_of(biggar, proposals[i]))
+    for i, drawn in typed {
+      if not enter_alone(unity, proposals, drawn) {
+        expect reply.contains("Line {i + 1}: ") and after == before
+        return
+      }
+    }
+
+    if repeats(saved, typed) {
+      expect reply.contains("a double entry") and after == before
+    } else {
+      expect reply.status() == 200 and after == [0, 2].map(i => entries_of(unity, proposals[i]))
+    }
+  })
+}
+
+fn enter_alone(secretary: Secretary, proposals: [Proposal], drawn: Drawn) -> Bool {
+  Line { purpose, in_favour, against, .. } = as_line(proposals, drawn)
+  (seen, minutes) = (proposals[drawn.wording].seen(), minutes_of("2027-02-20", in_favour, against))
+  secretary.client.post_call(Server.votes.record(seen, secretary.branch(), minutes, purpose))
+      .status()
+    == 200
 }
 
 // ## Through the page
@@ -324,6 +401,18 @@ test "minutes with no lines, or dated tomorrow, are explained" with test_tabs {
     tab.click("Remove line 1")
     tab.click("Save the minutes")
     expect tab.has_text(css("form"), "Minutes have to have 1 to 200 lines.")
+  })
+}
+
+test "the form fits a phone, however long a title is" with test_tabs {
+  play(() => {
+    biggar = open_office().add_branch("Biggar")
+    title = "W".repeat(80)
+    _ = biggar.propose(saying(title))
+    tab = open_minutes(biggar)
+    tab.resize(320, 640)
+    type_line(tab, 1, "{title}, A", 9, 2)
+    expect not tab.overflows_horizontally(css("html"))
   })
 }
 

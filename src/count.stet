@@ -124,7 +124,7 @@ pub fn State.is_qualified(self, wording_id: Str) -> Bool {
 // votes.
 pub fn State.could_rescind(self, motion: Vote) -> Bool {
   wording = @wordings.get(motion.wording_id) else return false
-  tally.could_rescind(@votes_on(wording.resolution_id), motion)
+  tally.could_rescind(@votes_by(motion.branch_id, wording.resolution_id), motion)
 }
 
 fn State.support(self, stances: [Stance], id: Str, wording: Wording) -> Support {
@@ -215,6 +215,15 @@ pub fn State.votes_on(self, resolution_id: Str) -> List<Vote> {
   claim @are_votes_on(result, resolution_id)
 
   @entries_on(resolution_id).map(((number, entry)) => entry.vote(number))
+}
+
+// One branch's votes on a resolution, in the order that they were recorded. Each line of minutes asks
+// for these, so this reads nothing that another branch entered.
+pub fn State.votes_by(self, branch_id: Str, resolution_id: Str) -> List<Vote> {
+  @entries.all_with_key(it => it.branch, branch_id)
+    .to_list()
+    .filter(row => @wordings.get(row.1.wording_id)?.resolution_id == resolution_id)
+    .map(((number, entry)) => entry.vote(number))
 }
 
 // The entries for all of a resolution's wordings, in the order that they were recorded.

@@ -6,11 +6,12 @@ import server/scenarios { kill, start, wait }
 import ../share/schedules { Schedule }
 import ./account { signed_in }
 import ./agenda
+import ./branch_minutes { adopt, minuting, rescind }
 import ./coop { minutes_of, open_office, saying }
 import ./main { play }
 import ./meetings { day, march_schedule }
 import ./people { Duties, id_of, invited }
-import ./season { winter }
+import ./season { prairie, winter }
 import ./votes { type_minutes }
 import ./wordings { Submission }
 
@@ -61,6 +62,47 @@ test "a branch's two secretaries enter the same vote at once, and it's recorded 
     replies = simulate(only: [], () => tasks.map_index(2, i => clients[i].post_call(voting)))
     expect replies.count(reply => reply.contains("already been recorded")) == 1
     expect office.resolution(a).entries.size == 1
+  })
+}
+
+test "a branch's two secretaries send the same minutes at once, and they're recorded once" {
+  play(() => {
+    season = prairie()
+    (a, rosetown) = (season.rail_a, season.rosetown)
+    clients = [copy rosetown.client, invited("deputy", branch_id: rosetown.branch_id).0]
+    sending = minuting(rosetown, [adopt(a, 10, 2), adopt(season.rail_b, 7, 4)])
+    replies = simulate(only: [], () => tasks.map_index(2, i => clients[i].post_call(sending)))
+    expect replies.count(reply => reply.contains("a double entry")) == 1
+    expect season.office.resolution(a).entries.size == 8 and season.counts() == [2, 4, 2]
+  })
+}
+
+test "when an edit races minutes, either it's refused or none of their lines is saved" {
+  play(() => {
+    season = prairie()
+    (biggar, unity) = (season.biggar, season.unity)
+    c = biggar.vary(season.rail_a, saying("Buy cars"))
+    editing = Server.wordings.correct(c.id, Edit.of(c.words, saying("Sell cars")))
+    (sending, editor) = (minuting(unity, [adopt(season.dryers, 9, 2), adopt(c, 8, 3)]), each(0, 1))
+    replies = simulate(only: [], () => tasks.map_index(2, i => {
+      if i == editor { biggar.client.post_call(editing) } else { unity.client.post_call(sending) }
+    }))
+
+    expect replies.count(reply => reply.status() == 200) == 1
+    expect season.counts()
+      == if replies[editor].status() == 200 { [2, 3, 0, 2] } else { [2, 2, 1, 3] }
+  })
+}
+
+test "of two motions at once to rescind a branch's wording, just one is recorded" {
+  play(() => {
+    season = prairie()
+    (b, unity) = (season.rail_b, season.unity)
+    clients = [copy unity.client, invited("deputy", branch_id: unity.branch_id).0]
+    motions = [minuting(unity, [rescind(b, 9, 4)]), unity.rescinding(b, minutes_of("2027-02-20"))]
+    replies = simulate(only: [], () => tasks.map_index(2, i => clients[i].post_call(motions[i])))
+    expect replies.count(reply => reply.contains("couldn't rescind")) == 1
+    expect season.office.resolution(b).entries.size == 7 and season.counts() == [2, 2, 2]
   })
 }
 
@@ -206,6 +248,20 @@ test "a variation and its vote are saved once, even if the server crashes or its
     _ = simulate(() => same_call.post_call(varying))
     _ = same_call.send(varying)
     expect office.counts(a) == [0, 1] and office.resolution(a).entries.size == 1
+  })
+}
+
+test "minutes are saved whole and once, even if the server crashes or its disk fails" {
+  play(() => {
+    office = open_office()
+    biggar = office.add_branch("Biggar")
+    a = biggar.propose(saying("Buy cars"))
+    sending = minuting(biggar, [adopt(a, 9, 2), rescind(a, 8, 3), adopt(a, 7, 4)])
+    same_call = biggar.client.with_header("idempotency-key", "minutes")
+    _ = simulate(() => same_call.post_call(sending))
+    expect office.resolution(a).entries.size is 0 | 3
+    same_call.send(sending)
+    expect office.counts(a) == [1] and office.resolution(a).entries.size == 3
   })
 }
 

@@ -155,10 +155,7 @@ pub fn is_double_entry(db: State, resolution_id: Str, typed: [Vote]) -> Bool {
   }
 
   first = typed.first() else return false
-  standing = db.votes_on(resolution_id).filter(it => {
-    it.branch_id == first.branch_id and it.held_on == first.held_on and not it.is_struck
-  })
-
+  standing = db.votes_by(first.branch_id, resolution_id).filter(it => it.held_on == first.held_on and not it.is_struck)
   start = standing.size - typed.size
   if start < 0 { return false }
   for i, vote in typed {
