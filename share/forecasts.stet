@@ -100,6 +100,70 @@ pub proof fn outcome_comes_true(votes: [Vote], vote: Vote, next: [Vote]) {
   }
 }
 
+// The form for minutes has only its own branch's votes. That's enough to say where the branch will
+// end up, and so just which wordings will become qualified or fall short.
+pub proof fn minutes_come_true(
+  votes: [Vote],
+  typed: [Vote],
+  next: [Vote],
+  own: [Vote],
+  branch_id: Text,
+  wording_id: Str,
+  branch_ids: [Text],
+  needed: Size,
+) {
+  require next == votes + typed and is_record(next) and typed.all(it => it.branch_id == branch_id)
+  require own == votes.filter(it => it.branch_id == branch_id) + typed
+  require branch_ids.count(id => id == branch_id) == 1
+
+  spec backed = backed_wording(own, branch_id)
+  spec before = Support { branch_ids: supporters(votes, branch_ids, wording_id), needed }
+  spec after = Support { branch_ids: supporters(next, branch_ids, wording_id), needed }
+  claim backed_wording(next, branch_id) == backed
+  claim match before.turn(branch_id, will_count: backed == wording_id) {
+    :qualifies => after.is_qualified() and not before.is_qualified()
+    :falls_short => before.is_qualified() and not after.is_qualified()
+    :stays => after.is_qualified() == before.is_qualified()
+  }
+
+  only_own_votes_matter(own, next, branch_id)
+  prove every id in branch_ids {
+    id == branch_id or backed_wording(next, id) == backed_wording(votes, id)
+  } by {
+    if id != branch_id { only_own_votes_matter(votes, next, id) }
+  }
+
+  one_branch_moves(votes, next, branch_id, wording_id, branch_ids)
+}
+
+proof fn only_own_votes_matter(part: [Vote], all: [Vote], branch_id: Str) {
+  require is_record(all) and every vote in part { all.has(vote) }
+  require every vote in all { vote.branch_id != branch_id or part.has(vote) }
+  claim backed_wording(part, branch_id) == backed_wording(all, branch_id)
+}
+
+proof fn one_branch_moves(
+  votes: [Vote],
+  next: [Vote],
+  branch_id: Text,
+  wording_id: Str,
+  branch_ids: [Text],
+) {
+  require every id in branch_ids {
+    id == branch_id or backed_wording(next, id) == backed_wording(votes, id)
+  }
+
+  spec listings = branch_ids.count(id => id == branch_id)
+  spec gained = if backed_wording(next, branch_id) == wording_id { listings } else { 0 }
+  spec lost = if backed_wording(votes, branch_id) == wording_id { listings } else { 0 }
+  claim supporters(next, branch_ids, wording_id).size
+    == supporters(votes, branch_ids, wording_id).size + gained - lost
+
+  if branch_ids.size > 0 {
+    one_branch_moves(votes, next, branch_id, wording_id, branch_ids[1..])
+  }
+}
+
 pub proof fn only_adopters_move(
   votes: [Vote],
   next: [Vote],

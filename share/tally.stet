@@ -95,9 +95,28 @@ pub fn backed_wording(votes: [Vote], branch_id: Str) -> Text? {
   counted_vote(votes, branch_id)?.wording_id
 }
 
+// Whether this vote carried the motion's wording before it, with nothing in between to take it
+// away.
+pub spec fn stands_until(votes: [Vote], adoption: Vote, motion: Vote) -> Bool {
+  was_carried_by(adoption, motion.branch_id)
+    and adoption.wording_id == motion.wording_id
+    and (adoption.held_on, adoption.entry) < (motion.held_on, motion.entry)
+    and every vote in votes {
+      if was_passed_by(vote, motion.branch_id)
+          and (adoption.held_on, adoption.entry) < (vote.held_on, vote.entry)
+          and (vote.held_on, vote.entry) < (motion.held_on, motion.entry) {
+        vote.purpose is :rescind and vote.wording_id != motion.wording_id
+      }
+    }
+}
+
 // Whether the motion's branch counted toward its wording on its day, after that day's earlier
 // votes.
 pub fn could_rescind(votes: [Vote], motion: Vote) -> Bool {
+  claim if is_record(votes) {
+    result == any adoption in votes { stands_until(votes, adoption, motion) }
+  }
+
   backed_wording(votes.filter(it => motion.is_after(it)), motion.branch_id) == motion.wording_id
 }
 

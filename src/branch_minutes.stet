@@ -33,18 +33,74 @@ export mutation record(
   branch: Seen<Text?>,
   minutes: BranchMinutes,
 ) {
+  // The record gains every line, in order, numbered as single votes would be, and nothing else.
+  claim if succeeds {
+    has_gained(old db, db, branch.value, minutes, minutes.lines.size)
+  }
+
   branch_id = access.confirmed_branch(db, user, meeting_id, tx.now, branch)
   repetition = repeated_resolution(db, branch_id, minutes).map(id => {
     "These minutes are a double entry. Their lines on “{db.title_of(id)}” have already been recorded."
   })
 
   for index, line in minutes.lines {
+    invariant has_gained(old db, db, branch.value, minutes, index)
+    invariant every number: Int {
+      (old db).entries.row(number) is none or db.entries.row(number) is not none
+    }
+
+    invariant every number: Int {
+      if db.entries.row(number) is not none and (old db).entries.row(number) is none {
+        every other: Int { (old db).entries.row(other) is none or other < number }
+      }
+    }
+
     enter_line(user, edit db, tx, branch, minutes.held_on, line) catch refusal {
       fail at_line(index, refusal, repetition)
     }
   }
 
   if repetition is some(message) { fail calls.invalid(message) }
+}
+
+// Whether the record has gained this many of the lines, each numbered next, and nothing else.
+spec fn has_gained(
+  before: State,
+  after: State,
+  branch_id: Text?,
+  minutes: BranchMinutes,
+  count: Int,
+) -> Bool {
+  every first: Int {
+    if before.is_next_entry(first) {
+      after.is_next_entry(first + count) and every number: Int {
+        if first <= number < first + count {
+          minutes.lines.get(number - first) is some(line)
+            and is_saved_at(after, number, branch_id, minutes.held_on, line)
+        } else {
+          after.entries.row(number) == before.entries.row(number)
+        }
+      }
+    }
+  }
+}
+
+// Whether this entry is the line as it was typed, on the words that its secretary read.
+spec fn is_saved_at(
+  db: State,
+  number: Int,
+  branch_id: Text?,
+  held_on: time.Date,
+  line: Line,
+) -> Bool {
+  entry = db.entries.row(number) else return false
+  Minutes { in_favour, against, note, .. } = entry.minutes
+  entry.branch_id == branch_id
+    and entry.wording_id == line.wording_id
+    and entry.purpose == line.purpose
+    and entry.minutes.held_on == held_on
+    and (in_favour, against, note) == (line.in_favour, line.against, line.note)
+    and db.wordings.row(line.wording_id)?.words.fingerprint() == line.fingerprint
 }
 
 fn enter_line(
@@ -55,6 +111,14 @@ fn enter_line(
   held_on: time.Date,
   line: Line,
 ) {
+  claim if succeeds {
+    any number: Int {
+      (old db).is_next_entry(number)
+        and db.entries.differs_only_at(old db.entries, number)
+        and is_saved_at(db, number, branch.value, held_on, line)
+    }
+  }
+
   Line { wording_id, purpose, in_favour, against, note, .. } = line
   wording = access.wording(db, user, wording_id)
   branch_id = access.confirmed_branch(db, user, wording.meeting_id, tx.now, branch)

@@ -49,6 +49,32 @@ spec fn State.counts_toward(self, branch_id: Str, wording_id: Str) -> Bool {
   }
 }
 
+// Whether the branch counted toward the wording just before an entry of this day and number: it had
+// carried it, and hadn't rescinded it or carried another in between.
+pub spec fn State.counted_before(
+  self,
+  branch_id: Str,
+  wording_id: Str,
+  day: time.Date,
+  number: Int,
+) -> Bool {
+  wording = @wordings.row(wording_id) else return false
+  any carried: Int {
+    @entries.row(carried) is some(entry)
+      and entry.wording_id == wording_id
+      and @is_carrying(entry, branch_id, wording.resolution_id)
+      and (entry.minutes.held_on, carried) < (day, number)
+      and every between: Int {
+        if @entries.row(between) is some(other)
+            and (entry.minutes.held_on, carried) < (other.minutes.held_on, between)
+            and (other.minutes.held_on, between) < (day, number) {
+          not @is_carrying(other, branch_id, wording.resolution_id)
+            and not is_rescinding(other, branch_id, wording_id)
+        }
+      }
+  }
+}
+
 // Each branch that counts toward the wording, once.
 pub spec fn State.backers(self, wording_id: Str) -> [Text] {
   @branches.entries().map(row => row.0).filter(id => @counts_toward(id, wording_id))
@@ -89,6 +115,40 @@ pub proof fn no_support_is_borrowed(db: State, one: Str, other: Str) {
   }
 }
 
+// Nor is a branch named behind words that it has taken back, unless it has since carried them
+// again.
+pub proof fn rescinded_words_lose_the_branch(db: State, number: Int, motion: Entry) {
+  require db.entries.row(number) == motion
+    and is_rescinding(motion, motion.branch_id, motion.wording_id)
+  claim if db.backers(motion.wording_id).has(motion.branch_id) {
+    any later: Int {
+      db.entries.row(later) is some(entry)
+        and (entry.branch_id, entry.wording_id) == (motion.branch_id, motion.wording_id)
+        and entry.purpose is :adopt
+        and entry.minutes.in_favour > entry.minutes.against
+        and entry.strike is none
+        and (entry.minutes.held_on, later) > (motion.minutes.held_on, number)
+    }
+  }
+}
+
+// And no wording gains a branch by a motion to rescind, whatever that names and however it's dated.
+pub proof fn rescinding_gives_no_support(
+  before: State,
+  after: State,
+  number: Int,
+  branch_id: Str,
+  wording_id: Str,
+) {
+  require after.entries.differs_only_at(before.entries, number)
+    and before.entries.row(number) is none
+  require after.entries.row(number)?.purpose == :rescind
+  require every id: Text { after.wordings.row(id) == before.wordings.row(id) }
+  claim if after.counts_toward(branch_id, wording_id) {
+    before.counts_toward(branch_id, wording_id)
+  }
+}
+
 pub data Counted { id: Text, wording: Wording, support: Support }
 
 // A resolution's wordings, from the original to the newest. Every screen's counts come from here.
@@ -123,6 +183,8 @@ pub fn State.is_qualified(self, wording_id: Str) -> Bool {
 // Whether the motion's branch counted toward its wording on its day, after that day's earlier
 // votes.
 pub fn State.could_rescind(self, motion: Vote) -> Bool {
+  claim result == @counted_before(motion.branch_id, motion.wording_id, motion.held_on, motion.entry)
+
   wording = @wordings.get(motion.wording_id) else return false
   tally.could_rescind(@votes_by(motion.branch_id, wording.resolution_id), motion)
 }
@@ -217,10 +279,24 @@ pub fn State.votes_on(self, resolution_id: Str) -> List<Vote> {
   @entries_on(resolution_id).map(((number, entry)) => entry.vote(number))
 }
 
-// One branch's votes on a resolution, in the order that they were recorded. Each line of minutes asks
-// for these, so this reads nothing that another branch entered.
+// One branch's votes on a resolution, in the order that they were recorded. Each line of minutes
+// asks for these, so this reads nothing that another branch entered.
 pub fn State.votes_by(self, branch_id: Str, resolution_id: Str) -> List<Vote> {
-  @entries.all_with_key(it => it.branch, branch_id)
+  claim every vote in result {
+    vote.branch_id == branch_id
+      and @is_entry_on(vote.entry, resolution_id)
+      and @entries.row(vote.entry) is some(entry)
+      and is_copy_of(vote, entry)
+  }
+
+  claim every number: Int {
+    if @is_entry_on(number, resolution_id) and @entries.row(number)?.branch_id == branch_id {
+      any vote in result { vote.entry == number }
+    }
+  }
+
+  @entries
+    .all_with_key(it => it.branch, branch_id)
     .to_list()
     .filter(row => @wordings.get(row.1.wording_id)?.resolution_id == resolution_id)
     .map(((number, entry)) => entry.vote(number))

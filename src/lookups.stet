@@ -145,8 +145,16 @@ fn State.is_after_every_entry(self, number: Int) -> Bool {
   later.is_empty()
 }
 
+// Whether this number is one more than the last entry's, or is 1 if there are none.
+pub spec fn State.is_next_entry(self, number: Int) -> Bool {
+  (every other: Int { @entries.row(other) is none or other < number })
+    and ((any last: Int { last + 1 == number and @entries.row(last) is not none })
+      or (number == 1 and every other: Int { @entries.row(other) is none }))
+}
+
 pub fn State.next_entry_number(self) -> Int {
   claim every number: Int { @entries.row(number) is none or number < result }
+  claim @is_next_entry(result)
 
   (@entries.all().reversed().limit(1).keys().first() else 0) + 1
 }

@@ -41,7 +41,7 @@ export mutation record(
       and is_from_past_year(minutes, tx.now)
       and is_after_earlier_meetings(old db, saved.meeting_id, minutes.held_on)
       and not has_standing_vote(old db, own, seen.value.id, minutes.held_on, purpose)
-      and purpose is :adopt {
+      and (purpose is :adopt or was_counting(old db, own, seen.value.id, minutes.held_on)) {
     succeeds
   }
 
@@ -92,7 +92,8 @@ pub spec fn is_entered(
   purpose: Purpose,
 ) -> Bool {
   any number: Int {
-    before.entries.row(number) is none
+    before.is_next_entry(number)
+      and before.entries.row(number) is none
       and after.entries.differs_only_at(before.entries, number)
       and after.entries.row(number) is some(entry)
       and entry.branch_id == branch_id
@@ -109,6 +110,13 @@ spec fn is_from_past_year(minutes: Minutes, now: Moment) -> Bool {
 spec fn is_after_earlier_meetings(db: State, meeting_id: Text, day: time.Date) -> Bool {
   every id: Text {
     if id < meeting_id and db.meetings.row(id) is some(earlier) { earlier.schedule.closes_on < day }
+  }
+}
+
+// Whether the branch counted toward the wording on that day, after all that day's entries so far.
+spec fn was_counting(db: State, branch_id: Str, wording_id: Str, day: time.Date) -> Bool {
+  every number: Int {
+    if db.is_next_entry(number) { db.counted_before(branch_id, wording_id, day, number) }
   }
 }
 
@@ -155,7 +163,8 @@ pub fn is_double_entry(db: State, resolution_id: Str, typed: [Vote]) -> Bool {
   }
 
   first = typed.first() else return false
-  standing = db.votes_by(first.branch_id, resolution_id).filter(it => it.held_on == first.held_on and not it.is_struck)
+  standing = db.votes_by(first.branch_id, resolution_id)
+    .filter(it => it.held_on == first.held_on and not it.is_struck)
   start = standing.size - typed.size
   if start < 0 { return false }
   for i, vote in typed {

@@ -2,7 +2,7 @@
 import ../../share/tally { Vote }
 import ../../src/branch_minutes { BranchMinutes }
 import ../../src/branches { Branch }
-import ../../src/papers { Paper, Resolution }
+import ../../src/papers { Paper, Resolution, Wording }
 
 // `minutes` is none until all of the form has been filled in.
 pub view Forecast(paper: Paper, branch: Branch, minutes: BranchMinutes?) {
@@ -61,11 +61,9 @@ fn votes_after(resolution: Resolution, typed: [Vote]) -> List<Vote> {
 fn ending(resolution: Resolution, branch: Branch, votes: [Vote]) -> List<Text> {
   title = "“{resolution.title}”"
   backed_id = tally.backed_wording(votes, branch.id)
-  backed =
-    resolution.wordings.first_where(it => it.id == backed_id).map(it => "wording {it.letter}")
-  var sentences: List<Text> = [
-    "{branch.name} will count toward {backed else "no wording"} of {title}.",
-  ]
+  backed: read Wording? = resolution.wordings.first_where(it => it.id == backed_id)
+  named = backed.map(it => "wording {it.letter}") else "no wording"
+  var sentences: List<Text> = ["{branch.name} will count toward {named} of {title}."]
   for wording in resolution.wordings {
     match wording.support.turn(branch.id, will_count: wording.id == backed_id) {
       :qualifies => sentences.push("Wording {wording.letter} of {title} will become qualified.")

@@ -50,6 +50,7 @@ view MinutesForm(paper: Paper, branch: Branch) {
     edits={edit @draft}
     key={paper.meeting.id}
     on.submit={
+      // allow(unchecked-edit): the branch is the one in the address, which no refresh can change
       await Server.branch_minutes.record(paper.meeting.id, Seen.of(some(branch.id)), form)
       toasts.show("Your branch's minutes have been recorded.", kind: :success)
       router.push("/branches/{branch.id}")
