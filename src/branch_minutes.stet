@@ -45,15 +45,7 @@ export mutation record(
 
   for index, line in minutes.lines {
     invariant has_gained(old db, db, branch.value, minutes, index)
-    invariant every number: Int {
-      (old db).entries.row(number) is none or db.entries.row(number) is not none
-    }
-
-    invariant every number: Int {
-      if db.entries.row(number) is not none and (old db).entries.row(number) is none {
-        every other: Int { (old db).entries.row(other) is none or other < number }
-      }
-    }
+    invariant is_in_order(old db, db, minutes.held_on)
 
     enter_line(user, edit db, tx, branch, minutes.held_on, line) catch refusal {
       fail at_line(index, refusal, repetition)
@@ -81,6 +73,21 @@ spec fn has_gained(
           after.entries.row(number) == before.entries.row(number)
         }
       }
+    }
+  }
+}
+
+// What the rules in rules.stet need of the lines so far: each is numbered after every saved vote,
+// and no later line has changed what the branch counted toward before a motion to rescind.
+spec fn is_in_order(before: State, after: State, day: time.Date) -> Bool {
+  every number: Int {
+    if before.entries.row(number) is not none {
+      after.entries.row(number) is not none
+    } else if after.entries.row(number) is some(entry) {
+      (every other: Int { before.entries.row(other) is none or other < number })
+        and entry.minutes.held_on == day
+        and (entry.purpose is :adopt
+          or after.counted_before(entry.branch_id, entry.wording_id, day, number))
     }
   }
 }
@@ -117,6 +124,10 @@ fn enter_line(
         and db.entries.differs_only_at(old db.entries, number)
         and is_saved_at(db, number, branch.value, held_on, line)
     }
+  }
+
+  claim if succeeds and line.purpose is :rescind {
+    branch.value is some(id) and votes.was_counting(old db, id, line.wording_id, held_on)
   }
 
   Line { wording_id, purpose, in_favour, against, note, .. } = line

@@ -239,13 +239,14 @@ pub State is saved_state.Stored {
     )
     proved require kept_dates
 
-    tx.guard_rule(
+    kept_rescissions = tx.keeps_rule(
       "a motion to rescind names the wording that its branch then counted toward",
       entries.all_changes(before.entries, (number, old_entry, new_entry) => {
         (none, some(entry)) = (old_entry, new_entry) else return true
         entry.purpose is :adopt or after.could_rescind(entry.vote(number))
       }),
     )
+    proved require kept_rescissions
 
     kept_vote_deadline = tx.keeps_rule(
       "no vote changes after the closing day",

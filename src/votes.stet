@@ -65,6 +65,10 @@ pub fn enter(
     is_entered(old db, db, branch_id, wording_id, minutes, purpose)
   }
 
+  claim if succeeds and purpose is :rescind {
+    was_counting(old db, branch_id, wording_id, minutes.held_on)
+  }
+
   wording = db.wordings.get(wording_id) else panic("the caller has found or added it")
   check_date(minutes, db.earlier_closing_day(wording.meeting_id), tx.now)
   entry = Entry { branch_id, wording_id, minutes, recorded: access.signature(db, tx), purpose }
@@ -114,7 +118,7 @@ spec fn is_after_earlier_meetings(db: State, meeting_id: Text, day: time.Date) -
 }
 
 // Whether the branch counted toward the wording on that day, after all that day's entries so far.
-spec fn was_counting(db: State, branch_id: Str, wording_id: Str, day: time.Date) -> Bool {
+pub spec fn was_counting(db: State, branch_id: Str, wording_id: Str, day: time.Date) -> Bool {
   every number: Int {
     if db.is_next_entry(number) { db.counted_before(branch_id, wording_id, day, number) }
   }
