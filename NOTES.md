@@ -55,6 +55,7 @@ A motion to rescind is a vote like any other.
 - Any member can print any branch's paper for the latest annual meeting. It has every wording that isn't unticked, and marks those that the branch counts toward and, until voting closes, those that it would qualify. Ticks aren't kept.
 - The paper and every form for a vote show the words' check code. It's the same just when the words are.
 - Minutes have one day and 1 to 200 lines. Each line is judged as if it were entered alone, after those above it, and a refusal names the first that fails.
+- In minutes of over 25 lines, those that are filled in are folded until "Change" is pressed. They still show their words.
 - A line whose wording has been edited since it was chosen is refused, until the secretary says that the meeting voted on the new words.
 - Once every line is filled in, the minutes' form says where the branch will end up on each resolution, and which wordings will become qualified or fall short. It leaves out changes that a later line undoes.
 - Minutes are refused as a double entry if their lines on any one resolution repeat, in order, the branch's last standing entries on it for that day. Notes aren't compared.

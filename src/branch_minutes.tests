@@ -404,6 +404,28 @@ test "minutes with no lines, or dated tomorrow, are explained" with test_tabs {
   })
 }
 
+test "in long minutes, finished lines are folded, and can still be refused, changed and saved"
+    with test_tabs {
+  set_time_limit(2m)
+  play(() => {
+    season = prairie()
+    tab = open_minutes(season.rosetown)
+    for number in 1..=25 { type_line(tab, number, dryers, max(number, 2), 1) }
+    expect tab.count(css(".folded")) == 0
+    type_line(tab, 26, rail_a, 9, 1)
+    expect tab.count(css(".folded")) == 25
+    expect tab.texts(css("#line-3 p")) == ["To adopt Dryers, A. 3–1.", "BE IT RESOLVED: Dryers."]
+
+    tab.click("Save the minutes")
+    expect tab.has_text(css("#line-2"), "Line 2: That vote has already been recorded.")
+    tab.click("Change line 2")
+    tab.type(in_row("Line 2", "Against"), "10")
+    tab.click("Save the minutes")
+    expect season.counts() == [3, 3, 3]
+      and season.office.resolution(season.dryers).entries.size == 27
+  })
+}
+
 test "the form fits a phone, however long a title is" with test_tabs {
   play(() => {
     biggar = open_office().add_branch("Biggar")

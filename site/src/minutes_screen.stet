@@ -6,10 +6,11 @@ import icons { Icon }
 import router
 import extra/sortable { Move, Sortable }
 import widgets/toasts
+import ../../share/words { Words }
 import ../../src/account
 import ../../src/branch_minutes { BranchMinutes, Line }
 import ../../src/branches { Branch }
-import ../../src/papers { Paper, Wording }
+import ../../src/papers { Paper, Resolution, Wording }
 import ./layout { Field, Shell }
 import ./minutes_forecast { Forecast }
 import ./motion_text { CheckCode, MotionText }
@@ -31,13 +32,24 @@ view MinutesScreen(id: Text) at "/branches/{id}/minutes" in Shell {
   }
 }
 
+// The browser's work for each key grows with the fields that are drawn. So with more lines than
+// this, those that have been filled in are folded until they're needed.
+const most_unfolded = 25
+
 // The form stays if voting closes meanwhile, so that what was typed isn't lost from view.
 view MinutesForm(paper: Paper, branch: Branch) {
   var draft = Draft<BranchMinutes>.blank().preset((edit new) => new.lines.add().id.set(0))
   live ids = @draft.lines.filter_map(line => line.id.value())
+  var current_id: Int? = none
 
   fn position(id: Int) -> Int {
     @ids.find(id) else panic("only a line that's drawn is named")
+  }
+
+  fn add_line() {
+    id = Random.below(1 << 50)
+    @draft.lines.add().id.set(id)
+    @current_id = id
   }
 
   fn move_line(move: Move<Int>) {
@@ -71,16 +83,14 @@ view MinutesForm(paper: Paper, branch: Branch) {
           paper={paper}
           number={index + 1}
           line={edit @draft.lines[index]}
+          may_fold={@ids.size > most_unfolded and @current_id != id}
+          on.use={@current_id = id}
           on.remove={_ = @draft.lines.remove(position(id))}
         />
       }
     </Sortable>
     <div>
-      <button
-        type="button"
-        disabled={@draft.lines.size >= 200}
-        on.click={@draft.lines.add().id.set(Random.below(1 << 50))}
-      >
+      <button type="button" disabled={@draft.lines.size >= 200} on.click={add_line()}>
         <Icon name={icons.plus}/>"Add a line"
       </button>
     </div>
@@ -99,22 +109,58 @@ view MinutesForm(paper: Paper, branch: Branch) {
   </form>
 }
 
-fn find_wording(paper: Paper, id: Str) -> Wording? {
+// A wording, and what the form calls it.
+data Choice { name: Text, words: Words }
+
+fn name_of(resolution: Resolution, wording: Wording) -> Text {
+  name = "{resolution.title}, {wording.letter}"
+  if wording.letter == "A" { name } else { "{name}: {wording.words.title}" }
+}
+
+fn find_choice(paper: Paper, id: Str) -> Choice? {
   for resolution in paper.resolutions {
-    if resolution.wordings.first_where(it => it.id == id) is some(wording) { return wording }
+    for wording in resolution.wordings {
+      if wording.id == id {
+        return Choice { name: name_of(resolution, wording), words: wording.words }
+      }
+    }
   }
 
   none
 }
 
-view LineFields(paper: Paper, number: Int, edit line: Draft<Line>, on.remove) {
+view LineFields(
+  paper: Paper,
+  number: Int,
+  edit line: Draft<Line>,
+  may_fold: Bool,
+  on.use,
+  on.remove,
+) {
   live chosen_id = Text(@line.wording_id.text())
-  live chosen = find_wording(paper, @chosen_id)
+  live chosen = find_choice(paper, @chosen_id)
   live fingerprint = @chosen?.words.fingerprint() else ""
+  live is_folded = may_fold and @chosen is not none and @line.value() is not none
 
-  <div class="line" id="line-{number}" role="group" aria-label="Line {number}">
+  <div
+    class="line"
+    id="line-{number}"
+    role="group"
+    aria-label="Line {number}"
+    on.focusin={if not @is_folded { on.use() }}
+  >
     <header>
       <h2>"Line {number}"</h2>
+      if @is_folded {
+        <button
+          type="button"
+          class="ghost small"
+          aria-label="Change line {number}"
+          on.click={on.use()}
+        >
+          "Change"
+        </button>
+      }
       <button
         type="button"
         class="ghost small"
@@ -125,35 +171,38 @@ view LineFields(paper: Paper, number: Int, edit line: Draft<Line>, on.remove) {
       </button>
     </header>
     <div>
-      <label>
-        "Wording"
-        <select
-          value={edit @line.wording_id}
-          on.change={@line.fingerprint.set(@fingerprint)}
-          required
-        >
-          <option value="">"Choose a wording"</option>
-          if @chosen is none and not @chosen_id.is_empty() {
-            <option value={@chosen_id}>"A wording that has been withdrawn"</option>
-          }
-          for resolution in paper.resolutions {
-            for wording in resolution.wordings {
-              <option value={wording.id}>
-                "{resolution.title}, {wording.letter}"
-                if wording.letter != "A" { ": {wording.words.title}" }
-              </option>
+      if @is_folded and @line.value() is some(typed) and @chosen is some(choice) {
+        <p class="folded" tabindex="-1" form-part={edit @line.wording_id}>
+          "To {typed.purpose.name} {choice.name}. {typed.in_favour}–{typed.against}. {typed.note}"
+        </p>
+      } else {
+        <label>
+          "Wording"
+          <select
+            value={edit @line.wording_id}
+            on.change={@line.fingerprint.set(@fingerprint)}
+            required
+          >
+            <option value="">"Choose a wording"</option>
+            if @chosen is none and not @chosen_id.is_empty() {
+              <option value={@chosen_id}>"A wording that has been withdrawn"</option>
             }
-          }
-        </select>
-      </label>
+            for resolution in paper.resolutions {
+              for wording in resolution.wordings {
+                <option value={wording.id}>{name_of(resolution, wording)}</option>
+              }
+            }
+          </select>
+        </label>
+      }
     </div>
-    if @chosen is some(wording) {
+    if @chosen is some(choice) {
       <div>
-        <div class="quoted" tabindex="0"><MotionText text={wording.words.text}/></div>
-        <small class="hint"><CheckCode text={wording.words.text}/></small>
+        <div class="quoted" tabindex="0"><MotionText text={choice.words.text}/></div>
+        <small class="hint"><CheckCode text={choice.words.text}/></small>
       </div>
       if @line.fingerprint.text() != @fingerprint {
-        <div class="edited stack" role="status">
+        <div class="stack" role="status">
           <p class="alert warning">
             "This wording has been edited since you chose it. Compare its check code with your paper's."
           </p>
@@ -163,17 +212,21 @@ view LineFields(paper: Paper, number: Int, edit line: Draft<Line>, on.remove) {
         </div>
       }
     }
-    <div class="hands">
-      <label>
-        "Motion"
-        <select value={edit @line.purpose}>
-          <option value="adopt">"To adopt"</option>
-          <option value="rescind">"To rescind"</option>
-        </select>
-      </label>
-      <Field label="In favour" inputmode="numeric" value={edit @line.in_favour} required/>
-      <Field label="Against" inputmode="numeric" value={edit @line.against} required/>
-    </div>
-    <Field label="Note (optional)" value={edit @line.note} autocomplete="off"/>
+    if not @is_folded { <VoteFields line={edit @line}/> }
   </div>
+}
+
+view VoteFields(edit line: Draft<Line>) {
+  <div class="hands">
+    <label>
+      "Motion"
+      <select value={edit @line.purpose}>
+        <option value="adopt">"To adopt"</option>
+        <option value="rescind">"To rescind"</option>
+      </select>
+    </label>
+    <Field label="In favour" inputmode="numeric" value={edit @line.in_favour} required/>
+    <Field label="Against" inputmode="numeric" value={edit @line.against} required/>
+  </div>
+  <Field label="Note (optional)" value={edit @line.note} autocomplete="off"/>
 }
