@@ -4,13 +4,14 @@
 // - Biggar carried "Allow 1-2 days.", and Unity carried a variation that has a dash for the hyphen.
 //   Unity also struck out a vote on the first.
 // - "Melfort-Tisdale" is listed as a branch twice, once with a dash.
+import calls { Seen }
 import test_tabs { css }
 import server/scenarios { kill, start }
 import ../share/schedules { Schedule }
 import ./account { signed_in }
 import ./agenda
 import ./branches
-import ./coop { Office }
+import ./coop { Office, minutes_of }
 import ./main { play_on }
 import ./meetings
 import ./overview
@@ -68,6 +69,22 @@ test "an old vote after the closing day blocks only a move of that day to before
     expect office.close_on("2027-02-19") fails e and e.message.contains("February 20, 2027")
     office.close_on("2027-02-20")
     expect office.client.send(Server.meetings.terms_changes()).size == 2
+  })
+}
+
+test "an old vote is one to adopt, and can be rescinded" {
+  play_on(earlier_files, () => {
+    office = reopen_office()
+    office.close_on("2027-03-03")
+    unity = signed_in("unity")
+    cars = unity.send(Server.resolutions.one(all_resolutions(office)[0].id))
+    expect cars.entries.map(it => it.vote.purpose) == [:adopt, :adopt]
+
+    (seen, branch) = (Seen.of(cars.wordings[0].motion), Seen.of(cars.voting_for))
+    unity.send(Server.votes.record(seen, branch, minutes_of("2027-02-21"), :rescind))
+    kill()
+    start([])
+    expect standings(office)[0] == "BE IT RESOLVED: Buy cars. Biggar"
   })
 }
 
