@@ -52,8 +52,9 @@ A motion to rescind is a vote like any other.
 - The record labels a motion "To rescind", and the vote that it undid reads "Carried, since rescinded". A carried motion reads "Carried, but had no effect" if late minutes or a strike mean that its branch wasn't then counting toward that wording.
 - Among those who could qualify a wording, a branch that rescinded it is marked "(rescinded it)" until it next votes on adopting it.
 - A wording's screen offers a motion to rescind to any branch that has a standing vote which carried it, since the motion may be from an earlier day.
+- A branch's screen lists a resolution as carried, and the overview counts the branch as having carried it, only while it counts toward one of its wordings.
 - Any member can print any branch's paper for the latest annual meeting. It has every wording that isn't unticked, and marks those that the branch counts toward and, until voting closes, those that it would qualify. Ticks aren't kept.
-- The paper and every form for a vote show the words' check code. It's the same just when the words are.
+- The paper and every form for a vote show the words' check code. It changes when they do.
 - Minutes have one day and 1 to 200 lines. Each line is judged as if it were entered alone, after those above it, and a refusal names the first that fails.
 - In minutes of over 25 lines, those that are filled in are folded until "Change" is pressed. They still show their words.
 - A line whose wording has been edited since it was chosen is refused, until the secretary says that the meeting voted on the new words.

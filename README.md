@@ -1,6 +1,6 @@
 # Carried in the Same Words
 
-A grain cooperative's branches pass resolutions separately, and one reaches the annual meeting once enough of them have carried the very same wording. Branch secretaries record their votes here, on an existing wording or on a variation of their own. The app draws each resolution's family tree, marks the words that differ, and shows which branches could qualify a wording by adopting it. The general secretary places qualified wordings on an agenda, gives them headings, puts it in order and prints it.
+A grain cooperative's branches pass resolutions separately, and one reaches the annual meeting once enough of them have carried the very same wording. Branch secretaries record their votes here, on an existing wording or on a variation of their own, and their motions to rescind. A branch can print a paper of all the business for its own meeting, and then enter that evening's minutes in one form. The app draws each resolution's family tree, marks the words that differ, and shows which branches could qualify a wording by adopting it. The general secretary places qualified wordings on an agenda, gives them headings, puts it in order and prints it.
 
 [NOTES.md](NOTES.md) has the rules, and the questions that the brief left open.
 
@@ -17,6 +17,7 @@ Open http://127.0.0.1:8081 and sign in with those. You're the general secretary,
 **No call to the server can break these** (src/rules.stet). They're about changes, so they don't vouch for rows that an earlier release saved.
 - A secretary records and strikes out only their own branch's votes, and adds, edits and withdraws only its wordings.
 - A vote or a strike is signed with the account that entered it, the time, and that account's name and role at the time. A new vote is numbered after every other.
+- A motion to rescind, whether carried or not, is saved only if its branch counted toward that wording on its day, after that day's earlier entries. All that's said here of a vote is true of it too.
 - A vote is never changed or erased, except to strike it out, and a strike is never changed.
 - A wording isn't edited or withdrawn once it has any vote or a variation, and never moves in its tree.
 - No wording is given the same words as another that's before its meeting, and no branch the same name as another. What counts as the same is only tested.
@@ -29,8 +30,9 @@ Open http://127.0.0.1:8081 and sign in with those. You're the general secretary,
 - A meeting is called only once every other has been held, and is listed after them. That it's listed last is checked on every call.
 - A wording is placed only on its own meeting's agenda, and only if enough branches count toward it at that moment.
 
-**What's accepted is saved as it was given** (src/votes.stet and src/wordings.stet).
+**What's accepted is saved as it was given** (src/votes.stet, src/branch_minutes.stet and src/wordings.stet).
 - A vote lands on the words that its secretary read, for the branch that their form named, and no other vote is added or changed.
+- Minutes add every one of their lines, in order and numbered as single votes would be, and nothing else. Each lands on words with the SHA-256 fingerprint that its form sent. That a refusal saves none of them rests on the store.
 - A new resolution or variation has the words that were typed, and the meeting or parent that was named. A vote that comes with it lands on it, and on nothing else.
 - Striking out strikes the vote that was named, with its reason, and no other.
 
@@ -38,17 +40,20 @@ Open http://127.0.0.1:8081 and sign in with those. You're the general secretary,
 - A vote, strike or line that has a saved name and role is sent with those, whatever has become of its signer since.
 - Every line is sent, oldest first, with its own meeting and values.
 
-**The count is right for any saved rows** (src/count.stet). That covers each count that the server sends for the overview, a resolution or the agenda.
-- A branch counts once, toward the wording of each resolution that it most recently carried. Defeats, ties and struck-out votes count for nothing.
+**The count is right for any saved rows** (src/count.stet). That covers each count that the server sends for the overview, a resolution, a paper or the agenda.
+- A branch counts once, toward the wording of each resolution that it most recently carried, unless it has since carried a motion to rescind that wording. Then it counts toward none. Defeats, ties and struck-out votes count for nothing.
+- A branch never counts toward a wording that it has rescinded since last carrying it, and no wording gains a branch by a motion to rescind.
 - A branch never counts toward words that it didn't carry itself, so no support passes to a variation.
 - A wording is measured against the number of branches that its own meeting needs.
 - A resolution is sent with every one of its wordings, each with its saved words and parent, and with every branch.
+- A paper is sent with every resolution of its meeting, and every one of their wordings with its saved title, words and letter (src/papers.stet).
 
 **"Who could qualify it" comes true** (site/src/prospects.stet and share/forecasts.stet). The proofs stop at the lists and numbers that the views put into words.
 - A wording's screen names every branch that doesn't count toward it yet, and no other, under the wording that it would leave.
 - "Any 2 of these branches" is exact: any two that carry it now will qualify it, and one won't.
 - A rival is flagged just when losing that many could leave it short, with the exact number that would.
-- The vote form's verdict that a vote will move its branch, or won't, is right however the vote is dated.
+- The vote form's verdict that a vote will move its branch, leave it with no wording or do neither is right, however the vote is dated.
+- A branch's own votes are enough to say where its minutes will leave it, and just which wordings will become qualified or fall short. That the form is given those votes, and reads its lines into more, is only tested.
 
 **The agenda drops, repeats and reorders nothing** (src/agenda.stet).
 - Its items are the placed wordings that are qualified now, in their order and in their saved words. The other placed ones are held back, and every other qualified one is listed as waiting.
@@ -57,7 +62,7 @@ Open http://127.0.0.1:8081 and sign in with those. You're the general secretary,
 - A newly placed wording has no heading, and a move keeps every heading. Only a placed wording is given one, and that changes nothing else. That it's the one that was typed, or none if that was blank, is only tested.
 
 **These aren't refused** (src/votes.stet and src/agenda.stet).
-- A secretary's vote on an existing wording is saved as they gave it, if voting is open, the words are still those that they read, it's dated in the past year and after every earlier meeting's closing day, and their branch has no standing vote on that wording for that day.
+- A secretary's vote on an existing wording is saved as they gave it, if voting is open, the words are still those that they read, it's dated in the past year and after every earlier meeting's closing day, and their branch has no standing vote of that kind on that wording for that day. A motion to rescind also needs the branch to have counted toward that wording then.
 - A qualified wording can be placed until its meeting has been held.
 
 ## What's checked as it runs
@@ -68,12 +73,15 @@ These are tested, and a change that breaks one saves nothing, but they aren't pr
 - Only a general secretary sets someone else's name.
 
 ## What's only tested
-- All that the page draws, including the tree, the totals, the words around each forecast and the mark "defeated it". Page tests read them back against a season that was worked out by hand.
+- All that the page draws, including the tree, the totals, the words around each forecast and the marks "defeated it" and "rescinded it". Page tests read them back against seasons that were worked out by hand. The paper's printout is read back in Chromium.
+- Which vote reads "since rescinded", and which motion "had no effect".
+- That minutes are accepted just when their lines would be one by one and they aren't a double entry, that a refusal names the first line that fails, and that unsent minutes are kept. Random evenings are entered both ways, and compared.
+- That a check code changes with the words, and the order of a paper.
 - The rest of each reply: titles, the letters in a tree, the names of proposers, those of signers in what an earlier release saved, the rest of the record of votes, that the overview leaves nothing out, and which meeting is the latest.
 - That the server accepts the other calls that it should, and explains what it refuses, such as a double entry, a vote that's over a year old, or the day that a vote or a closing day fell foul of. Random seasons are played through it, and compared with a plain model.
 - That visitors read nothing, that nobody joins uninvited, and that only a general secretary sees email addresses. Scenes are played twice with different addresses, and outsiders have to get the same replies. No table is private, since every member may read every row.
 - That the server's replies stay quick after one branch has entered thousands of wordings or votes, and that a tree is drawn however deep it is.
-- That a store from the last release opens and counts as it did, with votes and wordings that would now be refused.
+- That a store from an earlier release opens and counts as it did, with votes and wordings that would now be refused.
 - Races, screens that are out of date, lost replies, crashes and restarts.
 
 ## Its limits
@@ -81,15 +89,19 @@ A general secretary is trusted. They can appoint themselves a branch's secretary
 
 Letters that only look alike stay different. So a Cyrillic "о" in place of a Latin "o" makes a second wording, or a second branch.
 
+A check code has 40 bits. It catches an honest edit, but someone with a fast computer could search for an edit that keeps the code.
+
+A vote is judged by reading all that its own branch has entered, and nobody else can save meanwhile. 200 lines of minutes take under a tenth of a second, but about five seconds for a branch that has entered 10,000 votes.
+
 ## Finding your way
 - src/ is the server. Start with state.stet, rules.stet, count.stet and access.stet. Most other files export what one part of the page calls.
 - share/ has what both sides use, such as the count.
 - site/src/ is the page. It uses Stet's data tables, prose diff, sortable list, dialogs, tabs, menus and toasts.
 
-Some of Stet's parts were left. `tree_view` draws an outline of rows that fold, where the family tree needs generations side by side with none hidden. `zoomable` would shrink a deep tree's text to fit, so the tree scrolls instead. The lists of branches and wordings are short enough for a plain select in place of `combobox`, and nothing needs `panes` or `tooltips`.
+Some of Stet's parts were left. `tree_view` draws an outline of rows that fold, where the family tree needs generations side by side with none hidden. `zoomable` would shrink a deep tree's text to fit, so the tree scrolls instead. The lists of branches and wordings are short enough for a plain select in place of `combobox`, which also gives the minutes a phone's own picker, and nothing needs `panes` or `tooltips`.
 
 ## Putting it online
-For a hosting service, run `stet release --verify --target x86_64-linux-gnu` and then `stet deploy docker`, which adds a Dockerfile and out/backup. Ship everything in out/, and give it these settings. Back up before an upgrade, since an earlier release won't start on data that has a signer's name, a heading or a list of changes. `stet doc DEPLOY BACKUPS` has the rest.
+For a hosting service, run `stet release --verify --target x86_64-linux-gnu` and then `stet deploy docker`, which adds a Dockerfile and out/backup. Ship everything in out/, and give it these settings. Back up before an upgrade, since an earlier release won't start on data that has a signer's name, a heading or a list of changes, or a vote that this one saved. `stet doc DEPLOY BACKUPS` has the rest.
 - HOST=0.0.0.0 serves other machines, and PORT is 8080 by default. HOSTS lists the names that people call it by, separated by commas, such as notes.example.com or a router's nas.lan or nas.fritz.box. The server refuses any other, apart from an address or a local name such as localhost.
 - STET_BEHIND_PROXY=https says that a proxy in front of it handles TLS. With no proxy, as on a local network, set it to `none`. Passwords and cookies then travel unencrypted.
 - DATA is the folder that it saves in, which has to be on a disk that lasts. After the first start, set DATA_THERE=1, so that it won't start empty if that disk is missing. Back it up with `out/backup --from FOLDER --to NEW_FOLDER`, and never with cp.
