@@ -3,9 +3,8 @@
 ## Open questions
 Each says what the app does today.
 
-- **Should a check code change when only a title, or spacing, is edited?** It doesn't, since those are still the same words. A form that was filled in before such an edit is stopped once all the same.
-- **Is a branch marked "(rescinded it)" if its motion had no effect?** No, since it rescinded nothing.
-- **Are minutes a double entry if they repeat the day's entries on a resolution, and then go on to a further line on it?** Not as a whole, since a meeting can go back to a wording. Each line is still judged by itself.
+- **Should closing or reopening a branch change the counts of a meeting that has been held?** It doesn't, since a held meeting and its agenda never change. Such a meeting keeps each branch as it was at the end of the meeting's day. So a branch that closes later is still named on that agenda, and its votes there still read "Carried".
+- **Should a closing that comes after the closing day, but before the meeting is over, still cost a wording its place?** It does, since it takes effect at once. No other branch can then make up the loss, unless the closing day is moved.
 
 ## Rules that must always hold
 
@@ -14,12 +13,16 @@ Each says what the app does today.
 - A member reads every resolution, wording, vote and agenda, and changes none.
 - A branch secretary is a member who acts for one branch. They propose its resolutions and variations, and record its votes.
 - Only a general secretary keeps the list of branches, invites people, appoints secretaries, calls the annual meeting, and sets its agenda and the headings on it. Only they see email addresses.
+- Only a general secretary closes or reopens a branch, and never without a signed line. A line is never edited or erased.
+- A closed branch has no secretary.
 - A general secretary records no votes, unless they've also been appointed a branch's secretary.
 
 ### Counting
 - A branch counts only toward the one wording of a resolution that it most recently carried, unless it has since carried a motion to rescind that wording. Then it counts toward none.
 - A branch never counts toward a wording that it has rescinded since last carrying it, and rescinding gives no wording support.
 - Support never passes to a variation, or back from one. A branch counts only toward words that it carried itself.
+- A closed branch counts toward no wording, except at a meeting that had been held before it closed.
+- Closing a branch changes no vote, and gives no wording support.
 - A wording is qualified while enough branches count toward it.
 - A branch's paper shows each wording's saved words and true count.
 
@@ -28,6 +31,7 @@ A motion to rescind is a vote like any other.
 - A motion to rescind is entered only if its branch counted toward that wording on its day, after that day's earlier entries.
 - Minutes are saved whole or not at all, and leave the same record as their lines entered one by one.
 - Secretaries record and strike out only their own branch's votes.
+- Nothing is entered or struck out for a branch while it's closed.
 - A vote is never changed or erased. A mistaken entry is struck out, with a reason, and stays in view.
 - A vote or a strike is signed by whoever entered it, and a new vote is numbered after every other.
 - A signature shows the name that its signer had at the time, and "(general secretary)" if they were one then. No later change of name or role alters that.
@@ -50,16 +54,16 @@ A motion to rescind is a vote like any other.
 - "Most recently" and "since" go by when a branch met, so minutes that are entered late don't undo a later decision. Of two votes on one day, the one entered last is the later.
 - A defeat takes no support away, even from a wording that the branch once carried. It takes carrying another wording, or a motion to rescind. After that a branch may carry any wording again.
 - The record labels a motion "To rescind", and the vote that it undid reads "Carried, since rescinded". A carried motion reads "Carried, but had no effect" if late minutes or a strike mean that its branch wasn't then counting toward that wording.
-- Among those who could qualify a wording, a branch that rescinded it is marked "(rescinded it)" until it next votes on adopting it.
+- Among those who could qualify a wording, a branch that rescinded it is marked "(rescinded it)" until it next votes on adopting it. It isn't marked if its motion had no effect.
 - A wording's screen offers a motion to rescind to any branch that has a standing vote which carried it, since the motion may be from an earlier day.
 - A branch's screen lists a resolution as carried, and the overview counts the branch as having carried it, only while it counts toward one of its wordings.
-- Any member can print any branch's paper for the latest annual meeting. It has every wording that isn't unticked, and marks those that the branch counts toward and, until voting closes, those that it would qualify. Ticks aren't kept.
-- The paper and every form for a vote show the words' check code. It changes when they do.
+- Any member can print any open branch's paper for the latest annual meeting. It has every wording that isn't unticked, and marks those that the branch counts toward and, until voting closes, those that it would qualify, with any qualified wording that this would leave short. Ticks aren't kept.
+- The paper and every form for a vote show the words' check code. It changes when they do, but not for an edit to a title or to spacing alone. A form that was filled in before such an edit is stopped once all the same.
 - Minutes have one day and 1 to 200 lines. Each line is judged as if it were entered alone, after those above it, and a refusal names the first that fails.
 - In minutes of over 25 lines, those that are filled in are folded until "Change" is pressed. They still show their words.
 - A line whose wording has been edited since it was chosen is refused, until the secretary says that the meeting voted on the new words.
 - Once every line is filled in, the minutes' form says where the branch will end up on each resolution, and which wordings will become qualified or fall short. It leaves out changes that a later line undoes.
-- Minutes are refused as a double entry if their lines on any one resolution repeat, in order, the branch's last standing entries on it for that day. Notes aren't compared.
+- Minutes are refused as a double entry if their lines on any one resolution repeat, in order, the branch's last standing entries on it for that day. Notes aren't compared. They aren't refused as a whole if they go on to a further line on that resolution, since a meeting can go back to a wording.
 - The general secretary sets how many branches are needed for each annual meeting, and can change that until it has been held.
 - The screen of annual meetings lists each change to a meeting's closing day or number needed, oldest first, with the old and new values, its day and its signer. A save that changes both gives two lines, and other changes give none. Nor do those that were made under an earlier release.
 - A placed wording that loses branches is held back: it has no item number and isn't printed. It returns to its place if it qualifies again.
@@ -83,7 +87,12 @@ A motion to rescind is a vote like any other.
 - A vote can't be dated more than a year back. One that repeats the branch's last entry for that day and resolution is refused as a double entry. A motion to rescind never repeats a vote to adopt.
 - Beside the branches that could qualify a wording, a qualified rival is flagged if it would fall short were the missing branches all to come from it.
 - A branch can't take a name that reads like another's. Names are compared as wordings are, but capitals don't count.
-- A branch can have several secretaries. It can be removed only while it has no secretary, wording or vote, so one that closes down is still listed among those that could adopt a wording.
+- A branch can have several secretaries. It can be removed only while it has no secretary, wording or vote, whether it's open or closed.
+- Closing or reopening a branch needs a reason of up to 200 characters, and takes effect at once. Closing a closed branch, or reopening an open one, is refused. Its screen lists each, oldest first, with the day, the reason and the signer.
+- The form for closing a branch names the wordings that will fall short, placed or not. If those change while it's open, it's stopped once. The number of branches needed stays as it is.
+- A closed branch is marked "Closed" in the list, keeps its name, and has no paper or minutes. It isn't among those that could qualify a wording. Its wordings stay, for others to adopt or vary.
+- A closed branch's vote that would otherwise count reads "Carried, branch since closed", and counts again once it's reopened.
+- Closing a branch ends its secretaries' appointments, even of those who are only invited, and reopening doesn't bring them back. Nobody can be appointed or invited as its secretary meanwhile.
 - A person's name may end in "(general secretary)". The record sets the real mark in bold, and never a name.
 - Disabling an account ends its appointment as secretary, and enabling it doesn't bring that back. It can't be appointed while it's disabled.
 - Branches are shown by their present names, even in an earlier year's record. So is the signer of a vote or a strike that an earlier release saved, with no role.
