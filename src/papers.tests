@@ -1,6 +1,7 @@
 // These read back a branch's paper, in the smaller season that's described in season.tests.
 import test_tabs { css }
 import server/scenarios { anonymous, wait }
+import ../share/schedules { Schedule }
 import ../share/words { check_code }
 import ./account { joined, signed_in }
 import ./branches
@@ -22,7 +23,7 @@ test "any member reads a branch's paper, with every wording in full and where th
     expect tab.texts(css(".paper h3, .paper h4, .standing")) == [
       "Rail",
       "A Rail",
-      "2 of 3 branches. Unity would qualify this wording by adopting it.",
+      "2 of 3 branches. Unity would qualify this wording by adopting it. That would leave B short of qualifying.",
       "B Raises the penalty",
       "3 of 3 branches. Unity counts toward this wording.",
       "Dryers",
@@ -34,6 +35,46 @@ test "any member reads a branch's paper, with every wording in full and where th
     expect tab.texts(css(".motion p")).join("\n") == texts.join("\n")
     expect tab.texts(css(".check-code code")) == texts.map(it => check_code(it))
     expect tab.texts(css(".blank")) == ["For", "Against", "For", "Against", "For", "Against"]
+  })
+}
+
+test "the paper warns of a rival only if the branch's leaving would cost it its qualification" {
+  play(() => {
+    season = prairie()
+    (unity, rosetown) = (season.unity, season.rosetown)
+    reader = match each(0..3) {
+      // Rosetown doesn't count toward B.
+      0 => rosetown
+      // B has a branch to spare.
+      1 => {
+        rosetown.carry(season.rail_b, "2027-02-20")
+        unity
+      }
+      // B is short already.
+      else => {
+        rosetown.carry(season.rail_b, "2027-02-20")
+        season.office.reschedule(Schedule { ..season.office.schedule(), branches_needed: 5 })
+        for name in ["Wadena", "Weyburn"] {
+          season.office.add_branch(name).carry(season.rail_a, "2027-02-20")
+        }
+
+        unity
+      }
+    }
+
+    tab = reader.client.open_tab("/branches/{reader.branch_id}/paper")
+    expect tab.texts(css(".standing"))[0]
+      .ends_with("{reader.branch_name} would qualify this wording by adopting it.")
+  })
+}
+
+test "the printout warns of a rival that has been left off it" {
+  play(() => {
+    season = prairie()
+    tab = season.unity.client.open_tab("/branches/{season.unity.branch_id}/paper")
+    tab.click("Include Rail, wording B")
+    tab.set_printing(true)
+    expect tab.texts(css(".standing")).map(it => it.contains("leave B short")) == [true, false]
   })
 }
 

@@ -2,7 +2,7 @@
 import icons { Icon }
 import locale
 import ../../src/branches { Branch }
-import ../../src/papers { Paper, Wording }
+import ../../src/papers { Paper, Resolution, Wording }
 import ./layout { Shell }
 import ./marks { Letter }
 import ./motion_text { CheckCode, MotionText }
@@ -68,7 +68,7 @@ view Sheets(paper: Paper, branch: Branch) {
                 "Include"
               </label>
             </header>
-            <Ballot wording={wording} branch={branch} is_open={paper.meeting.phase is :open}/>
+            <Ballot resolution={resolution} wording={wording} branch={branch} is_open={paper.meeting.phase is :open}/>
           </div>
         }
       </div>
@@ -76,7 +76,7 @@ view Sheets(paper: Paper, branch: Branch) {
   </article>
 }
 
-view Ballot(wording: Wording, branch: Branch, is_open: Bool) {
+view Ballot(resolution: Resolution, wording: Wording, branch: Branch, is_open: Bool) {
   support = wording.support
 
   <p class="standing">
@@ -85,6 +85,11 @@ view Ballot(wording: Wording, branch: Branch, is_open: Bool) {
       <strong>"{branch.name} counts toward this wording."</strong>
     } else if is_open and support.hinges_on(branch.id) {
       <strong>"{branch.name} would qualify this wording by adopting it."</strong>
+      for rival in resolution.wordings {
+        if rival.support.turn(branch.id, will_count: false) is :falls_short {
+          " That would leave {rival.letter} short of qualifying."
+        }
+      }
     }
   </p>
   <MotionText text={wording.words.text}/>
