@@ -5,7 +5,7 @@ import server/backend { Staff, Tx, User }
 import ./people
 import ./roles
 import ./state {
-  Branch, Entry, Meeting, Resolution, Signature, Signer, State, TermsChange, Wording,
+  Branch, Entry, Meeting, Resolution, Signature, Signer, State, StatusChange, TermsChange, Wording,
 }
 
 pub fn is_general_secretary(user: User) -> Bool { roles.with_rank(user.role) is :general_secretary }
@@ -35,6 +35,11 @@ pub fn branches(db: State, _user: User) -> List<(Text, Branch)> {
 
 pub fn branch_to_manage(db: State, _staff: Staff, id: Str) -> Branch {
   db.branches.get(id) else fail calls.not_found("That branch has been removed.")
+}
+
+// A branch's closings and reopenings with their numbers, the oldest first.
+pub fn status_changes(db: State, _user: User, branch_id: Str) -> List<(Int, StatusChange)> {
+  db.status_changes_of(branch_id)
 }
 
 // Every annual meeting with its id, the latest first.

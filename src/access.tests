@@ -1,10 +1,11 @@
-import calls { Edit }
+import calls { Edit, Seen }
 import server/access_test { Customer }
-import server/scenarios { Reply, anonymous, checkpoint }
+import server/scenarios { Reply, TestClient, anonymous, checkpoint }
 import server/two_worlds
 import ./account { joined, mailed_code, signed_in }
 import ./agenda
 import ./branch_minutes { adopt, minute, rescind }
+import ./closures { close_branch, reopen_branch }
 import ./coop { Office, Proposal, Secretary, minutes_of, open_office, saying }
 import ./main { play }
 import ./meetings { march_schedule }
@@ -13,6 +14,7 @@ import ./reset
 import ./resolutions
 import ./votes
 import ./wordings { Submission }
+import ./branches
 
 // Each list says what someone may use, so an export that's added later has to refuse them.
 const for_visitors =
@@ -20,7 +22,7 @@ const for_visitors =
 
 const for_members = """
   {for_visitors} /_calls/account/* /_calls/branches/list /_calls/branches/directory
-  /_calls/branches/one /_calls/meetings/list /_calls/meetings/terms_changes
+  /_calls/branches/one /_calls/closures/history /_calls/meetings/list /_calls/meetings/terms_changes
   /_calls/agenda/of_meeting /_calls/overview/* /_calls/papers/* /_calls/resolutions/*
   """
 
@@ -82,6 +84,10 @@ fn do_some_business(office: Office, secretary: Secretary, name: Str) {
     Server.wordings.withdraw(secretary.propose(saying("Sell {name} cars")).seen())
   )
   _ = secretary.propose(saying("Paint {name} cars"))
+
+  siding = office.client.send(Server.branches.add("{name} Siding"))
+  close_branch(office, siding)
+  reopen_branch(office, siding)
 }
 
 // This plays a scene twice, changing only a secret, and fails if any export then sends an outsider
@@ -104,6 +110,7 @@ test "only a general secretary can tell what a member's email address is" with s
     for outsider in [bo, anonymous()] {
       _ = outsider.post_call(changing)
       _ = outsider.post_call(heading)
+      try_closures(outsider)
     }
   })
 }
@@ -138,10 +145,16 @@ test "nor can a member tell the address of a secretary whose work they read" wit
       for outsider in [unity.client, anonymous()] {
         _ = outsider.post_call(changing)
         _ = outsider.post_call(guessing)
+        try_closures(outsider)
       }
     },
     except: ["POST /_calls/account/sign_in"],
   )
+}
+
+fn try_closures(outsider: TestClient) {
+  status = Seen.of(branches.Status { branch_id: "any", is_closed: true, revision: 1 })
+  _ = outsider.post_call(Server.closures.reopen(status, "Why not"))
 }
 
 fn serve_as_deputy(

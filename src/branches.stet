@@ -12,8 +12,16 @@ pub type BranchName = state.BranchName
 
 pub data Branch { key id: Text, name: BranchName }
 
+// `revision` counts its closings and reopenings, so that one that arrives late can't undo another.
+pub data Status { branch_id: Text, is_closed: Bool, revision: Int }
+
+pub fn Status.new(db: State, branch_id: Str) -> Status {
+  revision = db.status_changes.count_by(it => it.branch, branch_id)
+  Status { branch_id, is_closed: db.is_closed(branch_id), revision }
+}
+
 // `last_voted` is the day of its latest vote that hasn't been struck out.
-pub data Listing { branch: Branch, secretaries: Text, last_voted: time.Date?, is_in_use: Bool }
+pub data Listing { branch: Branch, status: Status, secretaries: Text, last_voted: time.Date?, is_in_use: Bool }
 
 pub Listing is fields.Fields
 
@@ -46,6 +54,7 @@ fn Listing.new(db: State, branch: Branch) -> Listing {
   entries = db.entries.all_with_key(it => it.branch, branch.id).values()
   Listing {
     branch,
+    status: Status(db, branch.id),
     secretaries: secretary_ids.map(id => account.name_of(db, id)).join(", "),
     last_voted: entries.filter(it => it.strike is none).map(it => it.minutes.held_on).max(),
     is_in_use: db.has_record(branch.id) or db.has_secretary(branch.id),

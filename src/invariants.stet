@@ -48,6 +48,16 @@ inline fn placements_agree(before: State, after: State) -> Bool {
     })
 }
 
+fn secretaries_agree(before: State, after: State) -> Bool {
+  State { status_changes, secretaries, .. } = after
+  secretaries.all_new_values(before.secretaries, id => id, id => not after.is_closed(id))
+    and status_changes.all_new_values(
+      before.status_changes,
+      it => it.branch_id,
+      id => not (after.is_closed(id) and after.has_secretary(id)),
+    )
+}
+
 fn branches_exist(before: State, after: State) -> Bool {
   State { branches, secretaries, wordings, entries, .. } = after
   secretaries.all_new_values(before.secretaries, id => id, id => branches.has(id))

@@ -21,6 +21,15 @@ pub fn State.has_record(self, branch_id: Str) -> Bool {
     or @entries.count_by(it => it.branch, branch_id) > 0
 }
 
+// A branch's closings and reopenings with their numbers, the oldest first.
+pub fn State.status_changes_of(self, branch_id: Str) -> List<(Int, StatusChange)> {
+  @status_changes.all_with_key(it => it.branch, branch_id).to_list()
+}
+
+pub fn State.is_closed(self, branch_id: Str) -> Bool {
+  @status_changes_of(branch_id).last()?.1.is_closing == true
+}
+
 pub fn State.is_open(self, meeting_id: Str, now: Moment) -> Bool {
   claim result == (@meetings.row(meeting_id) is some(it) and today(now) <= it.schedule.closes_on)
 
@@ -163,6 +172,12 @@ pub fn State.next_change_number(self) -> Int {
   claim every number: Int { @terms_changes.row(number) is none or number < result }
 
   (@terms_changes.all().reversed().limit(1).keys().first() else 0) + 1
+}
+
+pub fn State.next_status_number(self) -> Int {
+  claim every number: Int { @status_changes.row(number) is none or number < result }
+
+  (@status_changes.all().reversed().limit(1).keys().first() else 0) + 1
 }
 
 pub spec fn State.is_placed_before(self, one: Str, other: Str) -> Bool {

@@ -6,6 +6,7 @@ import ./account_mail
 import ./agenda
 import ./branch_minutes
 import ./branches
+import ./closures
 import ./meetings
 import ./overview
 import ./papers
@@ -29,6 +30,7 @@ pub fn add(edit router: backend.Router) {
   agenda.add_routes(edit router)
   branch_minutes.add_routes(edit router)
   branches.add_routes(edit router)
+  closures.add_routes(edit router)
   meetings.add_routes(edit router)
   overview.add_routes(edit router)
   papers.add_routes(edit router)

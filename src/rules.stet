@@ -12,6 +12,7 @@ pub State is saved_state.Stored {
     State {
       names,
       branches,
+      status_changes,
       secretaries,
       meetings,
       terms_changes,
@@ -114,6 +115,38 @@ pub State is saved_state.Stored {
       }),
     )
     proved require kept_true_lines
+
+    // ## Closing a branch
+
+    tx.guard_rule(
+      "a closing or a reopening is added last, and is never edited or erased",
+      status_changes.all_changes(before.status_changes, (number, old_line, _) => {
+        old_line is none and number == before.next_status_number()
+      }),
+    )
+
+    tx.guard_rule(
+      "only a general secretary closes or reopens a branch, and they sign for it",
+      status_changes.all_changes(before.status_changes, (_, _, new_line) => {
+        is_general_secretary and new_line?.signed == own_signature
+      }),
+    )
+
+    tx.guard_rule(
+      "only an open branch is closed, and only a closed one is reopened",
+      status_changes.all_changes(before.status_changes, (_, _, new_line) => {
+        line = new_line else return true
+        branches.has(line.branch_id) and line.is_closing != before.is_closed(line.branch_id)
+      }),
+    )
+
+    tx.guard_rule(
+      "nothing is entered or struck out for a branch while it's closed",
+      all_changed_wordings(before, after, wording => not before.is_closed(wording.branch_id))
+        and entries.all_changes(before.entries, (_, _, entry) => {
+          entry is not some(saved) or not before.is_closed(saved.branch_id)
+        }),
+    )
 
     // ## Wordings
 
@@ -331,6 +364,7 @@ pub State is saved_state.Stored {
 
   fn invariants(before: State, after: State, edit checks: saved_state.Checks) {
     checks.guard_rule("a branch that's in use exists", branches_exist(before, after))
+    checks.guard_rule("a closed branch has no secretary", secretaries_agree(before, after))
     checks.guard_rule("a resolution's wordings make one tree", wordings_make_trees(before, after))
     checks.guard_rule(
       "a resolution and its wordings are before one meeting, which exists",

@@ -112,6 +112,16 @@ pub data Strike { reason: Reason, signed: Signature }
 // One save that changed a meeting's closing day, its number of branches needed, or both.
 pub data TermsChange { meeting_id: Text, was: Terms, now: Terms, signed: Signature }
 
+// One closing or reopening. A branch is closed if its latest is a closing, and that's saved nowhere
+// else, so it can't change without a line.
+pub data StatusChange { branch_id: Text, is_closing: Bool, reason: Reason, signed: Signature }
+
+pub data StatusIndexes { branch: store.Index<Text> }
+
+pub StatusIndexes is store.Indexes<Int, StatusChange> {
+  fn add_keys(edit self, _number: Int, line: StatusChange) { @branch.add(line.branch_id) }
+}
+
 // One line of the record of votes.
 pub data Entry {
   branch_id: Text,
@@ -161,6 +171,8 @@ pub type State {
   // By user id. Show these to others, and not email addresses.
   pub names: store.Table<Text, UserName> = store.Table(),
   pub branches: store.Table<Text, Branch, store.InMemory, BranchIndexes> = store.Table(),
+  // Numbered from 1, in the order that they were made. They outlast a branch that's removed.
+  pub status_changes: store.Table<Int, StatusChange, store.InMemory, StatusIndexes> = store.Table(),
   // Each branch secretary's user id, and the id of their branch.
   pub secretaries: store.Table<Text, Text, store.InMemory, SecretaryIndexes> = store.Table(),
   pub meetings: store.Table<Text, Meeting> = store.Table(),

@@ -206,6 +206,71 @@ test "a line gives a real change's old and new terms, and is signed by whoever m
   expect verdict("gail", db => db.terms_changes.put(1, idle)).contains("a real change")
 }
 
+// ## Closing a branch
+
+fn unity_line(is_closing: Bool) -> StatusChange {
+  StatusChange { branch_id: "unity", is_closing, reason: "It shut", signed: signed_by("gail") }
+}
+
+fn close_unity(edit db: State, line: StatusChange = unity_line(true)) {
+  db.secretaries.remove("bo")
+  db.status_changes.insert(db.next_status_number(), line)
+}
+
+fn closed_state() -> State {
+  var db = sample_state()
+  close_unity(edit db)
+  db
+}
+
+test "a closing or a reopening is added last, and is never edited or erased" {
+  rule = "a closing or a reopening is added last, and is never edited or erased"
+  (before, line) = (closed_state(), unity_line(false))
+  expect verdict("gail", before: before, db => db.status_changes.put(2, line)) == saved
+  expect verdict("gail", before: before, db => db.status_changes.put(each(0, 1), line)) == rule
+  expect verdict("gail", before: before, db => db.status_changes.remove(1)) == rule
+}
+
+test "only a general secretary closes or reopens a branch, and they sign for it" {
+  rule = "only a general secretary closes or reopens a branch, and they sign for it"
+  expect verdict("gail", db => close_unity(edit db)) == saved
+
+  forged = each(signed_by("ann"), signed_by("gail", on: "2027-03-06"))
+  line = StatusChange { ..unity_line(true), signed: forged }
+  expect verdict("gail", db => close_unity(edit db, line: line)) == rule
+
+  by_bo = StatusChange { ..unity_line(false), signed: signed_by("bo") }
+  expect verdict("bo", before: closed_state(), db => db.status_changes.put(2, by_bo)) == rule
+}
+
+test "only an open branch is closed, and only a closed one is reopened" {
+  rule = "only an open branch is closed, and only a closed one is reopened"
+  expect verdict("gail", before: closed_state(), db => close_unity(edit db)) == rule
+
+  line = each(unity_line(false), StatusChange { ..unity_line(true), branch_id: "nowhere" })
+  expect verdict("gail", db => db.status_changes.put(1, line)) == rule
+}
+
+test "a closed branch has no secretary" {
+  rule = "a closed branch has no secretary"
+  expect verdict("gail", db => db.status_changes.put(1, unity_line(true))) == rule
+  expect verdict(
+    "gail",
+    before: closed_state(),
+    db => db.secretaries.put(each("ann", "bo"), "unity"),
+  ) == rule
+}
+
+test "nothing is entered or struck out for a closed branch, even if it somehow has a secretary" {
+  rule = "nothing is entered or struck out for a branch while it's closed"
+  var before = closed_state()
+  before.secretaries.put("bo", "unity")
+  own = Wording { ..variation(5), branch_id: "unity" }
+  expect verdict("bo", before: before, db => db.entries.put(3, unity_vote("2027-02-11"))) == rule
+  expect verdict("bo", before: before, db => strike_first(edit db, signed_by("bo"))) == rule
+  expect verdict("bo", before: before, db => add(edit db, own)) == rule
+}
+
 // ## Wordings
 
 test "a withdrawn wording's letter isn't used again" {
