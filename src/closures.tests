@@ -1,14 +1,18 @@
 // Closing and reopening a branch, in the smaller season that's described in season.tests.
 import calls { Edit, ExportCall }
-import server/scenarios { kill, start }
+import test_tabs { css }
+import server/scenarios { kill, start, wait }
 import ./account { joined }
+import ./agenda
 import ./branch_minutes { adopt, minute }
 import ./coop { Office, Secretary, saying }
 import ./main { play }
+import ./overview
 import ./people { Duties, invited, set_duties_of, take_name }
-import ./season { prairie }
+import ./season { Prairie, prairie }
 import ./votes
 import ./wordings
+import ./rescinding { placings, unity_rows }
 import ./resolutions
 
 with scenarios
@@ -194,4 +198,127 @@ test "a closed branch keeps its name, and is renamed or removed as an open one i
     added = office.client.send(Server.branches.add("Rosetown"))
     expect not status_of(office, added).is_closed and lines_of(office, added).is_empty()
   })
+}
+
+// ## The count
+
+test "a closed branch stops counting, and counts again once it's reopened" with test_tabs {
+  play(() => {
+    season = prairie()
+    (office, unity) = (season.office, season.unity.branch_id)
+    close_branch(office, unity)
+    if each(false, true) {
+      kill()
+      start([])
+    }
+
+    tab = season.unity.client.open_tab(season.rail_b.address)
+    expect season.counts() == [2, 2, 2] and placings(office) == ([], ["B"])
+    expect tab.texts(css(".node .count")) == ["2 of 3", "2 of 3"]
+    expect unity_rows(tab) == [
+      "Jan 20, 2027 | B | 12–3 | Carried, branch since closed",
+      "Nov 18, 2026 | A | 12–3 | Carried, since replaced",
+    ]
+
+    reopen_branch(office, unity)
+    tab.reload()
+    expect season.counts() == [2, 3, 2] and placings(office) == (["B"], [])
+    expect unity_rows(tab)[0] == "Jan 20, 2027 | B | 12–3 | Carried"
+  })
+}
+
+test "a closed branch's votes that wouldn't count anyway read as they did" {
+  play(() => {
+    season = prairie()
+    season.unity.rescind(season.rail_b, "2027-02-20")
+    season.unity.defeat(season.rail_a, "2027-02-21")
+    season.unity.carry(season.rail_a, "2027-02-22")
+    season.unity.client.send(Server.votes.strike_out(11, "No quorum"))
+    before = season.office.resolution(season.rail_a).entries
+    close_branch(season.office, season.unity.branch_id)
+    expect season.office.resolution(season.rail_a).entries == before
+  })
+}
+
+test "a closed branch isn't among those that could qualify a wording, and another can take its place"
+    with test_tabs {
+  play(() => {
+    season = prairie()
+    close_branch(season.office, season.unity.branch_id)
+    tab = season.office.client.open_tab(season.dryers.address)
+    expect tab.texts(css(".outlook, .camp li"))
+      == ["Any one of these branches, by adopting it.", "Biggar", "Kindersley", "Rosetown"]
+
+    season.rosetown.carry(season.rail_b, "2027-02-20")
+    tab.visit("/agenda")
+    expect tab.texts(css(".carried-by"))
+      == ["Wording B, carried in these words by Melfort, Rosetown and Tisdale."]
+  })
+}
+
+test "nobody could qualify a wording if too few branches are left open" with test_tabs {
+  play(() => {
+    season = prairie()
+    for branch in season.office.client.send(Server.branches.list())[..4] {
+      close_branch(season.office, branch.id)
+    }
+
+    expect season.office.client.open_tab(season.dryers.address).texts(css(".outlook"))
+      == ["Nobody yet, since the cooperative lists only 2 open branches."]
+  })
+}
+
+test "a closed branch's wordings stay, for others to adopt or vary" {
+  play(() => {
+    season = prairie()
+    (office, dryers) = (season.office, season.dryers)
+    tisdale = office.client.send(Server.branches.list())[4]
+    close_branch(office, tisdale.id)
+    expect season.counts() == [2, 2, 1]
+    expect office.resolution(dryers).wordings[0].proposer == "Tisdale"
+
+    season.biggar.carry(dryers, "2027-02-20")
+    expect office.client.send(Server.agenda.place(dryers.id)) fails e
+      and e.message.contains("doesn't have enough")
+    season.rosetown.carry(dryers, "2027-02-20")
+    office.client.send(Server.agenda.place(dryers.id))
+    _ = season.biggar.vary(dryers, saying("Fans"))
+    expect season.counts() == [2, 2, 3, 0] and placings(office) == (["A"], ["B"])
+  })
+}
+
+// A scene starts at 03:00 on March 1 in Saskatchewan, and the meeting is on March 5.
+test "a closing counts against a meeting until the end of its day, and no later" {
+  play(() => {
+    season = prairie()
+    (delay, counts) = each((72h, [2, 2, 2]), (116h + 55m, [2, 2, 2]), (117h, [2, 3, 2]))
+    wait(delay)
+    close_branch(season.office, season.unity.branch_id)
+    wait(24h)
+    expect season.counts() == List.filled_by(3, i => counts[i])
+  })
+}
+
+test "neither closing nor reopening changes a meeting that has been held, but the next allows for it" {
+  play(() => {
+    season = prairie()
+    (office, unity, was_closed) = (season.office, season.unity.branch_id, each(false, true))
+    if was_closed { close_branch(office, unity) }
+    wait(120h)
+    next = office.call_next()
+    roofs = Secretary { ..season.biggar, meeting_id: next.meeting_id }.propose(saying("Roofs"))
+    before = last_year(season)
+    if was_closed { reopen_branch(office, unity) } else { close_branch(office, unity) }
+    expect last_year(season) == before
+    expect office.resolution(roofs).branches.any(it => it.id == unity) == was_closed
+  })
+}
+
+fn last_year(season: Prairie) -> (resolutions.Resolution, agenda.Agenda?, overview.Overview?) {
+  Office { client, meeting_id } = season.office
+  (
+    season.office.resolution(season.rail_b),
+    client.send(Server.agenda.of_meeting(meeting_id)),
+    client.send(Server.overview.of_meeting(meeting_id)),
+  )
 }

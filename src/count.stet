@@ -195,7 +195,8 @@ fn State.support(self, stances: [Stance], id: Str, wording: Wording) -> Support 
 
   meeting =
     @meetings.get(wording.meeting_id) else panic("a meeting that has wordings is never removed")
-  Support { branch_ids: tally.behind(stances, id), needed: meeting.schedule.branches_needed }
+  branch_ids = tally.behind(stances, id).filter(it => not @is_closed_for(it, meeting))
+  Support { branch_ids, needed: meeting.schedule.branches_needed }
 }
 
 fn State.stances_on(self, resolution_id: Str) -> List<Stance> {

@@ -30,6 +30,13 @@ pub fn State.is_closed(self, branch_id: Str) -> Bool {
   @status_changes_of(branch_id).last()?.1.is_closing == true
 }
 
+// A meeting that has been held never changes, so it goes by the lines from its day or earlier.
+// Until then that's all of them.
+pub fn State.is_closed_for(self, branch_id: Str, meeting: Meeting) -> Bool {
+  lines = @status_changes_of(branch_id)
+  lines.last_where(row => today(row.1.signed.at) <= meeting.schedule.held_on)?.1.is_closing == true
+}
+
 pub fn State.is_open(self, meeting_id: Str, now: Moment) -> Bool {
   claim result == (@meetings.row(meeting_id) is some(it) and today(now) <= it.schedule.closes_on)
 

@@ -12,7 +12,7 @@ import ./votes { type_minutes }
 with scenarios
 
 // The letters of the agenda's items, and of those that are held back.
-fn placings(office: Office) -> (List<Text>, List<Text>) {
+pub fn placings(office: Office) -> (List<Text>, List<Text>) {
   business = office.client.send(Server.agenda.of_meeting(none)) else panic("a meeting was called")
   (business.items.map(it => it.letter), business.held_back.map(it => it.letter))
 }
@@ -85,7 +85,7 @@ test "a motion to rescind takes a secretary, a day that has come, and an open me
 
 // ## Through the page
 
-fn unity_rows(tab: BrowserTab) -> List<Text> {
+pub fn unity_rows(tab: BrowserTab) -> List<Text> {
   record_rows(tab).filter_map(row => row.strip_prefix("Unity | ").map(rest => Text(rest)))
 }
 

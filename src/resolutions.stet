@@ -7,7 +7,7 @@ import ./access
 import ./branches { Branch }
 import ./meetings { AnnualMeeting }
 import ./signatures { Signature }
-import ./state { Counted, State }
+import ./state { Counted, Meeting, State }
 import ./wordings { Motion }
 
 pub data Wording {
@@ -24,8 +24,16 @@ pub data Wording {
 
 // What a vote counts for now. One that was carried is superseded once its branch carries another,
 // unless it was `rescinded` first. A carried motion to rescind either `rescinds` or has
-// `no_effect`.
-pub type Effect = counted | superseded | rescinded | rescinds | no_effect | defeated | struck
+// `no_effect`. One that's `branch_closed` would otherwise be counted.
+pub type Effect =
+  | counted
+  | branch_closed
+  | superseded
+  | rescinded
+  | rescinds
+  | no_effect
+  | defeated
+  | struck
 
 // `strike` says who struck the vote out, and why.
 pub data Entry {
@@ -42,7 +50,7 @@ pub data Entry {
 pub Entry is fields.Fields
 
 // The original wording is first, and so is the latest vote. `voting_for` is the branch that the
-// reader may now act for.
+// reader may now act for. `branches` leaves out those that are closed for its meeting.
 pub data Resolution {
   id: Text,
   title: Text,
@@ -86,9 +94,9 @@ export query one(user: User, db: State, now: Now, id: Text) -> Resolution {
     id,
     title: db.title_of(id),
     meeting: meetings.describe(meeting_id, meeting.schedule, now),
-    branches: branches.all(db, user),
+    branches: branches.all(db, user).filter(it => not db.is_closed_for(it.id, meeting)),
     wordings: family_of(db, user, now, id),
-    entries: record_of(db, user, now, id),
+    entries: record_of(db, user, now, id, meeting),
     voting_for: access.voting_for(db, user, meeting_id, now),
   }
 }
@@ -115,7 +123,13 @@ fn family_of(db: State, user: User, now: Moment, resolution_id: Str) -> List<Wor
   })
 }
 
-fn record_of(db: State, user: User, now: Moment, resolution_id: Str) -> List<Entry> {
+fn record_of(
+  db: State,
+  user: User,
+  now: Moment,
+  resolution_id: Str,
+  meeting: Meeting,
+) -> List<Entry> {
   claim if succeeds { result.all(it => names_its_signers(db, it)) }
 
   rows = db.entries_on(resolution_id)
@@ -126,7 +140,10 @@ fn record_of(db: State, user: User, now: Moment, resolution_id: Str) -> List<Ent
       vote: entry.vote(number),
       branch: db.branch_name(entry.branch_id),
       letter: letter(access.wording(db, user, entry.wording_id).number),
-      effect: effects[i],
+      effect: match effects[i] {
+        :counted if db.is_closed_for(entry.branch_id, meeting) => :branch_closed
+        else => effects[i]
+      },
       note: entry.minutes.note,
       recorded: Signature(db, entry.recorded),
       strike: entry.strike.map(strike => (Signature(db, strike.signed), Text(strike.reason))),

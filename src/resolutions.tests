@@ -176,7 +176,8 @@ test "a wording that needs more branches than there are says so, and its meter i
     a = biggar.propose(saying("Buy cars"))
     biggar.carry(a, "2027-02-10")
     tab = biggar.client.open_tab(a.address)
-    expect tab.texts(css(".outlook")) == ["Nobody yet, since the cooperative lists only 1 branch."]
+    expect tab.texts(css(".outlook"))
+      == ["Nobody yet, since the cooperative lists only 1 open branch."]
     expect tab.attribute(css("progress"), "max") == "30" and tab.is_visible("1 of 30")
   })
 }

@@ -41,7 +41,7 @@ pub view SupportPanel(resolution: Resolution, wording: Wording) {
         :too_few_branches => {
           <h2>"Who could qualify it"</h2>
           <p class="outlook">
-            "Nobody yet, since the cooperative lists only {phrases.branch_count(resolution.branches.size)}."
+            "Nobody yet, since the cooperative lists only {resolution.branches.size.with_noun("open branch", "open branches")}."
           </p>
         }
         :within_reach(shortfall) => <Prospects

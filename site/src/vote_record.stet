@@ -68,6 +68,7 @@ fn describe(entry: Entry) -> Text {
 view Outcome(effect: Effect) {
   match effect {
     :counted | :rescinds => <span class="status success">"Carried"</span>
+    :branch_closed => <span class="status">"Carried, branch since closed"</span>
     :superseded => <span class="status">"Carried, since replaced"</span>
     :rescinded => <span class="status">"Carried, since rescinded"</span>
     :no_effect => <span class="status">"Carried, but had no effect"</span>
