@@ -235,7 +235,7 @@ const rail_a = "Rail, A"
 const rail_b = "Rail, B: Raises the penalty"
 const dryers = "Dryers, A"
 
-fn open_minutes(secretary: Secretary) -> BrowserTab {
+pub fn open_minutes(secretary: Secretary) -> BrowserTab {
   tab = secretary.client.open_tab("/branches/{secretary.branch_id}")
   tab.click("Enter minutes")
   tab.type("Day of your meeting", "2027-02-20")
@@ -243,7 +243,7 @@ fn open_minutes(secretary: Secretary) -> BrowserTab {
 }
 
 // This adds the line, unless it's the first.
-fn type_line(tab: BrowserTab, number: Int, wording: Str, in_favour: Int, against: Int) {
+pub fn type_line(tab: BrowserTab, number: Int, wording: Str, in_favour: Int, against: Int) {
   if number > 1 { tab.click("Add a line") }
   tab.type(in_row("Line {number}", "Wording"), wording)
   tab.type(in_row("Line {number}", "In favour"), "{in_favour}")

@@ -21,11 +21,20 @@ pub fn Status.new(db: State, branch_id: Str) -> Status {
 }
 
 // `last_voted` is the day of its latest vote that hasn't been struck out.
-pub data Listing { branch: Branch, status: Status, secretaries: Text, last_voted: time.Date?, is_in_use: Bool }
+pub data Listing {
+  branch: Branch,
+  status: Status,
+  secretaries: Text,
+  last_voted: time.Date?,
+  is_in_use: Bool,
+}
 
 pub Listing is fields.Fields
 
-export query list(user: User, db: State) -> List<Branch> { all(db, user) }
+// Those that can be given a secretary.
+export query list(user: User, db: State) -> List<Branch> {
+  all(db, user).filter(it => not db.is_closed(it.id))
+}
 
 pub spec fn are_all(db: State, listed: [Branch]) -> Bool {
   (every branch in listed { db.branches.row(branch.id)?.name == branch.name }) and every id: Text {

@@ -4,7 +4,7 @@ import test_tabs { css }
 import server/scenarios { kill, start, wait }
 import ./account { joined }
 import ./agenda
-import ./branch_minutes { adopt, minute }
+import ./branch_minutes { adopt, minute, open_minutes, type_line }
 import ./coop { Office, Secretary, saying }
 import ./main { play }
 import ./overview
@@ -321,4 +321,70 @@ fn last_year(season: Prairie) -> (resolutions.Resolution, agenda.Agenda?, overvi
     client.send(Server.agenda.of_meeting(meeting_id)),
     client.send(Server.overview.of_meeting(meeting_id)),
   )
+}
+
+// ## What the screens show
+
+test "a closed branch is marked, and its screen has its lines and offers nothing" with test_tabs {
+  play(() => {
+    season = prairie()
+    (office, unity) = (season.office, season.unity.branch_id)
+    close_branch(office, unity)
+    var tab = season.unity.client.open_tab("/branches")
+    expect tab.texts(css("tbody tr > :first-child"))[4..] == ["Tisdale", "Unity Closed"]
+
+    tab.click("Unity")
+    closed = "Closed: The elevator has shut By Head Office (general secretary), Mar 1, 2027"
+    expect tab.texts(css(".history li")) == [closed]
+    expect not tab.is_visible("Meeting paper") and not tab.is_visible("Enter minutes")
+    expect tab.count(css(".within-reach, .carried li, .ours")) == 0
+    tab.visit("/branches/{unity}/paper")
+    expect tab.is_visible("Unity is closed, so it has no paper.") and tab.count(css(".paper")) == 0
+
+    tab.close()
+    wait(24h)
+    reopen_branch(office, unity)
+    tab = season.unity.client.open_tab("/branches/{unity}")
+    expect tab.texts(css(".history li"))
+      == [closed, "Reopened: Closed in error By Head Office (general secretary), Mar 2, 2027"]
+    expect tab.is_visible("It has no secretary.") and tab.is_visible("Meeting paper")
+    expect tab.count(css(".within-reach li")) == 2 and not tab.is_visible("Enter minutes")
+    tab.visit("/branches/{season.biggar.branch_id}")
+    expect tab.count(css(".history")) == 0
+  })
+}
+
+test "minutes that were typed before a closing aren't saved, and are still there if it's undone"
+    with test_tabs {
+  play(() => {
+    season = prairie()
+    (office, unity) = (season.office, season.unity.branch_id)
+    tab = open_minutes(season.unity)
+    type_line(tab, 1, "Dryers, A", 9, 2)
+    wait(5s)
+    tab.set_network(:late_request(2s))
+    tab.click("Save the minutes")
+    close_branch(office, unity)
+    wait(15s)
+    expect tab.is_visible("Unity is closed, so they can't be entered.")
+    expect office.resolution(season.dryers).entries.size == 2
+
+    tab.set_network(:ok)
+    reopen_branch(office, unity)
+    appoint(office, "unity", unity)
+    tab.reload()
+    tab.click("Save the minutes")
+    expect season.counts() == [2, 3, 3]
+  })
+}
+
+test "a closed branch isn't offered when someone is invited" with test_tabs {
+  play(() => {
+    season = prairie()
+    close_branch(season.office, season.biggar.branch_id)
+    tab = season.office.client.open_tab("/people")
+    tab.click("Invite someone")
+    expect tab.texts(css("[name=branch_id] option"))
+      == ["No branch", "Kindersley", "Melfort", "Rosetown", "Tisdale", "Unity"]
+  })
 }

@@ -28,7 +28,11 @@ view BranchesScreen() at "/branches" in Shell {
   <data_table.DataTable table={@table} label="Branches" empty="No branches have been added yet.">
     view cell(listing, field) {
       match field {
-        "branch.name" => <a href="/branches/{listing.branch.id}">{listing.branch.name}</a>
+        "branch.name" => {
+          <a href="/branches/{listing.branch.id}">{listing.branch.name}</a>
+          if listing.status.is_closed { " " <span class="badge">"Closed"</span> }
+        }
+        "secretaries" if listing.status.is_closed => <span class="muted">"None"</span>
         "secretaries" if listing.secretaries.is_empty() => <span class="badge warning">"None"</span>
         "last_voted" => "{listing.last_voted.map(day => locale.date(day)) else "Not yet"}"
         "actions" => if @me.is_general_secretary {

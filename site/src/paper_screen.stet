@@ -13,6 +13,11 @@ view PaperScreen(id: Text) at "/branches/{id}/paper" in Shell {
   live found = await Server.papers.latest()
 
   <title>"{@listing.branch.name}'s paper"</title>
+  if @listing.status.is_closed {
+    <h1>"The paper for a branch meeting"</h1>
+    <p class="empty">"{@listing.branch.name} is closed, so it has no paper."</p>
+    return
+  }
   <header class="screen-only">
     <hgroup>
       <h1>"The paper for a branch meeting"</h1>
