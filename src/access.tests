@@ -154,6 +154,7 @@ test "nor can a member tell the address of a secretary whose work they read" wit
 
 fn try_closures(outsider: TestClient) {
   status = Seen.of(branches.Status { branch_id: "any", is_closed: true, revision: 1 })
+  _ = outsider.post_call(Server.closures.close(status, Seen.of(List<Text>()), "Why not"))
   _ = outsider.post_call(Server.closures.reopen(status, "Why not"))
 }
 

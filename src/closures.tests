@@ -27,7 +27,8 @@ pub fn closing(
   branch_id: Str,
   reason: Str = "The elevator has shut",
 ) -> ExportCall<()> {
-  Server.closures.close(Seen.of(status_of(office, branch_id)), reason)
+  named = office.client.send(Server.closures.falling_short(branch_id)).map(it => it.wording_id)
+  Server.closures.close(Seen.of(status_of(office, branch_id)), Seen.of(named), reason)
 }
 
 pub fn reopening(
@@ -308,6 +309,7 @@ test "neither closing nor reopening changes a meeting that has been held, but th
     next = office.call_next()
     roofs = Secretary { ..season.biggar, meeting_id: next.meeting_id }.propose(saying("Roofs"))
     before = last_year(season)
+    expect office.client.send(Server.closures.falling_short(unity)).is_empty()
     if was_closed { reopen_branch(office, unity) } else { close_branch(office, unity) }
     expect last_year(season) == before
     expect office.resolution(roofs).branches.any(it => it.id == unity) == was_closed
@@ -386,5 +388,100 @@ test "a closed branch isn't offered when someone is invited" with test_tabs {
     tab.click("Invite someone")
     expect tab.texts(css("[name=branch_id] option"))
       == ["No branch", "Kindersley", "Melfort", "Rosetown", "Tisdale", "Unity"]
+  })
+}
+
+// ## The forms
+
+const rail_b_falls = "Wording B of “Rail” will fall short."
+const dryers_falls = "Wording A of “Dryers” will fall short."
+
+test "the general secretary closes a branch from the list, and reopens it" with test_tabs {
+  play(() => {
+    season = prairie()
+    tab = season.office.client.open_tab("/branches")
+    tab.click("Close Unity")
+    expect tab.texts(css(".casualties li")) == [rail_b_falls] and tab.is_focused("Reason")
+    tab.type("Reason", each(" ", "x".repeat(201)))
+    tab.click("Close the branch")
+    expect tab.has_text(css("dialog"), "Say why") and season.counts() == [2, 3, 2]
+
+    tab.type("Reason", "The elevator has shut")
+    tab.click("Close the branch")
+    expect tab.count(css("dialog")) == 0 and season.counts() == [2, 2, 2]
+    expect not tab.is_visible("Close Unity") and not tab.is_visible("Reopen Biggar")
+
+    tab.click("Reopen Unity")
+    tab.type("Reason", "Closed in error")
+    tab.click("Reopen the branch")
+    expect season.counts() == [2, 3, 2] and not tab.is_visible("Closed")
+    expect lines_of(season.office, season.unity.branch_id) == [
+      "closed 2027-03-01 Head Office: The elevator has shut",
+      "reopened 2027-03-01 Head Office: Closed in error",
+    ]
+    expect not season.biggar.client.open_tab("/branches").is_visible("Close Unity")
+  })
+}
+
+test "the form names each qualified wording that can't spare the branch, placed or not"
+    with test_tabs {
+  play(() => {
+    season = prairie()
+    tab = season.office.client.open_tab("/branches")
+    tab.click("Close Rosetown")
+    expect tab.texts(css(".casualties")) == ["No wording will fall short."]
+
+    season.unity.carry(season.dryers, "2027-02-20")
+    tab.click("Cancel")
+    tab.click("Close Unity")
+    expect tab.texts(css(".casualties li")) == [rail_b_falls, dryers_falls]
+
+    season.rosetown.carry(season.rail_b, "2027-02-20")
+    wait(15s)
+    expect tab.texts(css(".casualties li")) == [dryers_falls]
+  })
+}
+
+test "a closing is stopped once if another wording comes to rest on the branch" with test_tabs {
+  play(() => {
+    season = prairie()
+    tab = season.office.client.open_tab("/branches")
+    tab.click("Close Unity")
+    tab.type("Reason", "The elevator has shut")
+    season.unity.carry(season.dryers, "2027-02-20")
+
+    // The page may or may not have heard of the vote by the time they press the button.
+    wait(each(0s, 15s))
+    tab.click("Close the branch")
+    expect season.counts() == [2, 3, 3]
+    expect tab.texts(css(".casualties li")) == [rail_b_falls, dryers_falls]
+    tab.click("Close the branch")
+    expect season.counts() == [2, 2, 2]
+  })
+}
+
+test "a form for closing doesn't reopen a branch that someone else has closed" with test_tabs {
+  play(() => {
+    season = prairie()
+    tab = season.office.client.open_tab("/branches")
+    tab.click("Close Rosetown")
+    tab.type("Reason", "It folded")
+    close_branch(season.office, season.rosetown.branch_id)
+    wait(15s)
+    for _ in 0..2 { tab.click("Close the branch") }
+    expect tab.has_text(css("dialog"), "Rosetown is already closed.")
+    expect lines_of(season.office, season.rosetown.branch_id).size == 1
+  })
+}
+
+test "a reason that was typed for one branch isn't offered for another" with test_tabs {
+  play(() => {
+    tab = prairie().office.client.open_tab("/branches")
+    tab.click("Close Unity")
+    tab.type("Reason", "The elevator has shut")
+    wait(5s)
+    if each(false, true) { tab.reload() } else { tab.click("Cancel") }
+    tab.click("Close Rosetown")
+    expect tab.value("Reason") == ""
   })
 }

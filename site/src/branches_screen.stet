@@ -6,6 +6,7 @@ import extra/data_table
 import widgets/dialog
 import ../../src/account
 import ../../src/branches { Branch }
+import ./closure_forms { CloseDialog, ReopenDialog }
 import ./layout { Field, Shell }
 
 view BranchesScreen() at "/branches" in Shell {
@@ -15,10 +16,12 @@ view BranchesScreen() at "/branches" in Shell {
     data_table.column("branch.name", "Branch"),
     data_table.column("secretaries", "Secretary", cell_class: "wrap"),
     data_table.column("last_voted", "Last voted"),
-    data_table.actions_column("Changes", width: 190),
+    data_table.actions_column("Changes", width: 270),
   ]
   live table = data_table.table(@listed, listing => listing.branch.id, @columns)
   var renaming_id: Text? = none
+  var closing_id: Text? = none
+  var reopening_id: Text? = none
 
   <title>"Branches"</title>
   <header>
@@ -38,8 +41,11 @@ view BranchesScreen() at "/branches" in Shell {
         "actions" => if @me.is_general_secretary {
           <BranchButtons
             branch={listing.branch}
+            is_closed={listing.status.is_closed}
             may_remove={not listing.is_in_use}
             on.rename={@renaming_id = listing.branch.id}
+            on.close={@closing_id = listing.branch.id}
+            on.reopen={@reopening_id = listing.branch.id}
           />
         }
         else => "{@table.cell_text(listing, field)}"
@@ -48,6 +54,12 @@ view BranchesScreen() at "/branches" in Shell {
   </data_table.DataTable>
   if @listed.first_where(it => it.branch.id == @renaming_id) is some(listing) {
     <RenameDialog branch={listing.branch} on.close={@renaming_id = none}/>
+  }
+  if @listed.first_where(it => it.branch.id == @closing_id) is some(listing) {
+    <CloseDialog listing={listing} on.close={@closing_id = none}/>
+  }
+  if @listed.first_where(it => it.branch.id == @reopening_id) is some(listing) {
+    <ReopenDialog listing={listing} on.close={@reopening_id = none}/>
   }
 }
 
@@ -64,12 +76,17 @@ view NewBranchForm() {
   </form>
 }
 
-view BranchButtons(branch: Branch, may_remove: Bool, on.rename) {
+view BranchButtons(branch: Branch, is_closed: Bool, may_remove: Bool, on.rename, on.close, on.reopen) {
   live decision = calls.deciding_on(branch)
 
   <button class="ghost small" aria-label="Rename {branch.name}" on.click={on.rename()}>
     "Rename"
   </button>
+  if is_closed {
+    <button class="ghost small" aria-label="Reopen {branch.name}" on.click={on.reopen()}>"Reopen"</button>
+  } else {
+    <button class="ghost small" aria-label="Close {branch.name}" on.click={on.close()}>"Close"</button>
+  }
   if not may_remove { return }
   <button
     class="ghost small"
