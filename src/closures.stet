@@ -33,7 +33,7 @@ export query falling_short(_staff: Staff, db: State, now: Now, branch_id: Text) 
 }
 
 // The qualified wordings that can't spare this branch, and whose meeting is still to be held.
-fn resting_on(db: State, branch_id: Str, now: Moment) -> List<Counted> {
+pub fn resting_on(db: State, branch_id: Str, now: Moment) -> List<Counted> {
   coming = db.resolutions.all().to_list().filter(row => db.is_coming(row.1.meeting_id, now))
   coming
     .flat_map(row => db.count(row.0))

@@ -7,12 +7,13 @@ import server/saved_state
 import ./agenda
 import ./branch_minutes { BranchMinutes, Line }
 import ./branches
+import ./closures
 import ./coop { minutes_of, saying }
 import ./meetings { day, march_schedule }
 import ./overview
 import ./papers
 import ./resolutions
-import ./state { Branch, Entry, Meeting, Resolution, Signature, State, Wording }
+import ./state { Branch, Entry, Meeting, Resolution, Signature, State, StatusChange, Wording }
 
 const now = day("2027-03-01").start_of_day() + 12h
 
@@ -95,6 +96,33 @@ test "whatever one branch enters in bulk, every screen is still quick, and has t
   expect listed is some(all) and all.resolutions[0].standings[0].support == support
   expect business is some(found) and found.waiting[0].support == support
   expect paper is some(printed) and printed.resolutions[0].wordings[0].support == support
+}
+
+test "a flood doesn't keep its branch from being closed, and nor do many closings slow the count" {
+  set_time_limit(2m)
+  var db = large_cooperative()
+  db.meetings.put("2027", Meeting { schedule: march_schedule(1) })
+  for id in 1..=3_000 { carry(edit db, add_wording(edit db, "{id}")) }
+  signed = Signature { user_id: "mo", at: now }
+  for number in 0..300 {
+    carry(edit db, "0", branch_id: "{number}")
+    for turn in 0..10 {
+      line = StatusChange {
+        branch_id: "{number}",
+        is_closing: turn % 2 == 0,
+        reason: "Why",
+        signed,
+      }
+
+      db.status_changes.insert(db.next_status_number(), line)
+    }
+  }
+
+  mo = backend.fake_user("mo")
+  listed = tasks.isolated(limits: a_second, () => overview.of_meeting(mo, db, now, none))
+  named = tasks.isolated(limits: a_second, () => closures.resting_on(db, "0", now))
+  expect listed is some(all) and all.resolutions[0].standings[0].support.branch_ids.size == 300
+  expect named.size == 3_000
 }
 
 // Nobody else can save while minutes are being judged.

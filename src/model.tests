@@ -3,7 +3,8 @@
 import random
 import server/scenarios
 import ./agenda
-import ./coop { Office, Proposal, minutes_of, open_office, saying }
+import ./closures { appoint, close_branch, reopen_branch }
+import ./coop { Office, Proposal, Secretary, minutes_of, open_office, saying }
 import ./main { play }
 import ./overview
 import ./votes
@@ -34,8 +35,10 @@ fn clerks_slips(lines: [Line], proposals: [Proposal]) -> Map<(Int, Text), Int> {
   slips
 }
 
-fn clerks_counts(lines: [Line], proposals: [Proposal]) -> List<Int> {
-  slips = clerks_slips(lines, proposals)
+// The clerk keeps a closed branch's slips, but leaves them out of the count.
+fn clerks_counts(lines: [Line], proposals: [Proposal], is_closed: [Bool]) -> List<Int> {
+  var slips = clerks_slips(lines, proposals)
+  slips.retain((slip, _) => not is_closed[slip.0])
   List.filled_by(proposals.size, wording => Int(slips.values().count(it => it == wording)))
 }
 
@@ -55,13 +58,38 @@ test "the server counts as a clerk would" with scenarios {
     c = secretaries[2].vary(b, saying("Borrow cars"))
     proposals = [a, b, c, secretaries[3].propose(saying("Dry grain"))]
 
-    var rng = random.new(each(0..8)), lines = List<Line>()
+    // Branches close and reopen in the last six seasons.
+    season = each(0..14)
+    var rng = random.new(season), lines = List<Line>(), is_closed = List.filled(4, false)
     for step in 0..80 {
+      if season >= 8 and step % 5 == 4 {
+        branch = rng.below(4)
+        Secretary { branch_id, branch_name, .. } = secretaries[branch]
+        before = clerks_counts(lines, proposals, is_closed)
+        is_closed[branch] = not is_closed[branch]
+        after = clerks_counts(lines, proposals, is_closed)
+        if is_closed[branch] {
+          named = office.client.send(Server.closures.falling_short(branch_id))
+          for i, proposal in proposals {
+            expect named.any(it => it.wording_id == proposal.id) == (before[i] >= 2 > after[i])
+          }
+
+          close_branch(office, branch_id)
+        } else {
+          reopen_branch(office, branch_id)
+          appoint(office, branch_name.lower_ascii(), branch_id)
+        }
+
+        check_counts(office, proposals, after)
+      }
+
       if step % 8 >= 6 {
         index = rng.below(lines.size)
         if lines[index].is_struck { continue }
-        secretaries[lines[index].branch].client.send(Server.votes.strike_out(index + 1, "A slip"))
-        lines[index].is_struck = true
+        branch = copy lines[index].branch
+        reply = secretaries[branch].client.post_call(Server.votes.strike_out(index + 1, "A slip"))
+        expect reply.status() == if is_closed[branch] { 403 } else { 200 }
+        lines[index].is_struck = not is_closed[branch]
       } else {
         // No two votes have the same count, so none is taken for a double entry.
         margin = rng.below(6) - 1
@@ -89,12 +117,17 @@ test "the server counts as a clerk would" with scenarios {
           }
         )
 
-        is_accepted = clerk_accepts(lines, proposals, line)
-        expect if is_accepted { reply.status() == 200 } else { reply.contains("couldn't rescind") }
-        if is_accepted { lines.push(line) }
+        if is_closed[line.branch] {
+          expect reply.status() == 403
+        } else if clerk_accepts(lines, proposals, line) {
+          expect reply.status() == 200
+          lines.push(line)
+        } else {
+          expect reply.contains("couldn't rescind")
+        }
       }
 
-      check_counts(office, proposals, clerks_counts(lines, proposals))
+      check_counts(office, proposals, clerks_counts(lines, proposals, is_closed))
     }
   })
 }

@@ -7,6 +7,7 @@ import ../share/schedules { Schedule }
 import ./account { signed_in }
 import ./agenda
 import ./branch_minutes { adopt, minuting, rescind }
+import ./closures { closing, lines_of }
 import ./coop { minutes_of, open_office, saying }
 import ./main { play }
 import ./meetings { day, march_schedule }
@@ -14,6 +15,7 @@ import ./people { Duties, id_of, invited }
 import ./season { prairie, winter }
 import ./votes { type_minutes }
 import ./wordings { Submission }
+import ./branches
 
 with scenarios
 
@@ -234,6 +236,59 @@ test "a vote that races its signer's promotion isn't signed with their old role"
     expect replies[1 - voter].status() == 200
     expect entries.size == if replies[voter].status() == 200 { 1 } else { 0 }
     expect entries.all(it => it.recorded.is_general_secretary)
+  })
+}
+
+test "when a closing races minutes that would qualify a wording, just one is saved" {
+  play(() => {
+    season = prairie()
+    (office, unity) = (season.office, season.unity)
+    (shutting, closer) = (closing(office, unity.branch_id), each(0, 1))
+    sending = minuting(unity, [adopt(season.dryers, 9, 2)])
+    replies = simulate(only: [], () => tasks.map_index(2, i => {
+      if i == closer { office.client.post_call(shutting) } else { unity.client.post_call(sending) }
+    }))
+
+    was_closed = replies[closer].status() == 200
+    expect replies.count(reply => reply.status() == 200) == 1
+    expect season.counts() == if was_closed { [2, 2, 2] } else { [2, 3, 3] }
+    expect office.resolution(season.dryers).entries.size == if was_closed { 2 } else { 3 }
+  })
+}
+
+test "of two closings and an invitation at once, one closing is saved, and no secretary is left" {
+  play(() => {
+    office = open_office()
+    branch_id = office.client.send(Server.branches.add("Unity"))
+    shutting = closing(office, branch_id)
+    inviting = Server.people.invite("Ann", "ann@example.com", Duties { role: :member, branch_id })
+    inviter = each(0..3)
+    replies = simulate(only: [], () => tasks.map_index(3, i => {
+      if i == inviter {
+        office.client.post_call(inviting)
+      } else {
+        office.client.post_call(shutting)
+      }
+    }))
+
+    expect replies.count(reply => reply.contains("already closed")) == 1
+    expect replies[inviter].status() == 200 or replies[inviter].contains("can't have a secretary")
+    expect lines_of(office, branch_id).size == 1
+    expect office.client.send(Server.branches.one(branch_id)).secretaries == ""
+  })
+}
+
+test "a closing is saved whole and once, even if the server crashes or its disk fails" {
+  play(() => {
+    office = open_office()
+    branch_id = office.add_branch("Unity").branch_id
+    shutting = closing(office, branch_id)
+    same_call = office.client.with_header("idempotency-key", "closing")
+    _ = simulate(() => same_call.post_call(shutting))
+    listing = office.client.send(Server.branches.one(branch_id))
+    expect listing.status.is_closed == listing.secretaries.is_empty()
+    same_call.send(shutting)
+    expect lines_of(office, branch_id).size == 1
   })
 }
 

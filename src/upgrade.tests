@@ -11,6 +11,7 @@ import ../share/schedules { Schedule }
 import ./account { signed_in }
 import ./agenda
 import ./branches
+import ./closures { close_branch, reopen_branch }
 import ./coop { Office, minutes_of }
 import ./main { play_on }
 import ./meetings
@@ -85,6 +86,22 @@ test "an old vote is one to adopt, and can be rescinded" {
     kill()
     start([])
     expect standings(office)[0] == "BE IT RESOLVED: Buy cars. Biggar"
+  })
+}
+
+test "an old branch starts open, and can be closed and reopened" {
+  play_on(earlier_files, () => {
+    office = reopen_office()
+    listed = office.client.send(Server.branches.directory())
+    expect listed.map(it => it.status.is_closed) == [false, false, false, false]
+
+    before = standings(office)
+    close_branch(office, listed[3].branch.id)
+    kill()
+    start([])
+    expect standings(office)[0] == "BE IT RESOLVED: Buy cars. Biggar"
+    reopen_branch(office, listed[3].branch.id)
+    expect standings(office) == before
   })
 }
 
