@@ -119,7 +119,10 @@ export mutation set_duties(
 fn appoint(edit db: State, staff: Staff, user_id: Str, branch_id: Text?) {
   id = branch_id else return db.secretaries.remove(user_id)
   name = access.branch_to_manage(db, staff, id).name
-  if db.is_closed(id) { fail calls.invalid("{name} is closed, so it can't have a secretary.") }
+  if db.is_closed(id) {
+    fail calls.invalid("{name} is closed, so it can't have a secretary.")
+  }
+
   db.secretaries.put(user_id, id)
 }
 

@@ -66,7 +66,9 @@ view History(changes: List<StatusChange>) {
     <ol>
       for change in changes {
         <li>
-          <span>if change.is_closing { "Closed: " } else { "Reopened: " } {change.reason}</span>
+          <span>
+            if change.is_closing { "Closed: " } else { "Reopened: " } {change.reason}
+          </span>
           " " <small class="hint">"By " <Signed signature={change.signed}/></small>
         </li>
       }

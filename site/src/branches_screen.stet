@@ -76,16 +76,27 @@ view NewBranchForm() {
   </form>
 }
 
-view BranchButtons(branch: Branch, is_closed: Bool, may_remove: Bool, on.rename, on.close, on.reopen) {
+view BranchButtons(
+  branch: Branch,
+  is_closed: Bool,
+  may_remove: Bool,
+  on.rename,
+  on.close,
+  on.reopen,
+) {
   live decision = calls.deciding_on(branch)
 
   <button class="ghost small" aria-label="Rename {branch.name}" on.click={on.rename()}>
     "Rename"
   </button>
   if is_closed {
-    <button class="ghost small" aria-label="Reopen {branch.name}" on.click={on.reopen()}>"Reopen"</button>
+    <button class="ghost small" aria-label="Reopen {branch.name}" on.click={on.reopen()}>
+      "Reopen"
+    </button>
   } else {
-    <button class="ghost small" aria-label="Close {branch.name}" on.click={on.close()}>"Close"</button>
+    <button class="ghost small" aria-label="Close {branch.name}" on.click={on.close()}>
+      "Close"
+    </button>
   }
   if not may_remove { return }
   <button

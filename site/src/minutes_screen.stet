@@ -27,7 +27,9 @@ view MinutesScreen(id: Text) at "/branches/{id}/minutes" in Shell {
   </hgroup>
   match @found {
     none => <p class="empty">"No annual meeting has been called yet."</p>
-    some(_) if @listing.status.is_closed => <p class="empty">"{@listing.branch.name} is closed, so they can't be entered."</p>
+    some(_) if @listing.status.is_closed => <p class="empty">
+      "{@listing.branch.name} is closed, so they can't be entered."
+    </p>
     some(_) if @me.branch_id != id => <p class="empty">"Only its secretary can enter them."</p>
     some(paper) => <MinutesForm paper={paper} branch={@listing.branch}/>
   }

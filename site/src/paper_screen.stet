@@ -73,7 +73,12 @@ view Sheets(paper: Paper, branch: Branch) {
                 "Include"
               </label>
             </header>
-            <Ballot resolution={resolution} wording={wording} branch={branch} is_open={paper.meeting.phase is :open}/>
+            <Ballot
+              resolution={resolution}
+              wording={wording}
+              branch={branch}
+              is_open={paper.meeting.phase is :open}
+            />
           </div>
         }
       </div>
