@@ -36,10 +36,22 @@ export query list(user: User, db: State) -> List<Branch> {
   all(db, user).filter(it => not db.is_closed(it.id))
 }
 
-pub spec fn are_all(db: State, listed: [Branch]) -> Bool {
+spec fn are_all(db: State, listed: [Branch]) -> Bool {
   (every branch in listed { db.branches.row(branch.id)?.name == branch.name }) and every id: Text {
     db.branches.row(id) is none or any branch in listed { branch.id == id }
   }
+}
+
+// Whether these are all of the branches that are open as of that day, and no others.
+pub spec fn are_all_open(db: State, listed: [Branch], day: time.Date?) -> Bool {
+  (every branch in listed {
+    db.branches.row(branch.id)?.name == branch.name and not db.ends_closed(branch.id, day)
+  })
+    and every id: Text {
+      db.branches.row(id) is none
+        or db.ends_closed(id, day)
+        or any branch in listed { branch.id == id }
+    }
 }
 
 pub fn all(db: State, user: User) -> List<Branch> {

@@ -38,15 +38,25 @@ spec fn State.is_latest_carrying(self, number: Int, branch_id: Str, resolution_i
   }
 }
 
-// A branch counts only toward the one wording of a resolution that it most recently carried,
-// unless it has since rescinded that.
-spec fn State.counts_toward(self, branch_id: Str, wording_id: Str) -> Bool {
+// A branch stands behind the one wording of a resolution that it most recently carried, unless it
+// has since rescinded that.
+spec fn State.stands_behind(self, branch_id: Str, wording_id: Str) -> Bool {
   wording = @wordings.row(wording_id) else return false
   any number: Int {
     @entries.row(number)?.wording_id == wording_id
       and @is_latest_carrying(number, branch_id, wording.resolution_id)
       and not @is_since_rescinded(number)
   }
+}
+
+// It counts toward that wording alone, and only if it's open as of that wording's meeting.
+spec fn State.counts_toward(self, branch_id: Str, wording_id: Str) -> Bool {
+  @stands_behind(branch_id, wording_id) and not @ends_closed(branch_id, @meeting_day(wording_id))
+}
+
+spec fn State.meeting_day(self, wording_id: Str) -> time.Date? {
+  wording = try @wordings.row(wording_id)
+  @meetings.row(wording.meeting_id)?.schedule.held_on
 }
 
 // Whether the branch counted toward the wording just before an entry of this day and number: it had
@@ -73,6 +83,11 @@ pub spec fn State.counted_before(
         }
       }
   }
+}
+
+// Each branch that stands behind the wording, even if it's closed.
+spec fn State.adopters(self, wording_id: Str) -> [Text] {
+  @branches.entries().map(row => row.0).filter(id => @stands_behind(id, wording_id))
 }
 
 // Each branch that counts toward the wording, once.
@@ -144,7 +159,12 @@ pub proof fn rescinding_gives_no_support(
     and before.entries.row(number) is none
   require after.entries.row(number)?.purpose == :rescind
   require every id: Text { after.wordings.row(id) == before.wordings.row(id) }
-  claim if after.counts_toward(branch_id, wording_id) {
+  claim if after.stands_behind(branch_id, wording_id) {
+    before.stands_behind(branch_id, wording_id)
+  }
+
+  claim if identical(after, State { ..before, entries: after.entries })
+      and after.counts_toward(branch_id, wording_id) {
     before.counts_toward(branch_id, wording_id)
   }
 }
@@ -190,19 +210,38 @@ pub fn State.could_rescind(self, motion: Vote) -> Bool {
 }
 
 fn State.support(self, stances: [Stance], id: Str, wording: Wording) -> Support {
-  proved require @wordings.row(id) == wording and tally.behind(stances, id) == @backers(id)
+  proved require @wordings.row(id) == wording and tally.behind(stances, id) == @adopters(id)
   claim @has_support(id, result)
 
   meeting =
     @meetings.get(wording.meeting_id) else panic("a meeting that has wordings is never removed")
   branch_ids = tally.behind(stances, id).filter(it => not @is_closed_for(it, meeting))
+  proof filter_twice(
+    @branches.entries().map(row => row.0),
+    it => @stands_behind(it, id),
+    it => not @is_closed_for(it, meeting),
+    it => @counts_toward(it, id),
+  )
+
   Support { branch_ids, needed: meeting.schedule.branches_needed }
+}
+
+proof fn filter_twice(
+  ids: [Text],
+  first: fn(Text) -> Bool,
+  second: fn(Text) -> Bool,
+  both: fn(Text) -> Bool,
+) {
+  require every id in ids { both(id) == (first(id) and second(id)) }
+  claim ids.filter(first).filter(second) == ids.filter(both)
+
+  if ids.size > 0 { filter_twice(ids[1..], first, second, both) }
 }
 
 fn State.stances_on(self, resolution_id: Str) -> List<Stance> {
   claim every id: Text {
     if @wordings.row(id)?.resolution_id == resolution_id {
-      tally.behind(result, id) == @backers(id)
+      tally.behind(result, id) == @adopters(id)
     }
   }
 
@@ -210,7 +249,7 @@ fn State.stances_on(self, resolution_id: Str) -> List<Stance> {
   branch_ids = @branches.all().keys()
   prove every id: Text {
     if @wordings.row(id)?.resolution_id == resolution_id {
-      tally.supporters(votes, branch_ids, id) == @backers(id)
+      tally.supporters(votes, branch_ids, id) == @adopters(id)
     }
   } by {
     if @wordings.row(id) is some(wording) and wording.resolution_id == resolution_id {
@@ -230,10 +269,10 @@ proof fn State.supporters_agree(
 ) {
   require @wordings.row(id) == wording and @are_votes_on(votes, wording.resolution_id)
   require branch_ids == @branches.entries().map(row => row.0)
-  claim tally.supporters(votes, branch_ids, id) == @backers(id)
+  claim tally.supporters(votes, branch_ids, id) == @adopters(id)
 
   prove every branch_id in branch_ids {
-    (tally.counted_vote(votes, branch_id)?.wording_id == id) == @counts_toward(branch_id, id)
+    (tally.counted_vote(votes, branch_id)?.wording_id == id) == @stands_behind(branch_id, id)
   } by {
     @tally_agrees(votes, branch_id, id, wording)
   }
@@ -241,7 +280,7 @@ proof fn State.supporters_agree(
 
 proof fn State.tally_agrees(self, votes: [Vote], branch_id: Str, id: Str, wording: Wording) {
   require @wordings.row(id) == wording and @are_votes_on(votes, wording.resolution_id)
-  claim (tally.counted_vote(votes, branch_id)?.wording_id == id) == @counts_toward(branch_id, id)
+  claim (tally.counted_vote(votes, branch_id)?.wording_id == id) == @stands_behind(branch_id, id)
 }
 
 spec fn is_copy_of(vote: Vote, entry: Entry) -> Bool {

@@ -23,16 +23,52 @@ pub fn State.has_record(self, branch_id: Str) -> Bool {
 
 // A branch's closings and reopenings with their numbers, the oldest first.
 pub fn State.status_changes_of(self, branch_id: Str) -> List<(Int, StatusChange)> {
+  claim every row in result {
+    @status_changes.row(row.0) == row.1 and row.1.branch_id == branch_id
+  }
+
+  claim every number: Int {
+    if @status_changes.row(number)?.branch_id == branch_id {
+      any row in result { row.0 == number }
+    }
+  }
+
+  claim every later in 0..result.size {
+    every earlier in 0..later { result[earlier].0 < result[later].0 }
+  }
+
   @status_changes.all_with_key(it => it.branch, branch_id).to_list()
 }
 
+// Whether this is one of the branch's lines, from `last_day` or earlier if there is one.
+spec fn State.is_line_of(self, number: Int, branch_id: Str, last_day: time.Date?) -> Bool {
+  @status_changes.row(number) is some(line)
+    and line.branch_id == branch_id
+    and (last_day is not some(day) or today(line.signed.at) <= day)
+}
+
+// Whether the last of those lines is a closing.
+pub spec fn State.ends_closed(self, branch_id: Str, last_day: time.Date?) -> Bool {
+  any number: Int {
+    @is_line_of(number, branch_id, last_day)
+      and @status_changes.row(number)?.is_closing == true
+      and every later: Int {
+        later <= number or not @is_line_of(later, branch_id, last_day)
+      }
+  }
+}
+
 pub fn State.is_closed(self, branch_id: Str) -> Bool {
+  claim result == @ends_closed(branch_id, none)
+
   @status_changes_of(branch_id).last()?.1.is_closing == true
 }
 
 // A meeting that has been held never changes, so it goes by the lines from its day or earlier.
 // Until then that's all of them.
 pub fn State.is_closed_for(self, branch_id: Str, meeting: Meeting) -> Bool {
+  claim result == @ends_closed(branch_id, meeting.schedule.held_on)
+
   lines = @status_changes_of(branch_id)
   lines.last_where(row => today(row.1.signed.at) <= meeting.schedule.held_on)?.1.is_closing == true
 }

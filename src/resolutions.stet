@@ -84,7 +84,10 @@ export query one(user: User, db: State, now: Now, id: Text) -> Resolution {
     }
   }
 
-  claim if succeeds { branches.are_all(db, result.branches) }
+  claim if succeeds {
+    branches.are_all_open(db, result.branches, result.meeting.schedule.held_on)
+  }
+
   claim if succeeds { result.wordings.all_distinct(it => it.id) }
   claim if succeeds { result.entries.all(it => names_its_signers(db, it)) }
 
