@@ -10,14 +10,20 @@ pub spec fn State.is_valid(self) -> Bool {
     }
   }
 
-  wordings_agree and every id: Text {
+  wordings_agree and @staffs_only_open_branches() and every id: Text {
     if @agenda.row(id) is some(placed) { @wordings.row(id)?.meeting_id == placed.meeting_id }
+  }
+}
+
+spec fn State.staffs_only_open_branches(self) -> Bool {
+  every id: Text {
+    if @secretaries.row(id) is some(branch_id) { not @ends_closed(branch_id, none) }
   }
 }
 
 pub proof fn new_state_is_valid() { claim State {}.is_valid() }
 
-// This and the next are inline, so that the proof of `is_valid` sees which rows changed.
+// This and the next two are inline, so that the proof of `is_valid` sees which rows changed.
 inline fn meetings_agree(before: State, after: State) -> Bool {
   State { meetings, resolutions, wordings, .. } = after
   wordings_agree = wordings.all_new_values(
@@ -48,14 +54,17 @@ inline fn placements_agree(before: State, after: State) -> Bool {
     })
 }
 
-fn secretaries_agree(before: State, after: State) -> Bool {
+inline fn secretaries_agree(before: State, after: State) -> Bool {
   State { status_changes, secretaries, .. } = after
-  secretaries.all_new_values(before.secretaries, id => id, id => not after.is_closed(id))
-    and status_changes.all_new_values(
-      before.status_changes,
-      it => it.branch_id,
-      id => not (after.is_closed(id) and after.has_secretary(id)),
-    )
+  is_as_before = secretaries.all_changes(before.secretaries, (_, _, _) => false)
+    and status_changes.all_changes(before.status_changes, (_, _, _) => false)
+  is_as_before or all_staffed_are_open(after)
+}
+
+fn all_staffed_are_open(db: State) -> Bool {
+  claim result == db.staffs_only_open_branches()
+
+  db.secretaries.all().values().all(id => not db.is_closed(id))
 }
 
 fn branches_exist(before: State, after: State) -> Bool {

@@ -118,35 +118,48 @@ pub State is saved_state.Stored {
 
     // ## Closing a branch
 
-    tx.guard_rule(
+    kept_status_lines = tx.keeps_rule(
       "a closing or a reopening is added last, and is never edited or erased",
       status_changes.all_changes(before.status_changes, (number, old_line, _) => {
         old_line is none and number == before.next_status_number()
       }),
     )
+    proved require kept_status_lines
 
-    tx.guard_rule(
+    kept_status_signed = tx.keeps_rule(
       "only a general secretary closes or reopens a branch, and they sign for it",
       status_changes.all_changes(before.status_changes, (_, _, new_line) => {
         is_general_secretary and new_line?.signed == own_signature
       }),
     )
+    proved require kept_status_signed
 
-    tx.guard_rule(
+    kept_real_status = tx.keeps_rule(
       "only an open branch is closed, and only a closed one is reopened",
       status_changes.all_changes(before.status_changes, (_, _, new_line) => {
         line = new_line else return true
         branches.has(line.branch_id) and line.is_closing != before.is_closed(line.branch_id)
       }),
     )
+    proved require kept_real_status
+
+    // The mutations only ask for a secretary, so the proof rests on the invariant that it has none.
+    is_for_open_branch = all_changed_wordings(
+      before,
+      after,
+      it => not before.is_closed(it.branch_id),
+    )
+      and entries.all_changes(before.entries, (_, _, entry) => {
+        entry is not some(saved) or not before.is_closed(saved.branch_id)
+      })
 
     tx.guard_rule(
       "nothing is entered or struck out for a branch while it's closed",
-      all_changed_wordings(before, after, wording => not before.is_closed(wording.branch_id))
-        and entries.all_changes(before.entries, (_, _, entry) => {
-          entry is not some(saved) or not before.is_closed(saved.branch_id)
-        }),
+      is_for_open_branch,
     )
+    if not tx.skips_proof {
+      proved require if before.is_valid() { is_for_open_branch }
+    }
 
     // ## Wordings
 
