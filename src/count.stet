@@ -54,7 +54,7 @@ spec fn State.counts_toward(self, branch_id: Str, wording_id: Str) -> Bool {
   @stands_behind(branch_id, wording_id) and not @ends_closed(branch_id, @meeting_day(wording_id))
 }
 
-spec fn State.meeting_day(self, wording_id: Str) -> time.Date? {
+pub spec fn State.meeting_day(self, wording_id: Str) -> time.Date? {
   wording = try @wordings.row(wording_id)
   @meetings.row(wording.meeting_id)?.schedule.held_on
 }
@@ -86,7 +86,7 @@ pub spec fn State.counted_before(
 }
 
 // Each branch that stands behind the wording, even if it's closed.
-spec fn State.adopters(self, wording_id: Str) -> [Text] {
+pub spec fn State.adopters(self, wording_id: Str) -> [Text] {
   @branches.entries().map(row => row.0).filter(id => @stands_behind(id, wording_id))
 }
 
@@ -95,7 +95,7 @@ pub spec fn State.backers(self, wording_id: Str) -> [Text] {
   @branches.entries().map(row => row.0).filter(id => @counts_toward(id, wording_id))
 }
 
-spec fn State.branches_needed(self, wording_id: Str) -> Int? {
+pub spec fn State.branches_needed(self, wording_id: Str) -> Int? {
   wording = try @wordings.row(wording_id)
   meeting = try @meetings.row(wording.meeting_id)
   meeting.schedule.branches_needed
@@ -166,6 +166,46 @@ pub proof fn rescinding_gives_no_support(
   claim if identical(after, State { ..before, entries: after.entries })
       and after.counts_toward(branch_id, wording_id) {
     before.counts_toward(branch_id, wording_id)
+  }
+}
+
+// Whether the lines have gained this one, last, and nothing has changed but those and appointments.
+pub spec fn State.has_gained_line(self, before: State, number: Int, line: StatusChange) -> Bool {
+  identical(self, State { ..before, status_changes: @status_changes, secretaries: @secretaries })
+    and @status_changes.differs_only_at(before.status_changes, number)
+    and @status_changes.row(number) == line
+    and every other: Int { before.status_changes.row(other) is none or other < number }
+}
+
+// A closing takes just its own branch from a wording, and gives it none. Neither that nor a
+// reopening reaches back to a meeting that has been held.
+pub proof fn line_changes_backers(
+  before: State,
+  after: State,
+  number: Int,
+  line: StatusChange,
+  id: Str,
+) {
+  require after.has_gained_line(before, number, line)
+  claim if before.meeting_day(id) is some(day) and day < today(line.signed.at) {
+    after.backers(id) == before.backers(id)
+  } else if line.is_closing {
+    after.backers(id) == before.backers(id).filter(it => it != line.branch_id)
+  } else {
+    after.backers(id).has(line.branch_id) == before.adopters(id).has(line.branch_id)
+  }
+
+  spec ids = before.branches.entries().map(row => row.0)
+  prove every it in ids { after.stands_behind(it, id) == before.stands_behind(it, id) }
+  if before.meeting_day(id) is some(day) and day < today(line.signed.at) {
+    filter_same(ids, it => after.counts_toward(it, id), it => before.counts_toward(it, id))
+  } else if line.is_closing {
+    filter_twice(
+      ids,
+      it => before.counts_toward(it, id),
+      it => it != line.branch_id,
+      it => after.counts_toward(it, id),
+    )
   }
 }
 
