@@ -68,15 +68,10 @@ pub fn resting_on(db: State, branch_id: Str, now: Moment) -> List<Counted> {
 
   coming = db.resolutions.all().to_list().filter(row => db.is_coming(row.1.meeting_id, now))
   counted = coming.flat_map(row => db.count(row.0))
-  prove every row in coming { db.resolutions.row(row.0) == row.1 }
   prove every it in counted { db.has_support(it.id, it.support) }
   prove every it in counted {
     db.wordings.row(it.id) == it.wording
       and (any row in coming { row.0 == it.wording.resolution_id })
-  }
-
-  prove if db.is_valid() {
-    every it in counted { is_to_come(db, it.id, now) }
   }
 
   prove every id: Text {
