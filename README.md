@@ -1,6 +1,6 @@
 # Carried in the Same Words
 
-A grain cooperative's branches pass resolutions separately, and one reaches the annual meeting once enough of them have carried the very same wording. Branch secretaries record their votes here, on an existing wording or on a variation of their own, and their motions to rescind. A branch can print a paper of all the business for its own meeting, and then enter that evening's minutes in one form. The app draws each resolution's family tree, marks the words that differ, and shows which branches could qualify a wording by adopting it. The general secretary places qualified wordings on an agenda, gives them headings, puts it in order and prints it.
+A grain cooperative's branches pass resolutions separately, and one reaches the annual meeting once enough of them have carried the very same wording. Branch secretaries record their votes here, on an existing wording or on a variation of their own, and their motions to rescind. A branch can print a paper of all the business for its own meeting, and then enter that evening's minutes in one form. The app draws each resolution's family tree, marks the words that differ, and shows which branches could qualify a wording by adopting it. The general secretary places qualified wordings on an agenda, gives them headings, puts it in order and prints it. They also close a branch that has shut down, so that it stops counting, and can reopen it.
 
 [NOTES.md](NOTES.md) has the rules, and the questions that the brief left open.
 
@@ -23,6 +23,8 @@ Open http://127.0.0.1:8081 and sign in with those. You're the general secretary,
 - No wording is given the same words as another that's before its meeting, and no branch the same name as another. What counts as the same is only tested.
 - Only a secretary changes a resolution. Its count of letters only ever goes up by one, for a new wording.
 - Only a general secretary changes the branches, their secretaries, a meeting, or its agenda and headings.
+- Only a general secretary closes or reopens a branch, and only by a line that's signed as a vote is. A new line goes last, none is edited or erased, and it closes only an open branch or reopens only a closed one.
+- No vote is entered or struck out for a closed branch, and none of its wordings is added, edited or withdrawn. That rests on its having no secretary, which is checked whenever an appointment or a line changes.
 - No vote is dated after today, no vote, wording or resolution changes after the closing day, and a meeting, its placements and their headings don't change once it has been held.
 - A new vote was held after every earlier meeting's closing day, and no later than its own meeting's. That stays so until it's struck out, however the closing days are moved.
 - A closing day isn't moved to before any of its meeting's standing votes, even one that an earlier release saved.
@@ -30,26 +32,30 @@ Open http://127.0.0.1:8081 and sign in with those. You're the general secretary,
 - A meeting is called only once every other has been held, and is listed after them. That it's listed last is checked on every call.
 - A wording is placed only on its own meeting's agenda, and only if enough branches count toward it at that moment.
 
-**What's accepted is saved as it was given** (src/votes.stet, src/branch_minutes.stet and src/wordings.stet).
+**What's accepted is saved as it was given** (src/votes.stet, src/branch_minutes.stet, src/wordings.stet and src/closures.stet).
 - A vote lands on the words that its secretary read, for the branch that their form named, and no other vote is added or changed.
 - Minutes add every one of their lines, in order and numbered as single votes would be, and nothing else. Each lands on words with the SHA-256 fingerprint that its form sent. That a refusal saves none of them rests on the store.
 - A new resolution or variation has the words that were typed, and the meeting or parent that was named. A vote that comes with it lands on it, and on nothing else.
 - Striking out strikes the vote that was named, with its reason, and no other.
+- Closing or reopening adds one line, for the branch that was named and with its reason. Closing also ends just that branch's appointments. Nothing else changes, so no vote does.
+- The wordings that a closing leaves short are just those whose ids its form sent. That the form names those, by their titles and letters, is only tested.
 
-**The record is sent as it was signed** (src/signatures.stet, src/resolutions.stet and src/meetings.stet).
+**The record is sent as it was signed** (src/signatures.stet, src/resolutions.stet, src/meetings.stet and src/closures.stet).
 - A vote, strike or line that has a saved name and role is sent with those, whatever has become of its signer since.
-- Every line is sent, oldest first, with its own meeting and values.
+- Every line is sent, oldest first, with its own meeting and values. So is each of a branch's closings and reopenings, with its reason.
 
 **The count is right for any saved rows** (src/count.stet). That covers each count that the server sends for the overview, a resolution, a paper or the agenda.
 - A branch counts once, toward the wording of each resolution that it most recently carried, unless it has since carried a motion to rescind that wording. Then it counts toward none. Defeats, ties and struck-out votes count for nothing.
+- It counts toward none of a meeting's wordings if its last line, from that meeting's day or earlier, is a closing.
+- A closing takes just its own branch from a wording, and gives none support. Neither a closing nor a reopening changes any count of a meeting that has been held.
 - A branch never counts toward a wording that it has rescinded since last carrying it, and no wording gains a branch by a motion to rescind.
 - A branch never counts toward words that it didn't carry itself, so no support passes to a variation.
 - A wording is measured against the number of branches that its own meeting needs.
-- A resolution is sent with every one of its wordings, each with its saved words and parent, and with every branch.
+- A resolution is sent with every one of its wordings, each with its saved words and parent, and with just the branches that are open as of its meeting.
 - A paper is sent with every resolution of its meeting, and every one of their wordings with its saved title, words and letter (src/papers.stet).
 
 **"Who could qualify it" comes true** (site/src/prospects.stet and share/forecasts.stet). The proofs stop at the lists and numbers that the views put into words.
-- A wording's screen names every branch that doesn't count toward it yet, and no other, under the wording that it would leave.
+- A wording's screen names every open branch that doesn't count toward it yet, and no other, under the wording that it would leave.
 - "Any 2 of these branches" is exact: any two that carry it now will qualify it, and one won't.
 - A rival is flagged just when losing that many could leave it short, with the exact number that would.
 - The vote form's verdict that a vote will move its branch, leave it with no wording or do neither is right, however the vote is dated.
@@ -69,16 +75,18 @@ Open http://127.0.0.1:8081 and sign in with those. You're the general secretary,
 These are tested, and a change that breaks one saves nothing, but they aren't proved.
 - A resolution's wordings make one tree.
 - A branch that's in use isn't removed, and nor is a meeting that has resolutions.
+- A closed branch has no secretary.
 - A placed wording isn't withdrawn.
 - Only a general secretary sets someone else's name.
 
 ## What's only tested
 - All that the page draws, including the tree, the totals, the words around each forecast and the marks "defeated it" and "rescinded it". Page tests read them back against seasons that were worked out by hand. The paper's printout is read back in Chromium.
-- Which vote reads "since rescinded", and which motion "had no effect".
+- Which vote reads "since rescinded" or "branch since closed", and which motion "had no effect".
+- That a closed branch is marked, and is offered no paper, minutes, secretary or wording to qualify, and that a paper names the wording that its branch would leave short.
 - That minutes are accepted just when their lines would be one by one and they aren't a double entry, that a refusal names the first line that fails, and that unsent minutes are kept. Random evenings are entered both ways, and compared.
 - That a check code changes with the words, and the order of a paper.
 - The rest of each reply: titles, the letters in a tree, the names of proposers, those of signers in what an earlier release saved, the rest of the record of votes, that the overview leaves nothing out, and which meeting is the latest.
-- That the server accepts the other calls that it should, and explains what it refuses, such as a double entry, a vote that's over a year old, or the day that a vote or a closing day fell foul of. Random seasons are played through it, and compared with a plain model.
+- That the server accepts the other calls that it should, and explains what it refuses, such as a double entry, a vote that's over a year old, or the day that a vote or a closing day fell foul of. Random seasons, in some of which branches close and reopen, are played through it, and compared with a plain model.
 - That visitors read nothing, that nobody joins uninvited, and that only a general secretary sees email addresses. Scenes are played twice with different addresses, and outsiders have to get the same replies. No table is private, since every member may read every row.
 - That the server's replies stay quick after one branch has entered thousands of wordings or votes, and that a tree is drawn however deep it is.
 - That a store from an earlier release opens and counts as it did, with votes and wordings that would now be refused.
@@ -101,7 +109,7 @@ A vote is judged by reading all that its own branch has entered, and nobody else
 Some of Stet's parts were left. `tree_view` draws an outline of rows that fold, where the family tree needs generations side by side with none hidden. `zoomable` would shrink a deep tree's text to fit, so the tree scrolls instead. The lists of branches and wordings are short enough for a plain select in place of `combobox`, which also gives the minutes a phone's own picker, and nothing needs `panes` or `tooltips`.
 
 ## Putting it online
-For a hosting service, run `stet release --verify --target x86_64-linux-gnu` and then `stet deploy docker`, which adds a Dockerfile and out/backup. Ship everything in out/, and give it these settings. Back up before an upgrade, since an earlier release won't start on data that has a signer's name, a heading or a list of changes, or a vote that this one saved. `stet doc DEPLOY BACKUPS` has the rest.
+For a hosting service, run `stet release --verify --target x86_64-linux-gnu` and then `stet deploy docker`, which adds a Dockerfile and out/backup. Ship everything in out/, and give it these settings. Back up before an upgrade, since an earlier release won't start on data that has a signer's name, a heading, a list of changes or a closed or reopened branch, or a vote that this one saved. `stet doc DEPLOY BACKUPS` has the rest.
 - HOST=0.0.0.0 serves other machines, and PORT is 8080 by default. HOSTS lists the names that people call it by, separated by commas, such as notes.example.com or a router's nas.lan or nas.fritz.box. The server refuses any other, apart from an address or a local name such as localhost.
 - STET_BEHIND_PROXY=https says that a proxy in front of it handles TLS. With no proxy, as on a local network, set it to `none`. Passwords and cookies then travel unencrypted.
 - DATA is the folder that it saves in, which has to be on a disk that lasts. After the first start, set DATA_THERE=1, so that it won't start empty if that disk is missing. Back it up with `out/backup --from FOLDER --to NEW_FOLDER`, and never with cp.
