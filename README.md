@@ -17,36 +17,36 @@ Open http://127.0.0.1:8081 and sign in with those. You're the general secretary,
 **No call to the server can break these** (src/rules.stet). They're about changes, so they don't vouch for rows that an earlier release saved.
 - A secretary records and strikes out only their own branch's votes, and adds, edits and withdraws only its wordings.
 - A vote or a strike is signed with the account that entered it, the time, and that account's name and role at the time. A new vote is numbered after every other.
-- A motion to rescind, whether carried or not, is saved only if its branch counted toward that wording on its day, after that day's earlier entries. All that's said here of a vote is true of it too.
+- A motion to rescind, whether carried or not, is saved only if its branch counted toward that wording on its day, after that day's earlier entries. The rules here for votes cover these motions too.
 - A vote is never changed or erased, except to strike it out, and a strike is never changed.
 - A wording isn't edited or withdrawn once it has any vote or a variation, and never moves in its tree.
 - No wording is given the same words as another that's before its meeting, and no branch the same name as another. What counts as the same is only tested.
-- Only a secretary changes a resolution. Its count of letters only ever goes up by one, for a new wording.
+- Only a secretary adds or removes a resolution. A withdrawn wording's letter isn't used again.
 - Only a general secretary changes the branches, their secretaries, a meeting, or its agenda and headings.
-- Only a general secretary closes or reopens a branch, and only by a line that's signed as a vote is. A new line goes last, none is edited or erased, and it closes only an open branch or reopens only a closed one.
-- No vote is entered or struck out for a closed branch, and none of its wordings is added, edited or withdrawn. That rests on its having no secretary, which is checked whenever an appointment or a line changes.
-- No vote is dated after today, no vote, wording or resolution changes after the closing day, and a meeting, its placements and their headings don't change once it has been held.
+- Only a general secretary closes or reopens a branch, and each time adds a line to its history, signed as a vote is. A new line goes last, and none is edited or erased. Only an open branch is closed, and only a closed one is reopened.
+- No vote is entered or struck out for a closed branch, and none of its wordings is added, edited or withdrawn. That rests on its having no secretary, which is checked on every appointment, closing and reopening.
+- No vote is dated after today, no vote, wording or resolution changes after the closing day, and a meeting, its placements and their headings don't change once it has been held. Its agenda still shows branches by their present names.
 - A new vote was held after every earlier meeting's closing day, and no later than its own meeting's. That stays so until it's struck out, however the closing days are moved.
 - A closing day isn't moved to before any of its meeting's standing votes, even one that an earlier release saved.
 - A meeting's closing day and number needed never change without a line in its list, which has the true old and new values and is signed as a vote is. No other change adds a line, a new one goes last, and none is edited or erased.
 - A meeting is called only once every other has been held, and is listed after them. That it's listed last is checked on every call.
 - A wording is placed only on its own meeting's agenda, and only if enough branches count toward it at that moment.
 
-**What's accepted is saved as it was given** (src/votes.stet, src/branch_minutes.stet, src/wordings.stet and src/closures.stet).
-- A vote lands on the words that its secretary read, for the branch that their form named, and no other vote is added or changed.
-- Minutes add every one of their lines, in order and numbered as single votes would be, and nothing else. Each lands on words with the SHA-256 fingerprint that its form sent. That a refusal saves none of them rests on the store.
-- A new resolution or variation has the words that were typed, and the meeting or parent that was named. A vote that comes with it lands on it, and on nothing else.
+**What's accepted is saved as the page sent it** (src/votes.stet, src/branch_minutes.stet, src/wordings.stet and src/closures.stet). That the page sends the words that a secretary read, and the branch that they typed a vote for, isn't proved. An unsent resolution or variation can go to the wrong branch if its secretary is moved ([REVIEWS.md](REVIEWS.md)).
+- A vote is saved on the very words, and for the branch, that the page sent. No other vote is added or changed.
+- Minutes add every one of their lines, in order and numbered as single votes would be, and no other vote. Each is saved on the very words that the page named, going by their SHA-256 fingerprint. That a refusal saves none of them rests on the store.
+- A new resolution or variation has the words, and the meeting or parent, that the page sent. A vote that comes with it lands on it, and on nothing else.
 - Striking out strikes the vote that was named, with its reason, and no other.
 - Closing or reopening adds one line, for the branch that was named and with its reason. Closing also ends just that branch's appointments. Nothing else changes, so no vote does.
-- The wordings that a closing leaves short are just those whose ids its form sent. That the form names those, by their titles and letters, is only tested.
+- A closing leaves short just the wordings that the page said it would. That the form shows their right titles and letters is only tested.
 
-**The record is sent as it was signed** (src/signatures.stet, src/resolutions.stet, src/meetings.stet and src/closures.stet).
+**Signatures are sent to the page as they were saved** (src/signatures.stet, src/resolutions.stet, src/meetings.stet and src/closures.stet). That the record lists every vote, with its true branch, day and numbers, is only tested.
 - A vote, strike or line that has a saved name and role is sent with those, whatever has become of its signer since.
-- Every line is sent, oldest first, with its own meeting and values. So is each of a branch's closings and reopenings, with its reason.
+- Every change to a closing day or a number needed is sent, oldest first, with its meeting and its old and new values. So is each of a branch's closings and reopenings, with its reason.
 
 **The count is right for any saved rows** (src/count.stet). That covers each count that the server sends for the overview, a resolution, a paper or the agenda.
 - A branch counts once, toward the wording of each resolution that it most recently carried, unless it has since carried a motion to rescind that wording. Then it counts toward none. Defeats, ties and struck-out votes count for nothing.
-- It counts toward none of a meeting's wordings if its last line, from that meeting's day or earlier, is a closing.
+- A closed branch counts toward no wording. A meeting that has been held goes by whether the branch was closed at the end of that day.
 - A closing takes just its own branch from a wording, and gives none support. Neither a closing nor a reopening changes any count of a meeting that has been held.
 - A branch never counts toward a wording that it has rescinded since last carrying it, and no wording gains a branch by a motion to rescind.
 - A branch never counts toward words that it didn't carry itself, so no support passes to a variation.
@@ -54,12 +54,12 @@ Open http://127.0.0.1:8081 and sign in with those. You're the general secretary,
 - A resolution is sent with every one of its wordings, each with its saved words and parent, and with just the branches that are open as of its meeting.
 - A paper is sent with every resolution of its meeting, and every one of their wordings with its saved title, words and letter (src/papers.stet).
 
-**"Who could qualify it" comes true** (site/src/prospects.stet and share/forecasts.stet). The proofs stop at the lists and numbers that the views put into words.
-- A wording's screen names every open branch that doesn't count toward it yet, and no other, under the wording that it would leave.
+**"Who could qualify it" comes true** (site/src/prospects.stet and share/forecasts.stet). Each forecast assumes that the vote is accepted, and that nothing else changes first. So a form can promise that a vote dated tomorrow will count, and then have it refused. The proofs cover the working out. That a form starts from the right votes, reads what's typed and puts the answer into the right words is only tested.
+- While a wording can still qualify, its screen names every open branch that doesn't count toward it yet, and no other, under the wording that it would leave.
 - "Any 2 of these branches" is exact: any two that carry it now will qualify it, and one won't.
-- A rival is flagged just when losing that many could leave it short, with the exact number that would.
-- The vote form's verdict that a vote will move its branch, leave it with no wording or do neither is right, however the vote is dated.
-- A branch's own votes are enough to say where its minutes will leave it, and just which wordings will become qualified or fall short. That the form is given those votes, and reads its lines into more, is only tested.
+- A qualified rival is flagged just when it would fall short if the missing branches all came from it. The number that it would have to lose is exact.
+- The vote form is right about whether a vote will move its branch, leave it with no wording or do neither, even if the vote is entered late.
+- The form for minutes is right about where they'll leave the branch, and just which wordings will become qualified or fall short.
 
 **The agenda drops, repeats and reorders nothing** (src/agenda.stet).
 - Its items are the placed wordings that are qualified now, in their order and in their saved words. The other placed ones are held back, and every other qualified one is listed as waiting.
@@ -85,7 +85,7 @@ These are tested, and a change that breaks one saves nothing, but they aren't pr
 - That a closed branch is marked, and is offered no paper, minutes, secretary or wording to qualify, and that a paper names the wording that its branch would leave short.
 - That minutes are accepted just when their lines would be one by one and they aren't a double entry, that a refusal names the first line that fails, and that unsent minutes are kept. Random evenings are entered both ways, and compared.
 - That a check code changes with the words, and the order of a paper.
-- The rest of each reply: titles, the letters in a tree, the names of proposers, those of signers in what an earlier release saved, the rest of the record of votes, that the overview leaves nothing out, and which meeting is the latest.
+- The rest of each reply: titles, the letters in a tree, the names of proposers, those of signers in what an earlier release saved, which wordings are marked "On agenda", that the overview leaves nothing out, and which meeting is the latest.
 - That the server accepts the other calls that it should, and explains what it refuses, such as a double entry, a vote that's over a year old, or the day that a vote or a closing day fell foul of. Random seasons, in some of which branches close and reopen, are played through it, and compared with a plain model.
 - That visitors read nothing, that nobody joins uninvited, and that only a general secretary sees email addresses. Scenes are played twice with different addresses, and outsiders have to get the same replies. No table is private, since every member may read every row.
 - That the server's replies stay quick after one branch has entered thousands of wordings or votes, and that a tree is drawn however deep it is.
@@ -97,7 +97,7 @@ A general secretary is trusted. They can appoint themselves a branch's secretary
 
 Letters that only look alike stay different. So a Cyrillic "о" in place of a Latin "o" makes a second wording, or a second branch.
 
-A check code has 40 bits. It catches an honest edit, but someone with a fast computer could search for an edit that keeps the code.
+A check code has 40 bits. It catches an honest edit, but someone with a fast computer could search for an edit that keeps the code. Invisible marks that reverse text keep it too, and can make "$19" read "$91" ([REVIEWS.md](REVIEWS.md)). So compare the words as well as the code.
 
 A vote is judged by reading all that its own branch has entered, and nobody else can save meanwhile. 200 lines of minutes take under a tenth of a second, but about five seconds for a branch that has entered 10,000 votes.
 
