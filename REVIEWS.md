@@ -36,3 +36,41 @@ README.md or NOTES.md allows each of these. I tried them, and they could hurt so
 - A stranger, a plain member, a repeated closing, eight copies of the same minutes at once, a general secretary who was demoted or disabled while their closing was still arriving, and `kill -9` and a restart.
 - That season in Chromium: the main screens each loaded in under a second, and 200 lines of minutes were typed, reloaded and saved.
 - In scenes: unsent minutes after lines were moved or removed, a lost reply, a closing and a new year. A variation whose parent was edited or withdrawn meanwhile. The forms for invitations and duties while their branch closed, inviting a disabled or existing account, and two edits to a meeting that clash.
+
+## January 8, 2027, again, at a2a36f1
+This looks where the review above didn't, and doesn't repeat its findings. The code hasn't changed since. The examples start from the same branches and wordings.
+
+### Bugs, worst first
+Both are small, and neither gave a wrong count of the votes that were entered.
+
+**1. ".5%" and ". 5%" are taken for the very same words.**
+- Input: Biggar proposes "Set the levy as follows .5% of sales.", and Rosetown's paper gives it the check code H2UF-UEJI. Before any vote is entered, Biggar moves one space, to make it "Set the levy as follows. 5% of sales." Unity then tries to enter the first text as a variation.
+- Right answer: the code changes, and the variation is accepted. NOTES.md says that spacing makes words different if it splits a number, and this levy is ten times the other.
+- What it did: the paper showed the new words with H2UF-UEJI. The variation was refused with "Those are the very words of wording A of “Levy”. Change something, or record your branch's vote on that one." "$.50" and "$. 50" are taken for the same too, though "2.5" and "2. 5" aren't.
+
+**2. The ligature "œ" makes a second wording, and splits its support.**
+- Input: Biggar proposes "Que la coopérative achète du boeuf.", and Unity enters it as a variation with "bœuf". Biggar and Melfort carry the first, and Unity the second.
+- Right answer: the variation is refused, so that Unity votes on A and qualifies it. NOTES.md says that ligatures don't make words different, and "ﬁ" doesn't.
+- What it did: it was accepted, and left A with 2 and B with 1. "æ" and "ae" are told apart too.
+
+### For the owner to decide
+README.md or NOTES.md allows each of these. I tried them, and they could hurt someone.
+- **A meeting that's put off can't be rescued the next day.** If a storm stops the meeting of March 5, and nobody changes its day by midnight, it counts as held and every change is refused. By NOTES.md the next one starts with no resolutions, and can't take their votes.
+- **The meeting's day can be moved with no signed line.** With voting closed, the general secretary moved it from March 5 to that very day, March 2. There was no question and no line, and on March 3 it was held for good.
+- **A vote from before an edit is saved on the new words.** Biggar edited "A fee of $10." to "$90" on January 8, and Rosetown then entered a vote of December 1. The form showed the new words and code, but didn't say that they'd been edited since that day.
+- **Matching a check code takes seconds, and no fast computer.** README.md's warning is too mild, since a proposer chooses both texts. A script took 20 seconds to find a levy of "19 dollars" and one of "91 dollars", spelled with some Cyrillic look-alikes, that both have XDQ5-GAUY. The paper kept that code through the edit.
+- **One secretary can sign as another.** Unity's second secretary took the first one's name, struck out its vote on Rail B, and changed back. The strike has the first one's name, and no screen shows which account it was.
+- **A general secretary who's disabled can leave a way back in.** Ann invited another address as a general secretary, and was then disabled. The link still worked, and gave that role.
+- **Nobody can take down an abusive wording.** If it's entered with a vote, even one that's then struck out, neither its branch nor a general secretary can withdraw it, and every member reads it. One secretary's script entered 3,000 long ones in 36 seconds, after which another branch's paper took 18 seconds to open.
+- **"What's different" marks things that the app says aren't different.** A variation that was pasted with hard line breaks, and added just "not", read "11 paragraphs changed". The word was marked, among 11 marks for split paragraphs. Curly quotation marks are marked as changes too.
+- **"½" and "1/2" make two wordings,** as do "Pool's" and "Pool´s", and a bullet and the one that Word's Symbol font uses.
+
+### What else I tried, and found right
+- Upgrades: stores that were written by builds of 418088f and 3637201, with twin wordings and branches, and a disabled secretary, where those allowed them. A vote form that was open through the upgrade, unsent minutes and a pending invitation all still worked.
+- The store cut short, with a bit flipped or with a file missing, each of which stops the server with a clear message. Its folder reached through a link, and a second server on it.
+- Accounts: 300 invitations at a time, odd addresses, old and disabled links, demoting oneself, an open People screen after a demotion, a session that ends under a vote form, and ADMIN_EMAIL set to a disabled, existing or withdrawn account.
+- In Chromium: the agenda and a paper printed to PDF from dark mode, with wordings of several pages. Dragging an agenda item while another fell short or it was taken off, reordering minutes, double clicks, odd numbers, text over the limits, widths of 360 to 1,280, a far time zone, and drafts in two tabs and on a shared device. On plain http two tabs share one draft.
+- 99 runs of up to 150 random steps on eight screens, with no panic. One run stopped because a line's drag handle moved under the click.
+- A screen left open over the closing midnight, and 200 callers polling a season of 12,000 votes, during which a vote took about 10 ms or less.
+
+I couldn't try `stet deploy docker` or out/backup, since the tool that writes them isn't installed here. `stet release --verify` passed, but had no verifier to run.
