@@ -1,10 +1,7 @@
 # Notes
 
 ## Open questions
-Each says what the app does today.
-
-- **Should closing or reopening a branch change the counts of a meeting that has been held?** It doesn't, since a held meeting and its agenda never change. Such a meeting keeps each branch as it was at the end of the meeting's day. So a branch that closes later is still named on that agenda, and its votes there still read "Carried".
-- **Should a closing that comes after the closing day, but before the meeting is over, still cost a wording its place?** It does, since it takes effect at once. No other branch can then make up the loss, unless the closing day is moved.
+There are none.
 
 ## Rules that must always hold
 
@@ -91,6 +88,8 @@ A motion to rescind is a vote like any other.
 - Closing or reopening a branch needs a reason of up to 200 characters, and takes effect at once. Closing a closed branch, or reopening an open one, is refused. Its screen lists each, oldest first, with the day, the reason and the signer.
 - The form for closing a branch names the wordings that will fall short, placed or not. If those change while it's open, it's stopped once. The number of branches needed stays as it is.
 - A closed branch is marked "Closed" in the list, keeps its name, and has no paper or minutes. It isn't among those that could qualify a wording. Its wordings stay, for others to adopt or vary.
+- A meeting that has been held keeps each branch as it was at the end of the meeting's day. So a branch that closes later is still named on that agenda, and its votes there still read "Carried".
+- A closing that comes after the closing day, but before the meeting is over, can still cost a wording its place. No other branch can then make up the loss, unless the closing day is moved.
 - A closed branch's vote that would otherwise count reads "Carried, branch since closed", and counts again once it's reopened.
 - Closing a branch ends its secretaries' appointments, even of those who are only invited, and reopening doesn't bring them back. Nobody can be appointed or invited as its secretary meanwhile.
 - A person's name may end in "(general secretary)". The record sets the real mark in bold, and never a name.
