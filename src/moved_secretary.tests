@@ -1,0 +1,79 @@
+// What becomes of unsent typing when its secretary is moved to another branch. These start from the
+// smaller season that's described in season.tests.
+import test_tabs { BrowserTab, css }
+import server/scenarios { wait }
+import ./closures { appoint, close_branch }
+import ./coop { Secretary }
+import ./main { play }
+import ./overview
+import ./resolutions
+import ./season { prairie }
+import ./votes { type_minutes }
+
+with scenarios, test_tabs
+
+const variation_title = "What it changes, in a few words"
+const has_voted = "Our branch has voted on these words"
+
+// Fills in a resolution or a variation, with a vote of February 20.
+pub fn type_wording(tab: BrowserTab, title: Str, text: Str) {
+  tab.type(if tab.is_visible("Title") { "Title" } else { variation_title }, title)
+  tab.type("The exact words", text)
+  tab.click(has_voted)
+  type_minutes(tab, "2027-02-20", 9, 2)
+}
+
+fn names(tab: BrowserTab, secretary: Secretary) -> Bool {
+  tab.has_text(css("form"), secretary.branch_name)
+}
+
+test "a variation that was typed for a branch that closes isn't offered to its secretary's next" {
+  play(() => {
+    season = prairie()
+    (office, unity, biggar) = (season.office, season.unity, season.biggar)
+    tab = unity.client.open_tab(season.rail_b.address)
+    tab.click("Make a variation")
+    was_named = names(tab, unity)
+    type_wording(tab, "Leases cars", "That we lease cars.")
+    close_branch(office, unity.branch_id)
+    wait(15s)
+    appoint(office, "unity", biggar.branch_id)
+    wait(15s)
+    expect tab.value("The exact words") == season.rail_b.words.text
+    expect tab.value(variation_title) == "" and not tab.is_checked(has_voted)
+    expect was_named and names(tab, biggar) and not names(tab, unity)
+
+    tab.click("Add the variation")
+    expect office.counts(season.rail_a) == [2, 2]
+  })
+}
+
+test "an unsent resolution comes back only for the branch that it was typed for" {
+  play(() => {
+    season = prairie()
+    (office, unity, biggar) = (season.office, season.unity, season.biggar)
+    tab = unity.client.open_tab("/propose")
+    type_wording(tab, "Fees", "That fees be halved.")
+    tab.click("Cancel")
+    appoint(office, "unity", biggar.branch_id)
+    tab.click("Propose a resolution")
+    for _ in 0..2 {
+      expect tab.value("Title") == "" and tab.value("The exact words") == ""
+      expect names(tab, biggar) and not tab.is_checked(has_voted)
+      expect not tab.screen().contains("Fees")
+      tab.reload()
+    }
+
+    appoint(office, "unity", unity.branch_id)
+    if each(false, true) { tab.reload() } else { wait(15s) }
+    expect names(tab, unity) and tab.value("Title") == "Fees" and tab.value("In favour") == "9"
+
+    tab.click("Propose it")
+    listed = office.client.send(Server.overview.of_meeting(none)) else panic("a meeting was called")
+    fees = office.client.send(Server.resolutions.one(listed.resolutions[2].id))
+    expect fees.title == "Fees" and fees.wordings[0].proposer == "Unity"
+    expect fees.entries.map(
+      it => "{it.branch} {it.vote.held_on} {it.vote.in_favour}–{it.vote.against}"
+    ) == ["Unity 2027-02-20 9–2"]
+  })
+}
