@@ -2,12 +2,13 @@
 // smaller season that's described in season.tests.
 import test_tabs { BrowserTab, css }
 import server/scenarios { wait }
+import ./branch_minutes { type_line }
 import ./closures { appoint, close_branch }
 import ./coop { Secretary }
 import ./main { play }
 import ./overview
 import ./resolutions
-import ./season { prairie }
+import ./season { Prairie, prairie }
 import ./votes { type_minutes }
 
 with scenarios, test_tabs
@@ -75,5 +76,89 @@ test "an unsent resolution comes back only for the branch that it was typed for"
     expect fees.entries.map(
       it => "{it.branch} {it.vote.held_on} {it.vote.in_favour}–{it.vote.against}"
     ) == ["Unity 2027-02-20 9–2"]
+  })
+}
+
+// ## Every form that takes a vote
+
+table Form   | button: Str {
+  resolution | "Propose it"
+  variation  | "Add the variation"
+  vote       | "Record the vote"
+  rescission | "Record the vote"
+  minutes    | "Save the minutes"
+}
+
+// What becomes of the form before the move. One that's `behind` is sent before its page has heard.
+type Fate = left_open | behind | canceled | reloaded | closed
+
+// Gets there by links, as a secretary would, so that the page keeps whatever it's holding.
+fn open_form(tab: BrowserTab, season: Prairie, secretary: Secretary, form: Form) {
+  if form is :minutes {
+    for target in ["Branches", secretary.branch_name, "Enter minutes"] { tab.click(target) }
+    return
+  }
+
+  tab.click("Resolutions")
+  if form is :resolution { return tab.click("Propose a resolution") }
+  tab.click(css("h2 a[href='/resolutions/{season.rail_a.resolution_id}']"))
+  tab.click(match form {
+    :variation => "Make a variation"
+    :vote => "Record our vote"
+    else => "Record a motion to rescind"
+  })
+}
+
+// Either branch could save this, since each has carried Rail A and still counted toward it then.
+fn fill_in(tab: BrowserTab, form: Form) {
+  match form {
+    :resolution | :variation => type_wording(tab, "Fees", "That fees be halved.")
+    :vote | :rescission => type_minutes(tab, "2027-02-20", 9, 2)
+    :minutes => type_line(tab, 1, "Rail, A", 9, 2)
+  }
+
+  tab.type("Day of your meeting", "2026-12-10")
+  tab.type("Note (optional)", "Moved by Olson")
+}
+
+test "nothing that was typed for one branch is in another's form, or can be saved as its" {
+  set_time_limit(5m)
+  play(() => {
+    season = prairie()
+    (office, unity, biggar) = (season.office, season.unity, season.biggar)
+    (form, fate, is_closing) = (each(Form.all), each(Fate.all), each(false, true))
+    before = office.client.send(Server.overview.of_meeting(none))
+    var tab = unity.client.open_tab("/")
+    open_form(tab, season, unity, form)
+    fill_in(tab, form)
+    wait(5s)
+    match fate {
+      :left_open => {}
+      :behind => {
+        tab.set_network(:late_request(2s))
+        tab.click(form.button)
+      }
+      :canceled => tab.click("Cancel")
+      :reloaded => tab.reload()
+      :closed => tab.close()
+    }
+
+    if is_closing {
+      close_branch(office, unity.branch_id)
+      wait(15s)
+    }
+
+    appoint(office, "unity", biggar.branch_id)
+    wait(15s)
+    if fate is :closed { tab = unity.client.open_tab("/") } else { tab.set_network(:ok) }
+    if not tab.is_visible(form.button) { open_form(tab, season, biggar, form) }
+    expect not tab.has_text(css("main"), "Moved by Olson")
+    expect not tab.is_visible("Note (optional)") or tab.value("Note (optional)") == ""
+    expect not tab.is_visible("The exact words")
+      or not tab.value("The exact words").contains("fees")
+
+    for _ in 0..2 { tab.click(form.button) }
+    expect office.client.send(Server.overview.of_meeting(none)) == before
+    expect office.resolution(season.rail_a).entries.size == 6
   })
 }
