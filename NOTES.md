@@ -28,6 +28,7 @@ A motion to rescind is a vote like any other.
 - A motion to rescind is entered only if its branch counted toward that wording on its day, after that day's earlier entries.
 - Minutes are saved whole or not at all, and leave the same record as their lines entered one by one.
 - Secretaries record and strike out only their own branch's votes.
+- A resolution, variation or vote that was typed for one branch never comes back in another's form.
 - Nothing is entered or struck out for a branch while it's closed.
 - A vote is never changed or erased. A mistaken entry is struck out, with a reason, and stays in view.
 - A vote or a strike is signed by whoever entered it, and a new vote is numbered after every other.
@@ -78,7 +79,8 @@ A motion to rescind is a vote like any other.
 - A variation that's entered as a new resolution by mistake is a resolution of its own, so a branch can count toward both. Once it has a vote, even one that's struck out, it can't be withdrawn, and its words can't be entered under the right resolution.
 - There's no limit on what one branch enters, and no other branch can remove it.
 - A wording that has a variation can't be edited or withdrawn either, since the variation was written against it.
-- Cancel keeps an unsent resolution, variation or set of minutes on the device. It's back when its form next opens, with a button to discard it.
+- Cancel keeps an unsent resolution, variation or set of minutes on the device. It's back when its form next opens for the same branch, with a button to discard it. Each of those forms names its branch.
+- If its secretary is moved to another branch, an open form for a single vote closes and says why. What was typed in it is dropped.
 - Wordings are lettered in the order they were proposed. A withdrawn one's letter isn't used again, and withdrawing the original withdraws the resolution.
 - A family tree is drawn 30 generations deep. Later variations are listed beside the 30th, and each names its parent.
 - A vote can't be dated more than a year back. One that repeats the branch's last entry for that day and resolution is refused as a double entry. A motion to rescind never repeats a vote to adopt.

@@ -32,7 +32,7 @@ Open http://127.0.0.1:8081 and sign in with those. You're the general secretary,
 - A meeting is called only once every other has been held, and is listed after them. That it's listed last is checked on every call.
 - A wording is placed only on its own meeting's agenda, and only if enough branches count toward it at that moment.
 
-**What's accepted is saved as the page sent it** (src/votes.stet, src/branch_minutes.stet, src/wordings.stet and src/closures.stet). That the page sends the words that a secretary read, and the branch that they typed a vote for, isn't proved. An unsent resolution or variation can go to the wrong branch if its secretary is moved ([REVIEWS.md](REVIEWS.md)).
+**What's accepted is saved as the page sent it** (src/votes.stet, src/branch_minutes.stet, src/wordings.stet and src/closures.stet). That the page sends the words that a secretary read, and the branch that they typed a vote for, is only tested.
 - A vote is saved on the very words, and for the branch, that the page sent. No other vote is added or changed.
 - Minutes add every one of their lines, in order and numbered as single votes would be, and no other vote. Each is saved on the very words that the page named, going by their SHA-256 fingerprint. That a refusal saves none of them rests on the store.
 - A new resolution or variation has the words, and the meeting or parent, that the page sent. A vote that comes with it lands on it, and on nothing else.
@@ -84,6 +84,7 @@ These are tested, and a change that breaks one saves nothing, but they aren't pr
 - Which vote reads "since rescinded" or "branch since closed", and which motion "had no effect".
 - That a closed branch is marked, and is offered no paper, minutes, secretary or wording to qualify, and that a paper names the wording that its branch would leave short.
 - That minutes are accepted just when their lines would be one by one and they aren't a double entry, that a refusal names the first line that fails, and that unsent minutes are kept. Random evenings are entered both ways, and compared.
+- That nothing which was typed for one branch comes back in another's form. Each form's secretary is moved while it's open, being sent, canceled, reloaded or closed.
 - That a check code changes with the words, and the order of a paper.
 - The rest of each reply: titles, the letters in a tree, the names of proposers, those of signers in what an earlier release saved, which wordings are marked "On agenda", that the overview leaves nothing out, and which meeting is the latest.
 - That the server accepts the other calls that it should, and explains what it refuses, such as a double entry, a vote that's over a year old, or the day that a vote or a closing day fell foul of. Random seasons, in some of which branches close and reopen, are played through it, and compared with a plain model.

@@ -51,6 +51,9 @@ hgroup p, p.alert, p.empty { max-width: none }
   .with-aside { grid-template-columns: minmax(0, 5fr) minmax(0, 3fr) }
 }
 
+/* A draft whose form isn't there is quoted. Under one branch's form, that would be another's. */
+.formless-drafts:empty, main:has(.branch-draft) > .formless-drafts { display: none }
+
 /* This marks the wording that a branch counts toward. */
 .ours {
   display: inline-block; padding: 0 0.5rem; border-radius: 1rem;

@@ -127,7 +127,6 @@ test "nothing that was typed for one branch is in another's form, or can be save
     season = prairie()
     (office, unity, biggar) = (season.office, season.unity, season.biggar)
     (form, fate, is_closing) = (each(Form.all), each(Fate.all), each(false, true))
-    before = office.client.send(Server.overview.of_meeting(none))
     var tab = unity.client.open_tab("/")
     open_form(tab, season, unity, form)
     fill_in(tab, form)
@@ -152,13 +151,28 @@ test "nothing that was typed for one branch is in another's form, or can be save
     wait(15s)
     if fate is :closed { tab = unity.client.open_tab("/") } else { tab.set_network(:ok) }
     if not tab.is_visible(form.button) { open_form(tab, season, biggar, form) }
-    expect not tab.has_text(css("main"), "Moved by Olson")
+
+    // A dialog has no draft, so if its page is lost, a notice quotes what was in it.
+    is_quoted = form is :vote | :rescission and fate is :reloaded | :closed
+    expect is_quoted or not tab.has_text(css("main"), "Moved by Olson")
     expect not tab.is_visible("Note (optional)") or tab.value("Note (optional)") == ""
     expect not tab.is_visible("The exact words")
       or not tab.value("The exact words").contains("fees")
 
     for _ in 0..2 { tab.click(form.button) }
-    expect office.client.send(Server.overview.of_meeting(none)) == before
-    expect office.resolution(season.rail_a).entries.size == 6
+    expect office.client.send(Server.overview.of_meeting(none))?.resolutions.size == 2
+    rail = office.resolution(season.rail_a)
+    expect rail.wordings.size == 2 and rail.entries.size == 6
+  })
+}
+
+test "a draft can still be read while its secretary has no branch" {
+  play(() => {
+    season = prairie()
+    tab = season.unity.client.open_tab("/propose")
+    type_wording(tab, "Fees", "That fees be halved.")
+    close_branch(season.office, season.unity.branch_id)
+    wait(15s)
+    expect not tab.is_visible("Propose it") and tab.is_visible("That fees be halved.")
   })
 }

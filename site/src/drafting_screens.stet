@@ -1,9 +1,10 @@
 // Where a secretary writes a resolution or a variation, or corrects one that nobody has voted on.
-import calls
+import calls { Seen }
 import drafts
 import editing { Draft }
 import router
 import ../../share/words { Words, comparable }
+import ../../src/branches { Branch }
 import ../../src/overview { Overview }
 import ../../src/resolutions { Resolution, Wording }
 import ../../src/votes { Minutes }
@@ -18,34 +19,36 @@ const only_secretaries =
 
 view ProposeScreen() at "/propose" in Shell {
   live found = await Server.overview.of_meeting(none)
+  live listed = await Server.branches.list()
 
   <title>"Propose a resolution"</title>
   <h1>"Propose a resolution"</h1>
-  if @found is some(found) and found.voting_for is not none {
-    <ProposalForm business={found}/>
+  if @found is some(found) and @listed.first_where(it => it.id == found.voting_for) is some(branch) {
+    <ProposalForm key={branch.id} business={found} branch={branch}/>
   } else {
     <p class="empty">{only_secretaries}</p>
   }
 }
 
-view ProposalForm(business: Overview) {
+// This form and the next keep a draft for each branch, since their secretary may be moved.
+view ProposalForm(business: Overview, branch: Branch) {
   live schedule = business.meeting.schedule
-  live branch = calls.deciding_on(business.voting_for)
   var draft = Draft<Submission>.blank()
 
   <div class="with-aside">
     <form
-      class="card"
+      class="card branch-draft"
       edits={edit @draft}
       key={business.meeting.id}
       on.submit={
-        added = await Server.wordings.propose(business.meeting.id, @branch.seen, form)
+        added = await Server.wordings.propose(business.meeting.id, Seen.of(some(branch.id)), form)
         show(added.resolution_id, added.letter)
       }
     >
+      <h2>"{branch.name}'s resolution"</h2>
       <WordsFields written={edit @draft.words} is_variation={false}/>
       <OwnVote text={@draft.words.text.text()} minutes={edit @draft.minutes}/>
-      <drafts.Autosave name="resolution"/>
+      <drafts.Autosave name="resolution for {branch.id}"/>
       <footer>
         <button type="button" on.click={router.push("/")}>"Cancel"</button>
         <button class="primary">"Propose it"</button>
@@ -67,37 +70,40 @@ view ProposalForm(business: Overview) {
 
 view VaryScreen(id: Text, letter: Text) at "/resolutions/{id}/{letter}/vary" in Shell {
   live resolution = await Server.resolutions.one(id)
+  live own_branch = @resolution.branches.first_where(it => it.id == @resolution.voting_for)
 
   <title>"Make a variation"</title>
   <hgroup><h1>"A variation of wording {letter}"</h1><p>{@resolution.title}</p></hgroup>
   match @resolution.wordings.first_where(it => it.letter == letter) {
     none => <p class="empty">"That wording has been withdrawn."</p>
-    some(_) if @resolution.voting_for is none => <p class="empty">{only_secretaries}</p>
-    some(parent) => <VariationForm resolution={@resolution} parent={parent}/>
+    some(parent) if @own_branch is some(branch) => {
+      <VariationForm key={branch.id} resolution={@resolution} parent={parent} branch={branch}/>
+    }
+    some(_) => <p class="empty">{only_secretaries}</p>
   }
 }
 
-view VariationForm(resolution: Resolution, parent: Wording) {
+view VariationForm(resolution: Resolution, parent: Wording, branch: Branch) {
   live decision = calls.deciding_on(parent.motion)
-  live branch = calls.deciding_on(resolution.voting_for)
   var draft =
     Draft<Submission>.blank().preset((edit new) => new.words.text.set(parent.motion.words.text))
   live typed = @draft.words.text.text()
 
   <div class="with-aside">
     <form
-      class="card"
+      class="card branch-draft"
       edits={edit @draft}
       key={parent.id}
       on.submit={
-        added = await Server.wordings.vary(@decision.seen, @branch.seen, form)
+        added = await Server.wordings.vary(@decision.seen, Seen.of(some(branch.id)), form)
         show(resolution.id, added.letter)
       }
     >
+      <h2>"{branch.name}'s variation"</h2>
       <WordsFields written={edit @draft.words} is_variation={true}/>
       <OwnVote text={@typed} minutes={edit @draft.minutes}/>
       <Consequence resolution={resolution} wording_id="" minutes={@draft.minutes.value()}/>
-      <drafts.Autosave name="variation"/>
+      <drafts.Autosave name="variation for {branch.id}"/>
       <footer>
         <button type="button" on.click={show(resolution.id, parent.letter)}>"Cancel"</button>
         <button class="primary">"Add the variation"</button>

@@ -59,7 +59,7 @@ pub view Shell(children: view()) in Layout {
         <button class="ghost small" on.click={Server.sign_out("/")}>"Sign out"</button>
       </div>
     </header>
-    <main class="flow">children() <drafts.UnsavedDrafts/></main>
+    <main class="flow">children() <div class="formless-drafts"><drafts.UnsavedDrafts/></div></main>
   </div>
   <dialog.ConfirmDialog/>
   <toasts.ToastList/>

@@ -1,5 +1,5 @@
 // Where a secretary copies a vote from their minutes, and sees what it will do before it's saved.
-import calls
+import calls { Seen }
 import editing { Draft }
 import time
 import widgets/dialog
@@ -12,8 +12,19 @@ import ./motion_text { CheckCode, MotionText }
 
 pub view VoteDialog(resolution: Resolution, wording: Wording, purpose: Purpose, on.close) {
   live decision = calls.deciding_on(wording.motion)
-  live branch = calls.deciding_on(resolution.voting_for)
+  var opened_for = resolution.voting_for
   var draft = Draft<Minutes>.blank()
+
+  // What was typed is one branch's vote, so it mustn't be there to send as another's.
+  task close_if_moved {
+    run while resolution.voting_for is not none and resolution.voting_for != @opened_for
+
+    toasts.show("You're now the secretary of another branch, so the form has been closed.")
+
+    // A form that goes in the same draw as new data has its text quoted, even in the next dialog.
+    await sleep(1ms)
+    await on.close()
+  }
 
   <dialog.Dialog class="roomy" aria-label="Your branch's vote" on.close={on.close()}>
     <h2>
@@ -24,9 +35,9 @@ pub view VoteDialog(resolution: Resolution, wording: Wording, purpose: Purpose, 
     </h2>
     <form
       edits={edit @draft}
-      key={"{wording.id} {purpose.name}"}
+      key={"{@opened_for else ""} {wording.id} {purpose.name}"}
       on.submit={
-        await Server.votes.record(@decision.seen, @branch.seen, form, purpose: purpose)
+        await Server.votes.record(@decision.seen, Seen.of(@opened_for), form, purpose: purpose)
         toasts.show("Your branch's vote has been recorded.", kind: :success)
         on.close()
       }
