@@ -1,0 +1,115 @@
+// A vote that would override one that its branch carried on the same day. These start from the
+// smaller season that's described in season.tests.
+import test_tabs { BrowserTab, css }
+import server/scenarios
+import ./branch_minutes { open_minutes, type_line }
+import ./coop { Proposal, Secretary, minutes_of }
+import ./main { play }
+import ./moved_secretary { type_wording }
+import ./season { prairie }
+import ./votes { type_minutes }
+
+with scenarios, test_tabs
+
+const rail_a = "Rail, A"
+const rail_b = "Rail, B: Raises the penalty"
+
+const after_b = "Our meeting took the new vote after it carried wording B of “Rail”, 7–4."
+
+fn questions(tab: BrowserTab) -> List<Text> { tab.texts(css(".order-question label")) }
+
+fn open_vote(
+  secretary: Secretary,
+  proposal: Proposal,
+  button: Str = "Record our vote",
+) -> BrowserTab {
+  tab = secretary.client.open_tab(proposal.address)
+  tab.click(button)
+  tab
+}
+
+fn minute_a_then_b(secretary: Secretary, against_a: Int, for_b: Int = 7, against_b: Int = 4) {
+  tab = open_minutes(secretary)
+  type_line(tab, 1, rail_a, 10, against_a)
+  type_line(tab, 2, rail_b, for_b, against_b)
+  expect questions(tab).is_empty()
+  tab.click("Save the minutes")
+  expect tab.is_visible("Resolutions that it has carried")
+}
+
+test "a mended typo doesn't move a branch, and its secretary is told how to mend it" {
+  play(() => {
+    season = prairie()
+    (office, rosetown) = (season.office, season.rosetown)
+    minute_a_then_b(rosetown, against_a: 2)
+    expect office.counts(season.rail_a) == [2, 4]
+
+    rosetown.client.send(Server.votes.strike_out(9, "It was 10–3"))
+    tab = open_vote(rosetown, season.rail_a)
+    type_minutes(tab, "2027-02-20", 10, 3)
+    for _ in 0..2 {
+      tab.click("Record the vote")
+      expect office.counts(season.rail_a) == [2, 4]
+    }
+
+    expect questions(tab) == [after_b]
+    expect tab.has_text(css("dialog"), "strike out the later entries, and enter them all in order")
+
+    tab.click("Cancel")
+    rosetown.client.send(Server.votes.strike_out(10, "To enter it in order"))
+    minute_a_then_b(rosetown, against_a: 3)
+    expect office.counts(season.rail_a) == [2, 4]
+  })
+}
+
+test "minutes, a motion to rescind and a variation's vote are each saved only once confirmed" {
+  play(() => {
+    season = prairie()
+    (office, rosetown, b) = (season.office, season.rosetown, season.rail_b)
+    rosetown.client.send(rosetown.recording(b, minutes_of("2027-02-20", 7, 4)))
+    (tab, button, counts): (BrowserTab, Text, List<Int>) = match each(0..3) {
+      0 => {
+        minutes = open_minutes(rosetown)
+        type_line(minutes, 1, rail_a, 10, 2)
+        (minutes, "Save the minutes", [3, 3])
+      }
+      1 => {
+        motion = open_vote(rosetown, b, "Record a motion to rescind")
+        type_minutes(motion, "2027-02-20", 9, 2)
+        (motion, "Record the vote", [2, 3])
+      }
+      else => {
+        variation = open_vote(rosetown, b, "Make a variation")
+        type_wording(variation, "Leases cars", "That we lease cars.")
+        (variation, "Add the variation", [2, 3, 1])
+      }
+    }
+
+    tab.click(button)
+    expect office.counts(b) == [2, 4] and questions(tab) == [after_b]
+    tab.click(after_b)
+    tab.click(button)
+    expect office.counts(b) == counts
+  })
+}
+
+test "a defeat, another day's vote, and minutes that end where they began aren't asked about" {
+  play(() => {
+    season = prairie()
+    (office, rosetown, b) = (season.office, season.rosetown, season.rail_b)
+    rosetown.client.send(rosetown.recording(b, minutes_of("2027-02-20", 7, 4)))
+    if each(false, true) {
+      minute_a_then_b(rosetown, against_a: 2, for_b: 8, against_b: 3)
+      expect office.counts(b) == [2, 4]
+      return
+    }
+
+    (held_on, in_favour, on_a) =
+      each(("2027-02-20", 2, 2), ("2027-02-19", 10, 2), ("2027-02-21", 10, 3))
+    tab = open_vote(rosetown, season.rail_a)
+    type_minutes(tab, held_on, in_favour, 3)
+    expect questions(tab).is_empty()
+    tab.click("Record the vote")
+    expect office.resolution(b).entries.size == 8 and office.counts(b) == [on_a, 6 - on_a]
+  })
+}
