@@ -1,13 +1,16 @@
 // Plays seasons of random votes through the server, and compares every count that it gives with a
 // clerk's, who reads the minutes in order and keeps one slip of paper for each branch.
 import random
-import server/scenarios
+import server/scenarios { Reply }
+import ../share/tally { Purpose }
 import ./agenda
+import ./branch_minutes { adopt, minuting, rescind }
 import ./closures { appoint, close_branch, reopen_branch }
 import ./coop { Office, Proposal, Secretary, minutes_of, open_office, saying }
 import ./main { play }
 import ./overview
 import ./votes
+import ./wordings { Submission }
 
 // `branch` and `wording` are positions in the scene's lists.
 data Line {
@@ -46,6 +49,19 @@ fn clerk_accepts(lines: [Line], proposals: [Proposal], line: Line) -> Bool {
   slips = clerks_slips(lines.filter(it => it.day <= line.day), proposals)
   not line.is_rescinding
     or slips.get((line.branch, proposals[line.wording].resolution_id)) == line.wording
+}
+
+// The numbers of the entries that the clerk would ask about, before taking `typed` as one sheet.
+fn clerks_questions(lines: [Line], proposals: [Proposal], typed: [Line]) -> List<Int> {
+  (before, after) = (clerks_slips(lines, proposals), clerks_slips(lines + typed, proposals))
+  var last_carried = Map<Text, Int>()
+  for i, line in lines {
+    slip = (line.branch, copy proposals[line.wording].resolution_id)
+    if before.get(slip) == after.get(slip) or line.day != typed[0].day { continue }
+    if line.is_carried and not line.is_struck { last_carried[slip.1] = i + 1 }
+  }
+
+  last_carried.values()
 }
 
 test "the server counts as a clerk would" with scenarios {
@@ -147,4 +163,114 @@ fn check_counts(office: Office, proposals: [Proposal], expected: [Int]) {
 
   placed = office.client.send(Server.agenda.of_meeting(none)) else panic("a meeting was called")
   expect placed.items.map(it => it.wording_id).sorted() == qualified_ids.sorted()
+}
+
+// Two branches meet on three days, and send single votes, minutes and variations in any order.
+test "a vote waits for its order to be confirmed just when a clerk would ask" with scenarios {
+  set_time_limit(5m)
+  play(() => {
+    office = open_office()
+    secretaries = ["Biggar", "Unity"].map(name => office.add_branch(name))
+    (a, b) =
+      (secretaries[0].propose(saying("Buy cars")), secretaries[1].propose(saying("Dry grain")))
+    var proposals: List<Proposal> = [
+      a,
+      b,
+      secretaries[0].vary(a, saying("Lease cars")),
+      secretaries[1].vary(b, saying("Air grain")),
+    ]
+
+    var rng = random.new(each(0..12)), lines = List<Line>()
+    for step in 0..60 {
+      if step % 4 == 3 {
+        index = rng.below(lines.size)
+        if lines[index].is_struck { continue }
+        secretaries[lines[index].branch].client.send(Server.votes.strike_out(index + 1, "A slip"))
+        lines[index].is_struck = true
+        continue
+      }
+
+      (branch, day, way) = (rng.below(2), rng.below(3) + 1, Way.all[rng.below(3)])
+      var typed = List<Line>()
+      for _ in 0..(if way is :minutes { rng.below(4) + 1 } else { 1 }) {
+        line = Line {
+          branch,
+          wording: rng.below(proposals.size),
+          day,
+          is_carried: rng.below(5) > 0,
+          is_rescinding: way is not :variation and rng.below(2) == 0,
+        }
+
+        may_rescind = clerk_accepts(lines + typed, proposals, line)
+        typed.push(Line { ..line, is_rescinding: line.is_rescinding and may_rescind })
+      }
+
+      // The clerk is shown a variation as it would be if it were saved.
+      (secretary, named) = (secretaries[branch], copy proposals[typed[0].wording])
+      sheet = Sheet { way, typed: copy typed, step }
+      var offered = copy proposals
+      if way is :variation {
+        offered.push(Proposal { ..named, words: saying("Buy {step} cars") })
+        typed[0].wording = proposals.size
+      }
+
+      asked = clerks_questions(lines, offered, typed)
+      reply = sheet.send(secretary, proposals)
+      expect (reply.status() == 200) == asked.is_empty()
+      if asked.is_empty() {
+        lines.extend(typed)
+        proposals = offered
+        if way is :variation {
+          proposals[typed[0].wording].id =
+            office.resolution(named).wordings.last()?.id else panic("it was added")
+        }
+      }
+
+      counts = clerks_counts(lines, proposals, [false, false])
+      for i, proposal in proposals {
+        shown = office.resolution(proposal).wordings.first_where(it => it.id == proposal.id)
+        expect shown?.support.branch_ids.size == counts[i]
+      }
+    }
+  })
+}
+
+type Way = single | minutes | variation
+
+// What one form sends. A variation's line names its parent.
+data Sheet { way: Way, typed: List<Line>, step: Int }
+
+// No two votes have the same count, so none is taken for a double entry.
+fn Sheet.hands(self, index: Int) -> (Int, Int) {
+  against = @step * 4 + index + 1
+  (if @typed[index].is_carried { against + 1 } else { against }, against)
+}
+
+fn Sheet.send(self, secretary: Secretary, proposals: [Proposal]) -> Reply {
+  first = @typed[0]
+  (held_on, named, (in_favour, against)) =
+    ("2027-02-0{first.day}", proposals[first.wording], @hands(0))
+  (seen, minutes) = (named.seen(), minutes_of(held_on, in_favour, against))
+  match @way {
+    :single => {
+      purpose = if first.is_rescinding { Purpose.rescind } else { :adopt }
+      secretary.client.post_call(Server.votes.record(seen, secretary.branch(), minutes, purpose))
+    }
+    :variation => {
+      submission = Submission { words: saying("Buy {@step} cars"), minutes }
+      secretary.client.post_call(Server.wordings.vary(seen, secretary.branch(), submission))
+    }
+    :minutes => {
+      entered = List.filled_by(@typed.size, i => {
+        (proposal, (ayes, noes)) = (proposals[@typed[i].wording], @hands(i))
+        if @typed[i].is_rescinding {
+          rescind(proposal, ayes, noes)
+        } else {
+          adopt(proposal, ayes, noes)
+        }
+      })
+
+      secretary.client.post_call(minuting(secretary, entered, held_on))
+    }
+  }
 }
