@@ -28,6 +28,7 @@ A motion to rescind is a vote like any other.
 - A motion to rescind is entered only if its branch counted toward that wording on its day, after that day's earlier entries.
 - Minutes are saved whole or not at all, and leave the same record as their lines entered one by one.
 - Secretaries record and strike out only their own branch's votes.
+- No form moves a branch by overriding its carried vote of that same day without asking.
 - A resolution, variation or vote that was typed for one branch never comes back in another's form.
 - Nothing is entered or struck out for a branch while it's closed.
 - A vote is never changed or erased. A mistaken entry is struck out, with a reason, and stays in view.
@@ -50,6 +51,8 @@ A motion to rescind is a vote like any other.
 ## Other rules that you'd notice
 - A motion is carried if more voted for it than against it. A tie is lost.
 - "Most recently" and "since" go by when a branch met, so minutes that are entered late don't undo a later decision. Of two votes on one day, the one entered last is the later.
+- A form asks about the order when what's typed would change which wording of a resolution its branch counts toward, if any, and the branch already has a carried entry on that resolution for that day which isn't struck out. It names the last such entry, which may be a motion to rescind, and saves only once the secretary ticks that the meeting took the new vote after it. It says that otherwise they should strike out the later entries, and enter them all in order.
+- Minutes are asked about by where they end up, once for each resolution, and their lines aren't asked about each other. A tick is for the entry that was named, so a newer one is asked about afresh.
 - A defeat takes no support away, even from a wording that the branch once carried. It takes carrying another wording, or a motion to rescind. After that a branch may carry any wording again.
 - The record labels a motion "To rescind", and the vote that it undid reads "Carried, since rescinded". A carried motion reads "Carried, but had no effect" if late minutes or a strike mean that its branch wasn't then counting toward that wording.
 - Among those who could qualify a wording, a branch that rescinded it is marked "(rescinded it)" until it next votes on adopting it. It isn't marked if its motion had no effect.
@@ -57,7 +60,7 @@ A motion to rescind is a vote like any other.
 - A branch's screen lists a resolution as carried, and the overview counts the branch as having carried it, only while it counts toward one of its wordings.
 - Any member can print any open branch's paper for the latest annual meeting. It has every wording that isn't unticked, and marks those that the branch counts toward and, until voting closes, those that it would qualify, with any qualified wording that this would leave short. Ticks aren't kept.
 - The paper and every form for a vote show the words' check code. It changes when they do, but not for an edit to a title or to spacing alone. A form that was filled in before such an edit is stopped once all the same.
-- Minutes have one day and 1 to 200 lines. Each line is judged as if it were entered alone, after those above it, and a refusal names the first that fails.
+- Minutes have one day and 1 to 200 lines. Apart from the question of order, each line is judged as if it were entered alone, after those above it, and a refusal names the first that fails.
 - In minutes of over 25 lines, those that are filled in are folded until "Change" is pressed. They still show their words.
 - A line whose wording has been edited since it was chosen is refused, until the secretary says that the meeting voted on the new words.
 - Once every line is filled in, the minutes' form says where the branch will end up on each resolution, and which wordings will become qualified or fall short. It leaves out changes that a later line undoes.

@@ -96,6 +96,8 @@ These are tested, and a change that breaks one saves nothing, but they aren't pr
 ## Its limits
 A general secretary is trusted. They can appoint themselves a branch's secretary, and can demote or disable another general secretary. What they enter is marked "(general secretary)", but a signature doesn't prove who someone is: two people can share a name, and a general secretary can invite a second account.
 
+The app can't know the order in which a meeting took its votes, so of one day's votes the last to be entered counts. It asks before one overrides another, and takes the secretary's word, which isn't recorded. It doesn't ask about a vote that moves nothing when it's entered, as when a later day's vote decides. If that one is then struck out, the earlier day's votes count in the order that they were entered. Nor does it find votes that are already out of order, or that were given the wrong day.
+
 Letters that only look alike stay different. So a Cyrillic "о" in place of a Latin "o" makes a second wording, or a second branch.
 
 A check code has 40 bits. It catches an honest edit, but someone with a fast computer could search for an edit that keeps the code. Invisible marks that reverse text keep it too, and can make "$19" read "$91" ([REVIEWS.md](REVIEWS.md)). So compare the words as well as the code.

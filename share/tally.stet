@@ -120,6 +120,18 @@ pub fn could_rescind(votes: [Vote], motion: Vote) -> Bool {
   backed_wording(votes.filter(it => motion.is_after(it)), motion.branch_id) == motion.wording_id
 }
 
+// The entry to ask a secretary about, before their branch's votes of one day turn `votes` into
+// `next`. It's the last that the branch carried that day, if the new ones would move it, since only
+// they know whether the meeting took those after it.
+pub fn overridden(votes: [Vote], next: [Vote], branch_id: Str, day: time.Date) -> Vote? {
+  if backed_wording(next, branch_id) == backed_wording(votes, branch_id) { return none }
+  votes
+    .filter(
+      it => it.branch_id == branch_id and it.held_on == day and it.is_carried() and not it.is_struck
+    )
+    .max_by(it => it.entry)
+}
+
 // The entry numbers of each motion to rescind that had an effect, and of the vote that it undid.
 // This goes through the votes once, where asking `could_rescind` of each would be too slow.
 pub fn rescinded_pairs(votes: [Vote]) -> Set<Int> {

@@ -24,7 +24,8 @@ pub type Lines = List<Line> where 1 <= it.size <= 200, "Minutes have to have 1 t
 // The lines are in the order that their motions were taken.
 pub data BranchMinutes { held_on: time.Date, lines: Lines }
 
-// A refusal undoes the lines above it, as it does all of a mutation's edits.
+// A refusal undoes the lines above it, as it does all of a mutation's edits. `taken_after` is as
+// for a single vote, but has an entry for each resolution that needs one.
 export mutation record(
   user: User,
   edit db: State,
@@ -32,6 +33,7 @@ export mutation record(
   meeting_id: Text,
   branch: Seen<Text?>,
   minutes: BranchMinutes,
+  taken_after: List<Int> = [],
 ) {
   // The record gains every line, in order, numbered as single votes would be, and nothing else.
   claim if succeeds {
@@ -43,6 +45,7 @@ export mutation record(
     "These minutes are a double entry. Their lines on “{db.title_of(id)}” have already been recorded."
   })
 
+  before = copy db
   for index, line in minutes.lines {
     invariant has_gained(old db, db, branch.value, minutes, index)
     invariant is_in_order(old db, db, minutes.held_on)
@@ -53,6 +56,9 @@ export mutation record(
   }
 
   if repetition is some(message) { fail calls.invalid(message) }
+  for id in Set.of(minutes.lines.map(it => access.wording(db, user, it.wording_id).resolution_id)) {
+    votes.check_order(before, db, branch_id, id, minutes.held_on, taken_after)
+  }
 }
 
 // Whether the record has gained this many of the lines, each numbered next, and nothing else.

@@ -22,13 +22,18 @@ pub fn rescind(proposal: Proposal, in_favour: Int, against: Int) -> Line {
   Line { ..adopt(proposal, in_favour, against), purpose: :rescind }
 }
 
-pub fn minuting(secretary: Secretary, lines: [Line], on: Str = "2027-02-20") -> ExportCall<()> {
+pub fn minuting(
+  secretary: Secretary,
+  lines: [Line],
+  on: Str = "2027-02-20",
+  after: [Int] = [],
+) -> ExportCall<()> {
   minutes = BranchMinutes { held_on: day(on), lines }
-  Server.branch_minutes.record(secretary.meeting_id, secretary.branch(), minutes)
+  Server.branch_minutes.record(secretary.meeting_id, secretary.branch(), minutes, after)
 }
 
-pub fn minute(secretary: Secretary, lines: [Line], on: Str = "2027-02-20") {
-  secretary.client.send(minuting(secretary, lines, on))
+pub fn minute(secretary: Secretary, lines: [Line], on: Str = "2027-02-20", after: [Int] = []) {
+  secretary.client.send(minuting(secretary, lines, on, after))
 }
 
 test "minutes are counted in order, and a second secretary can't enter them again" {
@@ -117,7 +122,7 @@ test "minutes take 1 to 200 lines, the branch's secretary, a day that has come a
     (one, all) = (minuting(unity, good), minuting(unity, most))
     (head, some(rest)) = one.body.cut('[') else panic("it has a list")
     (line, some(tail)) = rest.cut(']') else panic("the list ends")
-    for body in ["{head}[]{tail}", all.body.replace("[", "[{line},")] {
+    for body in ["{head}[]{tail}", all.body.replace(`"lines":[`, `"lines":[` + "{line},")] {
       expect unity.client.send(ExportCall { ..one, body }) fails e
         and e.message.contains("1 to 200")
     }
@@ -182,6 +187,9 @@ fn repeats(earlier: [Drawn], evening: [Drawn]) -> Bool {
   })
 }
 
+// These votes are entered in order, so any question about that is answered.
+const after_all: List<Int> = List.filled_by(20, i => i + 1)
+
 // Biggar and Unity begin with the same votes. Then Biggar sends minutes, and Unity their lines.
 test "minutes leave the same record as their lines one by one, or name the first that fails" (
   earlier: Evening,
@@ -204,7 +212,8 @@ test "minutes leave the same record as their lines one by one, or name the first
 
     before = [0, 2].map(i => entries_of(biggar, proposals[i]))
     typed = if is_sent_again { earlier } else { evening }
-    reply = biggar.client.post_call(minuting(biggar, typed.map(it => as_line(proposals, it))))
+    lines = typed.map(it => as_line(proposals, it))
+    reply = biggar.client.post_call(minuting(biggar, lines, after: after_all))
     after = [0, 2].map(i => entries_of(biggar, proposals[i]))
     for i, drawn in typed {
       if not enter_alone(unity, proposals, drawn) {
@@ -224,9 +233,8 @@ test "minutes leave the same record as their lines one by one, or name the first
 fn enter_alone(secretary: Secretary, proposals: [Proposal], drawn: Drawn) -> Bool {
   Line { purpose, in_favour, against, .. } = as_line(proposals, drawn)
   (seen, minutes) = (proposals[drawn.wording].seen(), minutes_of("2027-02-20", in_favour, against))
-  secretary.client.post_call(Server.votes.record(seen, secretary.branch(), minutes, purpose))
-      .status()
-    == 200
+  recording = Server.votes.record(seen, secretary.branch(), minutes, purpose, after_all)
+  secretary.client.post_call(recording).status() == 200
 }
 
 // ## Through the page
@@ -319,6 +327,7 @@ test "the form says which wordings will become qualified or fall short, and then
         "Wording B of “Rail” will fall short.",
       ]
 
+    tab.click("Our meeting took the new vote after it carried wording B of “Rail”, 12–3.")
     tab.click("Save the minutes")
     expect season.counts() == [3, 2, 3]
   })

@@ -87,20 +87,31 @@ pub fn minutes_of(held_on: Str, in_favour: Int = 12, against: Int = 3) -> Minute
   Minutes { held_on: day(held_on), in_favour, against, note: "" }
 }
 
-pub fn Secretary.recording(self, proposal: Proposal, minutes: Minutes) -> ExportCall<()> {
-  Server.votes.record(proposal.seen(), @branch(), minutes)
+// `after` has any entries that the vote is confirmed to have been taken after.
+pub fn Secretary.recording(
+  self,
+  proposal: Proposal,
+  minutes: Minutes,
+  after: [Int] = [],
+) -> ExportCall<()> {
+  Server.votes.record(proposal.seen(), @branch(), minutes, :adopt, after)
 }
 
-pub fn Secretary.carry(self, proposal: Proposal, held_on: Str) {
-  @client.send(@recording(proposal, minutes_of(held_on)))
+pub fn Secretary.carry(self, proposal: Proposal, held_on: Str, after: [Int] = []) {
+  @client.send(@recording(proposal, minutes_of(held_on), after))
 }
 
 pub fn Secretary.defeat(self, proposal: Proposal, held_on: Str) {
   @client.send(@recording(proposal, minutes_of(held_on, in_favour: 4, against: 9)))
 }
 
-pub fn Secretary.rescinding(self, proposal: Proposal, minutes: Minutes) -> ExportCall<()> {
-  Server.votes.record(proposal.seen(), @branch(), minutes, :rescind)
+pub fn Secretary.rescinding(
+  self,
+  proposal: Proposal,
+  minutes: Minutes,
+  after: [Int] = [],
+) -> ExportCall<()> {
+  Server.votes.record(proposal.seen(), @branch(), minutes, :rescind, after)
 }
 
 pub fn Secretary.rescind(self, proposal: Proposal, held_on: Str) {

@@ -125,11 +125,12 @@ test "the server counts as a clerk would" with scenarios {
 
         minutes = minutes_of("2027-02-0{line.day}", in_favour: step + 1 + margin, against: step + 1)
         (secretary, proposal) = (secretaries[line.branch], proposals[line.wording])
+        asked = clerks_questions(lines, proposals, [line])
         reply = secretary.client.post_call(
           if line.is_rescinding {
-            secretary.rescinding(proposal, minutes)
+            secretary.rescinding(proposal, minutes, after: asked)
           } else {
-            secretary.recording(proposal, minutes)
+            secretary.recording(proposal, minutes, after: asked)
           }
         )
 
@@ -215,15 +216,19 @@ test "a vote waits for its order to be confirmed just when a clerk would ask" wi
       }
 
       asked = clerks_questions(lines, offered, typed)
-      reply = sheet.send(secretary, proposals)
-      expect (reply.status() == 200) == asked.is_empty()
-      if asked.is_empty() {
-        lines.extend(typed)
-        proposals = offered
-        if way is :variation {
-          proposals[typed[0].wording].id =
-            office.resolution(named).wordings.last()?.id else panic("it was added")
+      for number in asked {
+        all_others = List.filled_by(lines.size, i => i + 1).filter(it => it != number)
+        for after in [List<Int>(), all_others] {
+          expect sheet.send(secretary, proposals, after).contains("already has a carried vote")
         }
+      }
+
+      expect sheet.send(secretary, proposals, asked).status() == 200
+      lines.extend(typed)
+      proposals = offered
+      if way is :variation {
+        proposals[typed[0].wording].id =
+          office.resolution(named).wordings.last()?.id else panic("it was added")
       }
 
       counts = clerks_counts(lines, proposals, [false, false])
@@ -246,7 +251,7 @@ fn Sheet.hands(self, index: Int) -> (Int, Int) {
   (if @typed[index].is_carried { against + 1 } else { against }, against)
 }
 
-fn Sheet.send(self, secretary: Secretary, proposals: [Proposal]) -> Reply {
+fn Sheet.send(self, secretary: Secretary, proposals: [Proposal], after: [Int]) -> Reply {
   first = @typed[0]
   (held_on, named, (in_favour, against)) =
     ("2027-02-0{first.day}", proposals[first.wording], @hands(0))
@@ -254,11 +259,13 @@ fn Sheet.send(self, secretary: Secretary, proposals: [Proposal]) -> Reply {
   match @way {
     :single => {
       purpose = if first.is_rescinding { Purpose.rescind } else { :adopt }
-      secretary.client.post_call(Server.votes.record(seen, secretary.branch(), minutes, purpose))
+      secretary.client.post_call(
+        Server.votes.record(seen, secretary.branch(), minutes, purpose, after)
+      )
     }
     :variation => {
       submission = Submission { words: saying("Buy {@step} cars"), minutes }
-      secretary.client.post_call(Server.wordings.vary(seen, secretary.branch(), submission))
+      secretary.client.post_call(Server.wordings.vary(seen, secretary.branch(), submission, after))
     }
     :minutes => {
       entered = List.filled_by(@typed.size, i => {
@@ -270,7 +277,7 @@ fn Sheet.send(self, secretary: Secretary, proposals: [Proposal]) -> Reply {
         }
       })
 
-      secretary.client.post_call(minuting(secretary, entered, held_on))
+      secretary.client.post_call(minuting(secretary, entered, held_on, after))
     }
   }
 }

@@ -59,12 +59,12 @@ test "a motion to rescind is never a double entry of a vote to adopt, but can be
   play(() => {
     season = prairie()
     (unity, b, minutes) = (season.unity, season.rail_b, minutes_of("2027-01-20"))
-    unity.client.send(unity.rescinding(b, minutes))
+    unity.client.send(unity.rescinding(b, minutes, after: [6]))
     expect unity.client.send(unity.rescinding(b, minutes)) fails e
       and e.message.contains("already been recorded")
     expect season.counts() == [2, 2, 2]
 
-    unity.client.send(unity.recording(b, minutes))
+    unity.client.send(unity.recording(b, minutes, after: [9]))
     expect season.counts() == [2, 3, 2]
   })
 }

@@ -1,8 +1,8 @@
 // A vote that would override one that its branch carried on the same day. These start from the
 // smaller season that's described in season.tests.
 import test_tabs { BrowserTab, css }
-import server/scenarios
-import ./branch_minutes { open_minutes, type_line }
+import server/scenarios { wait }
+import ./branch_minutes { adopt, minute, open_minutes, rescind, type_line }
 import ./coop { Proposal, Secretary, minutes_of }
 import ./main { play }
 import ./moved_secretary { type_wording }
@@ -111,5 +111,68 @@ test "a defeat, another day's vote, and minutes that end where they began aren't
     expect questions(tab).is_empty()
     tab.click("Record the vote")
     expect office.resolution(b).entries.size == 8 and office.counts(b) == [on_a, 6 - on_a]
+  })
+}
+
+test "minutes are asked about on each resolution, naming a motion to rescind if that was last" {
+  play(() => {
+    season = prairie()
+    (rosetown, dryers) = (season.rosetown, season.dryers)
+    minute(rosetown, [
+      adopt(season.rail_b, 7, 4),
+      adopt(dryers, 9, 1),
+      rescind(dryers, 8, 2),
+      adopt(dryers, 3, 3),
+    ])
+    tab = open_minutes(rosetown)
+    type_line(tab, 1, "Dryers, A", 9, 2)
+    type_line(tab, 2, rail_a, 10, 2)
+    after_motion = "Our meeting took the new vote after it carried the motion to rescind wording A of “Dryers”, 8–2."
+    expect questions(tab) == [after_b, after_motion]
+    for question in [after_b, after_motion] {
+      tab.click("Save the minutes")
+      expect season.counts() == [2, 4, 2]
+      tab.click(question)
+    }
+
+    tab.click("Save the minutes")
+    expect season.counts() == [3, 3, 3]
+  })
+}
+
+test "a vote that another secretary has just entered is asked about, whatever was confirmed before" {
+  play(() => {
+    season = prairie()
+    (rosetown, b, has_confirmed) = (season.rosetown, season.rail_b, each(false, true))
+    if has_confirmed { minute(rosetown, [adopt(b, 6, 5)]) }
+    tab = open_vote(rosetown, season.rail_a)
+    type_minutes(tab, "2027-02-20", 10, 2)
+    if has_confirmed { tab.click(css(".order-question input")) }
+    minute(rosetown, [adopt(b, 7, 4)])
+
+    // The page may or may not have heard of that vote by the time they press the button.
+    wait(each(0s, 15s))
+    for _ in 0..2 { tab.click("Record the vote") }
+    expect season.counts() == [2, 4, 2] and not tab.is_checked(after_b)
+    tab.click(after_b)
+    tab.click("Record the vote")
+    expect season.counts() == [3, 3, 2]
+  })
+}
+
+test "a tick isn't kept with a draft, so it can't answer a later question" {
+  play(() => {
+    season = prairie()
+    (rosetown, b) = (season.rosetown, season.rail_b)
+    minute(rosetown, [adopt(b, 6, 5)])
+    tab = open_minutes(rosetown)
+    type_line(tab, 1, rail_a, 10, 2)
+    tab.click(css(".order-question input"))
+    wait(5s)
+    tab.close()
+    minute(rosetown, [adopt(b, 7, 4)])
+    again = rosetown.client.open_tab("/branches/{rosetown.branch_id}/minutes")
+    again.click("Save the minutes")
+    expect season.counts() == [2, 4, 2] and not again.is_checked(after_b)
   })
 }

@@ -108,6 +108,21 @@ test "of two motions at once to rescind a branch's wording, just one is recorded
   })
 }
 
+test "of two wordings that a branch's secretaries carry at once for one day, the second is asked about" {
+  play(() => {
+    season = prairie()
+    (a, rosetown) = (season.rail_a, season.rosetown)
+    clients = [copy rosetown.client, invited("deputy", branch_id: rosetown.branch_id).0]
+    sending = [
+      minuting(rosetown, [adopt(a, 10, 2)]),
+      rosetown.recording(season.rail_b, minutes_of("2027-02-20")),
+    ]
+    replies = simulate(only: [], () => tasks.map_index(2, i => clients[i].post_call(sending[i])))
+    expect replies.count(reply => reply.contains("already has a carried vote")) == 1
+    expect season.counts() == if replies[0].status() == 200 { [3, 3, 2] } else { [2, 4, 2] }
+  })
+}
+
 test "two general secretaries call a meeting at once, and only one is called" {
   play(() => {
     offices = [signed_in("office"), invited("gail", :general_secretary).0]

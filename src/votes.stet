@@ -16,6 +16,7 @@ pub type Reason = state.Reason
 pub const edited_since_read =
   "This wording has been edited since you read it. Check it against your minutes."
 
+// `taken_after` has the number of any entry that the secretary has confirmed this vote came after.
 export mutation record(
   user: User,
   edit db: State,
@@ -24,6 +25,7 @@ export mutation record(
   branch: Seen<Text?>,
   minutes: Minutes,
   purpose: Purpose = :adopt,
+  taken_after: List<Int> = [],
 ) {
   // A vote lands on the very words that its secretary read, for the branch that their form named.
   claim if succeeds {
@@ -49,7 +51,27 @@ export mutation record(
   wording = access.wording(db, user, wording_id)
   branch_id = access.confirmed_branch(db, user, wording.meeting_id, tx.now, branch)
   seen.check_unchanged(Motion(wording_id, wording), message: edited_since_read)
+  before = copy db
   enter(edit db, tx, branch_id, wording_id, minutes, purpose)
+  check_order(before, db, branch_id, wording.resolution_id, minutes.held_on, taken_after)
+}
+
+// Of one day's votes the last to be entered counts, so a vote that's entered again could move its
+// branch off the wording that its meeting ended on. Call this once all of a form's votes are in.
+pub fn check_order(
+  before: State,
+  after: State,
+  branch_id: Str,
+  resolution_id: Str,
+  day: time.Date,
+  taken_after: [Int],
+) {
+  (was, now) = (before.votes_by(branch_id, resolution_id), after.votes_by(branch_id, resolution_id))
+  earlier = tally.overridden(was, now, branch_id, day) else return
+  if taken_after.has(earlier.entry) { return }
+  fail calls.invalid(
+    "Your branch already has a carried vote on “{after.title_of(resolution_id)}” for that day. Confirm that its meeting took the new vote after that one."
+  )
 }
 
 // Adds a vote to the record, once the caller has found which branch the user acts for.

@@ -93,8 +93,8 @@ test "a vote is refused if it's dated tomorrow or over a year ago, or is entered
     for held_on in ["2026-03-01", "2027-03-01"] { biggar.carry(a, held_on) }
     expect biggar.carry(a, "2027-03-01") fails e and e.message.contains("already been recorded")
 
-    biggar.carry(biggar.vary(a, saying("Lease cars")), "2027-03-01")
-    biggar.carry(a, "2027-03-01")
+    biggar.carry(biggar.vary(a, saying("Lease cars")), "2027-03-01", after: [2])
+    biggar.carry(a, "2027-03-01", after: [3])
 
     // A vote that was struck out by mistake can be entered again.
     biggar.client.send(Server.votes.strike_out(1, "Wrong year"))
@@ -193,6 +193,7 @@ test "a secretary is told what a vote will do, and then it does that" with test_
     }
 
     tab.type("Note (optional)", "Moved by Olson")
+    tab.click(css(".order-question input"))
     tab.click("Record the vote")
     expect tab.texts(css(".node .count")) == ["3 of 3", "2 of 3", "1 of 3", "0 of 3"]
     expect tab.has_text(css(".record"), "Moved by Olson") and tab.has_text(css(".record"), "8–7")

@@ -48,6 +48,7 @@ export mutation propose(
   add(edit db, edit tx, original, submission.minutes)
 }
 
+// `taken_after` is as for a single vote.
 export mutation vary(
   user: User,
   edit db: State,
@@ -55,6 +56,7 @@ export mutation vary(
   seen: Seen<Motion>,
   branch: Seen<Text?>,
   submission: Submission,
+  taken_after: List<Int> = [],
 ) -> Added {
   claim if succeeds {
     is_saved(old db, db, result.wording_id, branch.value, submission)
@@ -66,10 +68,16 @@ export mutation vary(
   branch_id = access.confirmed_branch(db, user, parent.meeting_id, tx.now, branch)
   seen.check_unchanged(Motion(parent_id, parent))
   resolution = access.resolution(db, user, parent.resolution_id)
+  before = copy db
   number = resolution.last_number + 1
   db.resolutions.put(parent.resolution_id, Resolution { ..resolution, last_number: number })
   variation = Wording { ..parent, number, parent_id, branch_id, words: submission.words }
-  add(edit db, edit tx, variation, submission.minutes)
+  added = add(edit db, edit tx, variation, submission.minutes)
+  if submission.minutes is some(vote) {
+    votes.check_order(before, db, branch_id, parent.resolution_id, vote.held_on, taken_after)
+  }
+
+  added
 }
 
 // Whether the new wording has the words that were typed, and the vote that came with them, if any.

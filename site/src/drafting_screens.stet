@@ -23,7 +23,8 @@ view ProposeScreen() at "/propose" in Shell {
 
   <title>"Propose a resolution"</title>
   <h1>"Propose a resolution"</h1>
-  if @found is some(found) and @listed.first_where(it => it.id == found.voting_for) is some(branch) {
+  if @found is some(found)
+      and @listed.first_where(it => it.id == found.voting_for) is some(branch) {
     <ProposalForm key={branch.id} business={found} branch={branch}/>
   } else {
     <p class="empty">{only_secretaries}</p>

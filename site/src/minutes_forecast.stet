@@ -3,6 +3,7 @@ import ../../share/tally { Vote }
 import ../../src/branch_minutes { BranchMinutes }
 import ../../src/branches { Branch }
 import ../../src/papers { Paper, Resolution, Wording }
+import ./order_question { OrderQuestion }
 
 // `minutes` is none until all of the form has been filled in.
 pub view Forecast(paper: Paper, branch: Branch, minutes: BranchMinutes?) {
@@ -15,6 +16,17 @@ pub view Forecast(paper: Paper, branch: Branch, minutes: BranchMinutes?) {
       <p class="forecast">"Fill in the day and every line to see what these minutes will do."</p>
     }
   </div>
+  if minutes is some(filled_in) {
+    typed = as_votes(filled_in, branch.id)
+    for resolution in paper.resolutions {
+      next = votes_after(resolution, typed)
+      earlier =
+        tally.overridden(resolution.own_votes, next, branch.id, filled_in.held_on) else continue
+      wording = resolution.wordings.first_where(it => it.id == earlier.wording_id)
+        else panic("a wording that has a vote is never withdrawn")
+      <OrderQuestion title={resolution.title} letter={wording.letter} earlier={earlier}/>
+    }
+  }
 }
 
 fn forecast(paper: Paper, branch: Branch, minutes: BranchMinutes) -> List<Text> {

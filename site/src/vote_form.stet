@@ -9,6 +9,7 @@ import ../../src/resolutions { Resolution, Wording }
 import ../../src/votes { Hands, Minutes, Remark }
 import ./layout { Field }
 import ./motion_text { CheckCode, MotionText }
+import ./order_question { OrderQuestion }
 
 pub view VoteDialog(resolution: Resolution, wording: Wording, purpose: Purpose, on.close) {
   live decision = calls.deciding_on(wording.motion)
@@ -114,6 +115,12 @@ pub view Consequence(
   }
 
   <p class="alert primary consequence" role="status">{consequence(resolution, vote)}</p>
+
+  votes = resolution.entries.map(entry => entry.vote)
+  earlier = tally.overridden(votes, votes + [vote], branch_id, held_on) else return
+  entry = resolution.entries.first_where(it => it.vote == earlier) else panic("it's one of them")
+
+  <OrderQuestion title={resolution.title} letter={entry.letter} earlier={earlier}/>
 }
 
 fn consequence(resolution: Resolution, vote: Vote) -> Text {
