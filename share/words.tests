@@ -129,13 +129,28 @@ test "a word processor's hyphens are shown as it would show them" {
   expect paragraphs("1\u{1e}2 days at the ele\u{1f}vator") == ["1-2 days at the elevator"]
 }
 
-test "whatever Unicode calls a dash is compared as a hyphen, and is shown as it was typed" {
-  ranges = unicode.property_ranges("Dash") else panic("that's a property")
-  var dashes = List<Char>()
+fn all_with(property: Str) -> List<Char> {
+  ranges = unicode.property_ranges(property) else panic("that's a property")
+  var chars = List<Char>()
   for range in ranges.chunks(2) {
-    for code in range[0]..=range[1] { dashes.push(Char.of(code) else panic("that's a character")) }
+    for code in range[0]..=range[1] { chars.push(Char.of(code) else panic("that's a character")) }
   }
 
+  chars
+}
+
+// Chromium draws nothing for the last four either. It ignores the two joiners when it puts text in
+// order, and they're part of how Persian and emoji are spelled.
+test "no invisible character is shown, apart from the joiners" {
+  for c in all_with("Default_Ignorable_Code_Point")
+      + "\u{fff9}\u{fffa}\u{fffb}\u{fffc}".chars.list() {
+    kept = if c is '\u{200c}' | '\u{200d}' { "{c}" } else { "" }
+    expect paragraphs("pay {c}$1{c}9\nnow{c}") == ["pay {kept}$1{kept}9", "now{kept}"]
+  }
+}
+
+test "whatever Unicode calls a dash is compared as a hyphen, and is shown as it was typed" {
+  dashes = all_with("Dash")
   expect dashes.has('-') and dashes.has('—') and dashes.has('\u{2212}')
   for dash in dashes {
     expect comparable("1{dash}2 days") == "1 - 2 days"

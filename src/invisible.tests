@@ -1,12 +1,12 @@
 // Wordings that have invisible characters in them. A browser puts text in order by those that it's
 // given, so these tests read back just which characters reach the screen.
 import calls { Edit }
-import test_tabs { css }
-import server/scenarios
+import test_tabs { BrowserTab, css }
+import server/scenarios { wait }
 import ../share/words { Words }
 import ./agenda
-import ./branch_minutes { open_minutes, type_line }
-import ./coop { Proposal }
+import ./branch_minutes { adopt, minute, open_minutes, type_line }
+import ./coop { Proposal, open_office }
 import ./main { play }
 import ./season { prairie }
 import ./wordings
@@ -52,5 +52,88 @@ test "words with hidden marks are accepted, and read in the order that they were
       tab.click("The words")
       expect tab.texts(css(".motion p")) == [shown]
     }
+  })
+}
+
+// ## Every screen
+
+// An override, an isolate, a mark of each direction, a filler, a selector and a control character.
+const hidden = "\u{202e}\u{2067}\u{200f}\u{61c}\u{200e}\u{3164}\u{fe0f}\u{1c}"
+
+fn with_hidden(title: Str) -> Words {
+  Words { title: "{title} {hidden}19", text: "Buy {title}\nat ${hidden}19." }
+}
+
+fn is_clean(text: Str) -> Bool { not text.chars.any(c => hidden.chars.any(it => it == c)) }
+
+// This has all that a person could read, including the fields, their options and the tab's title.
+fn check_screen(tab: BrowserTab, showing: Str) {
+  shown = "{tab.title()}\n{tab.screen()}\n{tab.texts(css("option")).join("\n")}"
+  expect shown.contains(showing)
+  expect is_clean(shown)
+}
+
+test "no screen, form or refusal has the invisible characters of a title or of its words" {
+  set_time_limit(2m)
+  play(() => {
+    office = open_office(branches_needed: 1)
+    (biggar, unity) = (office.add_branch("Biggar"), office.add_branch("Unity"))
+    cars = biggar.propose(with_hidden("Cars"))
+    trucks = biggar.vary(cars, with_hidden("Trucks"))
+    _ = biggar.vary(cars, with_hidden("Bins"))
+    lines = [adopt(trucks, 9, 2)]
+    minute(biggar, lines)
+    unity.carry(cars, "2027-02-20")
+    office.client.send(Server.agenda.place(trucks.id))
+
+    var tab = biggar.client.open_tab("/")
+    (branch, resolution) = ("/branches/{biggar.branch_id}", "/resolutions/{cars.resolution_id}")
+    for address in ["/", "/propose", "/agenda", branch, "{branch}/paper", "{resolution}/B/vary"] {
+      tab.visit(address)
+      check_screen(tab, "Cars 19")
+    }
+
+    tab.visit("{resolution}/C/edit")
+    check_screen(tab, "Bins 19")
+    expect tab.value("The exact words") == "Buy Bins\nat $19."
+    for proposal in [trucks, cars] {
+      tab.visit(proposal.address)
+      for target in ["What's different", "The words", "Record our vote"] {
+        tab.click(target)
+        check_screen(tab, "Trucks 19")
+      }
+    }
+
+    tab.close()
+    tab = open_minutes(biggar)
+    type_line(tab, 1, "Cars 19, C: Bins 19", 9, 2)
+    check_screen(tab, "after it carried wording B of “Cars 19”")
+
+    tab.close()
+    tab = office.client.open_tab("/agenda")
+    tab.click("Heading for Cars 19, wording B")
+    check_screen(tab, "at $19.")
+    tab.visit("/branches")
+    tab.click("Close Unity")
+    check_screen(tab, "Wording A of “Cars 19” will fall short.")
+
+    expect unity.propose(trucks.words) fails e and e.message.contains("“Cars 19”")
+    expect minute(biggar, lines) fails e and e.message.contains("“Cars 19”")
+    expect biggar.carry(cars, "2027-02-20") fails e and e.message.contains("“Cars 19”")
+  })
+}
+
+test "nor does a form for editing, if another secretary adds them while it's open" {
+  play(() => {
+    biggar = open_office().add_branch("Biggar")
+    a = biggar.propose(Words { title: "Cars 19", text: "Buy cars." })
+    tab = biggar.client.open_tab("/resolutions/{a.resolution_id}/A/edit")
+    (label, typed) = each(("Title", "Rail"), ("The exact words", "Lease cars."))
+    tab.type(label, typed)
+    _ = biggar.client.send(Server.wordings.correct(a.id, Edit.of(a.words, with_hidden("Cars"))))
+    wait(15s)
+    check_screen(tab, typed)
+    tab.click("Save")
+    check_screen(tab, typed)
   })
 }
