@@ -37,6 +37,7 @@ A motion to rescind is a vote like any other.
 - A wording can't be edited or withdrawn after any branch has voted on it, even if that vote was lost or has been struck out.
 - Only the branch that proposed a wording can edit or withdraw it.
 - A wording never changes its place in the family tree.
+- An invisible character never changes the order in which a wording reads.
 - The same words are never put before one annual meeting twice, since that would split their support.
 - No vote is dated in the future.
 - Unless it's struck out, a vote was held after every earlier meeting's closing day, and no later than its own meeting's. So a closing day can't be moved to before one of its meeting's votes, carried or defeated.
@@ -77,6 +78,7 @@ A motion to rescind is a vote like any other.
 - A closing day can't be moved once the next meeting has been called, even if the server's clock is set back.
 - A vote that an earlier release saved still counts, however it's dated, and doesn't block a change to its meeting that leaves the closing day alone.
 - Spacing and line breaks don't make words different, unless they split a word or a number. Nor do invisible characters, ligatures, or the style of quotation marks or of an ellipsis. Capitals and other punctuation do, even a single quotation mark in place of a double one.
+- A title and its words are saved as they were typed, but are shown and printed without their invisible characters, apart from the two joiners that Persian and emoji need. A form for a variation or an edit starts from them as they're shown.
 - A hyphen, two hyphens together, any dash and a minus sign are all the same mark, though each is shown as it was typed. So is any run of dashes, however it's spaced.
 - Two wordings or branches that an earlier release told apart stay apart, and each counts as it did.
 - A variation that's entered as a new resolution by mistake is a resolution of its own, so a branch can count toward both. Once it has a vote, even one that's struck out, it can't be withdrawn, and its words can't be entered under the right resolution.

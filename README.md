@@ -85,6 +85,7 @@ These are tested, and a change that breaks one saves nothing, but they aren't pr
 - That a closed branch is marked, and is offered no paper, minutes, secretary or wording to qualify, and that a paper names the wording that its branch would leave short.
 - That minutes are accepted just when their lines would be one by one and they aren't a double entry, that a refusal names the first line that fails, and that unsent minutes are kept. Random evenings are entered both ways, and compared.
 - That nothing which was typed for one branch comes back in another's form. Each form's secretary is moved while it's open, being sent, canceled, reloaded or closed.
+- That a title and its words reach every screen, form and refusal without the invisible characters that could change their order.
 - That a check code changes with the words, and the order of a paper.
 - The rest of each reply: titles, the letters in a tree, the names of proposers, those of signers in what an earlier release saved, which wordings are marked "On agenda", that the overview leaves nothing out, and which meeting is the latest.
 - That the server accepts the other calls that it should, and explains what it refuses, such as a double entry, a vote that's over a year old, or the day that a vote or a closing day fell foul of. Random seasons, in some of which branches close and reopen, are played through it, and compared with a plain model.
@@ -100,7 +101,9 @@ The app can't know the order in which a meeting took its votes, so of one day's 
 
 Letters that only look alike stay different. So a Cyrillic "о" in place of a Latin "o" makes a second wording, or a second branch.
 
-A check code has 40 bits. It catches an honest edit, but someone with a fast computer could search for an edit that keeps the code. Invisible marks that reverse text keep it too, and can make "$19" read "$91" ([REVIEWS.md](REVIEWS.md)). So compare the words as well as the code.
+A check code has 40 bits. It catches an honest edit, but someone with a fast computer could search for an edit that keeps the code. So compare the words as well as the code.
+
+A saved wording is shown without its invisible characters. But a field shows what was pasted into it, in whatever order its marks give. Four such characters, U+FFF9 to U+FFFC, still make a second wording.
 
 A vote is judged by reading all that its own branch has entered, and nobody else can save meanwhile. 200 lines of minutes take under a tenth of a second, but about five seconds for a branch that has entered 10,000 votes.
 

@@ -17,6 +17,17 @@ pub data Words { title: Title, text: MotionText }
 // This changes with any edit at all, and nobody can find two edits that share one.
 pub fn Words.fingerprint(self) -> Text { codec.hex(sha256.sha256("{@title.size} {@title}{@text}")) }
 
+// A title and a text are saved as they were typed, but are only ever shown through `visible`.
+pub fn Words.shown_title(self) -> Text { visible(@title) }
+
+// For a form to start from. A part that would be left blank has no order to change, so it stays.
+pub fn Words.shown(self) -> Words {
+  Words {
+    title: Title.of(@shown_title()) else @title,
+    text: MotionText.of(visible(@text)) else @text,
+  }
+}
+
 // A motion's words and marks, with one space between each. That leaves out how it was spaced and
 // typeset, which a word processor or a PDF changes without being asked.
 pub fn comparable(text: Str) -> Text {
@@ -68,7 +79,8 @@ fn printable(text: Str) -> Text {
   for c in text.chars {
     match c {
       '\u{1e}' => plain.push('-')  // Word's no-break hyphen
-      '\t'..='\r' | '\u{85}' => plain.push(' ')
+      '\t' | '\n' | '\r' => plain.push_char(c)
+      '\u{b}' | '\u{c}' | '\u{85}' => plain.push(' ')
       '\u{0}'..='\u{1f}' | '\u{7f}'..='\u{9f}' => {}  // the other control characters
       '\u{feff}' => {}  // invisible, but `unicode.words` would split a word at it
       else => plain.push_char(c)
@@ -76,6 +88,22 @@ fn printable(text: Str) -> Text {
   }
 
   plain
+}
+
+// Leaves out the invisible characters, since most can change the order in which a browser draws the
+// rest, and so make "$19" read "$91". The two joiners can't, and Persian and emoji need them.
+pub fn visible(text: Str) -> Text {
+  var shown = ""
+  for c in printable(text).chars {
+    match c {
+      '\u{200c}' | '\u{200d}' => shown.push_char(c)
+      '\u{fff9}'..='\u{fffc}' => {}  // a word processor's anchors for notes and pictures
+      _ if unicode.is_default_ignorable(c) => {}
+      else => shown.push_char(c)
+    }
+  }
+
+  shown
 }
 
 // Saved titles and texts have to stay valid by this, so put anything stricter in `comparable`.
@@ -103,7 +131,7 @@ pub fn check_code(text: Str) -> Text {
 // One for each line that isn't blank.
 pub fn paragraphs(text: Str) -> List<Text> {
   text.lines()
-    .map(line => unicode.words(printable(line)).join(" "))
+    .map(line => unicode.words(visible(line)).join(" "))
     .filter(line => not line.is_empty())
 }
 

@@ -91,13 +91,20 @@ test "however a motion is spaced and typeset, just its words and marks are compa
   expect comparable(as_pasted(motion)) == plainly(motion)
 }
 
+// A word processor's anchors for notes and pictures. Chromium draws nothing for them.
+const anchors = "\u{fff9}\u{fffa}\u{fffb}\u{fffc}"
+
 test "a motion is shown in the very words that were saved, with no control character" (
   motion: List<Word>,
   anything: Text,
 ) {
   text = as_pasted(motion) + anything
   shown = paragraphs(text).join(" ")
-  expect comparable(shown) == comparable(text)
+
+  // These aren't shown, since they can change the order, but are compared so that no code changes.
+  var expected = text
+  for anchor in anchors.chars { expected = expected.replace("{anchor}", "") }
+  expect comparable(shown) == comparable(expected)
   expect shown.chars.all(c => unicode.category(c) is not :control)
 }
 
@@ -139,11 +146,9 @@ fn all_with(property: Str) -> List<Char> {
   chars
 }
 
-// Chromium draws nothing for the last four either. It ignores the two joiners when it puts text in
-// order, and they're part of how Persian and emoji are spelled.
+// A browser ignores the two joiners when it puts text in order.
 test "no invisible character is shown, apart from the joiners" {
-  for c in all_with("Default_Ignorable_Code_Point")
-      + "\u{fff9}\u{fffa}\u{fffb}\u{fffc}".chars.list() {
+  for c in all_with("Default_Ignorable_Code_Point") + anchors.chars.list() {
     kept = if c is '\u{200c}' | '\u{200d}' { "{c}" } else { "" }
     expect paragraphs("pay {c}$1{c}9\nnow{c}") == ["pay {kept}$1{kept}9", "now{kept}"]
   }

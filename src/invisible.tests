@@ -10,6 +10,7 @@ import ./coop { Proposal, open_office }
 import ./main { play }
 import ./season { prairie }
 import ./wordings
+import ./branches
 
 with scenarios, test_tabs
 
@@ -135,5 +136,29 @@ test "nor does a form for editing, if another secretary adds them while it's ope
     check_screen(tab, typed)
     tab.click("Save")
     check_screen(tab, typed)
+  })
+}
+
+test "a mark in a branch's name doesn't reach a title in the same sentence" {
+  play(() => {
+    season = prairie()
+    renaming = Server.branches.rename(season.unity.branch_id, Edit.of("Unity", "Unity\u{202e}"))
+    _ = season.office.client.send(renaming)
+    tab = open_minutes(season.unity)
+    type_line(tab, 1, "Dryers, A", 2, 9)
+    expect tab.texts(css(".forecast li")) == ["Unity will count toward no wording of “Dryers”."]
+  })
+}
+
+test "words that were saved with hidden marks can be edited" {
+  play(() => {
+    office = open_office()
+    biggar = office.add_branch("Biggar")
+    a = biggar.propose(with_hidden("Cars"))
+    tab = biggar.client.open_tab("/resolutions/{a.resolution_id}/A/edit")
+    tab.type("Title", "Rail")
+    tab.click("Save")
+    expect office.resolution(a).wordings[0].motion.words
+      == Words { title: "Rail", text: "Buy Cars\nat $19." }
   })
 }

@@ -133,7 +133,7 @@ pub fn State.has_wording(self, resolution_id: Str) -> Bool {
 }
 
 pub fn State.title_of(self, resolution_id: Str) -> Text {
-  @wordings_of(resolution_id)[0].1.words.title
+  @wordings_of(resolution_id)[0].1.words.shown_title()
 }
 
 pub fn State.has_variation(self, wording_id: Str) -> Bool {

@@ -45,11 +45,11 @@ fn summarize(db: State, id: Str) -> Summary {
   original = family[0].wording
   Summary {
     id,
-    title: original.words.title,
+    title: original.words.shown_title(),
     proposer: db.branch_name(original.branch_id),
     standings: family.map(counted => Standing {
       letter: letter(counted.wording.number),
-      title: counted.wording.words.title,
+      title: counted.wording.words.shown_title(),
       support: counted.support,
       is_placed: db.agenda.has(counted.id),
     }),

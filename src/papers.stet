@@ -59,7 +59,7 @@ fn set_out(db: State, id: Str, own_branch: Text?) -> Resolution {
   family = db.count(id)
   Resolution {
     id,
-    title: family[0].wording.words.title,
+    title: family[0].wording.words.shown_title(),
     wordings: family.map(counted => Wording {
       id: counted.id,
       letter: letter(counted.wording.number),

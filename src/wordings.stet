@@ -122,7 +122,9 @@ export mutation correct(
   change: Edit<Words>,
 ) -> Words {
   var wording = access.wording_to_edit(db, user, id, tx.now)
-  wording.words = change.over(wording.words)
+
+  // A form starts from the words as they're shown, unless its page is an earlier release's.
+  wording.words = change.over(wording.words.shown()) catch _ { change.over(wording.words) }
   check_words_are_new(db, id, wording)
   db.wordings.put(id, wording)
   wording.words

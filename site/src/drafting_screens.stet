@@ -86,8 +86,8 @@ view VaryScreen(id: Text, letter: Text) at "/resolutions/{id}/{letter}/vary" in 
 
 view VariationForm(resolution: Resolution, parent: Wording, branch: Branch) {
   live decision = calls.deciding_on(parent.motion)
-  var draft =
-    Draft<Submission>.blank().preset((edit new) => new.words.text.set(parent.motion.words.text))
+  var draft = Draft<Submission>.blank()
+    .preset((edit new) => new.words.text.set(parent.motion.words.shown().text))
   live typed = @draft.words.text.text()
 
   <div class="with-aside">
@@ -138,7 +138,7 @@ view CorrectScreen(id: Text, letter: Text) at "/resolutions/{id}/{letter}/edit" 
 
 // The form stays if a vote fixes the wording meanwhile, so that what was typed can be copied.
 view CorrectionForm(resolution_id: Str, wording: Wording) {
-  var draft = Draft.of(wording.motion.words)
+  var draft = Draft.of(wording.motion.words.shown())
 
   <form
     class="card"

@@ -1,5 +1,6 @@
 // What a branch's minutes will do, for its secretary to read before saving them.
 import ../../share/tally { Vote }
+import ../../share/words { visible }
 import ../../src/branch_minutes { BranchMinutes }
 import ../../src/branches { Branch }
 import ../../src/papers { Paper, Resolution, Wording }
@@ -75,7 +76,7 @@ fn ending(resolution: Resolution, branch: Branch, votes: [Vote]) -> List<Text> {
   backed_id = tally.backed_wording(votes, branch.id)
   backed: read Wording? = resolution.wordings.first_where(it => it.id == backed_id)
   named = backed.map(it => "wording {it.letter}") else "no wording"
-  var sentences: List<Text> = ["{branch.name} will count toward {named} of {title}."]
+  var sentences: List<Text> = ["{visible(branch.name)} will count toward {named} of {title}."]
   for wording in resolution.wordings {
     match wording.support.turn(branch.id, will_count: wording.id == backed_id) {
       :qualifies => sentences.push("Wording {wording.letter} of {title} will become qualified.")

@@ -117,7 +117,7 @@ data Choice { name: Text, words: Words }
 
 fn name_of(resolution: Resolution, wording: Wording) -> Text {
   name = "{resolution.title}, {wording.letter}"
-  if wording.letter == "A" { name } else { "{name}: {wording.words.title}" }
+  if wording.letter == "A" { name } else { "{name}: {wording.words.shown_title()}" }
 }
 
 fn find_choice(paper: Paper, id: Str) -> Choice? {

@@ -56,7 +56,7 @@ view Sheets(paper: Paper, branch: Branch) {
         for wording in resolution.wordings {
           <div class="wording" class.left-off={@left_off.has(wording.id)}>
             <header>
-              <h4><Letter letter={wording.letter}/> " {wording.words.title}"</h4>
+              <h4><Letter letter={wording.letter}/> " {wording.words.shown_title()}"</h4>
               <label class="screen-only">
                 <input
                   type="checkbox"

@@ -25,7 +25,7 @@ pub view WordingPanel(resolution: Resolution, wording: Wording) {
     <div class="wording-heading">
       <Letter letter={wording.letter}/>
       <hgroup>
-        <h2>{wording.motion.words.title}</h2>
+        <h2>{wording.motion.words.shown_title()}</h2>
         <p>"Proposed by {wording.proposer}"</p>
       </hgroup>
       if wording.is_voted_on {
@@ -101,7 +101,7 @@ view Comparison(wording: Wording, others: [Wording]) {
 
   <select aria-label="Compare with" value={base.id} on.change={@chosen_id = value}>
     for other in others {
-      <option value={other.id}>"Compared with {other.letter}: {other.motion.words.title}"</option>
+      <option value={other.id}>"Compared with {other.letter}: {other.motion.words.shown_title()}"</option>
     }
   </select>
   <Changes before={base.motion.words.text} after={wording.motion.words.text}/>
