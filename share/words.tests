@@ -132,6 +132,19 @@ test "a hyphen or a space that changes a number makes a second wording" {
   expect comparable(one) != comparable(other)
 }
 
+test "a full stop that begins a number is part of it, and one that ends a word isn't" {
+  expect check_code("Set the levy as follows. 5% of sales.") == "H2UF-UEJI"
+  expect check_code("Set the levy as follows .5% of sales.") != "H2UF-UEJI"
+  expect comparable("Pay $.50.") != comparable("Pay $. 50.")
+  for (one, other) in [
+    ("Pay $.50.", "Pay $ .50."),
+    ("Grade No.5 wheat.", "Grade No. 5 wheat."),
+    ("Wait...5 days.", "Wait… 5 days."),
+  ] {
+    expect comparable(one) == comparable(other)
+  }
+}
+
 test "a word processor's hyphens are shown as it would show them" {
   expect paragraphs("1\u{1e}2 days at the ele\u{1f}vator") == ["1-2 days at the elevator"]
 }

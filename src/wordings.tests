@@ -62,6 +62,20 @@ test "a dash in place of a hyphen doesn't make a second wording, and is shown as
   })
 }
 
+test "a levy of .5% can be a variation of one of 5%" {
+  play(() => {
+    office = open_office()
+    (biggar, unity) = (office.add_branch("Biggar"), office.add_branch("Unity"))
+    a = biggar.propose(Words { title: "Levy", text: "Set the levy as follows. 5% of sales." })
+    _ = unity.vary(a, Words {
+      title: "A tenth of it",
+      text: "Set the levy as follows .5% of sales.",
+    })
+
+    expect office.counts(a) == [0, 0]
+  })
+}
+
 test "only a secretary proposes, and only their branch edits or withdraws what they proposed" {
   play(() => {
     office = open_office()
