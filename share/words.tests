@@ -186,3 +186,39 @@ test "a check code changes with the words, and not with how they're set" {
   expect check_code(each("Buy 500 cars.", " Buy  500\ncars .")) == "UF22-2CTI"
   expect check_code(each("Buy 600 cars.", "buy 500 cars.", "Buy 500 cars")) != "UF22-2CTI"
 }
+
+// ## Spacing and amounts
+
+// The numbers that someone would read out. A full stop that comes between a word and a digit ends
+// the word, as in "No.5", and several make an ellipsis.
+fn amounts(text: Str) -> List<Text> {
+  pieces = text.split('.').list()
+  var marked = ""
+  for i, piece in pieces {
+    is_point = i > 0
+      and piece.chars.list().first()?.is_digit() == true
+      and not pieces[i - 1].ends_with("é")
+      and not (i > 1 and pieces[i - 1].is_empty())
+    marked += if is_point { "." } else { " " }
+    marked += piece.replace("é", " ").replace("$", " ")
+  }
+
+  unicode.words(marked).map(it => Text(it))
+}
+
+test "a space beside a mark makes different words just when it changes an amount" {
+  var texts: List<Text> = [""]
+  for _ in 0..5 {
+    texts = texts.flat_map(text => ["é", "5", ".", "$", " "].map(it => "{text}{it}"))
+  }
+
+  for text in texts {
+    for at, c in text.bytes {
+      if c is not '.' | '$' { continue }
+      for gap in [at, at + 1] {
+        spaced = "{text[..gap]} {text[gap..]}"
+        expect (comparable(spaced) == comparable(text)) == (amounts(spaced) == amounts(text))
+      }
+    }
+  }
+}
