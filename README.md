@@ -101,6 +101,8 @@ The app can't know the order in which a meeting took its votes, so of one day's 
 
 Letters that only look alike stay different. So a Cyrillic "о" in place of a Latin "o" makes a second wording, or a second branch.
 
+A full stop that directly follows a letter or another full stop never begins a number, so that "No.5" is "No. 5". So "follows.5%" is still the same words as "follows. 5%", and "up to....5%" as "up to.... 5%", even if .5% was meant. Nor does a comma begin one, so ",5" is the same as ", 5". Write "0.5%" to be safe.
+
 A check code has 40 bits. It catches an honest edit, but someone with a fast computer could search for an edit that keeps the code. So compare the words as well as the code.
 
 A saved wording is shown without its invisible characters. But a field shows what was pasted into it, in whatever order its marks give. Four such characters, U+FFF9 to U+FFFC, still make a second wording.

@@ -34,11 +34,8 @@ pub fn comparable(text: Str) -> Text {
   chars = tidied(plainly_set(text)).chars.list()
   var spaced = ""
   for i, c in chars {
-    // "1,500" is one number, and "1, 500" is two.
-    is_in_number = c is '.' | ','
-      and chars.get(i - 1)?.is_digit() == true
-      and chars.get(i + 1)?.is_digit() == true
-    spaced += if unicode.is_punctuation_or_symbol(c) and not is_in_number { " {c} " } else { "{c}" }
+    is_mark = unicode.is_punctuation_or_symbol(c) and not is_in_number(chars, i)
+    spaced += if is_mark { " {c} " } else { "{c}" }
   }
 
   // Two hyphens are a dash. Since the spacing between them doesn't count, so is any run of dashes.
@@ -49,6 +46,21 @@ pub fn comparable(text: Str) -> Text {
 
   kept.join(" ")
 }
+
+// "1,500" is one number, and "1, 500" is two. ".5" is a number too, but not in "No.5" or
+// "Wait...5".
+fn is_in_number(chars: [Char], at: Int) -> Bool {
+  next = chars.get(at + 1) else return false
+  previous = chars.get(at - 1) else ' '
+  match chars[at] {
+    ',' => previous.is_digit() and next.is_digit()
+    '.' => unicode.is_digit(next) and previous != '.' and not ends_letter(previous)
+    else => false
+  }
+}
+
+// A letter may end in an accent that's a character of its own.
+fn ends_letter(c: Char) -> Bool { unicode.is_letter(c) or unicode.mark_category(c) is not none }
 
 fn plainly_set(text: Str) -> Text {
   var plain = ""

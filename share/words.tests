@@ -140,6 +140,8 @@ test "a full stop that begins a number is part of it, and one that ends a word i
     ("Pay $.50.", "Pay $ .50."),
     ("Grade No.5 wheat.", "Grade No. 5 wheat."),
     ("Wait...5 days.", "Wait… 5 days."),
+    ("Grade Nq\u{301}.5", "Grade Nq\u{301}. 5"),
+    ("Pay $.\u{200b}50.", "Pay $.50."),
   ] {
     expect comparable(one) == comparable(other)
   }
