@@ -147,6 +147,17 @@ test "a full stop that begins a number is part of it, and one that ends a word i
   }
 }
 
+test "œ and æ are the same as their two letters, and their capitals go by the next letter" {
+  expect check_code(
+    each("Que la coopérative achète du boeuf.", "Que la coopérative achète du bœuf.")
+  ) == "VV2H-KV7Z"
+  for (one, other) in [("Œufs", "Oeufs"), ("BŒUF", "BOEUF"), ("Cæsar", "Caesar")] {
+    expect comparable(one) == comparable(other)
+  }
+
+  expect comparable("Œufs") != comparable("œufs")
+}
+
 test "a word processor's hyphens are shown as it would show them" {
   expect paragraphs("1\u{1e}2 days at the ele\u{1f}vator") == ["1-2 days at the elevator"]
 }

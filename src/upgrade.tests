@@ -123,3 +123,47 @@ test "an old vote or strike is still shown under its signer's present name" with
     ]
   })
 }
+
+// ## A store from the release of saved/0006
+// It has the smaller season that's described in season.tests, and these too.
+// - Biggar and Melfort carried a wording with "boeuf", and Unity carried its variation with "bœuf".
+// - Biggar proposed a levy whose title and words have marks that reverse "19".
+// - "Cœur" and "Coeur" are both branches.
+
+const files_with_twins = embed "store_with_twins/"
+
+test "twins that the last release told apart stay apart, and either can qualify" with test_tabs {
+  play_on(files_with_twins, () => {
+    office = reopen_office()
+    expect standings(office)[3..5] == [
+      "Que la coopérative achète du boeuf. Biggar, Melfort",
+      "Que la coopérative achète du bœuf. Unity",
+    ]
+    expect office.client.send(Server.branches.list())
+        .map(it => Text(it.name))
+        .filter(it => it.starts_with("C"))
+      == ["Coeur", "Cœur"]
+
+    rosetown = signed_in("rosetown")
+    beef = rosetown.send(Server.resolutions.one(all_resolutions(office)[2].id))
+    (seen, branch) = (Seen.of(beef.wordings[0].motion), Seen.of(beef.voting_for))
+    rosetown.send(Server.votes.record(seen, branch, minutes_of("2027-02-20")))
+
+    // A scene numbers its calls, so without a key this would repeat one that wrote the store.
+    placing = Server.agenda.place(beef.wordings[0].id)
+    office.client.with_header("idempotency-key", "beef").send(placing)
+    kill()
+    start([])
+    expect all_resolutions(office)[2].wordings.map(it => Int(it.support.branch_ids.size)) == [3, 1]
+    expect office.client.open_tab("/agenda").texts(css(".item .motion p")).last()
+      == "Que la coopérative achète du boeuf."
+  })
+}
+
+test "a wording that the last release saved with hidden marks reads without them" with test_tabs {
+  play_on(files_with_twins, () => {
+    office = reopen_office()
+    tab = office.client.open_tab("/resolutions/{all_resolutions(office)[3].id}")
+    expect tab.texts(css("h1, .motion p")) == ["A 19 dollar levy", "Raise the levy to $19 a tonne."]
+  })
+}

@@ -62,6 +62,19 @@ test "a dash in place of a hyphen doesn't make a second wording, and is shown as
   })
 }
 
+test "a ligature doesn't make a second wording, and is shown as it was typed" with test_tabs {
+  play(() => {
+    office = open_office()
+    (biggar, unity) = (office.add_branch("Biggar"), office.add_branch("Unity"))
+    (first, second) = each(("boeuf", "bœuf"), ("bœuf", "boeuf"))
+    text = "Que la coopérative achète du {first}."
+    a = biggar.propose(Words { title: "Beef", text })
+    expect unity.vary(a, Words { title: "Respelled", text: text.replace(first, second) }) fails e
+      and e.message.contains("the very words of wording A")
+    expect unity.client.open_tab(a.address).texts(css(".motion p")) == [text]
+  })
+}
+
 test "a levy of .5% can be a variation of one of 5%" {
   play(() => {
     office = open_office()
