@@ -36,6 +36,15 @@ table Token       | typed: Str   | typeset: Str   | is_mark: Bool {
   profit          | "profit"     | "pro\u{fb01}t" | false
   tariff          | "tariff"     | "tari\u{fb00}" | false
   office          | "office"     | "o\u{fb03}ce"  | false
+  beef            | "boeuf"      | "bœuf"         | false
+  eggs            | "Oeufs"      | "Œufs"         | false
+  loud_beef       | "BOEUF"      | "BŒUF"         | false
+  formulae        | "formulae"   | "formulæ"      | false
+  aegis           | "Aegis"      | "Ægis"         | false
+  loud_formulae   | "FORMULAE"   | "FORMULÆ"      | false
+  before_ligature | "Aefi"       | "Æ\u{fb01}"    | false
+  before_accent   | "Oeé"        | "Œe\u{301}"    | false
+  accented        | "oé"         | "œ\u{301}"     | false
   wheat           | "blé"        | "ble\u{301}"   | false
   tonnes          | "No1,500.5t" | "No1,500.5t"   | false
   comma           | ","          | ","            | true
