@@ -78,10 +78,11 @@ A motion to rescind is a vote like any other.
 - A closing day can't be moved once the next meeting has been called, even if the server's clock is set back.
 - A vote that an earlier release saved still counts, however it's dated, and doesn't block a change to its meeting that leaves the closing day alone.
 - Spacing and line breaks don't make words different, unless they split a word or a number. Nor do invisible characters, ligatures, or the style of quotation marks or of an ellipsis. Capitals and other punctuation do, even a single quotation mark in place of a double one.
+- The ligatures are "ﬁ" and the rest of its kind, "œ" for "oe", and "æ" for "ae". "Œ" and "Æ" are "Oe" and "Ae" before a small letter, and otherwise "OE" and "AE". Each is shown as it was typed.
 - A full stop directly before a digit is part of that number, unless it directly follows a letter or another full stop.
 - A title and its words are saved as they were typed, but are shown and printed without their invisible characters, apart from the two joiners that Persian and emoji need. A form for a variation or an edit starts from them as they're shown.
 - A hyphen, two hyphens together, any dash and a minus sign are all the same mark, though each is shown as it was typed. So is any run of dashes, however it's spaced.
-- Two wordings or branches that an earlier release told apart stay apart, and each counts as it did.
+- Two wordings or branches that an earlier release told apart stay apart, and each counts as it did. Two such wordings have the same check code.
 - A variation that's entered as a new resolution by mistake is a resolution of its own, so a branch can count toward both. Once it has a vote, even one that's struck out, it can't be withdrawn, and its words can't be entered under the right resolution.
 - There's no limit on what one branch enters, and no other branch can remove it.
 - A wording that has a variation can't be edited or withdrawn either, since the variation was written against it.

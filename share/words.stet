@@ -31,7 +31,7 @@ pub fn Words.shown(self) -> Words {
 // A motion's words and marks, with one space between each. That leaves out how it was spaced and
 // typeset, which a word processor or a PDF changes without being asked.
 pub fn comparable(text: Str) -> Text {
-  chars = tidied(plainly_set(text)).chars.list()
+  chars = spelled_out(tidied(plainly_set(text))).chars.list()
   var spaced = ""
   for i, c in chars {
     is_mark = unicode.is_punctuation_or_symbol(c) and not is_in_number(chars, i)
@@ -47,8 +47,8 @@ pub fn comparable(text: Str) -> Text {
   kept.join(" ")
 }
 
-// "1,500" is one number, and "1, 500" is two. ".5" is a number too, but not in "No.5" or
-// "Wait...5".
+// "1,500" is one number, and "1, 500" is two.
+// ".5" is a number too, but not in "No.5" or "Wait...5".
 fn is_in_number(chars: [Char], at: Int) -> Bool {
   next = chars.get(at + 1) else return false
   previous = chars.get(at - 1) else ' '
@@ -61,6 +61,26 @@ fn is_in_number(chars: [Char], at: Int) -> Bool {
 
 // A letter may end in an accent that's a character of its own.
 fn ends_letter(c: Char) -> Bool { unicode.is_letter(c) or unicode.mark_category(c) is not none }
+
+// Unicode takes "œ" and "æ" for letters, and not for ligatures. A capital goes by the next letter,
+// so this needs text that has been tidied.
+fn spelled_out(text: Str) -> Text {
+  if not ["œ", "æ", "Œ", "Æ"].any(it => text.contains(it)) { return text }
+  chars = text.chars.list()
+  var spelled = ""
+  for i, c in chars {
+    is_before_small = chars.get(i + 1) is some(next) and unicode.category(next) is :lowercase_letter
+    match c {
+      'œ' => spelled.add("oe")
+      'æ' => spelled.add("ae")
+      'Œ' => spelled.add(if is_before_small { "Oe" } else { "OE" })
+      'Æ' => spelled.add(if is_before_small { "Ae" } else { "AE" })
+      else => spelled.push_char(c)
+    }
+  }
+
+  unicode.nfc(spelled)  // An accent may now join the "e".
+}
 
 fn plainly_set(text: Str) -> Text {
   var plain = ""
