@@ -42,6 +42,7 @@ view ProposalForm(business: Overview, branch: Branch) {
       edits={edit @draft}
       key={business.meeting.id}
       on.submit={
+        // allow(unchecked-edit): this view starts over if its branch changes
         added = await Server.wordings.propose(business.meeting.id, Seen.of(some(branch.id)), form)
         show(added.resolution_id, added.letter)
       }
@@ -96,6 +97,7 @@ view VariationForm(resolution: Resolution, parent: Wording, branch: Branch) {
       edits={edit @draft}
       key={parent.id}
       on.submit={
+        // allow(unchecked-edit): this view starts over if its branch changes
         added = await Server.wordings.vary(@decision.seen, Seen.of(some(branch.id)), form)
         show(resolution.id, added.letter)
       }

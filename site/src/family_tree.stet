@@ -94,7 +94,11 @@ view Node(wording: Wording, parent_letter: Text?, is_selected: Bool, is_ours: Bo
       <Letter letter={wording.letter}/>
       <span>
         <strong>
-          if wording.parent_id is none { "The original" } else { {wording.motion.words.shown_title()} }
+          if wording.parent_id is none {
+            "The original"
+          } else {
+            {wording.motion.words.shown_title()}
+          }
         </strong>
         <small>"From {wording.proposer}"</small>
         if parent_letter is some(letter) { <small class="parent">"A variation of {letter}"</small> }

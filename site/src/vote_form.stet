@@ -38,6 +38,7 @@ pub view VoteDialog(resolution: Resolution, wording: Wording, purpose: Purpose, 
       edits={edit @draft}
       key={"{@opened_for else ""} {wording.id} {purpose.name}"}
       on.submit={
+        // allow(unchecked-edit): no refresh can change the branch that this was opened for
         await Server.votes.record(@decision.seen, Seen.of(@opened_for), form, purpose: purpose)
         toasts.show("Your branch's vote has been recorded.", kind: :success)
         on.close()

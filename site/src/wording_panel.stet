@@ -101,7 +101,9 @@ view Comparison(wording: Wording, others: [Wording]) {
 
   <select aria-label="Compare with" value={base.id} on.change={@chosen_id = value}>
     for other in others {
-      <option value={other.id}>"Compared with {other.letter}: {other.motion.words.shown_title()}"</option>
+      <option value={other.id}>
+        "Compared with {other.letter}: {other.motion.words.shown_title()}"
+      </option>
     }
   </select>
   <Changes before={base.motion.words.text} after={wording.motion.words.text}/>
