@@ -40,6 +40,9 @@ Open http://127.0.0.1:8081 and sign in with those. You're the general secretary,
 - Closing or reopening adds one line, for the branch that was named and with its reason. Closing also ends just that branch's appointments. Nothing else changes, so no vote does.
 - A closing leaves short just the wordings that the page said it would. That the form shows their right titles and letters is only tested.
 
+**No vote overrides one of the same day unasked** (src/votes.stet, src/branch_minutes.stet and src/wordings.stet). That the form names the right entry, and sends its number only once it's ticked, is only tested.
+- If a single vote, a motion to rescind, a variation's vote or minutes move their branch on a resolution, and it already had a standing, carried entry on that resolution for that day, they're saved only if the page sent the number of the last such entry.
+
 **Signatures are sent to the page as they were saved** (src/signatures.stet, src/resolutions.stet, src/meetings.stet and src/closures.stet). That the record lists every vote, with its true branch, day and numbers, is only tested.
 - A vote, strike or line that has a saved name and role is sent with those, whatever has become of its signer since.
 - Every change to a closing day or a number needed is sent, oldest first, with its meeting and its old and new values. So is each of a branch's closings and reopenings, with its reason.
@@ -68,7 +71,7 @@ Open http://127.0.0.1:8081 and sign in with those. You're the general secretary,
 - A newly placed wording has no heading, and a move keeps every heading. Only a placed wording is given one, and that changes nothing else. That it's the one that was typed, or none if that was blank, is only tested.
 
 **These aren't refused** (src/votes.stet and src/agenda.stet).
-- A secretary's vote on an existing wording is saved as they gave it, if voting is open, the words are still those that they read, it's dated in the past year and after every earlier meeting's closing day, and their branch has no standing vote of that kind on that wording for that day. A motion to rescind also needs the branch to have counted toward that wording then.
+- A secretary's vote on an existing wording is saved as they gave it, if voting is open, the words are still those that they read, it's dated in the past year and after every earlier meeting's closing day, and their branch has no standing vote of that kind on that wording for that day. A motion to rescind also needs the branch to have counted toward that wording then. The one exception is a vote that would override one of the same day, as above, and hasn't been confirmed.
 - A qualified wording can be placed until its meeting has been held.
 
 ## What's checked as it runs
@@ -83,7 +86,8 @@ These are tested, and a change that breaks one saves nothing, but they aren't pr
 - All that the page draws, including the tree, the totals, the words around each forecast and the marks "defeated it" and "rescinded it". Page tests read them back against seasons that were worked out by hand. The paper's printout is read back in Chromium.
 - Which vote reads "since rescinded" or "branch since closed", and which motion "had no effect".
 - That a closed branch is marked, and is offered no paper, minutes, secretary or wording to qualify, and that a paper names the wording that its branch would leave short.
-- That minutes are accepted just when their lines would be one by one and they aren't a double entry, that a refusal names the first line that fails, and that unsent minutes are kept. Random evenings are entered both ways, and compared.
+- That minutes are accepted just when their lines would be one by one and they aren't a double entry, once any order is confirmed, that a refusal names the first line that fails, and that unsent minutes are kept. Random evenings are entered both ways, and compared.
+- That minutes and variations are asked about only when they have to be. Random votes are sent in every form, and compared with a plain model.
 - That nothing which was typed for one branch comes back in another's form. Each form's secretary is moved while it's open, being sent, canceled, reloaded or closed.
 - That a title and its words reach every screen, form and refusal without the invisible characters that could change their order.
 - That a check code changes with the words, and the order of a paper.

@@ -124,6 +124,13 @@ pub fn could_rescind(votes: [Vote], motion: Vote) -> Bool {
 // `next`. It's the last that the branch carried that day, if the new ones would move it, since only
 // they know whether the meeting took those after it.
 pub fn overridden(votes: [Vote], next: [Vote], branch_id: Str, day: time.Date) -> Vote? {
+  spec that_day = votes.filter(it => was_passed_by(it, branch_id) and it.held_on == day)
+  spec is_moved = backed_wording(next, branch_id) != backed_wording(votes, branch_id)
+  claim (result is none) == (not is_moved or that_day.is_empty())
+  claim if result is some(last) {
+    that_day.has(last) and that_day.all(it => it.entry <= last.entry)
+  }
+
   if backed_wording(next, branch_id) == backed_wording(votes, branch_id) { return none }
   votes
     .filter(

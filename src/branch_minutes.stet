@@ -40,6 +40,15 @@ export mutation record(
     has_gained(old db, db, branch.value, minutes, minutes.lines.size)
   }
 
+  // They never move their branch by overriding a carried vote of the same day, without asking.
+  claim if succeeds {
+    every line in minutes.lines {
+      branch.value is some(own)
+        and db.wordings.row(line.wording_id) is some(saved)
+        and not db.overrides_unasked(old db, own, saved.resolution_id, minutes.held_on, taken_after)
+    }
+  }
+
   branch_id = access.confirmed_branch(db, user, meeting_id, tx.now, branch)
   repetition = repeated_resolution(db, branch_id, minutes).map(id => {
     "These minutes are a double entry. Their lines on “{db.title_of(id)}” have already been recorded."
@@ -56,8 +65,36 @@ export mutation record(
   }
 
   if repetition is some(message) { fail calls.invalid(message) }
-  for id in Set.of(minutes.lines.map(it => access.wording(db, user, it.wording_id).resolution_id)) {
-    votes.check_order(before, db, branch_id, id, minutes.held_on, taken_after)
+  check_order(before, db, branch_id, minutes, taken_after)
+}
+
+// Minutes are judged by where they end up, so their lines aren't asked about each other.
+fn check_order(
+  before: State,
+  after: State,
+  branch_id: Str,
+  minutes: BranchMinutes,
+  taken_after: [Int],
+) {
+  claim if succeeds {
+    every line in minutes.lines {
+      after.wordings.row(line.wording_id) is some(saved)
+        and not after.overrides_unasked(
+          before, branch_id, saved.resolution_id, minutes.held_on, taken_after,
+        )
+    }
+  }
+
+  var checked = Set<Text>()
+  for line in minutes.lines {
+    invariant every id in checked {
+      not after.overrides_unasked(before, branch_id, id, minutes.held_on, taken_after)
+    }
+
+    id = after.wordings.get(line.wording_id)?.resolution_id else panic("each line has been entered")
+    if checked.add(id) {
+      votes.check_order(before, after, branch_id, id, minutes.held_on, taken_after)
+    }
   }
 }
 

@@ -34,7 +34,15 @@ export mutation record(
       and is_entered(old db, db, branch_id, seen.value.id, minutes, purpose)
   }
 
+  // It never moves its branch by overriding a carried vote of the same day, without asking.
+  claim if succeeds {
+    branch.value is some(own)
+      and db.wordings.row(seen.value.id) is some(saved)
+      and not db.overrides_unasked(old db, own, saved.resolution_id, minutes.held_on, taken_after)
+  }
+
   // A server that refused every vote would keep all the rules, so this says when it mustn't.
+  // The last part is for a vote that passed every other test, and needed its order confirmed.
   claim if db.wordings.row(seen.value.id) is some(saved)
       and saved.words == seen.value.words
       and db.is_open(saved.meeting_id, tx.now)
@@ -45,6 +53,8 @@ export mutation record(
       and not has_standing_vote(old db, own, seen.value.id, minutes.held_on, purpose)
       and (purpose is :adopt or was_counting(old db, own, seen.value.id, minutes.held_on)) {
     succeeds
+      or (is_entered(old db, db, own, seen.value.id, minutes, purpose)
+        and db.overrides_unasked(old db, own, saved.resolution_id, minutes.held_on, taken_after))
   }
 
   wording_id = seen.value.id
@@ -66,8 +76,16 @@ pub fn check_order(
   day: time.Date,
   taken_after: [Int],
 ) {
+  claim fails == after.overrides_unasked(before, branch_id, resolution_id, day, taken_after)
+
   (was, now) = (before.votes_by(branch_id, resolution_id), after.votes_by(branch_id, resolution_id))
+  proof after.own_tally_agrees(before, branch_id, resolution_id)
   earlier = tally.overridden(was, now, branch_id, day) else return
+  prove before.was_carried_on(earlier.entry, branch_id, resolution_id, day)
+  prove every later: Int {
+    later <= earlier.entry or not before.was_carried_on(later, branch_id, resolution_id, day)
+  }
+
   if taken_after.has(earlier.entry) { return }
   fail calls.invalid(
     "Your branch already has a carried vote on “{after.title_of(resolution_id)}” for that day. Confirm that its meeting took the new vote after that one."

@@ -63,6 +63,12 @@ export mutation vary(
       and db.wordings.row(result.wording_id)?.parent_id == seen.value.id
   }
 
+  claim if succeeds and submission.minutes is some(vote) {
+    branch.value is some(own)
+      and not db.overrides_unasked(old db, own, result.resolution_id, vote.held_on, taken_after)
+      and db.wordings.row(result.wording_id)?.resolution_id == result.resolution_id
+  }
+
   parent_id = seen.value.id
   parent = access.wording(db, user, parent_id)
   branch_id = access.confirmed_branch(db, user, parent.meeting_id, tx.now, branch)
