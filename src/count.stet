@@ -378,6 +378,7 @@ pub proof fn State.own_tally_agrees(self, before: State, branch_id: Str, resolut
     (was == id) == before.is_behind(branch_id, resolution_id, id)
       and (now == id) == @is_behind(branch_id, resolution_id, id)
   } by {
+    // The same reasoning serves for the votes before and after.
     before.backs_just(branch_id, resolution_id, id)
     @backs_just(branch_id, resolution_id, id)
   }
