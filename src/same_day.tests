@@ -3,7 +3,7 @@
 import test_tabs { BrowserTab, css }
 import server/scenarios { wait }
 import ./branch_minutes { adopt, minute, open_minutes, rescind, type_line }
-import ./coop { Proposal, Secretary, minutes_of }
+import ./coop { Proposal, Secretary, minutes_of, saying }
 import ./main { play }
 import ./moved_secretary { type_wording }
 import ./season { prairie }
@@ -174,5 +174,19 @@ test "a tick isn't kept with a draft, so it can't answer a later question" {
     again = rosetown.client.open_tab("/branches/{rosetown.branch_id}/minutes")
     again.click("Save the minutes")
     expect season.counts() == [2, 4, 2] and not again.is_checked(after_b)
+  })
+}
+
+test "the question fits a phone, however long a title is" {
+  play(() => {
+    rosetown = prairie().rosetown
+    title = "W".repeat(80)
+    a = rosetown.propose(saying(title))
+    minute(rosetown, [adopt(rosetown.vary(a, saying("Lease cars")), 7, 4)])
+    tab = open_minutes(rosetown)
+    tab.resize(320, 640)
+    type_line(tab, 1, "{title}, A", 9, 2)
+    expect tab.bounding_box(css(".order-question label")).width > 200
+    expect not tab.overflows_horizontally(css("html"))
   })
 }
