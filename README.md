@@ -111,7 +111,7 @@ A check code has 40 bits. It catches an honest edit, but someone with a fast com
 
 A saved wording is shown without its invisible characters. But a field shows what was pasted into it, in whatever order its marks give. Four such characters, U+FFF9 to U+FFFC, still make a second wording.
 
-A vote is judged by reading all that its own branch has entered, and nobody else can save meanwhile. 200 lines of minutes take under a tenth of a second, but about five seconds for a branch that has entered 10,000 votes.
+A vote is judged by reading all that its own branch has entered, and nobody else can save meanwhile. 200 lines of minutes take under a tenth of a second, but about five seconds for a branch that has entered 10,000 votes. That can double if they're on 200 resolutions that all have an entry for that day already. A call that needs over ten seconds is refused, and saves nothing.
 
 ## Finding your way
 - src/ is the server. Start with state.stet, rules.stet, count.stet and access.stet. Most other files export what one part of the page calls.

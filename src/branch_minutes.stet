@@ -85,6 +85,8 @@ fn check_order(
     }
   }
 
+  // Each check reads all of the branch's votes, and a day with no entries yet needs none.
+  taken = Set.of(before.resolutions_taken_on(branch_id, minutes.held_on))
   var checked = Set<Text>()
   for line in minutes.lines {
     invariant every id in checked {
@@ -92,7 +94,7 @@ fn check_order(
     }
 
     id = after.wordings.get(line.wording_id)?.resolution_id else panic("each line has been entered")
-    if checked.add(id) {
+    if taken.has(id) and checked.add(id) {
       votes.check_order(before, after, branch_id, id, minutes.held_on, taken_after)
     }
   }

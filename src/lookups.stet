@@ -149,6 +149,23 @@ pub fn State.is_voted_on(self, wording_id: Str) -> Bool {
   @entries.count_by(it => it.wording, wording_id) > 0
 }
 
+// The ids of the resolutions on which the branch has any entry for that day.
+pub fn State.resolutions_taken_on(self, branch_id: Str, day: time.Date) -> List<Text> {
+  claim every number: Int {
+    if @entries.row(number) is some(entry)
+        and (entry.branch_id, entry.minutes.held_on) == (branch_id, day)
+        and @wordings.row(entry.wording_id) is some(wording) {
+      result.has(wording.resolution_id)
+    }
+  }
+
+  @entries
+    .all_with_key(it => it.branch, branch_id)
+    .to_list()
+    .filter(row => row.1.minutes.held_on == day)
+    .filter_map(row => @wordings.get(row.1.wording_id)?.resolution_id)
+}
+
 // The day that this vote was held, if it's one of the meeting's and hasn't been struck out.
 spec fn State.standing_day(self, number: Int, meeting_id: Str) -> time.Date? {
   entry = try @entries.row(number)
