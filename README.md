@@ -40,7 +40,7 @@ Open http://127.0.0.1:8081 and sign in with those. You're the general secretary,
 - Closing or reopening adds one line, for the branch that was named and with its reason. Closing also ends just that branch's appointments. Nothing else changes, so no vote does.
 - A closing leaves short just the wordings that the page said it would. That the form shows their right titles and letters is only tested.
 
-**No vote overrides one of the same day unasked** (src/votes.stet, src/branch_minutes.stet and src/wordings.stet). That the form names the right entry, and sends its number only once it's ticked, is only tested.
+**No vote overrides one of the same day unasked** (src/votes.stet, src/branch_minutes.stet and src/wordings.stet). That the form asks when it should, names the right entry, and sends its number only once it's ticked, is only tested.
 - If a single vote, a motion to rescind, a variation's vote or minutes move their branch on a resolution, and it already had a standing, carried entry on that resolution for that day, they're saved only if the page sent the number of the last such entry.
 
 **Signatures are sent to the page as they were saved** (src/signatures.stet, src/resolutions.stet, src/meetings.stet and src/closures.stet). That the record lists every vote, with its true branch, day and numbers, is only tested.
@@ -88,7 +88,7 @@ These are tested, and a change that breaks one saves nothing, but they aren't pr
 - That a closed branch is marked, and is offered no paper, minutes, secretary or wording to qualify, and that a paper names the wording that its branch would leave short.
 - That minutes are accepted just when their lines would be one by one and they aren't a double entry, once any order is confirmed, that a refusal names the first line that fails, and that unsent minutes are kept. Random evenings are entered both ways, and compared.
 - That minutes and variations are asked about only when they have to be. Random votes are sent in every form, and compared with a plain model.
-- That nothing which was typed for one branch comes back in another's form. Each form's secretary is moved while it's open, being sent, canceled, reloaded or closed.
+- That nothing which was typed for one branch comes back in another's form. Each form's secretary is moved while it's open, being sent, canceled, reloaded or closed. If a page is lost with a single vote half typed, a notice quotes it once, even after a move, but it can't be sent from there.
 - That a title and its words reach every screen, form and refusal without the invisible characters that could change their order.
 - That a check code changes with the words, and the order of a paper.
 - The rest of each reply: titles, the letters in a tree, the names of proposers, those of signers in what an earlier release saved, which wordings are marked "On agenda", that the overview leaves nothing out, and which meeting is the latest.

@@ -1,4 +1,5 @@
 # Reviews
+Each says what the app did at the commit that it names. Of the bugs in these two, only the reason that shows nothing is still there. The forms now also ask before a mended typo moves a branch.
 
 ## January 8, 2027, at 58d156c
 The examples start from `prairie()` in src/season.tests. Today is March 1, a wording needs 3 branches, Rail A has Biggar and Kindersley, and Rail B has Melfort, Tisdale and Unity.
