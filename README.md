@@ -103,6 +103,10 @@ A general secretary is trusted. They can appoint themselves a branch's secretary
 
 The app can't know the order in which a meeting took its votes, so of one day's votes the last to be entered counts. It asks before one overrides another, and takes the secretary's word, which isn't recorded. It doesn't ask about a vote that moves nothing when it's entered, as when a later day's vote decides. If that one is then struck out, the earlier day's votes count in the order that they were entered. Nor does it find votes that are already out of order, or that were given the wrong day.
 
+A variation that's entered as a new resolution by mistake is a resolution of its own, so a branch can count toward both. Once it has a vote, even one that's struck out, it can't be withdrawn, and its words can't be entered under the right resolution. There's no limit on what one branch enters, and no other branch can remove it.
+
+A branch that's closed after the closing day, but before the meeting is over, can still cost a wording its place, and no other branch can make up the loss unless the closing day is moved. Branches are shown by their present names, even in an earlier year's record.
+
 Letters that only look alike stay different. So a Cyrillic "о" in place of a Latin "o" makes a second wording, or a second branch.
 
 A full stop that directly follows a letter or another full stop never begins a number, so that "No.5" is "No. 5". So "follows.5%" is still the same words as "follows. 5%", and "up to....5%" as "up to.... 5%", even if .5% was meant. Nor does a comma begin one, so ",5" is the same as ", 5". Write "0.5%" to be safe.
