@@ -81,6 +81,13 @@ test "nobody joins without the code that was mailed to their address" with scena
   })
 }
 
+test "a visitor's call to join is refused, with or without a code" with scenarios {
+  play(() => {
+    reply = post_join("ann", each(none, some("123456")))
+    expect reply.status() == 403 and reply.contains("You need an invitation to join.")
+  })
+}
+
 test "a member corrects their own name" with scenarios, test_tabs {
   play(() => {
     ann = joined("ann")

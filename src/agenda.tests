@@ -1,14 +1,15 @@
-// These start from the season that's described in season.tests.
+// These start from the seasons that are described in season.tests.
 import calls { Edit }
 import test_tabs { css }
 import server/scenarios { wait }
 import ../share/schedules { Schedule }
 import ../share/words { Words }
 import ./account { joined }
+import ./branches
 import ./coop { Office, Proposal, open_office, saying }
 import ./main { play }
 import ./meetings { day, march_schedule }
-import ./season { winter }
+import ./season { prairie, winter }
 
 with scenarios
 
@@ -92,6 +93,17 @@ test "a past agenda isn't changed by next year's number, branches or votes" {
     expect outlook.carry(season.rail[0], "2027-03-02") fails e
       and e.message.contains("Voting has closed")
     expect office.client.send(reading) == as_held and titles(office).is_empty()
+  })
+}
+
+test "a past agenda gives its branches their present names, in their new order" with test_tabs {
+  play(() => {
+    season = prairie()
+    wait(120h)
+    renaming = Server.branches.rename(season.unity.branch_id, Edit.of("Unity", "Adanac"))
+    _ = season.office.client.send(renaming)
+    expect season.biggar.client.open_tab("/agenda").texts(css(".carried-by"))
+      == ["Wording B, carried in these words by Adanac, Melfort and Tisdale."]
   })
 }
 

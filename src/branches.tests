@@ -57,6 +57,16 @@ test "nor because of a dash in place of a hyphen" {
   })
 }
 
+test "nor because of a ligature" {
+  play(() => {
+    office = signed_in("office")
+    _ = office.send(Server.branches.add("Cœur"))
+    expect office.send(Server.branches.add("COEUR")) fails e
+      and e.message == "There's already a branch called Cœur."
+    _ = office.send(Server.branches.add("Cour"))
+  })
+}
+
 test "a member reads the list of branches, and can't change it" with test_tabs {
   play(() => {
     id = signed_in("office").send(Server.branches.add("Biggar"))

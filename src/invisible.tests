@@ -162,3 +162,14 @@ test "words that were saved with hidden marks can be edited" {
       == Words { title: "Rail", text: "Buy Cars\nat $19." }
   })
 }
+
+test "an edit may start from the words as they were saved, but not from any others" {
+  play(() => {
+    biggar = prairie().biggar
+    a = biggar.propose(Words { title: "Pay", text: "Pay $\u{202e}19\u{202c}." })
+    (other, typed) = (Words { ..a.words, text: "Pay $18." }, Words { ..a.words, text: "Pay $20." })
+    expect biggar.client.send(Server.wordings.correct(a.id, Edit.of(other, typed))) fails e
+      and e.code == "changed_elsewhere"
+    expect biggar.client.send(Server.wordings.correct(a.id, Edit.of(a.words, typed))) == typed
+  })
+}

@@ -1,7 +1,7 @@
 // What becomes of unsent typing when its secretary is moved to another branch. These start from the
 // smaller season that's described in season.tests.
 import test_tabs { BrowserTab, css }
-import server/scenarios { wait }
+import server/scenarios { becomes_true, wait }
 import ./branch_minutes { type_line }
 import ./closures { appoint, close_branch }
 import ./coop { Secretary }
@@ -76,6 +76,22 @@ test "an unsent resolution comes back only for the branch that it was typed for"
     expect fees.entries.map(
       it => "{it.branch} {it.vote.held_on} {it.vote.in_favour}–{it.vote.against}"
     ) == ["Unity 2027-02-20 9–2"]
+  })
+}
+
+test "a form for a single vote closes and says why, and is empty when it's opened again" {
+  play(() => {
+    season = prairie()
+    tab = season.unity.client.open_tab(season.dryers.address)
+    tab.click("Record our vote")
+    type_minutes(tab, "2027-02-20", 9, 2)
+    appoint(season.office, "unity", season.biggar.branch_id)
+    why = "You're now the secretary of another branch, so the form has been closed."
+    expect becomes_true(15s, () => tab.is_visible(why) and not tab.is_visible("Record the vote"))
+
+    tab.click("Record our vote")
+    expect ["Day of your meeting", "In favour", "Against"].all(it => tab.value(it) == "")
+    expect season.office.counts(season.dryers) == [2]
   })
 }
 

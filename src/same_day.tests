@@ -114,6 +114,22 @@ test "a defeat, another day's vote, and minutes that end where they began aren't
   })
 }
 
+test "nor is a vote that a later day's outranks, though it counts if that one is struck out" {
+  play(() => {
+    season = prairie()
+    (office, rosetown, b) = (season.office, season.rosetown, season.rail_b)
+    for held_on in ["2027-02-20", "2027-02-25"] { rosetown.carry(b, held_on) }
+    tab = open_vote(rosetown, season.rail_a)
+    type_minutes(tab, "2027-02-20", 10, 2)
+    expect questions(tab).is_empty()
+    tab.click("Record the vote")
+    expect office.counts(b) == [2, 4]
+
+    rosetown.client.send(Server.votes.strike_out(10, "We had no quorum"))
+    expect office.counts(b) == [3, 3]
+  })
+}
+
 test "minutes are asked about on each resolution, naming a motion to rescind if that was last" {
   play(() => {
     season = prairie()

@@ -3,11 +3,13 @@ import test_tabs { BrowserTab, css }
 import server/scenarios { wait }
 import ../share/words { check_code }
 import ./account { joined }
+import ./branch_minutes { open_minutes, type_line }
 import ./coop { Proposal, Secretary, minutes_of, open_office, saying }
 import ./main { play }
+import ./moved_secretary { type_wording }
 import ./overview
 import ./people { Duties, id_of }
-import ./season { winter }
+import ./season { prairie, winter }
 import ./wordings { Submission }
 
 with scenarios
@@ -201,6 +203,43 @@ test "a secretary is told what a vote will do, and then it does that" with test_
     tab.click("Record our vote")
     type_minutes(tab, "2027-02-21", 9, 0)
     expect tab.texts(css(".consequence")) == ["Carried again. Your branch still counts toward A."]
+  })
+}
+
+test "no screen says that a wording will fall short, if it can spare the branch" with test_tabs {
+  play(() => {
+    season = prairie()
+    season.rosetown.carry(season.rail_b, "2027-02-20")
+    tab = season.unity.client.open_tab("/")
+    expect tab.texts(css(".within-reach small"))[0]
+      == "The original. Adopting it would mean leaving B."
+
+    tab.visit(season.rail_a.address)
+    tab.click("Record our vote")
+    type_minutes(tab, "2027-02-20", 9, 2)
+    expect tab.texts(css(".consequence"))
+      == ["Carried. Your branch will count toward these words, which qualifies them. It leaves B."]
+
+    minutes = open_minutes(season.unity)
+    type_line(minutes, 1, "Rail, A", 9, 2)
+    expect minutes.texts(css(".forecast li")) == [
+      "Unity will count toward wording A of “Rail”.",
+      "Wording A of “Rail” will become qualified.",
+    ]
+  })
+}
+
+test "a variation's vote that's entered late is said to move nothing, and doesn't" with test_tabs {
+  play(() => {
+    season = prairie()
+    tab = season.unity.client.open_tab(season.rail_b.address)
+    tab.click("Make a variation")
+    type_wording(tab, "Leases cars", "That we lease cars.")
+    tab.type("Day of your meeting", "2027-01-19")
+    expect tab.texts(css(".consequence"))
+      == ["Carried, but a later vote replaces it. Your branch still counts toward B."]
+    tab.click("Add the variation")
+    expect season.office.counts(season.rail_a) == [2, 3, 0]
   })
 }
 
