@@ -44,6 +44,6 @@ pub fn today(now: Moment) -> time.Date {
 }
 
 // For the server's messages. A page has `locale.date`.
-pub fn spelled_out(day: time.Date) -> Text { zone.format("%B %-d, %Y", day.start_of_day()) }
+pub fn long_date(day: time.Date) -> Text { zone.format("%B %-d, %Y", day.start_of_day()) }
 
-expect time.Date.of(2027, 3, 3).map(spelled_out) == "March 3, 2027"
+expect time.Date.of(2027, 3, 3).map(long_date) == "March 3, 2027"

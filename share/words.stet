@@ -6,13 +6,13 @@ import unicode
 pub type Title = Text
   where not tidied(it).is_empty() and it.char_count() <= 80, "Enter up to 80 characters."
 
-pub type MotionText = Text
+pub type WordingText = Text
   where not tidied(it).is_empty() and it.char_count() <= 6_000,
     "Enter the wording, in up to 6,000 characters."
 
 // An original's title names its resolution, and a variation's says what it changes. Only the text
 // is voted on.
-pub data Words { title: Title, text: MotionText }
+pub data Words { title: Title, text: WordingText }
 
 // This changes with any edit at all, and nobody can find two edits that share one.
 pub fn Words.fingerprint(self) -> Text { codec.hex(sha256.sha256("{@title.size} {@title}{@text}")) }
@@ -24,7 +24,7 @@ pub fn Words.shown_title(self) -> Text { visible(@title) }
 pub fn Words.shown(self) -> Words {
   Words {
     title: Title.of(@shown_title()) else @title,
-    text: MotionText.of(visible(@text)) else @text,
+    text: WordingText.of(visible(@text)) else @text,
   }
 }
 

@@ -60,7 +60,7 @@ hgroup p, p.alert, p.empty { max-width: none }
   background: var(--foreground); color: var(--background); font-size: 0.72rem; line-height: 1.1rem;
 }
 
-/* A motion is set as it would be in the minutes. */
+/* A wording is set as it would be in the minutes. */
 .motion { font: 1.15rem/1.6 var(--font-heading); overflow-wrap: anywhere }
 .motion p { margin: 0 }
 .motion p + p { margin-top: 0.75em }
@@ -92,8 +92,8 @@ dialog.roomy { width: min(40rem, 100vw - 2rem); max-width: none }
   background: var(--muted);
 }
 .quoted .motion { font-size: 1.05rem; line-height: 1.45 }
-.minutes { display: grid; grid-template-columns: minmax(9rem, 2fr) 1fr 1fr; gap: 0.75rem }
-.minutes input { width: 100%; min-width: 0 }
+.show-of-hands { display: grid; grid-template-columns: minmax(9rem, 2fr) 1fr 1fr; gap: 0.75rem }
+.show-of-hands input { width: 100%; min-width: 0 }
 
 .sign-in { width: 100%; max-width: 24rem; margin-inline: auto }
 .signed-out { visibility: hidden }

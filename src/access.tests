@@ -6,7 +6,7 @@ import ./account { joined, mailed_code, signed_in }
 import ./agenda
 import ./branch_minutes { adopt, minute, rescind }
 import ./closures { close_branch, reopen_branch }
-import ./coop { Office, Proposal, Secretary, minutes_of, open_office, saying }
+import ./coop { Office, Proposal, Secretary, hands_on, open_office, saying }
 import ./main { play }
 import ./meetings { march_schedule }
 import ./people { Duties, invited }
@@ -67,7 +67,7 @@ fn set_up_branch(name: Str) -> Customer {
 // The test can't make up these calls by itself, but copies them once they've worked.
 fn do_some_business(office: Office, secretary: Secretary, name: Str) {
   original = secretary.propose(saying("Buy {name} cars"))
-  variation = Submission { words: saying("Lease {name} cars"), minutes: minutes_of("2027-02-10") }
+  variation = Submission { words: saying("Lease {name} cars"), minutes: hands_on("2027-02-10") }
   varied =
     secretary.client.send(Server.wordings.vary(original.seen(), secretary.branch(), variation))
   office.client.send(Server.agenda.place(varied.wording_id))

@@ -5,10 +5,10 @@ import server/backend { Tx, User }
 import ../share/tally { Purpose, Vote }
 import ./access
 import ./state { State }
-import ./votes { Hands, Minutes, Remark }
+import ./votes { Hands, ShowOfHands, Remark }
 
 // `id` only tells a form's rows apart. `fingerprint` is that of the words that the secretary read,
-// which is sent in their place since 200 motions could run to megabytes.
+// which is sent in their place since 200 wordings could run to megabytes.
 pub data Line {
   key id: Int,
   wording_id: Text,
@@ -130,7 +130,7 @@ spec fn is_in_order(before: State, after: State, day: time.Date) -> Bool {
       after.entries.row(number) is not none
     } else if after.entries.row(number) is some(entry) {
       (every other: Int { before.entries.row(other) is none or other < number })
-        and entry.minutes.held_on == day
+        and entry.hands.held_on == day
         and (entry.purpose is :adopt
           or after.counted_before(entry.branch_id, entry.wording_id, day, number))
     }
@@ -146,11 +146,11 @@ spec fn is_saved_at(
   line: Line,
 ) -> Bool {
   entry = db.entries.row(number) else return false
-  Minutes { in_favour, against, note, .. } = entry.minutes
+  ShowOfHands { in_favour, against, note, .. } = entry.hands
   entry.branch_id == branch_id
     and entry.wording_id == line.wording_id
     and entry.purpose == line.purpose
-    and entry.minutes.held_on == held_on
+    and entry.hands.held_on == held_on
     and (in_favour, against, note) == (line.in_favour, line.against, line.note)
     and db.wordings.row(line.wording_id)?.words.fingerprint() == line.fingerprint
 }
@@ -181,8 +181,8 @@ fn enter_line(
   if wording.words.fingerprint() != line.fingerprint { fail calls.invalid(votes.edited_since_read) }
 
   if in_favour + against == 0 { fail calls.invalid("At least one member has to have voted.") }
-  minutes = Minutes { held_on, in_favour, against, note }
-  votes.enter(edit db, tx, branch_id, wording_id, minutes, purpose)
+  hands = ShowOfHands { held_on, in_favour, against, note }
+  votes.enter(edit db, tx, branch_id, wording_id, hands, purpose)
 }
 
 // A line may fail only because the minutes are in the record already, so that's mentioned too.

@@ -3,7 +3,7 @@ import calls { Edit, ExportCall }
 import test_tabs { BrowserTab, css, in_row }
 import server/scenarios { kill, start, wait }
 import ./account { joined }
-import ./coop { Proposal, Secretary, minutes_of, open_office, saying }
+import ./coop { Proposal, Secretary, hands_on, open_office, saying }
 import ./main { play }
 import ./meetings { day }
 import ./people { invited }
@@ -232,8 +232,8 @@ test "minutes leave the same record as their lines one by one, or name the first
 
 fn enter_alone(secretary: Secretary, proposals: [Proposal], drawn: Drawn) -> Bool {
   Line { purpose, in_favour, against, .. } = as_line(proposals, drawn)
-  (seen, minutes) = (proposals[drawn.wording].seen(), minutes_of("2027-02-20", in_favour, against))
-  recording = Server.votes.record(seen, secretary.branch(), minutes, purpose, after_all)
+  (seen, hands) = (proposals[drawn.wording].seen(), hands_on("2027-02-20", in_favour, against))
+  recording = Server.votes.record(seen, secretary.branch(), hands, purpose, after_all)
   secretary.client.post_call(recording).status() == 200
 }
 

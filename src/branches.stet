@@ -77,7 +77,7 @@ fn Listing.new(db: State, branch: Branch) -> Listing {
     branch,
     status: Status(db, branch.id),
     secretaries: secretary_ids.map(id => account.name_of(db, id)).join(", "),
-    last_voted: entries.filter(it => it.strike is none).map(it => it.minutes.held_on).max(),
+    last_voted: entries.filter(it => it.strike is none).map(it => it.hands.held_on).max(),
     is_in_use: db.has_record(branch.id) or db.has_secretary(branch.id),
   }
 }

@@ -100,7 +100,7 @@ export mutation close(
 ) {
   spec was = old db
   claim if succeeds {
-    has_line(was, db, seen.value.branch_id, true, reason, tx.now)
+    is_status_changed(was, db, seen.value.branch_id, true, reason, tx.now)
   }
 
   claim if succeeds {
@@ -140,7 +140,7 @@ export mutation close(
     db.secretaries.remove(user_id)
   }
 
-  add_line(edit db, tx, branch_id, reason, is_closing: true)
+  add_status_change(edit db, tx, branch_id, reason, is_closing: true)
   spec number = was.next_status_number()
   prove every id: Text {
     rests_on(was, id, branch_id, tx.now)
@@ -157,11 +157,11 @@ proof fn closing_sinks(
   line: state.StatusChange,
   id: Str,
 ) {
-  require after.has_gained_line(before, number, line) and line.is_closing
+  require after.has_gained_status_change(before, number, line) and line.is_closing
   claim rests_on(before, id, line.branch_id, line.signed.at)
     == (before.has_enough_branches(id) and not after.has_enough_branches(id))
 
-  state.line_changes_backers(before, after, number, line, id)
+  state.backers_after_status_change(before, after, number, line, id)
   state.no_support_is_borrowed(before, id, id)
   one_is_left_out(before.backers(id), line.branch_id)
 }
@@ -173,8 +173,8 @@ proof fn one_is_left_out(ids: [Text], left_out: Text) {
   if ids.size > 0 { one_is_left_out(ids[1..], left_out) }
 }
 
-// Whether this line has been added, and no vote, wording or meeting has changed.
-spec fn has_line(
+// Whether this closing or reopening has been added, and no vote, wording or meeting has changed.
+spec fn is_status_changed(
   before: State,
   after: State,
   branch_id: Str,
@@ -184,7 +184,7 @@ spec fn has_line(
 ) -> Bool {
   any number: Int {
     after.status_changes.row(number) is some(line)
-      and after.has_gained_line(before, number, line)
+      and after.has_gained_status_change(before, number, line)
       and line.branch_id == branch_id
       and line.is_closing == is_closing
       and line.reason == reason
@@ -200,7 +200,7 @@ export mutation reopen(
   reason: Reason,
 ) {
   claim if succeeds {
-    has_line(old db, db, seen.value.branch_id, false, reason, tx.now)
+    is_status_changed(old db, db, seen.value.branch_id, false, reason, tx.now)
   }
 
   claim identical(db.secretaries, old db.secretaries)
@@ -209,10 +209,10 @@ export mutation reopen(
   name = access.branch_to_manage(db, staff, branch_id).name
   if not db.is_closed(branch_id) { fail calls.invalid("{name} is already open.") }
   seen.check_unchanged(Status(db, branch_id))
-  add_line(edit db, tx, branch_id, reason, is_closing: false)
+  add_status_change(edit db, tx, branch_id, reason, is_closing: false)
 }
 
-fn add_line(edit db: State, tx: Tx, branch_id: Str, reason: Reason, is_closing: Bool) {
+fn add_status_change(edit db: State, tx: Tx, branch_id: Str, reason: Reason, is_closing: Bool) {
   line = state.StatusChange { branch_id, is_closing, reason, signed: access.signature(db, tx) }
   db.status_changes.insert(db.next_status_number(), line)
 }

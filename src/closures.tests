@@ -47,7 +47,7 @@ pub fn reopen_branch(office: Office, branch_id: Str) {
   office.client.send(reopening(office, branch_id))
 }
 
-pub fn lines_of(office: Office, branch_id: Str) -> List<Text> {
+pub fn status_history(office: Office, branch_id: Str) -> List<Text> {
   office.client.send(Server.closures.history(branch_id)).map(it => {
     "{if it.is_closing { "closed" } else { "reopened" }} {it.signed.day} {it.signed.name}: {it.reason}"
   })
@@ -66,11 +66,11 @@ test "each closing and reopening has a line, which keeps its signer's name at th
     reopen_branch(office, unity)
     kill()
     start([])
-    expect lines_of(office, unity) == [
+    expect status_history(office, unity) == [
       "closed 2027-03-01 Head Office: The elevator has shut",
       "reopened 2027-03-01 Gail: Closed in error",
     ]
-    expect lines_of(office, season.biggar.branch_id).is_empty()
+    expect status_history(office, season.biggar.branch_id).is_empty()
   })
 }
 
@@ -152,10 +152,10 @@ test "it takes a general secretary, a reason of up to 200 characters, and a real
           and e.message.contains("Say why")
       }
 
-      expect lines_of(office, rosetown).size == done
+      expect status_history(office, rosetown).size == done
       office.client.send(call)
       expect office.client.send(call) fails e and e.message.starts_with("Rosetown is already")
-      expect lines_of(office, rosetown).size == done + 1 and season.counts() == [2, 3, 2]
+      expect status_history(office, rosetown).size == done + 1 and season.counts() == [2, 3, 2]
     }
   })
 }
@@ -171,7 +171,7 @@ test "a closing or a reopening that arrives late doesn't undo a newer one" {
     expect office.client.post_call(late_closing).contains("changed_elsewhere")
     close_branch(office, rosetown)
     expect office.client.post_call(late_reopening).contains("changed_elsewhere")
-    expect lines_of(office, rosetown).size == 3
+    expect status_history(office, rosetown).size == 3
   })
 }
 
@@ -184,7 +184,7 @@ test "a closed branch keeps its name, and is renamed or removed as an open one i
       and e.message == "There's already a branch called Rosetown."
 
     _ = office.client.send(Server.branches.rename(unity, Edit.of("Unity", "Old Unity")))
-    expect status_of(office, unity).is_closed and lines_of(office, unity).size == 1
+    expect status_of(office, unity).is_closed and status_history(office, unity).size == 1
     voted = Seen.of(branches.Branch { id: unity, name: "Old Unity" })
     expect office.client.send(Server.branches.remove(voted)) fails e
       and e.message.contains("on record")
@@ -197,7 +197,7 @@ test "a closed branch keeps its name, and is renamed or removed as an open one i
 
     expect office.client.send(late) fails e and e.kind is :not_found
     added = office.client.send(Server.branches.add("Rosetown"))
-    expect not status_of(office, added).is_closed and lines_of(office, added).is_empty()
+    expect not status_of(office, added).is_closed and status_history(office, added).is_empty()
   })
 }
 
@@ -415,7 +415,7 @@ test "the general secretary closes a branch from the list, and reopens it" with 
     tab.type("Reason", "Closed in error")
     tab.click("Reopen the branch")
     expect season.counts() == [2, 3, 2] and not tab.is_visible("Closed")
-    expect lines_of(season.office, season.unity.branch_id) == [
+    expect status_history(season.office, season.unity.branch_id) == [
       "closed 2027-03-01 Head Office: The elevator has shut",
       "reopened 2027-03-01 Head Office: Closed in error",
     ]
@@ -470,7 +470,7 @@ test "a form for closing doesn't reopen a branch that someone else has closed" w
     wait(15s)
     for _ in 0..2 { tab.click("Close the branch") }
     expect tab.has_text(css("dialog"), "Rosetown is already closed.")
-    expect lines_of(season.office, season.rosetown.branch_id).size == 1
+    expect status_history(season.office, season.rosetown.branch_id).size == 1
   })
 }
 

@@ -8,8 +8,8 @@ import ./branches
 import ./meetings { day, march_schedule }
 import ./people { invited }
 import ./resolutions { Resolution }
-import ./votes { Minutes }
-import ./wordings { Added, Motion, Submission }
+import ./votes { ShowOfHands }
+import ./wordings { Added, WordingVersion, Submission }
 
 pub data Office { client: TestClient, meeting_id: Text }
 pub data Secretary { client: TestClient, branch_id: Text, branch_name: Text, meeting_id: Text }
@@ -81,41 +81,43 @@ pub fn Proposal.new(added: Added, proposed: Words) -> Proposal {
   Proposal { resolution_id: added.resolution_id, id: added.wording_id, words: proposed, address }
 }
 
-pub fn Proposal.seen(self) -> Seen<Motion> { Seen.of(Motion { id: @id, words: @words }) }
+pub fn Proposal.seen(self) -> Seen<WordingVersion> {
+  Seen.of(WordingVersion { id: @id, words: @words })
+}
 
-pub fn minutes_of(held_on: Str, in_favour: Int = 12, against: Int = 3) -> Minutes {
-  Minutes { held_on: day(held_on), in_favour, against, note: "" }
+pub fn hands_on(held_on: Str, in_favour: Int = 12, against: Int = 3) -> ShowOfHands {
+  ShowOfHands { held_on: day(held_on), in_favour, against, note: "" }
 }
 
 // `after` has any entries that the vote is confirmed to have been taken after.
 pub fn Secretary.recording(
   self,
   proposal: Proposal,
-  minutes: Minutes,
+  hands: ShowOfHands,
   after: [Int] = [],
 ) -> ExportCall<()> {
-  Server.votes.record(proposal.seen(), @branch(), minutes, :adopt, after)
+  Server.votes.record(proposal.seen(), @branch(), hands, :adopt, after)
 }
 
 pub fn Secretary.carry(self, proposal: Proposal, held_on: Str, after: [Int] = []) {
-  @client.send(@recording(proposal, minutes_of(held_on), after))
+  @client.send(@recording(proposal, hands_on(held_on), after))
 }
 
 pub fn Secretary.defeat(self, proposal: Proposal, held_on: Str) {
-  @client.send(@recording(proposal, minutes_of(held_on, in_favour: 4, against: 9)))
+  @client.send(@recording(proposal, hands_on(held_on, in_favour: 4, against: 9)))
 }
 
 pub fn Secretary.rescinding(
   self,
   proposal: Proposal,
-  minutes: Minutes,
+  hands: ShowOfHands,
   after: [Int] = [],
 ) -> ExportCall<()> {
-  Server.votes.record(proposal.seen(), @branch(), minutes, :rescind, after)
+  Server.votes.record(proposal.seen(), @branch(), hands, :rescind, after)
 }
 
 pub fn Secretary.rescind(self, proposal: Proposal, held_on: Str) {
-  @client.send(@rescinding(proposal, minutes_of(held_on, in_favour: 9, against: 4)))
+  @client.send(@rescinding(proposal, hands_on(held_on, in_favour: 9, against: 4)))
 }
 
 // How many branches count toward each of the resolution's wordings.

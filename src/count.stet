@@ -6,7 +6,7 @@ part of state
 spec fn State.is_carrying(self, entry: Entry, branch_id: Str, resolution_id: Str) -> Bool {
   entry.branch_id == branch_id
     and entry.purpose is :adopt
-    and entry.minutes.in_favour > entry.minutes.against
+    and entry.hands.in_favour > entry.hands.against
     and entry.strike is none
     and @wordings.row(entry.wording_id)?.resolution_id == resolution_id
 }
@@ -15,7 +15,7 @@ spec fn State.is_carrying(self, entry: Entry, branch_id: Str, resolution_id: Str
 spec fn is_rescinding(entry: Entry, branch_id: Str, wording_id: Str) -> Bool {
   entry.branch_id == branch_id
     and entry.purpose is :rescind
-    and entry.minutes.in_favour > entry.minutes.against
+    and entry.hands.in_favour > entry.hands.against
     and entry.strike is none
     and entry.wording_id == wording_id
 }
@@ -25,7 +25,7 @@ spec fn State.is_since_rescinded(self, number: Int) -> Bool {
   any other_number: Int {
     @entries.row(other_number) is some(other)
       and is_rescinding(other, entry.branch_id, entry.wording_id)
-      and (other.minutes.held_on, other_number) > (entry.minutes.held_on, number)
+      and (other.hands.held_on, other_number) > (entry.hands.held_on, number)
   }
 }
 
@@ -33,7 +33,7 @@ spec fn State.is_latest_carrying(self, number: Int, branch_id: Str, resolution_i
   entry = @entries.row(number) else return false
   @is_carrying(entry, branch_id, resolution_id) and every other_number: Int {
     if @entries.row(other_number) is some(other) and @is_carrying(other, branch_id, resolution_id) {
-      (other.minutes.held_on, other_number) <= (entry.minutes.held_on, number)
+      (other.hands.held_on, other_number) <= (entry.hands.held_on, number)
     }
   }
 }
@@ -73,11 +73,11 @@ pub spec fn State.counted_before(
     @entries.row(carried) is some(entry)
       and entry.wording_id == wording_id
       and @is_carrying(entry, branch_id, wording.resolution_id)
-      and (entry.minutes.held_on, carried) < (day, number)
+      and (entry.hands.held_on, carried) < (day, number)
       and every between: Int {
         if @entries.row(between) is some(other)
-            and (entry.minutes.held_on, carried) < (other.minutes.held_on, between)
-            and (other.minutes.held_on, between) < (day, number) {
+            and (entry.hands.held_on, carried) < (other.hands.held_on, between)
+            and (other.hands.held_on, between) < (day, number) {
           not @is_carrying(other, branch_id, wording.resolution_id)
             and not is_rescinding(other, branch_id, wording_id)
         }
@@ -94,7 +94,7 @@ pub spec fn State.was_carried_on(
   day: time.Date,
 ) -> Bool {
   entry = @entries.row(number) else return false
-  entry.minutes.held_on == day
+  entry.hands.held_on == day
     and @is_entry_on(number, resolution_id)
     and (@is_carrying(entry, branch_id, resolution_id)
       or is_rescinding(entry, branch_id, entry.wording_id))
@@ -164,7 +164,7 @@ pub proof fn no_support_is_borrowed(db: State, one: Str, other: Str) {
         and entry.branch_id == id
         and entry.wording_id == one
         and entry.purpose is :adopt
-        and entry.minutes.in_favour > entry.minutes.against
+        and entry.hands.in_favour > entry.hands.against
         and entry.strike is none
     }
   }
@@ -185,9 +185,9 @@ pub proof fn rescinded_words_lose_the_branch(db: State, number: Int, motion: Ent
       db.entries.row(later) is some(entry)
         and (entry.branch_id, entry.wording_id) == (motion.branch_id, motion.wording_id)
         and entry.purpose is :adopt
-        and entry.minutes.in_favour > entry.minutes.against
+        and entry.hands.in_favour > entry.hands.against
         and entry.strike is none
-        and (entry.minutes.held_on, later) > (motion.minutes.held_on, number)
+        and (entry.hands.held_on, later) > (motion.hands.held_on, number)
     }
   }
 }
@@ -214,8 +214,13 @@ pub proof fn rescinding_gives_no_support(
   }
 }
 
-// Whether the lines have gained this one, last, and nothing has changed but those and appointments.
-pub spec fn State.has_gained_line(self, before: State, number: Int, line: StatusChange) -> Bool {
+// Whether this closing or reopening was added last, and nothing else changed but appointments.
+pub spec fn State.has_gained_status_change(
+  self,
+  before: State,
+  number: Int,
+  line: StatusChange,
+) -> Bool {
   identical(self, State { ..before, status_changes: @status_changes, secretaries: @secretaries })
     and @status_changes.differs_only_at(before.status_changes, number)
     and @status_changes.row(number) == line
@@ -224,14 +229,14 @@ pub spec fn State.has_gained_line(self, before: State, number: Int, line: Status
 
 // A closing takes just its own branch from a wording, and gives it none. Neither that nor a
 // reopening reaches back to a meeting that has been held.
-pub proof fn line_changes_backers(
+pub proof fn backers_after_status_change(
   before: State,
   after: State,
   number: Int,
   line: StatusChange,
   id: Str,
 ) {
-  require after.has_gained_line(before, number, line)
+  require after.has_gained_status_change(before, number, line)
   claim if before.meeting_day(id) is some(day) and day < today(line.signed.at) {
     after.backers(id) == before.backers(id)
   } else if line.is_closing {
@@ -398,7 +403,7 @@ proof fn State.backs_just(self, branch_id: Str, resolution_id: Str, id: Str) {
 }
 
 spec fn is_copy_of(vote: Vote, entry: Entry) -> Bool {
-  Minutes { held_on, in_favour, against, .. } = entry.minutes
+  ShowOfHands { held_on, in_favour, against, .. } = entry.hands
   vote.branch_id == entry.branch_id
     and vote.wording_id == entry.wording_id
     and vote.held_on == held_on

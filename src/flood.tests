@@ -8,7 +8,7 @@ import ./agenda
 import ./branch_minutes { BranchMinutes, Line }
 import ./branches
 import ./closures
-import ./coop { minutes_of, saying }
+import ./coop { hands_on, saying }
 import ./meetings { day, march_schedule }
 import ./overview
 import ./papers
@@ -48,8 +48,8 @@ fn add_wording(edit db: State, resolution_id: Str) -> Text {
 }
 
 fn carry(edit db: State, wording_id: Str, branch_id: Str = "0") {
-  (minutes, recorded) = (minutes_of("2027-02-10"), Signature { user_id: "mo", at: now })
-  db.entries.insert(db.next_entry_number(), Entry { branch_id, wording_id, minutes, recorded })
+  (hands, recorded) = (hands_on("2027-02-10"), Signature { user_id: "mo", at: now })
+  db.entries.insert(db.next_entry_number(), Entry { branch_id, wording_id, hands, recorded })
 }
 
 fn rescind_last(edit db: State) {

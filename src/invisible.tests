@@ -158,7 +158,7 @@ test "words that were saved with hidden marks can be edited" {
     tab = biggar.client.open_tab("/resolutions/{a.resolution_id}/A/edit")
     tab.type("Title", "Rail")
     tab.click("Save")
-    expect office.resolution(a).wordings[0].motion.words
+    expect office.resolution(a).wordings[0].version.words
       == Words { title: "Rail", text: "Buy Cars\nat $19." }
   })
 }

@@ -40,20 +40,21 @@ pub fn State.status_changes_of(self, branch_id: Str) -> List<(Int, StatusChange)
   @status_changes.all_with_key(it => it.branch, branch_id).to_list()
 }
 
-// Whether this is one of the branch's lines, from `last_day` or earlier if there is one.
-spec fn State.is_line_of(self, number: Int, branch_id: Str, last_day: time.Date?) -> Bool {
+// Whether this is one of the branch's closings or reopenings, from `last_day` or earlier if there
+// is one.
+spec fn State.is_status_change_of(self, number: Int, branch_id: Str, last_day: time.Date?) -> Bool {
   @status_changes.row(number) is some(line)
     and line.branch_id == branch_id
     and (last_day is not some(day) or today(line.signed.at) <= day)
 }
 
-// Whether the last of those lines is a closing.
+// Whether the last of those is a closing.
 pub spec fn State.ends_closed(self, branch_id: Str, last_day: time.Date?) -> Bool {
   any number: Int {
-    @is_line_of(number, branch_id, last_day)
+    @is_status_change_of(number, branch_id, last_day)
       and @status_changes.row(number)?.is_closing == true
       and every later: Int {
-        later <= number or not @is_line_of(later, branch_id, last_day)
+        later <= number or not @is_status_change_of(later, branch_id, last_day)
       }
   }
 }
@@ -153,7 +154,7 @@ pub fn State.is_voted_on(self, wording_id: Str) -> Bool {
 pub fn State.resolutions_taken_on(self, branch_id: Str, day: time.Date) -> List<Text> {
   claim every number: Int {
     if @entries.row(number) is some(entry)
-        and (entry.branch_id, entry.minutes.held_on) == (branch_id, day)
+        and (entry.branch_id, entry.hands.held_on) == (branch_id, day)
         and @wordings.row(entry.wording_id) is some(wording) {
       result.has(wording.resolution_id)
     }
@@ -162,7 +163,7 @@ pub fn State.resolutions_taken_on(self, branch_id: Str, day: time.Date) -> List<
   @entries
     .all_with_key(it => it.branch, branch_id)
     .to_list()
-    .filter(row => row.1.minutes.held_on == day)
+    .filter(row => row.1.hands.held_on == day)
     .filter_map(row => @wordings.get(row.1.wording_id)?.resolution_id)
 }
 
@@ -170,7 +171,7 @@ pub fn State.resolutions_taken_on(self, branch_id: Str, day: time.Date) -> List<
 spec fn State.standing_day(self, number: Int, meeting_id: Str) -> time.Date? {
   entry = try @entries.row(number)
   if entry.strike is none and @wordings.row(entry.wording_id)?.meeting_id == meeting_id {
-    entry.minutes.held_on
+    entry.hands.held_on
   } else {
     none
   }
@@ -183,9 +184,9 @@ spec fn State.is_in_season(self, number: Int) -> Bool {
   if entry.strike is not none { return true }
   wording = @wordings.row(entry.wording_id) else return false
   meeting = @meetings.row(wording.meeting_id) else return false
-  entry.minutes.held_on <= meeting.schedule.closes_on and every id: Text {
+  entry.hands.held_on <= meeting.schedule.closes_on and every id: Text {
     if id < wording.meeting_id and @meetings.row(id) is some(earlier) {
-      earlier.schedule.closes_on < entry.minutes.held_on
+      earlier.schedule.closes_on < entry.hands.held_on
     }
   }
 }
@@ -201,7 +202,7 @@ pub fn State.last_vote_day(self, meeting_id: Str) -> time.Date? {
   @entries.all()
     .values()
     .filter(it => it.strike is none and @wordings.get(it.wording_id)?.meeting_id == meeting_id)
-    .map(it => it.minutes.held_on)
+    .map(it => it.hands.held_on)
     .max()
 }
 
@@ -228,7 +229,7 @@ pub fn State.next_entry_number(self) -> Int {
   (@entries.all().reversed().limit(1).keys().first() else 0) + 1
 }
 
-pub fn State.next_change_number(self) -> Int {
+pub fn State.next_terms_number(self) -> Int {
   claim every number: Int { @terms_changes.row(number) is none or number < result }
 
   (@terms_changes.all().reversed().limit(1).keys().first() else 0) + 1

@@ -2,7 +2,7 @@
 import calls { Edit }
 import time
 import server/backend { Now, Staff, Tx, User }
-import ../share/schedules { Schedule, Phase, Terms, spelled_out, today }
+import ../share/schedules { Schedule, Phase, Terms, long_date, today }
 import ./access
 import ./signatures { Signature }
 import ./state { Meeting, State }
@@ -78,7 +78,7 @@ export mutation change(
   (was, now) = (saved.terms(), schedule.terms())
   if now != was {
     line = state.TermsChange { meeting_id: id, was, now, signed: access.signature(db, tx) }
-    db.terms_changes.insert(db.next_change_number(), line)
+    db.terms_changes.insert(db.next_terms_number(), line)
   }
 
   db.meetings.put(id, Meeting { schedule })
@@ -93,7 +93,7 @@ fn check_closing_day(db: State, id: Text, closes_on: time.Date) {
 
   if db.last_vote_day(id) is some(day) and closes_on < day {
     fail calls.invalid(
-      "A branch voted on {spelled_out(day)}, so voting can't close before that day.",
+      "A branch voted on {long_date(day)}, so voting can't close before that day.",
       field: "closes_on",
     )
   }

@@ -6,7 +6,7 @@ import ../share/tally { Purpose }
 import ./agenda
 import ./branch_minutes { adopt, minuting, rescind }
 import ./closures { appoint, close_branch, reopen_branch }
-import ./coop { Office, Proposal, Secretary, minutes_of, open_office, saying }
+import ./coop { Office, Proposal, Secretary, hands_on, open_office, saying }
 import ./main { play }
 import ./overview
 import ./votes
@@ -123,14 +123,14 @@ test "the server counts as a clerk would" with scenarios {
           line = Line { ..line, branch: earlier.branch, wording: earlier.wording }
         }
 
-        minutes = minutes_of("2027-02-0{line.day}", in_favour: step + 1 + margin, against: step + 1)
+        hands = hands_on("2027-02-0{line.day}", in_favour: step + 1 + margin, against: step + 1)
         (secretary, proposal) = (secretaries[line.branch], proposals[line.wording])
         asked = clerks_questions(lines, proposals, [line])
         reply = secretary.client.post_call(
           if line.is_rescinding {
-            secretary.rescinding(proposal, minutes, after: asked)
+            secretary.rescinding(proposal, hands, after: asked)
           } else {
-            secretary.recording(proposal, minutes, after: asked)
+            secretary.recording(proposal, hands, after: asked)
           }
         )
 
@@ -255,16 +255,16 @@ fn Sheet.send(self, secretary: Secretary, proposals: [Proposal], after: [Int]) -
   first = @typed[0]
   (held_on, named, (in_favour, against)) =
     ("2027-02-0{first.day}", proposals[first.wording], @hands(0))
-  (seen, minutes) = (named.seen(), minutes_of(held_on, in_favour, against))
+  (seen, hands) = (named.seen(), hands_on(held_on, in_favour, against))
   match @way {
     :single => {
       purpose = if first.is_rescinding { Purpose.rescind } else { :adopt }
       secretary.client.post_call(
-        Server.votes.record(seen, secretary.branch(), minutes, purpose, after)
+        Server.votes.record(seen, secretary.branch(), hands, purpose, after)
       )
     }
     :variation => {
-      submission = Submission { words: saying("Buy {@step} cars"), minutes }
+      submission = Submission { words: saying("Buy {@step} cars"), minutes: hands }
       secretary.client.post_call(Server.wordings.vary(seen, secretary.branch(), submission, after))
     }
     :minutes => {

@@ -9,7 +9,7 @@ import ./main { play }
 import ./overview
 import ./resolutions
 import ./season { Prairie, prairie }
-import ./votes { type_minutes }
+import ./votes { type_hands }
 
 with scenarios, test_tabs
 
@@ -21,7 +21,7 @@ pub fn type_wording(tab: BrowserTab, title: Str, text: Str) {
   tab.type(if tab.is_visible("Title") { "Title" } else { variation_title }, title)
   tab.type("The exact words", text)
   tab.click(has_voted)
-  type_minutes(tab, "2027-02-20", 9, 2)
+  type_hands(tab, "2027-02-20", 9, 2)
 }
 
 fn names(tab: BrowserTab, secretary: Secretary) -> Bool {
@@ -84,7 +84,7 @@ test "a form for a single vote closes and says why, and is empty when it's opene
     season = prairie()
     tab = season.unity.client.open_tab(season.dryers.address)
     tab.click("Record our vote")
-    type_minutes(tab, "2027-02-20", 9, 2)
+    type_hands(tab, "2027-02-20", 9, 2)
     appoint(season.office, "unity", season.biggar.branch_id)
     why = "You're now the secretary of another branch, so the form has been closed."
     expect becomes_true(15s, () => tab.is_visible(why) and not tab.is_visible("Record the vote"))
@@ -129,7 +129,7 @@ fn open_form(tab: BrowserTab, season: Prairie, secretary: Secretary, form: Form)
 fn fill_in(tab: BrowserTab, form: Form) {
   match form {
     :resolution | :variation => type_wording(tab, "Fees", "That fees be halved.")
-    :vote | :rescission => type_minutes(tab, "2027-02-20", 9, 2)
+    :vote | :rescission => type_hands(tab, "2027-02-20", 9, 2)
     :minutes => type_line(tab, 1, "Rail, A", 9, 2)
   }
 

@@ -3,11 +3,11 @@ import test_tabs { BrowserTab, css }
 import server/scenarios { wait }
 import ./account { joined }
 import ./agenda
-import ./coop { Office, minutes_of }
+import ./coop { Office, hands_on }
 import ./main { play }
 import ./resolutions { record_rows }
 import ./season { prairie }
-import ./votes { type_minutes }
+import ./votes { type_hands }
 
 with scenarios
 
@@ -43,12 +43,12 @@ test "a motion to rescind is refused unless the branch counted toward that wordi
       (season.rosetown, season.rail_b, "2027-02-20"),
     ] {
       for in_favour in [2, 9] {
-        rescinding = secretary.rescinding(proposal, minutes_of(held_on, in_favour, 4))
+        rescinding = secretary.rescinding(proposal, hands_on(held_on, in_favour, 4))
         expect secretary.client.send(rescinding) fails e and e.message.contains("wasn't counting")
       }
     }
 
-    season.unity.client.send(season.unity.rescinding(season.rail_a, minutes_of("2026-12-10", 8, 1)))
+    season.unity.client.send(season.unity.rescinding(season.rail_a, hands_on("2026-12-10", 8, 1)))
     expect season.counts() == [2, 3, 2]
     season.unity.client.send(Server.votes.strike_out(6, "We had no quorum"))
     expect season.counts() == [2, 2, 2]
@@ -58,13 +58,13 @@ test "a motion to rescind is refused unless the branch counted toward that wordi
 test "a motion to rescind is never a double entry of a vote to adopt, but can be of another" {
   play(() => {
     season = prairie()
-    (unity, b, minutes) = (season.unity, season.rail_b, minutes_of("2027-01-20"))
-    unity.client.send(unity.rescinding(b, minutes, after: [6]))
-    expect unity.client.send(unity.rescinding(b, minutes)) fails e
+    (unity, b, hands) = (season.unity, season.rail_b, hands_on("2027-01-20"))
+    unity.client.send(unity.rescinding(b, hands, after: [6]))
+    expect unity.client.send(unity.rescinding(b, hands)) fails e
       and e.message.contains("already been recorded")
     expect season.counts() == [2, 2, 2]
 
-    unity.client.send(unity.recording(b, minutes, after: [9]))
+    unity.client.send(unity.recording(b, hands, after: [9]))
     expect season.counts() == [2, 3, 2]
   })
 }
@@ -73,7 +73,7 @@ test "a motion to rescind takes a secretary, a day that has come, and an open me
   play(() => {
     season = prairie()
     (unity, b) = (season.unity, season.rail_b)
-    rescinding = unity.rescinding(b, minutes_of("2027-02-20"))
+    rescinding = unity.rescinding(b, hands_on("2027-02-20"))
     expect joined("mo").send(rescinding) fails e and e.kind is :forbidden
     expect season.biggar.client.send(rescinding) fails e and e.message.contains("of another branch")
     expect unity.rescind(b, "2027-03-02") fails e and e.message.contains("before it's held")
@@ -133,7 +133,7 @@ test "a branch is marked as having rescinded a wording until it next votes on ad
 test "a tied motion to rescind is defeated, which isn't a defeat of its wording" with test_tabs {
   play(() => {
     season = prairie()
-    season.unity.client.send(season.unity.rescinding(season.rail_b, minutes_of("2027-02-20", 6, 6)))
+    season.unity.client.send(season.unity.rescinding(season.rail_b, hands_on("2027-02-20", 6, 6)))
     tab = season.office.client.open_tab(season.rail_b.address)
     expect unity_rows(tab)[0] == "Feb 20, 2027 | To rescind B | 6–6 | Defeated"
     expect tab.texts(css(".supporters li")) == ["Melfort", "Tisdale", "Unity"]
@@ -173,7 +173,7 @@ test "a secretary is told what a motion to rescind will do, and then it does tha
         "Carried. Your branch won't count toward any wording. It leaves B, which will no longer be qualified.",
       ),
     ] {
-      type_minutes(tab, held_on, in_favour, 4)
+      type_hands(tab, held_on, in_favour, 4)
       expect tab.texts(css(".consequence")) == [expected]
     }
 
@@ -192,7 +192,7 @@ test "a motion to rescind is offered for any wording that the branch has carried
 
     tab = season.unity.client.open_tab(season.rail_a.address)
     tab.click("Record a motion to rescind")
-    type_minutes(tab, "2026-12-10", 8, 1)
+    type_hands(tab, "2026-12-10", 8, 1)
     expect tab.texts(css(".consequence"))
       == ["Carried, but a later vote replaces it. Your branch still counts toward B."]
   })
@@ -205,7 +205,7 @@ test "a late vote doesn't undo a later motion to rescind, but can leave it with 
     season.unity.rescind(season.rail_b, "2027-02-20")
     tab = season.unity.client.open_tab(season.rail_b.address)
     tab.click("Record our vote")
-    type_minutes(tab, "2027-02-10", 9, 1)
+    type_hands(tab, "2027-02-10", 9, 1)
     expect tab.texts(css(".consequence")) == [
       "Carried, but your branch has since rescinded these words, so it won't count toward them.",
     ]
@@ -219,7 +219,7 @@ test "a late vote doesn't undo a later motion to rescind, but can leave it with 
 
     // Another late vote would give the motion its effect back, and cost A its third branch.
     tab.click("Record our vote")
-    type_minutes(tab, "2027-02-16", 9, 1)
+    type_hands(tab, "2027-02-16", 9, 1)
     expect tab.has_text(
       css(".consequence"),
       "them. It leaves A, which will no longer be qualified.",

@@ -1,5 +1,6 @@
 // What members read about resolutions.
 import fields
+import json { Json }
 import server/backend { Now, User }
 import ../share/tally { Support, Vote }
 import ../share/words { letter }
@@ -8,12 +9,12 @@ import ./branches { Branch }
 import ./meetings { AnnualMeeting }
 import ./signatures { Signature }
 import ./state { Counted, Meeting, State }
-import ./wordings { Motion }
+import ./wordings { WordingVersion }
 
 pub data Wording {
   key id: Text,
   letter: Text,
-  motion: Motion,
+  version: WordingVersion,
   parent_id: Text?,
   proposer: Text,
   support: Support,
@@ -21,6 +22,8 @@ pub data Wording {
   is_voted_on: Bool,
   may_edit: Bool,
 }
+
+pub Wording is Json { version as "motion" }  // the name that open pages read it by
 
 // What a vote counts for now. One that was carried is superseded once its branch carries another,
 // unless it was `rescinded` first. A carried motion to rescind either `rescinds` or has
@@ -70,7 +73,7 @@ export query one(user: User, db: State, now: Now, id: Text) -> Resolution {
     every shown in result.wordings {
       db.wordings.row(shown.id) is some(saved)
         and saved.resolution_id == id
-        and shown.motion == Motion { id: shown.id, words: saved.words }
+        and shown.version == WordingVersion { id: shown.id, words: saved.words }
         and shown.parent_id == saved.parent_id
         and db.has_support(shown.id, shown.support)
     }
@@ -116,7 +119,7 @@ fn family_of(db: State, user: User, now: Moment, resolution_id: Str) -> List<Wor
   db.count(resolution_id).map((Counted { id, wording, support }) => Wording {
     id,
     letter: letter(wording.number),
-    motion: Motion(id, wording),
+    version: WordingVersion(id, wording),
     parent_id: wording.parent_id,
     proposer: db.branch_name(wording.branch_id),
     support,
@@ -147,7 +150,7 @@ fn record_of(
         :counted if db.is_closed_for(entry.branch_id, meeting) => :branch_closed
         else => effects[i]
       },
-      note: entry.minutes.note,
+      note: entry.hands.note,
       recorded: Signature(db, entry.recorded),
       strike: entry.strike.map(strike => (Signature(db, strike.signed), Text(strike.reason))),
       may_strike: access.may_strike(db, user, number, now),

@@ -91,20 +91,20 @@ pub State is saved_state.Stored {
       meetings.all_changes(before.meetings, (id, old_meeting, new_meeting) => {
         (some(was), some(now)) = (old_meeting, new_meeting) else return true
         was.schedule.terms() == now.schedule.terms()
-          or terms_changes.get(before.next_change_number())?.meeting_id == id
+          or terms_changes.get(before.next_terms_number())?.meeting_id == id
       }),
     )
     proved require kept_terms_in_view
 
-    kept_lines = tx.keeps_rule(
+    kept_terms_history = tx.keeps_rule(
       "a line is added last, and is never edited or erased",
       terms_changes.all_changes(before.terms_changes, (number, old_line, _) => {
-        old_line is none and number == before.next_change_number()
+        old_line is none and number == before.next_terms_number()
       }),
     )
-    proved require kept_lines
+    proved require kept_terms_history
 
-    kept_true_lines = tx.keeps_rule(
+    kept_true_terms = tx.keeps_rule(
       "a line gives a real change's old and new terms, and is signed by whoever made it",
       terms_changes.all_changes(before.terms_changes, (_, _, new_line) => {
         line = new_line else return true
@@ -114,17 +114,17 @@ pub State is saved_state.Stored {
           and line.signed == own_signature
       }),
     )
-    proved require kept_true_lines
+    proved require kept_true_terms
 
     // ## Closing a branch
 
-    kept_status_lines = tx.keeps_rule(
+    kept_status_history = tx.keeps_rule(
       "a closing or a reopening is added last, and is never edited or erased",
       status_changes.all_changes(before.status_changes, (number, old_line, _) => {
         old_line is none and number == before.next_status_number()
       }),
     )
-    proved require kept_status_lines
+    proved require kept_status_history
 
     kept_status_signed = tx.keeps_rule(
       "only a general secretary closes or reopens a branch, and they sign for it",
@@ -281,7 +281,7 @@ pub State is saved_state.Stored {
 
     kept_dates = tx.keeps_rule(
       "no vote is dated in the future",
-      entries.all_new_values(before.entries, it => it.minutes.held_on, day => day <= today(tx.now)),
+      entries.all_new_values(before.entries, it => it.hands.held_on, day => day <= today(tx.now)),
     )
     proved require kept_dates
 
@@ -403,7 +403,7 @@ fn all_new_votes(before: State, after: State, passes: fn(Str, time.Date) -> Bool
   after.entries.all_changes(before.entries, (_, old_entry, new_entry) => {
     (none, some(entry)) = (old_entry, new_entry) else return true
     after.wordings.get(entry.wording_id) is some(wording)
-      and passes(wording.meeting_id, entry.minutes.held_on)
+      and passes(wording.meeting_id, entry.hands.held_on)
   })
 }
 

@@ -3,11 +3,11 @@
 import test_tabs { BrowserTab, css }
 import server/scenarios { wait }
 import ./branch_minutes { adopt, minute, open_minutes, rescind, type_line }
-import ./coop { Proposal, Secretary, minutes_of, saying }
+import ./coop { Proposal, Secretary, hands_on, saying }
 import ./main { play }
 import ./moved_secretary { type_wording }
 import ./season { prairie }
-import ./votes { type_minutes }
+import ./votes { type_hands }
 
 with scenarios, test_tabs
 
@@ -46,7 +46,7 @@ test "a mended typo doesn't move a branch, and its secretary is told how to mend
 
     rosetown.client.send(Server.votes.strike_out(9, "It was 10–3"))
     tab = open_vote(rosetown, season.rail_a)
-    type_minutes(tab, "2027-02-20", 10, 3)
+    type_hands(tab, "2027-02-20", 10, 3)
     for _ in 0..2 {
       tab.click("Record the vote")
       expect office.counts(season.rail_a) == [2, 4]
@@ -66,7 +66,7 @@ test "minutes, a motion to rescind and a variation's vote are each saved only on
   play(() => {
     season = prairie()
     (office, rosetown, b) = (season.office, season.rosetown, season.rail_b)
-    rosetown.client.send(rosetown.recording(b, minutes_of("2027-02-20", 7, 4)))
+    rosetown.client.send(rosetown.recording(b, hands_on("2027-02-20", 7, 4)))
     (tab, button, counts): (BrowserTab, Text, List<Int>) = match each(0..3) {
       0 => {
         minutes = open_minutes(rosetown)
@@ -75,7 +75,7 @@ test "minutes, a motion to rescind and a variation's vote are each saved only on
       }
       1 => {
         motion = open_vote(rosetown, b, "Record a motion to rescind")
-        type_minutes(motion, "2027-02-20", 9, 2)
+        type_hands(motion, "2027-02-20", 9, 2)
         (motion, "Record the vote", [2, 3])
       }
       else => {
@@ -97,7 +97,7 @@ test "a defeat, another day's vote, and minutes that end where they began aren't
   play(() => {
     season = prairie()
     (office, rosetown, b) = (season.office, season.rosetown, season.rail_b)
-    rosetown.client.send(rosetown.recording(b, minutes_of("2027-02-20", 7, 4)))
+    rosetown.client.send(rosetown.recording(b, hands_on("2027-02-20", 7, 4)))
     if each(false, true) {
       minute_a_then_b(rosetown, against_a: 2, for_b: 8, against_b: 3)
       expect office.counts(b) == [2, 4]
@@ -107,7 +107,7 @@ test "a defeat, another day's vote, and minutes that end where they began aren't
     (held_on, in_favour, on_a) =
       each(("2027-02-20", 2, 2), ("2027-02-19", 10, 2), ("2027-02-21", 10, 3))
     tab = open_vote(rosetown, season.rail_a)
-    type_minutes(tab, held_on, in_favour, 3)
+    type_hands(tab, held_on, in_favour, 3)
     expect questions(tab).is_empty()
     tab.click("Record the vote")
     expect office.resolution(b).entries.size == 8 and office.counts(b) == [on_a, 6 - on_a]
@@ -120,7 +120,7 @@ test "nor is a vote that a later day's outranks, though it counts if that one is
     (office, rosetown, b) = (season.office, season.rosetown, season.rail_b)
     for held_on in ["2027-02-20", "2027-02-25"] { rosetown.carry(b, held_on) }
     tab = open_vote(rosetown, season.rail_a)
-    type_minutes(tab, "2027-02-20", 10, 2)
+    type_hands(tab, "2027-02-20", 10, 2)
     expect questions(tab).is_empty()
     tab.click("Record the vote")
     expect office.counts(b) == [2, 4]
@@ -162,7 +162,7 @@ test "a vote that another secretary has just entered is asked about, whatever wa
     (rosetown, b, has_confirmed) = (season.rosetown, season.rail_b, each(false, true))
     if has_confirmed { minute(rosetown, [adopt(b, 6, 5)]) }
     tab = open_vote(rosetown, season.rail_a)
-    type_minutes(tab, "2027-02-20", 10, 2)
+    type_hands(tab, "2027-02-20", 10, 2)
     if has_confirmed { tab.click(css(".order-question input")) }
     minute(rosetown, [adopt(b, 7, 4)])
 

@@ -97,8 +97,8 @@ pub type Remark = Text where it.char_count() <= 200, "Keep the note to 200 chara
 pub type Reason = Text
   where not it.is_blank() and it.char_count() <= 200, "Say why, in up to 200 characters."
 
-// What a branch's minutes say about one vote.
-pub data Minutes { held_on: time.Date, in_favour: Hands, against: Hands, note: Remark }
+// One vote's day and numbers.
+pub data ShowOfHands { held_on: time.Date, in_favour: Hands, against: Hands, note: Remark }
   where in_favour + against > 0, "At least one member has to have voted."
 
 // Who someone was when they signed.
@@ -122,24 +122,26 @@ pub StatusIndexes is store.Indexes<Int, StatusChange> {
   fn add_keys(edit self, _number: Int, line: StatusChange) { @branch.add(line.branch_id) }
 }
 
-// One line of the record of votes.
+// One vote in the record.
 pub data Entry {
   branch_id: Text,
   wording_id: Text,
-  minutes: Minutes,
+  hands: ShowOfHands,
   recorded: Signature,
   strike: Strike? = none,
   purpose: Purpose = :adopt,
 }
+
+pub Entry is store.Row { hands as "minutes" }  // the name that it's saved under
 
 pub fn Entry.vote(self, number: Int) -> Vote {
   Vote {
     entry: number,
     branch_id: @branch_id,
     wording_id: @wording_id,
-    held_on: @minutes.held_on,
-    in_favour: @minutes.in_favour,
-    against: @minutes.against,
+    held_on: @hands.held_on,
+    in_favour: @hands.in_favour,
+    against: @hands.against,
     is_struck: @strike is not none,
     purpose: @purpose,
   }

@@ -2,8 +2,8 @@
 // would notice if a rule were weakened or removed. Each says which rule has to refuse the change,
 // since a bad change often breaks two, and one would hide the loss of the other.
 
-import ../share/words { MotionText }
-import ./coop { minutes_of, saying }
+import ../share/words { WordingText }
+import ./coop { hands_on, saying }
 import ./meetings { day, march_schedule }
 
 // Ann is Biggar's secretary and Bo is Unity's. Voting closes on March 3, for a meeting on March 5.
@@ -35,7 +35,7 @@ fn signed_by(user_id: Str, on: Str = "2027-03-01") -> Signature {
 }
 
 fn unity_vote(held_on: Str, recorded: Signature = signed_by("bo")) -> Entry {
-  Entry { branch_id: "unity", wording_id: "3", minutes: minutes_of(held_on), recorded }
+  Entry { branch_id: "unity", wording_id: "3", hands: hands_on(held_on), recorded }
 }
 
 fn strike_first(edit db: State, signed: Signature) {
@@ -83,7 +83,7 @@ fn amend(edit db: State, meeting: Meeting, on: Str = "2027-03-01") {
   db.meetings.put("2027", meeting)
   if now == was { return }
   line = TermsChange { meeting_id: "2027", was, now, signed: signed_by("gail", on: on) }
-  db.terms_changes.insert(db.next_change_number(), line)
+  db.terms_changes.insert(db.next_terms_number(), line)
 }
 
 fn placed_at(position: Int) -> Placement { Placement { meeting_id: "2027", position } }
@@ -208,11 +208,11 @@ test "a line gives a real change's old and new terms, and is signed by whoever m
 
 // ## Closing a branch
 
-fn unity_line(is_closing: Bool) -> StatusChange {
+fn unity_status(is_closing: Bool) -> StatusChange {
   StatusChange { branch_id: "unity", is_closing, reason: "It shut", signed: signed_by("gail") }
 }
 
-fn close_unity(edit db: State, line: StatusChange = unity_line(true)) {
+fn close_unity(edit db: State, line: StatusChange = unity_status(true)) {
   db.secretaries.remove("bo")
   db.status_changes.insert(db.next_status_number(), line)
 }
@@ -225,7 +225,7 @@ fn closed_state() -> State {
 
 test "a closing or a reopening is added last, and is never edited or erased" {
   rule = "a closing or a reopening is added last, and is never edited or erased"
-  (before, line) = (closed_state(), unity_line(false))
+  (before, line) = (closed_state(), unity_status(false))
   expect verdict("gail", before: before, db => db.status_changes.put(2, line)) == saved
   expect verdict("gail", before: before, db => db.status_changes.put(each(0, 1), line)) == rule
   expect verdict("gail", before: before, db => db.status_changes.remove(1)) == rule
@@ -236,10 +236,10 @@ test "only a general secretary closes or reopens a branch, and they sign for it"
   expect verdict("gail", db => close_unity(edit db)) == saved
 
   forged = each(signed_by("ann"), signed_by("gail", on: "2027-03-06"))
-  line = StatusChange { ..unity_line(true), signed: forged }
+  line = StatusChange { ..unity_status(true), signed: forged }
   expect verdict("gail", db => close_unity(edit db, line: line)) == rule
 
-  by_bo = StatusChange { ..unity_line(false), signed: signed_by("bo") }
+  by_bo = StatusChange { ..unity_status(false), signed: signed_by("bo") }
   expect verdict("bo", before: closed_state(), db => db.status_changes.put(2, by_bo)) == rule
 }
 
@@ -247,13 +247,13 @@ test "only an open branch is closed, and only a closed one is reopened" {
   rule = "only an open branch is closed, and only a closed one is reopened"
   expect verdict("gail", before: closed_state(), db => close_unity(edit db)) == rule
 
-  line = each(unity_line(false), StatusChange { ..unity_line(true), branch_id: "nowhere" })
+  line = each(unity_status(false), StatusChange { ..unity_status(true), branch_id: "nowhere" })
   expect verdict("gail", db => db.status_changes.put(1, line)) == rule
 }
 
 test "a closed branch has no secretary" {
   rule = "a closed branch has no secretary"
-  expect verdict("gail", db => db.status_changes.put(1, unity_line(true))) == rule
+  expect verdict("gail", db => db.status_changes.put(1, unity_status(true))) == rule
   expect verdict(
     "gail",
     before: closed_state(),
@@ -312,7 +312,7 @@ test "a wording can't be edited or withdrawn after any branch has voted on it" {
   expect verdict("ann", db => db.wordings.remove("3")).contains("has voted on it")
 }
 
-fn worded(number: Int, text: MotionText) -> Wording {
+fn worded(number: Int, text: WordingText) -> Wording {
   Wording { ..variation(number), words: Words { title: "Shares", text } }
 }
 
@@ -447,10 +447,8 @@ test "a motion to rescind names the wording that its branch then counted toward"
   motion = Entry { ..unity_vote("2027-02-10"), purpose: :rescind }
   expect verdict("bo", db => db.entries.put(3, motion)) == saved
   expect verdict("bo", db => db.entries.put(3, Entry { ..motion, wording_id: "4" })) == rule
-  expect verdict("bo", db => db.entries.put(3, Entry {
-    ..motion,
-    minutes: minutes_of("2027-02-09"),
-  })) == rule
+  expect verdict("bo", db => db.entries.put(3, Entry { ..motion, hands: hands_on("2027-02-09") }))
+    == rule
 
   expect verdict("bo", db => for number in [3, 4] { db.entries.put(number, motion) }) == rule
   expect verdict("bo", db => db.entries.put(1, motion)).contains("never changed")
@@ -477,7 +475,7 @@ test "whatever votes are saved, a closing day is refused just when it's moved to
   before.meetings.put("2027", closing(february(was)))
   for i, vote in on_file {
     var entry = unity_vote("{february(vote.held)}")
-    if not vote.is_carried { entry.minutes.against = 99 }
+    if not vote.is_carried { entry.hands.against = 99 }
     if vote.is_struck {
       entry.strike = Strike { reason: "Oops", signed: signed_by("bo") }
     }

@@ -7,13 +7,13 @@ import ../share/schedules { Schedule }
 import ./account { signed_in }
 import ./agenda
 import ./branch_minutes { adopt, minuting, rescind }
-import ./closures { closing, lines_of }
-import ./coop { minutes_of, open_office, saying }
+import ./closures { closing, status_history }
+import ./coop { hands_on, open_office, saying }
 import ./main { play }
 import ./meetings { day, march_schedule }
 import ./people { Duties, id_of, invited }
 import ./season { prairie, winter }
-import ./votes { type_minutes }
+import ./votes { type_hands }
 import ./wordings { Submission }
 import ./branches
 
@@ -25,7 +25,7 @@ test "when an edit races a vote, one wins, and no vote lands on words that its b
     (biggar, unity) = (office.add_branch("Biggar"), office.add_branch("Unity"))
     a = biggar.propose(saying("Buy cars"))
     editing = Server.wordings.correct(a.id, Edit.of(a.words, saying("Sell cars")))
-    voting = unity.recording(a, minutes_of("2027-02-10"))
+    voting = unity.recording(a, hands_on("2027-02-10"))
     editor = each(0, 1)
     replies = simulate(only: [], () => tasks.map_index(2, i => {
       if i == editor { biggar.client.post_call(editing) } else { unity.client.post_call(voting) }
@@ -33,7 +33,7 @@ test "when an edit races a vote, one wins, and no vote lands on words that its b
 
     expect replies.count(reply => reply.status() == 200) == 1
     wording = copy office.resolution(a).wordings[0]
-    expect wording.is_voted_on == (wording.motion.words == a.words)
+    expect wording.is_voted_on == (wording.version.words == a.words)
   })
 }
 
@@ -60,7 +60,7 @@ test "a branch's two secretaries enter the same vote at once, and it's recorded 
     biggar = office.add_branch("Biggar")
     clients = [copy biggar.client, invited("deputy", branch_id: biggar.branch_id).0]
     a = biggar.propose(saying("Buy cars"))
-    voting = biggar.recording(a, minutes_of("2027-02-10"))
+    voting = biggar.recording(a, hands_on("2027-02-10"))
     replies = simulate(only: [], () => tasks.map_index(2, i => clients[i].post_call(voting)))
     expect replies.count(reply => reply.contains("already been recorded")) == 1
     expect office.resolution(a).entries.size == 1
@@ -101,7 +101,7 @@ test "of two motions at once to rescind a branch's wording, just one is recorded
     season = prairie()
     (b, unity) = (season.rail_b, season.unity)
     clients = [copy unity.client, invited("deputy", branch_id: unity.branch_id).0]
-    motions = [minuting(unity, [rescind(b, 9, 4)]), unity.rescinding(b, minutes_of("2027-02-20"))]
+    motions = [minuting(unity, [rescind(b, 9, 4)]), unity.rescinding(b, hands_on("2027-02-20"))]
     replies = simulate(only: [], () => tasks.map_index(2, i => clients[i].post_call(motions[i])))
     expect replies.count(reply => reply.contains("couldn't rescind")) == 1
     expect season.office.resolution(b).entries.size == 7 and season.counts() == [2, 2, 2]
@@ -115,7 +115,7 @@ test "of two wordings that a branch's secretaries carry at once for one day, the
     clients = [copy rosetown.client, invited("deputy", branch_id: rosetown.branch_id).0]
     sending = [
       minuting(rosetown, [adopt(a, 10, 2)]),
-      rosetown.recording(season.rail_b, minutes_of("2027-02-20")),
+      rosetown.recording(season.rail_b, hands_on("2027-02-20")),
     ]
     replies = simulate(only: [], () => tasks.map_index(2, i => clients[i].post_call(sending[i])))
     expect replies.count(reply => reply.contains("already has a carried vote")) == 1
@@ -174,7 +174,7 @@ test "when a placing races a vote to leave the wording, it's either refused or h
     biggar = office.add_branch("Biggar")
     a = biggar.propose(saying("Buy cars"))
     biggar.carry(a, "2027-02-10")
-    leaving = biggar.recording(biggar.vary(a, saying("Lease cars")), minutes_of("2027-02-11"))
+    leaving = biggar.recording(biggar.vary(a, saying("Lease cars")), hands_on("2027-02-11"))
     (placing, placer) = (Server.agenda.place(a.id), each(0, 1))
     replies = simulate(only: [], () => tasks.map_index(2, i => {
       if i == placer { office.client.post_call(placing) } else { biggar.client.post_call(leaving) }
@@ -217,7 +217,7 @@ test "when a vote races a move of the closing day to before it, just one is save
     a = biggar.propose(saying("Buy cars"))
     earlier = Schedule { ..march_schedule(2), closes_on: day("2027-02-09") }
     closing = Server.meetings.change(office.meeting_id, Edit.of(march_schedule(2), earlier))
-    (voting, voter) = (biggar.recording(a, minutes_of("2027-02-10")), each(0, 1))
+    (voting, voter) = (biggar.recording(a, hands_on("2027-02-10")), each(0, 1))
     replies = simulate(only: [], () => tasks.map_index(2, i => {
       if i == voter { biggar.client.post_call(voting) } else { office.client.post_call(closing) }
     }))
@@ -242,7 +242,7 @@ test "a vote that races its signer's promotion isn't signed with their old role"
       ),
     )
 
-    (voting, voter) = (biggar.recording(a, minutes_of("2027-02-10")), each(0, 1))
+    (voting, voter) = (biggar.recording(a, hands_on("2027-02-10")), each(0, 1))
     replies = simulate(only: [], () => tasks.map_index(2, i => {
       if i == voter { mo.post_call(voting) } else { office.client.post_call(promoting) }
     }))
@@ -288,7 +288,7 @@ test "of two closings and an invitation at once, one closing is saved, and no se
 
     expect replies.count(reply => reply.contains("already closed")) == 1
     expect replies[inviter].status() == 200 or replies[inviter].contains("can't have a secretary")
-    expect lines_of(office, branch_id).size == 1
+    expect status_history(office, branch_id).size == 1
     expect office.client.send(Server.branches.one(branch_id)).secretaries == ""
   })
 }
@@ -303,7 +303,7 @@ test "a closing is saved whole and once, even if the server crashes or its disk 
     listing = office.client.send(Server.branches.one(branch_id))
     expect listing.status.is_closed == listing.secretaries.is_empty()
     same_call.send(shutting)
-    expect lines_of(office, branch_id).size == 1
+    expect status_history(office, branch_id).size == 1
   })
 }
 
@@ -312,7 +312,7 @@ test "a variation and its vote are saved once, even if the server crashes or its
     office = open_office()
     biggar = office.add_branch("Biggar")
     a = biggar.propose(saying("Buy cars"))
-    submission = Submission { words: saying("Lease cars"), minutes: minutes_of("2027-02-10") }
+    submission = Submission { words: saying("Lease cars"), minutes: hands_on("2027-02-10") }
     varying = Server.wordings.vary(a.seen(), biggar.branch(), submission)
     same_call = biggar.client.with_header("idempotency-key", "lease")
     _ = simulate(() => same_call.post_call(varying))
@@ -355,7 +355,7 @@ test "a vote is recorded once, whatever the network does" with test_tabs {
     biggar = open_office().add_branch("Biggar")
     tab = biggar.client.open_tab(biggar.propose(saying("Buy cars")).address)
     tab.click("Record our vote")
-    type_minutes(tab, "2027-02-10", 9, 1)
+    type_hands(tab, "2027-02-10", 9, 1)
     tab.set_network(each(:lost_request(1), :lost_reply(1), :repeat(5s)))
     tab.click("Record the vote")
     wait(45s)
@@ -372,7 +372,7 @@ test "a secretary is stopped if the wording is edited while they type in their v
     a = biggar.propose(saying("Buy cars"))
     tab = unity.client.open_tab(a.address)
     tab.click("Record our vote")
-    type_minutes(tab, "2027-02-10", 9, 1)
+    type_hands(tab, "2027-02-10", 9, 1)
     _ = biggar.client.send(Server.wordings.correct(a.id, Edit.of(a.words, saying("Sell cars"))))
 
     // The page may or may not have heard of the edit by the time they press the button.
@@ -420,7 +420,7 @@ test "a vote form that's left open past the closing day says why it can't be sen
     tab = biggar.client.open_tab(address)
     expect tab.has_text(css("main"), "Voting closes tonight.")
     tab.click("Record our vote")
-    type_minutes(tab, "2027-03-03", 9, 1)
+    type_hands(tab, "2027-03-03", 9, 1)
     wait(6m)
     expect tab.is_disabled("Record the vote")
     expect tab.has_text(css("dialog"), "Voting has closed")

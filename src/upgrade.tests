@@ -12,7 +12,7 @@ import ./account { signed_in }
 import ./agenda
 import ./branches
 import ./closures { close_branch, reopen_branch }
-import ./coop { Office, minutes_of }
+import ./coop { Office, hands_on }
 import ./main { play_on }
 import ./meetings
 import ./overview
@@ -38,7 +38,7 @@ fn all_resolutions(office: Office) -> List<Resolution> {
 fn standings(office: Office) -> List<Text> {
   all_resolutions(office).flat_map(resolution => resolution.wordings.map(wording => {
     backers = resolution.branches.filter(it => wording.support.branch_ids.has(it.id))
-    "{wording.motion.words.text} {backers.map(it => Text(it.name)).join(", ")}"
+    "{wording.version.words.text} {backers.map(it => Text(it.name)).join(", ")}"
   }))
 }
 
@@ -81,8 +81,8 @@ test "an old vote is one to adopt, and can be rescinded" {
     cars = unity.send(Server.resolutions.one(all_resolutions(office)[0].id))
     expect cars.entries.map(it => it.vote.purpose) == [:adopt, :adopt]
 
-    (seen, branch) = (Seen.of(cars.wordings[0].motion), Seen.of(cars.voting_for))
-    unity.send(Server.votes.record(seen, branch, minutes_of("2027-02-21"), :rescind))
+    (seen, branch) = (Seen.of(cars.wordings[0].version), Seen.of(cars.voting_for))
+    unity.send(Server.votes.record(seen, branch, hands_on("2027-02-21"), :rescind))
     kill()
     start([])
     expect standings(office)[0] == "BE IT RESOLVED: Buy cars. Biggar"
@@ -146,8 +146,8 @@ test "twins that the last release told apart stay apart, and either can qualify"
 
     rosetown = signed_in("rosetown")
     beef = rosetown.send(Server.resolutions.one(all_resolutions(office)[2].id))
-    (seen, branch) = (Seen.of(beef.wordings[0].motion), Seen.of(beef.voting_for))
-    rosetown.send(Server.votes.record(seen, branch, minutes_of("2027-02-20")))
+    (seen, branch) = (Seen.of(beef.wordings[0].version), Seen.of(beef.voting_for))
+    rosetown.send(Server.votes.record(seen, branch, hands_on("2027-02-20")))
 
     // A scene numbers its calls, so without a key this would repeat one that wrote the store.
     placing = Server.agenda.place(beef.wordings[0].id)

@@ -2,28 +2,29 @@
 import calls { Seen }
 import time
 import server/backend { Tx, User }
-import ../share/schedules { spelled_out, today }
+import ../share/schedules { long_date, today }
 import ../share/tally { Purpose, Vote }
 import ./access
 import ./state { Entry, State, Strike }
-import ./wordings { Motion }
+import ./wordings { WordingVersion }
 
 pub type Hands = state.Hands
 pub type Remark = state.Remark
-pub type Minutes = state.Minutes
+pub type ShowOfHands = state.ShowOfHands
 pub type Reason = state.Reason
 
 pub const edited_since_read =
   "This wording has been edited since you read it. Check it against your minutes."
 
 // `taken_after` has the number of any entry that the secretary has confirmed this vote came after.
+// `minutes` keeps its name, since open pages send it by that and a refusal names its field.
 export mutation record(
   user: User,
   edit db: State,
   edit tx: Tx,
-  seen: Seen<Motion>,
+  seen: Seen<WordingVersion>,
   branch: Seen<Text?>,
-  minutes: Minutes,
+  minutes: ShowOfHands,
   purpose: Purpose = :adopt,
   taken_after: List<Int> = [],
 ) {
@@ -60,7 +61,7 @@ export mutation record(
   wording_id = seen.value.id
   wording = access.wording(db, user, wording_id)
   branch_id = access.confirmed_branch(db, user, wording.meeting_id, tx.now, branch)
-  seen.check_unchanged(Motion(wording_id, wording), message: edited_since_read)
+  seen.check_unchanged(WordingVersion(wording_id, wording), message: edited_since_read)
   before = copy db
   enter(edit db, tx, branch_id, wording_id, minutes, purpose)
   check_order(before, db, branch_id, wording.resolution_id, minutes.held_on, taken_after)
@@ -98,20 +99,20 @@ pub fn enter(
   tx: Tx,
   branch_id: Str,
   wording_id: Str,
-  minutes: Minutes,
+  hands: ShowOfHands,
   purpose: Purpose,
 ) {
   claim if succeeds {
-    is_entered(old db, db, branch_id, wording_id, minutes, purpose)
+    is_entered(old db, db, branch_id, wording_id, hands, purpose)
   }
 
   claim if succeeds and purpose is :rescind {
-    was_counting(old db, branch_id, wording_id, minutes.held_on)
+    was_counting(old db, branch_id, wording_id, hands.held_on)
   }
 
   wording = db.wordings.get(wording_id) else panic("the caller has found or added it")
-  check_date(minutes, db.earlier_closing_day(wording.meeting_id), tx.now)
-  entry = Entry { branch_id, wording_id, minutes, recorded: access.signature(db, tx), purpose }
+  check_date(hands, db.earlier_closing_day(wording.meeting_id), tx.now)
+  entry = Entry { branch_id, wording_id, hands, recorded: access.signature(db, tx), purpose }
   number = db.next_entry_number()
   if is_double_entry(db, wording.resolution_id, [entry.vote(number)]) {
     fail calls.invalid("That vote has already been recorded.")
@@ -119,7 +120,7 @@ pub fn enter(
 
   if purpose is :rescind and not db.could_rescind(entry.vote(number)) {
     fail calls.invalid(
-      "Your branch wasn't counting toward this wording on {spelled_out(minutes.held_on)}, so it couldn't rescind it."
+      "Your branch wasn't counting toward this wording on {long_date(hands.held_on)}, so it couldn't rescind it."
     )
   }
 
@@ -132,7 +133,7 @@ pub spec fn is_entered(
   after: State,
   branch_id: Str,
   wording_id: Str,
-  minutes: Minutes,
+  hands: ShowOfHands,
   purpose: Purpose,
 ) -> Bool {
   any number: Int {
@@ -142,13 +143,13 @@ pub spec fn is_entered(
       and after.entries.row(number) is some(entry)
       and entry.branch_id == branch_id
       and entry.wording_id == wording_id
-      and entry.minutes == minutes
+      and entry.hands == hands
       and entry.purpose == purpose
   }
 }
 
-spec fn is_from_past_year(minutes: Minutes, now: Moment) -> Bool {
-  today(now).plus_months(-12) is some(year_ago) and year_ago <= minutes.held_on <= today(now)
+spec fn is_from_past_year(hands: ShowOfHands, now: Moment) -> Bool {
+  today(now).plus_months(-12) is some(year_ago) and year_ago <= hands.held_on <= today(now)
 }
 
 spec fn is_after_earlier_meetings(db: State, meeting_id: Text, day: time.Date) -> Bool {
@@ -175,25 +176,25 @@ spec fn has_standing_vote(
     db.entries.row(number) is some(entry)
       and entry.branch_id == branch_id
       and entry.wording_id == wording_id
-      and entry.minutes.held_on == day
+      and entry.hands.held_on == day
       and entry.purpose == purpose
       and entry.strike is none
   }
 }
 
-fn check_date(minutes: Minutes, earlier_closing_day: time.Date?, now: Moment) {
-  if minutes.held_on > today(now) {
+fn check_date(hands: ShowOfHands, earlier_closing_day: time.Date?, now: Moment) {
+  if hands.held_on > today(now) {
     fail calls.invalid("A vote can't be recorded before it's held.", field: "minutes.held_on")
   }
 
-  if earlier_closing_day is some(closed_on) and minutes.held_on <= closed_on {
+  if earlier_closing_day is some(closed_on) and hands.held_on <= closed_on {
     fail calls.invalid(
-      "Voting for an earlier annual meeting closed on {spelled_out(closed_on)}. Only a vote held after that day counts for this one.",
+      "Voting for an earlier annual meeting closed on {long_date(closed_on)}. Only a vote held after that day counts for this one.",
       field: "minutes.held_on",
     )
   }
 
-  if today(now).plus_months(-12) is some(year_ago) and minutes.held_on < year_ago {
+  if today(now).plus_months(-12) is some(year_ago) and hands.held_on < year_ago {
     fail calls.invalid("That's over a year ago. Check the year.", field: "minutes.held_on")
   }
 }

@@ -4,7 +4,7 @@ import server/scenarios { wait }
 import ../share/words { check_code }
 import ./account { joined }
 import ./branch_minutes { open_minutes, type_line }
-import ./coop { Proposal, Secretary, minutes_of, open_office, saying }
+import ./coop { Proposal, Secretary, hands_on, open_office, saying }
 import ./main { play }
 import ./moved_secretary { type_wording }
 import ./overview
@@ -66,7 +66,7 @@ test "only a branch's present secretary records or strikes out its votes" {
     )
     _ = office.client.send(Server.people.set_duties(id_of(office.client, "biggar"), retiring))
     for outsider in [joined("mo"), office.client, biggar.client] {
-      expect outsider.send(biggar.recording(a, minutes_of("2027-02-11"))) fails e
+      expect outsider.send(biggar.recording(a, hands_on("2027-02-11"))) fails e
         and e.kind is :forbidden
       expect outsider.send(striking) fails e and e.kind is :forbidden
     }
@@ -111,13 +111,13 @@ test "a variation and the vote on it are saved together or not at all" {
     (a, varied) = (biggar.propose(saying("Buy cars")), saying("Lease cars"))
     expect biggar.client.send(Server.wordings.vary(a.seen(), biggar.branch(), Submission {
       words: varied,
-      minutes: minutes_of("2027-03-02"),
+      minutes: hands_on("2027-03-02"),
     })) fails _
 
     expect office.counts(a) == [0]
     _ = biggar.client.send(Server.wordings.vary(a.seen(), biggar.branch(), Submission {
       words: varied,
-      minutes: minutes_of("2027-03-01"),
+      minutes: hands_on("2027-03-01"),
     }))
 
     expect office.counts(a) == [0, 1]
@@ -143,13 +143,13 @@ test "a vote from up to the last meeting's closing day is refused, with any word
     (biggar, unity) = (office.add_branch("Biggar"), office.add_branch("Unity"))
     wait(120h)
     next = office.call_next()
-    late = Submission { words: saying("Buy cars"), minutes: minutes_of("2027-03-03") }
+    late = Submission { words: saying("Buy cars"), minutes: hands_on("2027-03-03") }
     expect biggar.client.send(
       Server.wordings.propose(next.meeting_id, biggar.branch(), late)
     ) fails e and e.message.contains("March 3, 2027")
     expect next.client.send(Server.overview.of_meeting(next.meeting_id))?.resolutions.size == 0
 
-    in_time = Submission { ..late, minutes: minutes_of("2027-03-04") }
+    in_time = Submission { ..late, minutes: hands_on("2027-03-04") }
     added = biggar.client.send(Server.wordings.propose(next.meeting_id, biggar.branch(), in_time))
     a = Proposal(added, in_time.words)
     for held_on in ["2027-02-21", "2026-01-01"] {
@@ -165,7 +165,7 @@ test "a vote from up to the last meeting's closing day is refused, with any word
 
 // ## Through the page
 
-pub fn type_minutes(tab: BrowserTab, held_on: Str, in_favour: Int, against: Int) {
+pub fn type_hands(tab: BrowserTab, held_on: Str, in_favour: Int, against: Int) {
   tab.type("Day of your meeting", held_on)
   tab.type("In favour", "{in_favour}")
   tab.type("Against", "{against}")
@@ -190,7 +190,7 @@ test "a secretary is told what a vote will do, and then it does that" with test_
         "Carried. Your branch will count toward these words, which qualifies them. It leaves B, which will no longer be qualified.",
       ),
     ] {
-      type_minutes(tab, held_on, in_favour, 7)
+      type_hands(tab, held_on, in_favour, 7)
       expect tab.texts(css(".consequence")) == [expected]
     }
 
@@ -201,7 +201,7 @@ test "a secretary is told what a vote will do, and then it does that" with test_
     expect tab.has_text(css(".record"), "Moved by Olson") and tab.has_text(css(".record"), "8–7")
 
     tab.click("Record our vote")
-    type_minutes(tab, "2027-02-21", 9, 0)
+    type_hands(tab, "2027-02-21", 9, 0)
     expect tab.texts(css(".consequence")) == ["Carried again. Your branch still counts toward A."]
   })
 }
@@ -216,7 +216,7 @@ test "no screen says that a wording will fall short, if it can spare the branch"
 
     tab.visit(season.rail_a.address)
     tab.click("Record our vote")
-    type_minutes(tab, "2027-02-20", 9, 2)
+    type_hands(tab, "2027-02-20", 9, 2)
     expect tab.texts(css(".consequence"))
       == ["Carried. Your branch will count toward these words, which qualifies them. It leaves B."]
 
@@ -248,11 +248,11 @@ test "a mistake in a vote is explained, and what was typed stays" with test_tabs
     biggar = open_office().add_branch("Biggar")
     tab = biggar.client.open_tab(biggar.propose(saying("Buy cars")).address)
     tab.click("Record our vote")
-    type_minutes(tab, "2027-02-20", 0, 0)
+    type_hands(tab, "2027-02-20", 0, 0)
     tab.click("Record the vote")
     expect tab.is_visible("At least one member has to have voted.")
 
-    type_minutes(tab, "2027-12-20", 9, 0)
+    type_hands(tab, "2027-12-20", 9, 0)
     tab.click("Record the vote")
     expect tab.is_visible("A vote can't be recorded before it's held.")
     expect tab.value("In favour") == "9"

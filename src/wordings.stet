@@ -4,19 +4,22 @@ import server/backend { Tx, User }
 import ../share/words { Words, letter }
 import ./access
 import ./state { Resolution, State, Wording }
-import ./votes { Minutes }
+import ./votes { ShowOfHands }
 
 // A wording as someone saw it. It's passed back in place of an id, so that nobody acts on words
 // that were edited after they read them.
-pub data Motion { id: Text, words: Words }
+pub data WordingVersion { id: Text, words: Words }
 
-pub fn Motion.new(id: Str, wording: Wording) -> Motion { Motion { id, words: wording.words } }
+pub fn WordingVersion.new(id: Str, wording: Wording) -> WordingVersion {
+  WordingVersion { id, words: wording.words }
+}
 
 // Where the page can find a new wording.
 pub data Added { resolution_id: Text, wording_id: Text, letter: Text }
 
 // A branch often carries its own words before anyone types them in, so a vote may come with them.
-pub data Submission { words: Words, minutes: Minutes? = none }
+// `minutes` keeps its name, since unsent drafts are stored by it.
+pub data Submission { words: Words, minutes: ShowOfHands? = none }
 
 export mutation propose(
   user: User,
@@ -53,7 +56,7 @@ export mutation vary(
   user: User,
   edit db: State,
   edit tx: Tx,
-  seen: Seen<Motion>,
+  seen: Seen<WordingVersion>,
   branch: Seen<Text?>,
   submission: Submission,
   taken_after: List<Int> = [],
@@ -72,7 +75,7 @@ export mutation vary(
   parent_id = seen.value.id
   parent = access.wording(db, user, parent_id)
   branch_id = access.confirmed_branch(db, user, parent.meeting_id, tx.now, branch)
-  seen.check_unchanged(Motion(parent_id, parent))
+  seen.check_unchanged(WordingVersion(parent_id, parent))
   resolution = access.resolution(db, user, parent.resolution_id)
   before = copy db
   number = resolution.last_number + 1
@@ -96,8 +99,8 @@ spec fn is_saved(
   typed: Submission,
 ) -> Bool {
   saved = after.wordings.row(id) else return false
-  has_its_vote = if typed.minutes is some(minutes) {
-    votes.is_entered(before, after, saved.branch_id, id, minutes, :adopt)
+  has_its_vote = if typed.minutes is some(hands) {
+    votes.is_entered(before, after, saved.branch_id, id, hands, :adopt)
   } else {
     every number: Int { after.entries.row(number) == before.entries.row(number) }
   }
@@ -108,12 +111,12 @@ spec fn is_saved(
     and has_its_vote
 }
 
-fn add(edit db: State, edit tx: Tx, wording: Wording, minutes: Minutes?) -> Added {
+fn add(edit db: State, edit tx: Tx, wording: Wording, hands: ShowOfHands?) -> Added {
   Wording { resolution_id, number, .. } = wording
   wording_id = tx.new_id()
   check_words_are_new(db, wording_id, wording)
   db.wordings.insert(wording_id, wording)
-  if minutes is some(vote) {
+  if hands is some(vote) {
     votes.enter(edit db, tx, wording.branch_id, wording_id, vote, :adopt)
   }
 
@@ -136,10 +139,10 @@ export mutation correct(
   wording.words
 }
 
-export mutation withdraw(user: User, edit db: State, edit tx: Tx, seen: Seen<Motion>) {
+export mutation withdraw(user: User, edit db: State, edit tx: Tx, seen: Seen<WordingVersion>) {
   id = seen.value.id
   wording = access.wording_to_edit(db, user, id, tx.now)
-  seen.check_unchanged(Motion(id, wording))
+  seen.check_unchanged(WordingVersion(id, wording))
   if db.agenda.has(id) { panic("a wording with no votes is never placed") }
   db.wordings.remove(id)
   if not db.has_wording(wording.resolution_id) { db.resolutions.remove(wording.resolution_id) }

@@ -4,7 +4,7 @@ import ./account { joined }
 import ./coop { open_office, saying }
 import ./main { play }
 import ./resolutions
-import ./votes { type_minutes }
+import ./votes { type_hands }
 
 with scenarios
 
@@ -187,11 +187,11 @@ test "a secretary records a vote on a variation of their own" with test_tabs {
     tab.type("The exact words", "BE IT RESOLVED: Lease cars.")
     expect tab.texts(css(".changes del, .changes ins")) == ["Buy", "Lease"]
     tab.click("Our branch has voted on these words")
-    type_minutes(tab, "2027-03-02", 11, 2)
+    type_hands(tab, "2027-03-02", 11, 2)
     tab.click("Add the variation")
     expect tab.is_visible("A vote can't be recorded before it's held.")
 
-    type_minutes(tab, "2027-02-02", 11, 2)
+    type_hands(tab, "2027-02-02", 11, 2)
     expect tab.has_text(css(".consequence"), "It leaves A, which will no longer be qualified.")
     tab.click("Add the variation")
     expect tab.texts(css(".node .count")) == ["1 of 2", "1 of 2"]

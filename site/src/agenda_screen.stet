@@ -8,7 +8,7 @@ import ../../share/ordering { moved }
 import ../../src/agenda { Agenda, Item }
 import ./layout { Field, Shell }
 import ./marks { Letter }
-import ./motion_text { MotionText }
+import ./shown_text { ShownText }
 import ./phrases
 
 view AgendaScreen(meeting: Text? = none) at "/agenda" in Shell {
@@ -22,7 +22,7 @@ view AgendaScreen(meeting: Text? = none) at "/agenda" in Shell {
   </header>
   if @found is some(found) {
     <div class="with-aside">
-      <Paper business={found}/>
+      <PrintedAgenda business={found}/>
       <aside class="stack screen-only">
         <Waiting business={found}/>
         if found.may_arrange and not found.items.is_empty() {
@@ -43,7 +43,7 @@ view AgendaScreen(meeting: Text? = none) at "/agenda" in Shell {
   }
 }
 
-view Paper(business: Agenda) {
+view PrintedAgenda(business: Agenda) {
   live schedule = business.meeting.schedule
 
   <article class="card paper">
@@ -55,7 +55,7 @@ view Paper(business: Agenda) {
     for index, item in business.items {
       <div class="item">
         <h3>"{index + 1}. {heading_of(item)}"</h3>
-        <MotionText text={item.text}/>
+        <ShownText text={item.text}/>
         <p class="muted carried-by">
           "Wording {item.letter}, carried in these words by {locale.list(item.carried_by)}."
         </p>
@@ -183,7 +183,7 @@ view HeadingDialog(item: Item, on.close) {
         on.close()
       }
     >
-      <div class="quoted" tabindex="0"><MotionText text={item.text}/></div>
+      <div class="quoted" tabindex="0"><ShownText text={item.text}/></div>
       <Field
         label="Heading"
         hint="Leave it blank to use the resolution's title, “{item.title}”."

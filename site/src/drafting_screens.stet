@@ -7,12 +7,12 @@ import ../../share/words { Words, comparable }
 import ../../src/branches { Branch }
 import ../../src/overview { Overview }
 import ../../src/resolutions { Resolution, Wording }
-import ../../src/votes { Minutes }
+import ../../src/votes { ShowOfHands }
 import ../../src/wordings { Submission }
 import ./layout { Field, Shell }
-import ./motion_text { Changes, CheckCode }
+import ./shown_text { Changes, CheckCode }
 import ./phrases
-import ./vote_form { Consequence, MinutesFields }
+import ./vote_form { Consequence, ShowOfHandsFields }
 
 const only_secretaries =
   "Only a branch secretary can propose a wording, and only until voting closes."
@@ -49,7 +49,7 @@ view ProposalForm(business: Overview, branch: Branch) {
     >
       <h2>"{branch.name}'s resolution"</h2>
       <WordsFields written={edit @draft.words} is_variation={false}/>
-      <OwnVote text={@draft.words.text.text()} minutes={edit @draft.minutes}/>
+      <OwnVote text={@draft.words.text.text()} hands={edit @draft.minutes}/>
       <drafts.Autosave name="resolution for {branch.id}"/>
       <footer>
         <button type="button" on.click={router.push("/")}>"Cancel"</button>
@@ -86,9 +86,9 @@ view VaryScreen(id: Text, letter: Text) at "/resolutions/{id}/{letter}/vary" in 
 }
 
 view VariationForm(resolution: Resolution, parent: Wording, branch: Branch) {
-  live decision = calls.deciding_on(parent.motion)
+  live decision = calls.deciding_on(parent.version)
   var draft = Draft<Submission>.blank()
-    .preset((edit new) => new.words.text.set(parent.motion.words.shown().text))
+    .preset((edit new) => new.words.text.set(parent.version.words.shown().text))
   live typed = @draft.words.text.text()
 
   <div class="with-aside">
@@ -104,8 +104,8 @@ view VariationForm(resolution: Resolution, parent: Wording, branch: Branch) {
     >
       <h2>"{branch.name}'s variation"</h2>
       <WordsFields written={edit @draft.words} is_variation={true}/>
-      <OwnVote text={@typed} minutes={edit @draft.minutes}/>
-      <Consequence resolution={resolution} wording_id="" minutes={@draft.minutes.value()}/>
+      <OwnVote text={@typed} hands={edit @draft.minutes}/>
+      <Consequence resolution={resolution} wording_id="" hands={@draft.minutes.value()}/>
       <drafts.Autosave name="variation for {branch.id}"/>
       <footer>
         <button type="button" on.click={show(resolution.id, parent.letter)}>"Cancel"</button>
@@ -114,10 +114,10 @@ view VariationForm(resolution: Resolution, parent: Wording, branch: Branch) {
     </form>
     <aside class="stack">
       <h2>"How it differs from {parent.letter}"</h2>
-      if comparable(@typed) == comparable(parent.motion.words.text) {
+      if comparable(@typed) == comparable(parent.version.words.text) {
         <p class="empty">"So far these are the very same words."</p>
       } else {
-        <Changes before={parent.motion.words.text} after={@typed}/>
+        <Changes before={parent.version.words.text} after={@typed}/>
       }
       <p class="muted">
         "A variation starts with none of {parent.letter}'s support. Each branch has to carry the "
@@ -140,7 +140,7 @@ view CorrectScreen(id: Text, letter: Text) at "/resolutions/{id}/{letter}/edit" 
 
 // The form stays if a vote fixes the wording meanwhile, so that what was typed can be copied.
 view CorrectionForm(resolution_id: Str, wording: Wording) {
-  var draft = Draft.of(wording.motion.words.shown())
+  var draft = Draft.of(wording.version.words.shown())
 
   <form
     class="card"
@@ -185,16 +185,16 @@ view WordsFields(edit written: Draft<Words>, is_variation: Bool) {
   </div>
 }
 
-view OwnVote(text: Str, edit minutes: Draft<Minutes?>) {
+view OwnVote(text: Str, edit hands: Draft<ShowOfHands?>) {
   <label>
-    <input type="checkbox" checked={edit @minutes}/>"Our branch has voted on these words"
+    <input type="checkbox" checked={edit @hands}/>"Our branch has voted on these words"
   </label>
-  if @minutes.is_on() {
-    <MinutesFields
-      held_on={edit @minutes.held_on}
-      in_favour={edit @minutes.in_favour}
-      against={edit @minutes.against}
-      note={edit @minutes.note}
+  if @hands.is_on() {
+    <ShowOfHandsFields
+      held_on={edit @hands.held_on}
+      in_favour={edit @hands.in_favour}
+      against={edit @hands.against}
+      note={edit @hands.note}
     />
     <small class="hint">
       <CheckCode text={text}/> ". "

@@ -97,7 +97,7 @@ view Node(wording: Wording, parent_letter: Text?, is_selected: Bool, is_ours: Bo
           if wording.parent_id is none {
             "The original"
           } else {
-            {wording.motion.words.shown_title()}
+            {wording.version.words.shown_title()}
           }
         </strong>
         <small>"From {wording.proposer}"</small>

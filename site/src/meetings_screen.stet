@@ -71,9 +71,9 @@ view TermsChanges(changes: List<TermsChange>) {
     <h3>"Changes to its terms"</h3>
     <ol>
       for change in changes {
-        for line in lines_of(change) {
+        for sentence in sentences(change) {
           <li>
-            <span>{line}</span> <small class="hint">
+            <span>{sentence}</span> <small class="hint">
               "By " <Signed signature={change.signed}/>
             </small>
           </li>
@@ -83,19 +83,19 @@ view TermsChanges(changes: List<TermsChange>) {
   </div>
 }
 
-fn lines_of(change: TermsChange) -> List<Text> {
+fn sentences(change: TermsChange) -> List<Text> {
   TermsChange { was, now, .. } = change
-  var lines = List<Text>()
+  var said = List<Text>()
   if now.closes_on != was.closes_on {
     (old_day, new_day) = (locale.date(was.closes_on, :long), locale.date(now.closes_on, :long))
-    lines.push("Closing day changed from {old_day} to {new_day}.")
+    said.push("Closing day changed from {old_day} to {new_day}.")
   }
 
   if now.branches_needed != was.branches_needed {
-    lines.push("Branches needed changed from {was.branches_needed} to {now.branches_needed}.")
+    said.push("Branches needed changed from {was.branches_needed} to {now.branches_needed}.")
   }
 
-  lines
+  said
 }
 
 view CallForm() {

@@ -13,7 +13,7 @@ import ../../src/branches { Branch }
 import ../../src/papers { Paper, Resolution, Wording }
 import ./layout { Field, Shell }
 import ./minutes_forecast { Forecast }
-import ./motion_text { CheckCode, MotionText }
+import ./shown_text { CheckCode, ShownText }
 
 view MinutesScreen(id: Text) at "/branches/{id}/minutes" in Shell {
   live me = await Server.account.me()
@@ -201,7 +201,7 @@ view LineFields(
     </div>
     if @chosen is some(choice) {
       <div>
-        <div class="quoted" tabindex="0"><MotionText text={choice.words.text}/></div>
+        <div class="quoted" tabindex="0"><ShownText text={choice.words.text}/></div>
         <small class="hint"><CheckCode text={choice.words.text}/></small>
       </div>
       if @line.fingerprint.text() != @fingerprint {

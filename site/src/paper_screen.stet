@@ -5,7 +5,7 @@ import ../../src/branches { Branch }
 import ../../src/papers { Paper, Resolution, Wording }
 import ./layout { Shell }
 import ./marks { Letter }
-import ./motion_text { CheckCode, MotionText }
+import ./shown_text { CheckCode, ShownText }
 import ./phrases
 
 view PaperScreen(id: Text) at "/branches/{id}/paper" in Shell {
@@ -102,7 +102,7 @@ view Ballot(resolution: Resolution, wording: Wording, branch: Branch, is_open: B
       }
     }
   </p>
-  <MotionText text={wording.words.text}/>
+  <ShownText text={wording.words.text}/>
   <div class="boxes">
     <span class="blank">"For"</span>
     <span class="blank">"Against"</span>

@@ -6,15 +6,15 @@ import widgets/dialog
 import widgets/toasts
 import ../../share/tally { Purpose, Vote }
 import ../../src/resolutions { Resolution, Wording }
-import ../../src/votes { Hands, Minutes, Remark }
+import ../../src/votes { Hands, ShowOfHands, Remark }
 import ./layout { Field }
-import ./motion_text { CheckCode, MotionText }
+import ./shown_text { CheckCode, ShownText }
 import ./order_question { OrderQuestion }
 
 pub view VoteDialog(resolution: Resolution, wording: Wording, purpose: Purpose, on.close) {
-  live decision = calls.deciding_on(wording.motion)
+  live decision = calls.deciding_on(wording.version)
   var opened_for = resolution.voting_for
-  var draft = Draft<Minutes>.blank()
+  var draft = Draft<ShowOfHands>.blank()
 
   // What was typed is one branch's vote, so it mustn't be there to send as another's.
   task close_if_moved {
@@ -44,15 +44,15 @@ pub view VoteDialog(resolution: Resolution, wording: Wording, purpose: Purpose, 
         on.close()
       }
     >
-      <div class="quoted" tabindex="0"><MotionText text={wording.motion.words.text}/></div>
+      <div class="quoted" tabindex="0"><ShownText text={wording.version.words.text}/></div>
       <small class="hint">
-        <CheckCode text={wording.motion.words.text}/> ". "
+        <CheckCode text={wording.version.words.text}/> ". "
         match purpose {
           :adopt => "If your meeting changed even one word, record a variation instead."
           :rescind => "Those in favour are those who voted to rescind it."
         }
       </small>
-      <MinutesFields
+      <ShowOfHandsFields
         held_on={edit @draft.held_on}
         in_favour={edit @draft.in_favour}
         against={edit @draft.against}
@@ -61,7 +61,7 @@ pub view VoteDialog(resolution: Resolution, wording: Wording, purpose: Purpose, 
       <Consequence
         resolution={resolution}
         wording_id={wording.id}
-        minutes={@draft.value()}
+        hands={@draft.value()}
         purpose={purpose}
       />
       if resolution.meeting.phase is not :open {
@@ -78,13 +78,13 @@ pub view VoteDialog(resolution: Resolution, wording: Wording, purpose: Purpose, 
 }
 
 // The day has no default, since it decides which of a branch's votes counts.
-pub view MinutesFields(
+pub view ShowOfHandsFields(
   edit held_on: Draft<time.Date>,
   edit in_favour: Draft<Hands>,
   edit against: Draft<Hands>,
   edit note: Draft<Remark>,
 ) {
-  <div class="minutes">
+  <div class="show-of-hands">
     <Field label="Day of your meeting" type="date" value={edit @held_on} required/>
     <Field label="In favour" inputmode="numeric" value={edit @in_favour} required/>
     <Field label="Against" inputmode="numeric" value={edit @against} required/>
@@ -100,11 +100,11 @@ pub view MinutesFields(
 pub view Consequence(
   resolution: Resolution,
   wording_id: Str,
-  minutes: Minutes?,
+  hands: ShowOfHands?,
   purpose: Purpose = :adopt,
 ) {
   branch_id = resolution.voting_for else return
-  Minutes { held_on, in_favour, against, .. } = minutes else return
+  ShowOfHands { held_on, in_favour, against, .. } = hands else return
   vote = Vote {
     entry: Int.max_value(),
     branch_id,

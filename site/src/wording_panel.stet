@@ -8,7 +8,7 @@ import ../../share/tally { Purpose }
 import ../../src/resolutions { Resolution, Wording }
 import ../../src/wordings
 import ./marks { Letter }
-import ./motion_text { Changes, MotionText }
+import ./shown_text { Changes, ShownText }
 import ./vote_form { VoteDialog }
 
 table Reading | label: Str {
@@ -25,7 +25,7 @@ pub view WordingPanel(resolution: Resolution, wording: Wording) {
     <div class="wording-heading">
       <Letter letter={wording.letter}/>
       <hgroup>
-        <h2>{wording.motion.words.shown_title()}</h2>
+        <h2>{wording.version.words.shown_title()}</h2>
         <p>"Proposed by {wording.proposer}"</p>
       </hgroup>
       if wording.is_voted_on {
@@ -35,7 +35,7 @@ pub view WordingPanel(resolution: Resolution, wording: Wording) {
       }
     </div>
     if @others.is_empty() {
-      <MotionText text={wording.motion.words.text}/>
+      <ShownText text={wording.version.words.text}/>
     } else {
       <tabs.Tabs
         id="reading"
@@ -48,7 +48,7 @@ pub view WordingPanel(resolution: Resolution, wording: Wording) {
       </tabs.Tabs>
       <tabs.Panel id="reading" class="stack">
         match @reading {
-          :words => <MotionText text={wording.motion.words.text}/>
+          :words => <ShownText text={wording.version.words.text}/>
           :changes => <Comparison wording={wording} others={@others}/>
         }
       </tabs.Panel>
@@ -102,15 +102,15 @@ view Comparison(wording: Wording, others: [Wording]) {
   <select aria-label="Compare with" value={base.id} on.change={@chosen_id = value}>
     for other in others {
       <option value={other.id}>
-        "Compared with {other.letter}: {other.motion.words.shown_title()}"
+        "Compared with {other.letter}: {other.version.words.shown_title()}"
       </option>
     }
   </select>
-  <Changes before={base.motion.words.text} after={wording.motion.words.text}/>
+  <Changes before={base.version.words.text} after={wording.version.words.text}/>
 }
 
 view WithdrawButton(resolution: Resolution, wording: Wording) {
-  live decision = calls.deciding_on(wording.motion)
+  live decision = calls.deciding_on(wording.version)
 
   <button
     class="ghost"

@@ -1,9 +1,9 @@
-// A motion's words, set out to be read, or compared with another's.
+// A wording's text, set out to be read, or compared with another's.
 import extra/diff_view
 import extra/prose_diff
 import ../../share/words { check_code, paragraphs }
 
-pub view MotionText(text: Str) {
+pub view ShownText(text: Str) {
   <div class="motion">
     for i, paragraph in paragraphs(text) key i { <p>{paragraph}</p> }
   </div>
