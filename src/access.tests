@@ -2,19 +2,21 @@ import calls { Edit, Seen }
 import server/access_test { Customer }
 import server/scenarios { Reply, TestClient, anonymous, checkpoint }
 import server/two_worlds
-import ./account { joined, mailed_code, signed_in }
+import ./account
 import ./agenda
-import ./branch_minutes { adopt, minute, rescind }
-import ./closures { close_branch, reopen_branch }
-import ./coop { Office, Proposal, Secretary, hands_on, open_office, saying }
+import ./branches
+import ./closures
+import ./coop {
+  Office, Proposal, Secretary, adopt, hands_on, invited, joined, mailed_code, march_schedule,
+  open_office, rescind, return_to_office, saying, signed_in,
+}
 import ./main { play }
-import ./meetings { march_schedule }
-import ./people { Duties, invited }
+import ./meetings
+import ./people { Duties }
 import ./reset
 import ./resolutions
 import ./votes
 import ./wordings { Submission }
-import ./branches
 
 // Each list says what someone may use, so an export that's added later has to refuse them.
 const for_visitors =
@@ -44,8 +46,7 @@ fn play_with_meeting(scene: fn()) {
 
 // This is called for each of two branches, on one server.
 fn set_up_branch(name: Str) -> Customer {
-  client = signed_in("office")
-  office = Office { meeting_id: client.send(Server.meetings.list())[0].id, client }
+  office = return_to_office()
   secretary = office.add_branch(name)
   do_some_business(office, secretary, name)
 
@@ -77,7 +78,7 @@ fn do_some_business(office: Office, secretary: Secretary, name: Str) {
   _ = office.client.send(Server.agenda.set_heading(original.id, Edit.of("", "Cars for {name}")))
 
   secretary.rescind(original, "2027-02-13")
-  minute(secretary, [adopt(original, 9, 1), rescind(original, 8, 2)])
+  secretary.minute([adopt(original, 9, 1), rescind(original, 8, 2)])
   latest = secretary.client.send(Server.resolutions.one(original.resolution_id)).entries[0].vote
   secretary.client.send(Server.votes.strike_out(latest.entry, "Wrong day, says {name}"))
   secretary.client.send(
@@ -86,8 +87,8 @@ fn do_some_business(office: Office, secretary: Secretary, name: Str) {
   _ = secretary.propose(saying("Paint {name} cars"))
 
   siding = office.client.send(Server.branches.add("{name} Siding"))
-  close_branch(office, siding)
-  reopen_branch(office, siding)
+  office.close_branch(siding)
+  office.reopen_branch(siding)
 }
 
 // This plays a scene twice, changing only a secret, and fails if any export then sends an outsider

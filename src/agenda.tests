@@ -4,11 +4,10 @@ import test_tabs { css }
 import server/scenarios { wait }
 import ../share/schedules { Schedule }
 import ../share/words { Words }
-import ./account { joined }
 import ./branches
-import ./coop { Office, Proposal, open_office, saying }
+import ./coop { Office, Proposal, day, joined, march_schedule, open_office, saying }
 import ./main { play }
-import ./meetings { day, march_schedule }
+import ./meetings
 import ./season { prairie, winter }
 
 with scenarios
@@ -20,10 +19,7 @@ fn place_all(office: Office, proposals: [Proposal]) {
   for proposal in proposals { office.client.send(Server.agenda.place(proposal.id)) }
 }
 
-fn titles(office: Office) -> List<Text> {
-  found = office.client.send(Server.agenda.of_meeting(none)) else panic("a meeting was called")
-  found.items.map(item => item.title)
-}
+fn titles(office: Office) -> List<Text> { office.agenda().items.map(item => item.title) }
 
 test "only a qualified wording is placed, and only once, even if its parent or variation is qualified" {
   play(() => {
@@ -131,10 +127,7 @@ test "only the general secretary arranges the agenda, and not once the meeting h
   })
 }
 
-fn headings(office: Office) -> List<Text> {
-  found = office.client.send(Server.agenda.of_meeting(none)) else panic("a meeting was called")
-  found.items.map(item => Text(item.heading))
-}
+fn headings(office: Office) -> List<Text> { office.agenda().items.map(item => Text(item.heading)) }
 
 test "only the general secretary writes a heading, on a placed wording, until the meeting is held" {
   play(() => {

@@ -2,52 +2,30 @@
 import calls { Edit, ExportCall }
 import test_tabs { BrowserTab, css, in_row }
 import server/scenarios { kill, start, wait }
-import ./account { joined }
-import ./coop { Proposal, Secretary, hands_on, open_office, saying }
+import ./coop {
+  Proposal, Secretary, adopt, hands_on, invited, joined, open_office, rescind, saying,
+}
 import ./main { play }
-import ./meetings { day }
-import ./people { invited }
-import ./resolutions { record_rows }
-import ./season { prairie }
+import ./resolutions
+import ./screens { open_minutes, record_rows, type_line }
+import ./season { dryers_choice, prairie, rail_a_choice, rail_b_choice }
+import ./votes
 import ./wordings
 
 with scenarios
-
-pub fn adopt(proposal: Proposal, in_favour: Int, against: Int) -> Line {
-  fingerprint = proposal.words.fingerprint()
-  Line { id: Random.below(1 << 50), wording_id: proposal.id, fingerprint, in_favour, against }
-}
-
-pub fn rescind(proposal: Proposal, in_favour: Int, against: Int) -> Line {
-  Line { ..adopt(proposal, in_favour, against), purpose: :rescind }
-}
-
-pub fn minuting(
-  secretary: Secretary,
-  lines: [Line],
-  on: Str = "2027-02-20",
-  after: [Int] = [],
-) -> ExportCall<()> {
-  minutes = BranchMinutes { held_on: day(on), lines }
-  Server.branch_minutes.record(secretary.meeting_id, secretary.branch(), minutes, after)
-}
-
-pub fn minute(secretary: Secretary, lines: [Line], on: Str = "2027-02-20", after: [Int] = []) {
-  secretary.client.send(minuting(secretary, lines, on, after))
-}
 
 test "minutes are counted in order, and a second secretary can't enter them again" {
   play(() => {
     season = prairie()
     (a, b, rosetown) = (season.rail_a, season.rail_b, season.rosetown)
-    minute(rosetown, [adopt(a, 10, 2), adopt(season.dryers, 5, 5), adopt(b, 7, 4)])
+    rosetown.minute([adopt(a, 10, 2), adopt(season.dryers, 5, 5), adopt(b, 7, 4)])
     expect season.counts() == [2, 4, 2]
     expect season.office.resolution(a).entries[..2].map(it => it.effect) == [:counted, :superseded]
 
     deputy = Secretary { ..rosetown, client: invited("deputy", branch_id: rosetown.branch_id).0 }
     again = [Line { ..adopt(a, 10, 2), note: "Page 4" }, adopt(b, 7, 4)]
-    expect minute(deputy, again) fails e and e.message.contains("a double entry")
-    expect minute(deputy, [adopt(season.dryers, 9, 1)] + again) fails e
+    expect deputy.minute(again) fails e and e.message.contains("a double entry")
+    expect deputy.minute([adopt(season.dryers, 9, 1)] + again) fails e
       and e.message.contains("on “Rail” have already been recorded")
     expect season.counts() == [2, 4, 2] and season.office.resolution(a).entries.size == 8
   })
@@ -58,15 +36,15 @@ test "minutes aren't a double entry if the day, the order, a number or a standin
     season = prairie()
     (a, b, rosetown) = (season.rail_a, season.rail_b, season.rosetown)
     lines = [adopt(a, 10, 2), adopt(b, 7, 4), adopt(a, 6, 5)]
-    minute(rosetown, lines)
+    rosetown.minute(lines)
     match each(0..5) {
-      0 => minute(rosetown, lines, on: "2027-02-21")
-      1 => minute(rosetown, [lines[1], lines[0], lines[2]])
-      2 => minute(rosetown, [lines[0], adopt(b, 7, 3), lines[2]])
-      3 => minute(season.biggar, lines)
+      0 => rosetown.minute(lines, on: "2027-02-21")
+      1 => rosetown.minute([lines[1], lines[0], lines[2]])
+      2 => rosetown.minute([lines[0], adopt(b, 7, 3), lines[2]])
+      3 => season.biggar.minute(lines)
       else => {
         rosetown.client.send(Server.votes.strike_out(9, "Wrong wording"))
-        minute(rosetown, lines)
+        rosetown.minute(lines)
       }
     }
 
@@ -78,8 +56,8 @@ test "repeated minutes are called a double entry, even if that makes one of thei
   play(() => {
     season = prairie()
     lines = [rescind(season.rail_b, 9, 4), adopt(season.rail_a, 8, 5)]
-    minute(season.unity, lines)
-    expect minute(season.unity, lines) fails e
+    season.unity.minute(lines)
+    expect season.unity.minute(lines) fails e
       and e.message.starts_with("Line 1: ")
       and e.message.contains("a double entry")
   })
@@ -104,7 +82,7 @@ test "the first line that would be refused alone is named, and nothing is saved"
       (adopt(season.dryers, 9, 2), "That vote has already been recorded"),
       (rescind(season.rail_a, 9, 2), "Your branch wasn't counting"),
     ] {
-      expect minute(season.unity, [good, bad, empty]) fails e
+      expect season.unity.minute([good, bad, empty]) fails e
         and e.message.starts_with("Line 2: {why}")
     }
 
@@ -119,7 +97,7 @@ test "minutes take 1 to 200 lines, the branch's secretary, a day that has come a
     most = List.filled_by(200, i => adopt(season.dryers, i + 3, 2))
 
     // A page can't build these two, so they're made from the text of calls that it can.
-    (one, all) = (minuting(unity, good), minuting(unity, most))
+    (one, all) = (unity.minuting(good), unity.minuting(most))
     (head, some(rest)) = one.body.cut('[') else panic("it has a list")
     (line, some(tail)) = rest.cut(']') else panic("the list ends")
     for body in ["{head}[]{tail}", all.body.replace(`"lines":[`, `"lines":[` + "{line},")] {
@@ -127,15 +105,15 @@ test "minutes take 1 to 200 lines, the branch's secretary, a day that has come a
         and e.message.contains("1 to 200")
     }
 
-    expect minute(unity, good, on: "2027-03-02") fails e and e.message.contains("before it's held")
-    expect unity.client.send(minuting(season.biggar, good)) fails e
+    expect unity.minute(good, on: "2027-03-02") fails e and e.message.contains("before it's held")
+    expect unity.client.send(season.biggar.minuting(good)) fails e
       and e.message.contains("of another branch")
     expect joined("mo").send(one) fails e and e.kind is :forbidden
     expect season.counts() == [2, 3, 2]
 
-    minute(season.rosetown, most)
+    season.rosetown.minute(most)
     wait(72h)
-    expect minute(unity, good) fails e and e.message.contains("Voting has closed")
+    expect unity.minute(good) fails e and e.message.contains("Voting has closed")
     expect season.office.resolution(season.dryers).entries.size == 202
   })
 }
@@ -144,8 +122,8 @@ test "a wording can be adopted and then rescinded in one evening, but not the ot
   play(() => {
     season = prairie()
     lines = [rescind(season.dryers, 12, 3), adopt(season.dryers, 12, 3)]
-    expect minute(season.rosetown, lines) fails e and e.message.starts_with("Line 1: ")
-    minute(season.rosetown, lines.reversed())
+    expect season.rosetown.minute(lines) fails e and e.message.starts_with("Line 1: ")
+    season.rosetown.minute(lines.reversed())
     expect season.counts() == [2, 3, 2]
 
     kill()
@@ -213,7 +191,7 @@ test "minutes leave the same record as their lines one by one, or name the first
     before = [0, 2].map(i => entries_of(biggar, proposals[i]))
     typed = if is_sent_again { earlier } else { evening }
     lines = typed.map(it => as_line(proposals, it))
-    reply = biggar.client.post_call(minuting(biggar, lines, after: after_all))
+    reply = biggar.client.post_call(biggar.minuting(lines, after: after_all))
     after = [0, 2].map(i => entries_of(biggar, proposals[i]))
     for i, drawn in typed {
       if not enter_alone(unity, proposals, drawn) {
@@ -239,25 +217,6 @@ fn enter_alone(secretary: Secretary, proposals: [Proposal], drawn: Drawn) -> Boo
 
 // ## Through the page
 
-const rail_a = "Rail, A"
-const rail_b = "Rail, B: Raises the penalty"
-const dryers = "Dryers, A"
-
-pub fn open_minutes(secretary: Secretary) -> BrowserTab {
-  tab = secretary.client.open_tab("/branches/{secretary.branch_id}")
-  tab.click("Enter minutes")
-  tab.type("Day of your meeting", "2027-02-20")
-  tab
-}
-
-// This adds the line, unless it's the first.
-pub fn type_line(tab: BrowserTab, number: Int, wording: Str, in_favour: Int, against: Int) {
-  if number > 1 { tab.click("Add a line") }
-  tab.type(in_row("Line {number}", "Wording"), wording)
-  tab.type(in_row("Line {number}", "In favour"), "{in_favour}")
-  tab.type(in_row("Line {number}", "Against"), "{against}")
-}
-
 fn typed_hands(tab: BrowserTab) -> List<Text> {
   List.filled_by(tab.count(css(".line")), i => {
     ["In favour", "Against"].map(label => tab.value(in_row("Line {i + 1}", label))).join("–")
@@ -268,9 +227,9 @@ test "a secretary enters an evening's votes in one form, which shows their words
   play(() => {
     season = prairie()
     tab = open_minutes(season.rosetown)
-    type_line(tab, 1, rail_a, 10, 2)
-    type_line(tab, 2, dryers, 5, 5)
-    type_line(tab, 3, rail_b, 7, 4)
+    type_line(tab, 1, rail_a_choice, 10, 2)
+    type_line(tab, 2, dryers_choice, 5, 5)
+    type_line(tab, 3, rail_b_choice, 7, 4)
     tab.type(in_row("Line 3", "Note (optional)"), "Moved by Olson")
     expect tab.texts(css("#line-3 .motion p")).join("\n") == season.rail_b.words.text
     expect tab.texts(css(".forecast li")) == [
@@ -296,8 +255,8 @@ test "the form says which wordings will become qualified or fall short, and then
     season = prairie()
     tab = open_minutes(season.unity)
     expect tab.has_text(css(".forecast"), "Fill in the day and every line")
-    type_line(tab, 1, dryers, 9, 2)
-    type_line(tab, 2, rail_b, 9, 4)
+    type_line(tab, 1, dryers_choice, 9, 2)
+    type_line(tab, 2, rail_b_choice, 9, 4)
     tab.type(in_row("Line 2", "Motion"), "To rescind")
     on_dryers: List<Text> = [
       "Unity will count toward wording A of “Dryers”.",
@@ -308,17 +267,17 @@ test "the form says which wordings will become qualified or fall short, and then
       == on_dryers
         + ["Unity will count toward no wording of “Rail”.", "Wording B of “Rail” will fall short."]
 
-    type_line(tab, 3, rail_a, 8, 5)
+    type_line(tab, 3, rail_a_choice, 8, 5)
     tab.type("Day of your meeting", "2027-01-19")
     expect tab.texts(css(".forecast li"))
       == ["Line 2 can't be saved, since Unity wasn't then counting toward that wording."]
 
     // Late minutes leave the branch where its later vote put it.
-    tab.type(in_row("Line 2", "Wording"), rail_a)
+    tab.type(in_row("Line 2", "Wording"), rail_a_choice)
     expect tab.texts(css(".forecast li"))
       == on_dryers + ["Unity will count toward wording B of “Rail”."]
 
-    tab.type(in_row("Line 2", "Wording"), rail_b)
+    tab.type(in_row("Line 2", "Wording"), rail_b_choice)
     tab.type("Day of your meeting", "2027-01-20")
     expect tab.texts(css(".forecast li"))
       == on_dryers + [
@@ -341,7 +300,7 @@ test "a line whose words have been edited is refused, until its secretary confir
     paper = season.unity.client.open_tab("/branches/{season.unity.branch_id}/paper")
     printed = paper.texts(css(".check-code"))
     tab = open_minutes(season.unity)
-    type_line(tab, 1, dryers, 9, 2)
+    type_line(tab, 1, dryers_choice, 9, 2)
     type_line(tab, 2, "Rail, C: Buy cars", 8, 3)
     expect tab.texts(css(".check-code")) == [printed[3], printed[2]]
 
@@ -374,10 +333,10 @@ test "a refusal names its line, and lines can then be removed or put in order" w
     season = prairie()
     c = season.biggar.vary(season.rail_a, saying("Buy cars"))
     tab = open_minutes(season.rosetown)
-    type_line(tab, 1, dryers, 11, 3)
+    type_line(tab, 1, dryers_choice, 11, 3)
     tab.type(in_row("Line 1", "Motion"), "To rescind")
     type_line(tab, 2, "Rail, C: Buy cars", 1, 2)
-    type_line(tab, 3, dryers, 12, 3)
+    type_line(tab, 3, dryers_choice, 12, 3)
     season.biggar.client.send(Server.wordings.withdraw(c.seen()))
     wait(15s)
     tab.click("Save the minutes")
@@ -403,7 +362,7 @@ test "a refusal names its line, and lines can then be removed or put in order" w
 test "minutes with no lines, or dated tomorrow, are explained" with test_tabs {
   play(() => {
     tab = open_minutes(prairie().unity)
-    type_line(tab, 1, dryers, 9, 2)
+    type_line(tab, 1, dryers_choice, 9, 2)
     tab.type("Day of your meeting", "2027-03-02")
     tab.click("Save the minutes")
     expect tab.has_text(css("form"), "A vote can't be recorded before it's held.")
@@ -419,9 +378,9 @@ test "in long minutes, finished lines are folded, and can still be refused, chan
   play(() => {
     season = prairie()
     tab = open_minutes(season.rosetown)
-    for number in 1..=25 { type_line(tab, number, dryers, max(number, 2), 1) }
+    for number in 1..=25 { type_line(tab, number, dryers_choice, max(number, 2), 1) }
     expect tab.count(css(".folded")) == 0
-    type_line(tab, 26, rail_a, 9, 1)
+    type_line(tab, 26, rail_a_choice, 9, 1)
     expect tab.count(css(".folded")) == 25
     expect tab.texts(css("#line-3 p")) == ["To adopt Dryers, A. 3–1.", "BE IT RESOLVED: Dryers."]
 
@@ -451,8 +410,8 @@ test "unsent minutes are kept on the device, until they're discarded" with test_
   play(() => {
     season = prairie()
     tab = open_minutes(season.unity)
-    type_line(tab, 1, dryers, 9, 2)
-    type_line(tab, 2, rail_b, 9, 4)
+    type_line(tab, 1, dryers_choice, 9, 2)
+    type_line(tab, 2, rail_b_choice, 9, 4)
     tab.type(in_row("Line 2", "Motion"), "To rescind")
     tab.click("Cancel")
     tab.reload()
@@ -483,7 +442,7 @@ test "only a branch's own secretary is offered its minutes, until voting closes"
 
     wait(68h + 55m)
     tab = open_minutes(season.unity)
-    type_line(tab, 1, dryers, 9, 2)
+    type_line(tab, 1, dryers_choice, 9, 2)
     wait(6m)
     expect tab.is_disabled("Save the minutes") and tab.has_text(css("form"), "Voting has closed")
     expect typed_hands(tab) == ["9–2"]

@@ -1,6 +1,6 @@
 import test_tabs { css }
 import server/scenarios
-import ./account { joined, signed_in }
+import ./coop { joined, signed_in }
 import ./main { play }
 import ./season { winter }
 

@@ -2,75 +2,35 @@
 import calls { Edit, ExportCall }
 import test_tabs { css }
 import server/scenarios { kill, start, wait }
-import ./account { joined }
+import ./account
 import ./agenda
-import ./branch_minutes { adopt, minute, open_minutes, type_line }
-import ./coop { Office, Secretary, saying }
+import ./branches
+import ./coop { Office, Secretary, adopt, invited, joined, saying, take_name }
 import ./main { play }
 import ./overview
-import ./people { Duties, invited, set_duties_of, take_name }
-import ./season { Prairie, prairie }
+import ./people { Duties }
+import ./resolutions
+import ./screens { open_minutes, type_line, unity_rows }
+import ./season { Prairie, dryers_choice, prairie }
 import ./votes
 import ./wordings
-import ./rescinding { placings, unity_rows }
-import ./resolutions
 
 with scenarios
-
-fn status_of(office: Office, branch_id: Str) -> Status {
-  office.client.send(Server.branches.one(branch_id)).status
-}
-
-// The call that a form would make if it were opened now.
-pub fn closing(
-  office: Office,
-  branch_id: Str,
-  reason: Str = "The elevator has shut",
-) -> ExportCall<()> {
-  named = office.client.send(Server.closures.falling_short(branch_id)).map(it => it.wording_id)
-  Server.closures.close(Seen.of(status_of(office, branch_id)), Seen.of(named), reason)
-}
-
-pub fn reopening(
-  office: Office,
-  branch_id: Str,
-  reason: Str = "Closed in error",
-) -> ExportCall<()> {
-  Server.closures.reopen(Seen.of(status_of(office, branch_id)), reason)
-}
-
-pub fn close_branch(office: Office, branch_id: Str) {
-  office.client.send(closing(office, branch_id))
-}
-
-pub fn reopen_branch(office: Office, branch_id: Str) {
-  office.client.send(reopening(office, branch_id))
-}
-
-pub fn status_history(office: Office, branch_id: Str) -> List<Text> {
-  office.client.send(Server.closures.history(branch_id)).map(it => {
-    "{if it.is_closing { "closed" } else { "reopened" }} {it.signed.day} {it.signed.name}: {it.reason}"
-  })
-}
-
-pub fn appoint(office: Office, name: Str, branch_id: Str) {
-  set_duties_of(office.client, name, Duties { role: :member, branch_id })
-}
 
 test "each closing and reopening has a line, which keeps its signer's name at the time" {
   play(() => {
     season = prairie()
     (office, unity) = (season.office, season.unity.branch_id)
-    close_branch(office, unity)
+    office.close_branch(unity)
     take_name(office.client, "Gail")
-    reopen_branch(office, unity)
+    office.reopen_branch(unity)
     kill()
     start([])
-    expect status_history(office, unity) == [
+    expect office.status_history(unity) == [
       "closed 2027-03-01 Head Office: The elevator has shut",
       "reopened 2027-03-01 Gail: Closed in error",
     ]
-    expect status_history(office, season.biggar.branch_id).is_empty()
+    expect office.status_history(season.biggar.branch_id).is_empty()
   })
 }
 
@@ -79,9 +39,9 @@ test "a closed branch's former secretary reads everything, and can enter nothing
     season = prairie()
     (office, unity) = (season.office, season.unity)
     own = unity.propose(saying("Paint"))
-    close_branch(office, unity.branch_id)
+    office.close_branch(unity.branch_id)
 
-    expect minute(unity, [adopt(season.dryers, 9, 2)]) fails e and e.kind is :forbidden
+    expect unity.minute([adopt(season.dryers, 9, 2)]) fails e and e.kind is :forbidden
     expect unity.client.send(Server.votes.strike_out(6, "Oops")) fails e and e.kind is :forbidden
     expect unity.carry(season.dryers, "2027-02-20") fails e and e.kind is :forbidden
     expect unity.rescind(season.rail_b, "2027-02-20") fails e and e.kind is :forbidden
@@ -103,14 +63,14 @@ test "closing ends all of its own appointments, and none is made until it's reop
     duties = Duties { role: :member, branch_id: unity }
     (gail, _) = invited("gail", :general_secretary, branch_id: unity)
     office.client.send(Server.people.invite("Ann", "ann@example.com", duties))
-    close_branch(office, unity)
+    office.close_branch(unity)
     expect gail.send(Server.account.me()).position == "General secretary"
     expect season.biggar.client.send(Server.account.me()).position == "Secretary, Biggar"
 
     before = office.client.send(Server.people.list())
     refusal = "Unity is closed, so it can't have a secretary."
     for name in ["unity", "biggar"] {
-      expect appoint(office, name, unity) fails e and e.message == refusal
+      expect office.appoint(name, unity) fails e and e.message == refusal
     }
 
     for email in ["ann@example.com", "new@example.com"] {
@@ -120,10 +80,10 @@ test "closing ends all of its own appointments, and none is made until it's reop
 
     expect office.client.send(Server.people.list()) == before
 
-    reopen_branch(office, unity)
+    office.reopen_branch(unity)
     expect office.client.send(Server.branches.one(unity)).secretaries == ""
     expect season.unity.carry(season.dryers, "2027-02-20") fails e and e.kind is :forbidden
-    appoint(office, "unity", unity)
+    office.appoint("unity", unity)
     season.unity.carry(season.dryers, "2027-02-20")
     expect season.counts() == [2, 3, 3]
   })
@@ -134,13 +94,13 @@ test "it takes a general secretary, a reason of up to 200 characters, and a real
     season = prairie()
     (office, rosetown) = (season.office, season.rosetown.branch_id)
     others = [joined("mo"), copy season.biggar.client, copy season.rosetown.client]
-    expect reopen_branch(office, rosetown) fails e and e.message == "Rosetown is already open."
+    expect office.reopen_branch(rosetown) fails e and e.message == "Rosetown is already open."
     for done in 0..2 {
       longest = "é".repeat(200)
       call = if done == 0 {
-        closing(office, rosetown, longest)
+        office.closing(rosetown, longest)
       } else {
-        reopening(office, rosetown, longest)
+        office.reopening(rosetown, longest)
       }
 
       for client in others { expect client.send(call) fails e and e.kind is :forbidden }
@@ -152,10 +112,10 @@ test "it takes a general secretary, a reason of up to 200 characters, and a real
           and e.message.contains("Say why")
       }
 
-      expect status_history(office, rosetown).size == done
+      expect office.status_history(rosetown).size == done
       office.client.send(call)
       expect office.client.send(call) fails e and e.message.starts_with("Rosetown is already")
-      expect status_history(office, rosetown).size == done + 1 and season.counts() == [2, 3, 2]
+      expect office.status_history(rosetown).size == done + 1 and season.counts() == [2, 3, 2]
     }
   })
 }
@@ -164,14 +124,14 @@ test "a closing or a reopening that arrives late doesn't undo a newer one" {
   play(() => {
     season = prairie()
     (office, rosetown) = (season.office, season.rosetown.branch_id)
-    late_closing = closing(office, rosetown)
-    close_branch(office, rosetown)
-    late_reopening = reopening(office, rosetown)
-    reopen_branch(office, rosetown)
+    late_closing = office.closing(rosetown)
+    office.close_branch(rosetown)
+    late_reopening = office.reopening(rosetown)
+    office.reopen_branch(rosetown)
     expect office.client.post_call(late_closing).contains("changed_elsewhere")
-    close_branch(office, rosetown)
+    office.close_branch(rosetown)
     expect office.client.post_call(late_reopening).contains("changed_elsewhere")
-    expect status_history(office, rosetown).size == 3
+    expect office.status_history(rosetown).size == 3
   })
 }
 
@@ -179,17 +139,17 @@ test "a closed branch keeps its name, and is renamed or removed as an open one i
   play(() => {
     season = prairie()
     (office, rosetown, unity) = (season.office, season.rosetown.branch_id, season.unity.branch_id)
-    for id in [rosetown, unity] { close_branch(office, id) }
+    for id in [rosetown, unity] { office.close_branch(id) }
     expect office.client.send(Server.branches.add("rosetown")) fails e
       and e.message == "There's already a branch called Rosetown."
 
     _ = office.client.send(Server.branches.rename(unity, Edit.of("Unity", "Old Unity")))
-    expect status_of(office, unity).is_closed and status_history(office, unity).size == 1
+    expect office.status_of(unity).is_closed and office.status_history(unity).size == 1
     voted = Seen.of(branches.Branch { id: unity, name: "Old Unity" })
     expect office.client.send(Server.branches.remove(voted)) fails e
       and e.message.contains("on record")
 
-    late = reopening(office, rosetown)
+    late = office.reopening(rosetown)
     office.client.send(Server.branches.remove(Seen.of(branches.Branch {
       id: rosetown,
       name: "Rosetown",
@@ -197,7 +157,7 @@ test "a closed branch keeps its name, and is renamed or removed as an open one i
 
     expect office.client.send(late) fails e and e.kind is :not_found
     added = office.client.send(Server.branches.add("Rosetown"))
-    expect not status_of(office, added).is_closed and status_history(office, added).is_empty()
+    expect not office.status_of(added).is_closed and office.status_history(added).is_empty()
   })
 }
 
@@ -207,23 +167,23 @@ test "a closed branch stops counting, and counts again once it's reopened" with 
   play(() => {
     season = prairie()
     (office, unity) = (season.office, season.unity.branch_id)
-    close_branch(office, unity)
+    office.close_branch(unity)
     if each(false, true) {
       kill()
       start([])
     }
 
     tab = season.unity.client.open_tab(season.rail_b.address)
-    expect season.counts() == [2, 2, 2] and placings(office) == ([], ["B"])
+    expect season.counts() == [2, 2, 2] and office.placings() == ([], ["B"])
     expect tab.texts(css(".node .count")) == ["2 of 3", "2 of 3"]
     expect unity_rows(tab) == [
       "Jan 20, 2027 | B | 12–3 | Carried, branch since closed",
       "Nov 18, 2026 | A | 12–3 | Carried, since replaced",
     ]
 
-    reopen_branch(office, unity)
+    office.reopen_branch(unity)
     tab.reload()
-    expect season.counts() == [2, 3, 2] and placings(office) == (["B"], [])
+    expect season.counts() == [2, 3, 2] and office.placings() == (["B"], [])
     expect unity_rows(tab)[0] == "Jan 20, 2027 | B | 12–3 | Carried"
   })
 }
@@ -236,7 +196,7 @@ test "a closed branch's votes that wouldn't count anyway read as they did" {
     season.unity.carry(season.rail_a, "2027-02-22")
     season.unity.client.send(Server.votes.strike_out(11, "No quorum"))
     before = season.office.resolution(season.rail_a).entries
-    close_branch(season.office, season.unity.branch_id)
+    season.office.close_branch(season.unity.branch_id)
     expect season.office.resolution(season.rail_a).entries == before
   })
 }
@@ -245,7 +205,7 @@ test "a closed branch isn't among those that could qualify a wording, and anothe
     with test_tabs {
   play(() => {
     season = prairie()
-    close_branch(season.office, season.unity.branch_id)
+    season.office.close_branch(season.unity.branch_id)
     tab = season.office.client.open_tab(season.dryers.address)
     expect tab.texts(css(".outlook, .camp li"))
       == ["Any one of these branches, by adopting it.", "Biggar", "Kindersley", "Rosetown"]
@@ -261,7 +221,7 @@ test "nobody could qualify a wording if too few branches are left open" with tes
   play(() => {
     season = prairie()
     for branch in season.office.client.send(Server.branches.list())[..4] {
-      close_branch(season.office, branch.id)
+      season.office.close_branch(branch.id)
     }
 
     expect season.office.client.open_tab(season.dryers.address).texts(css(".outlook"))
@@ -274,7 +234,7 @@ test "a closed branch's wordings stay, for others to adopt or vary" {
     season = prairie()
     (office, dryers) = (season.office, season.dryers)
     tisdale = office.client.send(Server.branches.list())[4]
-    close_branch(office, tisdale.id)
+    office.close_branch(tisdale.id)
     expect season.counts() == [2, 2, 1]
     expect office.resolution(dryers).wordings[0].proposer == "Tisdale"
 
@@ -284,7 +244,7 @@ test "a closed branch's wordings stay, for others to adopt or vary" {
     season.rosetown.carry(dryers, "2027-02-20")
     office.client.send(Server.agenda.place(dryers.id))
     _ = season.biggar.vary(dryers, saying("Fans"))
-    expect season.counts() == [2, 2, 3, 0] and placings(office) == (["A"], ["B"])
+    expect season.counts() == [2, 2, 3, 0] and office.placings() == (["A"], ["B"])
   })
 }
 
@@ -294,7 +254,7 @@ test "a closing counts against a meeting until the end of its day, and no later"
     season = prairie()
     (delay, counts) = each((72h, [2, 2, 2]), (116h + 55m, [2, 2, 2]), (117h, [2, 3, 2]))
     wait(delay)
-    close_branch(season.office, season.unity.branch_id)
+    season.office.close_branch(season.unity.branch_id)
     wait(24h)
     expect season.counts() == List.filled_by(3, i => counts[i])
   })
@@ -304,13 +264,13 @@ test "neither closing nor reopening changes a meeting that has been held, but th
   play(() => {
     season = prairie()
     (office, unity, was_closed) = (season.office, season.unity.branch_id, each(false, true))
-    if was_closed { close_branch(office, unity) }
+    if was_closed { office.close_branch(unity) }
     wait(120h)
     next = office.call_next()
     roofs = Secretary { ..season.biggar, meeting_id: next.meeting_id }.propose(saying("Roofs"))
     before = last_year(season)
     expect office.client.send(Server.closures.falling_short(unity)).is_empty()
-    if was_closed { reopen_branch(office, unity) } else { close_branch(office, unity) }
+    if was_closed { office.reopen_branch(unity) } else { office.close_branch(unity) }
     expect last_year(season) == before
     expect office.resolution(roofs).branches.any(it => it.id == unity) == was_closed
   })
@@ -331,7 +291,7 @@ test "a closed branch is marked, and its screen has its lines and offers nothing
   play(() => {
     season = prairie()
     (office, unity) = (season.office, season.unity.branch_id)
-    close_branch(office, unity)
+    office.close_branch(unity)
     var tab = season.unity.client.open_tab("/branches")
     expect tab.texts(css("tbody tr > :first-child"))[4..] == ["Tisdale", "Unity Closed"]
 
@@ -345,7 +305,7 @@ test "a closed branch is marked, and its screen has its lines and offers nothing
 
     tab.close()
     wait(24h)
-    reopen_branch(office, unity)
+    office.reopen_branch(unity)
     tab = season.unity.client.open_tab("/branches/{unity}")
     expect tab.texts(css(".history li"))
       == [closed, "Reopened: Closed in error By Head Office (general secretary), Mar 2, 2027"]
@@ -362,18 +322,18 @@ test "minutes that were typed before a closing aren't saved, and are still there
     season = prairie()
     (office, unity) = (season.office, season.unity.branch_id)
     tab = open_minutes(season.unity)
-    type_line(tab, 1, "Dryers, A", 9, 2)
+    type_line(tab, 1, dryers_choice, 9, 2)
     wait(5s)
     tab.set_network(:late_request(2s))
     tab.click("Save the minutes")
-    close_branch(office, unity)
+    office.close_branch(unity)
     wait(15s)
     expect tab.is_visible("Unity is closed, so they can't be entered.")
     expect office.resolution(season.dryers).entries.size == 2
 
     tab.set_network(:ok)
-    reopen_branch(office, unity)
-    appoint(office, "unity", unity)
+    office.reopen_branch(unity)
+    office.appoint("unity", unity)
     tab.reload()
     tab.click("Save the minutes")
     expect season.counts() == [2, 3, 3]
@@ -383,7 +343,7 @@ test "minutes that were typed before a closing aren't saved, and are still there
 test "a closed branch isn't offered when someone is invited" with test_tabs {
   play(() => {
     season = prairie()
-    close_branch(season.office, season.biggar.branch_id)
+    season.office.close_branch(season.biggar.branch_id)
     tab = season.office.client.open_tab("/people")
     tab.click("Invite someone")
     expect tab.texts(css("[name=branch_id] option"))
@@ -415,7 +375,7 @@ test "the general secretary closes a branch from the list, and reopens it" with 
     tab.type("Reason", "Closed in error")
     tab.click("Reopen the branch")
     expect season.counts() == [2, 3, 2] and not tab.is_visible("Closed")
-    expect status_history(season.office, season.unity.branch_id) == [
+    expect season.office.status_history(season.unity.branch_id) == [
       "closed 2027-03-01 Head Office: The elevator has shut",
       "reopened 2027-03-01 Head Office: Closed in error",
     ]
@@ -466,11 +426,11 @@ test "a form for closing doesn't reopen a branch that someone else has closed" w
     tab = season.office.client.open_tab("/branches")
     tab.click("Close Rosetown")
     tab.type("Reason", "It folded")
-    close_branch(season.office, season.rosetown.branch_id)
+    season.office.close_branch(season.rosetown.branch_id)
     wait(15s)
     for _ in 0..2 { tab.click("Close the branch") }
     expect tab.has_text(css("dialog"), "Rosetown is already closed.")
-    expect status_history(season.office, season.rosetown.branch_id).size == 1
+    expect season.office.status_history(season.rosetown.branch_id).size == 1
   })
 }
 

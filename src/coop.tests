@@ -1,26 +1,98 @@
-// A small cooperative for scenes to start from, and the calls that they make most.
+// The people in a scene, and the calls that they make. season.tests has whole seasons to start
+// from, and screens.tests has what's done through the page.
+//
+// `Server.FILE.NAME(…)` makes the call that the page would. A client's `send` sends it and returns
+// the result, or fails as it would on the page. `post_call` returns the whole reply.
 import calls { Edit, ExportCall, Seen }
-import server/scenarios { TestClient }
+import time
+import server/scenarios {
+  Checkpoint, TestClient, anonymous, as_user, becomes_true, checkpoint, last_as_reply,
+}
 import ../share/schedules { Schedule }
 import ../share/words { Words }
-import ./account { signed_in }
-import ./branches
-import ./meetings { day, march_schedule }
-import ./people { invited }
+import ./account
+import ./agenda { Agenda }
+import ./branch_minutes { BranchMinutes, Line }
+import ./branches { Status }
+import ./closures
+import ./meetings
+import ./overview { Overview }
+import ./people { Duties }
+import ./reset
 import ./resolutions { Resolution }
+import ./roles { Role }
 import ./votes { ShowOfHands }
-import ./wordings { Added, WordingVersion, Submission }
+import ./wordings { Added, Submission, WordingVersion }
+
+// ## Accounts
+
+// The settings in `play` add a general secretary, who is `signed_in("office")`.
+pub fn signed_in(name: Str) -> TestClient {
+  signing_in = Server.account.sign_in("{name}@example.com", "a-password")
+  as_user(name).with_login(anonymous().post_call(signing_in))
+}
+
+// Returns someone whom the general secretary has invited, and their account's id.
+pub fn invited(name: Str, role: Role = :member, branch_id: Text? = none) -> (TestClient, Text) {
+  (office, since) = (signed_in("office"), checkpoint())
+  office.send(Server.people.invite(name, "{name}@example.com", Duties { role, branch_id }))
+  anonymous().send(Server.reset.set_password(mailed_code(name, since), "a-password"))
+  (signed_in(name), id_of(office, name))
+}
+
+pub fn joined(name: Str) -> TestClient { invited(name).0 }
+
+// Returns the code in the newest mail to them, which starts with that or with a link that ends in
+// it.
+pub fn mailed_code(name: Str, since: Checkpoint) -> Text {
+  to_them: Text = "MAIL {name.lower_ascii()}@example.com"
+  expect becomes_true(20s, () => not since.outgoing_calls(to_them).is_empty())
+  line = copy last_as_reply(since.outgoing_calls(to_them)).body.lines()[0]
+  Text(line.cut('#').1 else line)
+}
+
+pub fn id_of(office: TestClient, name: Str) -> Text {
+  everyone = office.send(Server.people.list())
+  copy (everyone.first_where(it => it.email == "{name}@example.com") else panic("not listed")).id
+}
+
+pub fn set_duties_of(office: TestClient, name: Str, duties: Duties) {
+  id = id_of(office, name)
+  everyone = office.send(Server.people.list())
+  person = everyone.first_where(it => it.id == id) else panic("not listed")
+  _ = office.send(Server.people.set_duties(id, Edit.of(person.duties, duties)))
+}
+
+pub fn take_name(client: TestClient, name: Str) {
+  _ = client.send(Server.account.rename(Edit.of(client.send(Server.account.me()).name, name)))
+}
+
+// ## The general secretary
 
 pub data Office { client: TestClient, meeting_id: Text }
-pub data Secretary { client: TestClient, branch_id: Text, branch_name: Text, meeting_id: Text }
 
-// A wording as it was proposed. `address` is its screen's.
-pub data Proposal { resolution_id: Text, id: Text, words: Words, address: Text }
+pub fn day(text: Str) -> time.Date { time.Date.parse(text) else panic("that isn't a date") }
+
+// Voting closes on the scene's third day, and the meeting is on its fifth.
+pub fn march_schedule(branches_needed: Int = 3) -> Schedule {
+  Schedule {
+    held_on: day("2027-03-05"),
+    closes_on: day("2027-03-03"),
+    place: "Prairieland Park",
+    branches_needed,
+  }
+}
 
 // Signs in the general secretary, who calls the meeting.
 pub fn open_office(branches_needed: Int = 2) -> Office {
   client = signed_in("office")
   Office { meeting_id: client.send(Server.meetings.call(march_schedule(branches_needed))), client }
+}
+
+// Signs them in where a meeting has already been called.
+pub fn return_to_office() -> Office {
+  client = signed_in("office")
+  Office { meeting_id: client.send(Server.meetings.list())[0].id, client }
 }
 
 // Calls a later year's meeting, once this one has been held.
@@ -41,6 +113,10 @@ pub fn Office.add_branch(self, name: Str) -> Secretary {
   Secretary { client, branch_id, branch_name: name, meeting_id: @meeting_id }
 }
 
+pub fn Office.appoint(self, name: Str, branch_id: Str) {
+  set_duties_of(@client, name, Duties { role: :member, branch_id })
+}
+
 pub fn Office.schedule(self) -> Schedule {
   all = @client.send(Server.meetings.list())
   copy (all.first_where(it => it.id == @meeting_id) else panic("it was called")).schedule
@@ -57,6 +133,63 @@ pub fn Office.close_on(self, closes_on: Str) {
 pub fn Office.resolution(self, proposal: Proposal) -> Resolution {
   @client.send(Server.resolutions.one(proposal.resolution_id))
 }
+
+// How many branches count toward each of the resolution's wordings.
+pub fn Office.counts(self, proposal: Proposal) -> List<Int> {
+  @resolution(proposal).wordings.map(it => Int(it.support.branch_ids.size))
+}
+
+// This and the agenda are the latest meeting's.
+pub fn Office.overview(self) -> Overview {
+  @client.send(Server.overview.of_meeting(none)) else panic("a meeting was called")
+}
+
+pub fn Office.agenda(self) -> Agenda {
+  @client.send(Server.agenda.of_meeting(none)) else panic("a meeting was called")
+}
+
+// The letters of the agenda's items, and of those that are held back.
+pub fn Office.placings(self) -> (List<Text>, List<Text>) {
+  business = @agenda()
+  (business.items.map(it => it.letter), business.held_back.map(it => it.letter))
+}
+
+// ## Closing a branch
+
+pub fn Office.status_of(self, branch_id: Str) -> Status {
+  @client.send(Server.branches.one(branch_id)).status
+}
+
+// The call that a form would make if it were opened now.
+pub fn Office.closing(
+  self,
+  branch_id: Str,
+  reason: Str = "The elevator has shut",
+) -> ExportCall<()> {
+  named = @client.send(Server.closures.falling_short(branch_id)).map(it => it.wording_id)
+  Server.closures.close(Seen.of(@status_of(branch_id)), Seen.of(named), reason)
+}
+
+pub fn Office.reopening(self, branch_id: Str, reason: Str = "Closed in error") -> ExportCall<()> {
+  Server.closures.reopen(Seen.of(@status_of(branch_id)), reason)
+}
+
+pub fn Office.close_branch(self, branch_id: Str) { @client.send(@closing(branch_id)) }
+
+pub fn Office.reopen_branch(self, branch_id: Str) { @client.send(@reopening(branch_id)) }
+
+pub fn Office.status_history(self, branch_id: Str) -> List<Text> {
+  @client.send(Server.closures.history(branch_id)).map(it => {
+    "{if it.is_closing { "closed" } else { "reopened" }} {it.signed.day} {it.signed.name}: {it.reason}"
+  })
+}
+
+// ## A branch secretary
+
+pub data Secretary { client: TestClient, branch_id: Text, branch_name: Text, meeting_id: Text }
+
+// A wording as it was proposed. `address` is its screen's.
+pub data Proposal { resolution_id: Text, id: Text, words: Words, address: Text }
 
 pub fn saying(title: Str) -> Words { Words { title, text: "BE IT RESOLVED: {title}." } }
 
@@ -120,7 +253,27 @@ pub fn Secretary.rescind(self, proposal: Proposal, held_on: Str) {
   @client.send(@rescinding(proposal, hands_on(held_on, in_favour: 9, against: 4)))
 }
 
-// How many branches count toward each of the resolution's wordings.
-pub fn Office.counts(self, proposal: Proposal) -> List<Int> {
-  @resolution(proposal).wordings.map(it => Int(it.support.branch_ids.size))
+// ## Minutes
+
+pub fn adopt(proposal: Proposal, in_favour: Int, against: Int) -> Line {
+  fingerprint = proposal.words.fingerprint()
+  Line { id: Random.below(1 << 50), wording_id: proposal.id, fingerprint, in_favour, against }
+}
+
+pub fn rescind(proposal: Proposal, in_favour: Int, against: Int) -> Line {
+  Line { ..adopt(proposal, in_favour, against), purpose: :rescind }
+}
+
+pub fn Secretary.minuting(
+  self,
+  lines: [Line],
+  on: Str = "2027-02-20",
+  after: [Int] = [],
+) -> ExportCall<()> {
+  minutes = BranchMinutes { held_on: day(on), lines }
+  Server.branch_minutes.record(@meeting_id, @branch(), minutes, after)
+}
+
+pub fn Secretary.minute(self, lines: [Line], on: Str = "2027-02-20", after: [Int] = []) {
+  @client.send(@minuting(lines, on, after))
 }

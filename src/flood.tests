@@ -8,8 +8,7 @@ import ./agenda
 import ./branch_minutes { BranchMinutes, Line }
 import ./branches
 import ./closures
-import ./coop { hands_on, saying }
-import ./meetings { day, march_schedule }
+import ./coop { day, hands_on, march_schedule, saying }
 import ./overview
 import ./papers
 import ./resolutions

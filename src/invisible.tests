@@ -5,12 +5,12 @@ import test_tabs { BrowserTab, css }
 import server/scenarios { wait }
 import ../share/words { Words }
 import ./agenda
-import ./branch_minutes { adopt, minute, open_minutes, type_line }
-import ./coop { Proposal, open_office }
-import ./main { play }
-import ./season { prairie }
-import ./wordings
 import ./branches
+import ./coop { Proposal, adopt, open_office }
+import ./main { play }
+import ./screens { open_minutes, type_line }
+import ./season { dryers_choice, prairie }
+import ./wordings
 
 with scenarios, test_tabs
 
@@ -83,7 +83,7 @@ test "no screen, form or refusal has the invisible characters of a title or of i
     trucks = biggar.vary(cars, with_hidden("Trucks"))
     _ = biggar.vary(cars, with_hidden("Bins"))
     lines = [adopt(trucks, 9, 2)]
-    minute(biggar, lines)
+    biggar.minute(lines)
     unity.carry(cars, "2027-02-20")
     office.client.send(Server.agenda.place(trucks.id))
 
@@ -119,7 +119,7 @@ test "no screen, form or refusal has the invisible characters of a title or of i
     check_screen(tab, "Wording A of “Cars 19” will fall short.")
 
     expect unity.propose(trucks.words) fails e and e.message.contains("“Cars 19”")
-    expect minute(biggar, lines) fails e and e.message.contains("“Cars 19”")
+    expect biggar.minute(lines) fails e and e.message.contains("“Cars 19”")
     expect biggar.carry(cars, "2027-02-20") fails e and e.message.contains("“Cars 19”")
   })
 }
@@ -145,7 +145,7 @@ test "a mark in a branch's name doesn't reach a title in the same sentence" {
     renaming = Server.branches.rename(season.unity.branch_id, Edit.of("Unity", "Unity\u{202e}"))
     _ = season.office.client.send(renaming)
     tab = open_minutes(season.unity)
-    type_line(tab, 1, "Dryers, A", 2, 9)
+    type_line(tab, 1, dryers_choice, 2, 9)
     expect tab.texts(css(".forecast li")) == ["Unity will count toward no wording of “Dryers”."]
   })
 }

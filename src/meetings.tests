@@ -1,25 +1,15 @@
 // A scene starts on March 1, 2027, just after three in the morning in Saskatchewan.
 import test_tabs { css }
 import server/scenarios { kill, move_clock, start, wait }
-import ./account { joined, signed_in }
-import ./coop { Secretary, open_office, saying }
+import ./coop {
+  Office, Secretary, day, invited, joined, march_schedule, open_office, saying, set_duties_of,
+  signed_in, take_name,
+}
 import ./main { play }
-import ./people { Duties, invited, set_duties_of, take_name }
+import ./people { Duties }
 import ./votes
 
 with scenarios
-
-pub fn day(text: Str) -> time.Date { time.Date.parse(text) else panic("that isn't a date") }
-
-// Voting closes on the scene's third day, and the meeting is on its fifth.
-pub fn march_schedule(branches_needed: Int = 3) -> Schedule {
-  Schedule {
-    held_on: day("2027-03-05"),
-    closes_on: day("2027-03-03"),
-    place: "Prairieland Park",
-    branches_needed,
-  }
-}
 
 test "the general secretary calls a meeting, corrects a mistake, and changes it" with test_tabs {
   play(() => {

@@ -4,11 +4,9 @@ import random
 import server/scenarios { Reply }
 import ../share/tally { Purpose }
 import ./agenda
-import ./branch_minutes { adopt, minuting, rescind }
-import ./closures { appoint, close_branch, reopen_branch }
-import ./coop { Office, Proposal, Secretary, hands_on, open_office, saying }
+import ./closures
+import ./coop { Office, Proposal, Secretary, adopt, hands_on, open_office, rescind, saying }
 import ./main { play }
-import ./overview
 import ./votes
 import ./wordings { Submission }
 
@@ -90,10 +88,10 @@ test "the server counts as a clerk would" with scenarios {
             expect named.any(it => it.wording_id == proposal.id) == (before[i] >= 2 > after[i])
           }
 
-          close_branch(office, branch_id)
+          office.close_branch(branch_id)
         } else {
-          reopen_branch(office, branch_id)
-          appoint(office, branch_name.lower_ascii(), branch_id)
+          office.reopen_branch(branch_id)
+          office.appoint(branch_name.lower_ascii(), branch_id)
         }
 
         check_counts(office, proposals, after)
@@ -151,8 +149,7 @@ test "the server counts as a clerk would" with scenarios {
 
 // This tries to place every wording, so the agenda should list just those that are qualified now.
 fn check_counts(office: Office, proposals: [Proposal], expected: [Int]) {
-  listed = office.client.send(Server.overview.of_meeting(none)) else panic("a meeting was called")
-  standings = listed.resolutions.flat_map(it => it.standings)
+  standings = office.overview().resolutions.flat_map(it => it.standings)
   expect standings.map(it => Int(it.support.branch_ids.size)) == expected
   expect office.counts(proposals[0]) == expected[..3]
 
@@ -162,8 +159,7 @@ fn check_counts(office: Office, proposals: [Proposal], expected: [Int]) {
     if expected[i] >= 2 { qualified_ids.push(proposal.id) }
   }
 
-  placed = office.client.send(Server.agenda.of_meeting(none)) else panic("a meeting was called")
-  expect placed.items.map(it => it.wording_id).sorted() == qualified_ids.sorted()
+  expect office.agenda().items.map(it => it.wording_id).sorted() == qualified_ids.sorted()
 }
 
 // Two branches meet on three days, and send single votes, minutes and variations in any order.
@@ -277,7 +273,7 @@ fn Sheet.send(self, secretary: Secretary, proposals: [Proposal], after: [Int]) -
         }
       })
 
-      secretary.client.post_call(minuting(secretary, entered, held_on, after))
+      secretary.client.post_call(secretary.minuting(entered, held_on, after))
     }
   }
 }

@@ -2,27 +2,13 @@
 // smaller season that's described in season.tests.
 import test_tabs { BrowserTab, css }
 import server/scenarios { becomes_true, wait }
-import ./branch_minutes { type_line }
-import ./closures { appoint, close_branch }
 import ./coop { Secretary }
 import ./main { play }
-import ./overview
 import ./resolutions
-import ./season { Prairie, prairie }
-import ./votes { type_hands }
+import ./screens { has_voted, variation_title, type_hands, type_line, type_wording }
+import ./season { Prairie, prairie, rail_a_choice }
 
 with scenarios, test_tabs
-
-const variation_title = "What it changes, in a few words"
-const has_voted = "Our branch has voted on these words"
-
-// Fills in a resolution or a variation, with a vote of February 20.
-pub fn type_wording(tab: BrowserTab, title: Str, text: Str) {
-  tab.type(if tab.is_visible("Title") { "Title" } else { variation_title }, title)
-  tab.type("The exact words", text)
-  tab.click(has_voted)
-  type_hands(tab, "2027-02-20", 9, 2)
-}
 
 fn names(tab: BrowserTab, secretary: Secretary) -> Bool {
   tab.has_text(css("form"), secretary.branch_name)
@@ -36,9 +22,9 @@ test "a variation that was typed for a branch that closes isn't offered to its s
     tab.click("Make a variation")
     was_named = names(tab, unity)
     type_wording(tab, "Leases cars", "That we lease cars.")
-    close_branch(office, unity.branch_id)
+    office.close_branch(unity.branch_id)
     wait(15s)
-    appoint(office, "unity", biggar.branch_id)
+    office.appoint("unity", biggar.branch_id)
     wait(15s)
     expect tab.value("The exact words") == season.rail_b.words.text
     expect tab.value(variation_title) == "" and not tab.is_checked(has_voted)
@@ -56,7 +42,7 @@ test "an unsent resolution comes back only for the branch that it was typed for"
     tab = unity.client.open_tab("/propose")
     type_wording(tab, "Fees", "That fees be halved.")
     tab.click("Cancel")
-    appoint(office, "unity", biggar.branch_id)
+    office.appoint("unity", biggar.branch_id)
     tab.click("Propose a resolution")
     for _ in 0..2 {
       expect tab.value("Title") == "" and tab.value("The exact words") == ""
@@ -65,13 +51,12 @@ test "an unsent resolution comes back only for the branch that it was typed for"
       tab.reload()
     }
 
-    appoint(office, "unity", unity.branch_id)
+    office.appoint("unity", unity.branch_id)
     if each(false, true) { tab.reload() } else { wait(15s) }
     expect names(tab, unity) and tab.value("Title") == "Fees" and tab.value("In favour") == "9"
 
     tab.click("Propose it")
-    listed = office.client.send(Server.overview.of_meeting(none)) else panic("a meeting was called")
-    fees = office.client.send(Server.resolutions.one(listed.resolutions[2].id))
+    fees = office.client.send(Server.resolutions.one(office.overview().resolutions[2].id))
     expect fees.title == "Fees" and fees.wordings[0].proposer == "Unity"
     expect fees.entries.map(
       it => "{it.branch} {it.vote.held_on} {it.vote.in_favour}–{it.vote.against}"
@@ -85,7 +70,7 @@ test "a form for a single vote closes and says why, and is empty when it's opene
     tab = season.unity.client.open_tab(season.dryers.address)
     tab.click("Record our vote")
     type_hands(tab, "2027-02-20", 9, 2)
-    appoint(season.office, "unity", season.biggar.branch_id)
+    season.office.appoint("unity", season.biggar.branch_id)
     why = "You're now the secretary of another branch, so the form has been closed."
     expect becomes_true(15s, () => tab.is_visible(why) and not tab.is_visible("Record the vote"))
 
@@ -130,7 +115,7 @@ fn fill_in(tab: BrowserTab, form: Form) {
   match form {
     :resolution | :variation => type_wording(tab, "Fees", "That fees be halved.")
     :vote | :rescission => type_hands(tab, "2027-02-20", 9, 2)
-    :minutes => type_line(tab, 1, "Rail, A", 9, 2)
+    :minutes => type_line(tab, 1, rail_a_choice, 9, 2)
   }
 
   tab.type("Day of your meeting", "2026-12-10")
@@ -159,11 +144,11 @@ test "nothing that was typed for one branch is in another's form, or can be save
     }
 
     if is_closing {
-      close_branch(office, unity.branch_id)
+      office.close_branch(unity.branch_id)
       wait(15s)
     }
 
-    appoint(office, "unity", biggar.branch_id)
+    office.appoint("unity", biggar.branch_id)
     wait(15s)
     if fate is :closed { tab = unity.client.open_tab("/") } else { tab.set_network(:ok) }
     if not tab.is_visible(form.button) { open_form(tab, season, biggar, form) }
@@ -176,7 +161,7 @@ test "nothing that was typed for one branch is in another's form, or can be save
       or not tab.value("The exact words").contains("fees")
 
     for _ in 0..2 { tab.click(form.button) }
-    expect office.client.send(Server.overview.of_meeting(none))?.resolutions.size == 2
+    expect office.overview().resolutions.size == 2
     rail = office.resolution(season.rail_a)
     expect rail.wordings.size == 2 and rail.entries.size == 6
   })
@@ -187,7 +172,7 @@ test "a draft can still be read while its secretary has no branch" {
     season = prairie()
     tab = season.unity.client.open_tab("/propose")
     type_wording(tab, "Fees", "That fees be halved.")
-    close_branch(season.office, season.unity.branch_id)
+    season.office.close_branch(season.unity.branch_id)
     wait(15s)
     expect not tab.is_visible("Propose it") and tab.is_visible("That fees be halved.")
   })

@@ -2,10 +2,9 @@
 import test_tabs { css }
 import server/scenarios { wait }
 import ../share/schedules { Schedule }
-import ./account { joined, signed_in }
-import ./coop { open_office }
+import ./coop { day, joined, march_schedule, open_office, signed_in }
 import ./main { play }
-import ./meetings { day, march_schedule }
+import ./meetings
 import ./season { winter }
 
 with scenarios, test_tabs

@@ -3,9 +3,8 @@ import test_tabs { css }
 import server/scenarios { anonymous, wait }
 import ../share/schedules { Schedule }
 import ../share/words { check_code }
-import ./account { joined, signed_in }
 import ./branches
-import ./coop { open_office, saying }
+import ./coop { joined, open_office, saying, signed_in }
 import ./main { play }
 import ./season { prairie }
 

@@ -1,36 +1,14 @@
 import test_tabs { css }
-import server/scenarios { TestClient, anonymous, checkpoint, kill, start }
-import ./account { mailed_code, signed_in }
+import server/scenarios { anonymous, checkpoint, kill, start }
+import ./account
 import ./branches
-import ./coop { Secretary, open_office, saying }
+import ./coop {
+  Office, Secretary, id_of, invited, mailed_code, open_office, saying, set_duties_of, signed_in,
+  take_name,
+}
 import ./main { play }
-import ./people
 import ./reset
 import ./votes
-
-// Returns someone whom the general secretary has invited, and their account's id.
-pub fn invited(name: Str, role: Role = :member, branch_id: Text? = none) -> (TestClient, Text) {
-  (office, since) = (signed_in("office"), checkpoint())
-  office.send(Server.people.invite(name, "{name}@example.com", Duties { role, branch_id }))
-  anonymous().send(Server.reset.set_password(mailed_code(name, since), "a-password"))
-  (signed_in(name), id_of(office, name))
-}
-
-pub fn id_of(office: TestClient, name: Str) -> Text {
-  everyone = office.send(Server.people.list())
-  copy (everyone.first_where(it => it.email == "{name}@example.com") else panic("not listed")).id
-}
-
-pub fn set_duties_of(office: TestClient, name: Str, duties: Duties) {
-  id = id_of(office, name)
-  everyone = office.send(Server.people.list())
-  person = everyone.first_where(it => it.id == id) else panic("not listed")
-  _ = office.send(Server.people.set_duties(id, Edit.of(person.duties, duties)))
-}
-
-pub fn take_name(client: TestClient, name: Str) {
-  _ = client.send(Server.account.rename(Edit.of(client.send(Server.account.me()).name, name)))
-}
 
 test "the general secretary invites a secretary, moves them, and disables them"
     with scenarios, test_tabs {

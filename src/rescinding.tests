@@ -1,27 +1,19 @@
 // Motions to rescind, in the smaller season that's described in season.tests.
-import test_tabs { BrowserTab, css }
+import test_tabs { css }
 import server/scenarios { wait }
-import ./account { joined }
-import ./agenda
-import ./coop { Office, hands_on }
+import ./coop { hands_on, joined }
 import ./main { play }
-import ./resolutions { record_rows }
+import ./screens { type_hands, unity_rows }
 import ./season { prairie }
-import ./votes { type_hands }
+import ./votes
 
 with scenarios
-
-// The letters of the agenda's items, and of those that are held back.
-pub fn placings(office: Office) -> (List<Text>, List<Text>) {
-  business = office.client.send(Server.agenda.of_meeting(none)) else panic("a meeting was called")
-  (business.items.map(it => it.letter), business.held_back.map(it => it.letter))
-}
 
 test "a rescinded wording is held back, until the motion is struck out or it's carried again" {
   play(() => {
     season = prairie()
     season.unity.rescind(season.rail_b, "2027-02-20")
-    expect season.counts() == [2, 2, 2] and placings(season.office) == ([], ["B"])
+    expect season.counts() == [2, 2, 2] and season.office.placings() == ([], ["B"])
     expect season.office.close_on("2027-02-19") fails e and e.message.contains("February 20, 2027")
 
     if each(false, true) {
@@ -30,7 +22,7 @@ test "a rescinded wording is held back, until the motion is struck out or it's c
       season.unity.carry(season.rail_b, "2027-02-25")
     }
 
-    expect season.counts() == [2, 3, 2] and placings(season.office) == (["B"], [])
+    expect season.counts() == [2, 3, 2] and season.office.placings() == (["B"], [])
   })
 }
 
@@ -84,10 +76,6 @@ test "a motion to rescind takes a secretary, a day that has come, and an open me
 }
 
 // ## Through the page
-
-pub fn unity_rows(tab: BrowserTab) -> List<Text> {
-  record_rows(tab).filter_map(row => row.strip_prefix("Unity | ").map(rest => Text(rest)))
-}
 
 test "the record shows a motion to rescind and the vote that it undid, until it's struck out"
     with test_tabs {

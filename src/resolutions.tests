@@ -1,10 +1,11 @@
 // These read back what the screens show of the season that's described in season.tests.
 import random
-import test_tabs { BrowserTab, css }
+import test_tabs { css }
 import server/scenarios { wait }
 import ../share/words { letter }
 import ./coop { Proposal, open_office, saying }
 import ./main { play }
+import ./screens { record_rows }
 import ./season { winter }
 import ./votes
 
@@ -127,11 +128,6 @@ test "once voting has closed, nobody is said to be able to qualify a wording" {
     expect tab.texts(css(".outlook")) == ["Voting has closed, and it's 1 branch short."]
     expect tab.count(css(".camp")) == 0 and tab.count(css("tbody button")) == 0
   })
-}
-
-// The first five cells of each row of the record.
-pub fn record_rows(tab: BrowserTab) -> List<Text> {
-  tab.texts(css("tbody tr > :nth-child(-n+5)")).chunks(5).map(cells => cells.join(" | "))
 }
 
 test "the record says what each vote counts for, and a secretary strikes out their own" {

@@ -2,36 +2,22 @@
 // smaller season that's described in season.tests.
 import test_tabs { BrowserTab, css }
 import server/scenarios { wait }
-import ./branch_minutes { adopt, minute, open_minutes, rescind, type_line }
-import ./coop { Proposal, Secretary, hands_on, saying }
+import ./coop { Secretary, adopt, hands_on, rescind, saying }
 import ./main { play }
-import ./moved_secretary { type_wording }
-import ./season { prairie }
-import ./votes { type_hands }
+import ./screens { open_minutes, open_vote, type_hands, type_line, type_wording }
+import ./season { prairie, rail_a_choice, rail_b_choice }
+import ./votes
 
 with scenarios, test_tabs
-
-const rail_a = "Rail, A"
-const rail_b = "Rail, B: Raises the penalty"
 
 const after_b = "Our meeting took the new vote after it carried wording B of “Rail”, 7–4."
 
 fn questions(tab: BrowserTab) -> List<Text> { tab.texts(css(".order-question label")) }
 
-fn open_vote(
-  secretary: Secretary,
-  proposal: Proposal,
-  button: Str = "Record our vote",
-) -> BrowserTab {
-  tab = secretary.client.open_tab(proposal.address)
-  tab.click(button)
-  tab
-}
-
 fn minute_a_then_b(secretary: Secretary, against_a: Int, for_b: Int = 7, against_b: Int = 4) {
   tab = open_minutes(secretary)
-  type_line(tab, 1, rail_a, 10, against_a)
-  type_line(tab, 2, rail_b, for_b, against_b)
+  type_line(tab, 1, rail_a_choice, 10, against_a)
+  type_line(tab, 2, rail_b_choice, for_b, against_b)
   expect questions(tab).is_empty()
   tab.click("Save the minutes")
   expect tab.is_visible("Resolutions that it has carried")
@@ -70,7 +56,7 @@ test "minutes, a motion to rescind and a variation's vote are each saved only on
     (tab, button, counts): (BrowserTab, Text, List<Int>) = match each(0..3) {
       0 => {
         minutes = open_minutes(rosetown)
-        type_line(minutes, 1, rail_a, 10, 2)
+        type_line(minutes, 1, rail_a_choice, 10, 2)
         (minutes, "Save the minutes", [3, 3])
       }
       1 => {
@@ -134,7 +120,7 @@ test "minutes are asked about on each resolution, naming a motion to rescind if 
   play(() => {
     season = prairie()
     (rosetown, dryers) = (season.rosetown, season.dryers)
-    minute(rosetown, [
+    rosetown.minute([
       adopt(season.rail_b, 7, 4),
       adopt(dryers, 9, 1),
       rescind(dryers, 8, 2),
@@ -142,7 +128,7 @@ test "minutes are asked about on each resolution, naming a motion to rescind if 
     ])
     tab = open_minutes(rosetown)
     type_line(tab, 1, "Dryers, A", 9, 2)
-    type_line(tab, 2, rail_a, 10, 2)
+    type_line(tab, 2, rail_a_choice, 10, 2)
     after_motion = "Our meeting took the new vote after it carried the motion to rescind wording A of “Dryers”, 8–2."
     expect questions(tab) == [after_b, after_motion]
     for question in [after_b, after_motion] {
@@ -160,11 +146,11 @@ test "a vote that another secretary has just entered is asked about, whatever wa
   play(() => {
     season = prairie()
     (rosetown, b, has_confirmed) = (season.rosetown, season.rail_b, each(false, true))
-    if has_confirmed { minute(rosetown, [adopt(b, 6, 5)]) }
+    if has_confirmed { rosetown.minute([adopt(b, 6, 5)]) }
     tab = open_vote(rosetown, season.rail_a)
     type_hands(tab, "2027-02-20", 10, 2)
     if has_confirmed { tab.click(css(".order-question input")) }
-    minute(rosetown, [adopt(b, 7, 4)])
+    rosetown.minute([adopt(b, 7, 4)])
 
     // The page may or may not have heard of that vote by the time they press the button.
     wait(each(0s, 15s))
@@ -180,13 +166,13 @@ test "a tick isn't kept with a draft, so it can't answer a later question" {
   play(() => {
     season = prairie()
     (rosetown, b) = (season.rosetown, season.rail_b)
-    minute(rosetown, [adopt(b, 6, 5)])
+    rosetown.minute([adopt(b, 6, 5)])
     tab = open_minutes(rosetown)
-    type_line(tab, 1, rail_a, 10, 2)
+    type_line(tab, 1, rail_a_choice, 10, 2)
     tab.click(css(".order-question input"))
     wait(5s)
     tab.close()
-    minute(rosetown, [adopt(b, 7, 4)])
+    rosetown.minute([adopt(b, 7, 4)])
     again = rosetown.client.open_tab("/branches/{rosetown.branch_id}/minutes")
     again.click("Save the minutes")
     expect season.counts() == [2, 4, 2] and not again.is_checked(after_b)
@@ -198,7 +184,7 @@ test "the question fits a phone, however long a title is" {
     rosetown = prairie().rosetown
     title = "W".repeat(80)
     a = rosetown.propose(saying(title))
-    minute(rosetown, [adopt(rosetown.vary(a, saying("Lease cars")), 7, 4)])
+    rosetown.minute([adopt(rosetown.vary(a, saying("Lease cars")), 7, 4)])
     tab = open_minutes(rosetown)
     tab.resize(320, 640)
     type_line(tab, 1, "{title}, A", 9, 2)

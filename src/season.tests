@@ -107,3 +107,8 @@ pub fn prairie() -> Prairie {
 
 // Those of Rail's wordings, and then that of Dryers.
 pub fn Prairie.counts(self) -> List<Int> { @office.counts(@rail_a) + @office.counts(@dryers) }
+
+// What the form for minutes calls its wordings.
+pub const rail_a_choice = "Rail, A"
+pub const rail_b_choice = "Rail, B: Raises the penalty"
+pub const dryers_choice = "Dryers, A"

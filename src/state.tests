@@ -3,8 +3,7 @@
 // since a bad change often breaks two, and one would hide the loss of the other.
 
 import ../share/words { WordingText }
-import ./coop { hands_on, saying }
-import ./meetings { day, march_schedule }
+import ./coop { day, hands_on, march_schedule, saying }
 
 // Ann is Biggar's secretary and Bo is Unity's. Voting closes on March 3, for a meeting on March 5.
 // Biggar has proposed wording 1, and 2 and 3 as variations of it. Unity has carried 3, and

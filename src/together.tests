@@ -4,18 +4,18 @@ import tasks
 import test_tabs { css }
 import server/scenarios { kill, start, wait }
 import ../share/schedules { Schedule }
-import ./account { signed_in }
 import ./agenda
-import ./branch_minutes { adopt, minuting, rescind }
-import ./closures { closing, status_history }
-import ./coop { hands_on, open_office, saying }
-import ./main { play }
-import ./meetings { day, march_schedule }
-import ./people { Duties, id_of, invited }
-import ./season { prairie, winter }
-import ./votes { type_hands }
-import ./wordings { Submission }
 import ./branches
+import ./coop {
+  Office, adopt, day, hands_on, id_of, invited, march_schedule, open_office, rescind, saying,
+  signed_in,
+}
+import ./main { play }
+import ./meetings
+import ./people { Duties }
+import ./screens { type_hands }
+import ./season { prairie, winter }
+import ./wordings { Submission }
 
 with scenarios
 
@@ -72,7 +72,7 @@ test "a branch's two secretaries send the same minutes at once, and they're reco
     season = prairie()
     (a, rosetown) = (season.rail_a, season.rosetown)
     clients = [copy rosetown.client, invited("deputy", branch_id: rosetown.branch_id).0]
-    sending = minuting(rosetown, [adopt(a, 10, 2), adopt(season.rail_b, 7, 4)])
+    sending = rosetown.minuting([adopt(a, 10, 2), adopt(season.rail_b, 7, 4)])
     replies = simulate(only: [], () => tasks.map_index(2, i => clients[i].post_call(sending)))
     expect replies.count(reply => reply.contains("a double entry")) == 1
     expect season.office.resolution(a).entries.size == 8 and season.counts() == [2, 4, 2]
@@ -85,7 +85,7 @@ test "when an edit races minutes, either it's refused or none of their lines is 
     (biggar, unity) = (season.biggar, season.unity)
     c = biggar.vary(season.rail_a, saying("Buy cars"))
     editing = Server.wordings.correct(c.id, Edit.of(c.words, saying("Sell cars")))
-    (sending, editor) = (minuting(unity, [adopt(season.dryers, 9, 2), adopt(c, 8, 3)]), each(0, 1))
+    (sending, editor) = (unity.minuting([adopt(season.dryers, 9, 2), adopt(c, 8, 3)]), each(0, 1))
     replies = simulate(only: [], () => tasks.map_index(2, i => {
       if i == editor { biggar.client.post_call(editing) } else { unity.client.post_call(sending) }
     }))
@@ -101,7 +101,7 @@ test "of two motions at once to rescind a branch's wording, just one is recorded
     season = prairie()
     (b, unity) = (season.rail_b, season.unity)
     clients = [copy unity.client, invited("deputy", branch_id: unity.branch_id).0]
-    motions = [minuting(unity, [rescind(b, 9, 4)]), unity.rescinding(b, hands_on("2027-02-20"))]
+    motions = [unity.minuting([rescind(b, 9, 4)]), unity.rescinding(b, hands_on("2027-02-20"))]
     replies = simulate(only: [], () => tasks.map_index(2, i => clients[i].post_call(motions[i])))
     expect replies.count(reply => reply.contains("couldn't rescind")) == 1
     expect season.office.resolution(b).entries.size == 7 and season.counts() == [2, 2, 2]
@@ -114,7 +114,7 @@ test "of two wordings that a branch's secretaries carry at once for one day, the
     (a, rosetown) = (season.rail_a, season.rosetown)
     clients = [copy rosetown.client, invited("deputy", branch_id: rosetown.branch_id).0]
     sending = [
-      minuting(rosetown, [adopt(a, 10, 2)]),
+      rosetown.minuting([adopt(a, 10, 2)]),
       rosetown.recording(season.rail_b, hands_on("2027-02-20")),
     ]
     replies = simulate(only: [], () => tasks.map_index(2, i => clients[i].post_call(sending[i])))
@@ -180,7 +180,7 @@ test "when a placing races a vote to leave the wording, it's either refused or h
       if i == placer { office.client.post_call(placing) } else { biggar.client.post_call(leaving) }
     }))
 
-    business = office.client.send(Server.agenda.of_meeting(none)) else panic("a meeting was called")
+    business = office.agenda()
     expect replies[1 - placer].status() == 200
     expect business.items.is_empty() and business.waiting.map(it => it.letter) == ["B"]
     expect business.held_back.is_empty() == replies[placer].contains("doesn't have enough branches")
@@ -203,7 +203,7 @@ test "a heading that races its item's being taken off doesn't put it back, or ou
       }
     }))
 
-    business = office.client.send(Server.agenda.of_meeting(none)) else panic("a meeting was called")
+    business = office.agenda()
     expect replies[1 - writer].status() == 200
     expect replies[writer].status() == 200 or replies[writer].contains("isn't on the agenda")
     expect business.items.is_empty() and business.waiting.map(it => Text(it.heading)) == [""]
@@ -258,8 +258,8 @@ test "when a closing races minutes that would qualify a wording, just one is sav
   play(() => {
     season = prairie()
     (office, unity) = (season.office, season.unity)
-    (shutting, closer) = (closing(office, unity.branch_id), each(0, 1))
-    sending = minuting(unity, [adopt(season.dryers, 9, 2)])
+    (shutting, closer) = (office.closing(unity.branch_id), each(0, 1))
+    sending = unity.minuting([adopt(season.dryers, 9, 2)])
     replies = simulate(only: [], () => tasks.map_index(2, i => {
       if i == closer { office.client.post_call(shutting) } else { unity.client.post_call(sending) }
     }))
@@ -275,7 +275,7 @@ test "of two closings and an invitation at once, one closing is saved, and no se
   play(() => {
     office = open_office()
     branch_id = office.client.send(Server.branches.add("Unity"))
-    shutting = closing(office, branch_id)
+    shutting = office.closing(branch_id)
     inviting = Server.people.invite("Ann", "ann@example.com", Duties { role: :member, branch_id })
     inviter = each(0..3)
     replies = simulate(only: [], () => tasks.map_index(3, i => {
@@ -288,7 +288,7 @@ test "of two closings and an invitation at once, one closing is saved, and no se
 
     expect replies.count(reply => reply.contains("already closed")) == 1
     expect replies[inviter].status() == 200 or replies[inviter].contains("can't have a secretary")
-    expect status_history(office, branch_id).size == 1
+    expect office.status_history(branch_id).size == 1
     expect office.client.send(Server.branches.one(branch_id)).secretaries == ""
   })
 }
@@ -297,13 +297,13 @@ test "a closing is saved whole and once, even if the server crashes or its disk 
   play(() => {
     office = open_office()
     branch_id = office.add_branch("Unity").branch_id
-    shutting = closing(office, branch_id)
+    shutting = office.closing(branch_id)
     same_call = office.client.with_header("idempotency-key", "closing")
     _ = simulate(() => same_call.post_call(shutting))
     listing = office.client.send(Server.branches.one(branch_id))
     expect listing.status.is_closed == listing.secretaries.is_empty()
     same_call.send(shutting)
-    expect status_history(office, branch_id).size == 1
+    expect office.status_history(branch_id).size == 1
   })
 }
 
@@ -326,7 +326,7 @@ test "minutes are saved whole and once, even if the server crashes or its disk f
     office = open_office()
     biggar = office.add_branch("Biggar")
     a = biggar.propose(saying("Buy cars"))
-    sending = minuting(biggar, [adopt(a, 9, 2), rescind(a, 8, 3), adopt(a, 7, 4)])
+    sending = biggar.minuting([adopt(a, 9, 2), rescind(a, 8, 3), adopt(a, 7, 4)])
     same_call = biggar.client.with_header("idempotency-key", "minutes")
     _ = simulate(() => same_call.post_call(sending))
     expect office.resolution(a).entries.size is 0 | 3
@@ -340,10 +340,10 @@ test "the record and the agenda are the same after a restart" {
     season = winter()
     (office, b) = (season.office, season.rail[1])
     office.client.send(Server.agenda.place(b.id))
-    before = (office.resolution(b), office.client.send(Server.agenda.of_meeting(none)))
+    before = (office.resolution(b), office.agenda())
     kill()
     start([])
-    expect (office.resolution(b), office.client.send(Server.agenda.of_meeting(none))) == before
+    expect (office.resolution(b), office.agenda()) == before
     expect season.branch("Biggar").propose(b.words) fails e and e.message.contains("the very words")
   })
 }

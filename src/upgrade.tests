@@ -8,15 +8,11 @@ import calls { Seen }
 import test_tabs { css }
 import server/scenarios { kill, start }
 import ../share/schedules { Schedule }
-import ./account { signed_in }
 import ./agenda
 import ./branches
-import ./closures { close_branch, reopen_branch }
-import ./coop { Office, hands_on }
+import ./coop { Office, hands_on, return_to_office, signed_in, take_name }
 import ./main { play_on }
 import ./meetings
-import ./overview
-import ./people { take_name }
 import ./resolutions { Resolution }
 import ./votes
 
@@ -24,14 +20,8 @@ with scenarios
 
 const earlier_files = embed "earlier_store/"
 
-fn reopen_office() -> Office {
-  client = signed_in("office")
-  Office { meeting_id: client.send(Server.meetings.list())[0].id, client }
-}
-
 fn all_resolutions(office: Office) -> List<Resolution> {
-  listed = office.client.send(Server.overview.of_meeting(none)) else panic("a meeting was called")
-  listed.resolutions.map(it => office.client.send(Server.resolutions.one(it.id)))
+  office.overview().resolutions.map(it => office.client.send(Server.resolutions.one(it.id)))
 }
 
 // Each wording's text, and the branches that count toward it.
@@ -44,7 +34,7 @@ fn standings(office: Office) -> List<Text> {
 
 test "what the last release saved still counts, even where it would now be refused" {
   play_on(earlier_files, () => {
-    office = reopen_office()
+    office = return_to_office()
     office.reschedule(Schedule { ..office.schedule(), place: "Humboldt Uniplex" })
     kill()
     start([])
@@ -56,8 +46,7 @@ test "what the last release saved still counts, even where it would now be refus
       "Allow 1–2 days. Unity",
     ]
 
-    business = office.client.send(Server.agenda.of_meeting(none)) else panic("a meeting was called")
-    expect business.items.map(it => "{it.title}|{it.heading}") == ["Buy cars|"]
+    expect office.agenda().items.map(it => "{it.title}|{it.heading}") == ["Buy cars|"]
     expect office.client.send(Server.branches.list()).map(it => Text(it.name))
       == ["Biggar", "Melfort-Tisdale", "Melfort–Tisdale", "Unity"]
   })
@@ -65,7 +54,7 @@ test "what the last release saved still counts, even where it would now be refus
 
 test "an old vote after the closing day blocks only a move of that day to before it" {
   play_on(earlier_files, () => {
-    office = reopen_office()
+    office = return_to_office()
     office.reschedule(Schedule { ..office.schedule(), branches_needed: 3 })
     expect office.close_on("2027-02-19") fails e and e.message.contains("February 20, 2027")
     office.close_on("2027-02-20")
@@ -75,7 +64,7 @@ test "an old vote after the closing day blocks only a move of that day to before
 
 test "an old vote is one to adopt, and can be rescinded" {
   play_on(earlier_files, () => {
-    office = reopen_office()
+    office = return_to_office()
     office.close_on("2027-03-03")
     unity = signed_in("unity")
     cars = unity.send(Server.resolutions.one(all_resolutions(office)[0].id))
@@ -91,23 +80,23 @@ test "an old vote is one to adopt, and can be rescinded" {
 
 test "an old branch starts open, and can be closed and reopened" {
   play_on(earlier_files, () => {
-    office = reopen_office()
+    office = return_to_office()
     listed = office.client.send(Server.branches.directory())
     expect listed.map(it => it.status.is_closed) == [false, false, false, false]
 
     before = standings(office)
-    close_branch(office, listed[3].branch.id)
+    office.close_branch(listed[3].branch.id)
     kill()
     start([])
     expect standings(office)[0] == "BE IT RESOLVED: Buy cars. Biggar"
-    reopen_branch(office, listed[3].branch.id)
+    office.reopen_branch(listed[3].branch.id)
     expect standings(office) == before
   })
 }
 
 test "an old vote or strike is still shown under its signer's present name" with test_tabs {
   play_on(earlier_files, () => {
-    office = reopen_office()
+    office = return_to_office()
     office.close_on("2027-03-03")
     unity = signed_in("unity")
     take_name(unity, "Bo Olson")
@@ -134,7 +123,7 @@ const files_with_twins = embed "store_with_twins/"
 
 test "twins that the last release told apart stay apart, and either can qualify" with test_tabs {
   play_on(files_with_twins, () => {
-    office = reopen_office()
+    office = return_to_office()
     expect standings(office)[3..5] == [
       "Que la coopérative achète du boeuf. Biggar, Melfort",
       "Que la coopérative achète du bœuf. Unity",
@@ -162,7 +151,7 @@ test "twins that the last release told apart stay apart, and either can qualify"
 
 test "a wording that the last release saved with hidden marks reads without them" with test_tabs {
   play_on(files_with_twins, () => {
-    office = reopen_office()
+    office = return_to_office()
     tab = office.client.open_tab("/resolutions/{all_resolutions(office)[3].id}")
     expect tab.texts(css("h1, .motion p")) == ["A 19 dollar levy", "Raise the levy to $19 a tonne."]
   })

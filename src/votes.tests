@@ -1,15 +1,13 @@
 import calls { Edit }
-import test_tabs { BrowserTab, css }
+import test_tabs { css }
 import server/scenarios { wait }
 import ../share/words { check_code }
-import ./account { joined }
-import ./branch_minutes { open_minutes, type_line }
-import ./coop { Proposal, Secretary, hands_on, open_office, saying }
+import ./coop { Proposal, Secretary, hands_on, id_of, joined, open_office, saying }
 import ./main { play }
-import ./moved_secretary { type_wording }
 import ./overview
-import ./people { Duties, id_of }
-import ./season { prairie, winter }
+import ./people { Duties }
+import ./screens { open_minutes, type_hands, type_line, type_wording }
+import ./season { prairie, rail_a_choice, winter }
 import ./wordings { Submission }
 
 with scenarios
@@ -165,12 +163,6 @@ test "a vote from up to the last meeting's closing day is refused, with any word
 
 // ## Through the page
 
-pub fn type_hands(tab: BrowserTab, held_on: Str, in_favour: Int, against: Int) {
-  tab.type("Day of your meeting", held_on)
-  tab.type("In favour", "{in_favour}")
-  tab.type("Against", "{against}")
-}
-
 test "a secretary is told what a vote will do, and then it does that" with test_tabs {
   play(() => {
     season = winter()
@@ -221,7 +213,7 @@ test "no screen says that a wording will fall short, if it can spare the branch"
       == ["Carried. Your branch will count toward these words, which qualifies them. It leaves B."]
 
     minutes = open_minutes(season.unity)
-    type_line(minutes, 1, "Rail, A", 9, 2)
+    type_line(minutes, 1, rail_a_choice, 9, 2)
     expect minutes.texts(css(".forecast li")) == [
       "Unity will count toward wording A of “Rail”.",
       "Wording A of “Rail” will become qualified.",

@@ -1,10 +1,9 @@
 import test_tabs { css }
 import server/scenarios { wait }
-import ./account { joined }
-import ./coop { open_office, saying }
+import ./coop { joined, open_office, saying }
 import ./main { play }
 import ./resolutions
-import ./votes { type_hands }
+import ./screens { type_hands }
 
 with scenarios
 
