@@ -1,9 +1,5 @@
-// These start the server on a store that the release of saved/0003 wrote in a scene. Its meeting is
-// on March 5, needs two branches, and had its closing day moved back to February 15.
-// - "Buy cars" is placed. Biggar carried it on February 10, and Unity on February 20.
-// - Biggar carried "Allow 1-2 days.", and Unity carried a variation that has a dash for the hyphen.
-//   Unity also struck out a vote on the first.
-// - "Melfort-Tisdale" is listed as a branch twice, once with a dash.
+// These start the server on stores that two earlier releases wrote in scenes. Each release is named
+// by the last file that it had in saved/.
 import calls { Seen }
 import test_tabs { css }
 import server/scenarios { kill, start }
@@ -18,8 +14,6 @@ import ./votes
 
 with scenarios
 
-const earlier_files = embed "earlier_store/"
-
 fn all_resolutions(office: Office) -> List<Resolution> {
   office.overview().resolutions.map(it => office.client.send(Server.resolutions.one(it.id)))
 }
@@ -32,8 +26,17 @@ fn standings(office: Office) -> List<Text> {
   }))
 }
 
-test "what the last release saved still counts, even where it would now be refused" {
-  play_on(earlier_files, () => {
+// ## The store of release 0003
+// Its meeting is on March 5, needs two branches, and had its closing day moved back to February 15.
+// - "Buy cars" is placed. Biggar carried it on February 10, and Unity on February 20.
+// - Biggar carried "Allow 1-2 days.", and Unity carried a variation that has a dash for the hyphen.
+//   Unity also struck out a vote on the first.
+// - "Melfort-Tisdale" is listed as a branch twice, once with a dash.
+
+const store_of_0003 = embed "earlier_store/"
+
+test "what release 0003 saved still counts, even where it would now be refused" {
+  play_on(store_of_0003, () => {
     office = return_to_office()
     office.reschedule(Schedule { ..office.schedule(), place: "Humboldt Uniplex" })
     kill()
@@ -53,7 +56,7 @@ test "what the last release saved still counts, even where it would now be refus
 }
 
 test "an old vote after the closing day blocks only a move of that day to before it" {
-  play_on(earlier_files, () => {
+  play_on(store_of_0003, () => {
     office = return_to_office()
     office.reschedule(Schedule { ..office.schedule(), branches_needed: 3 })
     expect office.close_on("2027-02-19") fails e and e.message.contains("February 20, 2027")
@@ -63,7 +66,7 @@ test "an old vote after the closing day blocks only a move of that day to before
 }
 
 test "an old vote is one to adopt, and can be rescinded" {
-  play_on(earlier_files, () => {
+  play_on(store_of_0003, () => {
     office = return_to_office()
     office.close_on("2027-03-03")
     unity = signed_in("unity")
@@ -79,7 +82,7 @@ test "an old vote is one to adopt, and can be rescinded" {
 }
 
 test "an old branch starts open, and can be closed and reopened" {
-  play_on(earlier_files, () => {
+  play_on(store_of_0003, () => {
     office = return_to_office()
     listed = office.client.send(Server.branches.directory())
     expect listed.map(it => it.status.is_closed) == [false, false, false, false]
@@ -95,7 +98,7 @@ test "an old branch starts open, and can be closed and reopened" {
 }
 
 test "an old vote or strike is still shown under its signer's present name" with test_tabs {
-  play_on(earlier_files, () => {
+  play_on(store_of_0003, () => {
     office = return_to_office()
     office.close_on("2027-03-03")
     unity = signed_in("unity")
@@ -113,16 +116,16 @@ test "an old vote or strike is still shown under its signer's present name" with
   })
 }
 
-// ## A store from the release of saved/0006
+// ## The store of release 0006
 // It has the smaller season that's described in season.tests, and these too.
 // - Biggar and Melfort carried a wording with "boeuf", and Unity carried its variation with "bœuf".
 // - Biggar proposed a levy whose title and words have marks that reverse "19".
 // - "Cœur" and "Coeur" are both branches.
 
-const files_with_twins = embed "store_with_twins/"
+const store_of_0006 = embed "store_with_twins/"
 
-test "twins that the last release told apart stay apart, and either can qualify" with test_tabs {
-  play_on(files_with_twins, () => {
+test "twins that release 0006 told apart stay apart, and either can qualify" with test_tabs {
+  play_on(store_of_0006, () => {
     office = return_to_office()
     expect standings(office)[3..5] == [
       "Que la coopérative achète du boeuf. Biggar, Melfort",
@@ -149,8 +152,8 @@ test "twins that the last release told apart stay apart, and either can qualify"
   })
 }
 
-test "a wording that the last release saved with hidden marks reads without them" with test_tabs {
-  play_on(files_with_twins, () => {
+test "a wording that release 0006 saved with hidden marks reads without them" with test_tabs {
+  play_on(store_of_0006, () => {
     office = return_to_office()
     tab = office.client.open_tab("/resolutions/{all_resolutions(office)[3].id}")
     expect tab.texts(css("h1, .motion p")) == ["A 19 dollar levy", "Raise the levy to $19 a tonne."]
