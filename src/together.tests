@@ -2,12 +2,12 @@
 import calls { Edit }
 import tasks
 import test_tabs { css }
-import server/scenarios { kill, start, wait }
+import server/scenarios { Call, Reply, TestClient, kill, start, wait }
 import ../share/schedules { Schedule }
 import ./agenda
 import ./branches
 import ./coop {
-  Office, adopt, day, hands_on, id_of, invited, march_schedule, open_office, rescind, saying,
+  Secretary, adopt, day, hands_on, id_of, invited, march_schedule, open_office, rescind, saying,
   signed_in,
 }
 import ./main { play }
@@ -19,6 +19,23 @@ import ./wordings { Submission }
 
 with scenarios
 
+// Sends the requests at once, and returns their replies in the order that they're given. The test
+// is run with each of them starting first, and with the server's tasks in many orders.
+fn race(requests: [Call]) -> List<Reply> {
+  (size, lead) = (requests.size, each(0..requests.size))
+  replies = simulate(only: [], () => tasks.map_index(size, i => requests[(i + lead) % size].send()))
+  List.filled_by(size, i => replies[(i + size - lead) % size])
+}
+
+fn winner_of(replies: [Reply]) -> Int {
+  replies.find_where(reply => reply.status() == 200) else panic("all were refused")
+}
+
+// A second secretary of the same branch.
+fn deputy_of(secretary: Secretary) -> TestClient {
+  invited("deputy", branch_id: secretary.branch_id).0
+}
+
 test "when an edit races a vote, one wins, and no vote lands on words that its branch didn't see" {
   play(() => {
     office = open_office()
@@ -26,11 +43,7 @@ test "when an edit races a vote, one wins, and no vote lands on words that its b
     a = biggar.propose(saying("Buy cars"))
     editing = Server.wordings.correct(a.id, Edit.of(a.words, saying("Sell cars")))
     voting = unity.recording(a, hands_on("2027-02-10"))
-    editor = each(0, 1)
-    replies = simulate(only: [], () => tasks.map_index(2, i => {
-      if i == editor { biggar.client.post_call(editing) } else { unity.client.post_call(voting) }
-    }))
-
+    replies = race([biggar.client.new_call(editing), unity.client.new_call(voting)])
     expect replies.count(reply => reply.status() == 200) == 1
     wording = copy office.resolution(a).wordings[0]
     expect wording.is_voted_on == (wording.version.words == a.words)
@@ -42,11 +55,10 @@ test "of three variations that arrive at once, the two with the same words becom
     office = open_office()
     secretaries = ["Biggar", "Unity", "Wadena"].map(name => office.add_branch(name))
     a = secretaries[0].propose(saying("Buy cars"))
-    replies = simulate(only: [], () => tasks.map_index(3, i => {
+    replies = race(List.filled_by(3, i => {
       submission = Submission { words: saying(if i == 1 { "Borrow cars" } else { "Lease cars" }) }
-      secretaries[i].client.post_call(
-        Server.wordings.vary(a.seen(), secretaries[i].branch(), submission)
-      )
+      varying = Server.wordings.vary(a.seen(), secretaries[i].branch(), submission)
+      secretaries[i].client.new_call(varying)
     }))
 
     expect replies.count(reply => reply.contains("the very words")) == 1
@@ -58,10 +70,9 @@ test "a branch's two secretaries enter the same vote at once, and it's recorded 
   play(() => {
     office = open_office()
     biggar = office.add_branch("Biggar")
-    clients = [copy biggar.client, invited("deputy", branch_id: biggar.branch_id).0]
     a = biggar.propose(saying("Buy cars"))
     voting = biggar.recording(a, hands_on("2027-02-10"))
-    replies = simulate(only: [], () => tasks.map_index(2, i => clients[i].post_call(voting)))
+    replies = race([biggar.client.new_call(voting), deputy_of(biggar).new_call(voting)])
     expect replies.count(reply => reply.contains("already been recorded")) == 1
     expect office.resolution(a).entries.size == 1
   })
@@ -71,9 +82,8 @@ test "a branch's two secretaries send the same minutes at once, and they're reco
   play(() => {
     season = prairie()
     (a, rosetown) = (season.rail_a, season.rosetown)
-    clients = [copy rosetown.client, invited("deputy", branch_id: rosetown.branch_id).0]
     sending = rosetown.minuting([adopt(a, 10, 2), adopt(season.rail_b, 7, 4)])
-    replies = simulate(only: [], () => tasks.map_index(2, i => clients[i].post_call(sending)))
+    replies = race([rosetown.client.new_call(sending), deputy_of(rosetown).new_call(sending)])
     expect replies.count(reply => reply.contains("a double entry")) == 1
     expect season.office.resolution(a).entries.size == 8 and season.counts() == [2, 4, 2]
   })
@@ -85,14 +95,10 @@ test "when an edit races minutes, either it's refused or none of their lines is 
     (biggar, unity) = (season.biggar, season.unity)
     c = biggar.vary(season.rail_a, saying("Buy cars"))
     editing = Server.wordings.correct(c.id, Edit.of(c.words, saying("Sell cars")))
-    (sending, editor) = (unity.minuting([adopt(season.dryers, 9, 2), adopt(c, 8, 3)]), each(0, 1))
-    replies = simulate(only: [], () => tasks.map_index(2, i => {
-      if i == editor { biggar.client.post_call(editing) } else { unity.client.post_call(sending) }
-    }))
-
+    sending = unity.minuting([adopt(season.dryers, 9, 2), adopt(c, 8, 3)])
+    replies = race([biggar.client.new_call(editing), unity.client.new_call(sending)])
     expect replies.count(reply => reply.status() == 200) == 1
-    expect season.counts()
-      == if replies[editor].status() == 200 { [2, 3, 0, 2] } else { [2, 2, 1, 3] }
+    expect season.counts() == if replies[0].status() == 200 { [2, 3, 0, 2] } else { [2, 2, 1, 3] }
   })
 }
 
@@ -100,9 +106,9 @@ test "of two motions at once to rescind a branch's wording, just one is recorded
   play(() => {
     season = prairie()
     (b, unity) = (season.rail_b, season.unity)
-    clients = [copy unity.client, invited("deputy", branch_id: unity.branch_id).0]
-    motions = [unity.minuting([rescind(b, 9, 4)]), unity.rescinding(b, hands_on("2027-02-20"))]
-    replies = simulate(only: [], () => tasks.map_index(2, i => clients[i].post_call(motions[i])))
+    minuting = unity.minuting([rescind(b, 9, 4)])
+    rescinding = unity.rescinding(b, hands_on("2027-02-20"))
+    replies = race([unity.client.new_call(minuting), deputy_of(unity).new_call(rescinding)])
     expect replies.count(reply => reply.contains("couldn't rescind")) == 1
     expect season.office.resolution(b).entries.size == 7 and season.counts() == [2, 2, 2]
   })
@@ -112,12 +118,9 @@ test "of two wordings that a branch's secretaries carry at once for one day, the
   play(() => {
     season = prairie()
     (a, rosetown) = (season.rail_a, season.rosetown)
-    clients = [copy rosetown.client, invited("deputy", branch_id: rosetown.branch_id).0]
-    sending = [
-      rosetown.minuting([adopt(a, 10, 2)]),
-      rosetown.recording(season.rail_b, hands_on("2027-02-20")),
-    ]
-    replies = simulate(only: [], () => tasks.map_index(2, i => clients[i].post_call(sending[i])))
+    minuting = rosetown.minuting([adopt(a, 10, 2)])
+    voting = rosetown.recording(season.rail_b, hands_on("2027-02-20"))
+    replies = race([rosetown.client.new_call(minuting), deputy_of(rosetown).new_call(voting)])
     expect replies.count(reply => reply.contains("already has a carried vote")) == 1
     expect season.counts() == if replies[0].status() == 200 { [3, 3, 2] } else { [2, 4, 2] }
   })
@@ -126,11 +129,9 @@ test "of two wordings that a branch's secretaries carry at once for one day, the
 test "two general secretaries call a meeting at once, and only one is called" {
   play(() => {
     offices = [signed_in("office"), invited("gail", :general_secretary).0]
-    replies = simulate(only: [], () => tasks.map_index(2, i => {
-      offices[i].post_call(Server.meetings.call(march_schedule(i + 1)))
-    }))
-
-    winner = replies.find_where(reply => reply.status() == 200) else panic("both were refused")
+    replies =
+      race(List.filled_by(2, i => offices[i].new_call(Server.meetings.call(march_schedule(i + 1)))))
+    winner = winner_of(replies)
     expect replies[1 - winner].contains("already been called")
     expect offices[0].send(Server.meetings.list()).map(it => it.schedule)
       == [march_schedule(winner + 1)]
@@ -141,12 +142,12 @@ test "two general secretaries change the number needed at once, and the list has
   play(() => {
     office = open_office()
     offices = [copy office.client, invited("gail", :general_secretary).0]
-    replies = simulate(only: [], () => tasks.map_index(2, i => {
+    replies = race(List.filled_by(2, i => {
       raising = Edit.of(march_schedule(2), march_schedule(i + 3))
-      offices[i].post_call(Server.meetings.change(office.meeting_id, raising))
+      offices[i].new_call(Server.meetings.change(office.meeting_id, raising))
     }))
 
-    winner = replies.find_where(reply => reply.status() == 200) else panic("both were refused")
+    winner = winner_of(replies)
     [line] = office.client.send(Server.meetings.terms_changes()) else panic("one was saved")
     expect replies[1 - winner].contains("changed_elsewhere")
     expect line.now == office.schedule().terms() and line.now.branches_needed == winner + 3
@@ -159,11 +160,10 @@ test "two general secretaries disable each other at once, and one is left" {
     (first, (gail, gail_id)) = (signed_in("office"), invited("gail", :general_secretary))
     rival_ids = [gail_id, id_of(gail, "office")]
     offices = [first, gail]
-    replies = simulate(only: [], () => tasks.map_index(2, i => {
-      offices[i].post_call(Server.people.set_disabled(rival_ids[i], true))
-    }))
-
-    winner = replies.find_where(reply => reply.status() == 200) else panic("both were refused")
+    replies = race(
+      List.filled_by(2, i => offices[i].new_call(Server.people.set_disabled(rival_ids[i], true)))
+    )
+    winner = winner_of(replies)
     expect offices[winner].send(Server.people.list()).count(it => it.is_disabled) == 1
   })
 }
@@ -175,15 +175,12 @@ test "when a placing races a vote to leave the wording, it's either refused or h
     a = biggar.propose(saying("Buy cars"))
     biggar.carry(a, "2027-02-10")
     leaving = biggar.recording(biggar.vary(a, saying("Lease cars")), hands_on("2027-02-11"))
-    (placing, placer) = (Server.agenda.place(a.id), each(0, 1))
-    replies = simulate(only: [], () => tasks.map_index(2, i => {
-      if i == placer { office.client.post_call(placing) } else { biggar.client.post_call(leaving) }
-    }))
-
+    placing = Server.agenda.place(a.id)
+    replies = race([office.client.new_call(placing), biggar.client.new_call(leaving)])
     business = office.agenda()
-    expect replies[1 - placer].status() == 200
+    expect replies[1].status() == 200
     expect business.items.is_empty() and business.waiting.map(it => it.letter) == ["B"]
-    expect business.held_back.is_empty() == replies[placer].contains("doesn't have enough branches")
+    expect business.held_back.is_empty() == replies[0].contains("doesn't have enough branches")
   })
 }
 
@@ -194,18 +191,12 @@ test "a heading that races its item's being taken off doesn't put it back, or ou
     a = biggar.propose(saying("Buy cars"))
     biggar.carry(a, "2027-02-10")
     office.client.send(Server.agenda.place(a.id))
-    (writing, writer) = (Server.agenda.set_heading(a.id, Edit.of("", "Rail cars")), each(0, 1))
-    replies = simulate(only: [], () => tasks.map_index(2, i => {
-      if i == writer {
-        office.client.post_call(writing)
-      } else {
-        office.client.post_call(Server.agenda.take_off(a.id))
-      }
-    }))
-
+    writing = Server.agenda.set_heading(a.id, Edit.of("", "Rail cars"))
+    taking_off = Server.agenda.take_off(a.id)
+    replies = race([office.client.new_call(writing), office.client.new_call(taking_off)])
     business = office.agenda()
-    expect replies[1 - writer].status() == 200
-    expect replies[writer].status() == 200 or replies[writer].contains("isn't on the agenda")
+    expect replies[1].status() == 200
+    expect replies[0].status() == 200 or replies[0].contains("isn't on the agenda")
     expect business.items.is_empty() and business.waiting.map(it => Text(it.heading)) == [""]
   })
 }
@@ -217,11 +208,8 @@ test "when a vote races a move of the closing day to before it, just one is save
     a = biggar.propose(saying("Buy cars"))
     earlier = Schedule { ..march_schedule(2), closes_on: day("2027-02-09") }
     closing = Server.meetings.change(office.meeting_id, Edit.of(march_schedule(2), earlier))
-    (voting, voter) = (biggar.recording(a, hands_on("2027-02-10")), each(0, 1))
-    replies = simulate(only: [], () => tasks.map_index(2, i => {
-      if i == voter { biggar.client.post_call(voting) } else { office.client.post_call(closing) }
-    }))
-
+    voting = biggar.recording(a, hands_on("2027-02-10"))
+    replies = race([biggar.client.new_call(voting), office.client.new_call(closing)])
     expect replies.count(reply => reply.status() == 200) == 1
     expect office.counts(a) == [if office.schedule() == earlier { 0 } else { 1 }]
   })
@@ -242,14 +230,11 @@ test "a vote that races its signer's promotion isn't signed with their old role"
       ),
     )
 
-    (voting, voter) = (biggar.recording(a, hands_on("2027-02-10")), each(0, 1))
-    replies = simulate(only: [], () => tasks.map_index(2, i => {
-      if i == voter { mo.post_call(voting) } else { office.client.post_call(promoting) }
-    }))
-
+    voting = biggar.recording(a, hands_on("2027-02-10"))
+    replies = race([mo.new_call(voting), office.client.new_call(promoting)])
     entries = office.resolution(a).entries
-    expect replies[1 - voter].status() == 200
-    expect entries.size == if replies[voter].status() == 200 { 1 } else { 0 }
+    expect replies[1].status() == 200
+    expect entries.size == if replies[0].status() == 200 { 1 } else { 0 }
     expect entries.all(it => it.recorded.is_general_secretary)
   })
 }
@@ -258,13 +243,10 @@ test "when a closing races minutes that would qualify a wording, just one is sav
   play(() => {
     season = prairie()
     (office, unity) = (season.office, season.unity)
-    (shutting, closer) = (office.closing(unity.branch_id), each(0, 1))
+    shutting = office.closing(unity.branch_id)
     sending = unity.minuting([adopt(season.dryers, 9, 2)])
-    replies = simulate(only: [], () => tasks.map_index(2, i => {
-      if i == closer { office.client.post_call(shutting) } else { unity.client.post_call(sending) }
-    }))
-
-    was_closed = replies[closer].status() == 200
+    replies = race([office.client.new_call(shutting), unity.client.new_call(sending)])
+    was_closed = replies[0].status() == 200
     expect replies.count(reply => reply.status() == 200) == 1
     expect season.counts() == if was_closed { [2, 2, 2] } else { [2, 3, 3] }
     expect office.resolution(season.dryers).entries.size == if was_closed { 2 } else { 3 }
@@ -277,17 +259,9 @@ test "of two closings and an invitation at once, one closing is saved, and no se
     branch_id = office.client.send(Server.branches.add("Unity"))
     shutting = office.closing(branch_id)
     inviting = Server.people.invite("Ann", "ann@example.com", Duties { role: :member, branch_id })
-    inviter = each(0..3)
-    replies = simulate(only: [], () => tasks.map_index(3, i => {
-      if i == inviter {
-        office.client.post_call(inviting)
-      } else {
-        office.client.post_call(shutting)
-      }
-    }))
-
+    replies = race([inviting, shutting, shutting].map(it => office.client.new_call(it)))
     expect replies.count(reply => reply.contains("already closed")) == 1
-    expect replies[inviter].status() == 200 or replies[inviter].contains("can't have a secretary")
+    expect replies[0].status() == 200 or replies[0].contains("can't have a secretary")
     expect office.status_history(branch_id).size == 1
     expect office.client.send(Server.branches.one(branch_id)).secretaries == ""
   })
