@@ -209,6 +209,28 @@ test "a check code changes with the words, and not with how they're set" {
   expect check_code(each("Buy 600 cars.", "buy 500 cars.", "Buy 500 cars")) != "UF22-2CTI"
 }
 
+test "the codes on printed papers stay as they are, whichever step a text goes through" {
+  (text, code) = each(
+    ("« Le “bœuf” » ‹ d‘ici’ ›", "FKNL-WMEA"),
+    ("1–2 days — or\u{1e}more…", "KWL3-VBJ7"),
+    ("ŒUFS, Œufs, pro\u{fb01}t, formulæ\u{301}", "UB6R-AWLL"),
+    ("ble\u{301} a\u{200d}\u{301} \u{fffc} 1,500.5 .5%", "CB2Q-V3YI"),
+  )
+
+  expect check_code(text) == code
+}
+
+// The store wouldn't open on a saved title or text that had stopped being valid.
+test "any one character makes a title or a text, unless it's a space or Unicode ignores it" {
+  set_time_limit(2m)
+  for code in 0..=0x10ffff {
+    c = Char.of(code) else continue
+    is_valid = not c.is_space() and not unicode.is_default_ignorable(c)
+    expect (Title.of(" {c}") is not none) == is_valid
+    expect (WordingText.of("{c}\u{200b}") is not none) == is_valid
+  }
+}
+
 // ## Spacing and amounts
 
 // The numbers that someone would read out. A full stop that comes between a word and a digit ends

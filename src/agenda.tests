@@ -157,7 +157,7 @@ test "a heading moves with its item, and one that shows nothing is dropped" {
     place_all(office, [season.drying])
     expect headings(office) == ["", "Dryers"]
 
-    for blank in ["\t\n", "\u{a0}\u{3000}", "\u{200b}"] {
+    for blank in ["\t\n", "\u{a0}\u{3000}", "\u{200b}", "\u{200d}\u{1}"] {
       _ = office.client.send(Server.agenda.set_heading(id, Edit.of(headings(office)[1], blank)))
       expect headings(office) == ["", ""]
     }
