@@ -3,7 +3,7 @@ import calls { Edit }
 import server/backend { Now, Staff, Tx, User }
 import ../share/ordering { moved }
 import ../share/tally { Support }
-import ../share/words { comparable, letter }
+import ../share/words { letter, shows_nothing }
 import ./access
 import ./meetings { AnnualMeeting }
 import ./state { Placement, State }
@@ -235,7 +235,7 @@ export mutation set_heading(
     else fail calls.invalid("That wording isn't on the agenda, so it can't be given a heading.")
   _ = access.meeting_to_manage(db, staff, placement.meeting_id, tx.now)
   typed = change.over(placement.heading)
-  placement.heading = if comparable(typed).is_empty() { "" } else { typed }
+  placement.heading = if shows_nothing(typed) { "" } else { typed }
   db.agenda.put(wording_id, placement)
   placement.heading
 }

@@ -132,11 +132,19 @@ export mutation correct(
 ) -> Words {
   var wording = access.wording_to_edit(db, user, id, tx.now)
 
-  // A form starts from the words as they're shown, unless its page is an earlier release's.
-  wording.words = change.over(wording.words.shown()) catch _ { change.over(wording.words) }
+  // A form starts from the words as they're shown. On an earlier release's page, it starts from
+  // them as they're saved. An edit that starts from neither is refused.
+  shown = wording.words.shown()
+  wording.words = change.over(if starts_from(change, shown) { shown } else { wording.words })
   check_words_are_new(db, id, wording)
   db.wordings.put(id, wording)
   wording.words
+}
+
+// An Edit doesn't say what it started from, except by refusing anything else.
+fn starts_from(change: Edit<Words>, start: Words) -> Bool {
+  _ = change.over(start) catch _ { return false }
+  true
 }
 
 export mutation withdraw(user: User, edit db: State, edit tx: Tx, seen: Seen<WordingVersion>) {

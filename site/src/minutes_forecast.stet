@@ -1,6 +1,6 @@
 // What a branch's minutes will do, for its secretary to read before saving them.
 import ../../share/tally { Vote }
-import ../../share/words { visible }
+import ../../share/words { for_showing }
 import ../../src/branch_minutes { BranchMinutes }
 import ../../src/branches { Branch }
 import ../../src/papers { Paper, Resolution, Wording }
@@ -76,7 +76,10 @@ fn ending(resolution: Resolution, branch: Branch, votes: [Vote]) -> List<Text> {
   backed_id = tally.backed_wording(votes, branch.id)
   backed: read Wording? = resolution.wordings.first_where(it => it.id == backed_id)
   named = backed.map(it => "wording {it.letter}") else "no wording"
-  var sentences: List<Text> = ["{visible(branch.name)} will count toward {named} of {title}."]
+
+  // This name comes before a title, so an invisible character in it could reverse the title.
+  name = for_showing(branch.name)
+  var sentences: List<Text> = ["{name} will count toward {named} of {title}."]
   for wording in resolution.wordings {
     match wording.support.turn(branch.id, will_count: wording.id == backed_id) {
       :qualifies => sentences.push("Wording {wording.letter} of {title} will become qualified.")
