@@ -220,7 +220,7 @@ pub fn Support.hinges_on(self, branch_id: Str) -> Bool {
 }
 
 // Whether the wording would stop being qualified if one of its branches carried another.
-pub fn Support.has_none_to_spare(self) -> Bool { @branch_ids.size == @needed }
+fn Support.has_none_to_spare(self) -> Bool { @branch_ids.size == @needed }
 
 // How many of its branches would have to carry another wording for this one to stop being
 // qualified, or none if it isn't qualified now.

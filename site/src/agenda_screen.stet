@@ -8,8 +8,8 @@ import ../../share/ordering { moved }
 import ../../src/agenda { Agenda, Item }
 import ./layout { Field, Shell }
 import ./marks { Letter }
-import ./shown_text { ShownText }
 import ./phrases
+import ./shown_text { ShownText }
 
 view AgendaScreen(meeting: Text? = none) at "/agenda" in Shell {
   live found = await Server.agenda.of_meeting(meeting)

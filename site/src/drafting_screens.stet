@@ -10,9 +10,11 @@ import ../../src/resolutions { Resolution, Wording }
 import ../../src/votes { ShowOfHands }
 import ../../src/wordings { Submission }
 import ./layout { Field, Shell }
-import ./shown_text { Changes, CheckCode }
+import ./order_question { OrderQuestion }
 import ./phrases
-import ./vote_form { Consequence, ShowOfHandsFields }
+import ./shown_text { Changes, CheckCode }
+import ./typed_votes { forecast_vote }
+import ./vote_form { ShowOfHandsFields, VoteConsequence }
 
 const only_secretaries =
   "Only a branch secretary can propose a wording, and only until voting closes."
@@ -90,6 +92,7 @@ view VariationForm(resolution: Resolution, parent: Wording, branch: Branch) {
   var draft = Draft<Submission>.blank()
     .preset((edit new) => new.words.text.set(parent.version.words.shown().text))
   live typed = @draft.words.text.text()
+  live expected = forecast_vote(resolution, :new_variation, :adopt, @draft.minutes.value())
 
   <div class="with-aside">
     <form
@@ -105,7 +108,10 @@ view VariationForm(resolution: Resolution, parent: Wording, branch: Branch) {
       <h2>"{branch.name}'s variation"</h2>
       <WordsFields written={edit @draft.words} is_variation={true}/>
       <OwnVote text={@typed} hands={edit @draft.minutes}/>
-      <Consequence resolution={resolution} wording_id="" hands={@draft.minutes.value()}/>
+      if @expected is some(expected) {
+        <VoteConsequence expected={expected}/>
+        <OrderQuestion forecast={expected.forecast}/>
+      }
       <drafts.Autosave name="variation for {branch.id}"/>
       <footer>
         <button type="button" on.click={show(resolution.id, parent.letter)}>"Cancel"</button>

@@ -12,8 +12,10 @@ import ../../src/branch_minutes { BranchMinutes, Line }
 import ../../src/branches { Branch }
 import ../../src/papers { Paper, Resolution, Wording }
 import ./layout { Field, Shell }
-import ./minutes_forecast { Forecast }
+import ./minutes_forecast { MinutesConsequences }
+import ./order_question { OrderQuestion }
 import ./shown_text { CheckCode, ShownText }
+import ./typed_votes { forecast_minutes }
 
 view MinutesScreen(id: Text) at "/branches/{id}/minutes" in Shell {
   live me = await Server.account.me()
@@ -44,6 +46,7 @@ view MinutesForm(paper: Paper, branch: Branch) {
   var draft = Draft<BranchMinutes>.blank().preset((edit new) => new.lines.add().id.set(0))
   live ids = @draft.lines.filter_map(line => line.id.value())
   var current_id: Int? = none
+  live expected = @draft.value().map(minutes => forecast_minutes(paper, branch.id, minutes))
 
   fn position(id: Int) -> Int {
     @ids.find(id) else panic("only a line that's drawn is named")
@@ -100,7 +103,10 @@ view MinutesForm(paper: Paper, branch: Branch) {
     if paper.meeting.phase is not :open {
       <p class="alert warning" role="status">"Voting has closed, so these can't be recorded."</p>
     } else if not @ids.is_empty() {
-      <Forecast paper={paper} branch={branch} minutes={@draft.value()}/>
+      <MinutesConsequences branch_name={branch.name} expected={@expected}/>
+      if @expected is some(expected) {
+        for ending in expected.endings { <OrderQuestion forecast={ending.forecast}/> }
+      }
     }
     <drafts.Autosave name="minutes"/>
     <footer>

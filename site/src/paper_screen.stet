@@ -5,8 +5,8 @@ import ../../src/branches { Branch }
 import ../../src/papers { Paper, Resolution, Wording }
 import ./layout { Shell }
 import ./marks { Letter }
-import ./shown_text { CheckCode, ShownText }
 import ./phrases
+import ./shown_text { CheckCode, ShownText }
 
 view PaperScreen(id: Text) at "/branches/{id}/paper" in Shell {
   live listing = await Server.branches.one(id)

@@ -33,7 +33,7 @@ pub view WithinReach(overview: Overview, branch_id: Str, name: Str) {
 fn cost_of_moving(resolution: Summary, branch_id: Str) -> Text {
   left = resolution.standings.first_where(it => it.support.branch_ids.has(branch_id))
     else return "It's one branch short."
-  if left.support.has_none_to_spare() {
+  if left.support.turn(branch_id, will_count: false) is :falls_short {
     "Adopting it would leave {left.letter} short of qualifying."
   } else {
     "Adopting it would mean leaving {left.letter}."

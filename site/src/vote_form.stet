@@ -4,17 +4,19 @@ import editing { Draft }
 import time
 import widgets/dialog
 import widgets/toasts
-import ../../share/tally { Purpose, Vote }
+import ../../share/tally { Purpose }
 import ../../src/resolutions { Resolution, Wording }
 import ../../src/votes { Hands, ShowOfHands, Remark }
 import ./layout { Field }
-import ./shown_text { CheckCode, ShownText }
 import ./order_question { OrderQuestion }
+import ./shown_text { CheckCode, ShownText }
+import ./typed_votes { VoteForecast, forecast_vote }
 
 pub view VoteDialog(resolution: Resolution, wording: Wording, purpose: Purpose, on.close) {
   live decision = calls.deciding_on(wording.version)
   var opened_for = resolution.voting_for
   var draft = Draft<ShowOfHands>.blank()
+  live expected = forecast_vote(resolution, :wording(wording.id), purpose, @draft.value())
 
   // What was typed is one branch's vote, so it mustn't be there to send as another's.
   task close_if_moved {
@@ -58,12 +60,10 @@ pub view VoteDialog(resolution: Resolution, wording: Wording, purpose: Purpose, 
         against={edit @draft.against}
         note={edit @draft.note}
       />
-      <Consequence
-        resolution={resolution}
-        wording_id={wording.id}
-        hands={@draft.value()}
-        purpose={purpose}
-      />
+      if @expected is some(expected) {
+        <VoteConsequence expected={expected}/>
+        <OrderQuestion forecast={expected.forecast}/>
+      }
       if resolution.meeting.phase is not :open {
         <p class="alert warning" role="status">"Voting has closed, so this can't be recorded."</p>
       } else if resolution.voting_for is none {
@@ -96,72 +96,27 @@ pub view ShowOfHandsFields(
   />
 }
 
-// `wording_id` is "" for a variation that's being saved along with this vote.
-pub view Consequence(
-  resolution: Resolution,
-  wording_id: Str,
-  hands: ShowOfHands?,
-  purpose: Purpose = :adopt,
-) {
-  branch_id = resolution.voting_for else return
-  ShowOfHands { held_on, in_favour, against, .. } = hands else return
-  vote = Vote {
-    entry: Int.max_value(),
-    branch_id,
-    wording_id,
-    held_on,
-    in_favour,
-    against,
-    purpose,
-  }
-
-  <p class="alert primary consequence" role="status">{consequence(resolution, vote)}</p>
-
-  votes = resolution.entries.map(entry => entry.vote)
-  earlier = tally.overridden(votes, votes + [vote], branch_id, held_on) else return
-  entry = resolution.entries.first_where(it => it.vote == earlier) else panic("it's one of them")
-
-  <OrderQuestion title={resolution.title} letter={entry.letter} earlier={earlier}/>
+pub view VoteConsequence(expected: VoteForecast) {
+  <p class="alert primary consequence" role="status">{sentence(expected)}</p>
 }
 
-fn consequence(resolution: Resolution, vote: Vote) -> Text {
-  votes = resolution.entries.map(entry => entry.vote)
-  backed_id = tally.backed_wording(votes, vote.branch_id)
-  backed: read Wording? = resolution.wordings.first_where(it => it.id == backed_id)
-  stays = backed.map(it => "Your branch still counts toward {it.letter}.")
+fn sentence(expected: VoteForecast) -> Text {
+  VoteForecast { purpose, outcome, forecast } = expected
+  stays = forecast.backs.map(letter => "Your branch still counts toward {letter}.")
     else "Your branch won't count toward any wording."
 
-  leaves = backed.map(left => {
-    if left.support.has_none_to_spare() {
-      " It leaves {left.letter}, which will no longer be qualified."
-    } else {
-      " It leaves {left.letter}."
-    }
-  }) else ""
-
-  if vote.purpose is :rescind and not tally.could_rescind(votes, vote) {
-    return "Your branch wasn't counting toward these words on that day, so it couldn't rescind them."
+  cost = if forecast.has_turn(:falls_short) { ", which will no longer be qualified" } else { "" }
+  leaves = forecast.backs.map(letter => " It leaves {letter}{cost}.") else ""
+  gain = if forecast.has_turn(:qualifies) { ", which qualifies them" } else { "" }
+  match outcome {
+    none =>
+      "Your branch wasn't counting toward these words on that day, so it couldn't rescind them."
+    some(:tied) => "A tie is a defeat. {stays}"
+    some(:defeated) => "Defeated. {stays}"
+    some(:carried_again) => "Carried again. {stays}"
+    some(:too_early) => "Carried, but a later vote replaces it. {stays}"
+    some(:rescinded) if purpose is :adopt => "Carried, but your branch has since rescinded these words, so it won't count toward them.{leaves}"
+    some(:rescinded) => "Carried. Your branch won't count toward any wording.{leaves}"
+    some(:moves) => "Carried. Your branch will count toward these words{gain}.{leaves}"
   }
-
-  match tally.outcome(votes, vote) {
-    :tied => return "A tie is a defeat. {stays}"
-    :defeated => return "Defeated. {stays}"
-    :carried_again => return "Carried again. {stays}"
-    :too_early => return "Carried, but a later vote replaces it. {stays}"
-    :rescinded if vote.purpose is :adopt => {
-      return "Carried, but your branch has since rescinded these words, so it won't count toward them.{leaves}"
-    }
-    :rescinded => return "Carried. Your branch won't count toward any wording.{leaves}"
-    :moves => {}
-  }
-
-  var text = "Carried. Your branch will count toward these words"
-  adopted: read Wording? = resolution.wordings.first_where(it => it.id == vote.wording_id)
-  text += if adopted?.support.hinges_on(vote.branch_id) == true {
-    ", which qualifies them."
-  } else {
-    "."
-  }
-
-  text + leaves
 }
