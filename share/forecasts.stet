@@ -1,13 +1,78 @@
-// The page says what would happen if branches carried a wording. These lemmas prove that it's what
-// would happen, by adding their votes and counting again. None of this runs.
+// What would happen if branches took more votes. The page says these things in advance, and the
+// lemmas below prove that they come true.
 part of tally
 
-// No two votes share an entry number, since that's their key in the record.
-spec fn is_record(votes: [Vote]) -> Bool {
-  every one in votes {
-    every other in votes { one.entry != other.entry or one == other }
-  }
+// Whether this one branch could qualify the wording by adopting it.
+pub fn Support.hinges_on(self, branch_id: Str) -> Bool {
+  @shortfall() == 1 and not @branch_ids.has(branch_id)
 }
+
+// Whether the wording would stop being qualified if one of its branches carried another.
+fn Support.has_none_to_spare(self) -> Bool { @branch_ids.size == @needed }
+
+// How many of its branches would have to carry another wording for this one to stop being
+// qualified, or none if it isn't qualified now.
+pub fn Support.fatal_loss(self) -> Int? {
+  if @is_qualified() { @branch_ids.size - @needed + 1 } else { none }
+}
+
+pub type Turn = qualifies | falls_short | stays
+
+// What becomes of the wording when one branch ends up counting toward it, or doesn't.
+pub fn Support.turn(self, branch_id: Str, will_count: Bool) -> Turn {
+  if will_count {
+    return if @hinges_on(branch_id) { :qualifies } else { :stays }
+  }
+
+  if @branch_ids.has(branch_id) and @has_none_to_spare() { :falls_short } else { :stays }
+}
+
+// What a new vote does for its branch. One that's `too_early` was held before the vote that
+// decides. `rescinded` leaves it with no wording, whether this is the motion or was held before
+// that.
+pub type Outcome = tied | defeated | carried_again | too_early | moves | rescinded
+
+pub fn outcome(votes: [Vote], vote: Vote) -> Outcome {
+  claim (result is :tied) == (vote.in_favour == vote.against)
+  claim (result is :defeated) == (vote.in_favour < vote.against)
+  claim (result is :carried_again)
+    == (vote.purpose is :adopt
+      and vote.in_favour > vote.against
+      and backed_wording(votes, vote.branch_id) == vote.wording_id)
+
+  if vote.in_favour == vote.against { return :tied }
+  if not vote.is_carried() { return :defeated }
+  counted = counted_vote(votes, vote.branch_id)
+  if vote.purpose is :rescind {
+    return if counted is some(adoption) and vote.undoes(adoption) { :rescinded } else { :too_early }
+  }
+
+  if counted?.wording_id == vote.wording_id { return :carried_again }
+  if last_carried(votes, vote.branch_id) is some(last) and last.is_after(vote) { return :too_early }
+  if votes.any(it => it.undoes(vote)) { :rescinded } else { :moves }
+}
+
+// The entry to ask a secretary about, before their branch's votes of one day turn `votes` into
+// `next`. It's the last that the branch carried that day, if the new ones would move it, since only
+// they know whether the meeting took those after it.
+pub fn overridden(votes: [Vote], next: [Vote], branch_id: Str, day: time.Date) -> Vote? {
+  spec that_day = votes.filter(it => was_passed_by(it, branch_id) and it.held_on == day)
+  spec is_moved = backed_wording(next, branch_id) != backed_wording(votes, branch_id)
+  claim (result is none) == (not is_moved or that_day.is_empty())
+  claim if result is some(last) {
+    that_day.has(last) and that_day.all(it => it.entry <= last.entry)
+  }
+
+  if backed_wording(next, branch_id) == backed_wording(votes, branch_id) { return none }
+  votes
+    .filter(
+      it => it.branch_id == branch_id and it.held_on == day and it.is_carried() and not it.is_struck
+    )
+    .max_by(it => it.entry)
+}
+
+// ## They come true
+// Each lemma adds the votes, and counts again. None of this runs.
 
 // Whether this vote carries the wording, later than any that its branch has carried so far, and
 // later than it last rescinded this one.

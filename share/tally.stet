@@ -1,6 +1,8 @@
 // Counts the votes on one resolution. Support is never saved: it's worked out from the votes each
 // time, so it can't drift from them. Nothing here knows which wording is a variation of which, so
 // support has no way to pass between them.
+//
+// The main rule is `counted_vote`. forecasts.stet has what further votes would do.
 part forecasts
 
 import time
@@ -55,6 +57,8 @@ spec fn is_rescinded(votes: [Vote], adoption: Vote) -> Bool {
   }
 }
 
+// ## What a branch counts toward
+
 // The vote by which a branch most recently carried a wording, or none if it has carried none.
 pub fn last_carried(votes: [Vote], branch_id: Str) -> Vote? {
   claim (result is none) == (every vote in votes { not was_carried_by(vote, branch_id) })
@@ -95,67 +99,7 @@ pub fn backed_wording(votes: [Vote], branch_id: Str) -> Text? {
   counted_vote(votes, branch_id)?.wording_id
 }
 
-// Whether this vote carried the motion's wording before it, with nothing in between to take it
-// away.
-pub spec fn stands_until(votes: [Vote], adoption: Vote, motion: Vote) -> Bool {
-  was_carried_by(adoption, motion.branch_id)
-    and adoption.wording_id == motion.wording_id
-    and (adoption.held_on, adoption.entry) < (motion.held_on, motion.entry)
-    and every vote in votes {
-      if was_passed_by(vote, motion.branch_id)
-          and (adoption.held_on, adoption.entry) < (vote.held_on, vote.entry)
-          and (vote.held_on, vote.entry) < (motion.held_on, motion.entry) {
-        vote.purpose is :rescind and vote.wording_id != motion.wording_id
-      }
-    }
-}
-
-// Whether the motion's branch counted toward its wording on its day, after that day's earlier
-// votes.
-pub fn could_rescind(votes: [Vote], motion: Vote) -> Bool {
-  claim if is_record(votes) {
-    result == any adoption in votes { stands_until(votes, adoption, motion) }
-  }
-
-  backed_wording(votes.filter(it => motion.is_after(it)), motion.branch_id) == motion.wording_id
-}
-
-// The entry to ask a secretary about, before their branch's votes of one day turn `votes` into
-// `next`. It's the last that the branch carried that day, if the new ones would move it, since only
-// they know whether the meeting took those after it.
-pub fn overridden(votes: [Vote], next: [Vote], branch_id: Str, day: time.Date) -> Vote? {
-  spec that_day = votes.filter(it => was_passed_by(it, branch_id) and it.held_on == day)
-  spec is_moved = backed_wording(next, branch_id) != backed_wording(votes, branch_id)
-  claim (result is none) == (not is_moved or that_day.is_empty())
-  claim if result is some(last) {
-    that_day.has(last) and that_day.all(it => it.entry <= last.entry)
-  }
-
-  if backed_wording(next, branch_id) == backed_wording(votes, branch_id) { return none }
-  votes
-    .filter(
-      it => it.branch_id == branch_id and it.held_on == day and it.is_carried() and not it.is_struck
-    )
-    .max_by(it => it.entry)
-}
-
-// The entry numbers of each motion to rescind that had an effect, and of the vote that it undid.
-// This goes through the votes once, where asking `could_rescind` of each would be too slow.
-pub fn rescinded_pairs(votes: [Vote]) -> Set<Int> {
-  var counted = Map<Text, Vote>(), paired = Set<Int>()
-  for vote in votes.sorted_by(it => (it.held_on, it.entry)) {
-    if vote.is_struck or not vote.is_carried() { continue }
-    if vote.purpose is :adopt {
-      counted[vote.branch_id] = vote
-    } else if counted.get(vote.branch_id) is some(adoption) and vote.undoes(adoption) {
-      _ = paired.add(adoption.entry)
-      _ = paired.add(vote.entry)
-      _ = counted.swap_remove(vote.branch_id)
-    }
-  }
-
-  paired
-}
+// ## A wording's support
 
 // The branches that count toward a wording, in the order that they're given. The proofs go by this,
 // and the server gets the same answer from `stances`.
@@ -214,52 +158,54 @@ pub fn Support.is_qualified(self) -> Bool { @branch_ids.size >= @needed }
 // How many more branches have to adopt the wording.
 pub fn Support.shortfall(self) -> Int { max(0, @needed - @branch_ids.size) }
 
-// Whether this one branch could qualify the wording by adopting it.
-pub fn Support.hinges_on(self, branch_id: Str) -> Bool {
-  @shortfall() == 1 and not @branch_ids.has(branch_id)
+// ## Motions to rescind
+
+// No two votes share an entry number, since that's their key in the record.
+spec fn is_record(votes: [Vote]) -> Bool {
+  every one in votes {
+    every other in votes { one.entry != other.entry or one == other }
+  }
 }
 
-// Whether the wording would stop being qualified if one of its branches carried another.
-fn Support.has_none_to_spare(self) -> Bool { @branch_ids.size == @needed }
-
-// How many of its branches would have to carry another wording for this one to stop being
-// qualified, or none if it isn't qualified now.
-pub fn Support.fatal_loss(self) -> Int? {
-  if @is_qualified() { @branch_ids.size - @needed + 1 } else { none }
+// Whether this vote carried the motion's wording before it, with nothing in between to take it
+// away.
+pub spec fn stands_until(votes: [Vote], adoption: Vote, motion: Vote) -> Bool {
+  was_carried_by(adoption, motion.branch_id)
+    and adoption.wording_id == motion.wording_id
+    and (adoption.held_on, adoption.entry) < (motion.held_on, motion.entry)
+    and every vote in votes {
+      if was_passed_by(vote, motion.branch_id)
+          and (adoption.held_on, adoption.entry) < (vote.held_on, vote.entry)
+          and (vote.held_on, vote.entry) < (motion.held_on, motion.entry) {
+        vote.purpose is :rescind and vote.wording_id != motion.wording_id
+      }
+    }
 }
 
-pub type Turn = qualifies | falls_short | stays
-
-// What becomes of the wording when one branch ends up counting toward it, or doesn't.
-pub fn Support.turn(self, branch_id: Str, will_count: Bool) -> Turn {
-  if will_count {
-    return if @hinges_on(branch_id) { :qualifies } else { :stays }
+// Whether the motion's branch counted toward its wording on its day, after that day's earlier
+// votes.
+pub fn could_rescind(votes: [Vote], motion: Vote) -> Bool {
+  claim if is_record(votes) {
+    result == any adoption in votes { stands_until(votes, adoption, motion) }
   }
 
-  if @branch_ids.has(branch_id) and @has_none_to_spare() { :falls_short } else { :stays }
+  backed_wording(votes.filter(it => motion.is_after(it)), motion.branch_id) == motion.wording_id
 }
 
-// What a new vote does for its branch. One that's `too_early` was held before the vote that
-// decides. `rescinded` leaves it with no wording, whether this is the motion or was held before
-// that.
-pub type Outcome = tied | defeated | carried_again | too_early | moves | rescinded
-
-pub fn outcome(votes: [Vote], vote: Vote) -> Outcome {
-  claim (result is :tied) == (vote.in_favour == vote.against)
-  claim (result is :defeated) == (vote.in_favour < vote.against)
-  claim (result is :carried_again)
-    == (vote.purpose is :adopt
-      and vote.in_favour > vote.against
-      and backed_wording(votes, vote.branch_id) == vote.wording_id)
-
-  if vote.in_favour == vote.against { return :tied }
-  if not vote.is_carried() { return :defeated }
-  counted = counted_vote(votes, vote.branch_id)
-  if vote.purpose is :rescind {
-    return if counted is some(adoption) and vote.undoes(adoption) { :rescinded } else { :too_early }
+// The entry numbers of each motion to rescind that had an effect, and of the vote that it undid.
+// This goes through the votes once, where asking `could_rescind` of each would be too slow.
+pub fn rescinded_pairs(votes: [Vote]) -> Set<Int> {
+  var counted = Map<Text, Vote>(), paired = Set<Int>()
+  for vote in votes.sorted_by(it => (it.held_on, it.entry)) {
+    if vote.is_struck or not vote.is_carried() { continue }
+    if vote.purpose is :adopt {
+      counted[vote.branch_id] = vote
+    } else if counted.get(vote.branch_id) is some(adoption) and vote.undoes(adoption) {
+      _ = paired.add(adoption.entry)
+      _ = paired.add(vote.entry)
+      _ = counted.swap_remove(vote.branch_id)
+    }
   }
 
-  if counted?.wording_id == vote.wording_id { return :carried_again }
-  if last_carried(votes, vote.branch_id) is some(last) and last.is_after(vote) { return :too_early }
-  if votes.any(it => it.undoes(vote)) { :rescinded } else { :moves }
+  paired
 }
