@@ -150,6 +150,111 @@ pub fn State.is_voted_on(self, wording_id: Str) -> Bool {
   @entries.count_by(it => it.wording, wording_id) > 0
 }
 
+spec fn is_copy_of(vote: Vote, entry: Entry) -> Bool {
+  ShowOfHands { held_on, in_favour, against, .. } = entry.hands
+  vote.branch_id == entry.branch_id
+    and vote.wording_id == entry.wording_id
+    and vote.held_on == held_on
+    and vote.in_favour == in_favour
+    and vote.against == against
+    and vote.is_struck == (entry.strike is not none)
+    and vote.purpose == entry.purpose
+}
+
+spec fn State.is_entry_on(self, number: Int, resolution_id: Str) -> Bool {
+  @entries.row(number) is some(entry)
+    and @wordings.row(entry.wording_id)?.resolution_id == resolution_id
+}
+
+// Whether these are all of the saved votes on the resolution, and no others.
+spec fn State.are_votes_on(self, votes: [Vote], resolution_id: Str) -> Bool {
+  (every vote in votes {
+    @is_entry_on(vote.entry, resolution_id)
+      and @entries.row(vote.entry) is some(entry)
+      and is_copy_of(vote, entry)
+  })
+    and every number: Int {
+      if @is_entry_on(number, resolution_id) {
+        any vote in votes { vote.entry == number }
+      }
+    }
+}
+
+pub fn State.votes_on(self, resolution_id: Str) -> List<Vote> {
+  claim @are_votes_on(result, resolution_id)
+
+  @entries_on(resolution_id).map(((number, entry)) => entry.vote(number))
+}
+
+// One branch's votes on a resolution, in the order that they were recorded. Each line of minutes
+// asks for these, so this reads nothing that another branch entered.
+pub fn State.votes_by(self, branch_id: Str, resolution_id: Str) -> List<Vote> {
+  claim every vote in result {
+    vote.branch_id == branch_id
+      and @is_entry_on(vote.entry, resolution_id)
+      and @entries.row(vote.entry) is some(entry)
+      and is_copy_of(vote, entry)
+  }
+
+  claim every number: Int {
+    if @is_entry_on(number, resolution_id) and @entries.row(number)?.branch_id == branch_id {
+      any vote in result { vote.entry == number }
+    }
+  }
+
+  @entries
+    .all_with_key(it => it.branch, branch_id)
+    .to_list()
+    .filter(row => @wordings.get(row.1.wording_id)?.resolution_id == resolution_id)
+    .map(((number, entry)) => entry.vote(number))
+}
+
+// The entries for all of a resolution's wordings, in the order that they were recorded.
+pub fn State.entries_on(self, resolution_id: Str) -> List<(Int, Entry)> {
+  claim every row in result {
+    @entries.row(row.0) == row.1 and @is_entry_on(row.0, resolution_id)
+  }
+
+  claim every number: Int {
+    if @is_entry_on(number, resolution_id) {
+      any row in result { row.0 == number }
+    }
+  }
+
+  wording_ids = @wordings.all_with_key(it => it.resolution, resolution_id).keys()
+  prove every id in wording_ids { @wordings.row(id)?.resolution_id == resolution_id }
+  prove every id: Text {
+    if @wordings.row(id)?.resolution_id == resolution_id { wording_ids.has(id) }
+  }
+
+  found = wording_ids.flat_map(id => @entries_for(id))
+  prove every row in found {
+    @entries.row(row.0) == row.1 and @is_entry_on(row.0, resolution_id)
+  }
+
+  prove every number: Int {
+    if @is_entry_on(number, resolution_id) {
+      any row in found { row.0 == number }
+    }
+  }
+
+  found.sorted_by(row => row.0)
+}
+
+fn State.entries_for(self, wording_id: Str) -> List<(Int, Entry)> {
+  claim every row in result {
+    @entries.row(row.0) == row.1 and row.1.wording_id == wording_id
+  }
+
+  claim every number: Int {
+    if @entries.row(number)?.wording_id == wording_id {
+      any row in result { row.0 == number }
+    }
+  }
+
+  @entries.all_with_key(it => it.wording, wording_id).to_list()
+}
+
 // The ids of the resolutions on which the branch has any entry for that day.
 pub fn State.resolutions_taken_on(self, branch_id: Str, day: time.Date) -> List<Text> {
   claim every number: Int {

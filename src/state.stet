@@ -1,9 +1,12 @@
 // What the server saves. Rows are held in memory, and each change is synced to a log on disk before
 // the reply is sent. rules.stet has the rules that every change has to follow.
+part closure_lemmas
 part count
+part count_spec
 part invariants
 part lookups
 part rules
+part same_day_spec
 
 import codec
 import sha256

@@ -98,7 +98,7 @@ spec fn backs(branch: Branch, wording: Wording) -> Bool {
   wording.support.branch_ids.has(branch.id)
 }
 
-// What src/count.stet proves of the server's counts.
+// What src/count_spec.stet proves of the server's counts.
 spec fn is_true_count(family: [Wording]) -> Bool {
   every one in family {
     every other in family {
