@@ -101,4 +101,3 @@ dialog.roomy { width: min(40rem, 100vw - 2rem); max-width: none }
 .sign-in-again[open] { display: grid; gap: 1rem }
 .sign-in-again > .row { order: -1 }
 .sign-in-again::backdrop { background: var(--background) }
-fieldset[name=code] { display: contents }

@@ -42,13 +42,12 @@ pub fn invited(name: Str, role: Role = :member, branch_id: Text? = none) -> (Tes
 
 pub fn joined(name: Str) -> TestClient { invited(name).0 }
 
-// Returns the code in the newest mail to them, which starts with that or with a link that ends in
-// it.
+// Returns the code that ends the link in the newest mail to them.
 pub fn mailed_code(name: Str, since: Checkpoint) -> Text {
   to_them: Text = "MAIL {name.lower_ascii()}@example.com"
   expect becomes_true(20s, () => not since.outgoing_calls(to_them).is_empty())
   line = copy last_as_reply(since.outgoing_calls(to_them)).body.lines()[0]
-  Text(line.cut('#').1 else line)
+  Text(line.cut('#').1 else panic("the mail starts with a link"))
 }
 
 pub fn id_of(office: TestClient, name: Str) -> Text {
