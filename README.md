@@ -99,23 +99,36 @@ These are tested, and a change that breaks one saves nothing, but they aren't pr
 - Races, screens that are out of date, lost replies, crashes and restarts.
 
 ## Its limits
-A general secretary is trusted. They can appoint themselves a branch's secretary, and can demote or disable another general secretary. What they enter is marked "(general secretary)", but a signature doesn't prove who someone is: two people can share a name, and a general secretary can invite a second account.
 
-The app can't know the order in which a meeting took its votes, so of one day's votes the last to be entered counts. It asks before one overrides another, and takes the secretary's word, which isn't recorded. It doesn't ask about a vote that moves nothing when it's entered, as when a later day's vote decides. If that one is then struck out, the earlier day's votes count in the order that they were entered. Nor does it find votes that are already out of order, or that were given the wrong day.
+### Whom it trusts
+- A general secretary can demote or disable another, and can appoint themselves to each branch in turn and enter its votes, which are marked "(general secretary)".
+- A disabled general secretary's invitations still work, even one that makes another general secretary.
+- A signature doesn't prove who someone is, since a secretary can take another's name, a general secretary can invite a second account, and no screen shows which account signed.
+- Nothing limits what one secretary enters, and 3,000 long wordings made a branch's paper take 18 seconds to open.
+- Nobody can take down an abusive wording once it has a vote, even one that's struck out.
+- A check code catches an honest edit, but a proposer can make two texts share one in under a minute, with look-alike letters. So compare the words as well as the code.
 
-A variation that's entered as a new resolution by mistake is a resolution of its own, so a branch can count toward both. Once it has a vote, even one that's struck out, it can't be withdrawn, and its words can't be entered under the right resolution. There's no limit on what one branch enters, and no other branch can remove it.
+### Meetings and branches
+- If a meeting is put off, and nobody changes its day by that midnight, it counts as held, and its resolutions and votes can't pass to the next.
+- A meeting's day can be moved, even to today, with no question and no signed line.
+- Closing a branch after voting has closed can sink a wording, for good once the meeting is over, though the form for reopening still says "Its votes count again at once".
+- Renaming a branch changes its name even on a past agenda, and nobody signs for it.
+- Once a closed branch has been removed, no screen says who closed it, or why.
+- A reason or a branch's name can be just an invisible mark such as U+200E, and a title or its words just a control character, so that it shows nothing.
 
-A branch that's closed after the closing day, but before the meeting is over, can still cost a wording its place, and no other branch can make up the loss unless the closing day is moved. Branches are shown by their present names, even in an earlier year's record.
+### Votes
+- Of one day's votes, the last to be entered counts. The app asks before one overrides another, and takes the secretary's word, which isn't recorded. It doesn't ask about a vote that moves nothing when it's entered, though that may count once a later day's is struck out. Nor does it find votes that are already out of order, or have the wrong day.
+- A vote that was held before a wording was edited is saved on the new words, and the form doesn't say that they've changed since that day.
+- A variation that's entered as a new resolution is a resolution of its own, so a branch can count toward both. Once it has any vote, it can't be withdrawn, or entered under the right one.
+- If a page is lost with a single vote half typed, a notice quotes it once, even if its secretary has been moved, but it can't be sent from there.
+- On plain http, two tabs share one unsent draft.
+- Nobody else can save while minutes are judged. 200 lines take under a tenth of a second, but five to ten seconds for a branch that has entered 10,000 votes, and a call that needs over ten is refused.
 
-Letters that only look alike stay different. So a Cyrillic "о" in place of a Latin "o" makes a second wording, or a second branch.
-
-A full stop that directly follows a letter or another full stop never begins a number, so that "No.5" is "No. 5". So "follows.5%" is still the same words as "follows. 5%", and "up to....5%" as "up to.... 5%", even if .5% was meant. Nor does a comma begin one, so ",5" is the same as ", 5". Write "0.5%" to be safe.
-
-A check code has 40 bits. It catches an honest edit, but someone with a fast computer could search for an edit that keeps the code. So compare the words as well as the code.
-
-A saved wording is shown without its invisible characters. But a field shows what was pasted into it, in whatever order its marks give. Four such characters, U+FFF9 to U+FFFC, still make a second wording.
-
-A vote is judged by reading all that its own branch has entered, and nobody else can save meanwhile. 200 lines of minutes take under a tenth of a second, but about five seconds for a branch that has entered 10,000 votes. That can double if they're on 200 resolutions that all have an entry for that day already. A call that needs over ten seconds is refused, and saves nothing.
+### What counts as the same words
+- Characters that only look alike make a second wording or branch, as a Cyrillic "о" does in place of a Latin "o". So do "½" for "1/2", "´" for an apostrophe, Word's Symbol bullet for "•", and the invisible U+FFF9 to U+FFFC.
+- "follows.5%" is the same as "follows. 5%", "to....5%" as "to.... 5%", and ",5" as ", 5". Write "0.5%" to be safe.
+- "What's different" also marks line breaks and curly quotation marks, which don't make words different.
+- Until it's saved, pasted text is shown in whatever order its invisible marks give.
 
 ## Finding your way
 - src/ is the server. Start with state.stet, rules.stet, count.stet and access.stet. Most other files export what one part of the page calls.
@@ -125,7 +138,7 @@ A vote is judged by reading all that its own branch has entered, and nobody else
 Some of Stet's parts were left. `tree_view` draws an outline of rows that fold, where the family tree needs generations side by side with none hidden. `zoomable` would shrink a deep tree's text to fit, so the tree scrolls instead. The lists of branches and wordings are short enough for a plain select in place of `combobox`, which also gives the minutes a phone's own picker, and nothing needs `panes` or `tooltips`.
 
 ## Putting it online
-For a hosting service, run `stet release --verify --target x86_64-linux-gnu` and then `stet deploy docker`, which adds a Dockerfile and out/backup. Ship everything in out/, and give it these settings. Back up before an upgrade, since an earlier release won't start on data that has a signer's name, a heading, a list of changes or a closed or reopened branch, or a vote that this one saved. `stet doc DEPLOY BACKUPS` has the rest.
+For a hosting service, run `stet release --verify --target x86_64-linux-gnu` and then `stet deploy docker`, which adds a Dockerfile and out/backup. Ship everything in out/, and give it these settings. Back up before an upgrade, since an earlier release won't start on data that has a signer's name, a heading, a list of changes or a closed or reopened branch, or a vote that this one saved. `stet doc DEPLOY BACKUPS` has the rest. The Dockerfile and out/backup haven't been tried with this app.
 - HOST=0.0.0.0 serves other machines, and PORT is 8080 by default. HOSTS lists the names that people call it by, separated by commas, such as notes.example.com or a router's nas.lan or nas.fritz.box. The server refuses any other, apart from an address or a local name such as localhost.
 - STET_BEHIND_PROXY=https says that a proxy in front of it handles TLS. With no proxy, as on a local network, set it to `none`. Passwords and cookies then travel unencrypted.
 - DATA is the folder that it saves in, which has to be on a disk that lasts. After the first start, set DATA_THERE=1, so that it won't start empty if that disk is missing. Back it up with `out/backup --from FOLDER --to NEW_FOLDER`, and never with cp.
