@@ -76,7 +76,7 @@ There are none.
 - A branch can't take a name that reads like another's, even a closed one's. Names are compared as wordings are, but capitals don't count.
 - A branch can have several secretaries. It can be removed only while it has no secretary, wording or vote, whether it's open or closed.
 - A branch's screen lists a resolution as carried, and the overview counts the branch as having carried it, only while it counts toward one of its wordings.
-- Closing an open branch, or reopening a closed one, needs a reason of up to 200 characters, and takes effect at once. The branch's screen lists each, oldest first, with the day, the reason and the signer. The form for closing names the wordings that will fall short, placed or not, and is stopped once if those change while it's open.
+- Only an open branch is closed, and only a closed one is reopened. Either needs a reason of up to 200 characters, and takes effect at once. The branch's screen lists each, oldest first, with the day, the reason and the signer. The form for closing names the wordings that will fall short, placed or not, and is stopped once if those change while it's open.
 - A closed branch is marked "Closed" in the list, has no paper or minutes, and isn't among those that could qualify a wording, though others can adopt or vary its wordings. A vote of its own that would otherwise count reads "Carried, branch since closed", and counts again once it's reopened. A meeting that has been held keeps each branch as it was at the end of that day, on its agenda and in its record.
 - Closing a branch ends its secretaries' appointments, even of those who are only invited, and disabling an account ends that one's. No such appointment can be made meanwhile, and reopening or enabling brings none back.
 - The record sets the real mark "(general secretary)" in bold, and never a name that ends in those words.
@@ -84,7 +84,7 @@ There are none.
 ### Annual meetings
 - Days begin and end by Saskatchewan's clock, which is Central Standard Time all year.
 - One annual meeting is being prepared at a time. The next can be called from the day after it, and starts with no resolutions.
-- The general secretary can change a meeting's number of branches needed and its closing day until it has been held, which can reopen voting. The closing day is never after the meeting, and a refusal to move it back gives the day of the latest vote. It can't be moved once the next meeting has been called, even if the server's clock is set back.
+- The general secretary sets a meeting's number of branches needed and its closing day, and can change them until it has been held, even to reopen voting. The closing day is never after the meeting, and a refusal to move it back gives the day of the latest vote. It can't be moved once the next meeting has been called, even if the server's clock is set back.
 - The screen of annual meetings lists each change to those two, oldest first, with the old and new values, its day and its signer. A save that changes both gives two lines.
 - A placed wording that loses branches is held back: it has no item number and isn't printed. It returns to its place if it qualifies again.
 - Two wordings of one resolution can both reach the agenda, if each has enough branches of its own. The general secretary decides.

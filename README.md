@@ -1,102 +1,57 @@
 # Carried in the Same Words
 
-A grain cooperative's branches pass resolutions separately, and one reaches the annual meeting once enough of them have carried the very same wording. Branch secretaries record their votes here, on an existing wording or on a variation of their own, and their motions to rescind. A branch can print a paper of all the business for its own meeting, and then enter that evening's minutes in one form. The app draws each resolution's family tree, marks the words that differ, and shows which branches could qualify a wording by adopting it. The general secretary places qualified wordings on an agenda, gives them headings, puts it in order and prints it. They also close a branch that has shut down, so that it stops counting, and can reopen it.
+This is a web app for a grain cooperative whose local branches pass resolutions separately. A resolution reaches the annual meeting once enough branches have carried the very same wording, and the app keeps that count.
 
-[NOTES.md](NOTES.md) has the rules, and the questions that the brief left open.
+Each branch's secretary records its votes, on an existing wording or on a variation of their own, one at a time or as a whole meeting's minutes. The app draws each resolution's family tree of wordings, and shows which branches could qualify one by adopting it. The general secretary keeps the list of branches, invites people, and places qualified wordings on the agenda. [NOTES.md](NOTES.md) has the rules.
 
-## Starting it
-It's written in Stet, and `stet run --watch` and `stet test` need Node 22.15 or later.
+## From an empty server to a printed agenda
+You need Stet, and Node 22.15 or later. Run this in the project's folder. It saves in a new, empty folder, and prints its mail in the terminal.
 
-    ADMIN_EMAIL=you@example.com ADMIN_PASSWORD=a-long-password stet run --watch
+    DATA=$(mktemp -d) ADMIN_EMAIL=office@example.com ADMIN_PASSWORD=a-long-password stet run --watch
 
-Open http://127.0.0.1:8081 and sign in with those. You're the general secretary, and the first screen has you list the branches, invite their secretaries and call the annual meeting. Invitations are printed in the terminal. The server starts without the two settings too, but then nobody can sign in, since people join only by invitation.
+1. Open http://127.0.0.1:8081, and sign in with that address and password. You're the general secretary.
+2. Under **Branches**, add `Biggar` and then `Unity`.
+3. Under **Meetings**, give the date a week from today as both the day of the meeting and the last day to record votes. Enter `Humboldt` as the place and `2` as the branches needed, and press **Call the meeting**.
+4. Under **People**, press **Invite someone**, and invite `Ann`, at `ann@example.com`, as secretary of Biggar. Then invite `Bo`, at `bo@example.com`, as secretary of Unity. The terminal prints a link for each, which leads to the same app on port 8080.
+5. Open Ann's link, set the password `a-long-password`, press **Sign in with it**, and sign in as `ann@example.com`.
+6. Press **Propose a resolution**. Enter `Grain dryers` as its title, and `That the cooperative buy two grain dryers.` as its words. Tick **Our branch has voted on these words**, give yesterday's date with `12` in favour and `3` against, and press **Propose it**. The wording has "1 of 2" branches.
+7. Open Bo's link, and sign in as `bo@example.com` in the same way. Open **Grain dryers**, and press **Record our vote**. Give yesterday's date with `9` in favour and `2` against, and press **Record the vote**. The wording now has "2 of 2", and is marked "Qualified".
+8. Press **Sign out**, and sign in as `office@example.com` again. Under **Agenda**, press **Place** and then **Print**.
+
+Below the meeting's day and place, the printed agenda says this.
+
+    1. Grain dryers
+    That the cooperative buy two grain dryers.
+    Wording A, carried in these words by Biggar and Unity.
 
 ## What's proved
-`stet prove` shows these, taking Stet's store and its sign-in on trust. A proof says nothing of a call that panics, which saves nothing. "Today" is whatever the server's clock says, read as Saskatchewan's.
+`stet prove` shows that these hold for every input. It takes Stet's store and sign-in on trust, and says nothing of a call that panics, which saves nothing.
 
-**No call to the server can break these** (src/rules.stet). They're about changes, so they don't vouch for rows that an earlier release saved.
-- A secretary records and strikes out only their own branch's votes, and adds, edits and withdraws only its wordings.
-- A vote or a strike is signed with the account that entered it, the time, and that account's name and role at the time. A new vote is numbered after every other.
-- A motion to rescind, whether carried or not, is saved only if its branch counted toward that wording on its day, after that day's earlier entries. The rules here for votes cover these motions too.
-- A vote is never changed or erased, except to strike it out, and a strike is never changed.
-- A wording isn't edited or withdrawn once it has any vote or a variation, and never moves in its tree.
-- No wording is given the same words as another that's before its meeting, and no branch the same name as another. What counts as the same is only tested.
-- Only a secretary adds or removes a resolution. A withdrawn wording's letter isn't used again.
-- Only a general secretary changes the branches, their secretaries, a meeting, or its agenda and headings.
-- Only a general secretary closes or reopens a branch, and each time adds a line to its history, signed as a vote is. A new line goes last, and none is edited or erased. Only an open branch is closed, and only a closed one is reopened.
-- No vote is entered or struck out for a closed branch, and none of its wordings is added, edited or withdrawn. That rests on its having no secretary, which is checked on every appointment, closing and reopening.
-- No vote is dated after today, no vote, wording or resolution changes after the closing day, and a meeting, its placements and their headings don't change once it has been held. Its agenda still shows branches by their present names.
-- A new vote was held after every earlier meeting's closing day, and no later than its own meeting's. That stays so until it's struck out, however the closing days are moved.
-- A closing day isn't moved to before any of its meeting's standing votes, even one that an earlier release saved.
-- A meeting's closing day and number needed never change without a line in its list, which has the true old and new values and is signed as a vote is. No other change adds a line, a new one goes last, and none is edited or erased.
-- A meeting is called only once every other has been held, and is listed after them. That it's listed last is checked on every call.
-- A wording is placed only on its own meeting's agenda, and only if enough branches count toward it at that moment.
+**The count that the server sends is right, whatever has been saved** (src/count.stet). A branch counts once, toward the wording of a resolution that it most recently carried, unless it has since rescinded that or is closed. Defeats, ties and struck-out votes count for nothing, and no support passes to a variation. Closing or reopening a branch changes no count of a meeting that has been held.
 
-**What's accepted is saved as the page sent it** (src/votes.stet, src/branch_minutes.stet, src/wordings.stet and src/closures.stet). That the page sends the words that a secretary read, and the branch that they typed a vote for, is only tested.
-- A vote is saved on the very words, and for the branch, that the page sent. No other vote is added or changed.
-- Minutes add every one of their lines, in order and numbered as single votes would be, and no other vote. Each is saved on the very words that the page named, going by their SHA-256 fingerprint. That a refusal saves none of them rests on the store.
-- A new resolution or variation has the words, and the meeting or parent, that the page sent. A vote that comes with it lands on it, and on nothing else.
-- Striking out strikes the vote that was named, with its reason, and no other.
-- Closing or reopening adds one line, for the branch that was named and with its reason. Closing also ends just that branch's appointments. Nothing else changes, so no vote does.
-- A closing leaves short just the wordings that the page said it would. That the form shows their right titles and letters is only tested.
+**No call to the server can break these rules** (src/rules.stet). They're about changes, so they don't vouch for what an earlier release saved.
+- A secretary changes only their own branch's votes and wordings, and only until the closing day. Only a general secretary changes the branches, their secretaries, a meeting or its agenda.
+- A vote is never changed or erased, except to strike it out. A wording isn't edited or withdrawn once it has a vote or a variation.
+- A new vote isn't dated in the future, or on or before an earlier meeting's closing day, and its own meeting's closing day can't be moved to before it unless it's struck out.
+- A motion to rescind is saved only if its branch counted toward that wording on its day.
+- Each vote, strike, closing, reopening and change to a closing day or a number needed is signed by whoever made it, and that signature is never altered.
+- No wording is given the same words as another before its meeting. What counts as the same is only tested.
+- Only a qualified wording is placed, and a meeting, its placements and their headings don't change once it has been held.
 
-**No vote overrides one of the same day unasked** (src/votes.stet, src/branch_minutes.stet and src/wordings.stet). That the form asks when it should, names the right entry, and sends its number only once it's ticked, is only tested.
-- If a single vote, a motion to rescind, a variation's vote or minutes move their branch on a resolution, and it already had a standing, carried entry on that resolution for that day, they're saved only if the page sent the number of the last such entry.
+**Votes are saved as the page sent them** (src/votes.stet, src/branch_minutes.stet and src/wordings.stet). Each lands on the words and the branch that the page named, and no other vote is added. A vote that would move its branch by overriding a carried one of the same day is saved only if the page confirmed their order. Apart from that, a secretary's single vote for their own branch, on unchanged words, isn't refused while voting is open, if it's from the past year, keeps the rules above, and is the branch's only standing one of its kind on that wording that day.
 
-**Signatures are sent to the page as they were saved** (src/signatures.stet, src/resolutions.stet, src/meetings.stet and src/closures.stet). That the record lists every vote, with its true branch, day and numbers, is only tested.
-- A vote, strike or line that has a saved name and role is sent with those, whatever has become of its signer since.
-- Every change to a closing day or a number needed is sent, oldest first, with its meeting and its old and new values. So is each of a branch's closings and reopenings, with its reason.
+**The agenda drops, repeats and reorders nothing** (src/agenda.stet). Its items are just the placed wordings that are qualified now, in their order and their saved words, each with the branches that count toward it. A qualified wording can be placed until its meeting has been held.
 
-**The count is right for any saved rows** (src/count.stet). That covers each count that the server sends for the overview, a resolution, a paper or the agenda.
-- A branch counts once, toward the wording of each resolution that it most recently carried, unless it has since carried a motion to rescind that wording. Then it counts toward none. Defeats, ties and struck-out votes count for nothing.
-- A closed branch counts toward no wording. A meeting that has been held goes by whether the branch was closed at the end of that day.
-- A closing takes just its own branch from a wording, and gives none support. Neither a closing nor a reopening changes any count of a meeting that has been held.
-- A branch never counts toward a wording that it has rescinded since last carrying it, and no wording gains a branch by a motion to rescind.
-- A branch never counts toward words that it didn't carry itself, so no support passes to a variation.
-- A wording is measured against the number of branches that its own meeting needs.
-- A resolution is sent with every one of its wordings, each with its saved words and parent, and with just the branches that are open as of its meeting.
-- A paper is sent with every resolution of its meeting, and every one of their wordings with its saved title, words and letter (src/papers.stet).
-
-**"Who could qualify it" comes true** (site/src/prospects.stet and share/forecasts.stet). Each forecast assumes that the vote is accepted, and that nothing else changes first. So a form can promise that a vote dated tomorrow will count, and then have it refused. The proofs cover the working out. That a form starts from the right votes, reads what's typed and puts the answer into the right words is only tested.
-- While a wording can still qualify, its screen names every open branch that doesn't count toward it yet, and no other, under the wording that it would leave.
-- "Any 2 of these branches" is exact: any two that carry it now will qualify it, and one won't.
-- A qualified rival is flagged just when it would fall short if the missing branches all came from it. The number that it would have to lose is exact.
-- The vote form is right about whether a vote will move its branch, leave it with no wording or do neither, even if the vote is entered late.
-- The form for minutes is right about where they'll leave the branch, and just which wordings will become qualified or fall short.
-
-**The agenda drops, repeats and reorders nothing** (src/agenda.stet).
-- Its items are the placed wordings that are qualified now, in their order and in their saved words. The other placed ones are held back, and every other qualified one is listed as waiting.
-- Each has its own letter and saved heading, and names just the branches that count toward it.
-- Placing puts a wording last. Moving puts it just before the one that was named, or last. Neither, nor taking one off, changes the order of the rest.
-- A newly placed wording has no heading, and a move keeps every heading. Only a placed wording is given one, and that changes nothing else. That it's the one that was typed, or none if that was blank, is only tested.
-
-**These aren't refused** (src/votes.stet and src/agenda.stet).
-- A secretary's vote on an existing wording is saved as they gave it, if voting is open, the words are still those that they read, it's dated in the past year and after every earlier meeting's closing day, and their branch has no standing vote of that kind on that wording for that day. A motion to rescind also needs the branch to have counted toward that wording then. The one exception is a vote that would override one of the same day, as above, and hasn't been confirmed.
-- A qualified wording can be placed until its meeting has been held.
-
-## What's checked as it runs
-These are tested, and a change that breaks one saves nothing, but they aren't proved.
-- A resolution's wordings make one tree.
-- A branch that's in use isn't removed, and nor is a meeting that has resolutions.
-- A closed branch has no secretary.
-- A placed wording isn't withdrawn.
-- Only a general secretary sets someone else's name.
+**The arithmetic behind each forecast comes true** (share/forecasts.stet and site/src/prospects.stet). That covers which branches could qualify a wording, where new votes will leave a branch, and which wordings will qualify or fall short. It assumes that the votes are accepted, and that nothing else changes first. Giving it the right votes, and putting its answer into words, are only tested.
 
 ## What's only tested
-- All that the page draws, including the tree, the totals, the words around each forecast and the marks "defeated it" and "rescinded it". Page tests read them back against seasons that were worked out by hand. The paper's printout is read back in Chromium.
-- Which vote reads "since rescinded" or "branch since closed", and which motion "had no effect".
-- That a closed branch is marked, and is offered no paper, minutes, secretary or wording to qualify, and that a paper names the wording that its branch would leave short.
-- That minutes are accepted just when their lines would be one by one and they aren't a double entry, once any order is confirmed, that a refusal names the first line that fails, and that unsent minutes are kept. Random evenings are entered both ways, and compared.
-- That minutes and variations are asked about only when they have to be. Random votes are sent in every form, and compared with a plain model.
-- That nothing which was typed for one branch comes back in another's form. Each form's secretary is moved while it's open, being sent, canceled, reloaded or closed. If a page is lost with a single vote half typed, a notice quotes it once, even after a move, but it can't be sent from there.
-- That a title and its words reach every screen, form and refusal without the invisible characters that could change their order.
-- That a check code changes with the words, and the order of a paper.
-- The rest of each reply: titles, the letters in a tree, the names of proposers, those of signers in what an earlier release saved, which wordings are marked "On agenda", that the overview leaves nothing out, and which meeting is the latest.
-- That the server accepts the other calls that it should, and explains what it refuses, such as a double entry, a vote that's over a year old, or the day that a vote or a closing day fell foul of. Random seasons, in some of which branches close and reopen, are played through it, and compared with a plain model.
-- That visitors read nothing, that nobody joins uninvited, and that only a general secretary sees email addresses. Scenes are played twice with different addresses, and outsiders have to get the same replies. No table is private, since every member may read every row.
-- That the server's replies stay quick after one branch has entered thousands of wordings or votes, and that a tree is drawn however deep it is.
-- That a store from an earlier release opens and counts as it did, with votes and wordings that would now be refused.
-- Races, screens that are out of date, lost replies, crashes and restarts.
+`stet test` plays whole seasons through the real server and page, and compares random ones with a plain model of a clerk. These have tests, but no proof.
+- Everything that the page draws, prints and sends is only tested, including the example above, check codes, hiding invisible characters, and keeping one branch's unsent typing out of another's forms.
+- So is privacy: visitors read nothing, nobody joins uninvited, and only a general secretary sees email addresses.
+- So are details such as the record's labels and the reasons for refusals, and that the server accepts the other calls that it should, such as minutes whose lines it would accept one by one.
+- So are races, lost replies, crashes, speed under thousands of votes, and opening an earlier release's data.
+
+A few more rules are checked on every call, which saves nothing if it breaks one. A resolution's wordings make one tree, no branch or meeting that's in use is removed, no placed wording is withdrawn, a closed branch has no secretary, and only a general secretary sets someone else's name.
 
 ## Its limits
 
@@ -131,11 +86,9 @@ These are tested, and a change that breaks one saves nothing, but they aren't pr
 - Until it's saved, pasted text is shown in whatever order its invisible marks give.
 
 ## Finding your way
-- src/ is the server. Start with state.stet, rules.stet, count.stet and access.stet. Most other files export what one part of the page calls.
-- share/ has what both sides use, such as the count.
-- site/src/ is the page. It uses Stet's data tables, prose diff, sortable list, dialogs, tabs, menus and toasts.
+The server is in src/, the page is in site/src/, and what both use is in share/. Start with src/count.stet, which has the main rule, and then read state.stet, rules.stet and access.stet beside it. [AGENTS.md](AGENTS.md) says how to make a change.
 
-Some of Stet's parts were left. `tree_view` draws an outline of rows that fold, where the family tree needs generations side by side with none hidden. `zoomable` would shrink a deep tree's text to fit, so the tree scrolls instead. The lists of branches and wordings are short enough for a plain select in place of `combobox`, which also gives the minutes a phone's own picker, and nothing needs `panes` or `tooltips`.
+The page uses Stet's data tables, prose diff, sortable list, dialogs, tabs, menus and toasts. Some of its parts were left. `tree_view` draws an outline of rows that fold, where the family tree needs generations side by side with none hidden. `zoomable` would shrink a deep tree's text to fit, so the tree scrolls instead. The lists of branches and wordings are short enough for a plain select in place of `combobox`, which also gives the minutes a phone's own picker, and nothing needs `panes` or `tooltips`.
 
 ## Putting it online
 For a hosting service, run `stet release --verify --target x86_64-linux-gnu` and then `stet deploy docker`, which adds a Dockerfile and out/backup. Ship everything in out/, and give it these settings. Back up before an upgrade, since an earlier release won't start on data that has a signer's name, a heading, a list of changes or a closed or reopened branch, or a vote that this one saved. `stet doc DEPLOY BACKUPS` has the rest. The Dockerfile and out/backup haven't been tried with this app.
