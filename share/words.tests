@@ -1,4 +1,4 @@
-// One motion is typed out twice, with whatever a keyboard or a word processor might add to it.
+// One wording is typed out twice, with whatever a keyboard or a word processor might add to it.
 
 table Gap     | text: Str {
   space       | " "
@@ -72,42 +72,42 @@ data Word {
 
 fn Word.has_marks(self) -> Bool { @token.is_mark or @is_quoted }
 
-fn plainly(motion: [Word]) -> Text {
-  var text = motion
+fn plainly(wording: [Word]) -> Text {
+  var text = wording
     .map(it => if it.is_quoted { "\" {it.token.typed} \"" } else { "{it.token.typed}" })
     .join(" ")
   while text.contains("- -") { text = text.replace("- -", "-") }
   text
 }
 
-fn as_pasted(motion: [Word]) -> Text {
+fn as_pasted(wording: [Word]) -> Text {
   var text = ""
-  for i, word in motion {
+  for i, word in wording {
     Word { token, is_quoted, is_tight, gap, unseen, quotes } = word
     var spelled = ""
     for c in token.typeset.chars { spelled += "{c}{unseen.text}" }
     text += if is_quoted { "{quotes.opening}{spelled}{quotes.closing}" } else { spelled }
-    is_beside_mark = word.has_marks() or motion.get(i + 1)?.has_marks() == true
+    is_beside_mark = word.has_marks() or wording.get(i + 1)?.has_marks() == true
     if not (is_tight and is_beside_mark) { text += "{gap.text}{unseen.text}" }
   }
 
   text
 }
 
-test "however a motion is spaced and typeset, just its words and marks are compared" (
-  motion: List<Word>,
+test "however a wording is spaced and typeset, just its words and marks are compared" (
+  wording: List<Word>,
 ) {
-  expect comparable(as_pasted(motion)) == plainly(motion)
+  expect comparable(as_pasted(wording)) == plainly(wording)
 }
 
 // A word processor's anchors for notes and pictures. Chromium draws nothing for them.
 const anchors = "\u{fff9}\u{fffa}\u{fffb}\u{fffc}"
 
-test "a motion is shown in the very words that were saved, with no control character" (
-  motion: List<Word>,
+test "a wording is shown in the very words that were saved, with no control character" (
+  wording: List<Word>,
   anything: Text,
 ) {
-  text = as_pasted(motion) + anything
+  text = as_pasted(wording) + anything
   shown = paragraphs(text).join(" ")
 
   // These aren't shown, since they can change the order, but are compared so that no code changes.
